@@ -1,0 +1,33 @@
+# Notes
+
+## Open questions
+The brief leaves these open. Each says what the app does for now.
+- **Is the start a handoff?** It's treated as one, and so is the finish. The planned start is only a plan, so the first leg measures nobody's pace until someone reports the start.
+- **What is the actual pace of someone who has run several legs?** Their total time over their total distance, on the legs that were measured.
+- **Should an overdue handoff push later times back?** It doesn't. Silence often just means no signal, and a runner who is early does less harm than one who is late.
+- **Do family visitors sign in?** No. They need only the relay's family link.
+
+## Rules that must always hold
+
+### Who may see and do what
+- Anyone with an account can set up a relay, and is then its **captain**. Only the captain changes its details, course, roster and links, corrects or removes a handoff, names another captain, or deletes it.
+- A **teammate** has joined by the captain's invitation link. They see the whole board, report any handoff and set their own pace. They change nothing of anyone else's, and only the captain sees the invitation link.
+- A **visitor** has the family link. They see the board, but not who reported what, and change nothing.
+- Anyone else learns nothing about a relay. That includes the site's staff and admins, who only look after accounts.
+
+### Handoffs
+- Recorded handoffs rise in time along the course. No two have the same time.
+- When two teammates report the same handoff, the first stands until the captain corrects it.
+- No handoff is recorded before it has happened, give or take two minutes for a fast watch.
+- A recorded handoff stays at its exchange: the legs that lead up to it can't be moved or removed.
+
+### Projections
+- If a handoff is missing, the legs on either side are never used to measure anyone's pace.
+- A runner's actual pace replaces their expected one as soon as one of their legs is measured.
+- Every remaining exchange is projected from the furthest recorded handoff, or else from the planned start.
+- Nobody is told to be ready later than their handoff is expected.
+
+### The team
+- The captain is on the team, and so is every leg's runner. Nobody is on a team twice.
+
+## Other rules
