@@ -1,0 +1,55 @@
+// Setting up a relay, and listing the ones that someone is in.
+import calls
+import time
+import tzdata
+import zone { LocalTime }
+import server/backend { Tx, User }
+import ../share/units { Unit }
+import ./access
+import ./relay { LeadMinutes, Name, Plan, Relay, Teammate }
+import ./state { State }
+
+// A relay's plan, as its captain types it. The start is on the clocks of `zone`.
+pub data Details {
+  name: Name,
+  start_date: time.Date,
+  start_time: time.TimeOfDay,
+  zone: Text?,
+  unit: Unit = :miles,
+  lead_minutes: LeadMinutes = 10,
+}
+
+fn Details.plan(self) -> Plan {
+  zone_name = @zone else ""
+  clocks = tzdata.load(zone_name)
+    else fail calls.invalid("Choose the time zone that the race is in.", field: "zone")
+  starts_at = match clocks.to_moment(LocalTime { date: @start_date, time: @start_time }) {
+    :unique(moment) | :ambiguous(moment, _) => moment
+    :skipped(_, _) => fail calls.invalid("The clocks skip that time.", field: "start_time")
+  }
+
+  Plan { name: @name, starts_at, zone: zone_name, unit: @unit, lead_minutes: @lead_minutes }
+}
+
+pub data ListedRelay { key id: Text, name: Text, starts_at: Moment, zone: Text, is_captain: Bool }
+
+// Lists the latest start first.
+export query mine(user: User, db: State) -> List<ListedRelay> {
+  listed = access.relay_ids(db, user).map(id => {
+    relay = access.relay_for(db, user, id, :teammate)
+    Plan { name, starts_at, zone, .. } = relay.plan
+    ListedRelay { id, name, starts_at, zone, is_captain: access.is_captain(user, relay) }
+  })
+
+  listed.sorted_by(relay => relay.starts_at).reversed()
+}
+
+export query zones(_user: User) -> List<Text> { tzdata.names() }
+
+export mutation create(user: User, edit db: State, edit tx: Tx, details: Details) -> Text {
+  name = db.names.get(user.id) else panic("every account has a name")
+  captain = Teammate { id: tx.new_id(), name, account_id: user.id }
+  id = tx.new_id()
+  db.save(id, Relay { plan: details.plan(), captain_account_id: user.id, team: [captain] })
+  id
+}

@@ -1,0 +1,57 @@
+import test_tabs { css }
+import server/scenarios { kill, start }
+import ./account { joined }
+import ./main { play }
+
+with scenarios
+
+// Scenes begin just after 09:00 UTC on this day.
+pub fn details_at(hour: time.Hour, zone_name: Str = "UTC") -> Details {
+  Details {
+    name: "Coast Relay",
+    start_date: time.Date { year: 2027, month: 3, day: 1 },
+    start_time: time.TimeOfDay { hour, minute: 0, second: 0, ms: 0 },
+    zone: zone_name,
+  }
+}
+
+test "a relay starts by its own clocks, is listed only for its team, and outlasts a restart" {
+  play(() => {
+    (ann, bo) = (joined("Ann"), joined("Bo"))
+    _ = ann.send(Server.relays.create(details_at(6, "America/Denver")))
+    kill()
+    start([])
+    expect ann.send(Server.relays.mine()).map(it => time.format(it.starts_at))
+      == ["2027-03-01T13:00:00.000Z"]
+    expect bo.send(Server.relays.mine()).is_empty()
+  })
+}
+
+test "a start has to be a real time in a real zone" {
+  play(() => {
+    ann = joined("Ann")
+    expect ann.send(Server.relays.create(details_at(6, "Mars"))) fails e
+      and e.message == "Choose the time zone that the race is in."
+    clocks_change = time.Date { year: 2027, month: 3, day: 14 }
+    skipped = Details { ..details_at(2, "America/Denver"), start_date: clocks_change }
+    expect ann.send(Server.relays.create(skipped)) fails e
+      and e.message == "The clocks skip that time."
+  })
+}
+
+test "a captain sets up a relay" with test_tabs {
+  play(() => {
+    tab = joined("Ann").open_tab("/")
+    expect tab.is_visible("No relays yet")
+    tab.click("Set up a relay")
+    tab.type("Relay or team name", "Coast Relay")
+    tab.type("Start date", "2027-03-06")
+    tab.type("Start time", "06:30")
+    tab.type("Time zone", "los ang")
+    tab.click("America/Los Angeles")
+    tab.click("Create relay")
+    tab.visit("/")
+    expect tab.texts(css(".relay-card h2")) == ["Coast Relay"]
+    expect tab.texts(css(".relay-card time")) == ["Saturday, March 6, 2027 at 6:30 AM"]
+  })
+}
