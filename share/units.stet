@@ -4,3 +4,37 @@ pub table Unit | symbol: Str | label: Str {
   miles        | "mi"        | "Miles"
   kilometers   | "km"        | "Kilometers"
 }
+
+// A leg's length, in its relay's unit.
+pub type Distance = Decimal(2) where 0.1 <= it <= 500, "Enter a distance from 0.1 to 500."
+
+pub type PaceSeconds = Int where 60 <= it < 3600
+
+// How long someone expects to take for a mile or a kilometer. It's typed and shown as 8:30.
+pub data Pace { seconds: PaceSeconds }
+
+pub Pace is Shown {
+  fn text(self) -> Text { "{@seconds / 60}:{(@seconds % 60).zero_pad(2)}" }
+}
+
+pub Pace is FromText {
+  misfit = "must be minutes and seconds, such as 8:30"
+
+  // "8.5" and "8:5" are refused, since people mean different things by them.
+  fn read(text: Str) -> Pace? {
+    (before, after) = text.cut(':')
+    seconds_text = after else "00"
+    minutes = try before.parse_digits(10)
+    seconds = try seconds_text.parse_digits(10)
+    if minutes >= 60 or seconds >= 60 or seconds_text.size != 2 { return none }
+    Pace { seconds: try PaceSeconds.of(minutes * 60 + seconds) }
+  }
+}
+
+expect Pace.read("8:05") == Pace { seconds: 485 }
+expect Pace.read("9") == Pace { seconds: 540 }
+expect "{Pace { seconds: 485 }}" == "8:05"
+
+test "a pace that's unclear or impossible isn't read" {
+  expect Pace.read(each("", "8.5", "8:5", "8:60", "0:30", "-8:30", "830", "8:30:00")) is none
+}

@@ -3,7 +3,7 @@
 import calls
 import server/backend { User }
 import server/private_rows
-import ./relay { Relay }
+import ./relay { Relay, Teammate }
 import ./state { State }
 
 pub type Role = teammate | captain
@@ -28,4 +28,27 @@ pub fn relay_for(db: State, user: User, id: Str, needed: Role) -> Relay {
 
 pub fn relay_ids(db: State, user: User) -> List<Text> {
   db.relays.all_with_key(it => it.member, user.id).keys()
+}
+
+// Returns the relay if the user is its captain, or is that teammate.
+pub fn relay_for_entry(db: State, user: User, id: Str, teammate_id: Str) -> Relay {
+  relay = relay_for(db, user, id, :teammate)
+  if not is_captain(user, relay) and relay.teammate(teammate_id)?.account_id != user.id {
+    fail calls.forbidden("Only the captain can do that for someone else.")
+  }
+
+  relay
+}
+
+// Returns the relay that an invitation link is for, with its id.
+pub fn relay_to_join(db: State, code: Str) -> (Text, Relay) {
+  claim if succeeds { result.1.invitation_code == code }
+
+  if db.relays.find(it => it.link, state.link_key(code)) is some((id, stored))
+      and stored.read(private_rows.read_as(id)) is some(relay)
+      and relay.invitation_code == code {
+    return (id, relay)
+  }
+
+  fail calls.not_found("That invitation no longer works. Ask your captain for a new link.")
 }

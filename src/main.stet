@@ -18,7 +18,11 @@ import ./routes
 import ./state { database }
 
 // These are the only ways to look inside a saved relay.
-claim never uses private_rows.read_as except [access.relay_for, state.State.rules]
+claim never uses private_rows.read_as except [
+  access.relay_for,
+  access.relay_to_join,
+  state.State.rules,
+]
 
 fn main() {
   system.private_file_modes()  // so that this machine's other users can't read what it saves

@@ -1,5 +1,6 @@
 // A relay, as it's saved. A form shows the message that follows each `where`.
-import ../share/units { Unit }
+import unicode
+import ../share/units { Pace, Unit }
 
 pub type Name = Text
   where not it.is_blank() and it.char_count() <= 100, "Enter a name of up to 100 characters."
@@ -14,13 +15,32 @@ pub data Plan {
   lead_minutes: LeadMinutes,  // How long before a handoff the next runner has to be ready.
 }
 
-// The captain lists people before they have accounts, so `account_id` is none until they join.
-pub data Teammate { id: Text, name: Name, account_id: Text? = none }
+pub const max_teammates = 100
 
-pub data Relay { plan: Plan, captain_account_id: Text, team: List<Teammate> }
+pub data Teammate {
+  id: Text,
+  name: Name,
+  pace: Pace? = none,
+  account_id: Text? = none,  // The captain can list people who haven't joined, or never will.
+}
+
+pub data Relay { plan: Plan, captain_account_id: Text, invitation_code: Text, team: List<Teammate> }
+  where is_valid_team(team, captain_account_id)
+
+// The captain is on the team, and nobody is on it twice.
+fn is_valid_team(team: [Teammate], captain_account_id: Str) -> Bool {
+  accounts = team.filter_map(teammate => teammate.account_id)
+  accounts.has(captain_account_id) and Set.of(accounts).size == accounts.size
+}
 
 pub fn Relay.has_member(self, account_id: Str) -> Bool {
   claim result == any teammate in @team { teammate.account_id == account_id }
 
   @team.any(teammate => teammate.account_id == account_id)
+}
+
+pub fn Relay.teammate(self, id: Str) -> Teammate? { @team.first_where(it => it.id == id) }
+
+pub fn Relay.teammate_named(self, name: Str) -> Teammate? {
+  @team.first_where(it => unicode.name_key(it.name) == unicode.name_key(name))
 }

@@ -50,6 +50,13 @@ export mutation create(user: User, edit db: State, edit tx: Tx, details: Details
   name = db.names.get(user.id) else panic("every account has a name")
   captain = Teammate { id: tx.new_id(), name, account_id: user.id }
   id = tx.new_id()
-  db.save(id, Relay { plan: details.plan(), captain_account_id: user.id, team: [captain] })
+  relay = Relay {
+    plan: details.plan(),
+    captain_account_id: user.id,
+    invitation_code: tx.new_id(),
+    team: [captain],
+  }
+
+  db.save(id, relay)
   id
 }

@@ -1,21 +1,28 @@
 // What the server saves, and the rules that it follows. Rows are held in memory, and each change is
 // synced to a log on disk before the reply is sent.
+import codec
+import sha256
 import server/members
 import server/private_rows { Private }
 import server/saved_state
 import server/store
 import ./relay { Relay }
 import ./roles { Role }
+import ./rules
 
 // A form shows the message that follows each `where`.
 pub type UserName = Text
   where not it.is_blank() and it.char_count() <= 100, "Enter a name of up to 100 characters."
 
-pub data RelayIndexes { member: store.Index<Text> }
+pub data RelayIndexes { member: store.Index<Text>, link: store.Index<Text> }
+
+// An index isn't private, so a link is found by the hash of its code.
+pub fn link_key(code: Str) -> Text { codec.hex(sha256.sha256(code)) }
 
 pub RelayIndexes is store.Indexes<Text, Private<Relay>> {
   fn add_keys(edit self, _id: Text, stored: Private<Relay>) {
     relay = stored.read_for_index(@member)
+    @link.add_unique(link_key(relay.invitation_code))
     for teammate in relay.team {
       if teammate.account_id is some(account_id) { @member.add(account_id) }
     }
@@ -64,10 +71,13 @@ pub State is saved_state.Stored {
       only_own_name or tx.role >= Role.staff.rank(),
     )
 
-    captain_plans = relays.all_old_rows(before.relays, stored => {
-      stored.read(private_rows.read_as(stored.owner))?.captain_account_id == tx.user_id
+    only_own_entry = relays.all_changes(before.relays, (id, old_row, new_row) => {
+      reader = private_rows.read_as(id)
+      was = old_row?.read(reader) else return true
+      if was.captain_account_id == tx.user_id { return true }
+      new_row?.read(reader) is some(relay) and rules.teammate_may_change(tx.user_id, was, relay)
     })
 
-    tx.guard_rule("only the captain changes a relay", captain_plans)
+    tx.guard_rule("only the captain changes the relay, or anyone else's entry", only_own_entry)
   }
 }

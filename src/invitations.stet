@@ -1,0 +1,65 @@
+// Joining a team by the captain's link.
+import calls
+import server/backend { Tx, User }
+import ./access
+import ./relay { Name, Teammate }
+import ./state { State }
+import ./team
+
+pub data OpenPlace { key id: Text, name: Text }
+
+// `joined_id` is the relay's id, for someone who is already on its team.
+pub data Invitation { relay_name: Text, open_places: List<OpenPlace>, joined_id: Text? }
+
+// A newcomer says which of the listed people they are, or adds a name of their own.
+pub type Newcomer = listed(Text) | unlisted(Name)
+
+export query show(user: User, db: State, code: Text) -> Invitation {
+  (id, relay) = access.relay_to_join(db, code)
+  Invitation {
+    relay_name: relay.plan.name,
+    open_places: relay.team
+      .filter(it => it.account_id is none)
+      .map(it => OpenPlace { id: it.id, name: it.name }),
+    joined_id: if relay.has_member(user.id) { id } else { none },
+  }
+}
+
+// Returns the relay's id.
+export mutation accept(
+  user: User,
+  edit db: State,
+  edit tx: Tx,
+  code: Text,
+  newcomer: Newcomer,
+) -> Text {
+  (id, found) = access.relay_to_join(db, code)
+  var relay = found
+  if relay.has_member(user.id) { fail calls.invalid("You're already on this team.") }
+
+  match newcomer {
+    :listed(teammate_id) => {
+      at = team.position_of(relay, teammate_id)
+      if relay.team[at].account_id is not none {
+        fail calls.invalid("Someone else has already joined as {relay.team[at].name}.")
+      }
+
+      relay.team[at].account_id = user.id
+    }
+    :unlisted(name) =>
+      team.enlist(edit relay, Teammate { id: tx.new_id(), name, account_id: user.id })
+  }
+
+  db.save(id, relay)
+  id
+}
+
+export query link_code(user: User, db: State, id: Text) -> Text {
+  access.relay_for(db, user, id, :captain).invitation_code
+}
+
+export mutation replace_link(user: User, edit db: State, edit tx: Tx, id: Text) {
+  var relay = access.relay_for(db, user, id, :captain)
+  relay.invitation_code = tx.new_id()
+  db.save(id, relay)
+}

@@ -1,0 +1,34 @@
+// How a relay may change. `State.rules` holds every mutation to these.
+import ./relay { Relay, Teammate }
+
+// Someone who isn't the captain may join, leave and set their own pace.
+pub fn teammate_may_change(account_id: Str, was: Relay, now: Relay) -> Bool {
+  // A new field won't compile until it's listed here.
+  Relay { plan, captain_account_id, invitation_code, team } = now
+  (was.has_member(account_id) or now.has_member(account_id))
+    and plan == was.plan
+    and captain_account_id == was.captain_account_id
+    and invitation_code == was.invitation_code
+    and changes_only_own_entry(account_id, was.team, team)
+}
+
+fn changes_only_own_entry(account_id: Str, was: [Teammate], now: [Teammate]) -> Bool {
+  for i, entry in now {
+    is_allowed = match was.get(i) {
+      some(previous) => previous == entry or is_own_edit(account_id, previous, entry)
+      none => entry.account_id == account_id
+    }
+
+    if not is_allowed { return false }
+  }
+
+  now.size >= was.size
+}
+
+fn is_own_edit(account_id: Str, was: Teammate, now: Teammate) -> Bool {
+  owners = [was.account_id, now.account_id].filter_map(owner => owner)
+  was.id == now.id
+    and was.name == now.name
+    and not owners.is_empty()
+    and owners.all(owner => owner == account_id)
+}

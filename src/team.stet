@@ -1,0 +1,99 @@
+// The roster: who is on a relay's team, and how fast they expect to run.
+import calls { Edit }
+import server/backend { Tx, User }
+import ../share/units { Pace }
+import ./access
+import ./relay { max_teammates, Name, Relay, Teammate }
+import ./state { State }
+
+export mutation add(user: User, edit db: State, edit tx: Tx, id: Text, name: Name) {
+  var relay = access.relay_for(db, user, id, :captain)
+  enlist(edit relay, Teammate { id: tx.new_id(), name })
+  db.save(id, relay)
+}
+
+export mutation rename(
+  user: User,
+  edit db: State,
+  id: Text,
+  teammate_id: Text,
+  change: Edit<Name>,
+) -> Name {
+  var relay = access.relay_for(db, user, id, :captain)
+  at = position_of(relay, teammate_id)
+  name = change.over(relay.team[at].name)
+  check_name_is_free(relay, teammate_id, name)
+  relay.team[at].name = name
+  db.save(id, relay)
+  name
+}
+
+export mutation set_pace(
+  user: User,
+  edit db: State,
+  id: Text,
+  teammate_id: Text,
+  change: Edit<Pace?>,
+) -> Pace? {
+  var relay = access.relay_for_entry(db, user, id, teammate_id)
+  at = position_of(relay, teammate_id)
+  pace = change.over(relay.team[at].pace)
+  relay.team[at].pace = pace
+  db.save(id, relay)
+  pace
+}
+
+// Takes an account off the team. Their name, their legs and their reports stay.
+export mutation unlink(user: User, edit db: State, edit tx: Tx, id: Text, teammate_id: Text) {
+  var relay = access.relay_for_entry(db, user, id, teammate_id)
+  at = position_of(relay, teammate_id)
+  check_is_not_captain(relay, relay.team[at])
+  relay.team[at].account_id = none
+
+  // Otherwise someone whom the captain has put out could come straight back in.
+  if access.is_captain(user, relay) { relay.invitation_code = tx.new_id() }
+  db.save(id, relay)
+}
+
+export mutation remove(user: User, edit db: State, edit tx: Tx, id: Text, teammate_id: Text) {
+  var relay = access.relay_for(db, user, id, :captain)
+  at = position_of(relay, teammate_id)
+  check_is_not_captain(relay, relay.team[at])
+  removed = relay.team.remove(at)
+  if removed.account_id is not none { relay.invitation_code = tx.new_id() }
+  db.save(id, relay)
+}
+
+export mutation make_captain(user: User, edit db: State, id: Text, teammate_id: Text) {
+  var relay = access.relay_for(db, user, id, :captain)
+  relay.captain_account_id = relay.team[position_of(relay, teammate_id)].account_id
+    else fail calls.invalid("They have to join before they can be the captain.")
+  db.save(id, relay)
+}
+
+pub fn enlist(edit relay: Relay, take teammate: Teammate) {
+  if relay.team.size >= max_teammates {
+    fail calls.invalid("A team can have up to {max_teammates} people.")
+  }
+
+  check_name_is_free(relay, teammate.id, teammate.name)
+  relay.team.push(teammate)
+}
+
+pub fn position_of(relay: Relay, teammate_id: Str) -> Size {
+  relay.team.find_where(it => it.id == teammate_id)
+    else fail calls.invalid("That person is no longer on the team.")
+}
+
+// The board tells people apart only by their names.
+fn check_name_is_free(relay: Relay, teammate_id: Str, name: Str) {
+  if relay.teammate_named(name) is some(other) and other.id != teammate_id {
+    fail calls.invalid("The team already has someone called {other.name}.")
+  }
+}
+
+fn check_is_not_captain(relay: Relay, teammate: Teammate) {
+  if teammate.account_id == relay.captain_account_id {
+    fail calls.invalid("Make someone else the captain first.")
+  }
+}

@@ -1,0 +1,90 @@
+import calls { ExportCall }
+import tasks
+import server/scenarios { TestClient }
+import ./account { joined }
+import ./invitations
+import ./main { play }
+import ./relays { details_at }
+
+with scenarios
+
+// Ann is the captain, Bo has joined, and Cy is listed but hasn't. The start is at 06:00 today.
+pub data Crew { id: Text, code: Text, ann: TestClient, bo: TestClient, bo_id: Text, cy_id: Text }
+
+pub fn new_crew() -> Crew {
+  (ann, bo) = (joined("Ann"), joined("Bo"))
+  id = ann.send(Server.relays.create(details_at(6)))
+  for name in ["Bo", "Cy"] { ann.send(Server.team.add(id, name)) }
+  code = ann.send(Server.invitations.link_code(id))
+  places = bo.send(Server.invitations.show(code)).open_places
+  _ = bo.send(Server.invitations.accept(code, :listed(places[0].id)))
+  Crew { id, code, ann, bo, bo_id: places[0].id, cy_id: places[1].id }
+}
+
+// Returns what the person is told, or "" if the call works.
+pub fn refusal<T: Owned>(person: TestClient, call: ExportCall<T>) -> Text {
+  _ = person.send(call) catch e { return e.message }
+  ""
+}
+
+pub const only_captain = "Only the captain can do that."
+pub const not_on_team = "That relay has been deleted, or you aren't on its team."
+const dead_link = "That invitation no longer works. Ask your captain for a new link."
+
+test "of three people who join as Cy at once, one gets in" {
+  play(() => {
+    Crew { code, cy_id, .. } = new_crew()
+    people = ["Di", "Ed", "Flo"].map(name => joined(name))
+    joining = Server.invitations.accept(code, :listed(cy_id))
+    told = tasks.map_index(people.size, i => refusal(people[i], joining))
+    taken = "Someone else has already joined as Cy."
+    expect told.sorted() == ["", taken, taken]
+  })
+}
+
+test "nobody is on a team twice, and no two people share a name" {
+  play(() => {
+    Crew { id, code, ann, bo, cy_id, .. } = new_crew()
+    expect refusal(bo, Server.invitations.accept(code, :listed(cy_id)))
+      == "You're already on this team."
+    taken = "The team already has someone called Bo."
+    expect refusal(ann, Server.team.add(id, " bo")) == taken
+    expect refusal(ann, Server.team.rename(id, cy_id, Edit.of("Cy", "BO"))) == taken
+    expect refusal(joined("Di"), Server.invitations.accept(code, :unlisted("Bo"))) == taken
+  })
+}
+
+test "a pace is set by its runner or the captain, and not from a screen that's behind" {
+  play(() => {
+    Crew { id, ann, bo, bo_id, cy_id, .. } = new_crew()
+    first_pace = Edit<Pace?>.of(none, Pace { seconds: 480 })
+    expect refusal(bo, Server.team.set_pace(id, cy_id, first_pace))
+      == "Only the captain can do that for someone else."
+    _ = ann.send(Server.team.set_pace(id, cy_id, first_pace))
+    _ = bo.send(Server.team.set_pace(id, bo_id, first_pace))
+    late_pace = Edit<Pace?>.of(none, Pace { seconds: 600 })
+    expect ann.send(Server.team.set_pace(id, bo_id, late_pace)) fails e
+      and e.code == "changed_elsewhere"
+  })
+}
+
+test "someone whom the captain puts out can't come back by the old link" {
+  play(() => {
+    Crew { id, code, ann, bo, bo_id, .. } = new_crew()
+    ann.send(each(Server.team.unlink(id, bo_id), Server.team.remove(id, bo_id)))
+    expect bo.send(Server.relays.mine()).is_empty()
+    expect refusal(bo, Server.invitations.accept(code, :unlisted("Bob"))) == dead_link
+  })
+}
+
+test "a captain can leave only after handing over to someone who has joined" {
+  play(() => {
+    Crew { id, ann, bo, bo_id, cy_id, .. } = new_crew()
+    expect refusal(ann, Server.team.make_captain(id, cy_id))
+      == "They have to join before they can be the captain."
+    ann.send(Server.team.make_captain(id, bo_id))
+    expect refusal(ann, Server.team.add(id, "Di")) == only_captain
+    expect refusal(bo, Server.team.unlink(id, bo_id)) == "Make someone else the captain first."
+    expect refusal(bo, Server.team.remove(id, bo_id)) == "Make someone else the captain first."
+  })
+}
