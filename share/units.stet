@@ -5,8 +5,10 @@ pub table Unit | symbol: Str | label: Str {
   kilometers   | "km"        | "Kilometers"
 }
 
+pub type Hundredths = Decimal(2)
+
 // A leg's length, in its relay's unit.
-pub type Distance = Decimal(2) where 0.1 <= it <= 500, "Enter a distance from 0.1 to 500."
+pub type Distance = Hundredths where 0.1 <= it <= 500, "Enter a distance from 0.1 to 500."
 
 pub type PaceSeconds = Int where 60 <= it < 3600
 

@@ -1,6 +1,6 @@
 // A relay, as it's saved. A form shows the message that follows each `where`.
 import unicode
-import ../share/units { Pace, Unit }
+import ../share/units { Distance, Pace, Unit }
 
 pub type Name = Text
   where not it.is_blank() and it.char_count() <= 100, "Enter a name of up to 100 characters."
@@ -24,8 +24,20 @@ pub data Teammate {
   account_id: Text? = none,  // The captain can list people who haven't joined, or never will.
 }
 
-pub data Relay { plan: Plan, captain_account_id: Text, invitation_code: Text, team: List<Teammate> }
-  where is_valid_team(team, captain_account_id)
+pub const max_legs = 200
+
+pub type Place = Text where it.char_count() <= 100, "Keep the place to 100 characters."
+
+// `place` is where the leg ends, and may be blank.
+pub data Leg { id: Text, place: Place, distance: Distance, runner_id: Text? }
+
+pub data Relay {
+  plan: Plan,
+  captain_account_id: Text,
+  invitation_code: Text,
+  team: List<Teammate>,
+  legs: List<Leg> = [],
+} where is_valid_team(team, captain_account_id)
 
 // The captain is on the team, and nobody is on it twice.
 fn is_valid_team(team: [Teammate], captain_account_id: Str) -> Bool {

@@ -4,11 +4,12 @@ import ./relay { Relay, Teammate }
 // Someone who isn't the captain may join, leave and set their own pace.
 pub fn teammate_may_change(account_id: Str, was: Relay, now: Relay) -> Bool {
   // A new field won't compile until it's listed here.
-  Relay { plan, captain_account_id, invitation_code, team } = now
+  Relay { plan, captain_account_id, invitation_code, team, legs } = now
   (was.has_member(account_id) or now.has_member(account_id))
     and plan == was.plan
     and captain_account_id == was.captain_account_id
     and invitation_code == was.invitation_code
+    and legs == was.legs
     and changes_only_own_entry(account_id, was.team, team)
 }
 
@@ -31,4 +32,8 @@ fn is_own_edit(account_id: Str, was: Teammate, now: Teammate) -> Bool {
     and was.name == now.name
     and not owners.is_empty()
     and owners.all(owner => owner == account_id)
+}
+
+pub fn runners_are_on_team(relay: Relay) -> Bool {
+  relay.legs.all(leg => leg.runner_id is none or relay.team.any(it => it.id == leg.runner_id))
 }

@@ -79,5 +79,11 @@ pub State is saved_state.Stored {
     })
 
     tx.guard_rule("only the captain changes the relay, or anyone else's entry", only_own_entry)
+
+    runners_are_known = relays.all_changes(before.relays, (id, _, new_row) => {
+      rules.runners_are_on_team(new_row?.read(private_rows.read_as(id)) else return true)
+    })
+
+    tx.guard_rule("every leg's runner is on the team", runners_are_known)
   }
 }

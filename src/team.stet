@@ -59,6 +59,10 @@ export mutation remove(user: User, edit db: State, edit tx: Tx, id: Text, teamma
   var relay = access.relay_for(db, user, id, :captain)
   at = position_of(relay, teammate_id)
   check_is_not_captain(relay, relay.team[at])
+  if relay.legs.any(leg => leg.runner_id == teammate_id) {
+    fail calls.invalid("Give {relay.team[at].name}'s legs to someone else first.")
+  }
+
   removed = relay.team.remove(at)
   if removed.account_id is not none { relay.invitation_code = tx.new_id() }
   db.save(id, relay)

@@ -1,0 +1,115 @@
+// The captain lists the legs, their lengths and who runs each.
+import calls { Edit, Seen }
+import server/backend { Tx, User }
+import ../share/units { Distance }
+import ./access
+import ./pasted_legs
+import ./relay { Leg, max_legs, Name, Place, Relay, Teammate }
+import ./state { State }
+import ./team
+
+pub data LegDetails { place: Place, distance: Distance, runner_id: Text? }
+pub data CourseLeg { key id: Text, number: Int, details: LegDetails }
+
+fn CourseLeg.new(relay: Relay, at: Size) -> CourseLeg {
+  Leg { id, place, distance, runner_id } = relay.legs[at]
+  CourseLeg { id, number: at + 1, details: LegDetails { place, distance, runner_id } }
+}
+
+export query legs(user: User, db: State, id: Text) -> List<CourseLeg> {
+  relay = access.relay_for(db, user, id, :captain)
+  List.filled_by(relay.legs.size, at => CourseLeg(relay, at))
+}
+
+export mutation add_leg(user: User, edit db: State, edit tx: Tx, id: Text, details: LegDetails) {
+  var relay = access.relay_for(db, user, id, :captain)
+  append(edit relay, tx.new_id(), details)
+  db.save(id, relay)
+}
+
+// Adds a leg for each line, and lists any runner who isn't on the team yet.
+export mutation paste_legs(user: User, edit db: State, edit tx: Tx, id: Text, lines: Text) {
+  var relay = access.relay_for(db, user, id, :captain)
+  for pasted in pasted_legs.read(lines) {
+    if pasted.runner is some(name) and relay.teammate_named(name) is none {
+      team.enlist(edit relay, Teammate { id: tx.new_id(), name })
+    }
+
+    runner_id = relay.teammate_named(pasted.runner else "")?.id
+    append(edit relay, tx.new_id(), LegDetails {
+      place: pasted.place,
+      distance: pasted.distance,
+      runner_id,
+    })
+  }
+
+  db.save(id, relay)
+}
+
+export mutation update_leg(
+  user: User,
+  edit db: State,
+  id: Text,
+  leg_id: Text,
+  change: Edit<LegDetails>,
+) -> LegDetails {
+  var relay = access.relay_for(db, user, id, :captain)
+  at = position_of(relay, leg_id)
+  details = change.over(CourseLeg(relay, at).details)
+  relay.legs[at] = new_leg(relay, leg_id, details)
+  db.save(id, relay)
+  details
+}
+
+export mutation remove_leg(user: User, edit db: State, id: Text, seen: Seen<CourseLeg>) {
+  var relay = access.relay_for(db, user, id, :captain)
+  at = position_of(relay, seen.value.id)
+  seen.check_unchanged(CourseLeg(relay, at))
+  _ = relay.legs.remove(at)
+  db.save(id, relay)
+}
+
+// Puts a leg before another, or else last.
+export mutation move_leg(user: User, edit db: State, id: Text, leg_id: Text, before_id: Text?) {
+  var relay = access.relay_for(db, user, id, :captain)
+  from = position_of(relay, leg_id)
+  leg = relay.legs.remove(from)
+  to = if before_id is some(next_id) { position_of(relay, next_id) } else { relay.legs.size }
+  relay.legs.insert(to, leg)
+  db.save(id, relay)
+}
+
+// Has these people take turns at the legs that have no runner.
+export mutation rotate(user: User, edit db: State, id: Text, runner_ids: List<Text>) {
+  var relay = access.relay_for(db, user, id, :captain)
+  if runner_ids.is_empty() { fail calls.invalid("Choose at least one runner.") }
+  for runner_id in runner_ids { _ = team.position_of(relay, runner_id) }
+
+  var turn = 0
+  for edit leg in relay.legs {
+    if leg.runner_id is not none { continue }
+    leg.runner_id = runner_ids[turn]
+    turn = (turn + 1) % runner_ids.size
+  }
+
+  db.save(id, relay)
+}
+
+fn append(edit relay: Relay, leg_id: Str, details: LegDetails) {
+  if relay.legs.size >= max_legs {
+    fail calls.invalid("A relay can have up to {max_legs} legs.")
+  }
+
+  relay.legs.push(new_leg(relay, leg_id, details))
+}
+
+fn new_leg(relay: Relay, id: Str, details: LegDetails) -> Leg {
+  LegDetails { place, distance, runner_id } = details
+  if runner_id is some(teammate_id) { _ = team.position_of(relay, teammate_id) }
+  Leg { id, place, distance, runner_id }
+}
+
+pub fn position_of(relay: Relay, leg_id: Str) -> Size {
+  relay.legs.find_where(leg => leg.id == leg_id)
+    else fail calls.invalid("That leg is no longer on the course.")
+}

@@ -1,0 +1,71 @@
+import server/scenarios
+import ./main { play }
+import ./team { Crew, new_crew, refusal }
+import ./invitations
+
+with scenarios
+
+// Returns the crew, with the ids of its five legs.
+pub fn crew_with_course() -> (Crew, List<Text>) {
+  crew = new_crew()
+  lines = "Mill, 6, Ann\nBridge, 4, Bo\nSchool, 5, Cy\nQuarry, 3, Ann\nPier, 7.5, Bo"
+  crew.ann.send(Server.course.paste_legs(crew.id, lines))
+  leg_ids = crew.ann.send(Server.course.legs(crew.id)).map(leg => leg.id)
+  (crew, leg_ids)
+}
+
+fn places(crew: Crew) -> Text {
+  crew.ann.send(Server.course.legs(crew.id)).map(leg => leg.details.place).join(" ")
+}
+
+test "legs are moved in either direction, and removed only as they were seen" {
+  play(() => {
+    (crew, leg_ids) = crew_with_course()
+    Crew { id, ann, .. } = crew
+    mill_as_first = copy ann.send(Server.course.legs(id))[0]
+    ann.send(Server.course.move_leg(id, leg_ids[0], none))
+    ann.send(Server.course.move_leg(id, leg_ids[3], leg_ids[2]))
+    expect places(crew) == "Bridge Quarry School Pier Mill"
+
+    expect ann.send(Server.course.remove_leg(id, Seen.of(mill_as_first))) fails e
+      and e.code == "changed_elsewhere"
+    ann.send(Server.course.remove_leg(id, Seen.of(ann.send(Server.course.legs(id))[1])))
+    expect places(crew) == "Bridge School Pier Mill"
+    expect refusal(ann, Server.course.move_leg(id, leg_ids[3], none))
+      == "That leg is no longer on the course."
+  })
+}
+
+test "pasting lists new runners once, and adds all of the legs or none" {
+  play(() => {
+    crew = new_crew()
+    Crew { id, code, ann, .. } = crew
+    ann.send(Server.course.paste_legs(id, "A, 1, Di\nB, 1, cy\nC, 1, DI"))
+    expect refusal(ann, Server.course.paste_legs(id, "D, 1, Ed\n".repeat(198)))
+      == "A relay can have up to 200 legs."
+    expect places(crew) == "A B C"
+    expect ann.send(Server.invitations.show(code)).open_places.map(it => it.name) == ["Cy", "Di"]
+  })
+}
+
+test "a rotation fills only the legs that have no runner" {
+  play(() => {
+    Crew { id, ann, bo_id, cy_id, .. } = new_crew()
+    ann.send(Server.course.paste_legs(id, "A, 1\nB, 1, Cy\nC, 1\nD, 1"))
+    ann.send(Server.course.rotate(id, [cy_id, bo_id]))
+    runners = ann.send(Server.course.legs(id)).filter_map(leg => leg.details.runner_id)
+    expect runners == [cy_id, cy_id, bo_id, cy_id]
+  })
+}
+
+test "a leg's runner has to be on the team, and stay on it" {
+  play(() => {
+    Crew { id, ann, cy_id, .. } = crew_with_course().0
+    expect refusal(ann, Server.team.remove(id, cy_id)) == "Give Cy's legs to someone else first."
+    details = LegDetails { place: "", distance: 1.0, runner_id: "nobody" }
+    expect refusal(
+      ann,
+      each(Server.course.add_leg(id, details), Server.course.rotate(id, ["nobody"])),
+    ) == "That person is no longer on the team."
+  })
+}
