@@ -10,6 +10,10 @@ pub type Role = teammate | captain
 
 pub fn is_captain(user: User, relay: Relay) -> Bool { relay.captain_account_id == user.id }
 
+pub fn own_entry(user: User, relay: Relay) -> Teammate {
+  relay.team.first_where(it => it.account_id == user.id) else fail calls.not_found()
+}
+
 // Returns the relay if the user has at least that role in it. A stranger can't tell that it exists.
 pub fn relay_for(db: State, user: User, id: Str, needed: Role) -> Relay {
   claim if succeeds { result.has_member(user.id) }

@@ -9,11 +9,12 @@ import ./state { State }
 import ./team
 
 pub data LegDetails { place: Place, distance: Distance, runner_id: Text? }
-pub data CourseLeg { key id: Text, number: Int, details: LegDetails }
+pub data CourseLeg { key id: Text, number: Int, details: LegDetails, is_finished: Bool }
 
 fn CourseLeg.new(relay: Relay, at: Size) -> CourseLeg {
   Leg { id, place, distance, runner_id } = relay.legs[at]
-  CourseLeg { id, number: at + 1, details: LegDetails { place, distance, runner_id } }
+  details = LegDetails { place, distance, runner_id }
+  CourseLeg { id, number: at + 1, details, is_finished: at < relay.finished_leg_count() }
 }
 
 export query legs(user: User, db: State, id: Text) -> List<CourseLeg> {
@@ -65,6 +66,7 @@ export mutation remove_leg(user: User, edit db: State, id: Text, seen: Seen<Cour
   var relay = access.relay_for(db, user, id, :captain)
   at = position_of(relay, seen.value.id)
   seen.check_unchanged(CourseLeg(relay, at))
+  check_is_unfinished(relay, at)
   _ = relay.legs.remove(at)
   db.save(id, relay)
 }
@@ -75,6 +77,7 @@ export mutation move_leg(user: User, edit db: State, id: Text, leg_id: Text, bef
   from = position_of(relay, leg_id)
   leg = relay.legs.remove(from)
   to = if before_id is some(next_id) { position_of(relay, next_id) } else { relay.legs.size }
+  check_is_unfinished(relay, min(from, to))
   relay.legs.insert(to, leg)
   db.save(id, relay)
 }
@@ -107,6 +110,13 @@ fn new_leg(relay: Relay, id: Str, details: LegDetails) -> Leg {
   LegDetails { place, distance, runner_id } = details
   if runner_id is some(teammate_id) { _ = team.position_of(relay, teammate_id) }
   Leg { id, place, distance, runner_id }
+}
+
+// Handoffs are saved by number, so moving an earlier leg would put one at the wrong exchange.
+fn check_is_unfinished(relay: Relay, at: Size) {
+  if at < relay.finished_leg_count() {
+    fail calls.invalid("Leg {at + 1} has been run, so it has to stay where it is.")
+  }
 }
 
 pub fn position_of(relay: Relay, leg_id: Str) -> Size {

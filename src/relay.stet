@@ -1,6 +1,7 @@
 // A relay, as it's saved. A form shows the message that follows each `where`.
 import unicode
 import ../share/units { Distance, Pace, Unit }
+import ./handoffs { Handoffs }
 
 pub type Name = Text
   where not it.is_blank() and it.char_count() <= 100, "Enter a name of up to 100 characters."
@@ -37,6 +38,7 @@ pub data Relay {
   invitation_code: Text,
   team: List<Teammate>,
   legs: List<Leg> = [],
+  handoffs: Handoffs = Handoffs(),
 } where is_valid_team(team, captain_account_id)
 
 // The captain is on the team, and nobody is on it twice.
@@ -56,3 +58,6 @@ pub fn Relay.teammate(self, id: Str) -> Teammate? { @team.first_where(it => it.i
 pub fn Relay.teammate_named(self, name: Str) -> Teammate? {
   @team.first_where(it => unicode.name_key(it.name) == unicode.name_key(name))
 }
+
+// These lead up to a recorded handoff, whether or not each of their own was reported.
+pub fn Relay.finished_leg_count(self) -> Size { @handoffs.furthest() else 0 }

@@ -57,6 +57,6 @@ export mutation create(user: User, edit db: State, edit tx: Tx, details: Details
     team: [captain],
   }
 
-  db.save(id, relay)
+  db.add(id, relay)
   id
 }

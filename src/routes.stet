@@ -10,6 +10,7 @@ import ./state { database }
 import ./team
 import ./invitations
 import ./course
+import ./reports
 
 // To keep one user from filling the server, add `calls_per_tenant` (`stet doc OVERLOAD`).
 pub fn config() -> http.Config {
@@ -23,6 +24,7 @@ pub fn add(edit router: backend.Router) {
   account.add_routes(edit router)
   relays.add_routes(edit router)
   people.add_routes(edit router)
+  reports.add_routes(edit router)
   reset.add_routes(edit router)
   team.add_routes(edit router)
   course.add_routes(edit router)

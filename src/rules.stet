@@ -1,10 +1,12 @@
 // How a relay may change. `State.rules` holds every mutation to these.
 import ./relay { Relay, Teammate }
+import ./handoffs { Handoffs }
 
-// Someone who isn't the captain may join, leave and set their own pace.
+// Someone who isn't the captain may join, leave and set their own pace. Handoffs have their own
+// rules.
 pub fn teammate_may_change(account_id: Str, was: Relay, now: Relay) -> Bool {
   // A new field won't compile until it's listed here.
-  Relay { plan, captain_account_id, invitation_code, team, legs } = now
+  Relay { plan, captain_account_id, invitation_code, team, legs, handoffs: _ } = now
   (was.has_member(account_id) or now.has_member(account_id))
     and plan == was.plan
     and captain_account_id == was.captain_account_id
@@ -36,4 +38,23 @@ fn is_own_edit(account_id: Str, was: Teammate, now: Teammate) -> Bool {
 
 pub fn runners_are_on_team(relay: Relay) -> Bool {
   relay.legs.all(leg => leg.runner_id is none or relay.team.any(it => it.id == leg.runner_id))
+}
+
+pub fn reports_stand(was: Handoffs, now: Handoffs) -> Bool {
+  was.recorded.all((exchange, handoff) => now.recorded.get(exchange)?.standing == handoff.standing)
+}
+
+// This allows for a watch that's a little fast.
+pub fn has_happened(time: Moment, clock: Moment) -> Bool { time <= clock + 2m }
+
+pub fn new_times_have_happened(was: Handoffs, now: Handoffs, clock: Moment) -> Bool {
+  now.recorded.all((exchange, handoff) => {
+    was.time_at(exchange) == handoff.standing.time or has_happened(handoff.standing.time, clock)
+  })
+}
+
+pub fn finished_legs_stay(was: Relay, now: Relay) -> Bool {
+  count = now.finished_leg_count()
+  count <= min(was.legs.size, now.legs.size)
+    and was.legs[..count].map(leg => leg.id) == now.legs[..count].map(leg => leg.id)
 }

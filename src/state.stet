@@ -3,12 +3,13 @@
 import codec
 import sha256
 import server/members
-import server/private_rows { Private }
+import server/private_rows { Private, read_as }
 import server/saved_state
 import server/store
 import ./relay { Relay }
 import ./roles { Role }
 import ./rules
+import ./handoffs { Handoffs }
 
 // A form shows the message that follows each `where`.
 pub type UserName = Text
@@ -37,6 +38,7 @@ pub type State {
   pub relays: store.Table<Text, Private<Relay>, store.InMemory, RelayIndexes> = store.Table(),
 }
 
+pub fn State.add(edit self, id: Str, take relay: Relay) { @relays.insert(id, Private(id, relay)) }
 pub fn State.save(edit self, id: Str, take relay: Relay) { @relays.put(id, Private(id, relay)) }
 
 pub State is store.Tables
@@ -60,7 +62,7 @@ pub State is saved_state.Stored {
   staff_role = Role.staff.rank()  // The lowest rank for an export that takes `Staff`.
 
   // This runs after every change, whichever mutation, job or sign-up made it. If a rule is broken,
-  // nothing is saved. To add a rule, copy one of these, and test it in state.tests.
+  // nothing is saved. That handoffs rise in time is a rule of their type, in handoffs.stet.
   fn rules(before: State, after: State, edit tx: saved_state.Tx) {
     // A new table won't compile until it's listed here. Give it a rule, or write `name: _`.
     State { names, relays } = after
@@ -71,19 +73,48 @@ pub State is saved_state.Stored {
       only_own_name or tx.role >= Role.staff.rank(),
     )
 
+    first_stands = relays.all_changes(before.relays, (id, old_row, new_row) => {
+      was = old_row?.read(read_as(id)) else return true
+      was.captain_account_id == tx.user_id
+        or (new_row?.read(read_as(id)) is some(now)
+          and rules.reports_stand(was.handoffs, now.handoffs))
+    })
+
+    kept_first_stands = tx.keeps_rule("a report stands until the captain corrects it", first_stands)
+    proved require kept_first_stands
+
     only_own_entry = relays.all_changes(before.relays, (id, old_row, new_row) => {
-      reader = private_rows.read_as(id)
-      was = old_row?.read(reader) else return true
-      if was.captain_account_id == tx.user_id { return true }
-      new_row?.read(reader) is some(relay) and rules.teammate_may_change(tx.user_id, was, relay)
+      was = old_row?.read(read_as(id)) else return true
+      was.captain_account_id == tx.user_id
+        or (new_row?.read(read_as(id)) is some(now)
+          and rules.teammate_may_change(tx.user_id, was, now))
     })
 
     tx.guard_rule("only the captain changes the relay, or anyone else's entry", only_own_entry)
 
+    have_happened = relays.all_changes(before.relays, (id, old_row, new_row) => {
+      now = new_row?.read(read_as(id)) else return true
+      was = old_row?.read(read_as(id))?.handoffs else Handoffs()
+      rules.new_times_have_happened(was, now.handoffs, tx.now)
+    })
+
+    tx.guard_rule("no handoff is recorded before it has happened", have_happened)
+
+    legs_stay = relays.all_changes(before.relays, (id, old_row, new_row) => {
+      now = new_row?.read(read_as(id)) else return true
+      rules.finished_legs_stay(old_row?.read(read_as(id)) else now, now)
+    })
+
+    tx.guard_rule("a recorded handoff stays at its exchange", legs_stay)
+
     runners_are_known = relays.all_changes(before.relays, (id, _, new_row) => {
-      rules.runners_are_on_team(new_row?.read(private_rows.read_as(id)) else return true)
+      rules.runners_are_on_team(new_row?.read(read_as(id)) else return true)
     })
 
     tx.guard_rule("every leg's runner is on the team", runners_are_known)
+
+    // The rules above would skip a row that they couldn't read.
+    is_readable = relays.all_changes(before.relays, (id, _, row) => row is none or row?.owner == id)
+    tx.guard_rule("a relay's row is owned by that relay", is_readable)
   }
 }

@@ -1,0 +1,10 @@
+// What the server and the page both know about exchanges.
+
+// The start and the finish are reported just as the handoffs between them are.
+pub fn name_of(exchange: Int, leg_count: Int) -> Text {
+  if exchange == 0 { return "the start" }
+  if exchange == leg_count { "the finish" } else { "exchange {exchange}" }
+}
+
+// A time that's earlier than this is a slip of the date, or someone trying the button.
+pub fn earliest_time(planned_start: Moment) -> Moment { planned_start - 24h }

@@ -1,0 +1,106 @@
+// Teammates report handoffs, and the captain corrects them.
+import calls { CallError, Seen }
+import tzdata
+import server/backend { Tx, User }
+import ../share/exchanges
+import ./access
+import ./course
+import ./handoffs { Handoff, OutOfOrder, Report }
+import ./relay { Relay }
+import ./rules
+import ./state { State }
+
+// An exchange goes by its leg and not its number, since the captain may just have moved the legs.
+pub type Spot = start | end_of(Text)
+
+pub data Sighting { time: Moment, name: Text }
+
+// All that has been reported at one exchange.
+pub data Record { standing: Sighting, is_corrected: Bool, later: List<Sighting> }
+
+fn Sighting.new(report: Report) -> Sighting { Sighting { time: report.time, name: report.name } }
+
+pub fn Record.new(handoff: Handoff) -> Record {
+  Record {
+    standing: Sighting(handoff.standing),
+    is_corrected: handoff.is_corrected,
+    later: handoff.later.map(it => Sighting(it)),
+  }
+}
+
+// Returns the report that stands instead, if someone got there first.
+export mutation report(
+  user: User,
+  edit db: State,
+  edit tx: Tx,
+  id: Text,
+  spot: Spot,
+  time: Moment,
+) -> Sighting? {
+  var relay = access.relay_for(db, user, id, :teammate)
+  exchange = exchange_at(relay, spot)
+  first = relay.handoffs.recorded.get(exchange).map(it => Sighting(it.standing))
+  new = new_report(relay, user, time, tx.now)
+  relay.handoffs.report(exchange, new) catch other { fail explain(relay, exchange, other) }
+  db.save(id, relay)
+  first
+}
+
+export mutation correct(
+  user: User,
+  edit db: State,
+  edit tx: Tx,
+  id: Text,
+  spot: Spot,
+  seen: Seen<Record>,
+  time: Moment,
+) {
+  var relay = access.relay_for(db, user, id, :captain)
+  exchange = exchange_as_seen(relay, spot, seen)
+  correction = new_report(relay, user, time, tx.now)
+  relay.handoffs.correct(exchange, correction) catch other { fail explain(relay, exchange, other) }
+  db.save(id, relay)
+}
+
+export mutation remove(user: User, edit db: State, id: Text, spot: Spot, seen: Seen<Record>) {
+  var relay = access.relay_for(db, user, id, :captain)
+  relay.handoffs.remove(exchange_as_seen(relay, spot, seen))
+  db.save(id, relay)
+}
+
+fn exchange_at(relay: Relay, spot: Spot) -> Size {
+  if relay.legs.is_empty() { fail calls.invalid("This relay has no legs yet.") }
+  match spot {
+    :start => 0
+    :end_of(leg_id) => course.position_of(relay, leg_id) + 1
+  }
+}
+
+fn exchange_as_seen(relay: Relay, spot: Spot, seen: Seen<Record>) -> Size {
+  exchange = exchange_at(relay, spot)
+  handoff =
+    relay.handoffs.recorded.get(exchange) else fail calls.invalid("That handoff has been removed.")
+  seen.check_unchanged(Record(handoff))
+  exchange
+}
+
+fn new_report(relay: Relay, user: User, time: Moment, now: Moment) -> Report {
+  if not rules.has_happened(time, now) {
+    fail calls.invalid("That time is still to come. Check the date and the time.")
+  }
+
+  if time < exchanges.earliest_time(relay.plan.starts_at) {
+    fail calls.invalid("That's more than a day before the planned start. Check the date.")
+  }
+
+  witness = access.own_entry(user, relay)
+  Report { time: time.round_down(1s), teammate_id: witness.id, name: witness.name }
+}
+
+fn explain(relay: Relay, exchange: Size, other: OutOfOrder) -> CallError {
+  clocks = tzdata.load(relay.plan.zone) else panic("a zone is checked before it's saved")
+  side = if other.exchange < exchange { "after" } else { "before" }
+  name = exchanges.name_of(other.exchange, relay.legs.size)
+  shown_time = clocks.format("%-I:%M:%S %p on %b %-d", other.time)
+  calls.invalid("This has to be {side} {name}, which was recorded at {shown_time}.")
+}

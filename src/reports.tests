@@ -1,0 +1,99 @@
+import tasks
+import time
+import server/scenarios { TestClient, kill, start }
+import ./course { crew_with_course }
+import ./main { play }
+import ./team { only_captain, refusal }
+
+with scenarios
+
+// A time on the day of the race.
+pub fn today(clock: Str) -> Moment {
+  day = time.Date { year: 2027, month: 3, day: 1 }
+  day.at(time.TimeOfDay.parse(clock) else panic("that isn't a time"))
+}
+
+pub fn seen_once(clock: Str, name: Str, is_corrected: Bool = false) -> Seen<Record> {
+  Seen.of(Record { standing: Sighting { time: today(clock), name }, is_corrected, later: [] })
+}
+
+test "a handoff has to fall between its recorded neighbors, even across a gap" {
+  play(() => {
+    (crew, legs) = crew_with_course()
+    _ = crew.bo.send(Server.reports.report(crew.id, :start, today("06:00")))
+    _ = crew.bo.send(Server.reports.report(crew.id, :end_of(legs[4]), today("08:50")))
+    _ = crew.bo.send(Server.reports.report(crew.id, :end_of(legs[0]), today("06:45")))
+    third = Spot.end_of(legs[2])
+    expect refusal(crew.bo, Server.reports.report(crew.id, third, today(each("05:00", "06:45"))))
+      == "This has to be after exchange 1, which was recorded at 6:45:00 AM on Mar 1."
+    expect refusal(crew.bo, Server.reports.report(crew.id, third, today("08:50")))
+      == "This has to be before the finish, which was recorded at 8:50:00 AM on Mar 1."
+    expect crew.bo.send(Server.reports.report(crew.id, third, today("08:00"))) is none
+    expect refusal(
+      crew.ann,
+      Server.reports.correct(crew.id, third, seen_once("08:00", "Bo"), today("08:55")),
+    ) == "This has to be before the finish, which was recorded at 8:50:00 AM on Mar 1."
+  })
+}
+
+test "a time can't be in the future, or long before the race" {
+  play(() => {
+    crew = crew_with_course().0
+    expect refusal(crew.bo, Server.reports.report(crew.id, :start, today("09:03")))
+      == "That time is still to come. Check the date and the time."
+    expect refusal(crew.bo, Server.reports.report(crew.id, :start, today("05:59") - 24h))
+      == "That's more than a day before the planned start. Check the date."
+    expect refusal(crew.bo, Server.reports.report(crew.id, :start, today("09:02"))) == ""
+  })
+}
+
+test "of two reports at once, one stands, and still does after a restart" {
+  play(() => {
+    simulate(only: [], () => {
+      crew = crew_with_course().0
+      witnesses = [(crew.ann, today("06:01")), (crew.bo, today("06:02"))]
+      replies = tasks.map_index(
+        2,
+        i => witnesses[i].0.send(Server.reports.report(crew.id, :start, witnesses[i].1)),
+      )
+      winner = replies.find(none) else panic("neither was first")
+      expect replies[1 - winner]?.time == witnesses[winner].1
+
+      kill()
+      start([])
+      expect crew.bo.send(Server.reports.report(crew.id, :start, today("06:03")))?.time
+        == witnesses[winner].1
+    })
+  })
+}
+
+test "only the captain corrects or removes a handoff, and only as they saw it" {
+  play(() => {
+    crew = crew_with_course().0
+    _ = crew.bo.send(Server.reports.report(crew.id, :start, today("06:10")))
+    correcting = Server.reports.correct(crew.id, :start, seen_once("06:10", "Bo"), today("06:01"))
+    removing = Server.reports.remove(crew.id, :start, seen_once("06:10", "Bo"))
+    expect refusal(crew.bo, correcting) == only_captain
+      and refusal(crew.bo, removing) == only_captain
+
+    crew.ann.send(correcting)
+    expect crew.ann.send(removing) fails e and e.code == "changed_elsewhere"
+    crew.ann.send(Server.reports.remove(crew.id, :start, seen_once("06:01", "Ann", true)))
+    expect refusal(crew.ann, correcting) == "That handoff has been removed."
+    expect crew.bo.send(Server.reports.report(crew.id, :start, today("06:02"))) is none
+  })
+}
+
+test "the legs before a recorded handoff stay where they are" {
+  play(() => {
+    (crew, legs) = crew_with_course()
+    (id, ann) = (crew.id, crew.ann)
+    _ = ann.send(Server.reports.report(id, :end_of(legs[1]), today("07:30")))
+    stays = "Leg 2 has been run, so it has to stay where it is."
+    expect refusal(ann, Server.course.move_leg(id, legs[1], none)) == stays
+    expect refusal(ann, Server.course.move_leg(id, legs[4], legs[1])) == stays
+    expect refusal(ann, Server.course.remove_leg(id, Seen.of(ann.send(Server.course.legs(id))[1])))
+      == stays
+    ann.send(Server.course.move_leg(id, legs[4], legs[2]))
+  })
+}
