@@ -1,0 +1,89 @@
+// How fast each runner is taken to be.
+import ../share/units { Distance, PaceEstimate }
+import ./handoffs { Handoffs }
+import ./relay { Leg, Relay }
+
+// How long the leg at this position took, if the handoffs at both of its ends were recorded.
+pub fn measured_time(handoffs: Handoffs, at: Size) -> Duration? {
+  claim (result is none) == not (handoffs.recorded.has(at) and handoffs.recorded.has(at + 1))
+
+  began = try handoffs.time_at(at)
+  ended = try handoffs.time_at(at + 1)
+  ended - began
+}
+
+// A runner's measured legs, added up. The distance is in hundredths of a unit.
+data Effort { time: Duration = 0s, hundredths: Int = 0 }
+
+fn measured_effort(legs: [Leg], handoffs: Handoffs, runner_id: Str) -> Effort {
+  claim (result.time, result.hundredths) == effort_in_first(legs.size, legs, handoffs, runner_id)
+
+  var effort = Effort {}
+  for at, leg in legs {
+    invariant (effort.time, effort.hundredths) == effort_in_first(at, legs, handoffs, runner_id)
+
+    if leg.runner_id == runner_id and measured_time(handoffs, at) is some(time) {
+      effort.time += time
+      effort.hundredths += leg.distance.units
+    }
+  }
+
+  effort
+}
+
+pub fn estimate(relay: Relay, runner_id: Text?) -> PaceEstimate {
+  // The actual pace is used as soon as one of the runner's legs has both handoffs, and no sooner.
+  claim (result.source is :actual) == (runner_id is some(runner)
+    and any at in 0..relay.legs.size { counts_for(runner, relay.legs, relay.handoffs, at) })
+
+  assumed = PaceEstimate { per_unit: relay.plan.unit.usual_pace, source: :assumed }
+  id = runner_id else return assumed
+  effort = measured_effort(relay.legs, relay.handoffs, id)
+  if effort.hundredths > 0 {
+    return PaceEstimate { per_unit: effort.time * 100 / effort.hundredths, source: :actual }
+  }
+
+  expected = relay.teammate(id)?.pace else return assumed
+  PaceEstimate { per_unit: 1s * expected.seconds, source: :expected }
+}
+
+// This is to the nearest second, and at least one, so that no two exchanges are due at once.
+pub fn time_to_run(distance: Distance, pace: Duration) -> Duration {
+  claim result >= 1s
+
+  max((pace * distance.units / 100 + 500ms).round_down(1s), 1s)
+}
+
+// ## What's proved
+
+spec fn counts_for(runner_id: Str, legs: [Leg], handoffs: Handoffs, at: Int) -> Bool {
+  legs.get(at)?.runner_id == runner_id and handoffs.recorded.has(at) and handoffs.recorded.has(at + 1)
+}
+
+spec fn effort_in_first(count: Int, legs: [Leg], handoffs: Handoffs, runner_id: Str) -> (Duration, Int) {
+  claim result.1 >= 0
+  claim (result.1 > 0) == any at in 0..count { counts_for(runner_id, legs, handoffs, at) }
+
+  if count <= 0 { return (0s, 0) }
+  last = count - 1
+  (time, hundredths) = effort_in_first(last, legs, handoffs, runner_id)
+  if not counts_for(runner_id, legs, handoffs, last) { return (time, hundredths) }
+  (time + (measured_time(handoffs, last) else 0s), hundredths + legs[last].distance.units)
+}
+
+// If a handoff is missing, the legs on either side could have any lengths and any runners, and
+// nobody's measured time or distance would change.
+pub proof fn legs_beside_a_gap_measure_nobody(
+  legs: [Leg],
+  altered: [Leg],
+  handoffs: Handoffs,
+  missing: Size,
+  runner_id: Str,
+  count: Size,
+) {
+  require not handoffs.recorded.has(missing) and altered.size == legs.size
+  require every at in 0..legs.size { at == missing - 1 or at == missing or altered[at] == legs[at] }
+  claim effort_in_first(count, legs, handoffs, runner_id) == effort_in_first(count, altered, handoffs, runner_id)
+
+  if count > 0 { legs_beside_a_gap_measure_nobody(legs, altered, handoffs, missing, runner_id, count - 1) }
+}

@@ -1,0 +1,88 @@
+import time
+import ../share/units { Distance, Pace, PaceEstimate }
+import ./handoffs { Report }
+import ./relay { Leg, Plan, Teammate }
+import ./reports { today }
+
+// Ann expects 8:00 a mile and Bo 9:00. Cy hasn't said, and so is taken to run 10:00.
+pub fn sample_relay(recorded: [(Size, Str)] = []) -> Relay {
+  var relay = Relay {
+    plan: Plan {
+      name: "Coast Relay",
+      starts_at: today("06:00"),
+      zone: "UTC",
+      unit: :miles,
+      lead_minutes: 10,
+    },
+    captain_account_id: "ann",
+    invitation_code: "invitation",
+    team: [
+      Teammate { id: "a", name: "Ann", pace: Pace { seconds: 480 }, account_id: "ann" },
+      Teammate { id: "b", name: "Bo", pace: Pace { seconds: 540 }, account_id: "bo" },
+      Teammate { id: "c", name: "Cy" },
+    ],
+    legs: [
+      leg_to("Mill", 6.0, "a"), leg_to("Bridge", 4.0, "b"), leg_to("School", 5.0, "c"),
+      leg_to("Quarry", 3.0, "a"), leg_to("Pier", 7.5, "b"),
+    ],
+  }
+
+  for (exchange, clock) in recorded { relay.handoffs.report(exchange, report_at(clock)) }
+  relay
+}
+
+pub fn report_at(clock: Str) -> Report {
+  Report { time: today(clock), teammate_id: "b", name: "Bo" }
+}
+
+pub fn leg_to(place: Str, distance: Distance, runner_id: Text?) -> Leg {
+  Leg { id: place, place, distance, runner_id }
+}
+
+fn clocks(relay: Relay) -> Text {
+  exchange_times(relay).map(moment => "{time.time_of_day(moment)}").join(" ")
+}
+
+test "before the start, every exchange is projected from the plan and the expected paces" {
+  expect clocks(sample_relay()) == "06:00:00 06:48:00 07:24:00 08:14:00 08:38:00 09:45:30"
+}
+
+test "a late start moves everything" {
+  expect clocks(sample_relay([(0, "06:05")]))
+    == "06:05:00 06:53:00 07:29:00 08:19:00 08:43:00 09:50:30"
+}
+
+test "a measured leg changes that runner's later legs, and nobody else's" {
+  // Ann ran 7:00 a mile, so her three miles to the quarry now take 21 minutes.
+  expect clocks(sample_relay([(0, "06:00"), (1, "06:42")]))
+    == "06:00:00 06:42:00 07:18:00 08:08:00 08:29:00 09:36:30"
+}
+
+test "several measured legs count by their distance" {
+  // 42 and 30 minutes make 72 for 9 miles. Averaging 7:00 and 10:00 would give 8:30.
+  relay = sample_relay([(0, "06:00"), (1, "06:42"), (3, "08:00"), (4, "08:30")])
+  expect paces.estimate(relay, "a") == PaceEstimate { per_unit: 8m, source: :actual }
+}
+
+test "the legs on either side of a missed handoff measure nobody, until it's reported" {
+  // The 70 minutes are shared 48 to 36, and Ann and Bo keep their expected paces.
+  var relay = sample_relay([(0, "06:00"), (2, "07:10")])
+  expect clocks(relay) == "06:00:00 06:40:00 07:10:00 08:00:00 08:24:00 09:31:30"
+
+  relay.handoffs.report(1, report_at("06:42"))
+  expect clocks(relay) == "06:00:00 06:42:00 07:10:00 08:00:00 08:21:00 09:13:30"
+}
+
+test "the planned start doesn't stand in for a missed one" {
+  expect clocks(sample_relay([(1, "07:00")]))
+    == "06:12:00 07:00:00 07:36:00 08:26:00 08:50:00 09:57:30"
+}
+
+test "a course can be empty, or have a leg with no runner" {
+  var relay = sample_relay()
+  relay.legs = []
+  expect clocks(relay) == "06:00:00"
+  relay.plan.unit = :kilometers
+  relay.legs = [leg_to("Mill", 10.0, none)]
+  expect clocks(relay) == "06:00:00 07:00:00"
+}
