@@ -1,9 +1,10 @@
 // The units that a relay is measured in.
+import time
 
 // `usual_pace` stands in for a runner who hasn't given one.
-pub table Unit | symbol: Str | label: Str | usual_pace: Duration {
-  miles | "mi" | "Miles" | 10m
-  kilometers | "km" | "Kilometers" | 6m
+pub table Unit | symbol: Str | label: Str   | usual_pace: Duration {
+  miles        | "mi"        | "Miles"      | 10m
+  kilometers   | "km"        | "Kilometers" | 6m
 }
 
 pub type Hundredths = Decimal(2)
@@ -11,10 +12,12 @@ pub type Hundredths = Decimal(2)
 // A leg's length, in its relay's unit.
 pub type Distance = Hundredths where 0.1 <= it <= 500, "Enter a distance from 0.1 to 500."
 
+pub fn pace_over(distance: Distance, took: Duration) -> Duration { took * 100 / distance.units }
+
 pub type PaceSource = actual | expected | assumed
 
 // The pace that a runner's remaining legs are projected at.
-pub data PaceEstimate { per_unit: Duration, source: PaceSource }
+pub data PaceEstimate { per_unit: time.Milliseconds, source: PaceSource }
 
 pub type PaceSeconds = Int where 60 <= it < 3600
 

@@ -5,6 +5,8 @@ import server/backend { User }
 import server/private_rows
 import ./relay { Relay, Teammate }
 import ./state { State }
+import ./boards
+import ../share/board { Board }
 
 pub type Role = teammate | captain
 
@@ -55,4 +57,17 @@ pub fn relay_to_join(db: State, code: Str) -> (Text, Relay) {
   }
 
   fail calls.not_found("That invitation no longer works. Ask your captain for a new link.")
+}
+
+// A visitor is given only the board, and never the relay that it's made from.
+pub fn board_to_follow(db: State, code: Str) -> Board {
+  claim before boards.board_of(shown) { shown.family_code == code }
+
+  if db.relays.find(it => it.link, state.link_key(code)) is some((id, stored))
+      and stored.read(private_rows.read_as(id)) is some(relay)
+      and relay.family_code == code {
+    return boards.board_of(relay)
+  }
+
+  fail calls.not_found("That link no longer works. Ask someone on the team for a new one.")
 }

@@ -16,6 +16,7 @@ test "each route keeps users apart" with scenarios {
     :shared("/_calls/account/join"),
     :shared("/_calls/reset/*"),
     :shared_input("/_calls/invitations/*", "code"),
+    :shared_input("/_calls/boards/for_family", "code"),
     :grants_access("/_calls/invitations/accept"),
   ])
 }

@@ -21,6 +21,7 @@ import ./state { database }
 claim never uses private_rows.read_as except [
   access.relay_for,
   access.relay_to_join,
+  access.board_to_follow,
   state.State.rules,
 ]
 

@@ -33,8 +33,9 @@ fn measured_effort(legs: [Leg], handoffs: Handoffs, runner_id: Str) -> Effort {
 
 pub fn estimate(relay: Relay, runner_id: Text?) -> PaceEstimate {
   // The actual pace is used as soon as one of the runner's legs has both handoffs, and no sooner.
-  claim (result.source is :actual) == (runner_id is some(runner)
-    and any at in 0..relay.legs.size { counts_for(runner, relay.legs, relay.handoffs, at) })
+  claim (result.source is :actual)
+    == (runner_id is some(runner)
+      and any at in 0..relay.legs.size { counts_for(runner, relay.legs, relay.handoffs, at) })
 
   assumed = PaceEstimate { per_unit: relay.plan.unit.usual_pace, source: :assumed }
   id = runner_id else return assumed
@@ -57,10 +58,17 @@ pub fn time_to_run(distance: Distance, pace: Duration) -> Duration {
 // ## What's proved
 
 spec fn counts_for(runner_id: Str, legs: [Leg], handoffs: Handoffs, at: Int) -> Bool {
-  legs.get(at)?.runner_id == runner_id and handoffs.recorded.has(at) and handoffs.recorded.has(at + 1)
+  legs.get(at)?.runner_id == runner_id
+    and handoffs.recorded.has(at)
+    and handoffs.recorded.has(at + 1)
 }
 
-spec fn effort_in_first(count: Int, legs: [Leg], handoffs: Handoffs, runner_id: Str) -> (Duration, Int) {
+spec fn effort_in_first(
+  count: Int,
+  legs: [Leg],
+  handoffs: Handoffs,
+  runner_id: Str,
+) -> (Duration, Int) {
   claim result.1 >= 0
   claim (result.1 > 0) == any at in 0..count { counts_for(runner_id, legs, handoffs, at) }
 
@@ -82,8 +90,14 @@ pub proof fn legs_beside_a_gap_measure_nobody(
   count: Size,
 ) {
   require not handoffs.recorded.has(missing) and altered.size == legs.size
-  require every at in 0..legs.size { at == missing - 1 or at == missing or altered[at] == legs[at] }
-  claim effort_in_first(count, legs, handoffs, runner_id) == effort_in_first(count, altered, handoffs, runner_id)
+  require every at in 0..legs.size {
+    at == missing - 1 or at == missing or altered[at] == legs[at]
+  }
 
-  if count > 0 { legs_beside_a_gap_measure_nobody(legs, altered, handoffs, missing, runner_id, count - 1) }
+  claim effort_in_first(count, legs, handoffs, runner_id)
+    == effort_in_first(count, altered, handoffs, runner_id)
+
+  if count > 0 {
+    legs_beside_a_gap_measure_nobody(legs, altered, handoffs, missing, runner_id, count - 1)
+  }
 }

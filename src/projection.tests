@@ -16,6 +16,7 @@ pub fn sample_relay(recorded: [(Size, Str)] = []) -> Relay {
     },
     captain_account_id: "ann",
     invitation_code: "invitation",
+    family_code: "family",
     team: [
       Teammate { id: "a", name: "Ann", pace: Pace { seconds: 480 }, account_id: "ann" },
       Teammate { id: "b", name: "Bo", pace: Pace { seconds: 540 }, account_id: "bo" },

@@ -36,6 +36,7 @@ pub data Relay {
   plan: Plan,
   captain_account_id: Text,
   invitation_code: Text,
+  family_code: Text,
   team: List<Teammate>,
   legs: List<Leg> = [],
   handoffs: Handoffs = Handoffs(),

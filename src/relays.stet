@@ -54,6 +54,7 @@ export mutation create(user: User, edit db: State, edit tx: Tx, details: Details
     plan: details.plan(),
     captain_account_id: user.id,
     invitation_code: tx.new_id(),
+    family_code: tx.new_id(),
     team: [captain],
   }
 

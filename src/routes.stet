@@ -11,6 +11,7 @@ import ./team
 import ./invitations
 import ./course
 import ./reports
+import ./boards
 
 // To keep one user from filling the server, add `calls_per_tenant` (`stet doc OVERLOAD`).
 pub fn config() -> http.Config {
@@ -27,6 +28,7 @@ pub fn add(edit router: backend.Router) {
   reports.add_routes(edit router)
   reset.add_routes(edit router)
   team.add_routes(edit router)
+  boards.add_routes(edit router)
   course.add_routes(edit router)
   invitations.add_routes(edit router)
   backend.add_sign_out(edit router, database)

@@ -6,11 +6,12 @@ import ./handoffs { Handoffs }
 // rules.
 pub fn teammate_may_change(account_id: Str, was: Relay, now: Relay) -> Bool {
   // A new field won't compile until it's listed here.
-  Relay { plan, captain_account_id, invitation_code, team, legs, handoffs: _ } = now
+  Relay { plan, captain_account_id, invitation_code, family_code, team, legs, handoffs: _ } = now
   (was.has_member(account_id) or now.has_member(account_id))
     and plan == was.plan
     and captain_account_id == was.captain_account_id
     and invitation_code == was.invitation_code
+    and family_code == was.family_code
     and legs == was.legs
     and changes_only_own_entry(account_id, was.team, team)
 }

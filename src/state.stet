@@ -24,6 +24,7 @@ pub RelayIndexes is store.Indexes<Text, Private<Relay>> {
   fn add_keys(edit self, _id: Text, stored: Private<Relay>) {
     relay = stored.read_for_index(@member)
     @link.add_unique(link_key(relay.invitation_code))
+    @link.add_unique(link_key(relay.family_code))
     for teammate in relay.team {
       if teammate.account_id is some(account_id) { @member.add(account_id) }
     }

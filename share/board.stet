@@ -1,0 +1,58 @@
+// The board, which the team and its visitors all see. The server works out its times, and the page
+// compares them with the clock.
+import time
+import ./units { Distance, Hundredths, PaceEstimate, Unit }
+
+// A missed handoff wasn't reported, though one further along was.
+pub type TimeSource = recorded | missed | projected
+
+pub data Exchange { key number: Int, place: Text, time: Moment, source: TimeSource }
+
+pub data BoardLeg {
+  key number: Int,
+  distance: Distance,
+  runner: Text?,  // No two teammates have the same name.
+  from: Exchange,
+  to: Exchange,
+  ready_at: Moment,
+  // From the end of the runner's previous leg, if they have one, until `ready_at`.
+  rest: time.Milliseconds?,
+  pace: PaceEstimate,
+  measured_pace: time.Milliseconds?,
+}
+
+pub data Board { name: Text, zone: Text, unit: Unit, planned_start: Moment, legs: List<BoardLeg> }
+
+pub type Stage = finished | under_way | to_come
+
+pub fn BoardLeg.stage(self) -> Stage {
+  if @to.source is not :projected { return :finished }
+  if @from.source is :recorded { :under_way } else { :to_come }
+}
+
+// A witness gets a minute to report a handoff.
+pub fn Exchange.is_overdue(self, now: Moment) -> Bool {
+  @source is :projected and now - @time >= 1m
+}
+
+pub fn Board.exchanges(self) -> List<Exchange> {
+  first = @legs.first() else return []
+  [first.from] + @legs.map(leg => leg.to)
+}
+
+// The first exchange past the furthest recorded one. It's none once the team has finished.
+pub fn Board.next_exchange(self) -> Exchange? {
+  @exchanges().first_where(it => it.source is :projected)
+}
+
+pub fn Board.legs_of(self, runner: Str) -> List<BoardLeg> {
+  @legs.filter(leg => leg.runner == runner)
+}
+
+pub fn Board.next_leg_of(self, runner: Str) -> BoardLeg? {
+  @legs.first_where(leg => leg.runner == runner and leg.stage() is :to_come)
+}
+
+pub fn total_distance(legs: [BoardLeg]) -> Hundredths {
+  Hundredths.units(legs.sum(leg => leg.distance.units))
+}

@@ -1,0 +1,49 @@
+import server/scenarios { anonymous }
+import ./course { crew_with_course }
+import ./main { play }
+import ./projection { leg_to, sample_relay }
+import ./reports { today }
+import ./team { refusal }
+import ./invitations
+
+test "rest runs from the end of a runner's last leg until they have to be ready" {
+  legs = board_of(sample_relay([(0, "06:00"), (1, "06:42")])).legs
+  expect legs[2..].map(leg => leg.ready_at) == [today("07:08"), today("07:58"), today("08:19")]
+  expect legs.map(leg => leg.rest) == [none, none, none, some(76m), some(61m)]
+}
+
+test "two legs in a row leave no rest, and legs with no runner have none to show" {
+  var relay = sample_relay()
+  runners: List<Text?> = ["a", none, none, "a", "a"]
+  relay.legs = runners.map(runner_id => leg_to("", 1.0, runner_id))
+  expect board_of(relay).legs.map(leg => leg.rest) == [none, none, none, some(10m), some(0s)]
+}
+
+test "a missed handoff isn't overdue, and a projected one is after a minute" {
+  shown = board_of(sample_relay([(0, "06:00"), (2, "07:10")]))
+  expect shown.exchanges()[..4].map(it => it.source) == [:recorded, :missed, :recorded, :projected]
+  expect shown.legs.all(leg => leg.measured_pace is none)
+  expect overdue(shown, "08:00:59") == [] and overdue(shown, "08:01") == [3]
+  expect overdue(shown, "09:00") == [3, 4]
+}
+
+fn overdue(shown: Board, clock: Str) -> List<Int> {
+  shown.exchanges().filter(it => it.is_overdue(today(clock))).map(it => it.number)
+}
+
+test "the family link shows the team's board until it's replaced, and does nothing else"
+    with scenarios {
+  play(() => {
+    crew = crew_with_course().0
+    code = crew.bo.send(Server.boards.family_code(crew.id))
+    expect anonymous().send(Server.boards.for_family(code))
+      == crew.bo.send(Server.boards.for_team(crew.id)).board
+    expect crew.bo.send(Server.invitations.show(code)) fails e and e.kind is :not_found
+
+    crew.ann.send(Server.boards.replace_family_link(crew.id))
+    for wrong_code in [code, crew.code, crew.id, ""] {
+      expect refusal(anonymous(), Server.boards.for_family(wrong_code))
+        == "That link no longer works. Ask someone on the team for a new one."
+    }
+  })
+}
