@@ -30,6 +30,15 @@ pub fn BoardLeg.stage(self) -> Stage {
   if @from.source is :recorded { :under_way } else { :to_come }
 }
 
+// How far along its runner should be by now.
+pub fn BoardLeg.percent_run(self, now: Moment) -> Int {
+  match @stage() {
+    :finished => 100
+    :under_way => ((now - @from.time) * 100 / max(@to.time - @from.time, 1s)).clamp(0, 100)
+    :to_come => 0
+  }
+}
+
 // A witness gets a minute to report a handoff.
 pub fn Exchange.is_overdue(self, now: Moment) -> Bool {
   @source is :projected and now - @time >= 1m

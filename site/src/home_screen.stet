@@ -52,8 +52,8 @@ view NewRelay() at "/new" in AccountLayout {
     edits={edit @draft}
     key={1}
     on.submit={
-      _ = await Server.relays.create(form)
-      router.push("/")
+      id = await Server.relays.create(form)
+      router.push("/relays/{id}")
     }
   >
     <DetailsFields details={edit @draft}/>

@@ -1,0 +1,63 @@
+// The board, as the team sees it and as their visitors do.
+import icons { Icon }
+import locale
+import ../../share/board { Board, total_distance }
+import ../../src/boards
+import ./layout { Brand, Layout }
+import ./relay_layout { RelayLayout }
+import ./scoreboard { Scoreboard }
+import ./warnings { Warnings }
+import ./wording
+
+view TeamBoardScreen(id: Text) at "/relays/{id}" in RelayLayout {
+  live team_board = await Server.boards.for_team(id)
+  live board = @team_board.board
+
+  <Heading board={@board}/>
+  if @board.legs.is_empty() {
+    <NoLegs/>
+  } else {
+    <Scoreboard board={@board}/>
+    <Warnings board={@board}/>
+  }
+}
+
+view FamilyScreen(code: Text) at "/follow/{code}" in Layout {
+  live board = await Server.boards.for_family(code)
+
+  task live { await Server.follow_changes() }
+
+  <div class="shell">
+    <header><Brand/></header>
+    <main class="flow">
+      <Heading board={@board}/>
+      if @board.legs.is_empty() {
+        <NoLegs/>
+      } else {
+        <Scoreboard board={@board}/>
+        <Warnings board={@board}/>
+      }
+    </main>
+  </div>
+}
+
+view Heading(board: Board) {
+  live facts: List<Text> = [
+    locale.moment_date(board.planned_start, zone: board.zone),
+    board.legs.size.with_noun("leg", "legs"),
+    wording.distance(total_distance(board.legs), board.unit),
+    "{(board.zone.cut_last('/').1 else board.zone).replace("_", " ")} time",
+  ]
+
+  <title>{board.name}</title>
+  <hgroup><h1>{board.name}</h1><p>{@facts.join(" · ")}</p></hgroup>
+}
+
+view NoLegs(children: view()) {
+  <div class="empty">
+    <Icon name={icons.route}/>
+    <h2>"No legs yet"</h2>
+    <p>"The times will appear here once the captain has listed the course."</p>
+    children()
+  </div>
+}

@@ -1,0 +1,95 @@
+// The top of the board, which says who is up next and how far the team has got.
+import ../../share/board { Board, BoardLeg, Exchange, total_distance }
+import ./clock
+import ./wording
+
+pub view Scoreboard(board: Board, children: view()) {
+  first = board.legs.first() else return
+  last = board.legs.last() else return
+
+  <div class="dark scoreboard">
+    <div class="headline">
+      if board.legs.first_where(leg => leg.stage() is :to_come) is some(leg) {
+        <NextUp board={board} leg={leg}/>
+      } else if last.stage() is :under_way {
+        <LastLeg board={board} leg={last}/>
+      } else {
+        <Finished board={board} start={first.from} finish={last.to}/>
+      }
+    </div>
+    children()
+    <Progress board={board} finish={last.to}/>
+  </div>
+}
+
+view NextUp(board: Board, leg: BoardLeg) {
+  distance = wording.distance(leg.distance, board.unit)
+  leaves = wording.time(board, leg.from.time, clock.now)
+
+  <Figure
+    label="Next runner up"
+    value={wording.runner(leg)}
+    note="Leg {leg.number}, {distance} from {wording.place(board, leg.from)}"
+  />
+  <Figure
+    label="Ready by"
+    value={wording.time(board, leg.ready_at, clock.now)}
+    note="{wording.countdown(leg.ready_at, clock.now)} · off at {leaves}"
+  />
+}
+
+view LastLeg(board: Board, leg: BoardLeg) {
+  <Figure
+    label="Last leg"
+    value={wording.runner(leg)}
+    note="Running to {wording.place(board, leg.to)}"
+  />
+  <Figure
+    label="Expected at"
+    value={wording.time(board, leg.to.time, clock.now)}
+    note="Be there to cheer"
+  />
+}
+
+view Finished(board: Board, start: Exchange, finish: Exchange) {
+  <Figure label="Finished" value={wording.time(board, finish.time, clock.now)} note={finish.place}/>
+  <Figure
+    label="Total time"
+    value={wording.span(finish.time - start.time)}
+    note={if start.source is :recorded { "Well run, everyone" } else { "From an estimated start" }}
+  />
+}
+
+view Figure(label: Str, value: Str, note: Str) {
+  <dl><dt>{label}</dt><dd class="value">{value}</dd><dd class="muted">{note}</dd></dl>
+}
+
+view Progress(board: Board, finish: Exchange) {
+  live finished = board.legs.filter(leg => leg.stage() is :finished)
+
+  <div class="progress">
+    <div class="strip" role="img" aria-label="{@finished.size} of {board.legs.size} legs run">
+      for leg in board.legs {
+        <span
+          class={leg.stage().name}
+          class.missed={leg.to.source is :missed}
+          style.flex-grow={leg.distance.units}
+        >
+          <span style.width="{leg.percent_run(clock.now)}%"></span>
+        </span>
+      }
+    </div>
+    <div class="captions">
+      if board.legs.first_where(leg => leg.stage() is :under_way) is some(leg) {
+        <p>
+          <b>{wording.runner(leg)}</b>
+          " set off on leg {leg.number} at {wording.time(board, leg.from.time, clock.now)}"
+        </p>
+      }
+      <p><b>{wording.distance(total_distance(@finished), board.unit)}</b>" done"</p>
+      if finish.source is :projected {
+        <p>"Projected finish "<b>{wording.time(board, finish.time, clock.now)}</b></p>
+      }
+    </div>
+  </div>
+}

@@ -1,0 +1,57 @@
+// How times, paces and places are written.
+import locale
+import ../../share/board { Board, BoardLeg, Exchange }
+import ../../share/exchanges
+import ../../share/units { Hundredths, Unit }
+
+// A time on the race's clocks, with its day unless that's today.
+pub fn time(board: Board, at: Moment, now: Moment) -> Text {
+  of_day = locale.moment_time(at, zone: board.zone)
+  day = locale.local_date(at, zone: board.zone) else return of_day
+  if day == locale.local_date(now, zone: board.zone) { return of_day }
+
+  // A weekday is enough until the race is long enough to have two of them.
+  if (at - board.planned_start).abs() >= 24h * 6 {
+    return "{locale.date(day, :month_and_day)}, {of_day}"
+  }
+
+  "{locale.weekday_name(day.weekday(), short: true)} {of_day}"
+}
+
+// This rounds down, so that nobody is promised more rest than they have.
+pub fn span(length: Duration) -> Text {
+  minutes = length / 1m
+  if minutes >= 48 * 60 { return "{minutes / (24 * 60)} d {minutes / 60 % 24} h" }
+  if minutes >= 60 { "{minutes / 60} h {minutes % 60} min" } else { "{minutes} min" }
+}
+
+expect [span(119s), span(1h), span(47h + 59m), span(51h)]
+  == ["1 min", "1 h 0 min", "47 h 59 min", "2 d 3 h"]
+
+pub fn countdown(ready_at: Moment, now: Moment) -> Text {
+  if ready_at - now < 1m { "Be ready now" } else { "in {span(ready_at - now)}" }
+}
+
+pub fn pace(per_unit: Duration, unit: Unit) -> Text {
+  seconds = (per_unit + 500ms).seconds()
+  "{seconds / 60}:{(seconds % 60).zero_pad(2)}/{unit.symbol}"
+}
+
+expect pace(479.6s, :miles) == "8:00/mi"
+
+pub fn distance(length: Hundredths, unit: Unit) -> Text {
+  "{locale.number(F64(length.units) / 100.0)} {unit.symbol}"
+}
+
+pub fn runner(leg: BoardLeg) -> Text { leg.runner else "Unassigned" }
+
+pub fn exchange(board: Board, number: Int) -> Text {
+  if number == 0 { return "Start" }
+  if number == board.legs.size { "Finish" } else { "Exchange {number}" }
+}
+
+// An exchange in the middle of a sentence, as in "exchange 3 (Mill Creek)".
+pub fn place(board: Board, at: Exchange) -> Text {
+  name = exchanges.name_of(at.number, board.legs.size)
+  if at.place.is_blank() { name } else { "{name} ({at.place})" }
+}

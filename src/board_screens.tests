@@ -1,0 +1,93 @@
+// Reads the board back from the page. Each expected figure was worked out by hand.
+import calls { Edit }
+import test_tabs { BrowserTab, css, open_tab }
+import server/scenarios { becomes_true, wait }
+import ../share/units { Pace }
+import ./boards
+import ./course { crew_with_course }
+import ./main { play }
+import ./reports { today }
+import ./team { Crew, new_crew }
+
+with scenarios
+with test_tabs
+
+// The legs are Ann's 6 miles, Bo's 4, Cy's 5, Ann's 3 and Bo's 7.5. Bo expects 9:00 a mile, and
+// the others are taken to run 10:00.
+pub fn race_with(recorded: [(Size, Str)]) -> Crew {
+  crew = crew_with_course().0
+  _ = crew.bo.send(Server.team.set_pace(crew.id, crew.bo_id, Edit<Pace?>.of(none, Pace {
+    seconds: 540,
+  })))
+
+  for (exchange, clock) in recorded { bo_reports(crew, exchange, clock) }
+  crew
+}
+
+pub fn bo_reports(crew: Crew, exchange: Size, clock: Str) {
+  logs = crew.bo.send(Server.boards.for_team(crew.id)).logs
+  _ = crew.bo.send(Server.reports.report(crew.id, logs[exchange].spot, today(clock)))
+}
+
+fn visitor_tab(crew: Crew) -> BrowserTab {
+  open_tab("/follow/{crew.ann.send(Server.boards.family_code(crew.id))}")
+}
+
+fn headline(tab: BrowserTab) -> List<Text> { tab.texts(css(".headline dd")) }
+
+test "the board says who is up next, when, and how far the team has got" {
+  play(() => {
+    crew = race_with([(0, "08:00"), (1, "08:42")])
+    tab = if each(true, false) { visitor_tab(crew) } else { crew.bo.open_tab("/relays/{crew.id}") }
+    expect tab.is_visible("Mar 1, 2027 · 5 legs · 25.5 mi · UTC time")
+    expect headline(tab)
+      == ["Cy", "Leg 3, 5 mi from exchange 2 (Bridge)", "9:08 AM", "in 7 min · off at 9:18 AM"]
+    expect tab.texts(css(".captions p"))
+      == ["Bo set off on leg 2 at 8:42 AM", "6 mi done", "Projected finish 11:36 AM"]
+
+    for (leg, length, percent) in [(1, 600, 100), (2, 400, 50), (5, 750, 0)] {
+      segment = ".strip > :nth-child({leg})"
+      expect tab.attribute(css(segment), "style") == "flex-grow: {length};"
+      expect tab.attribute(css("{segment} > span"), "style") == "width: {percent}%;"
+    }
+  })
+}
+
+test "a visitor sees which handoff should have been reported, until one is" {
+  play(() => {
+    crew = race_with([(0, "08:01")])
+    tab = visitor_tab(crew)
+    expect tab.count(css(".alert")) == 0
+    wait(3m + 5s)
+    expect tab.texts(css(".alert"))
+      == ["No word from exchange 1 (Mill). It was due at 9:01 AM, 2 min ago."]
+    bo_reports(crew, 1, "09:02")
+    expect becomes_true(5s, () => tab.count(css(".alert")) == 0 and headline(tab)[0] == "Cy")
+  })
+}
+
+test "missed handoffs are told apart from overdue ones" {
+  play(() => {
+    expect visitor_tab(race_with([(2, "07:30")])).texts(css(".alert")) == [
+      "No word from exchange 3 (School). It was due at 8:20 AM, 40 min ago. By now the team should have reached exchange 4 (Quarry).",
+      "Nobody reported the start or exchange 1. The legs on either side don't count toward anyone's pace.",
+    ]
+  })
+}
+
+test "the last leg and the finish have headlines of their own" {
+  play(() => {
+    crew = race_with([(0, "05:10"), (4, "08:00")])
+    tab = visitor_tab(crew)
+    expect headline(tab) == ["Bo", "Running to the finish (Pier)", "9:07 AM", "Be there to cheer"]
+    bo_reports(crew, 5, "08:59")
+    expect becomes_true(
+      5s,
+      () => headline(tab) == ["8:59 AM", "Pier", "3 h 49 min", "Well run, everyone"],
+    )
+  })
+}
+
+test "a relay with no legs says so" {
+  play(() => { expect visitor_tab(new_crew()).is_visible("No legs yet") })
+}
