@@ -1,5 +1,6 @@
 // The board, which the team and its visitors all see. The server works out its times, and the page
 // compares them with the clock.
+import fields
 import time
 import ./units { Distance, Hundredths, PaceEstimate, Unit }
 
@@ -7,6 +8,8 @@ import ./units { Distance, Hundredths, PaceEstimate, Unit }
 pub type TimeSource = recorded | missed | projected
 
 pub data Exchange { key number: Int, place: Text, time: Moment, source: TimeSource }
+
+pub Exchange is fields.Fields
 
 pub data BoardLeg {
   key number: Int,

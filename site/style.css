@@ -16,3 +16,15 @@
 .sign-in-again > .row { order: -1 }
 .sign-in-again::backdrop { background: var(--background) }
 fieldset[name=code] { display: contents }
+
+/* The cells of the tables. */
+.two-lines { display: grid; min-width: 0; font-variant-numeric: tabular-nums; line-height: 1.35 }
+.two-lines > span { font-weight: 600 }
+.two-lines > small { color: var(--muted-foreground); font-weight: 400 }
+.runner { display: flex; gap: 0.6rem; align-items: center }
+.schedule tr:has(.me) { --row-background: var(--selected) }
+.schedule td.wrap { min-width: 0; padding-block: 0.55rem }
+
+@media (max-width: 40rem) {
+  .schedule :is(td, th):not(:first-child) { padding-inline: 0.3rem }
+}

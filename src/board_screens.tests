@@ -1,6 +1,6 @@
 // Reads the board back from the page. Each expected figure was worked out by hand.
 import calls { Edit }
-import test_tabs { BrowserTab, css, open_tab }
+import test_tabs { BrowserTab, css, open_blank_tab, open_tab }
 import server/scenarios { becomes_true, wait }
 import ../share/units { Pace }
 import ./boards
@@ -29,9 +29,11 @@ pub fn bo_reports(crew: Crew, exchange: Size, clock: Str) {
   _ = crew.bo.send(Server.reports.report(crew.id, logs[exchange].spot, today(clock)))
 }
 
-fn visitor_tab(crew: Crew) -> BrowserTab {
-  open_tab("/follow/{crew.ann.send(Server.boards.family_code(crew.id))}")
+fn family_link(crew: Crew) -> Text {
+  "/follow/{crew.ann.send(Server.boards.family_code(crew.id))}"
 }
+
+fn visitor_tab(crew: Crew) -> BrowserTab { open_tab(family_link(crew)) }
 
 fn headline(tab: BrowserTab) -> List<Text> { tab.texts(css(".headline dd")) }
 
@@ -90,4 +92,59 @@ test "the last leg and the finish have headlines of their own" {
 
 test "a relay with no legs says so" {
   play(() => { expect visitor_tab(new_crew()).is_visible("No legs yet") })
+}
+
+pub fn cells(tab: BrowserTab) -> List<Text> { tab.texts(css("tbody .two-lines")) }
+
+test "the tables give each ready time, rest and pace" {
+  play(() => {
+    crew = race_with([(0, "08:00"), (1, "08:42")])
+    tab = crew.bo.open_tab("/relays/{crew.id}")
+    expect cells(tab) == [
+      "Exchange 2 Bridge",
+      "Cy Leg 3, 5 mi",
+      "9:08 AM off at 9:18 AM",
+      "Exchange 3 School",
+      "Ann Leg 4, 3 mi after 1 h 16 min of rest",
+      "9:58 AM off at 10:08 AM",
+      "Exchange 4 Quarry",
+      "Bo Leg 5, 7.5 mi after 1 h 1 min of rest",
+      "10:19 AM off at 10:29 AM",
+      "Finish Pier",
+      "11:36 AM expected in",
+    ]
+    tab.click("Runners")
+    expect cells(tab) == [
+      "Bo Running leg 2", "9:00/mi expected", "10:19 AM Leg 5 · in 1 h 18 min",
+      "Cy 0 of 1 done", "10:00/mi assumed", "9:08 AM Leg 3 · in 7 min",
+      "Ann 1 of 2 done", "7:00/mi actual", "9:58 AM Leg 4 · in 57 min",
+    ]
+  })
+}
+
+test "the legs beside a missed handoff are shown as not measured" {
+  play(() => {
+    tab = visitor_tab(race_with([(0, "06:00"), (2, "07:20"), (3, "08:02:30")]))
+    expect tab.texts(css("tbody .row:has(.badge) .two-lines")) == ["Exchange 4 Quarry"]
+    tab.click("So far")
+    expect cells(tab) == [
+      "Exchange 3 School", "Cy 5 mi at 8:30/mi", "8:02 AM",
+      "Exchange 2 Bridge", "Bo 4 mi, not measured", "7:20 AM",
+      "Exchange 1 Mill", "Ann 6 mi, not measured", "Not reported about 6:50 AM",
+      "Start", "6:00 AM",
+    ]
+  })
+}
+
+test "a visitor abroad sees the time at the roadside, with its day if that isn't today" {
+  play(() => {
+    address = family_link(race_with([(0, "08:00")]))
+    tab = open_blank_tab()
+    tab.set_time_zone("Asia/Tokyo")
+    tab.visit(address)
+    expect headline(tab)[2] == "8:50 AM"
+    tab.close()
+    wait(16h)
+    expect headline(open_tab(address))[2] == "Mon 8:50 AM"
+  })
 }

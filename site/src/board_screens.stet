@@ -8,6 +8,7 @@ import ./relay_layout { RelayLayout }
 import ./scoreboard { Scoreboard }
 import ./warnings { Warnings }
 import ./wording
+import ./schedule { Schedule }
 
 view TeamBoardScreen(id: Text) at "/relays/{id}" in RelayLayout {
   live team_board = await Server.boards.for_team(id)
@@ -19,6 +20,7 @@ view TeamBoardScreen(id: Text) at "/relays/{id}" in RelayLayout {
   } else {
     <Scoreboard board={@board}/>
     <Warnings board={@board}/>
+    <Schedule board={@board} me={@team_board.my_name}/>
   }
 }
 
@@ -36,6 +38,7 @@ view FamilyScreen(code: Text) at "/follow/{code}" in Layout {
       } else {
         <Scoreboard board={@board}/>
         <Warnings board={@board}/>
+        <Schedule board={@board}/>
       }
     </main>
   </div>

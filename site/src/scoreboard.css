@@ -14,3 +14,4 @@ dd { margin: 0; overflow-wrap: anywhere }
 .strip > .under_way > span { background: var(--foreground) }
 .captions { display: flex; flex-wrap: wrap; justify-content: space-between; gap: 0.15rem 1.5rem; color: var(--muted-foreground) }
 .captions b { color: var(--foreground) }
+.captions p { margin: 0 }

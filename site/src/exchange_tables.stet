@@ -1,0 +1,104 @@
+// The exchanges that are still to come, and the ones that have been passed.
+import extra/data_table
+import ../../share/board { Board, BoardLeg, Exchange }
+import ./cells { column, Runner, TwoLines, whole_table }
+import ./clock
+import ./wording
+
+pub view UpcomingTable(board: Board, me: Text?, buttons: view(Exchange)) {
+  live rows = board.exchanges().filter(it => it.source is :projected)
+  live columns = [
+    column("exchange", "Where"), column("runner", "Who goes"), column("time", "Ready by"),
+  ] + button_column(me)
+  live table = data_table.table(@rows, it => "{it.number}", @columns, whole_table)
+
+  <data_table.Table table={@table} label="Exchanges to come" empty="The race is run." cards={false}>
+    view cell(exchange, field) {
+      if field == "actions" {
+        buttons(exchange)
+      } else {
+        <UpcomingCell board={board} me={me} exchange={exchange} field={field}/>
+      }
+    }
+  </data_table.Table>
+}
+
+view UpcomingCell(board: Board, me: Text?, exchange: Exchange, field: Str) {
+  due = wording.time(board, exchange.time, clock.now)
+
+  match (field, board.legs.get(exchange.number)) {
+    ("exchange", _) => <Where board={board} exchange={exchange}/>
+    ("runner", some(leg)) => <Runner
+      name={wording.runner(leg)}
+      note={outgoing_note(board, leg)}
+      me={me}
+    />
+    ("time", some(leg)) => <TwoLines
+      main={wording.time(board, leg.ready_at, clock.now)}
+      note="off at {due}"
+    />
+    ("time", none) => <TwoLines main={due} note="expected in"/>
+    else => {}
+  }
+}
+
+fn outgoing_note(board: Board, leg: BoardLeg) -> Text {
+  rest = leg.rest.map(it => " after {wording.span(it)} of rest") else ""
+  "Leg {leg.number}, {wording.distance(leg.distance, board.unit)}{rest}"
+}
+
+// The latest comes first.
+pub view PassedTable(board: Board, me: Text?, buttons: view(Exchange)) {
+  live rows = board.exchanges().filter(it => it.source is not :projected).reversed()
+  live columns = [
+    column("exchange", "Where"), column("runner", "Who came in"), column("time", "When"),
+  ] + button_column(me)
+  live table = data_table.table(@rows, it => "{it.number}", @columns, whole_table)
+
+  <data_table.Table
+    table={@table}
+    label="Exchanges so far"
+    empty="Nothing has been reported yet."
+    cards={false}
+  >
+    view cell(exchange, field) {
+      if field == "actions" {
+        buttons(exchange)
+      } else {
+        <PassedCell board={board} me={me} exchange={exchange} field={field}/>
+      }
+    }
+  </data_table.Table>
+}
+
+view PassedCell(board: Board, me: Text?, exchange: Exchange, field: Str) {
+  time = wording.time(board, exchange.time, clock.now)
+
+  match (field, board.legs.get(exchange.number - 1)) {
+    ("exchange", _) => <Where board={board} exchange={exchange}/>
+    ("runner", some(leg)) => <Runner
+      name={wording.runner(leg)}
+      note={incoming_note(board, leg)}
+      me={me}
+    />
+    ("time", _) if exchange.source is :missed => <TwoLines main="Not reported" note="about {time}"/>
+    ("time", _) => <TwoLines main={time}/>
+    else => {}
+  }
+}
+
+fn incoming_note(board: Board, leg: BoardLeg) -> Text {
+  pace = leg.measured_pace.map(it => " at {wording.pace(it, board.unit)}") else ", not measured"
+  "{wording.distance(leg.distance, board.unit)}{pace}"
+}
+
+view Where(board: Board, exchange: Exchange) {
+  <div class="row">
+    <TwoLines main={wording.exchange(board, exchange.number)} note={exchange.place}/>
+    if exchange.is_overdue(clock.now) { <span class="badge warning">"Overdue"</span> }
+  </div>
+}
+
+fn button_column(me: Text?) -> List<data_table.Column> {
+  if me is none { [] } else { [data_table.actions_column("Report")] }
+}
