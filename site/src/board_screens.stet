@@ -9,18 +9,33 @@ import ./scoreboard { Scoreboard }
 import ./warnings { Warnings }
 import ./wording
 import ./schedule { Schedule }
+import ./handoff_dialog { HandoffDialog, Opened }
+import ./reporting { Disputes, ExchangeButton, NextHandoffButton }
 
 view TeamBoardScreen(id: Text) at "/relays/{id}" in RelayLayout {
   live team_board = await Server.boards.for_team(id)
   live board = @team_board.board
+  var opened: Opened? = none
 
   <Heading board={@board}/>
   if @board.legs.is_empty() {
     <NoLegs/>
   } else {
-    <Scoreboard board={@board}/>
+    <Scoreboard board={@board}>
+      <NextHandoffButton team_board={@team_board} on.open={@opened = value}/>
+    </Scoreboard>
     <Warnings board={@board}/>
-    <Schedule board={@board} me={@team_board.my_name}/>
+    if @team_board.is_captain {
+      <Disputes team_board={@team_board} on.open={@opened = value}/>
+    }
+    <Schedule board={@board} me={@team_board.my_name}>
+      view buttons(exchange) {
+        <ExchangeButton team_board={@team_board} exchange={exchange} on.open={@opened = value}/>
+      }
+    </Schedule>
+  }
+  if @opened is some(opened) {
+    <HandoffDialog id={id} team_board={@team_board} opened={opened} on.close={@opened = none}/>
   }
 }
 

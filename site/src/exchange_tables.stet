@@ -100,5 +100,9 @@ view Where(board: Board, exchange: Exchange) {
 }
 
 fn button_column(me: Text?) -> List<data_table.Column> {
-  if me is none { [] } else { [data_table.actions_column("Report")] }
+  if me is none {
+    []
+  } else {
+    [data_table.Column { ..data_table.actions_column("Report"), width: none }]
+  }
 }

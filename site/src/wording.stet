@@ -55,3 +55,12 @@ pub fn place(board: Board, at: Exchange) -> Text {
   name = exchanges.name_of(at.number, board.legs.size)
   if at.place.is_blank() { name } else { "{name} ({at.place})" }
 }
+
+pub fn handoff(board: Board, number: Int) -> Text {
+  match (board.legs.get(number - 1), board.legs.get(number)) {
+    (some(incoming), some(outgoing)) => "{runner(incoming)} to {runner(outgoing)}"
+    (none, some(outgoing)) => "{runner(outgoing)} starts"
+    (some(incoming), none) => "{runner(incoming)} finishes"
+    (none, none) => ""
+  }
+}

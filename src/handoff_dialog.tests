@@ -1,0 +1,135 @@
+// Reporting and correcting handoffs, through the page.
+import test_tabs { BrowserTab, css }
+import time
+import server/scenarios { becomes_true, wait }
+import ./board_screens { bo_reports, race_with }
+import ./boards
+import ./main { play }
+import ./relays { Details, details_at }
+import ./reports { today }
+import ./team { Crew }
+import ./account { joined, signed_in }
+import ./course
+
+with scenarios
+with test_tabs
+
+fn standing_time(crew: Crew, exchange: Size) -> Moment? {
+  crew.ann.send(Server.boards.for_team(crew.id)).logs[exchange].record?.standing.time
+}
+
+fn says(tab: BrowserTab, text: Str) -> Bool { tab.has_text(css("body"), text) }
+
+test "a handoff keeps the time of the tap through an outage, and isn't followed by the next" {
+  play(() => {
+    crew = race_with([(0, "08:06")])
+    tab = crew.bo.open_tab("/relays/{crew.id}")
+    tab.set_network(:offline)
+    tab.click("Record: Ann to Bo")
+    expect tab.is_visible("That's 9:00/mi for leg 1.")
+    tab.click("Send time")
+    wait(2m)
+    expect says(tab, "can't be reached") and standing_time(crew, 1) is none
+
+    tab.set_network(:ok)
+    wait(10s)
+    tab.click("Send time")
+    expect standing_time(crew, 1)?.round_down(1m) == today("09:00")
+    expect tab.is_visible("Recorded: Ann to Bo") and not tab.is_visible("Record: Bo to Cy")
+    wait(8m)
+    expect tab.is_visible("Record: Bo to Cy")
+  })
+}
+
+test "a report whose reply is lost isn't taken for a second one" {
+  play(() => {
+    crew = race_with([])
+    tab = crew.bo.open_tab("/relays/{crew.id}")
+    tab.click("Record: Ann starts")
+    tab.set_network(each(:lost_reply(1), :lost_request(1), :repeat(2s)))
+    tab.click("Send time")
+    expect becomes_true(10s, () => tab.is_visible("Start recorded"))
+    wait(5s)
+    expect crew.ann.send(Server.boards.for_team(crew.id)).logs[0].record?.later.size == 0
+  })
+}
+
+test "even the captain's report comes second, until they choose it" {
+  play(() => {
+    crew = race_with([(0, "08:00")])
+    (ann, bo) = (crew.ann.open_tab("/relays/{crew.id}"), crew.bo.open_tab("/relays/{crew.id}"))
+    ann.click("Record: Ann to Bo")
+    ann.type("Time", "08:55:00")
+    bo_reports(crew, 1, "08:50")
+    wait(2s)
+    ann.click("Send time")
+    expect ann.is_visible("Bo's 8:50:00 AM stands. The captain can see your time too.")
+    expect says(ann, "Bo's 8:50:00 AM stands over Ann's 8:55:00 AM.")
+    expect standing_time(crew, 1) == today("08:50") and not bo.is_visible("Settle exchange 1")
+
+    wait(1s)
+    ann.click("Settle exchange 1")
+    ann.click("Use Ann's")
+    expect standing_time(crew, 1) == today("08:55") and not ann.is_visible("Settle exchange 1")
+  })
+}
+
+test "a missed handoff is typed in afterward, and a time that's out of order is explained" {
+  play(() => {
+    crew = race_with([(0, "06:00"), (2, "08:00")])
+    tab = crew.bo.open_tab("/relays/{crew.id}")
+    tab.click("So far")
+    expect not tab.is_visible("Correct the start")
+    tab.click("Report exchange 1")
+    expect tab.value("Time") == ""
+    tab.type("Time", "08:30:00")
+    expect tab.is_visible(
+      "That's 25:00/mi for leg 1. Is this the right time, and the right exchange?"
+    )
+    tab.click("Send time")
+    expect says(tab, "This has to be before exchange 2, which was recorded at 8:00:00 AM on Mar 1.")
+    tab.type("Time", "07:00:00")
+    tab.click("Send time")
+    expect standing_time(crew, 1) == today("07:00")
+  })
+}
+
+test "the captain corrects a handoff to the night before, and then removes it" {
+  play(() => {
+    crew = race_with([(0, "06:00")])
+    tab = crew.ann.open_tab("/relays/{crew.id}")
+    tab.click("So far")
+    tab.click("Correct the start")
+    tab.type("Time", "23:50:00")
+    tab.type("Date", "2027-02-28")
+    tab.click("Save time")
+    expect standing_time(crew, 0) == today("00:00") - 10m
+    tab.click("Correct the start")
+    tab.click("Remove")
+    tab.click("Remove it")
+    expect tab.is_visible("Nothing has been reported yet.") and tab.count(css("dialog")) == 0
+  })
+}
+
+test "a time in the hour that the clocks repeat stays in the same one" {
+  play(() => {
+    ann = joined("Ann")
+
+    // At 01:00 UTC on this day, the clocks in Berlin went back from 03:00 to 02:00.
+    day = time.Date { year: 2026, month: 10, day: 25 }
+    id = ann.send(Server.relays.create(Details {
+      ..details_at(1, "Europe/Berlin"),
+      start_date: day,
+    }))
+
+    ann.send(Server.course.paste_legs(id, "Mill, 6, Ann"))
+    half_past_two = day.start_of_day() + each(30m, 90m)
+    _ = ann.send(Server.reports.report(id, :start, half_past_two))
+    tab = ann.open_tab("/relays/{id}")
+    tab.click("So far")
+    tab.click("Correct the start")
+    tab.type("Time", "02:31:00")
+    tab.click("Save time")
+    expect ann.send(Server.boards.for_team(id)).logs[0].record?.standing.time == half_past_two + 1m
+  })
+}
