@@ -6,6 +6,8 @@
 
 .field-pair { display: grid; grid-template-columns: repeat(auto-fit, minmax(9rem, 1fr)); gap: 1rem; align-items: start }
 .refusal { max-width: 34rem; margin: 15vh auto; padding: 1rem; justify-items: center; align-items: center; text-align: center }
+.open-places { display: grid; grid-template-columns: repeat(auto-fill, minmax(9.5rem, 1fr)); gap: 0.5rem }
+.open-places > button { justify-content: start; height: auto; padding: 0.6rem; white-space: normal }
 .relay-card { color: inherit; text-decoration: none }
 .relay-card:hover { border-color: var(--primary) }
 

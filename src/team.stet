@@ -1,10 +1,36 @@
 // The roster: who is on a relay's team, and how fast they expect to run.
 import calls { Edit }
 import server/backend { Tx, User }
-import ../share/units { Pace }
+import ../share/units { Pace, Unit }
 import ./access
 import ./relay { max_teammates, Name, Relay, Teammate }
 import ./state { State }
+
+pub data Entry {
+  key id: Text,
+  name: Name,
+  pace: Pace?,
+  has_joined: Bool,
+  is_captain: Bool,
+  is_me: Bool,
+}
+
+// `is_captain` is about the user.
+pub data Roster { entries: List<Entry>, unit: Unit, is_captain: Bool }
+
+export query roster(user: User, db: State, id: Text) -> Roster {
+  relay = access.relay_for(db, user, id, :teammate)
+  entries = relay.team.map(teammate => Entry {
+    id: teammate.id,
+    name: teammate.name,
+    pace: teammate.pace,
+    has_joined: teammate.account_id is not none,
+    is_captain: teammate.account_id == relay.captain_account_id,
+    is_me: teammate.account_id == user.id,
+  })
+
+  Roster { entries, unit: relay.plan.unit, is_captain: access.is_captain(user, relay) }
+}
 
 export mutation add(user: User, edit db: State, edit tx: Tx, id: Text, name: Name) {
   var relay = access.relay_for(db, user, id, :captain)

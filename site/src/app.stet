@@ -9,6 +9,8 @@ import ./people_screen
 import ./reset_screens
 import ./welcome { Welcome }
 import ./board_screens
+import ./join_screen
+import ./team_screen
 
 // The page's settings, which an ordinary app leaves as they are.
 const config = site.Config {}

@@ -1,0 +1,81 @@
+// The roster and its links, through the page.
+import test_tabs { BrowserTab, css, open_tab }
+import server/scenarios { becomes_true }
+import ./account { join_by_form, joined }
+import ./main { play }
+import ./team { new_crew, not_on_team }
+
+with scenarios
+with test_tabs
+
+fn roster(tab: BrowserTab) -> List<Text> { tab.texts(css(".roster li > div:has(small)")) }
+
+test "a runner follows the invitation, makes an account and says who they are" {
+  play(() => {
+    crew = new_crew()
+    ann = crew.ann.open_tab("/relays/{crew.id}/team")
+    ann.type("Runner's name", "Di")
+    ann.click("Add runner")
+    ann.click("Copy the invitation link")
+    expect (ann.copied() else "").ends_with("/join/{crew.code}")
+    expect ann.count(css(".badge", text: "Not joined")) == 2
+
+    di = open_tab("/join/{crew.code}")
+    join_by_form(di, "Diana")
+    di.click("I'm Di")
+    expect di.address().starts_with("/relays/{crew.id}")
+    joined("Ed").open_tab("/join/{crew.code}").click("Join the team")
+    expect becomes_true(5s, () => roster(ann).size == 5)
+    expect ann.count(css(".badge", text: "Not joined")) == 1
+  })
+}
+
+test "the captain renames someone, sets their pace, and removes them" {
+  play(() => {
+    crew = new_crew()
+    tab = crew.ann.open_tab("/relays/{crew.id}/team")
+    tab.click("Change Cy")
+    tab.click("Rename")
+    tab.type("Name", "Cyrus")
+    tab.click("Save name")
+    tab.click("Change Cyrus")
+    tab.click("Set pace")
+    tab.type("Expected pace, in min:sec per mi", "7:45")
+    tab.click("Save pace")
+    expect roster(tab) == ["Ann No pace yet", "Bo No pace yet", "Cyrus Expects 7:45/mi"]
+    tab.click("Change Cyrus")
+    tab.click("Remove from team")
+    tab.click("Remove")
+    expect roster(tab).size == 2
+  })
+}
+
+test "a teammate can share only the family link, and can leave" {
+  play(() => {
+    crew = new_crew()
+    tab = crew.bo.open_tab("/relays/{crew.id}/team")
+    expect tab.value("Family link").contains("/follow/")
+    expect not tab.is_visible("Copy the invitation link") and not tab.is_visible("Change Cy")
+    tab.click("Change Bo")
+    tab.click("Leave the team")
+    tab.click("Leave")
+    expect tab.is_visible("No relays yet")
+  })
+}
+
+test "an open screen follows what the captain does to its reader" {
+  play(() => {
+    crew = new_crew()
+    (ann, bo) =
+      (crew.ann.open_tab("/relays/{crew.id}/team"), crew.bo.open_tab("/relays/{crew.id}/team"))
+    ann.click("Change Bo")
+    ann.click("Make captain")
+    ann.click("Hand over")
+    scenarios.wait(2s)
+    expect not ann.is_visible("Copy the invitation link")
+    bo.click("Change Ann")
+    bo.click("Take away access")
+    bo.click("Take it away")
+    expect becomes_true(5s, () => ann.is_visible(not_on_team))
+  })
+}
