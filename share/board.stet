@@ -33,6 +33,15 @@ pub fn BoardLeg.stage(self) -> Stage {
   if @from.source is :recorded { :under_way } else { :to_come }
 }
 
+// A runner who is still out on their previous leg doesn't begin to rest until it ends.
+pub fn BoardLeg.rest_left(self, now: Moment) -> Duration {
+  // Nobody who rests for this long is late.
+  claim result <= 0s or now + result <= @ready_at
+
+  until_ready = max(@ready_at - now, 0s)
+  min(until_ready, @rest else until_ready)
+}
+
 // How far along its runner should be by now.
 pub fn BoardLeg.percent_run(self, now: Moment) -> Int {
   match @stage() {

@@ -11,6 +11,7 @@ import ./welcome { Welcome }
 import ./board_screens
 import ./join_screen
 import ./team_screen
+import ./my_legs_screen
 
 // The page's settings, which an ordinary app leaves as they are.
 const config = site.Config {}

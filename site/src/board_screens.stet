@@ -11,6 +11,7 @@ import ./wording
 import ./schedule { Schedule }
 import ./handoff_dialog { HandoffDialog, Opened }
 import ./reporting { Disputes, ExchangeButton, NextHandoffButton }
+import ./my_legs_screen { MyNextLeg }
 
 view TeamBoardScreen(id: Text) at "/relays/{id}" in RelayLayout {
   live team_board = await Server.boards.for_team(id)
@@ -24,6 +25,7 @@ view TeamBoardScreen(id: Text) at "/relays/{id}" in RelayLayout {
     <Scoreboard board={@board}>
       <NextHandoffButton team_board={@team_board} on.open={@opened = value}/>
     </Scoreboard>
+    <MyNextLeg id={id} board={@board} my_name={@team_board.my_name}/>
     <Warnings board={@board}/>
     if @team_board.is_captain {
       <Disputes team_board={@team_board} on.open={@opened = value}/>

@@ -11,7 +11,7 @@ view JoinScreen(code: Text) at "/join/{code}" in AccountLayout {
 
   fn join(newcomer: Newcomer) {
     id = await Server.invitations.accept(code, newcomer)
-    router.replace("/relays/{id}")
+    router.replace("/relays/{id}/me")
   }
 
   fn join_unlisted(name: account.UserName) { await join(:unlisted(name)) }

@@ -16,6 +16,9 @@ pub view RelayLayout(id: Text, children: view()) at "/relays/{id}" in Layout {
         <a href="/relays/{id}" aria-current={if is_open("") { "page" }}>
           <Icon name={icons.timer}/>"Board"
         </a>
+        <a href="/relays/{id}/me" aria-current={if is_open("me") { "page" }}>
+          <Icon name={icons.alarm_clock}/>"My legs"
+        </a>
         <a href="/relays/{id}/team" aria-current={if is_open("team") { "page" }}>
           <Icon name={icons.users}/>"Team"
         </a>

@@ -7,8 +7,8 @@ pub view Scoreboard(board: Board, children: view()) {
   first = board.legs.first() else return
   last = board.legs.last() else return
 
-  <div class="dark scoreboard">
-    <div class="headline">
+  <Panel>
+    view headline() {
       if board.legs.first_where(leg => leg.stage() is :to_come) is some(leg) {
         <NextUp board={board} leg={leg}/>
       } else if last.stage() is :under_way {
@@ -16,9 +16,16 @@ pub view Scoreboard(board: Board, children: view()) {
       } else {
         <Finished board={board} start={first.from} finish={last.to}/>
       }
-    </div>
+    }
     children()
     <Progress board={board} finish={last.to}/>
+  </Panel>
+}
+
+pub view Panel(headline: view(), children: view()) {
+  <div class="dark scoreboard">
+    <div class="headline">headline()</div>
+    children()
   </div>
 }
 
@@ -60,7 +67,7 @@ view Finished(board: Board, start: Exchange, finish: Exchange) {
   />
 }
 
-view Figure(label: Str, value: Str, note: Str) {
+pub view Figure(label: Str, value: Str, note: Str) {
   <dl><dt>{label}</dt><dd class="value">{value}</dd><dd class="muted">{note}</dd></dl>
 }
 

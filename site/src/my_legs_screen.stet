@@ -1,0 +1,126 @@
+// One runner's own race: when to be ready, the rest that leaves, and their pace.
+import icons { Icon }
+import widgets/toasts
+import ../../share/board { Board, BoardLeg }
+import ../../src/boards
+import ../../src/team
+import ./clock
+import ./relay_layout { RelayLayout }
+import ./scoreboard { Figure, Panel }
+import ./team_forms { PaceForm }
+import ./wording
+
+view MyLegsScreen(id: Text) at "/relays/{id}/me" in RelayLayout {
+  live team_board = await Server.boards.for_team(id)
+  live roster = await Server.team.roster(id)
+  live board = @team_board.board
+  live legs = @board.legs_of(@team_board.my_name)
+
+  <title>"My legs"</title>
+  <h1>"My legs"</h1>
+  if @board.next_leg_of(@team_board.my_name) is some(leg) {
+    <Panel>
+      view headline() {
+        <Figure
+          label="Be ready by"
+          value={wording.time(@board, leg.ready_at, clock.now)}
+          note="At {wording.place(@board, leg.from)}"
+        />
+        <Figure
+          label="Rest left"
+          value={wording.span(leg.rest_left(clock.now))}
+          note="Before leg {leg.number}"
+        />
+      }
+    </Panel>
+  }
+  <div class="columns">
+    <div class="wide stack">
+      if @legs.is_empty() {
+        <p class="empty">
+          "You have no legs to run. You can still report handoffs from the board."
+        </p>
+      }
+      for leg in @legs {
+        if leg.rest is some(rest) {
+          <p class="rest"><Icon name={icons.moon}/>"{wording.span(rest)} of rest"</p>
+        }
+        <LegCard board={@board} leg={leg}/>
+      }
+    </div>
+    if @roster.entries.first_where(entry => entry.is_me) is some(entry) {
+      <div>
+        <div class="card stack">
+          <h2>"Your pace"</h2>
+          if @legs.first() is some(leg) { <p class="muted">{pace_note(@board, leg)}</p> }
+          <PaceForm
+            key={entry.id}
+            id={id}
+            entry={entry}
+            unit={@board.unit}
+            on.save={toasts.show("Pace saved", kind: :success)}
+          />
+        </div>
+      </div>
+    }
+  </div>
+}
+
+fn pace_note(board: Board, leg: BoardLeg) -> Text {
+  pace = wording.pace(leg.pace.per_unit, board.unit)
+  match leg.pace.source {
+    :actual => "You've been running {pace}, so the board now goes by that."
+    :expected => "The board goes by {pace} until one of your legs has been measured."
+    :assumed => "The board is guessing {pace}. Everyone after you depends on a better number."
+  }
+}
+
+view LegCard(board: Board, leg: BoardLeg) {
+  <div class="card stack my-leg">
+    <div class="row">
+      <hgroup>
+        <h2>"Leg {leg.number} · {wording.distance(leg.distance, board.unit)}"</h2>
+        <p>"From {wording.place(board, leg.from)} to {wording.place(board, leg.to)}"</p>
+      </hgroup>
+      match leg.stage() {
+        :finished => <span class="badge success end">"Done"</span>
+        :under_way => <span class="badge primary end">"Running"</span>
+        :to_come => {}
+      }
+    </div>
+    <dl>
+      if leg.stage() is :to_come {
+        <Fact label="Ready by" value={wording.time(board, leg.ready_at, clock.now)}/>
+      }
+      for (label, end) in [("Off", leg.from), ("In", leg.to)] key label {
+        word = if end.source is :recorded { "at" } else { "about" }
+        <Fact label="{label} {word}" value={wording.time(board, end.time, clock.now)}/>
+      }
+      if leg.stage() is :finished {
+        <Fact
+          label="Pace"
+          value={leg.measured_pace.map(it => wording.pace(it, board.unit)) else "Not measured"}
+        />
+      }
+    </dl>
+  </div>
+}
+
+view Fact(label: Str, value: Str) { <div><dt>{label}</dt><dd>{value}</dd></div> }
+
+// The line on the team's board that's about its reader.
+pub view MyNextLeg(id: Str, board: Board, my_name: Str) {
+  leg = board.next_leg_of(my_name) else return
+
+  <a class="card my-next-leg" href="/relays/{id}/me">
+    <Icon name={icons.alarm_clock}/>
+    <span>
+      <strong>
+        "Be ready by {wording.time(board, leg.ready_at, clock.now)} for your leg {leg.number}. "
+      </strong>
+      "That leaves {wording.span(leg.rest_left(clock.now))} of rest."
+      if leg.pace.source is :assumed { " " <u>"Enter your pace"</u> }
+    </span>
+    <Icon name={icons.chevron_right}/>
+  </a>
+}
