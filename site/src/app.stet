@@ -12,6 +12,7 @@ import ./board_screens
 import ./join_screen
 import ./team_screen
 import ./my_legs_screen
+import ./course_screen
 
 // The page's settings, which an ordinary app leaves as they are.
 const config = site.Config {}

@@ -20,7 +20,11 @@ view TeamBoardScreen(id: Text) at "/relays/{id}" in RelayLayout {
 
   <Heading board={@board}/>
   if @board.legs.is_empty() {
-    <NoLegs/>
+    <NoLegs>
+      if @team_board.is_captain {
+        <a class="button primary" href="/relays/{id}/course">"List the legs"</a>
+      }
+    </NoLegs>
   } else {
     <Scoreboard board={@board}>
       <NextHandoffButton team_board={@team_board} on.open={@opened = value}/>

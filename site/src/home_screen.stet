@@ -53,7 +53,7 @@ view NewRelay() at "/new" in AccountLayout {
     key={1}
     on.submit={
       id = await Server.relays.create(form)
-      router.push("/relays/{id}")
+      router.push("/relays/{id}/course")
     }
   >
     <DetailsFields details={edit @draft}/>

@@ -22,6 +22,11 @@ pub view RelayLayout(id: Text, children: view()) at "/relays/{id}" in Layout {
         <a href="/relays/{id}/team" aria-current={if is_open("team") { "page" }}>
           <Icon name={icons.users}/>"Team"
         </a>
+        if @team_board.is_captain {
+          <a href="/relays/{id}/course" aria-current={if is_open("course") { "page" }}>
+            <Icon name={icons.route}/>"Course"
+          </a>
+        }
       </nav>
       <AccountMenu name={@team_board.my_name}/>
     </header>
