@@ -1,5 +1,7 @@
 // A relay, as it's saved. A form shows the message that follows each `where`.
+import tzdata
 import unicode
+import zone { Zone }
 import ../share/units { Distance, Pace, Unit }
 import ./handoffs { Handoffs }
 
@@ -14,6 +16,10 @@ pub data Plan {
   zone: Text,  // Everyone is shown the time at the roadside, wherever they are.
   unit: Unit,
   lead_minutes: LeadMinutes,  // How long before a handoff the next runner has to be ready.
+}
+
+pub fn Plan.clocks(self) -> Zone {
+  tzdata.load(@zone) else panic("a zone is checked before it's saved")
 }
 
 pub const max_teammates = 100

@@ -1,5 +1,5 @@
-// Setting up a relay, and listing the ones that someone is in.
-import calls
+// Setting up a relay, changing or deleting it, and listing the ones that someone is in.
+import calls { Edit }
 import time
 import tzdata
 import zone { LocalTime }
@@ -17,6 +17,18 @@ pub data Details {
   zone: Text?,
   unit: Unit = :miles,
   lead_minutes: LeadMinutes = 10,
+}
+
+fn Details.new(plan: Plan) -> Details {
+  start = plan.clocks().to_local(plan.starts_at)
+  Details {
+    name: plan.name,
+    start_date: start.date,
+    start_time: start.time,
+    zone: plan.zone,
+    unit: plan.unit,
+    lead_minutes: plan.lead_minutes,
+  }
 }
 
 fn Details.plan(self) -> Plan {
@@ -60,4 +72,20 @@ export mutation create(user: User, edit db: State, edit tx: Tx, details: Details
 
   db.add(id, relay)
   id
+}
+
+export query details_of(user: User, db: State, id: Text) -> Details {
+  Details(access.relay_for(db, user, id, :captain).plan)
+}
+
+export mutation update(user: User, edit db: State, id: Text, change: Edit<Details>) -> Details {
+  var relay = access.relay_for(db, user, id, :captain)
+  relay.plan = change.over(Details(relay.plan)).plan()
+  db.save(id, relay)
+  Details(relay.plan)
+}
+
+export mutation delete(user: User, edit db: State, id: Text) {
+  _ = access.relay_for(db, user, id, :captain)
+  db.relays.remove(id)
 }

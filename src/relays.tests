@@ -1,7 +1,12 @@
 import test_tabs { css }
-import server/scenarios { kill, start }
+import server/scenarios { becomes_true, kill, start }
 import ./account { joined }
 import ./main { play }
+import ./board_screens { race_with }
+import ./team { not_on_team, refusal }
+import ./boards
+import ./course
+import ./reports { today }
 
 with scenarios
 
@@ -53,5 +58,44 @@ test "a captain sets up a relay" with test_tabs {
     tab.visit("/")
     expect tab.texts(css(".relay-card h2")) == ["Coast Relay"]
     expect tab.texts(css(".relay-card time")) == ["Saturday, March 6, 2027 at 6:30 AM"]
+  })
+}
+
+test "a new start and lead time move the board, and deleting the relay ends it" with test_tabs {
+  play(() => {
+    crew = race_with([])
+    (ann, bo) =
+      (crew.ann.open_tab("/relays/{crew.id}/settings"), crew.bo.open_tab("/relays/{crew.id}"))
+    expect bo.is_visible("Record: Ann starts")
+    ann.type("Start date", "2027-03-06")
+    ann.type("Minutes early to be ready", "25")
+    ann.click("Save settings")
+    expect becomes_true(5s, () => bo.texts(css(".headline .value")) == ["Ann", "Sat 5:35 AM"])
+    expect not bo.is_visible("Record: Ann starts")
+
+    ann.click("Delete this relay")
+    ann.click("Delete it")
+    expect ann.is_visible("No relays yet") and becomes_true(5s, () => bo.is_visible(not_on_team))
+  })
+}
+
+test "a board that runs off the calendar still opens, so that the captain can mend it"
+    with test_tabs {
+  play(() => {
+    ann = joined("Ann")
+    start_date = each(
+      time.Date { year: 0, month: 1, day: 1 },
+      time.Date { year: 2000, month: 1, day: 1 },
+      time.Date { year: 9999, month: 12, day: 31 },
+    )
+    id = ann.send(Server.relays.create(Details { ..details_at(0), start_date }))
+    ann.send(Server.course.paste_legs(id, "Gate, 0.1, Ann\n" + "Far, 500, Ann\n".repeat(199)))
+    if start_date.year == 2000 {
+      logs = ann.send(Server.boards.for_team(id)).logs
+      _ = ann.send(Server.reports.report(id, :start, start_date.start_of_day()))
+      _ = ann.send(Server.reports.report(id, logs[1].spot, today("09:00")))
+    }
+
+    expect ann.open_tab("/relays/{id}").is_visible("Next runner up")
   })
 }

@@ -1,6 +1,5 @@
 // Teammates report handoffs, and the captain corrects them.
 import calls { CallError, Seen }
-import tzdata
 import server/backend { Tx, User }
 import ../share/exchanges
 import ./access
@@ -98,9 +97,8 @@ fn new_report(relay: Relay, user: User, time: Moment, now: Moment) -> Report {
 }
 
 fn explain(relay: Relay, exchange: Size, other: OutOfOrder) -> CallError {
-  clocks = tzdata.load(relay.plan.zone) else panic("a zone is checked before it's saved")
   side = if other.exchange < exchange { "after" } else { "before" }
   name = exchanges.name_of(other.exchange, relay.legs.size)
-  shown_time = clocks.format("%-I:%M:%S %p on %b %-d", other.time)
+  shown_time = relay.plan.clocks().format("%-I:%M:%S %p on %b %-d", other.time)
   calls.invalid("This has to be {side} {name}, which was recorded at {shown_time}.")
 }

@@ -13,6 +13,7 @@ import ./join_screen
 import ./team_screen
 import ./my_legs_screen
 import ./course_screen
+import ./settings_screen
 
 // The page's settings, which an ordinary app leaves as they are.
 const config = site.Config {}

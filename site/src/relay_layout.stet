@@ -26,6 +26,9 @@ pub view RelayLayout(id: Text, children: view()) at "/relays/{id}" in Layout {
           <a href="/relays/{id}/course" aria-current={if is_open("course") { "page" }}>
             <Icon name={icons.route}/>"Course"
           </a>
+          <a href="/relays/{id}/settings" aria-current={if is_open("settings") { "page" }}>
+            <Icon name={icons.settings}/>"Settings"
+          </a>
         }
       </nav>
       <AccountMenu name={@team_board.my_name}/>
