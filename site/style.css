@@ -4,6 +4,16 @@
 @palette { color: #d9480f; gray: warm }
 :root { --font-size: 15px; --radius: 10px }
 
+/* A main column and a narrow one, which goes below it on a phone unless it's urgent. */
+.with-side { display: grid; grid-template-columns: minmax(0, 1fr) 23rem; gap: 1.5rem 2rem; align-items: start }
+
+@media (max-width: 54rem) {
+  .with-side { grid-template-columns: minmax(0, 1fr) }
+  .with-side > .urgent { order: -1 }
+}
+
+form > p { margin: 0 }
+.zone-field input { width: 100% }
 .field-pair { display: grid; grid-template-columns: repeat(auto-fit, minmax(9rem, 1fr)); gap: 1rem; align-items: start }
 .refusal { max-width: 34rem; margin: 15vh auto; padding: 1rem; justify-items: center; align-items: center; text-align: center }
 .open-places { display: grid; grid-template-columns: repeat(auto-fill, minmax(9.5rem, 1fr)); gap: 0.5rem }
@@ -11,6 +21,7 @@
 .relay-card { color: inherit; text-decoration: none }
 .relay-card:hover { border-color: var(--primary) }
 
+/* Signing in. */
 .sign-in { width: 100%; max-width: 24rem; margin-inline: auto }
 .signed-out { visibility: hidden }
 .sign-in-again { width: 26rem; border: 0; background: none; box-shadow: none }
@@ -29,4 +40,5 @@ fieldset[name=code] { display: contents }
 
 @media (max-width: 40rem) {
   .schedule :is(td, th):not(:first-child) { padding-inline: 0.3rem }
+  .schedule .clock-time { white-space: nowrap }
 }

@@ -38,10 +38,10 @@ test "a runner enters their pace, after being told how to write it" {
     crew = race_with([(0, "08:50")])
     tab = crew.ann.open_tab("/relays/{crew.id}/me")
     expect tab.texts(css(".headline .value"))[0] == "11:06 AM"
-    tab.type("Expected pace, in min:sec per mi", "7.5")
+    tab.type("Expected pace (min:sec per mi)", "7.5")
     tab.click("Save pace")
     expect tab.has_text(css(".field-error"), "minutes and seconds, such as 8:30")
-    tab.type("Expected pace, in min:sec per mi", "7:30")
+    tab.type("Expected pace (min:sec per mi)", "7:30")
     tab.click("Save pace")
     expect tab.texts(css(".headline .value"))[0] == "10:51 AM"
   })

@@ -40,7 +40,7 @@ test "the captain renames someone, sets their pace, and removes them" {
     tab.click("Save name")
     tab.click("Change Cyrus")
     tab.click("Set pace")
-    tab.type("Expected pace, in min:sec per mi", "7:45")
+    tab.type("Expected pace (min:sec per mi)", "7:45")
     tab.click("Save pace")
     expect roster(tab) == ["Ann No pace yet", "Bo No pace yet", "Cyrus Expects 7:45/mi"]
     tab.click("Change Cyrus")

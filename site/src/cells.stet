@@ -10,8 +10,8 @@ pub fn column(name: Str, label: Str) -> data_table.Column {
   data_table.column(name, label, cell_class: "wrap", has_data: false)
 }
 
-pub view TwoLines(main: Str, note: Str = "") {
-  <div class="two-lines">
+pub view TwoLines(main: Str, note: Str = "", ...div) {
+  <div class="two-lines" ...>
     <span>{main}</span>
     if not note.is_empty() { " " <small>{note}</small> }
   </div>

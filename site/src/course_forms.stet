@@ -91,6 +91,7 @@ pub view RotationForm(id: Str, roster: Roster, unassigned: Int) {
     <p class="muted">"Pick people in running order, and they'll take turns."</p>
     <combobox.MultiSelect
       aria-label="Running order"
+      placeholder="Type a name"
       chosen={@chosen}
       options={@options}
       on.search={@search = value}

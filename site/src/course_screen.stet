@@ -21,8 +21,8 @@ view CourseScreen(id: Text) at "/relays/{id}/course" in RelayLayout {
     <h1>"Course"</h1>
     <p>"{@legs.size.with_noun("leg", "legs")} · {wording.distance(@length, @roster.unit)}"</p>
   </hgroup>
-  <div class="columns">
-    <div class="wide">
+  <div class="with-side">
+    <div>
       if @legs.is_empty() {
         <p class="empty">
           "List the legs in order, one at a time or straight from your spreadsheet."

@@ -1,4 +1,5 @@
 // The exchanges that are still to come, and the ones that have been passed.
+import locale
 import extra/data_table
 import ../../share/board { Board, BoardLeg, Exchange }
 import ./cells { column, Runner, TwoLines, whole_table }
@@ -24,7 +25,7 @@ pub view UpcomingTable(board: Board, me: Text?, buttons: view(Exchange)) {
 }
 
 view UpcomingCell(board: Board, me: Text?, exchange: Exchange, field: Str) {
-  due = wording.time(board, exchange.time, clock.now)
+  due = locale.moment_time(exchange.time, zone: board.zone)
 
   match (field, board.legs.get(exchange.number)) {
     ("exchange", _) => <Where board={board} exchange={exchange}/>
@@ -36,8 +37,13 @@ view UpcomingCell(board: Board, me: Text?, exchange: Exchange, field: Str) {
     ("time", some(leg)) => <TwoLines
       main={wording.time(board, leg.ready_at, clock.now)}
       note="off at {due}"
+      class="clock-time"
     />
-    ("time", none) => <TwoLines main={due} note="expected in"/>
+    ("time", none) => <TwoLines
+      main={wording.time(board, exchange.time, clock.now)}
+      class="clock-time"
+      note="expected in"
+    />
     else => {}
   }
 }

@@ -112,6 +112,9 @@ view Correction(id: Str, board: Board, exchange: Exchange, spot: Spot, record: R
       </li>
     }
   </ul>
+  if not record.later.is_empty() {
+    <p class="muted">"Saving a time settles this, even if you leave it as it is."</p>
+  }
   <TimeForm
     board={board}
     exchange={exchange}

@@ -34,8 +34,8 @@ view MyLegsScreen(id: Text) at "/relays/{id}/me" in RelayLayout {
       }
     </Panel>
   }
-  <div class="columns">
-    <div class="wide stack">
+  <div class="with-side">
+    <div class="stack">
       if @legs.is_empty() {
         <p class="empty">
           "You have no legs to run. You can still report handoffs from the board."
@@ -49,7 +49,7 @@ view MyLegsScreen(id: Text) at "/relays/{id}/me" in RelayLayout {
       }
     </div>
     if @roster.entries.first_where(entry => entry.is_me) is some(entry) {
-      <div>
+      <div class.urgent={@legs.first()?.pace.source == :assumed}>
         <div class="card stack">
           <h2>"Your pace"</h2>
           if @legs.first() is some(leg) { <p class="muted">{pace_note(@board, leg)}</p> }

@@ -26,9 +26,9 @@ view SettingsScreen(id: Text) at "/relays/{id}/settings" in RelayLayout {
 
   <title>"Settings"</title>
   <h1>"Settings"</h1>
-  <div class="columns">
+  <div class="with-side">
     <form
-      class="card wide"
+      class="card"
       edits={edit @draft}
       key={id}
       on.submit={
@@ -44,12 +44,10 @@ view SettingsScreen(id: Text) at "/relays/{id}/settings" in RelayLayout {
       }
       <footer><button class="primary">"Save settings"</button></footer>
     </form>
-    <div>
-      <div class="card stack">
-        <h2>"Finished with it?"</h2>
-        <p class="muted">"Deleting a relay also ends its invitation link and its family link."</p>
-        <div><button class="danger" on.click={await delete()}>"Delete this relay"</button></div>
-      </div>
+    <div class="card stack">
+      <h2>"Finished with it?"</h2>
+      <p class="muted">"Deleting a relay also ends its invitation link and its family link."</p>
+      <div><button class="danger" on.click={await delete()}>"Delete this relay"</button></div>
     </div>
   </div>
 }

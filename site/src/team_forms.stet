@@ -16,7 +16,7 @@ pub view PaceForm(id: Str, entry: Entry, unit: Unit, on.save) {
     }
   >
     <Field
-      label="Expected pace, in min:sec per {unit.symbol}"
+      label="Expected pace (min:sec per {unit.symbol})"
       value={edit @draft}
       placeholder="Such as 8:30"
     />

@@ -14,8 +14,8 @@ view TeamScreen(id: Text) at "/relays/{id}/team" in RelayLayout {
 
   <title>"Team"</title>
   <h1>"Team"</h1>
-  <div class="columns">
-    <div class="wide stack">
+  <div class="with-side">
+    <div class="stack">
       <ul class="list roster">
         for entry in @roster.entries { <EntryRow id={id} roster={@roster} entry={entry}/> }
       </ul>
