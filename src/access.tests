@@ -1,30 +1,36 @@
+import calls { Edit, Seen }
 import server/access_test { Customer }
-import server/scenarios { anonymous }
+import server/scenarios { TestClient, anonymous }
 import server/two_worlds
+import ../share/units { Pace }
 import ./account { joined, signed_in }
+import ./board_screens { race_with }
+import ./course
+import ./invitations
 import ./main { play }
 import ./people { invited }
-import ./relays { details_at }
-import ./team
+import ./relays { Details, details_at }
+import ./reports { seen_once, today }
+import ./team { Crew, not_on_team, only_captain, refusal }
 
-// This fails if a user can see or change what's another's, or use what's only for staff. It finds
-// each export by itself, so keep it when you replace the example. If the app is meant to share
-// something, list that here.
-test "each route keeps users apart" with scenarios {
-  set_time_limit(5m)
+with scenarios
+
+// This fails if a user can see or change another team's relay, or use what's only for staff. It
+// finds each export by itself.
+test "each route keeps teams apart" {
+  set_time_limit(10m)
   access_test.run(play, set_up_users, [
     :shared("/_calls/account/join"),
     :shared("/_calls/reset/*"),
+    :shared("/_calls/relays/zones"),
     :shared_input("/_calls/invitations/*", "code"),
     :shared_input("/_calls/boards/for_family", "code"),
     :grants_access("/_calls/invitations/accept"),
+    :outlives_removal("/_calls/boards/for_family"),
   ])
 }
 
-// The test above lets a `:shared` route send anything. This one plays a scene twice, changing only
-// a secret, and fails if any route then sends an outsider something different. Copy it for each
-// thing that your app hides, such as a private title or a bid.
-test "only staff can tell what a member's email address is" with scenarios {
+test "only staff can tell what a member's email address is" {
   set_time_limit(5m)
   two_worlds.run(play, worlds => {
     (admin, (bo, _)) = (signed_in("admin"), invited("bo"))
@@ -34,7 +40,65 @@ test "only staff can tell what a member's email address is" with scenarios {
       () => admin.post_call(Server.people.invite("Ann", "ann@example.com", :member)),
       () => admin.post_call(Server.people.invite("Ann", "amy@example.com", :member)),
     )
+    run_relay(bo, bo.send(Server.relays.create(details_at(6))), "bo")
   })
+}
+
+test "a teammate is refused all that's the captain's, and an outsider isn't told that it exists" {
+  play(() => {
+    crew = race_with([(0, "06:00")])
+    for told in try_as_captain(crew, crew.bo) { expect told == only_captain }
+    for outsider in [joined("Mal"), signed_in("admin")] {
+      for told in try_as_captain(crew, outsider) + try_as_teammate(crew, outsider) {
+        expect told == not_on_team
+      }
+    }
+
+    expect refusal(crew.bo, Server.team.unlink(crew.id, crew.cy_id))
+      == "Only the captain can do that for someone else."
+    for told in try_as_teammate(crew, crew.bo) { expect told == "" }
+  })
+}
+
+fn try_as_captain(crew: Crew, person: TestClient) -> List<Text> {
+  id = crew.id
+  leg = copy crew.ann.send(Server.course.legs(id))[0]
+  [
+    refusal(person, Server.relays.details_of(id)),
+    refusal(person, Server.relays.update(id, Edit.of(details_at(6), details_at(7)))),
+    refusal(person, Server.relays.delete(id)),
+    refusal(person, Server.team.add(id, "Di")),
+    refusal(person, Server.team.rename(id, crew.bo_id, Edit.of("Bo", "Bob"))),
+    refusal(person, Server.team.remove(id, crew.cy_id)),
+    refusal(person, Server.team.make_captain(id, crew.bo_id)),
+    refusal(person, Server.invitations.link_code(id)),
+    refusal(person, Server.invitations.replace_link(id)),
+    refusal(person, Server.boards.replace_family_link(id)),
+    refusal(person, Server.course.legs(id)),
+    refusal(person, Server.course.add_leg(id, leg.details)),
+    refusal(person, Server.course.paste_legs(id, "Pub, 1")),
+    refusal(person, Server.course.update_leg(id, leg.id, Edit.of(leg.details, leg.details))),
+    refusal(person, Server.course.remove_leg(id, Seen.of(leg))),
+    refusal(person, Server.course.move_leg(id, leg.id, none)),
+    refusal(person, Server.course.rotate(id, [crew.bo_id])),
+    refusal(person, Server.reports.correct(id, :start, seen_once("06:00", "Bo"), today("06:05"))),
+    refusal(person, Server.reports.remove(id, :start, seen_once("06:00", "Bo"))),
+  ]
+}
+
+fn try_as_teammate(crew: Crew, person: TestClient) -> List<Text> {
+  id = crew.id
+  [
+    refusal(person, Server.boards.for_team(id)),
+    refusal(person, Server.boards.family_code(id)),
+    refusal(person, Server.team.roster(id)),
+    refusal(
+      person,
+      Server.team.set_pace(id, crew.bo_id, Edit<Pace?>.of(Pace { seconds: 540 }, none)),
+    ),
+    refusal(person, Server.reports.report(id, :start, today("06:01"))),
+    refusal(person, Server.team.unlink(id, crew.bo_id)),
+  ]
 }
 
 // List what a lower role may use after `except`, so that a route that's added later is refused too.
@@ -50,13 +114,47 @@ fn set_up_users(name: Str) -> Customer {
   expect signed_out.post("/_calls/sign_out", "").status() == 204
   ((clerk, _), (leaver, leaver_id)) =
     (invited("clerk-{name}", :staff), invited("left-{name}", :staff))
+
   id = user.send(Server.relays.create(details_at(6)))
-  user.send(Server.team.add(id, "runner-{name}"))
+  code = user.send(Server.invitations.link_code(id))
+  dropped = joined("dropped-{name}")
+  _ = dropped.send(Server.invitations.accept(code, :unlisted("dropped-{name}")))
+  _ = leaver.send(Server.invitations.accept(code, :unlisted("left-{name}")))
+  dropped_id = copy user.send(Server.team.roster(id)).entries[1].id
+  run_relay(user, id, name)
   Customer {
-    people: [user],
-    staff: [copy admin, copy clerk],  // They may see every user's data.
+    people: [copy user],
+    staff: [copy admin, copy clerk],  // They may see every user's account.
     staff_only: ["/_calls/people/*"],
     refused: [(signed_out, "/_calls/account/my_name"), (clerk, only_for_admins)],
-    leavers: [(leaver, admin.new_call(Server.people.set_disabled(leaver_id, true)))],
+    leavers: [
+      (leaver, admin.new_call(Server.people.set_disabled(leaver_id, true))),
+      (dropped, user.new_call(Server.team.unlink(id, dropped_id))),
+    ],
   }
+}
+
+// Makes the calls whose arguments the tests above can't guess.
+fn run_relay(captain: TestClient, id: Text, name: Str) {
+  renamed = Details { ..details_at(6), name: "relay-{name}" }
+  _ = captain.send(Server.relays.update(id, Edit.of(details_at(6), renamed)))
+
+  captain.send(Server.course.paste_legs(id, "mill-{name}, 5, runner\npier-{name}, 3"))
+  first = copy captain.send(Server.course.legs(id))[0].details
+  captain.send(Server.course.add_leg(id, first))
+  legs = captain.send(Server.course.legs(id))
+  _ = captain.send(Server.course.update_leg(id, legs[1].id, Edit.of(legs[1].details, first)))
+  captain.send(Server.course.move_leg(id, legs[2].id, legs[1].id))
+
+  runner_id = first.runner_id else panic("it was pasted with a runner")
+  _ = captain.send(Server.team.rename(id, runner_id, Edit.of("runner", "runner-{name}")))
+  _ = captain.send(Server.team.set_pace(id, runner_id, Edit<Pace?>.of(none, Pace { seconds: 500 })))
+  captain.send(Server.team.add(id, "spare"))
+  spare = captain.send(Server.team.roster(id)).entries.last() else panic("they were just added")
+  captain.send(Server.team.remove(id, spare.id))
+
+  _ = captain.send(Server.reports.report(id, :start, today("06:00")))
+  captain.send(Server.reports.correct(id, :start, seen_once("06:00", name), today("06:01")))
+  _ = captain.send(Server.reports.report(id, :end_of(legs[0].id), today("07:00")))
+  captain.send(Server.reports.remove(id, :end_of(legs[0].id), seen_once("07:00", name)))
 }

@@ -4,6 +4,7 @@ import server/scenarios { TestClient, kill, start }
 import ./course { crew_with_course }
 import ./main { play }
 import ./team { only_captain, refusal }
+import ./boards
 
 with scenarios
 
@@ -95,5 +96,18 @@ test "the legs before a recorded handoff stay where they are" {
     expect refusal(ann, Server.course.remove_leg(id, Seen.of(ann.send(Server.course.legs(id))[1])))
       == stays
     ann.send(Server.course.move_leg(id, legs[4], legs[2]))
+  })
+}
+
+test "a report is saved once, even if the server crashes or its disk fails" {
+  set_time_limit(5m)
+  play(() => {
+    crew = crew_with_course().0
+    same_call = crew.bo.with_header("idempotency-key", "first-report")
+    reporting = Server.reports.report(crew.id, :start, today("06:00"))
+    _ = simulate(() => same_call.post_call(reporting))
+    expect same_call.send(reporting) is none
+    expect crew.ann.send(Server.boards.for_team(crew.id)).logs[0].record
+      == seen_once("06:00", "Bo").value
   })
 }
