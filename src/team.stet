@@ -74,6 +74,10 @@ export mutation unlink(user: User, edit db: State, edit tx: Tx, id: Text, teamma
   var relay = access.relay_for_entry(db, user, id, teammate_id)
   at = position_of(relay, teammate_id)
   check_is_not_captain(relay, relay.team[at])
+  if relay.team[at].account_id is none {
+    fail calls.invalid("Nobody is signed in as {relay.team[at].name} any more. Check the roster.")
+  }
+
   relay.team[at].account_id = none
 
   // Otherwise someone whom the captain has put out could come straight back in.

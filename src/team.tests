@@ -88,3 +88,23 @@ test "a captain can leave only after handing over to someone who has joined" {
     expect refusal(bo, Server.team.remove(id, bo_id)) == "Make someone else the captain first."
   })
 }
+
+test "the captain is told if the person they're putting out has moved to another name" {
+  play(() => {
+    Crew { id, code, ann, bo, bo_id, cy_id } = new_crew()
+    bo.send(Server.team.unlink(id, bo_id))
+    _ = bo.send(Server.invitations.accept(code, :listed(cy_id)))
+    expect refusal(ann, Server.team.unlink(id, bo_id))
+      == "Nobody is signed in as Bo any more. Check the roster."
+  })
+}
+
+test "replacing the invitation link ends the old one" {
+  play(() => {
+    Crew { id, code, ann, bo, .. } = new_crew()
+    ann.send(Server.invitations.replace_link(id))
+    expect refusal(bo, Server.invitations.show(code)) == dead_link
+    new_code = ann.send(Server.invitations.link_code(id))
+    expect bo.send(Server.invitations.show(new_code)).joined_id == id
+  })
+}
