@@ -148,3 +148,16 @@ test "a visitor abroad sees the time at the roadside, with its day if that isn't
     expect headline(open_tab(address))[2] == "Mon 8:50 AM"
   })
 }
+
+test "every screen fits a phone" {
+  set_time_limit(2m)
+  play(() => {
+    crew = race_with([(0, "06:00"), (2, "07:20")])
+    tab = crew.ann.open_tab("/relays/{crew.id}")
+    tab.resize(360, 740)
+    for screen in ["My legs", "Team", "Course", "Settings", "Board"] {
+      tab.click(screen)
+      expect not tab.overflows_horizontally(css("html"))
+    }
+  })
+}

@@ -6,6 +6,9 @@ import ./relay { Leg, Relay }
 // How long the leg at this position took, if the handoffs at both of its ends were recorded.
 pub fn measured_time(handoffs: Handoffs, at: Size) -> Duration? {
   claim (result is none) == not (handoffs.recorded.has(at) and handoffs.recorded.has(at + 1))
+  claim if handoffs.recorded.get(at) is some(from) and handoffs.recorded.get(at + 1) is some(to) {
+    result is some(took) and took == to.standing.time - from.standing.time and took > 0s
+  }
 
   began = try handoffs.time_at(at)
   ended = try handoffs.time_at(at + 1)

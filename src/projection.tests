@@ -87,3 +87,22 @@ test "a course can be empty, or have a leg with no runner" {
   relay.legs = [leg_to("Mill", 10.0, none)]
   expect clocks(relay) == "06:00:00 07:00:00"
 }
+
+type Exchange = Int where 0 <= it <= 5
+
+test "whatever is reported, the board keeps each first time that was in order" (
+  reports: List<(Exchange, u8)>,
+) {
+  var relay = sample_relay(), kept = Map<Int, Moment>()
+  for (exchange, minutes) in reports {
+    seen = today("04:00") + 1m * minutes
+    is_in_order = kept.all((other, at) => if other < exchange { at < seen } else { at > seen })
+    if is_in_order and not kept.has(exchange) { kept[exchange] = seen }
+    is_refused =
+      relay.handoffs.report(exchange, Report { ..report_at("04:00"), time: seen }) fails _
+    expect is_refused == not kept.has(exchange)
+  }
+
+  times = exchange_times(relay)
+  expect kept.all((exchange, at) => times[exchange] == at) and times == times.sorted()
+}

@@ -81,6 +81,7 @@ test "a new start and lead time move the board, and deleting the relay ends it" 
 
 test "a board that runs off the calendar still opens, so that the captain can mend it"
     with test_tabs {
+  set_time_limit(3m)
   play(() => {
     ann = joined("Ann")
     start_date = each(

@@ -34,11 +34,7 @@ view TeamBoardScreen(id: Text) at "/relays/{id}" in RelayLayout {
     if @team_board.is_captain {
       <Disputes team_board={@team_board} on.open={@opened = value}/>
     }
-    <Schedule board={@board} me={@team_board.my_name}>
-      view buttons(exchange) {
-        <ExchangeButton team_board={@team_board} exchange={exchange} on.open={@opened = value}/>
-      }
-    </Schedule>
+    <Schedule board={@board} team={@team_board} on.open={@opened = value}/>
   }
   if @opened is some(opened) {
     <HandoffDialog id={id} team_board={@team_board} opened={opened} on.close={@opened = none}/>

@@ -5,20 +5,23 @@ import ../../share/board { Board, BoardLeg, Exchange }
 import ./cells { column, Runner, TwoLines, whole_table }
 import ./clock
 import ./wording
+import ../../src/boards { TeamBoard }
+import ./handoff_dialog { Opened }
+import ./reporting { ExchangeButton }
 
-pub view UpcomingTable(board: Board, me: Text?, buttons: view(Exchange)) {
+pub view UpcomingTable(board: Board, team: TeamBoard?, on.open: Opened) {
   live rows = board.exchanges().filter(it => it.source is :projected)
   live columns = [
     column("exchange", "Where"), column("runner", "Who goes"), column("time", "Ready by"),
-  ] + button_column(me)
+  ] + button_column(team)
   live table = data_table.table(@rows, it => "{it.number}", @columns, whole_table)
 
   <data_table.Table table={@table} label="Exchanges to come" empty="The race is run." cards={false}>
     view cell(exchange, field) {
-      if field == "actions" {
-        buttons(exchange)
+      if field == "actions" and team is some(team_board) {
+        <ExchangeButton team_board={team_board} exchange={exchange} on.open={on.open(value)}/>
       } else {
-        <UpcomingCell board={board} me={me} exchange={exchange} field={field}/>
+        <UpcomingCell board={board} me={team?.my_name} exchange={exchange} field={field}/>
       }
     }
   </data_table.Table>
@@ -54,11 +57,11 @@ fn outgoing_note(board: Board, leg: BoardLeg) -> Text {
 }
 
 // The latest comes first.
-pub view PassedTable(board: Board, me: Text?, buttons: view(Exchange)) {
+pub view PassedTable(board: Board, team: TeamBoard?, on.open: Opened) {
   live rows = board.exchanges().filter(it => it.source is not :projected).reversed()
   live columns = [
     column("exchange", "Where"), column("runner", "Who came in"), column("time", "When"),
-  ] + button_column(me)
+  ] + button_column(team)
   live table = data_table.table(@rows, it => "{it.number}", @columns, whole_table)
 
   <data_table.Table
@@ -68,10 +71,10 @@ pub view PassedTable(board: Board, me: Text?, buttons: view(Exchange)) {
     cards={false}
   >
     view cell(exchange, field) {
-      if field == "actions" {
-        buttons(exchange)
+      if field == "actions" and team is some(team_board) {
+        <ExchangeButton team_board={team_board} exchange={exchange} on.open={on.open(value)}/>
       } else {
-        <PassedCell board={board} me={me} exchange={exchange} field={field}/>
+        <PassedCell board={board} me={team?.my_name} exchange={exchange} field={field}/>
       }
     }
   </data_table.Table>
@@ -105,8 +108,8 @@ view Where(board: Board, exchange: Exchange) {
   </div>
 }
 
-fn button_column(me: Text?) -> List<data_table.Column> {
-  if me is none {
+fn button_column(team: TeamBoard?) -> List<data_table.Column> {
+  if team is none {
     []
   } else {
     [data_table.Column { ..data_table.actions_column("Report"), width: none }]

@@ -32,6 +32,8 @@ view JoinScreen(code: Text) at "/join/{code}" in AccountLayout {
       }
     </div>
   }
+
+  // allow(unchecked-edit): the name is only a suggestion for a new entry.
   <form class="card" on.submit={await join_unlisted(form)}>
     <h2>"Not listed? Add yourself"</h2>
     <Field label="Your name on the board" name="name" value={@my_name} required/>

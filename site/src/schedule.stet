@@ -3,6 +3,8 @@ import widgets/tabs
 import ../../share/board { Board, Exchange }
 import ./exchange_tables { PassedTable, UpcomingTable }
 import ./runner_table { RunnerTable }
+import ../../src/boards { TeamBoard }
+import ./handoff_dialog { Opened }
 
 table Section | label: Str {
   upcoming    | "To come"
@@ -10,8 +12,8 @@ table Section | label: Str {
   runners     | "Runners"
 }
 
-// `me` is the reader's name, if they're on the team, and `buttons` draws theirs for an exchange.
-pub view Schedule(board: Board, me: Text? = none, buttons: view(Exchange)) {
+// `team` is none for a visitor, who gets no buttons.
+pub view Schedule(board: Board, team: TeamBoard? = none, on.open: Opened) {
   var section = if board.next_exchange() is none { Section.passed } else { Section.upcoming }
 
   <div class="stack schedule">
@@ -26,9 +28,9 @@ pub view Schedule(board: Board, me: Text? = none, buttons: view(Exchange)) {
     </tabs.Tabs>
     <tabs.Panel id="schedule">
       match @section {
-        :upcoming => <UpcomingTable board={board} me={me} buttons={buttons}/>
-        :passed => <PassedTable board={board} me={me} buttons={buttons}/>
-        :runners => <RunnerTable board={board} me={me}/>
+        :upcoming => <UpcomingTable board={board} team={team} on.open={on.open(value)}/>
+        :passed => <PassedTable board={board} team={team} on.open={on.open(value)}/>
+        :runners => <RunnerTable board={board} me={team?.my_name}/>
       }
     </tabs.Panel>
   </div>

@@ -33,9 +33,11 @@ pub view FamilyLink(id: Str, may_replace: Bool) {
 }
 
 view LinkCard(name: Str, path: Text?, may_replace: Bool, on.replace, children: view()) {
-  var origin = window.location.origin
+  var origin = ""
   live address = path.map(it => "{@origin}{it}") else ""
   live noun = name.lower_ascii()
+
+  task read_origin { @origin = window.location.origin }
 
   fn copy_link() {
     is_copied = await Clipboard.write(@address)
