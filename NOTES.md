@@ -13,6 +13,7 @@ The brief leaves these open. Each says what the app does for now.
 - Anyone with an account can set up a relay, and is then its **captain**. Only the captain changes its details, course, roster and links, corrects or removes a handoff, names another captain, or deletes it.
 - A **teammate** has joined by the captain's invitation link. They see the whole board, report any handoff and set their own pace. They change nothing of anyone else's, and only the captain sees the invitation link.
 - A **visitor** has the family link. They see the board, but not who reported what, and change nothing.
+- Someone who has the invitation link, but hasn't joined, sees the relay's name and the names that are still free.
 - Anyone else learns nothing about a relay. That includes the site's staff and admins, who only look after accounts.
 
 ### Handoffs
@@ -31,3 +32,16 @@ The brief leaves these open. Each says what the app does for now.
 - The captain is on the team, and so is every leg's runner. Nobody is on a team twice.
 
 ## Other rules
+- A runner has to be ready ten minutes before their handoff, rounded down to the minute. The captain can choose from 0 to 120.
+- Rest runs from the end of a runner's previous leg until they have to be ready. What's left of it doesn't count down while they're still running.
+- A runner with no pace, or a leg with no runner, is projected at 10:00 a mile or 6:00 a kilometer. The captain can set anyone's expected pace.
+- A handoff is overdue a minute after it was due. It's missed once a later one is recorded, and then shows an estimate, which measures nobody. It can still be reported.
+- A later report of the same handoff is kept, one for each teammate, and the captain is asked about it if it's over a minute out. A correction dismisses those. Even the first witness can't change a standing report.
+- A time that's more than a day before the planned start is refused.
+- The big Record button is held back for the first quarter of a leg, so that a second witness doesn't record the following exchange. The table's buttons stay.
+- The captain can still change the length or the runner of a leg that has been run, and paces follow.
+- Times are shown in the race's zone, wherever the reader is. Changing between miles and kilometers converts nothing.
+- No two teammates have the same name. Anyone with the invitation link can join under any name that's free.
+- When the captain puts out someone who had joined, the invitation link is replaced. The family link works until the captain replaces it.
+- A teammate can leave, and their name and legs stay. The captain has to hand over first.
+- A relay has up to 100 people and 200 legs, each of 0.1 to 500 miles or kilometers. An expected pace is from 1:00 to 59:59.
