@@ -19,7 +19,7 @@ The page needs a connection. With no signal, an open report keeps the time of th
 - The legs on either side of a missing handoff make no difference to anyone's measured time or distance. A runner's actual pace is chosen exactly when one of their legs has both handoffs.
 - Given each leg's expected time, recorded handoffs keep their times, each exchange after them comes one leg later, and the times never go backward. Working out a leg's time from a pace is only tested.
 - A ready time is never after the handoff that it's worked out from, and a rest never runs past its ready time. That they're paired with the right legs, and aren't too early or too short, is only tested.
-- A saved relay is opened only for someone on its team, or for the current code of one of its links. That each call asks for the right role, and what a link then shows, are only tested.
+- A query or mutation gets a saved relay only for someone on its team, or for the current code of one of its links. That each call asks for the right role, and what a link then shows, are only tested.
 
 ## What's checked on every save
 A change is refused if it has a teammate alter what's the captain's or someone else's, records a time in the future, moves a leg that has been run, or leaves the captain or a runner off the team. These aren't proved.

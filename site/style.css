@@ -12,6 +12,7 @@
   .with-side > .urgent { order: -1 }
 }
 
+.brand:only-child { margin-inline: 0 auto }
 form > p { margin: 0 }
 .zone-field input { width: 100% }
 .field-pair { display: grid; grid-template-columns: repeat(auto-fit, minmax(9rem, 1fr)); gap: 1rem; align-items: start }
@@ -40,5 +41,5 @@ fieldset[name=code] { display: contents }
 
 @media (max-width: 40rem) {
   .schedule :is(td, th):not(:first-child) { padding-inline: 0.3rem }
-  .schedule .clock-time { white-space: nowrap }
+  .schedule .clock-time, .schedule .exchange-name > span { white-space: nowrap }
 }

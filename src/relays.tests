@@ -68,7 +68,7 @@ test "a new start and lead time move the board, and deleting the relay ends it" 
       (crew.ann.open_tab("/relays/{crew.id}/settings"), crew.bo.open_tab("/relays/{crew.id}"))
     expect bo.is_visible("Record: Ann starts")
     ann.type("Start date", "2027-03-06")
-    ann.type("Minutes early to be ready", "25")
+    ann.type("Be ready early (min)", "25")
     ann.click("Save settings")
     expect becomes_true(5s, () => bo.texts(css(".headline .value")) == ["Ann", "Sat 5:35 AM"])
     expect not bo.is_visible("Record: Ann starts")

@@ -21,7 +21,7 @@ pub view DetailsFields(edit details: Draft<Details>) {
       </select>
     </label>
     <Field
-      label="Minutes early to be ready"
+      label="Be ready early (min)"
       inputmode="numeric"
       value={edit @details.lead_minutes}
       required
@@ -36,7 +36,7 @@ view ZoneField(edit zone: Draft<Text?>) {
     all.map(zone_option).filter(option => text_search.contains(option.label, @search))
   })
 
-  <div>
+  <div class="zone-field">
     <label>
       "Time zone"
       <combobox.SelectField

@@ -103,7 +103,11 @@ fn incoming_note(board: Board, leg: BoardLeg) -> Text {
 
 view Where(board: Board, exchange: Exchange) {
   <div class="row">
-    <TwoLines main={wording.exchange(board, exchange.number)} note={exchange.place}/>
+    <TwoLines
+      main={wording.exchange(board, exchange.number)}
+      note={exchange.place}
+      class="exchange-name"
+    />
     if exchange.is_overdue(clock.now) { <span class="badge warning">"Overdue"</span> }
   </div>
 }
