@@ -41,5 +41,6 @@ fieldset[name=code] { display: contents }
 
 @media (max-width: 40rem) {
   .schedule :is(td, th):not(:first-child) { padding-inline: 0.3rem }
+  .schedule small { font-size: 0.8rem }
   .schedule .clock-time, .schedule .exchange-name > span { white-space: nowrap }
 }

@@ -105,11 +105,11 @@ test "the tables give each ready time, rest and pace" {
       "Cy Leg 3, 5 mi",
       "9:08 AM off at 9:18 AM",
       "Exchange 3 School",
-      "Ann Leg 4, 3 mi after 1 h 16 min of rest",
-      "9:58 AM off at 10:08 AM",
+      "Ann Leg 4, 3 mi",
+      "9:58 AM off at 10:08 AM", "1 h 16 min",
       "Exchange 4 Quarry",
-      "Bo Leg 5, 7.5 mi after 1 h 1 min of rest",
-      "10:19 AM off at 10:29 AM",
+      "Bo Leg 5, 7.5 mi",
+      "10:19 AM off at 10:29 AM", "1 h 1 min",
       "Finish Pier",
       "11:36 AM expected in",
     ]

@@ -12,7 +12,10 @@ import ./reporting { ExchangeButton }
 pub view UpcomingTable(board: Board, team: TeamBoard?, on.open: Opened) {
   live rows = board.exchanges().filter(it => it.source is :projected)
   live columns = [
-    column("exchange", "Where"), column("runner", "Who goes"), column("time", "Ready by"),
+    column("exchange", "Where"),
+    column("runner", "Who goes"),
+    column("time", "Ready by"),
+    data_table.Column { ..column("rest", "Rest before it"), cell_class: "wide-only" },
   ] + button_column(team)
   live table = data_table.table(@rows, it => "{it.number}", @columns, whole_table)
 
@@ -47,13 +50,13 @@ view UpcomingCell(board: Board, me: Text?, exchange: Exchange, field: Str) {
       class="clock-time"
       note="expected in"
     />
+    ("rest", some(leg)) => if leg.rest is some(rest) { <TwoLines main={wording.span(rest)}/> }
     else => {}
   }
 }
 
 fn outgoing_note(board: Board, leg: BoardLeg) -> Text {
-  rest = leg.rest.map(it => " after {wording.span(it)} of rest") else ""
-  "Leg {leg.number}, {wording.distance(leg.distance, board.unit)}{rest}"
+  "Leg {leg.number}, {wording.distance(leg.distance, board.unit)}"
 }
 
 // The latest comes first.
@@ -90,7 +93,11 @@ view PassedCell(board: Board, me: Text?, exchange: Exchange, field: Str) {
       note={incoming_note(board, leg)}
       me={me}
     />
-    ("time", _) if exchange.source is :missed => <TwoLines main="Not reported" note="about {time}"/>
+    ("time", _) if exchange.source is :missed => <TwoLines
+      main="Not reported"
+      note="about {time}"
+      class="clock-time"
+    />
     ("time", _) => <TwoLines main={time}/>
     else => {}
   }
