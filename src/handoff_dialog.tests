@@ -133,3 +133,14 @@ test "a time in the hour that the clocks repeat stays in the same one" {
     expect ann.send(Server.boards.for_team(id)).logs[0].record?.standing.time == half_past_two + 1m
   })
 }
+
+test "the captain is asked only about a report that's over a minute out, and can keep the first" {
+  play(() => {
+    crew = race_with([(0, "08:00"), (0, "08:01"), (1, "08:50"), (1, "08:48")])
+    tab = crew.ann.open_tab("/relays/{crew.id}")
+    expect tab.count(css(".dispute")) == 1
+    tab.click("Settle exchange 1")
+    tab.click("Save time")
+    expect tab.count(css(".dispute")) == 0 and standing_time(crew, 1) == today("08:50")
+  })
+}
