@@ -42,5 +42,8 @@ fieldset[name=code] { display: contents }
 @media (max-width: 40rem) {
   .schedule :is(td, th):not(:first-child) { padding-inline: 0.3rem }
   .schedule small { font-size: 0.8rem }
-  .schedule .clock-time, .schedule .exchange-name > span { white-space: nowrap }
+  .schedule .clock-time, .schedule .exchange-name > span, .upcoming .runner small { white-space: nowrap }
+
+  /* There is no room for the column of rests. */
+  .upcoming tr > :nth-child(4) { display: none }
 }

@@ -159,5 +159,7 @@ test "every screen fits a phone" {
       tab.click(screen)
       expect not tab.overflows_horizontally(css("html"))
     }
+
+    expect tab.texts(css("th")) == ["Where", "Who goes", "Ready by", "Report"]
   })
 }

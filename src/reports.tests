@@ -50,8 +50,8 @@ test "a time can't be in the future, or long before the race" {
 
 test "of two reports at once, one stands, and still does after a restart" {
   play(() => {
+    crew = crew_with_course().0
     simulate(only: [], () => {
-      crew = crew_with_course().0
       witnesses = [(crew.ann, today("06:01")), (crew.bo, today("06:02"))]
       replies = tasks.map_index(
         2,

@@ -15,11 +15,17 @@ pub view UpcomingTable(board: Board, team: TeamBoard?, on.open: Opened) {
     column("exchange", "Where"),
     column("runner", "Who goes"),
     column("time", "Ready by"),
-    data_table.Column { ..column("rest", "Rest before it"), cell_class: "wide-only" },
+    column("rest", "Rest before it"),
   ] + button_column(team)
   live table = data_table.table(@rows, it => "{it.number}", @columns, whole_table)
 
-  <data_table.Table table={@table} label="Exchanges to come" empty="The race is run." cards={false}>
+  <data_table.Table
+    table={@table}
+    label="Exchanges to come"
+    class="upcoming"
+    empty="The race is run."
+    cards={false}
+  >
     view cell(exchange, field) {
       if field == "actions" and team is some(team_board) {
         <ExchangeButton team_board={team_board} exchange={exchange} on.open={on.open(value)}/>
