@@ -3,10 +3,10 @@
 import calls
 import server/backend { User }
 import server/private_rows
+import ../share/board { Board }
+import ./boards
 import ./relay { Relay, Teammate }
 import ./state { State }
-import ./boards
-import ../share/board { Board }
 
 pub type Role = teammate | captain
 

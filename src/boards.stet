@@ -1,13 +1,13 @@
 // Makes a relay's board, for its team and for its visitors.
 import server/backend { Tx, User }
 import ../share/board { Board, BoardLeg, Exchange, TimeSource }
+import ../share/units
 import ./access
 import ./paces
 import ./projection
 import ./relay { LeadMinutes, Relay }
 import ./reports { Record, Spot }
 import ./state { State }
-import ../share/units
 
 // What a teammate needs in order to report at an exchange, and what has been reported there.
 pub data ExchangeLog { spot: Spot, record: Record? }

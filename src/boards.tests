@@ -1,10 +1,10 @@
 import server/scenarios { anonymous }
 import ./course { crew_with_course }
+import ./invitations
 import ./main { play }
 import ./projection { leg_to, sample_relay }
 import ./reports { today }
 import ./team { refusal }
-import ./invitations
 
 test "rest runs from the end of a runner's last leg until they have to be ready" {
   legs = board_of(sample_relay([(0, "06:00"), (1, "06:42")])).legs

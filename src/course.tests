@@ -1,7 +1,7 @@
 import server/scenarios
+import ./invitations
 import ./main { play }
 import ./team { Crew, new_crew, refusal }
-import ./invitations
 
 with scenarios
 

@@ -2,14 +2,14 @@
 import test_tabs { BrowserTab, css }
 import time
 import server/scenarios { becomes_true, wait }
+import ./account { joined, signed_in }
 import ./board_screens { bo_reports, race_with }
 import ./boards
+import ./course
 import ./main { play }
 import ./relays { Details, details_at }
 import ./reports { today }
 import ./team { Crew }
-import ./account { joined, signed_in }
-import ./course
 
 with scenarios
 with test_tabs

@@ -1,12 +1,12 @@
 import test_tabs { css }
 import server/scenarios { becomes_true, kill, start }
 import ./account { joined }
-import ./main { play }
 import ./board_screens { race_with }
-import ./team { not_on_team, refusal }
 import ./boards
 import ./course
+import ./main { play }
 import ./reports { today }
+import ./team { not_on_team, refusal }
 
 with scenarios
 

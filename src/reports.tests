@@ -1,10 +1,10 @@
 import tasks
 import time
 import server/scenarios { TestClient, kill, start }
+import ./boards
 import ./course { crew_with_course }
 import ./main { play }
 import ./team { only_captain, refusal }
-import ./boards
 
 with scenarios
 

@@ -3,15 +3,15 @@ import server/backend
 import server/http
 import ./account
 import ./account_mail
-import ./relays
+import ./boards
+import ./course
+import ./invitations
 import ./people
+import ./relays
+import ./reports
 import ./reset
 import ./state { database }
 import ./team
-import ./invitations
-import ./course
-import ./reports
-import ./boards
 
 // To keep one user from filling the server, add `calls_per_tenant` (`stet doc OVERLOAD`).
 pub fn config() -> http.Config {

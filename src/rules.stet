@@ -1,6 +1,6 @@
 // How a relay may change. `State.rules` holds every mutation to these.
-import ./relay { Relay, Teammate }
 import ./handoffs { Handoffs }
+import ./relay { Relay, Teammate }
 
 // Someone who isn't the captain may join, leave and set their own pace. Handoffs have their own
 // rules.

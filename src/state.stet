@@ -6,10 +6,10 @@ import server/members
 import server/private_rows { Private, read_as }
 import server/saved_state
 import server/store
+import ./handoffs { Handoffs }
 import ./relay { Relay }
 import ./roles { Role }
 import ./rules
-import ./handoffs { Handoffs }
 
 // A form shows the message that follows each `where`.
 pub type UserName = Text

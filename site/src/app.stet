@@ -2,18 +2,18 @@
 // import that file here.
 import calls { CallError }
 import site
-import ./layout { Layout }
 import ./account_screen
+import ./board_screens
+import ./course_screen
 import ./home_screen
+import ./join_screen
+import ./layout { Layout }
+import ./my_legs_screen
 import ./people_screen
 import ./reset_screens
-import ./welcome { Welcome }
-import ./board_screens
-import ./join_screen
-import ./team_screen
-import ./my_legs_screen
-import ./course_screen
 import ./settings_screen
+import ./team_screen
+import ./welcome { Welcome }
 
 // The page's settings, which an ordinary app leaves as they are.
 const config = site.Config {}

@@ -3,15 +3,15 @@ import icons { Icon }
 import locale
 import ../../share/board { Board, total_distance }
 import ../../src/boards
+import ./handoff_dialog { HandoffDialog, Opened }
 import ./layout { Brand, Layout }
+import ./my_legs_screen { MyNextLeg }
 import ./relay_layout { RelayLayout }
+import ./reporting { Disputes, ExchangeButton, NextHandoffButton }
+import ./schedule { Schedule }
 import ./scoreboard { Scoreboard }
 import ./warnings { Warnings }
 import ./wording
-import ./schedule { Schedule }
-import ./handoff_dialog { HandoffDialog, Opened }
-import ./reporting { Disputes, ExchangeButton, NextHandoffButton }
-import ./my_legs_screen { MyNextLeg }
 
 view TeamBoardScreen(id: Text) at "/relays/{id}" in RelayLayout {
   live team_board = await Server.boards.for_team(id)

@@ -2,12 +2,12 @@
 import locale
 import extra/data_table
 import ../../share/board { Board, BoardLeg, Exchange }
+import ../../src/boards { TeamBoard }
 import ./cells { column, Runner, TwoLines, whole_table }
 import ./clock
-import ./wording
-import ../../src/boards { TeamBoard }
 import ./handoff_dialog { Opened }
 import ./reporting { ExchangeButton }
+import ./wording
 
 pub view UpcomingTable(board: Board, team: TeamBoard?, on.open: Opened) {
   live rows = board.exchanges().filter(it => it.source is :projected)

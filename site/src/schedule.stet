@@ -1,10 +1,10 @@
 // The board's tables, one to a tab.
 import widgets/tabs
 import ../../share/board { Board, Exchange }
-import ./exchange_tables { PassedTable, UpcomingTable }
-import ./runner_table { RunnerTable }
 import ../../src/boards { TeamBoard }
+import ./exchange_tables { PassedTable, UpcomingTable }
 import ./handoff_dialog { Opened }
+import ./runner_table { RunnerTable }
 
 table Section | label: Str {
   upcoming    | "To come"
