@@ -23,7 +23,13 @@ pub Handoffs is store.Row
 
 pub fn Handoffs.new() -> Handoffs { Handoffs {} }
 
-pub fn Handoffs.time_at(self, exchange: Size) -> Moment? { @recorded.get(exchange)?.standing.time }
+pub fn Handoffs.time_at(self, exchange: Size) -> Moment? {
+  // A later report never gives the time.
+  claim (result is none) == not @recorded.has(exchange)
+  claim if @recorded.get(exchange) is some(handoff) { result == handoff.standing.time }
+
+  @recorded.get(exchange)?.standing.time
+}
 
 // The recorded exchange that's furthest along the course.
 pub fn Handoffs.furthest(self) -> Size? { @recorded.keys().max() }
@@ -35,12 +41,31 @@ spec fn Handoffs.is_in_order(self, exchange: Size, time: Moment) -> Bool {
   }
 }
 
+spec fn Handoffs.differs_only_at(self, was: Handoffs, exchange: Size) -> Bool {
+  every other: Size {
+    other == exchange or @recorded.get(other) == was.recorded.get(other)
+  }
+}
+
 // A teammate has at most one later report of each handoff, which is their newest.
 pub fn Handoffs.report(edit self, exchange: Size, report: Report) {
   // The first report stands.
   claim every other, handoff in old @recorded { @recorded.get(other)?.standing == handoff.standing }
   claim succeeds == (old @recorded.has(exchange) or (old self).is_in_order(exchange, report.time))
-  claim if succeeds and not old @recorded.has(exchange) { @time_at(exchange) == report.time }
+  claim if fails { identical(self, old self) } else { @differs_only_at(old self, exchange) }
+  claim if succeeds and not old @recorded.has(exchange) {
+    @recorded.get(exchange) == Handoff { standing: report, is_corrected: false, later: [] }
+  }
+
+  // A later report is kept, and displaces nobody else's.
+  claim if (old @recorded).get(exchange) is some(was) {
+    @recorded.get(exchange) is some(now)
+      and now.is_corrected == was.is_corrected
+      and now.later.has(report)
+      and (every it in now.later { it == report or it.teammate_id != report.teammate_id })
+      and now.later.filter(it => it.teammate_id != report.teammate_id)
+        == was.later.filter(it => it.teammate_id != report.teammate_id)
+  }
 
   if @recorded.get(exchange) is some(first) {
     others = first.later.filter(it => it.teammate_id != report.teammate_id)
@@ -54,16 +79,20 @@ pub fn Handoffs.report(edit self, exchange: Size, report: Report) {
 // Settles a handoff's time, which dismisses its later reports.
 pub fn Handoffs.correct(edit self, exchange: Size, correction: Report) {
   claim succeeds == (old self).is_in_order(exchange, correction.time)
-  claim if succeeds { @time_at(exchange) == correction.time }
-  claim every other: Size {
-    other == exchange or @time_at(other) == (old self).time_at(other)
+  claim if fails { identical(self, old self) } else { @differs_only_at(old self, exchange) }
+  claim if succeeds {
+    @recorded.get(exchange) == Handoff { standing: correction, is_corrected: true, later: [] }
   }
 
   @check_order(exchange, correction.time)
   @recorded[exchange] = Handoff { standing: correction, is_corrected: true }
 }
 
-pub fn Handoffs.remove(edit self, exchange: Size) { _ = @recorded.swap_remove(exchange) }
+pub fn Handoffs.remove(edit self, exchange: Size) {
+  claim not @recorded.has(exchange) and @differs_only_at(old self, exchange)
+
+  _ = @recorded.swap_remove(exchange)
+}
 
 // Fails with the nearest handoff that's in the way.
 fn Handoffs.check_order(self, exchange: Size, time: Moment) {
