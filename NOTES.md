@@ -19,6 +19,8 @@ The brief leaves these open. Each says what the app does for now.
 ### Handoffs
 - Recorded handoffs rise in time along the course. No two have the same time.
 - When two teammates report the same handoff, the first stands until the captain corrects it.
+- Only the captain marks a handoff as corrected, or dismisses someone else's later report.
+- Every report, and every correction, is in the name of whoever sent it.
 - No handoff is recorded before it has happened, give or take two minutes for a fast watch.
 - A recorded handoff stays at its exchange: the legs that lead up to it can't be moved or removed.
 

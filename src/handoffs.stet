@@ -62,7 +62,9 @@ pub fn Handoffs.report(edit self, exchange: Size, report: Report) {
     @recorded.get(exchange) is some(now)
       and now.is_corrected == was.is_corrected
       and now.later.has(report)
-      and (every it in now.later { it == report or it.teammate_id != report.teammate_id })
+      and (every it in now.later {
+        it == report or (was.later.has(it) and it.teammate_id != report.teammate_id)
+      })
       and now.later.filter(it => it.teammate_id != report.teammate_id)
         == was.later.filter(it => it.teammate_id != report.teammate_id)
   }

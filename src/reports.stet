@@ -40,7 +40,11 @@ export mutation report(
   exchange = exchange_at(relay, spot)
   first = relay.handoffs.recorded.get(exchange).map(it => Sighting(it.standing))
   new = new_report(relay, user, time, tx.now)
+  spec was = relay
   relay.handoffs.report(exchange, new) catch other { fail explain(relay, exchange, other) }
+  prove rules.reports_stand(was.handoffs, relay.handoffs)
+  prove rules.settles_nothing(user.id, was, relay.handoffs)
+  prove rules.new_reports_are_own(user.id, was, relay.handoffs)
   db.save(id, relay)
   first
 }
@@ -57,7 +61,9 @@ export mutation correct(
   var relay = access.relay_for(db, user, id, :captain)
   exchange = exchange_as_seen(relay, spot, seen)
   correction = new_report(relay, user, time, tx.now)
+  spec was = relay
   relay.handoffs.correct(exchange, correction) catch other { fail explain(relay, exchange, other) }
+  prove rules.new_reports_are_own(user.id, was, relay.handoffs)
   db.save(id, relay)
 }
 
@@ -84,6 +90,16 @@ fn exchange_as_seen(relay: Relay, spot: Spot, seen: Seen<Record>) -> Size {
 }
 
 fn new_report(relay: Relay, user: User, time: Moment, now: Moment) -> Report {
+  claim if succeeds {
+    result.time <= time and time - result.time < 1s and time <= now + 2m
+  }
+
+  claim if succeeds {
+    relay.team.first_where(it => it.account_id == user.id) is some(sender)
+      and result.teammate_id == sender.id
+      and result.name == sender.name
+  }
+
   if not rules.has_happened(time, now) {
     fail calls.invalid("That time is still to come. Check the date and the time.")
   }

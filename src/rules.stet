@@ -1,5 +1,5 @@
 // How a relay may change. `State.rules` holds every mutation to these.
-import ./handoffs { Handoffs }
+import ./handoffs { Handoff, Handoffs, Report }
 import ./relay { Relay, Teammate }
 
 // Someone who isn't the captain may join, leave and set their own pace. Handoffs have their own
@@ -43,6 +43,39 @@ pub fn runners_are_on_team(relay: Relay) -> Bool {
 
 pub fn reports_stand(was: Handoffs, now: Handoffs) -> Bool {
   was.recorded.all((exchange, handoff) => now.recorded.get(exchange)?.standing == handoff.standing)
+}
+
+// Someone who isn't the captain may replace a later report of their own, but nobody else's. They
+// can't mark a handoff as corrected, or take that mark off.
+pub fn settles_nothing(account_id: Str, was: Relay, now: Handoffs) -> Bool {
+  own_id = entry_of(account_id, was)?.id
+  now.recorded.all((exchange, handoff) => {
+    previous = was.handoffs.recorded.get(exchange) else return not handoff.is_corrected
+    previous == handoff
+      or (handoff.is_corrected == previous.is_corrected
+        and handoff.later.filter(it => it.teammate_id != own_id)
+          == previous.later.filter(it => it.teammate_id != own_id))
+  })
+}
+
+// This holds for the captain too, so a correction is never put in a witness's name.
+pub fn new_reports_are_own(account_id: Str, was: Relay, now: Handoffs) -> Bool {
+  sender = entry_of(account_id, was)
+  now.recorded.all((exchange, handoff) => {
+    previous = was.handoffs.recorded.get(exchange)
+      else return is_by(sender, handoff.standing) and handoff.later.all(it => is_by(sender, it))
+    previous == handoff
+      or ((handoff.standing == previous.standing or is_by(sender, handoff.standing))
+        and handoff.later.all(it => previous.later.has(it) or is_by(sender, it)))
+  })
+}
+
+fn entry_of(account_id: Str, relay: Relay) -> Teammate? {
+  relay.team.first_where(it => it.account_id == account_id)
+}
+
+fn is_by(sender: Teammate?, report: Report) -> Bool {
+  sender is some(entry) and report.teammate_id == entry.id and report.name == entry.name
 }
 
 // This allows for a watch that's a little fast.

@@ -84,6 +84,25 @@ pub State is saved_state.Stored {
     kept_first_stands = tx.keeps_rule("a report stands until the captain corrects it", first_stands)
     proved require kept_first_stands
 
+    only_captain_settles = relays.all_changes(before.relays, (id, old_row, new_row) => {
+      was = old_row?.read(read_as(id)) else return true
+      now = new_row?.read(read_as(id)) else return true
+      was.captain_account_id == tx.user_id or rules.settles_nothing(tx.user_id, was, now.handoffs)
+    })
+
+    kept_only_captain_settles =
+      tx.keeps_rule("only the captain settles a handoff", only_captain_settles)
+    proved require kept_only_captain_settles
+
+    in_own_name = relays.all_changes(before.relays, (id, old_row, new_row) => {
+      now = new_row?.read(read_as(id)) else return true
+      was = old_row?.read(read_as(id)) else return now.handoffs.recorded.is_empty()
+      rules.new_reports_are_own(tx.user_id, was, now.handoffs)
+    })
+
+    kept_in_own_name = tx.keeps_rule("nobody reports under another name", in_own_name)
+    proved require kept_in_own_name
+
     only_own_entry = relays.all_changes(before.relays, (id, old_row, new_row) => {
       was = old_row?.read(read_as(id)) else return true
       was.captain_account_id == tx.user_id

@@ -1,14 +1,19 @@
 // These tests break each rule in `State.rules` on purpose. The mutations never do, so nothing else
 // would notice if a rule were weakened or removed.
+import ./handoffs { Report }
 import ./projection { report_at, sample_relay }
 import ./relay { Teammate }
 import ./reports { today }
 
-// Returns whether the rules let `user_id` make this edit at 09:00. Ann is the captain of the one
-// relay, Bo is her teammate, and its first exchange has been recorded.
+// Ann is the captain of the one relay, Bo is her teammate, and he has reported its first exchange.
 fn is_allowed(user_id: Str, role: Int = 0, make_edit: fn(edit State)) -> Bool {
+  is_allowed_on(sample_relay([(1, "07:00")]), user_id, role, make_edit)
+}
+
+// Returns whether the rules let `user_id` make this edit at 09:00.
+fn is_allowed_on(race: Relay, user_id: Str, role: Int, make_edit: fn(edit State)) -> Bool {
   var before = State {}
-  before.add("race", sample_relay([(1, "07:00")]))
+  before.add("race", race)
   var after = copy before, tx = saved_state.fake_tx(user_id, today("09:00"), role)
   make_edit(edit after)
   saved_state.run_rules(before, after, edit tx)
@@ -21,6 +26,27 @@ fn may<E>(user_id: Str, make_edit: fn(edit Relay) fails E) -> Bool {
   is_allowed(user_id, current => current.save("race", edited))
 }
 
+// Returns whether `user_id` may put the second of these in place of the first.
+fn may_swap(user_id: Str, was: Handoffs, now: Handoffs) -> Bool {
+  race = Relay { ..sample_relay(), handoffs: was }
+  is_allowed_on(race, user_id, 0, current => current.save("race", Relay { ..race, handoffs: now }))
+}
+
+fn report_by(who: Str, clock: Str) -> Report {
+  entry = sample_relay().teammate_named(who) else panic("they aren't in the sample")
+  Report { time: today(clock), teammate_id: entry.id, name: entry.name }
+}
+
+// These reports of the first exchange, in turn.
+fn reported(reports: [Report], is_corrected: Bool = false) -> Handoffs {
+  var made = Handoffs()
+  for at, report in reports {
+    if at == 0 and is_corrected { made.correct(1, report) } else { made.report(1, report) }
+  }
+
+  made
+}
+
 test "only staff can set someone else's name" {
   expect is_allowed("ann", current => current.names.put("ann", "Ann"))
   expect not is_allowed("bo", current => current.names.put("ann", "Ann"))
@@ -29,10 +55,41 @@ test "only staff can set someone else's name" {
 
 test "a report stands until the captain corrects it" {
   user = each("ann", "bo")
-  expect may(user, race => race.handoffs.report(1, report_at("07:05")))
-  expect may(user, race => race.handoffs.correct(1, report_at("07:05"))) == (user == "ann")
+  expect may(user, race => race.handoffs.report(1, report_by(user, "07:05")))
+  expect may(user, race => race.handoffs.correct(1, report_by(user, "07:05"))) == (user == "ann")
+  expect may_swap(user, reported([report_by(user, "07:00")]), reported([report_by(user, "07:05")]))
+    == (user == "ann")
   expect may(user, race => race.handoffs.remove(1)) == (user == "ann")
   expect is_allowed(user, current => current.relays.remove("race")) == (user == "ann")
+}
+
+test "a teammate replaces a later report of their own, and nobody else's" {
+  (first, cys, bos) =
+    (report_by("ann", "07:00"), report_by("cy", "07:05"), report_by("bo", "07:06"))
+  was = reported([first, cys, bos])
+  expect may_swap("bo", was, reported([first, cys, report_by("bo", "07:07")]))
+  expect not may_swap("bo", was, reported([first, bos]))
+  expect not may_swap("bo", was, reported([first, report_by("cy", "07:07"), bos]))
+  expect may_swap("ann", was, reported([first], is_corrected: true))
+}
+
+test "only the captain marks a handoff as corrected, or takes that mark off" {
+  user = each("ann", "bo")
+  own = [report_by(user, "07:00")]
+  (plain, corrected) = (reported(own), reported(own, is_corrected: true))
+  expect may_swap(user, Handoffs(), plain)
+  expect may_swap(user, Handoffs(), corrected) == (user == "ann")
+  expect may_swap(user, plain, corrected) == (user == "ann")
+  expect may_swap(user, corrected, plain) == (user == "ann")
+}
+
+test "nobody reports under another name or id, not even the captain" {
+  (user, exchange) = (each("ann", "bo"), each(1, 2))
+  own = report_by(user, "08:00")
+  forged = each(Report { ..own, name: "Cy" }, Report { ..own, teammate_id: "c" })
+  expect may(user, race => race.handoffs.report(exchange, own))
+  expect not may(user, race => race.handoffs.report(exchange, forged))
+  expect not may(user, race => race.handoffs.correct(exchange, forged))
 }
 
 test "only the captain changes the relay" {
@@ -56,14 +113,15 @@ test "others change only their own entry, and report only once they're on the te
 }
 
 test "no handoff is recorded before it has happened" {
-  expect may("ann", race => race.handoffs.correct(each(1, 2), report_at("09:02")))
-  expect not may("ann", race => race.handoffs.correct(each(1, 2), report_at("09:02:01")))
+  expect may("ann", race => race.handoffs.correct(each(1, 2), report_by("ann", "09:02")))
+  expect not may("ann", race => race.handoffs.correct(each(1, 2), report_by("ann", "09:02:01")))
 }
 
 test "a recorded handoff stays at its exchange" {
   expect may("ann", race => race.legs.swap(1, 2))
   expect not may("ann", race => race.legs.swap(0, 1))
-  expect not may("ann", race => race.handoffs.report(6, report_at("08:00")))
+  expect may("ann", race => race.handoffs.report(5, report_by("ann", "08:00")))
+  expect not may("ann", race => race.handoffs.report(6, report_by("ann", "08:00")))
 }
 
 test "every leg's runner is on the team" { expect not may("ann", race => _ = race.team.pop()) }
