@@ -38,6 +38,12 @@ pub fn relay_ids(db: State, user: User) -> List<Text> {
 
 // Returns the relay if the user is its captain, or is that teammate.
 pub fn relay_for_entry(db: State, user: User, id: Str, teammate_id: Str) -> Relay {
+  claim if succeeds {
+    result.captain_account_id == user.id
+      or (result.team.find_where(it => it.id == teammate_id) is some(at)
+        and result.team[at].account_id == user.id)
+  }
+
   relay = relay_for(db, user, id, :teammate)
   if not is_captain(user, relay) and relay.teammate(teammate_id)?.account_id != user.id {
     fail calls.forbidden("Only the captain can do that for someone else.")

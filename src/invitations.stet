@@ -3,6 +3,7 @@ import calls
 import server/backend { Tx, User }
 import ./access
 import ./relay { Name, Teammate }
+import ./rules
 import ./state { State }
 import ./team
 
@@ -37,6 +38,7 @@ export mutation accept(
   var relay = found
   if relay.has_member(user.id) { fail calls.invalid("You're already on this team.") }
 
+  spec was = relay
   match newcomer {
     :listed(teammate_id) => {
       at = team.position_of(relay, teammate_id)
@@ -50,6 +52,7 @@ export mutation accept(
       team.enlist(edit relay, Teammate { id: tx.new_id(), name, account_id: user.id })
   }
 
+  prove rules.teammate_may_change(user.id, was, relay)
   db.save(id, relay)
   id
 }

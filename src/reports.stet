@@ -43,6 +43,7 @@ export mutation report(
   spec was = relay
   relay.handoffs.report(exchange, new) catch other { fail explain(relay, exchange, other) }
   prove rules.reports_stand(was.handoffs, relay.handoffs)
+  prove rules.new_times_have_happened(was.handoffs, relay.handoffs, tx.now)
   prove rules.settles_nothing(user.id, was, relay.handoffs)
   prove rules.new_reports_are_own(user.id, was, relay.handoffs)
   db.save(id, relay)
@@ -69,7 +70,12 @@ export mutation correct(
 
 export mutation remove(user: User, edit db: State, id: Text, spot: Spot, seen: Seen<Record>) {
   var relay = access.relay_for(db, user, id, :captain)
+  spec was = relay
   relay.handoffs.remove(exchange_as_seen(relay, spot, seen))
+  prove every clock: Moment {
+    rules.new_times_have_happened(was.handoffs, relay.handoffs, clock)
+  }
+
   db.save(id, relay)
 }
 

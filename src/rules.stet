@@ -17,6 +17,11 @@ pub fn teammate_may_change(account_id: Str, was: Relay, now: Relay) -> Bool {
 }
 
 fn changes_only_own_entry(account_id: Str, was: [Teammate], now: [Teammate]) -> Bool {
+  claim result
+    == (now.size >= was.size
+      and (every i in 0..was.size { was[i] == now[i] or is_own_edit(account_id, was[i], now[i]) })
+      and every i in was.size..now.size { now[i].account_id == account_id })
+
   for i, entry in now {
     is_allowed = match was.get(i) {
       some(previous) => previous == entry or is_own_edit(account_id, previous, entry)
@@ -30,11 +35,13 @@ fn changes_only_own_entry(account_id: Str, was: [Teammate], now: [Teammate]) -> 
 }
 
 fn is_own_edit(account_id: Str, was: Teammate, now: Teammate) -> Bool {
-  owners = [was.account_id, now.account_id].filter_map(owner => owner)
-  was.id == now.id
-    and was.name == now.name
-    and not owners.is_empty()
-    and owners.all(owner => owner == account_id)
+  is_own = match (was.account_id, now.account_id) {
+    (none, none) => false
+    (none, some(owner)) | (some(owner), none) => owner == account_id
+    (some(old_owner), some(new_owner)) => old_owner == account_id and new_owner == account_id
+  }
+
+  is_own and was.id == now.id and was.name == now.name
 }
 
 pub fn runners_are_on_team(relay: Relay) -> Bool {
@@ -82,6 +89,8 @@ fn is_by(sender: Teammate?, report: Report) -> Bool {
 pub fn has_happened(time: Moment, clock: Moment) -> Bool { time <= clock + 2m }
 
 pub fn new_times_have_happened(was: Handoffs, now: Handoffs, clock: Moment) -> Bool {
+  claim if identical(was, now) { result }
+
   now.recorded.all((exchange, handoff) => {
     was.time_at(exchange) == handoff.standing.time or has_happened(handoff.standing.time, clock)
   })

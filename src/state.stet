@@ -6,7 +6,6 @@ import server/members
 import server/private_rows { Private, read_as }
 import server/saved_state
 import server/store
-import ./handoffs { Handoffs }
 import ./relay { Relay }
 import ./roles { Role }
 import ./rules
@@ -110,15 +109,19 @@ pub State is saved_state.Stored {
           and rules.teammate_may_change(tx.user_id, was, now))
     })
 
-    tx.guard_rule("only the captain changes the relay, or anyone else's entry", only_own_entry)
+    kept_only_own_entry =
+      tx.keeps_rule("only the captain changes the relay, or anyone else's entry", only_own_entry)
+    proved require kept_only_own_entry
 
     have_happened = relays.all_changes(before.relays, (id, old_row, new_row) => {
       now = new_row?.read(read_as(id)) else return true
-      was = old_row?.read(read_as(id))?.handoffs else Handoffs()
-      rules.new_times_have_happened(was, now.handoffs, tx.now)
+      was = old_row?.read(read_as(id)) else return now.handoffs.recorded.is_empty()
+      rules.new_times_have_happened(was.handoffs, now.handoffs, tx.now)
     })
 
-    tx.guard_rule("no handoff is recorded before it has happened", have_happened)
+    kept_have_happened =
+      tx.keeps_rule("no handoff is recorded before it has happened", have_happened)
+    proved require kept_have_happened
 
     legs_stay = relays.all_changes(before.relays, (id, old_row, new_row) => {
       now = new_row?.read(read_as(id)) else return true
@@ -135,6 +138,7 @@ pub State is saved_state.Stored {
 
     // The rules above would skip a row that they couldn't read.
     is_readable = relays.all_changes(before.relays, (id, _, row) => row is none or row?.owner == id)
-    tx.guard_rule("a relay's row is owned by that relay", is_readable)
+    kept_is_readable = tx.keeps_rule("a relay's row is owned by that relay", is_readable)
+    proved require kept_is_readable
   }
 }

@@ -1,6 +1,6 @@
 // These tests break each rule in `State.rules` on purpose. The mutations never do, so nothing else
 // would notice if a rule were weakened or removed.
-import ./handoffs { Report }
+import ./handoffs { Handoffs, Report }
 import ./projection { report_at, sample_relay }
 import ./relay { Teammate }
 import ./reports { today }
@@ -106,6 +106,9 @@ test "others change only their own entry, and report only once they're on the te
   expect may("bo", race => race.team[1].account_id = none)
   expect may("cy", race => race.team[2].account_id = "cy")
   expect not may("bo", race => race.team[0].pace = none)
+  expect not may("bo", race => race.team[1].name = "Bob")
+  expect not may("bo", race => race.team[1].account_id = "mal")
+  expect not may("bo", race => race.team[2].account_id = "mal")
   expect not may("bo", race => race.team[2].pace = race.team[1].pace)
   expect not may("bo", race => race.team.push(Teammate { id: "d", name: "Di" }))
   expect not may("mal", race => race.team[1].account_id = "mal")

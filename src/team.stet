@@ -4,6 +4,7 @@ import server/backend { Tx, User }
 import ../share/units { Pace, Unit }
 import ./access
 import ./relay { max_teammates, Name, Relay, Teammate }
+import ./rules
 import ./state { State }
 
 pub data Entry {
@@ -64,7 +65,9 @@ export mutation set_pace(
   var relay = access.relay_for_entry(db, user, id, teammate_id)
   at = position_of(relay, teammate_id)
   pace = change.over(relay.team[at].pace)
+  spec was = relay
   relay.team[at].pace = pace
+  prove was.captain_account_id == user.id or rules.teammate_may_change(user.id, was, relay)
   db.save(id, relay)
   pace
 }
@@ -78,7 +81,9 @@ export mutation unlink(user: User, edit db: State, edit tx: Tx, id: Text, teamma
     fail calls.invalid("Nobody is signed in as {relay.team[at].name} any more. Check the roster.")
   }
 
+  spec was = relay
   relay.team[at].account_id = none
+  prove was.captain_account_id == user.id or rules.teammate_may_change(user.id, was, relay)
 
   // Otherwise someone whom the captain has put out could come straight back in.
   if access.is_captain(user, relay) { relay.invitation_code = tx.new_id() }
