@@ -35,6 +35,8 @@ fn measured_effort(legs: [Leg], handoffs: Handoffs, runner_id: Str) -> Effort {
 }
 
 pub fn estimate(relay: Relay, runner_id: Text?) -> PaceEstimate {
+  claim result == pace_of(relay, runner_id)
+
   // The actual pace is used as soon as one of the runner's legs has both handoffs, and no sooner.
   claim (result.source is :actual)
     == (runner_id is some(runner)
@@ -53,12 +55,41 @@ pub fn estimate(relay: Relay, runner_id: Text?) -> PaceEstimate {
 
 // This is to the nearest second, and at least one, so that no two exchanges are due at once.
 pub fn time_to_run(distance: Distance, pace: Duration) -> Duration {
+  spec exact = pace * distance.units / 100
   claim result >= 1s
+  claim result == nearest_second(exact)
+  claim if exact >= 1s { (result - exact).abs() < 1s }
 
   max((pace * distance.units / 100 + 500ms).round_down(1s), 1s)
 }
 
 // ## What's proved
+
+// A runner's measured time over their measured distance, or else the pace that they expect, or else
+// the usual one.
+pub spec fn pace_of(relay: Relay, runner_id: Text?) -> PaceEstimate {
+  if runner_id is some(id) {
+    (time, hundredths) = effort_in_first(relay.legs.size, relay.legs, relay.handoffs, id)
+    if hundredths > 0 {
+      return PaceEstimate { per_unit: time * 100 / hundredths, source: :actual }
+    }
+
+    if relay.team.first_where(it => it.id == id)?.pace is some(expected) {
+      return PaceEstimate { per_unit: 1s * expected.seconds, source: :expected }
+    }
+  }
+
+  PaceEstimate { per_unit: if relay.plan.unit is :miles { 10m } else { 6m }, source: :assumed }
+}
+
+// How long a leg should take its own runner.
+pub spec fn expected_time(relay: Relay, leg: Leg) -> Duration {
+  nearest_second(pace_of(relay, leg.runner_id).per_unit * leg.distance.units / 100)
+}
+
+spec fn nearest_second(exact: Duration) -> Duration {
+  if exact < 1s { 1s } else { (exact + 500ms).round_down(1s) }
+}
 
 spec fn counts_for(runner_id: Str, legs: [Leg], handoffs: Handoffs, at: Int) -> Bool {
   legs.get(at)?.runner_id == runner_id
@@ -79,7 +110,8 @@ spec fn effort_in_first(
   last = count - 1
   (time, hundredths) = effort_in_first(last, legs, handoffs, runner_id)
   if not counts_for(runner_id, legs, handoffs, last) { return (time, hundredths) }
-  (time + (measured_time(handoffs, last) else 0s), hundredths + legs[last].distance.units)
+  took = handoffs.recorded[count].standing.time - handoffs.recorded[last].standing.time
+  (time + took, hundredths + legs[last].distance.units)
 }
 
 // If a handoff is missing, the legs on either side could have any lengths and any runners, and

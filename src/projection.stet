@@ -7,6 +7,21 @@ type LegTime = Duration where it >= 1s
 
 // Returns one time for the start, and one for the end of each leg.
 pub fn exchange_times(relay: Relay) -> List<Moment> {
+  spec recorded = relay.handoffs.recorded
+  claim result.size == relay.legs.size + 1
+  claim if recorded.size == 0 { result[0] == relay.plan.starts_at }
+  claim every at in 0..result.size {
+    if recorded.get(at) is some(handoff) { result[at] == handoff.standing.time }
+  }
+
+  // Past the furthest recorded handoff, each leg takes its own length at its own runner's pace.
+  claim every at, leg in relay.legs {
+    (any exchange, _ in recorded { exchange > at })
+      or result[at + 1] == result[at] + paces.expected_time(relay, leg)
+  }
+
+  claim every at in 0..relay.legs.size { result[at] <= result[at + 1] }
+
   leg_times: List<LegTime> = relay.legs.map(leg => {
     paces.time_to_run(leg.distance, paces.estimate(relay, leg.runner_id).per_unit)
   })
