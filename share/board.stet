@@ -38,6 +38,12 @@ pub fn BoardLeg.rest_left(self, now: Moment) -> Duration {
   // Nobody who rests for this long is late.
   claim result <= 0s or now + result <= @ready_at
 
+  // It's their whole rest until that begins, and then counts down to the time that they're needed.
+  claim if now >= @ready_at { result <= 0s }
+  claim if now < @ready_at {
+    result == if @rest is some(whole) and whole < @ready_at - now { whole } else { @ready_at - now }
+  }
+
   until_ready = max(@ready_at - now, 0s)
   min(until_ready, @rest else until_ready)
 }

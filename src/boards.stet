@@ -3,6 +3,7 @@ import server/backend { Tx, User }
 import ../share/board { Board, BoardLeg, Exchange, TimeSource }
 import ../share/units
 import ./access
+import ./board_claims
 import ./paces
 import ./projection
 import ./relay { LeadMinutes, Relay }
@@ -16,6 +17,10 @@ pub data ExchangeLog { spot: Spot, record: Record? }
 pub data TeamBoard { board: Board, logs: List<ExchangeLog>, my_name: Text, is_captain: Bool }
 
 export query for_team(user: User, db: State, id: Text) -> TeamBoard {
+  claim if succeeds {
+    db.saved(id) is some(saved) and board_claims.is_board_of(saved, result.board)
+  }
+
   relay = access.relay_for(db, user, id, :teammate)
   TeamBoard {
     board: board_of(relay),
@@ -26,6 +31,12 @@ export query for_team(user: User, db: State, id: Text) -> TeamBoard {
 }
 
 export query for_family(db: State, code: Text) -> Board by anyone {
+  claim if succeeds {
+    db.linked(code) is some(saved)
+      and saved.family_code == code
+      and board_claims.is_board_of(saved, result)
+  }
+
   access.board_to_follow(db, code)
 }
 
@@ -40,6 +51,15 @@ export mutation replace_family_link(user: User, edit db: State, edit tx: Tx, id:
 }
 
 pub fn board_of(relay: Relay) -> Board {
+  claim board_claims.shows_course(relay, result)
+  claim board_claims.shows_times(relay, result.legs)
+  claim board_claims.shows_paces(relay, result.legs)
+  claim board_claims.shows_ready_times(relay, result.legs)
+  claim board_claims.shows_rests(relay, result.legs)
+
+  // Nobody is told to be ready after their handoff is expected.
+  claim every leg in result.legs { leg.ready_at <= leg.from.time }
+
   exchanges = exchanges_of(relay)
   Board {
     name: relay.plan.name,
@@ -74,7 +94,7 @@ fn board_leg(relay: Relay, exchanges: [Exchange], at: Size) -> BoardLeg {
   BoardLeg {
     number: at + 1,
     distance: leg.distance,
-    runner: relay.teammate(leg.runner_id else "")?.name,
+    runner: if leg.runner_id is some(id) { relay.teammate(id)?.name } else { none },
     from: exchanges[at],
     to: exchanges[at + 1],
     ready_at,

@@ -70,7 +70,9 @@ pub fn time_to_run(distance: Distance, pace: Duration) -> Duration {
 pub spec fn pace_of(relay: Relay, runner_id: Text?) -> PaceEstimate {
   if runner_id is some(id) {
     (time, hundredths) = effort_in_first(relay.legs.size, relay.legs, relay.handoffs, id)
-    if hundredths > 0 {
+
+    // A proof's sums have no limit, but a Duration can only be divided by an Int.
+    if 0 < hundredths <= Int.max_value() {
       return PaceEstimate { per_unit: time * 100 / hundredths, source: :actual }
     }
 

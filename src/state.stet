@@ -41,6 +41,14 @@ pub type State {
 pub fn State.add(edit self, id: Str, take relay: Relay) { @relays.insert(id, Private(id, relay)) }
 pub fn State.save(edit self, id: Str, take relay: Relay) { @relays.put(id, Private(id, relay)) }
 
+// These are how a claim names a saved relay, by its id or by the code of one of its links.
+pub spec fn State.saved(self, id: Str) -> Relay? { @relays.row(id)?.read(read_as(id)) }
+
+pub spec fn State.linked(self, code: Str) -> Relay? {
+  (id, stored) = try @relays.find(it => it.link, link_key(code))
+  stored.read(read_as(id))
+}
+
 pub State is store.Tables
 
 pub const database = saved_state.Database<State>.new()
