@@ -77,6 +77,20 @@ pub fn Board.legs_of(self, runner: Str) -> List<BoardLeg> {
 }
 
 pub fn Board.next_leg_of(self, runner: Str) -> BoardLeg? {
+  // Nobody is told about someone else's leg, or sleeps through an earlier one of their own.
+  claim if result is some(next) {
+    @legs.has(next)
+      and next.runner == runner
+      and next.from.source is not :recorded
+      and next.to.source is :projected
+  }
+
+  claim every at, leg in @legs {
+    if leg.runner == runner and leg.from.source is :projected and leg.to.source is :projected {
+      any first in 0..=at { result == @legs[first] }
+    }
+  }
+
   @legs.first_where(leg => leg.runner == runner and leg.stage() is :to_come)
 }
 

@@ -1,11 +1,12 @@
 // What a relay's board has to say. `boards.board_of` is proved to agree with this, which never runs
 // and calls none of the code that makes a board.
-import ../share/board { Board, BoardLeg, Exchange }
+import ../share/board { Board, BoardLeg, TimeSource }
 import ./paces
 import ./relay { Relay }
 
 pub spec fn is_board_of(relay: Relay, shown: Board) -> Bool {
   shows_course(relay, shown)
+    and shows_sources(relay, shown.legs)
     and shows_times(relay, shown.legs)
     and shows_paces(relay, shown.legs)
     and shows_ready_times(relay, shown.legs)
@@ -33,6 +34,21 @@ pub spec fn shows_course(relay: Relay, shown: Board) -> Bool {
 spec fn runner_name(relay: Relay, runner_id: Text?) -> Text? {
   id = try runner_id
   relay.team.first_where(it => it.id == id)?.name
+}
+
+pub spec fn shows_sources(relay: Relay, legs: [BoardLeg]) -> Bool {
+  every at, leg in legs {
+    leg.from.source == source_at(relay, at) and leg.to.source == source_at(relay, at + 1)
+  }
+}
+
+pub spec fn source_at(relay: Relay, exchange: Int) -> TimeSource {
+  if relay.handoffs.recorded.has(exchange) { return :recorded }
+  if any further, _ in relay.handoffs.recorded { further > exchange } {
+    :missed
+  } else {
+    :projected
+  }
 }
 
 // A recorded handoff has the time of its standing report. Past the furthest of them, or else from
@@ -126,6 +142,42 @@ pub proof fn a_missing_handoff_changes_no_pace(
       paces.legs_beside_a_gap_measure_nobody(
         relay.legs, altered.legs, relay.handoffs, missing, id, relay.legs.size,
       )
+    }
+  }
+}
+
+// An exchange is overdue from a minute after it was due, until it or a later one is reported.
+pub proof fn which_exchanges_are_overdue(relay: Relay, shown: Board, now: Moment) {
+  require is_board_of(relay, shown) and not relay.legs.is_empty()
+
+  claim shown.exchanges().size == relay.legs.size + 1
+  claim every at, exchange in shown.exchanges() {
+    exchange.number == at and exchange.source == source_at(relay, at)
+  }
+
+  claim every at, exchange in shown.exchanges() {
+    exchange.is_overdue(now)
+      == (now - exchange.time >= 1m
+        and every reported, _ in relay.handoffs.recorded { reported < at })
+  }
+}
+
+// Family aren't worried about a runner who has been seen at the end of their leg or beyond it, and
+// the board never has two people running at once.
+pub proof fn no_false_alarm(relay: Relay, shown: Board, now: Moment) {
+  require is_board_of(relay, shown)
+
+  claim every leg in shown.legs {
+    if any seen, _ in relay.handoffs.recorded { seen >= leg.number } {
+      leg.stage() is :finished and not leg.from.is_overdue(now) and not leg.to.is_overdue(now)
+    }
+  }
+
+  claim every first in shown.legs {
+    every second in shown.legs {
+      if first.stage() is :under_way and second.stage() is :under_way {
+        first.number == second.number
+      }
     }
   }
 }

@@ -52,6 +52,7 @@ export mutation replace_family_link(user: User, edit db: State, edit tx: Tx, id:
 
 pub fn board_of(relay: Relay) -> Board {
   claim board_claims.shows_course(relay, result)
+  claim board_claims.shows_sources(relay, result.legs)
   claim board_claims.shows_times(relay, result.legs)
   claim board_claims.shows_paces(relay, result.legs)
   claim board_claims.shows_ready_times(relay, result.legs)
