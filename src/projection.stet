@@ -86,8 +86,9 @@ fn next_recorded(handoffs: Handoffs, from: Size, last: Size) -> (Size, Moment)? 
 fn first_share(gap: Duration, leg_times: [LegTime]) -> Duration {
   claim if gap >= 0s { 0s <= result <= gap }
 
+  // For legs that take over a week or so, the product is too large for a Duration.
   first = leg_times[0].seconds()
-  gap * first / (first + total_seconds(leg_times[1..]))
+  1us * Int(i128(gap.micros()) * first / (first + total_seconds(leg_times[1..])))
 }
 
 fn total_seconds(leg_times: [LegTime]) -> Size { leg_times.sum(it => it.seconds()) }

@@ -74,6 +74,14 @@ test "the legs on either side of a missed handoff measure nobody, until it's rep
   expect clocks(relay) == "06:00:00 06:42:00 07:10:00 08:00:00 08:21:00 09:13:30"
 }
 
+test "a missed handoff between two of the longest legs is put halfway" {
+  var relay = sample_relay([(0, "06:00")])
+  relay.team[0].pace = Pace { seconds: 1800 }
+  relay.legs = [leg_to("Pass", 500.0, "a"), leg_to("Sea", 500.0, "a")]
+  relay.handoffs.report(2, Report { ..report_at("06:00"), time: today("06:00") + 500h })
+  expect exchange_times(relay)[1] == today("06:00") + 250h
+}
+
 test "the planned start doesn't stand in for a missed one" {
   expect clocks(sample_relay([(1, "07:00")]))
     == "06:12:00 07:00:00 07:36:00 08:26:00 08:50:00 09:57:30"
