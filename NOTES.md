@@ -6,6 +6,7 @@ The brief leaves these open. Each says what the app does for now.
 - **What is the actual pace of someone who has run several legs?** Their total time over their total distance, on the legs that were measured.
 - **Should an overdue handoff push later times back?** It doesn't. Silence often just means no signal, and a runner who is early does less harm than one who is late.
 - **Do family visitors sign in?** No. They need only the relay's family link.
+- **May a refusal to join tell someone about the roster?** Only that the name they typed is taken, and how it's spelled, or that the team is full. They could join and see it all anyway.
 
 ## Rules that must always hold
 

@@ -60,7 +60,7 @@ test "a teammate is refused all that's the captain's, and an outsider isn't told
   })
 }
 
-fn try_as_captain(crew: Crew, person: TestClient) -> List<Text> {
+pub fn try_as_captain(crew: Crew, person: TestClient) -> List<Text> {
   id = crew.id
   leg = copy crew.ann.send(Server.course.legs(id))[0]
   [
@@ -86,7 +86,7 @@ fn try_as_captain(crew: Crew, person: TestClient) -> List<Text> {
   ]
 }
 
-fn try_as_teammate(crew: Crew, person: TestClient) -> List<Text> {
+pub fn try_as_teammate(crew: Crew, person: TestClient) -> List<Text> {
   id = crew.id
   [
     refusal(person, Server.boards.for_team(id)),

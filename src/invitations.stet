@@ -16,6 +16,18 @@ pub data Invitation { relay_name: Text, open_places: List<OpenPlace>, joined_id:
 pub type Newcomer = listed(Text) | unlisted(Name)
 
 export query show(user: User, db: State, code: Text) -> Invitation {
+  // This is all that they're shown. A new field won't compile until it's listed here.
+  claim if succeeds {
+    Invitation { relay_name, open_places, joined_id } = result
+    db.linked(code) is some(saved)
+      and saved.invitation_code == code
+      and relay_name == saved.plan.name
+      and open_places == saved.team
+        .filter(it => it.account_id is none)
+        .map(it => OpenPlace { id: it.id, name: it.name })
+      and (joined_id is none or saved.has_member(user.id))
+  }
+
   (id, relay) = access.relay_to_join(db, code)
   Invitation {
     relay_name: relay.plan.name,
@@ -41,11 +53,9 @@ export mutation accept(
   spec was = relay
   match newcomer {
     :listed(teammate_id) => {
-      at = team.position_of(relay, teammate_id)
-      if relay.team[at].account_id is not none {
-        fail calls.invalid("Someone else has already joined as {relay.team[at].name}.")
-      }
-
+      // The refusal doesn't say what became of the name, since they aren't on the team yet.
+      at = relay.team.find_where(it => it.id == teammate_id and it.account_id is none)
+        else fail calls.invalid("That name is no longer free.")
       relay.team[at].account_id = user.id
     }
     :unlisted(name) =>

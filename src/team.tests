@@ -37,7 +37,7 @@ test "of three people who join as Cy at once, one gets in" {
     people = ["Di", "Ed", "Flo"].map(name => joined(name))
     joining = Server.invitations.accept(code, :listed(cy_id))
     told = tasks.map_index(people.size, i => refusal(people[i], joining))
-    taken = "Someone else has already joined as Cy."
+    taken = "That name is no longer free."
     expect told.sorted() == ["", taken, taken]
   })
 }
