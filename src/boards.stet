@@ -34,6 +34,7 @@ export query for_family(db: State, code: Text) -> Board by anyone {
   claim if succeeds {
     db.linked(code) is some(saved)
       and saved.family_code == code
+      and result == board_of(saved)
       and board_claims.is_board_of(saved, result)
   }
 
@@ -124,5 +125,26 @@ fn log_at(relay: Relay, exchange: Size) -> ExchangeLog {
   ExchangeLog {
     spot: if exchange == 0 { :start } else { :end_of(relay.legs[exchange - 1].id) },
     record: relay.handoffs.recorded.get(exchange).map(handoff => Record(handoff)),
+  }
+}
+
+// A visitor is sent only the board, and that's the same whoever reported what.
+pub proof fn the_board_hides_its_witnesses(relay: Relay, altered: Relay) {
+  require relay.differs_only_in_witnesses(altered)
+  require board_of(relay) returns _ and board_of(altered) returns _
+
+  claim board_of(relay) == board_of(altered)
+
+  projection.witnesses_change_no_time(relay, altered)
+  prove every at: Size {
+    relay.handoffs.recorded.has(at) == altered.handoffs.recorded.has(at)
+  } by {
+    prove relay.handoffs.time_at(at) == altered.handoffs.time_at(at)
+  }
+
+  prove relay.finished_leg_count() == altered.finished_leg_count()
+  prove exchanges_of(relay) == exchanges_of(altered)
+  prove every at, leg in relay.legs { board_of(relay).legs[at] == board_of(altered).legs[at] } by {
+    paces.witnesses_change_no_pace(relay, altered, leg.runner_id)
   }
 }

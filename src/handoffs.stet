@@ -41,6 +41,11 @@ spec fn Handoffs.is_in_order(self, exchange: Size, time: Moment) -> Bool {
   }
 }
 
+// They may differ in their witnesses, their later reports, and which of them were corrected.
+pub spec fn Handoffs.has_times_of(self, other: Handoffs) -> Bool {
+  every exchange: Size { @time_at(exchange) == other.time_at(exchange) }
+}
+
 spec fn Handoffs.differs_only_at(self, was: Handoffs, exchange: Size) -> Bool {
   every other: Size {
     other == exchange or @recorded.get(other) == was.recorded.get(other)

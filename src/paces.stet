@@ -138,3 +138,32 @@ pub proof fn legs_beside_a_gap_measure_nobody(
     legs_beside_a_gap_measure_nobody(legs, altered, handoffs, missing, runner_id, count - 1)
   }
 }
+
+pub proof fn witnesses_change_no_pace(relay: Relay, altered: Relay, runner_id: Text?) {
+  require relay.differs_only_in_witnesses(altered)
+
+  claim pace_of(relay, runner_id) == pace_of(altered, runner_id)
+
+  if runner_id is some(id) {
+    witnesses_change_no_effort(relay.legs.size, relay.legs, relay.handoffs, altered.handoffs, id)
+  }
+}
+
+proof fn witnesses_change_no_effort(
+  count: Size,
+  legs: [Leg],
+  handoffs: Handoffs,
+  altered: Handoffs,
+  runner_id: Str,
+) {
+  require handoffs.has_times_of(altered)
+
+  claim effort_in_first(count, legs, handoffs, runner_id)
+    == effort_in_first(count, legs, altered, runner_id)
+
+  if count > 0 {
+    prove handoffs.time_at(count) == altered.time_at(count)
+    prove handoffs.time_at(count - 1) == altered.time_at(count - 1)
+    witnesses_change_no_effort(count - 1, legs, handoffs, altered, runner_id)
+  }
+}

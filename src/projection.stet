@@ -1,5 +1,4 @@
 // Works out a time for every exchange, from the handoffs that have been recorded.
-import ./handoffs { Handoffs }
 import ./paces
 import ./relay { Relay }
 
@@ -22,31 +21,51 @@ pub fn exchange_times(relay: Relay) -> List<Moment> {
 
   claim every at in 0..relay.legs.size { result[at] <= result[at + 1] }
 
-  leg_times: List<LegTime> = relay.legs.map(leg => {
-    paces.time_to_run(leg.distance, paces.estimate(relay, leg.runner_id).per_unit)
-  })
-
-  project(relay.plan.starts_at, leg_times, relay.handoffs)
+  project(relay.plan.starts_at, leg_times_of(relay), recorded_times_of(relay))
 }
 
-fn project(planned_start: Moment, leg_times: [LegTime], handoffs: Handoffs) -> List<Moment> {
+fn leg_times_of(relay: Relay) -> List<LegTime> {
+  claim result.size == relay.legs.size
+  claim every at, leg in relay.legs { result[at] == paces.expected_time(relay, leg) }
+
+  relay.legs.map(leg => {
+    paces.time_to_run(leg.distance, paces.estimate(relay, leg.runner_id).per_unit)
+  })
+}
+
+// There's one for each exchange. The projection gets only these, so it can't depend on a witness.
+fn recorded_times_of(relay: Relay) -> List<Moment?> {
+  claim result.size == relay.legs.size + 1
+  claim every at, time in result { time == relay.handoffs.time_at(at) }
+
+  List.filled_by(relay.legs.size + 1, at => relay.handoffs.time_at(at))
+}
+
+fn project(planned_start: Moment, leg_times: [LegTime], recorded: [Moment?]) -> List<Moment> {
+  proved require recorded.size == leg_times.size + 1
+  proved require every j in 0..recorded.size {
+    every i in 0..j {
+      if recorded[i] is some(first) and recorded[j] is some(second) { first < second }
+    }
+  }
+
   claim result.size == leg_times.size + 1
-  claim if handoffs.recorded.size == 0 { result[0] == planned_start }
-  claim follows_handoffs(result, leg_times, handoffs)
+  claim if recorded.all(it => it is none) { result[0] == planned_start }
+  claim follows_handoffs(result, leg_times, recorded)
 
   // Nobody is shown finishing a leg before they began it.
   claim every at in 1..result.size { result[at - 1] <= result[at] }
 
-  var times: List<Moment> = [start_time(planned_start, leg_times, handoffs)]
+  var times: List<Moment> = [start_time(planned_start, leg_times, recorded)]
   for at, leg_time in leg_times {
-    invariant times.size == at + 1 and follows_handoffs(times, leg_times, handoffs)
+    invariant times.size == at + 1 and follows_handoffs(times, leg_times, recorded)
     invariant every i in 1..times.size { times[i - 1] <= times[i] }
     invariant every later in at..=leg_times.size {
-      if handoffs.time_at(later) is some(time) { times[at] <= time }
+      if recorded[later] is some(time) { times[at] <= time }
     }
 
     began = times[at]
-    times.push(match next_recorded(handoffs, at + 1, leg_times.size) {
+    times.push(match next_recorded(recorded, at + 1) {
       none => began + leg_time
       some((exchange, time)) if exchange == at + 1 => time
       some((exchange, time)) => began + first_share(time - began, leg_times[at..exchange])
@@ -58,25 +77,27 @@ fn project(planned_start: Moment, leg_times: [LegTime], handoffs: Handoffs) -> L
 
 // A recorded handoff keeps its time, and each exchange beyond the last of them comes one leg's time
 // after the one before.
-spec fn follows_handoffs(times: [Moment], leg_times: [LegTime], handoffs: Handoffs) -> Bool {
+spec fn follows_handoffs(times: [Moment], leg_times: [LegTime], recorded: [Moment?]) -> Bool {
+  require times.size <= recorded.size and recorded.size == leg_times.size + 1
+
   (every at in 0..times.size {
-    if handoffs.time_at(at) is some(time) { times[at] == time }
+    if recorded[at] is some(time) { times[at] == time }
   })
     and every at in 1..times.size {
-      (any exchange, _ in handoffs.recorded { exchange >= at })
+      (any later in at..recorded.size { recorded[later] is not none })
         or times[at] == times[at - 1] + leg_times[at - 1]
     }
 }
 
 // If the start was missed, this counts back from the first handoff that wasn't.
-fn start_time(planned_start: Moment, leg_times: [LegTime], handoffs: Handoffs) -> Moment {
-  (exchange, time) = next_recorded(handoffs, 0, leg_times.size) else return planned_start
+fn start_time(planned_start: Moment, leg_times: [LegTime], recorded: [Moment?]) -> Moment {
+  (exchange, time) = next_recorded(recorded, 0) else return planned_start
   time - 1s * total_seconds(leg_times[..exchange])
 }
 
-fn next_recorded(handoffs: Handoffs, from: Size, last: Size) -> (Size, Moment)? {
-  for exchange in from..=last {
-    if handoffs.time_at(exchange) is some(time) { return (exchange, time) }
+fn next_recorded(recorded: [Moment?], from: Size) -> (Size, Moment)? {
+  for exchange in from..recorded.size {
+    if recorded[exchange] is some(time) { return (exchange, time) }
   }
 
   none
@@ -92,3 +113,21 @@ fn first_share(gap: Duration, leg_times: [LegTime]) -> Duration {
 }
 
 fn total_seconds(leg_times: [LegTime]) -> Size { leg_times.sum(it => it.seconds()) }
+
+// ## What's proved
+
+pub proof fn witnesses_change_no_time(relay: Relay, altered: Relay) {
+  require relay.differs_only_in_witnesses(altered)
+  require exchange_times(relay) returns _ and exchange_times(altered) returns _
+
+  claim exchange_times(relay) == exchange_times(altered)
+
+  prove every leg in relay.legs {
+    paces.expected_time(relay, leg) == paces.expected_time(altered, leg)
+  } by {
+    paces.witnesses_change_no_pace(relay, altered, leg.runner_id)
+  }
+
+  prove leg_times_of(relay) == leg_times_of(altered)
+  prove recorded_times_of(relay) == recorded_times_of(altered)
+}

@@ -68,3 +68,8 @@ pub fn Relay.teammate_named(self, name: Str) -> Teammate? {
 
 // These lead up to a recorded handoff, whether or not each of their own was reported.
 pub fn Relay.finished_leg_count(self) -> Size { @handoffs.furthest() else 0 }
+
+pub spec fn Relay.differs_only_in_witnesses(self, other: Relay) -> Bool {
+  identical(other, Relay { ..self, handoffs: other.handoffs })
+    and @handoffs.has_times_of(other.handoffs)
+}
