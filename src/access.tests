@@ -10,7 +10,7 @@ import ./invitations
 import ./main { play }
 import ./people { invited }
 import ./relays { Details, details_at }
-import ./reports { seen_once, today }
+import ./reports { Spot, seen_once, today }
 import ./team { Crew, not_on_team, only_captain, refusal }
 
 with scenarios
@@ -40,7 +40,12 @@ test "only staff can tell what a member's email address is" {
       () => admin.post_call(Server.people.invite("Ann", "ann@example.com", :member)),
       () => admin.post_call(Server.people.invite("Ann", "amy@example.com", :member)),
     )
-    run_relay(bo, bo.send(Server.relays.create(details_at(6))), "bo")
+    id = bo.send(Server.relays.create(details_at(6)))
+    run_relay(bo, id, "bo")
+    code = bo.send(Server.invitations.link_code(id))
+    _ = joined("cy").send(Server.invitations.accept(code, :unlisted("cy")))
+    cy = bo.send(Server.team.roster(id)).entries.last() else panic("they have just joined")
+    bo.send(Server.team.unlink(id, cy.id))
   })
 }
 
@@ -57,6 +62,29 @@ test "a teammate is refused all that's the captain's, and an outsider isn't told
     expect refusal(crew.bo, Server.team.unlink(crew.id, crew.cy_id))
       == "Only the captain can do that for someone else."
     for told in try_as_teammate(crew, crew.bo) { expect told == "" }
+  })
+}
+
+// The generated test notes that it can't turn a removal at one kind of spot into one at the other,
+// since the record has to change too. This sends everyone a call that's known to work.
+test "only the captain removes a handoff, at the start, an exchange or the finish" {
+  play(() => {
+    crew = race_with([(0, "06:00"), (2, "07:30"), (5, "08:50")])
+    Crew { id, ann, .. } = crew
+    var logs = ann.send(Server.boards.for_team(id)).logs
+    at = each(0, 2, 5)
+    record = logs[at].record else panic("it was just reported")
+    removing = Server.reports.remove(id, logs[at].spot, Seen.of(record))
+    expect refusal(crew.bo, removing) == only_captain
+    expect anonymous().post_call(removing).status() == 401
+    for outsider in [joined("Mal"), signed_in("admin")] {
+      expect refusal(outsider, removing) == not_on_team
+    }
+
+    expect ann.send(Server.boards.for_team(id)).logs == logs
+    ann.send(removing)
+    logs[at].record = none
+    expect ann.send(Server.boards.for_team(id)).logs == logs
   })
 }
 
@@ -156,5 +184,19 @@ fn run_relay(captain: TestClient, id: Text, name: Str) {
   _ = captain.send(Server.reports.report(id, :start, today("06:00")))
   captain.send(Server.reports.correct(id, :start, seen_once("06:00", name), today("06:01")))
   _ = captain.send(Server.reports.report(id, :end_of(legs[0].id), today("07:00")))
-  captain.send(Server.reports.remove(id, :end_of(legs[0].id), seen_once("07:00", name)))
+  remove_handoffs(captain, name)
+}
+
+// The tests copy these removals, which work only while each record is just as it was seen. So the
+// handoffs are put back, and are in a relay of their own, away from the reports that get copied.
+fn remove_handoffs(captain: TestClient, name: Str) {
+  id = captain.send(Server.relays.create(details_at(6)))
+  captain.send(Server.course.paste_legs(id, "gate-{name}, 5"))
+  finish = Spot.end_of(captain.send(Server.course.legs(id))[0].id)
+  for (spot, clock) in [(Spot.start, "06:00"), (finish, "07:00")] {
+    reporting = Server.reports.report(id, spot, today(clock))
+    _ = captain.send(reporting)
+    captain.send(Server.reports.remove(id, spot, seen_once(clock, name)))
+    _ = captain.send(reporting)
+  }
 }
