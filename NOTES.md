@@ -33,6 +33,7 @@ The brief leaves these open. Each says what the app does for now.
 
 ### The team
 - The captain is on the team, and so is every leg's runner. Nobody is on a team twice.
+- No two teammates have the same name, since a runner's own times are found by it.
 
 ## Other rules
 - A runner has to be ready ten minutes before their handoff, rounded down to the minute. The captain can choose from 0 to 120.
@@ -44,7 +45,7 @@ The brief leaves these open. Each says what the app does for now.
 - The big Record button is held back for the first quarter of a leg, so that a second witness doesn't record the following exchange. The table's buttons stay.
 - The captain can still change the length or the runner of a leg that has been run, and paces follow.
 - Times are shown in the race's zone, wherever the reader is. Changing between miles and kilometers converts nothing.
-- No two teammates have the same name. Anyone with the invitation link can join under any name that's free.
+- Anyone with the invitation link can join under any name that's free.
 - When the captain puts out someone who had joined, the invitation link is replaced. The family link works until the captain replaces it.
 - A teammate can leave, and their name and legs stay. The captain has to hand over first.
 - A relay has up to 100 people and 200 legs, each of 0.1 to 500 miles or kilometers. An expected pace is from 1:00 to 59:59.

@@ -1,4 +1,5 @@
 // How a relay may change. `State.rules` holds every mutation to these.
+import unicode
 import ./handoffs { Handoff, Handoffs, Report }
 import ./relay { Relay, Teammate }
 
@@ -46,6 +47,12 @@ fn is_own_edit(account_id: Str, was: Teammate, now: Teammate) -> Bool {
 
 pub fn runners_are_on_team(relay: Relay) -> Bool {
   relay.legs.all(leg => leg.runner_id is none or relay.team.any(it => it.id == leg.runner_id))
+}
+
+// Legs and reports go by a teammate's id, and the page finds a runner's legs by their name.
+pub fn teammates_are_distinct(team: [Teammate]) -> Bool {
+  Set.of(team.map(it => it.id)).size == team.size
+    and Set.of(team.map(it => unicode.name_key(it.name))).size == team.size
 }
 
 pub fn reports_stand(was: Handoffs, now: Handoffs) -> Bool {

@@ -144,6 +144,13 @@ pub State is saved_state.Stored {
 
     tx.guard_rule("every leg's runner is on the team", runners_are_known)
 
+    are_distinct = relays.all_changes(before.relays, (id, old_row, new_row) => {
+      now = new_row?.read(read_as(id)) else return true
+      old_row?.read(read_as(id))?.team == now.team or rules.teammates_are_distinct(now.team)
+    })
+
+    tx.guard_rule("no two teammates share an id or a name", are_distinct)
+
     // The rules above would skip a row that they couldn't read.
     is_readable = relays.all_changes(before.relays, (id, _, row) => row is none or row?.owner == id)
     kept_is_readable = tx.keeps_rule("a relay's row is owned by that relay", is_readable)

@@ -129,6 +129,13 @@ test "a recorded handoff stays at its exchange" {
 
 test "every leg's runner is on the team" { expect not may("ann", race => _ = race.team.pop()) }
 
+test "no two teammates share an id or a name" {
+  expect may("ann", race => race.team.push(Teammate { id: "d", name: "Di" }))
+  expect not may("ann", race => race.team.push(Teammate { id: "b", name: "Di" }))
+  expect not may("ann", race => race.team[2].name = each("Bo", " BO"))
+  expect not may("di", race => race.team.push(Teammate { id: "b", name: "Di", account_id: "di" }))
+}
+
 test "a relay's row is owned by that relay" {
   stored = Private("another", sample_relay())
   expect not is_allowed("ann", current => current.relays.put("race", stored))
