@@ -21,6 +21,12 @@ pub fn relay_for(db: State, user: User, id: Str, needed: Role) -> Relay {
   claim if succeeds { result.has_member(user.id) }
   claim if succeeds and needed is :captain { result.captain_account_id == user.id }
 
+  // Nobody who has the role is refused.
+  claim succeeds
+    == (db.saved(id) is some(saved)
+      and saved.has_member(user.id)
+      and (needed is :teammate or saved.captain_account_id == user.id))
+
   missing = calls.not_found("That relay has been deleted, or you aren't on its team.")
   stored = db.relays.get(id) else fail missing
   relay = stored.read(private_rows.read_as(id)) else fail missing

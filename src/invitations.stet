@@ -68,6 +68,8 @@ export mutation accept(
 }
 
 export query link_code(user: User, db: State, id: Text) -> Text {
+  claim if succeeds { db.saved(id)?.captain_account_id == user.id }
+
   access.relay_for(db, user, id, :captain).invitation_code
 }
 
