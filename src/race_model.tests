@@ -107,7 +107,7 @@ fn Model.take_step(edit self, crew: Crew, step: Step) {
         @records[at] = Record { standing: seen, is_corrected: false, later: [] }
       }
 
-      expect told.is_empty() == @records.has(at)
+      expect if @records.has(at) { told == "" } else { told.starts_with("This has to be ") }
     }
     :correct(position, late) => {
       if recorded.is_empty() { return }
@@ -115,7 +115,12 @@ fn Model.take_step(edit self, crew: Crew, step: Step) {
       seen = Sighting { time: @time_seen(at, late), name: "Ann" }
       told =
         refusal(ann, Server.reports.correct(id, logs[at].spot, Seen.of(@records[at]), seen.time))
-      expect told.is_empty() == @is_in_order(at, seen.time)
+      expect if @is_in_order(at, seen.time) {
+        told == ""
+      } else {
+        told.starts_with("This has to be ")
+      }
+
       if told.is_empty() {
         @records[at] = Record { standing: seen, is_corrected: true, later: [] }
       }
@@ -146,13 +151,13 @@ fn Model.take_step(edit self, crew: Crew, step: Step) {
       if @legs.size == 1 { return }
       at = Int(position) % @legs.size
       told = refusal(ann, Server.course.remove_leg(id, Seen.of(listed[at])))
-      expect told.is_empty() == recorded.all(exchange => exchange <= at)
+      expect told == @refusal_to_move(at)
       if told.is_empty() { _ = @legs.remove(at) }
     }
     :move_leg_last(position) => {
       at = Int(position) % @legs.size
       told = refusal(ann, Server.course.move_leg(id, listed[at].id, none))
-      expect told.is_empty() == recorded.all(exchange => exchange <= at)
+      expect told == @refusal_to_move(at)
       if told.is_empty() {
         moved = @legs.remove(at)
         @legs.push(moved)
@@ -187,6 +192,11 @@ fn Model.is_in_order(self, exchange: Int, seen: Moment) -> Bool {
     other == exchange
       or if other < exchange { record.standing.time < seen } else { record.standing.time > seen }
   })
+}
+
+fn Model.refusal_to_move(self, at: Int) -> Text {
+  if @records.all((exchange, _) => exchange <= at) { return "" }
+  "Leg {at + 1} has been run, so it has to stay where it is."
 }
 
 // ## What the board should say, in microseconds

@@ -4,7 +4,7 @@ import server/scenarios { TestClient, kill, start }
 import ./boards
 import ./course { crew_with_course }
 import ./main { play }
-import ./team { only_captain, refusal }
+import ./team { Crew, only_captain, refusal }
 
 with scenarios
 
@@ -64,6 +64,28 @@ test "of two reports at once, one stands, and still does after a restart" {
       start([])
       expect crew.bo.send(Server.reports.report(crew.id, :start, today("06:03")))?.time
         == witnesses[winner].1
+    })
+  })
+}
+
+test "a correction doesn't dismiss a report that arrives at the same time" {
+  play(() => {
+    Crew { id, ann, bo, .. } = crew_with_course().0
+    _ = bo.send(Server.reports.report(id, :start, today("06:10")))
+    correcting = Server.reports.correct(id, :start, seen_once("06:10", "Bo"), today("06:01"))
+    reporting = Server.reports.report(id, :start, today("06:20"))
+    simulate(only: [], () => {
+      told = tasks.map_index(2, i => if i == 0 {
+        refusal(ann, correcting)
+      } else {
+        refusal(bo, reporting)
+      })
+
+      is_corrected = told[0] == ""
+      first = if is_corrected { seen_once("06:01", "Ann", true) } else { seen_once("06:10", "Bo") }
+      expect told[1] == ""
+      expect ann.send(Server.boards.for_team(id)).logs[0].record
+        == Record { ..first.value, later: [Sighting { time: today("06:20"), name: "Bo" }] }
     })
   })
 }
