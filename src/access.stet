@@ -20,6 +20,7 @@ pub fn own_entry(user: User, relay: Relay) -> Teammate {
 pub fn relay_for(db: State, user: User, id: Str, needed: Role) -> Relay {
   claim if succeeds { result.has_member(user.id) }
   claim if succeeds and needed is :captain { result.captain_account_id == user.id }
+  claim if succeeds { db.saved(id) is some(saved) and identical(result, saved) }
 
   // Nobody who has the role is refused.
   claim succeeds
@@ -44,6 +45,7 @@ pub fn relay_ids(db: State, user: User) -> List<Text> {
 
 // Returns the relay if the user is its captain, or is that teammate.
 pub fn relay_for_entry(db: State, user: User, id: Str, teammate_id: Str) -> Relay {
+  claim if succeeds { db.saved(id) is some(saved) and identical(result, saved) }
   claim if succeeds {
     result.captain_account_id == user.id
       or (result.team.find_where(it => it.id == teammate_id) is some(at)

@@ -64,6 +64,7 @@ export mutation correct(
   correction = new_report(relay, user, time, tx.now)
   spec was = relay
   relay.handoffs.correct(exchange, correction) catch other { fail explain(relay, exchange, other) }
+  prove rules.new_times_have_happened(was.handoffs, relay.handoffs, tx.now)
   prove rules.new_reports_are_own(user.id, was, relay.handoffs)
   db.save(id, relay)
 }
@@ -72,6 +73,7 @@ export mutation remove(user: User, edit db: State, id: Text, spot: Spot, seen: S
   var relay = access.relay_for(db, user, id, :captain)
   spec was = relay
   relay.handoffs.remove(exchange_as_seen(relay, spot, seen))
+  prove rules.new_reports_are_own(user.id, was, relay.handoffs)
   prove every clock: Moment {
     rules.new_times_have_happened(was.handoffs, relay.handoffs, clock)
   }

@@ -62,6 +62,8 @@ pub fn reports_stand(was: Handoffs, now: Handoffs) -> Bool {
 // Someone who isn't the captain may replace a later report of their own, but nobody else's. They
 // can't mark a handoff as corrected, or take that mark off.
 pub fn settles_nothing(account_id: Str, was: Relay, now: Handoffs) -> Bool {
+  claim if identical(was.handoffs, now) { result }
+
   own_id = entry_of(account_id, was)?.id
   now.recorded.all((exchange, handoff) => {
     previous = was.handoffs.recorded.get(exchange) else return not handoff.is_corrected
@@ -74,6 +76,8 @@ pub fn settles_nothing(account_id: Str, was: Relay, now: Handoffs) -> Bool {
 
 // This holds for the captain too, so a correction is never put in a witness's name.
 pub fn new_reports_are_own(account_id: Str, was: Relay, now: Handoffs) -> Bool {
+  claim if identical(was.handoffs, now) { result }
+
   sender = entry_of(account_id, was)
   now.recorded.all((exchange, handoff) => {
     previous = was.handoffs.recorded.get(exchange)
