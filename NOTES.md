@@ -40,6 +40,7 @@ The brief leaves these open. Each says what the app does for now.
 - Rest runs from the end of a runner's previous leg until they have to be ready. What's left of it doesn't count down while they're still running.
 - A runner with no pace, or a leg with no runner, is projected at 10:00 a mile or 6:00 a kilometer. The captain can set anyone's expected pace.
 - A handoff is overdue a minute after it was due. It's missed once a later one is recorded, and then shows an estimate, which measures nobody. It can still be reported.
+- That estimate shares the time between the recorded handoffs on either side, by how long each leg should have taken. With none before it, it counts back from the one after.
 - A later report of the same handoff is kept, one for each teammate, and the captain is asked about it if it's over a minute out. A correction dismisses those. Even the first witness can't change a standing report.
 - A time that's more than a day before the planned start is refused.
 - The big Record button is held back for the first quarter of a leg, so that a second witness doesn't record the following exchange. The table's buttons stay.

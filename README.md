@@ -14,18 +14,39 @@ It needs Node 22.15 or later, and no settings. Create an account, with the code 
 The page needs a connection. With no signal, an open report keeps the time of the tap and can be sent again later, but it doesn't send itself or outlast a reload.
 
 ## What's proved
-- Recorded handoffs rise in time along the course. A time is refused as out of order only when it is.
-- Nobody but the captain can change or remove a standing report, by any mutation.
-- The legs on either side of a missing handoff make no difference to anyone's measured time or distance. A runner's actual pace is chosen exactly when one of their legs has both handoffs.
-- Given each leg's expected time, recorded handoffs keep their times, each exchange after them comes one leg later, and the times never go backward. Working out a leg's time from a pace is only tested.
-- A ready time is never after the handoff that it's worked out from, and a rest never runs past its ready time. That they're paired with the right legs, and aren't too early or too short, is only tested.
-- A query or mutation gets a saved relay only for someone on its team, or for the current code of one of its links. That each call asks for the right role, and what a link then shows, are only tested.
+**What gets saved,** by any mutation:
+- Recorded handoffs rise in time along the course, and none is recorded over two minutes before it happens.
+- Nobody but the captain can change or remove a standing report, mark a handoff as corrected, or drop or alter someone else's later report.
+- Every new report or correction is in the name of whoever sent it.
+- Apart from reporting, someone who isn't the captain can only join, leave and set their own pace.
+
+**Recording a handoff:**
+- A time is refused as out of order only when it is.
+- A report, a correction or a removal leaves every other exchange alone. That a call picks the right exchange is only tested.
+
+**The board** that the team and its visitors are sent, which src/board_claims.stet spells out:
+- A runner's pace is their measured time over their measured distance, or else their expected pace, or else the usual one.
+- The legs on either side of a missing handoff show no pace of their own, and make no difference to anyone's.
+- A recorded handoff shows its standing time. Past the furthest of them, or else from the planned start, each leg takes its own length at its own runner's pace. Times never go backward. Just where a missed handoff's estimate falls is only tested.
+- Each leg has its own runner, ready time and rest, and nobody is told to be ready after their handoff is expected. The next leg that's found for a name is the first of theirs that hasn't begun.
+- An exchange is missed exactly when it isn't recorded and a later one is. It's overdue exactly when it was due a minute ago or more, and neither it nor a later one is recorded.
+
+Sums of time stop at about 36,000 years, in the claims as in the code. So a pace or a leg's time is too small if it's worked out from over 365 years of running.
+
+**Who sees what:**
+- A query or mutation gets a saved relay only for someone on its team, or for the current code of one of its links. The query for the invitation link answers only the captain. That the captain's other queries ask for that role is only tested.
+- A visitor's board is the same whoever reported each handoff, whatever later reports there are, and whether or not it was corrected.
+- An invitation shows someone who hasn't joined just the relay's name, and the free names with their ids.
+- These stop at those two replies. That no other reply or refusal tells a link's holder more is only tested, and NOTES.md has one exception.
 
 ## What's checked on every save
-A change is refused if it has a teammate alter what's the captain's or someone else's, records a time in the future, moves a leg that has been run, or leaves the captain or a runner off the team. These aren't proved.
+A change is refused if it moves a leg that has been run, leaves the captain or a runner off the team, puts an account on it twice, or gives two teammates one name or id. These aren't proved.
 
 ## What's only tested
-Everything on the page, including which handoffs are overdue. Page tests compare its figures with ones that were worked out by hand. Other tests cover people acting at once, screens that are behind, lost replies, crashes, strangers, and the night that the clocks go back.
+- **Everything that the page draws.** Page tests compare its figures with ones that were worked out by hand.
+- **That valid calls are accepted, and do what was asked.** src/race_model.tests draws a course, and then reports, corrections, removals, restarts and changes of pace, runner, length, order and plan. It compares the served board with a plain model after each.
+- **That nothing else leaks.** src/privacy.tests covers the two links, and src/access.tests covers strangers, staff and people who have left.
+- People acting at once, screens that are behind, lost replies, crashes, and the night that the clocks go back.
 
 ## Finding your way
 - src/ is the server. Start at relay.stet and handoffs.stet for the data, paces.stet and projection.stet for the sums, and access.stet and state.stet for the rules.
