@@ -1,4 +1,5 @@
 // Reporting and correcting handoffs, through the page.
+import calls { Seen }
 import test_tabs { BrowserTab, css }
 import time
 import server/scenarios { becomes_true, wait }
@@ -8,7 +9,7 @@ import ./boards
 import ./course
 import ./main { play }
 import ./relays { Details, details_at }
-import ./reports { today }
+import ./reports { seen_once, today }
 import ./team { Crew }
 
 with scenarios
@@ -38,6 +39,34 @@ test "a handoff keeps the time of the tap through an outage, and isn't followed 
     expect tab.is_visible("Recorded: Ann to Bo") and not tab.is_visible("Record: Bo to Cy")
     wait(8m)
     expect tab.is_visible("Record: Bo to Cy")
+  })
+}
+
+test "an open report keeps the time of the tap when the captain drops an earlier leg" {
+  play(() => {
+    crew = race_with([(0, "07:00")])
+    Crew { id, ann, bo, .. } = crew
+    tab = bo.open_tab("/relays/{id}")
+    tab.click("Report exchange 3")
+    wait(10m)
+    ann.send(Server.course.remove_leg(id, Seen.of(ann.send(Server.course.legs(id))[1])))
+    wait(5s)
+    tab.click("Send time")
+    expect standing_time(crew, 2)?.round_down(1m) == today("09:00")
+  })
+}
+
+test "a correction doesn't turn into a report when its handoff is removed elsewhere" {
+  play(() => {
+    crew = race_with([(0, "06:00")])
+    tab = crew.ann.open_tab("/relays/{crew.id}")
+    tab.click("So far")
+    tab.click("Correct the start")
+    crew.ann.send(Server.reports.remove(crew.id, :start, seen_once("06:00", "Bo")))
+    wait(5s)
+    expect not tab.is_visible("Send time") and tab.is_visible("That handoff has been removed.")
+    tab.click("Close")
+    expect tab.count(css("dialog")) == 0
   })
 }
 
