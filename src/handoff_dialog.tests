@@ -1,5 +1,5 @@
 // Reporting and correcting handoffs, through the page.
-import calls { Seen }
+import calls { Edit, Seen }
 import test_tabs { BrowserTab, css }
 import time
 import server/scenarios { becomes_true, wait }
@@ -9,7 +9,7 @@ import ./boards
 import ./course
 import ./main { play }
 import ./relays { Details, details_at }
-import ./reports { seen_once, today }
+import ./reports { Spot, seen_once, today }
 import ./team { Crew }
 
 with scenarios
@@ -54,6 +54,69 @@ test "an open report keeps the time of the tap when the captain drops an earlier
     tab.click("Send time")
     expect standing_time(crew, 2)?.round_down(1m) == today("09:00")
   })
+}
+
+// What others can do while Bo has a report open for the school, which is at first exchange 3.
+type Meanwhile =
+  | move_first_leg_last
+  | move_last_leg_first
+  | add_leg
+  | rename_runner
+  | change_zone
+  | report_start
+  | report_school
+  | remove_reports
+
+type Changes = List<Meanwhile> where 1 <= it.size <= 4
+
+test "an open report sends the time of the tap, whatever changes meanwhile" (changes: Changes) {
+  set_time_limit(5m)
+  play(() => {
+    crew = race_with([])
+    school = copy crew.ann.send(Server.boards.for_team(crew.id)).logs[3].spot
+    tab = crew.bo.open_tab("/relays/{crew.id}")
+    tab.click("Report exchange 3")
+    for change in changes {
+      wait(1m)
+      make_change(crew, school, change)
+    }
+
+    wait(5s)
+    tab.click("Send time")
+    logs = crew.ann.send(Server.boards.for_team(crew.id)).logs
+    record = logs.first_where(log => log.spot == school)?.record else panic("it was just reported")
+    sent = record.later.last() else record.standing
+    expect (sent.name, sent.time.round_down(1m)) == ("Bo", today("09:00"))
+  })
+}
+
+fn make_change(crew: Crew, school: Spot, change: Meanwhile) {
+  Crew { id, ann, cy_id, .. } = crew
+  to_run = ann.send(Server.course.legs(id)).filter(leg => not leg.is_finished).map(leg => leg.id)
+  match change {
+    :move_first_leg_last => if to_run.size > 1 {
+      ann.send(Server.course.move_leg(id, to_run[0], none))
+    }
+    :move_last_leg_first => if to_run.size > 1 {
+      ann.send(Server.course.move_leg(id, to_run[to_run.size - 1], to_run[0]))
+    }
+    :add_leg => ann.send(Server.course.paste_legs(id, "Pub, 1"))
+    :rename_runner => {
+      name = copy ann.send(Server.team.roster(id)).entries[2].name
+      _ = ann.send(Server.team.rename(id, cy_id, Edit.of(name, "{name}y")))
+    }
+    :change_zone => {
+      details = ann.send(Server.relays.details_of(id))
+      _ = ann.send(Server.relays.update(id, Edit.of(details, details_at(6, "Europe/Oslo"))))
+    }
+    :report_start => _ = ann.send(Server.reports.report(id, :start, today("06:00")))
+    :report_school => _ = ann.send(Server.reports.report(id, school, today("08:30")))
+    :remove_reports => for log in ann.send(Server.boards.for_team(id)).logs {
+      if log.record is some(record) {
+        ann.send(Server.reports.remove(id, log.spot, Seen.of(record)))
+      }
+    }
+  }
 }
 
 test "a correction doesn't turn into a report when its handoff is removed elsewhere" {
