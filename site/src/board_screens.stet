@@ -66,7 +66,7 @@ view Heading(board: Board) {
     locale.moment_date(board.planned_start, zone: board.zone),
     board.legs.size.with_noun("leg", "legs"),
     wording.distance(total_distance(board.legs), board.unit),
-    "{(board.zone.cut_last('/').1 else board.zone).replace("_", " ")} time",
+    wording.zone(board.zone),
   ]
 
   <title>{board.name}</title>

@@ -10,7 +10,7 @@ import ./time_form { TimeForm }
 import ./wording
 
 // This is settled as the dialog opens, so a report never turns into a correction because someone
-// else's has just arrived.
+// else's has just arrived, or a correction into a report.
 pub type Purpose = report | correct
 pub data Opened { spot: Spot, purpose: Purpose }
 
@@ -28,7 +28,7 @@ pub view HandoffDialog(id: Str, team_board: TeamBoard, opened: Opened, on.close)
       </hgroup>
       if opened.purpose is :correct and record is some(saved) {
         <Correction
-          key={number}
+          key={opened.spot}
           id={id}
           board={board}
           exchange={exchange}
@@ -36,9 +36,12 @@ pub view HandoffDialog(id: Str, team_board: TeamBoard, opened: Opened, on.close)
           record={saved}
           on.close={on.close()}
         />
+      } else if opened.purpose is :correct {
+        <p class="alert">"That handoff has been removed."</p>
+        <div><button on.click={on.close()}>"Close"</button></div>
       } else {
         <Report
-          key={number}
+          key={opened.spot}
           id={id}
           board={board}
           exchange={exchange}

@@ -14,15 +14,20 @@ pub view TimeForm(
   on.save: Moment,
   children: view(),
 ) {
+  // The fields would mean another moment if they followed a change of the relay's zone.
+  var zone = Text(board.zone)
   var day = locale.local_date(initial else exchange.time, zone: board.zone)
   var of_day = initial.map(moment => time.time_of_day(moment + offset_at(moment, board.zone)))
-  live chosen = moment_near(initial else exchange.time, @day, @of_day, board.zone)
+  live chosen = moment_near(initial else exchange.time, @day, @of_day, @zone)
 
   <form data-never-store="" on.submit={await on.save(@chosen else return)}>
     <div class="field-pair">
       <Field label="Time" type="time" step="1" value={edit @of_day} required/>
       <Field label="Date" type="date" value={edit @day} required/>
     </div>
+    if @zone != board.zone {
+      <p class="alert">"The race's time zone has changed. This is still in {wording.zone(@zone)}."</p>
+    }
     if @chosen is some(chosen) {
       <PaceCheck board={board} exchange={exchange} chosen={chosen}/>
     }

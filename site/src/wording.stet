@@ -18,6 +18,8 @@ pub fn time(board: Board, at: Moment, now: Moment) -> Text {
   "{locale.weekday_name(day.weekday(), short: true)} {of_day}"
 }
 
+pub fn zone(name: Str) -> Text { "{(name.cut_last('/').1 else name).replace("_", " ")} time" }
+
 // This rounds down, so that nobody is promised more rest than they have.
 pub fn span(length: Duration) -> Text {
   minutes = length / 1m
