@@ -2,7 +2,7 @@
 import calls { Edit, Seen }
 import test_tabs { BrowserTab, css }
 import time
-import server/scenarios { becomes_true, wait }
+import server/scenarios { TestClient, becomes_true, wait }
 import ./account { joined, signed_in }
 import ./board_screens { bo_reports, race_with }
 import ./boards
@@ -223,6 +223,29 @@ test "a time in the hour that the clocks repeat stays in the same one" {
     tab.type("Time", "02:31:00")
     tab.click("Save time")
     expect ann.send(Server.boards.for_team(id)).logs[0].record?.standing.time == half_past_two + 1m
+  })
+}
+
+// Returns the relay's id, and the captain's tab at the exchanges so far.
+fn race_started_at(ann: TestClient, start: Moment, zone: Str) -> (Text, BrowserTab) {
+  details = Details { ..details_at(0, zone), start_date: time.date(start) }
+  id = ann.send(Server.relays.create(details))
+  ann.send(Server.course.paste_legs(id, "Mill, 6, Ann"))
+  _ = ann.send(Server.reports.report(id, :start, start))
+  tab = ann.open_tab("/relays/{id}")
+  tab.click("So far")
+  (id, tab)
+}
+
+test "a correction of a few minutes can cross the moment that the clocks go back" {
+  play(() => {
+    ann = joined("Ann")
+    clocks_change = time.Date { year: 2026, month: 10, day: 25 }.start_of_day() + 1h
+    (id, tab) = race_started_at(ann, clocks_change - 2m, "Europe/Berlin")
+    tab.click("Correct the start")
+    tab.type("Time", "02:02:00")
+    tab.click("Save time")
+    expect ann.send(Server.boards.for_team(id)).logs[0].record?.standing.time == clocks_change + 2m
   })
 }
 
