@@ -2,6 +2,7 @@
 import calls { Edit, Seen }
 import test_tabs { BrowserTab, css }
 import time
+import tzdata
 import server/scenarios { TestClient, becomes_true, wait }
 import ./account { joined, signed_in }
 import ./board_screens { bo_reports, race_with }
@@ -246,6 +247,41 @@ test "a correction of a few minutes can cross the moment that the clocks go back
     tab.type("Time", "02:02:00")
     tab.click("Save time")
     expect ann.send(Server.boards.for_team(id)).logs[0].record?.standing.time == clocks_change + 2m
+  })
+}
+
+test "around a change of the clocks, any time can be corrected to any other" {
+  set_time_limit(5m)
+  (zone, changes_at) = each(
+    ("Europe/Berlin", "2026-10-25T01:00:00Z"),
+    ("America/Denver", "2026-11-01T08:00:00Z"),
+    ("Australia/Lord_Howe", "2026-04-04T15:00:00Z"),  // back by only half an hour
+    ("America/Denver", "2026-03-08T09:00:00Z"),       // forward
+  )
+  play(() => {
+    ann = joined("Ann")
+    clocks = tzdata.load(zone) else panic("that's a zone")
+    change = time.parse(changes_at) else panic("that's a time")
+    moments = [-61, -60, -2, 0, 29, 60].map(minutes => change + 1m * minutes)
+    (id, tab) = race_started_at(ann, change, zone)
+    for from in moments {
+      for to in moments {
+        if from >= to { continue }
+        for wanted in [from, to, from] {
+          tab.click("Correct the start")
+          tab.type("Time", clocks.format("%H:%M:%S", wanted))
+          side = if wanted < change {
+            "Before the clocks went back"
+          } else {
+            "After they went back"
+          }
+
+          if tab.is_visible(side) { tab.click(side) }
+          tab.click("Save time")
+          expect ann.send(Server.boards.for_team(id)).logs[0].record?.standing.time == wanted
+        }
+      }
+    }
   })
 }
 
