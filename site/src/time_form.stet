@@ -18,13 +18,29 @@ pub view TimeForm(
   var zone = Text(board.zone)
   var day = locale.local_date(initial else exchange.time, zone: board.zone)
   var of_day = initial.map(moment => time.time_of_day(moment + offset_at(moment, board.zone)))
-  live chosen = moment_near(initial else exchange.time, @day, @of_day, @zone)
+  live meanings = moments_showing(@day, @of_day, @zone)
+
+  // Until they pick one of two meanings, it's the one that's nearer to where the form began.
+  var picked: Int? = none
+  live nearest = @meanings.min_by(it => (it - (initial else exchange.time)).abs())
+  live chosen = if @picked is some(at) and @meanings.size == 2 { @meanings.get(at) } else { @nearest }
 
   <form data-never-store="" on.submit={await on.save(@chosen else return)}>
     <div class="field-pair">
       <Field label="Time" type="time" step="1" value={edit @of_day} required/>
       <Field label="Date" type="date" value={edit @day} required/>
     </div>
+    if @meanings.size == 2 {
+      <fieldset>
+        <legend>"That time came twice"</legend>
+        for at, label in ["Before the clocks went back", "After they went back"] key at {
+          <label>
+            <input type="radio" name="meaning" checked={@chosen == @meanings.get(at)} on.change={@picked = at}/>
+            {label}
+          </label>
+        }
+      </fieldset>
+    }
     if @zone != board.zone {
       <p class="alert">"The race's time zone has changed. This is still in {wording.zone(@zone)}."</p>
     }
@@ -50,12 +66,15 @@ view PaceCheck(board: Board, exchange: Exchange, chosen: Moment) {
   </p>
 }
 
-// On the night that the clocks go back, an hour comes twice. This picks the one that `near` is in.
-fn moment_near(near: Moment, day: time.Date?, of_day: time.TimeOfDay?, zone: Str) -> Moment? {
-  offset = offset_at(near, zone)
-  at_same_offset = (try day).at(try of_day) - offset
-  if offset_at(at_same_offset, zone) == offset { return at_same_offset }
-  locale.moment_at(try day, try of_day, zone: zone)
+// When the zone's clocks show this time, earliest first. They show it twice if they go back over it,
+// and a time that they skip is moved forward.
+fn moments_showing(day: time.Date?, of_day: time.TimeOfDay?, zone: Str) -> List<Moment> {
+  (some(date), some(clock)) = (day, of_day) else return []
+  shown = date.at(clock)
+  by_old_clocks = shown - offset_at(shown - 24h, zone)
+  by_new_clocks = shown - offset_at(shown + 24h, zone)
+  fitting = [by_old_clocks, by_new_clocks].filter(it => it + offset_at(it, zone) == shown)
+  if by_old_clocks == by_new_clocks or fitting.is_empty() { [by_old_clocks] } else { fitting }
 }
 
 fn offset_at(moment: Moment, zone: Str) -> Duration {
