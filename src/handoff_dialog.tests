@@ -183,7 +183,7 @@ test "a missed handoff is typed in afterward, and a time that's out of order is 
     expect says(tab, "This has to be before exchange 2, which was recorded at 8:00:00 AM on Mar 1.")
     tab.type("Time", "07:00:00")
     tab.click("Send time")
-    expect standing_time(crew, 1) == today("07:00")
+    expect standing_time(crew, 1) == today("07:00") and not says(tab, "may not have been saved")
   })
 }
 
