@@ -204,6 +204,25 @@ test "the captain corrects a handoff to the night before, and then removes it" {
   })
 }
 
+test "what's typed in either form stays as it is, and is saved with no warning" {
+  set_time_limit(2m)
+  play(() => {
+    crew = race_with([(1, "08:30")])
+    (opener, sender, exchange) =
+      each(("Report the start", "Send time", 0), ("Correct exchange 1", "Save time", 1))
+    typed = each("07:00:00", "07:10:00", "07:10:30")
+    tab = crew.ann.open_tab("/relays/{crew.id}")
+    tab.click("So far")
+    tab.click(opener)
+    tab.type("Time", typed)
+    tab.type("Date", "2027-02-28")
+    tab.focus(sender)
+    expect tab.value("Time") == typed and tab.value("Date") == "2027-02-28"
+    tab.click(sender)
+    expect standing_time(crew, exchange) == today(typed) - 24h and not says(tab, "You had typed")
+  })
+}
+
 test "a time in the hour that the clocks repeat stays in the same one" {
   play(() => {
     ann = joined("Ann")
