@@ -17,17 +17,23 @@ pub view TimeForm(
   // The fields would mean another moment if they followed a change of the relay's zone.
   var zone = Text(board.zone)
   var day = locale.local_date(initial else exchange.time, zone: board.zone)
-  var of_day = initial.map(moment => time.time_of_day(moment + offset_at(moment, board.zone)))
-  live meanings = moments_showing(@day, @of_day, @zone)
+
+  // The time's field is read by its name. One that's tied to a var rewrites 07:00:00 as 07:00, and
+  // the page then warns that typing was lost.
+  var first_clock: Text = initial.map(it => "{time.time_of_day(it + offset_at(it, board.zone))}") else ""
+  var typed_clock = copy @first_clock
+  live meanings = moments_showing(@day, time.TimeOfDay.parse(@typed_clock), @zone)
 
   // Until they pick one of two meanings, it's the one that's nearer to where the form began.
   var picked: Int? = none
   live nearest = @meanings.min_by(it => (it - (initial else exchange.time)).abs())
   live chosen = if @picked is some(at) and @meanings.size == 2 { @meanings.get(at) } else { @nearest }
 
-  <form data-never-store="" on.submit={await on.save(@chosen else return)}>
+  fn read_clock(clock: Text?) { @typed_clock = clock else "" }
+
+  <form data-never-store="" on.input={read_clock(form)} on.submit={await on.save(@chosen else return)}>
     <div class="field-pair">
-      <Field label="Time" type="time" step="1" value={edit @of_day} required/>
+      <Field label="Time" type="time" step="1" name="clock" value={@first_clock} required/>
       <Field label="Date" type="date" value={edit @day} required/>
     </div>
     if @meanings.size == 2 {
