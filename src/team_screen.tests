@@ -1,9 +1,10 @@
 // The roster and its links, through the page.
 import test_tabs { BrowserTab, css, open_tab }
-import server/scenarios { becomes_true }
+import server/scenarios { TestClient, becomes_true }
 import ./account { join_by_form, joined }
+import ./invitations
 import ./main { play }
-import ./team { new_crew, not_on_team }
+import ./team { Crew, new_crew, not_on_team }
 
 with scenarios
 with test_tabs
@@ -78,4 +79,25 @@ test "an open screen follows what the captain does to its reader" {
     bo.click("Take it away")
     expect becomes_true(5s, () => ann.is_visible(not_on_team))
   })
+}
+
+test "the captain doesn't hand over to someone who has just taken the name" {
+  play(() => {
+    Crew { id, code, ann, bo, bo_id, .. } = new_crew()
+    tab = ann.open_tab("/relays/{id}/team")
+    tab.click("Change Bo")
+    tab.click("Make captain")
+    leave_by_page(bo, id, "Bo")
+    _ = joined("Mal").send(Server.invitations.accept(code, :listed(bo_id)))
+    scenarios.wait(2s)
+    tab.click("Hand over")
+    expect ann.send(Server.team.roster(id)).is_captain
+  })
+}
+
+fn leave_by_page(person: TestClient, id: Str, name: Str) {
+  tab = person.open_tab("/relays/{id}/team")
+  tab.click("Change {name}")
+  tab.click("Leave the team")
+  tab.click("Leave")
 }
