@@ -95,6 +95,42 @@ test "the captain doesn't hand over to someone who has just taken the name" {
   })
 }
 
+test "no decision about a teammate is carried out once their name has changed hands" {
+  set_time_limit(2m)
+  (choice, confirmation) = each(
+    ("Remove from team", "Remove"),
+    ("Take away access", "Take it away"),
+    ("Make captain", "Hand over"),
+  )
+  (bo_moves_to_cy, mal_takes_bo) = (each(true, false), each(false, true))
+  play(() => {
+    Crew { id, code, ann, bo, bo_id, cy_id } = new_crew()
+    (tab, mal) = (ann.open_tab("/relays/{id}/team"), joined("Mal"))
+    tab.click("Change Bo")
+    tab.click(choice)
+
+    // The change comes either as the captain reads the question, or while the answer is on its way.
+    is_on_its_way = each(false, true)
+    if is_on_its_way {
+      tab.set_network(:late_request(5s))
+      tab.click(confirmation)
+    }
+
+    leave_by_page(bo, id, "Bo")
+    if bo_moves_to_cy { _ = bo.send(Server.invitations.accept(code, :listed(cy_id))) }
+    if mal_takes_bo {
+      _ = mal.send(Server.invitations.accept(code, :listed(bo_id)))
+    }
+
+    changed = ann.send(Server.team.roster(id))
+    scenarios.wait(2s)
+    if not is_on_its_way { tab.click(confirmation) }
+    scenarios.wait(20s)
+    expect ann.send(Server.team.roster(id)) == changed
+    expect tab.has_text(css("#notices"), "changed")
+  })
+}
+
 fn leave_by_page(person: TestClient, id: Str, name: Str) {
   tab = person.open_tab("/relays/{id}/team")
   tab.click("Change {name}")
