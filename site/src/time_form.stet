@@ -20,18 +20,27 @@ pub view TimeForm(
 
   // The time's field is read by its name. One that's tied to a var rewrites 07:00:00 as 07:00, and
   // the page then warns that typing was lost.
-  var first_clock: Text = initial.map(it => "{time.time_of_day(it + offset_at(it, board.zone))}") else ""
+  var first_clock: Text =
+    initial.map(it => "{time.time_of_day(it + offset_at(it, board.zone))}") else ""
   var typed_clock = copy @first_clock
   live meanings = moments_showing(@day, time.TimeOfDay.parse(@typed_clock), @zone)
 
   // Until they pick one of two meanings, it's the one that's nearer to where the form began.
   var picked: Int? = none
   live nearest = @meanings.min_by(it => (it - (initial else exchange.time)).abs())
-  live chosen = if @picked is some(at) and @meanings.size == 2 { @meanings.get(at) } else { @nearest }
+  live chosen = if @picked is some(at) and @meanings.size == 2 {
+    @meanings.get(at)
+  } else {
+    @nearest
+  }
 
   fn read_clock(clock: Text?) { @typed_clock = clock else "" }
 
-  <form data-never-store="" on.input={read_clock(form)} on.submit={await on.save(@chosen else return)}>
+  <form
+    data-never-store=""
+    on.input={read_clock(form)}
+    on.submit={await on.save(@chosen else return)}
+  >
     <div class="field-pair">
       <Field label="Time" type="time" step="1" name="clock" value={@first_clock} required/>
       <Field label="Date" type="date" value={edit @day} required/>
@@ -41,14 +50,21 @@ pub view TimeForm(
         <legend>"That time came twice"</legend>
         for at, label in ["Before the clocks went back", "After they went back"] key at {
           <label>
-            <input type="radio" name="meaning" checked={@chosen == @meanings.get(at)} on.change={@picked = at}/>
+            <input
+              type="radio"
+              name="meaning"
+              checked={@chosen == @meanings.get(at)}
+              on.change={@picked = at}
+            />
             {label}
           </label>
         }
       </fieldset>
     }
     if @zone != board.zone {
-      <p class="alert">"The race's time zone has changed. This is still in {wording.zone(@zone)}."</p>
+      <p class="alert">
+        "The race's time zone has changed. This is still in {wording.zone(@zone)}."
+      </p>
     }
     if @chosen is some(chosen) {
       <PaceCheck board={board} exchange={exchange} chosen={chosen}/>
@@ -72,8 +88,8 @@ view PaceCheck(board: Board, exchange: Exchange, chosen: Moment) {
   </p>
 }
 
-// When the zone's clocks show this time, earliest first. They show it twice if they go back over it,
-// and a time that they skip is moved forward.
+// When the zone's clocks show this time, earliest first. They show it twice if they go back over
+// it, and a time that they skip is moved forward.
 fn moments_showing(day: time.Date?, of_day: time.TimeOfDay?, zone: Str) -> List<Moment> {
   (some(date), some(clock)) = (day, of_day) else return []
   shown = date.at(clock)
