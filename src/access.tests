@@ -11,7 +11,7 @@ import ./main { play }
 import ./people { invited }
 import ./relays { Details, details_at }
 import ./reports { Spot, seen_once, today }
-import ./team { Crew, not_on_team, only_captain, refusal }
+import ./team { Crew, not_on_team, only_captain, refusal, seat }
 
 with scenarios
 
@@ -45,7 +45,7 @@ test "only staff can tell what a member's email address is" {
     code = bo.send(Server.invitations.link_code(id))
     _ = joined("cy").send(Server.invitations.accept(code, :unlisted("cy")))
     cy = bo.send(Server.team.roster(id)).entries.last() else panic("they have just joined")
-    bo.send(Server.team.unlink(id, cy.id))
+    bo.send(Server.team.unlink(id, Seen.of(cy.seat)))
   })
 }
 
@@ -59,7 +59,7 @@ test "a teammate is refused all that's the captain's, and an outsider isn't told
       }
     }
 
-    expect refusal(crew.bo, Server.team.unlink(crew.id, crew.cy_id))
+    expect refusal(crew.bo, Server.team.unlink(crew.id, seat(crew.ann, crew.id, crew.cy_id)))
       == "Only the captain can do that for someone else."
     for told in try_as_teammate(crew, crew.bo) { expect told == "" }
   })
@@ -97,8 +97,8 @@ pub fn try_as_captain(crew: Crew, person: TestClient) -> List<Text> {
     refusal(person, Server.relays.delete(id)),
     refusal(person, Server.team.add(id, "Di")),
     refusal(person, Server.team.rename(id, crew.bo_id, Edit.of("Bo", "Bob"))),
-    refusal(person, Server.team.remove(id, crew.cy_id)),
-    refusal(person, Server.team.make_captain(id, crew.bo_id)),
+    refusal(person, Server.team.remove(id, seat(crew.ann, id, crew.cy_id))),
+    refusal(person, Server.team.make_captain(id, seat(crew.ann, id, crew.bo_id))),
     refusal(person, Server.invitations.link_code(id)),
     refusal(person, Server.invitations.replace_link(id)),
     refusal(person, Server.boards.replace_family_link(id)),
@@ -125,7 +125,7 @@ pub fn try_as_teammate(crew: Crew, person: TestClient) -> List<Text> {
       Server.team.set_pace(id, crew.bo_id, Edit<Pace?>.of(Pace { seconds: 540 }, none)),
     ),
     refusal(person, Server.reports.report(id, :start, today("06:01"))),
-    refusal(person, Server.team.unlink(id, crew.bo_id)),
+    refusal(person, Server.team.unlink(id, seat(crew.ann, id, crew.bo_id))),
   ]
 }
 
@@ -149,6 +149,11 @@ fn set_up_users(name: Str) -> Customer {
   _ = dropped.send(Server.invitations.accept(code, :unlisted("dropped-{name}")))
   _ = leaver.send(Server.invitations.accept(code, :unlisted("left-{name}")))
   dropped_id = copy user.send(Server.team.roster(id)).entries[1].id
+
+  // The tests copy this call, which works only while the same person holds that name.
+  user.send(Server.team.unlink(id, seat(user, id, dropped_id)))
+  new_code = user.send(Server.invitations.link_code(id))
+  _ = dropped.send(Server.invitations.accept(new_code, :listed(dropped_id)))
   run_relay(user, id, name)
   Customer {
     people: [copy user],
@@ -157,7 +162,7 @@ fn set_up_users(name: Str) -> Customer {
     refused: [(signed_out, "/_calls/account/my_name"), (clerk, only_for_admins)],
     leavers: [
       (leaver, admin.new_call(Server.people.set_disabled(leaver_id, true))),
-      (dropped, user.new_call(Server.team.unlink(id, dropped_id))),
+      (dropped, user.new_call(Server.team.unlink(id, seat(user, id, dropped_id)))),
     ],
   }
 }
@@ -179,7 +184,7 @@ fn run_relay(captain: TestClient, id: Text, name: Str) {
   _ = captain.send(Server.team.set_pace(id, runner_id, Edit<Pace?>.of(none, Pace { seconds: 500 })))
   captain.send(Server.team.add(id, "spare"))
   spare = captain.send(Server.team.roster(id)).entries.last() else panic("they were just added")
-  captain.send(Server.team.remove(id, spare.id))
+  captain.send(Server.team.remove(id, Seen.of(spare.seat)))
 
   _ = captain.send(Server.reports.report(id, :start, today("06:00")))
   captain.send(Server.reports.correct(id, :start, seen_once("06:00", name), today("06:01")))

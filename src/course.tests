@@ -1,7 +1,7 @@
 import server/scenarios
 import ./invitations
 import ./main { play }
-import ./team { Crew, new_crew, refusal }
+import ./team { Crew, new_crew, refusal, seat }
 
 with scenarios
 
@@ -61,7 +61,8 @@ test "a rotation fills only the legs that have no runner" {
 test "a leg's runner has to be on the team, and stay on it" {
   play(() => {
     Crew { id, ann, cy_id, .. } = crew_with_course().0
-    expect refusal(ann, Server.team.remove(id, cy_id)) == "Give Cy's legs to someone else first."
+    expect refusal(ann, Server.team.remove(id, seat(ann, id, cy_id)))
+      == "Give Cy's legs to someone else first."
     details = LegDetails { place: "", distance: 1.0, runner_id: "nobody" }
     expect refusal(
       ann,

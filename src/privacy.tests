@@ -12,7 +12,7 @@ import ./main { play }
 import ./people { invited }
 import ./relays { details_at }
 import ./reports { seen_once, today }
-import ./team { Crew, new_crew, refusal }
+import ./team { Crew, new_crew, refusal, seat }
 
 with scenarios
 
@@ -50,7 +50,7 @@ test "someone who is only invited can't tell a teammate's name or pace, or who i
     _ = worlds.secretly(owner: ann, outsiders: [di], () => {
       _ = ann.send(Server.team.set_pace(id, cy_id, Edit<Pace?>.of(none, Pace { seconds: 400 })))
       _ = ann.send(Server.team.rename(id, bo_id, Edit.of("Bo", "Robert")))
-      ann.post_call(Server.team.make_captain(id, bo_id))
+      ann.post_call(Server.team.make_captain(id, seat(ann, id, bo_id)))
     })
 
     expect di.send(Server.invitations.show(code)).open_places.map(it => it.name) == ["Cy"]
@@ -89,7 +89,7 @@ fn told_to_invited(crew: Crew, person: TestClient) -> List<Text> {
 test "someone who is only invited isn't told whether a name was taken or removed" {
   play(() => {
     Crew { id, code, ann, bo_id, cy_id, .. } = new_crew()
-    ann.send(Server.team.remove(id, cy_id))
+    ann.send(Server.team.remove(id, seat(ann, id, cy_id)))
     joining = Server.invitations.accept(code, :listed(each(bo_id, cy_id)))
     expect refusal(invited("di").0, joining) == "That name is no longer free."
   })

@@ -1,11 +1,22 @@
 // The roster: who is on a relay's team, and how fast they expect to run.
-import calls { Edit }
+import calls { Edit, Seen }
+import codec
+import sha256
 import server/backend { Tx, User }
 import ../share/units { Pace, Unit }
 import ./access
 import ./relay { max_teammates, Name, Relay, Teammate }
 import ./rules
 import ./state { State }
+
+// A name on the roster and whoever has joined under it, which is what a decision about a teammate
+// depends on. `holder` tells accounts apart, and says nothing else about them.
+pub data Seat { teammate_id: Text, name: Text, holder: Text? }
+
+fn Seat.new(teammate: Teammate) -> Seat {
+  holder = teammate.account_id.map(it => codec.hex(sha256.sha256("{teammate.id} {it}")))
+  Seat { teammate_id: teammate.id, name: teammate.name, holder }
+}
 
 pub data Entry {
   key id: Text,
@@ -14,6 +25,7 @@ pub data Entry {
   has_joined: Bool,
   is_captain: Bool,
   is_me: Bool,
+  seat: Seat,
 }
 
 // `is_captain` is about the user.
@@ -28,6 +40,7 @@ export query roster(user: User, db: State, id: Text) -> Roster {
     has_joined: teammate.account_id is not none,
     is_captain: teammate.account_id == relay.captain_account_id,
     is_me: teammate.account_id == user.id,
+    seat: Seat(teammate),
   })
 
   Roster { entries, unit: relay.plan.unit, is_captain: access.is_captain(user, relay) }
@@ -73,9 +86,9 @@ export mutation set_pace(
 }
 
 // Takes an account off the team. Their name, their legs and their reports stay.
-export mutation unlink(user: User, edit db: State, edit tx: Tx, id: Text, teammate_id: Text) {
-  var relay = access.relay_for_entry(db, user, id, teammate_id)
-  at = position_of(relay, teammate_id)
+export mutation unlink(user: User, edit db: State, edit tx: Tx, id: Text, seen: Seen<Seat>) {
+  var relay = access.relay_for_entry(db, user, id, seen.value.teammate_id)
+  at = position_as_seen(relay, seen)
   check_is_not_captain(relay, relay.team[at])
   if relay.team[at].account_id is none {
     fail calls.invalid("Nobody is signed in as {relay.team[at].name} any more. Check the roster.")
@@ -90,11 +103,11 @@ export mutation unlink(user: User, edit db: State, edit tx: Tx, id: Text, teamma
   db.save(id, relay)
 }
 
-export mutation remove(user: User, edit db: State, edit tx: Tx, id: Text, teammate_id: Text) {
+export mutation remove(user: User, edit db: State, edit tx: Tx, id: Text, seen: Seen<Seat>) {
   var relay = access.relay_for(db, user, id, :captain)
-  at = position_of(relay, teammate_id)
+  at = position_as_seen(relay, seen)
   check_is_not_captain(relay, relay.team[at])
-  if relay.legs.any(leg => leg.runner_id == teammate_id) {
+  if relay.legs.any(leg => leg.runner_id == relay.team[at].id) {
     fail calls.invalid("Give {relay.team[at].name}'s legs to someone else first.")
   }
 
@@ -103,9 +116,9 @@ export mutation remove(user: User, edit db: State, edit tx: Tx, id: Text, teamma
   db.save(id, relay)
 }
 
-export mutation make_captain(user: User, edit db: State, id: Text, teammate_id: Text) {
+export mutation make_captain(user: User, edit db: State, id: Text, seen: Seen<Seat>) {
   var relay = access.relay_for(db, user, id, :captain)
-  relay.captain_account_id = relay.team[position_of(relay, teammate_id)].account_id
+  relay.captain_account_id = relay.team[position_as_seen(relay, seen)].account_id
     else fail calls.invalid("They have to join before they can be the captain.")
   db.save(id, relay)
 }
@@ -122,6 +135,12 @@ pub fn enlist(edit relay: Relay, take teammate: Teammate) {
 pub fn position_of(relay: Relay, teammate_id: Str) -> Size {
   relay.team.find_where(it => it.id == teammate_id)
     else fail calls.invalid("That person is no longer on the team.")
+}
+
+fn position_as_seen(relay: Relay, seen: Seen<Seat>) -> Size {
+  at = position_of(relay, seen.value.teammate_id)
+  seen.check_unchanged(Seat(relay.team[at]))
+  at
 }
 
 // The board tells people apart only by their names.

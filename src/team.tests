@@ -21,6 +21,12 @@ pub fn new_crew() -> Crew {
   Crew { id, code, ann, bo, bo_id: places[0].id, cy_id: places[1].id }
 }
 
+// That teammate, as this person sees them now.
+pub fn seat(person: TestClient, id: Str, teammate_id: Str) -> Seen<Seat> {
+  entry = person.send(Server.team.roster(id)).entries.first_where(it => it.id == teammate_id)
+  Seen.of(entry?.seat else panic("they aren't on the roster"))
+}
+
 // Returns what the person is told, or "" if the call works.
 pub fn refusal<T: Owned>(person: TestClient, call: ExportCall<T>) -> Text {
   _ = person.send(call) catch e { return e.message }
@@ -71,7 +77,12 @@ test "a pace is set by its runner or the captain, and not from a screen that's b
 test "someone whom the captain puts out can't come back by the old link" {
   play(() => {
     Crew { id, code, ann, bo, bo_id, .. } = new_crew()
-    ann.send(each(Server.team.unlink(id, bo_id), Server.team.remove(id, bo_id)))
+    ann.send(
+      each(
+        Server.team.unlink(id, seat(ann, id, bo_id)),
+        Server.team.remove(id, seat(ann, id, bo_id)),
+      )
+    )
     expect bo.send(Server.relays.mine()).is_empty()
     expect refusal(bo, Server.invitations.accept(code, :unlisted("Bob"))) == dead_link
   })
@@ -80,21 +91,25 @@ test "someone whom the captain puts out can't come back by the old link" {
 test "a captain can leave only after handing over to someone who has joined" {
   play(() => {
     Crew { id, ann, bo, bo_id, cy_id, .. } = new_crew()
-    expect refusal(ann, Server.team.make_captain(id, cy_id))
+    expect refusal(ann, Server.team.make_captain(id, seat(ann, id, cy_id)))
       == "They have to join before they can be the captain."
-    ann.send(Server.team.make_captain(id, bo_id))
+    ann.send(Server.team.make_captain(id, seat(ann, id, bo_id)))
     expect refusal(ann, Server.team.add(id, "Di")) == only_captain
-    expect refusal(bo, Server.team.unlink(id, bo_id)) == "Make someone else the captain first."
-    expect refusal(bo, Server.team.remove(id, bo_id)) == "Make someone else the captain first."
+    expect refusal(bo, Server.team.unlink(id, seat(ann, id, bo_id)))
+      == "Make someone else the captain first."
+    expect refusal(bo, Server.team.remove(id, seat(ann, id, bo_id)))
+      == "Make someone else the captain first."
   })
 }
 
 test "the captain is told if the person they're putting out has moved to another name" {
   play(() => {
     Crew { id, code, ann, bo, bo_id, cy_id } = new_crew()
-    bo.send(Server.team.unlink(id, bo_id))
+    as_joined = seat(ann, id, bo_id)
+    bo.send(Server.team.unlink(id, as_joined))
     _ = bo.send(Server.invitations.accept(code, :listed(cy_id)))
-    expect refusal(ann, Server.team.unlink(id, bo_id))
+    expect ann.send(Server.team.unlink(id, as_joined)) fails e and e.code == "changed_elsewhere"
+    expect refusal(ann, Server.team.unlink(id, seat(ann, id, bo_id)))
       == "Nobody is signed in as Bo any more. Check the roster."
   })
 }

@@ -1,5 +1,6 @@
 // The roster, and the links that bring in teammates and family.
 import avatar { Avatar }
+import calls
 import icons { Icon }
 import router
 import widgets/dialog
@@ -72,10 +73,12 @@ view EntryRow(id: Str, roster: Roster, entry: Entry) {
 }
 
 view EntryMenu(id: Str, entry: Entry, by_captain: Bool, on.edit: Editing) {
+  live decision = calls.deciding_on(entry.seat)
+
   fn hand_over() {
     detail = "You'll stay on the team, but only they can change the course or correct a handoff."
     if await dialog.confirm("Make {entry.name} the captain?", detail, accept: "Hand over") {
-      await Server.team.make_captain(id, entry.id)
+      await Server.team.make_captain(id, @decision.seen)
     }
   }
 
@@ -83,7 +86,7 @@ view EntryMenu(id: Str, entry: Entry, by_captain: Bool, on.edit: Editing) {
     detail =
       "Your name and your legs stay on the board. You'll need the invitation link to come back."
     if await dialog.confirm("Leave this team?", detail, accept: "Leave", is_destructive: true) {
-      await Server.team.unlink(id, entry.id)
+      await Server.team.unlink(id, @decision.seen)
       router.push("/")
     }
   }
@@ -96,7 +99,7 @@ view EntryMenu(id: Str, entry: Entry, by_captain: Bool, on.edit: Editing) {
       accept: "Take it away",
       is_destructive: true,
     ) {
-      await Server.team.unlink(id, entry.id)
+      await Server.team.unlink(id, @decision.seen)
     }
   }
 
@@ -108,7 +111,7 @@ view EntryMenu(id: Str, entry: Entry, by_captain: Bool, on.edit: Editing) {
       accept: "Remove",
       is_destructive: true,
     ) {
-      await Server.team.remove(id, entry.id)
+      await Server.team.remove(id, @decision.seen)
     }
   }
 
