@@ -22,12 +22,20 @@ def wait_for_server():
     raise SystemExit("The server didn't start.")
 
 
+def runner(number):
+    # A capital with two accents is among the slowest letters to compare.
+    return f"{'ᾊ' * 97}{number:03}"
+
+
 def run_relay():
     call("account/sign_in", email="ann@example.com", password="a-long-password")
     details = {"name": "Coast to coast", "start_date": "2020-01-01", "start_time": "00:00", "zone": "UTC"}
     relay = call("relays/create", details=details)
-    lines = "\n".join(f"{'x' * 100}, 5, Runner {leg % 99}" for leg in range(200))
+    lines = "\n".join(f"{'x' * 100}, 5, {runner(min(leg, 98))}" for leg in range(200))
+    began = time.monotonic()
     call("course/paste_legs", id=relay, lines=lines)
+    took = time.monotonic() - began
+    assert took < 0.25, f"Pasting took {took:.2f} s."
 
     start = datetime(2020, 1, 1, tzinfo=timezone.utc)
     for number, log in enumerate(call("boards/for_team", id=relay)["logs"]):
