@@ -1,16 +1,22 @@
 #!/usr/bin/env python3
 # Runs the largest relay there can be through the built server: 100 people and 200 legs.
+# Changes are saved one at a time, so it also fails if any call is slow enough to hold up the others.
 import json, os, subprocess, time, urllib.request, uuid
 from datetime import datetime, timedelta, timezone
 
 url = os.environ["URL"]
 browser = urllib.request.build_opener(urllib.request.HTTPCookieProcessor())
+slow_exports = set()
 
 
 def call(export, **arguments):
     headers = {"Content-Type": "application/json", "Idempotency-Key": str(uuid.uuid4()), "Origin": url}
     request = urllib.request.Request(f"{url}/_calls/{export}", json.dumps(arguments).encode(), headers)
-    return json.load(browser.open(request, timeout=30))
+    began = time.monotonic()
+    reply = browser.open(request, timeout=30)
+    if time.monotonic() - began > 0.25:
+        slow_exports.add(export)
+    return json.load(reply)
 
 
 def wait_for_server():
@@ -27,15 +33,29 @@ def runner(number):
     return f"{'ᾊ' * 97}{number:03}"
 
 
+def change_team_and_course(relay):
+    leg = call("course/legs", id=relay)[0]
+    unassigned = {**leg["details"], "runner_id": None}
+    call("course/update_leg", id=relay, leg_id=leg["id"], change={"was": leg["details"], "now": unassigned})
+    call("course/move_leg", id=relay, leg_id=leg["id"], before_id=None)
+    call("course/remove_leg", id=relay, seen=call("course/legs", id=relay)[-1])
+    call("course/add_leg", id=relay, details=unassigned)
+
+    _, spare, *_, last = call("team/roster", id=relay)["entries"]
+    call("team/remove", id=relay, seen=spare["seat"])
+    call("team/add", id=relay, name=spare["name"])
+    call("team/rename", id=relay, teammate_id=last["id"], change={"was": last["name"], "now": runner(100)})
+    call("course/rotate", id=relay, runner_ids=[last["id"]] * 50_000)
+
+
+# Returns the exports that were slow.
 def run_relay():
-    call("account/sign_in", email="ann@example.com", password="a-long-password")
+    slow_exports.clear()
     details = {"name": "Coast to coast", "start_date": "2020-01-01", "start_time": "00:00", "zone": "UTC"}
     relay = call("relays/create", details=details)
     lines = "\n".join(f"{'x' * 100}, 5, {runner(min(leg, 98))}" for leg in range(200))
-    began = time.monotonic()
     call("course/paste_legs", id=relay, lines=lines)
-    took = time.monotonic() - began
-    assert took < 0.25, f"Pasting took {took:.2f} s."
+    change_team_and_course(relay)
 
     start = datetime(2020, 1, 1, tzinfo=timezone.utc)
     for number, log in enumerate(call("boards/for_team", id=relay)["logs"]):
@@ -45,12 +65,17 @@ def run_relay():
         assert sum(leg.get("measured_pace") == 8 * 60_000 for leg in legs) == number
 
     assert len(legs) == 200 and legs[-1]["to"]["source"] == "recorded"
+    return set(slow_exports)
 
 
 settings = {**os.environ, "ADMIN_EMAIL": "ann@example.com", "ADMIN_PASSWORD": "a-long-password"}
 with subprocess.Popen([os.environ["PROGRAM"]], env=settings) as server:
     try:
         wait_for_server()
-        run_relay()
+        call("account/sign_in", email="ann@example.com", password="a-long-password")
+
+        # A busy machine can delay any call, but seldom the same one three times.
+        always_slow = run_relay() & run_relay() & run_relay()
+        assert not always_slow, f"These took over 250 ms: {always_slow}"
     finally:
         server.terminate()
