@@ -1,5 +1,6 @@
 // The captain lists the legs, their lengths and who runs each.
 import calls { Edit, Seen }
+import unicode
 import server/backend { Tx, User }
 import ../share/units { Distance }
 import ./access
@@ -31,12 +32,22 @@ export mutation add_leg(user: User, edit db: State, edit tx: Tx, id: Text, detai
 // Adds a leg for each line, and lists any runner who isn't on the team yet.
 export mutation paste_legs(user: User, edit db: State, edit tx: Tx, id: Text, lines: Text) {
   var relay = access.relay_for(db, user, id, :captain)
+
+  // A name's key is slow to work out, and every other relay waits for this change.
+  var ids = Map.of(relay.team, it => (unicode.name_key(it.name), it.id))
   for pasted in pasted_legs.read(lines) {
-    if pasted.runner is some(name) and relay.teammate_named(name) is none {
-      team.enlist(edit relay, Teammate { id: tx.new_id(), name })
+    var runner_id: Text? = none
+    if pasted.runner is some(name) {
+      key = unicode.name_key(name)
+      if not ids.has(key) {
+        team.check_has_room(relay)
+        ids[key] = tx.new_id()
+        relay.team.push(Teammate { id: ids[key], name })
+      }
+
+      runner_id = ids[key]
     }
 
-    runner_id = relay.teammate_named(pasted.runner else "")?.id
     append(edit relay, tx.new_id(), LegDetails {
       place: pasted.place,
       distance: pasted.distance,

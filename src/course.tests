@@ -1,4 +1,5 @@
 import server/scenarios
+import ./account { joined }
 import ./invitations
 import ./main { play }
 import ./team { Crew, new_crew, refusal, seat }
@@ -45,6 +46,18 @@ test "pasting lists new runners once, and adds all of the legs or none" {
       == "A relay can have up to 200 legs."
     expect places(crew) == "A B C"
     expect ann.send(Server.invitations.show(code)).open_places.map(it => it.name) == ["Cy", "Di"]
+  })
+}
+
+test "a team is full at 100, however people are added" {
+  play(() => {
+    Crew { id, code, ann, .. } = new_crew()
+    ann.send(Server.course.paste_legs(id, List.filled_by(97, n => "A, 1, Runner {n}\n").join("")))
+    full = "A team can have up to 100 people."
+    expect refusal(ann, Server.course.paste_legs(id, "B, 1, Di")) == full
+    expect refusal(ann, Server.team.add(id, "Di")) == full
+    expect refusal(joined("Di"), Server.invitations.accept(code, :unlisted("Di"))) == full
+    expect refusal(ann, Server.course.paste_legs(id, "B, 1, Cy")) == ""
   })
 }
 

@@ -63,7 +63,8 @@ pub fn Relay.has_member(self, account_id: Str) -> Bool {
 pub fn Relay.teammate(self, id: Str) -> Teammate? { @team.first_where(it => it.id == id) }
 
 pub fn Relay.teammate_named(self, name: Str) -> Teammate? {
-  @team.first_where(it => unicode.name_key(it.name) == unicode.name_key(name))
+  key = unicode.name_key(name)
+  @team.first_where(it => unicode.name_key(it.name) == key)
 }
 
 // These lead up to a recorded handoff, whether or not each of their own was reported.

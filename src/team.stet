@@ -124,12 +124,15 @@ export mutation make_captain(user: User, edit db: State, id: Text, seen: Seen<Se
 }
 
 pub fn enlist(edit relay: Relay, take teammate: Teammate) {
+  check_has_room(relay)
+  check_name_is_free(relay, teammate.id, teammate.name)
+  relay.team.push(teammate)
+}
+
+pub fn check_has_room(relay: Relay) {
   if relay.team.size >= max_teammates {
     fail calls.invalid("A team can have up to {max_teammates} people.")
   }
-
-  check_name_is_free(relay, teammate.id, teammate.name)
-  relay.team.push(teammate)
 }
 
 pub fn position_of(relay: Relay, teammate_id: Str) -> Size {
