@@ -1,5 +1,6 @@
 import server/scenarios
 import ./account { joined }
+import ./boards
 import ./invitations
 import ./main { play }
 import ./team { Crew, new_crew, refusal, seat }
@@ -46,6 +47,16 @@ test "pasting lists new runners once, and adds all of the legs or none" {
       == "A relay can have up to 200 legs."
     expect places(crew) == "A B C"
     expect ann.send(Server.invitations.show(code)).open_places.map(it => it.name) == ["Cy", "Di"]
+  })
+}
+
+test "a leg is Jo Lee's even if the spreadsheet has a no-break space in her name" {
+  play(() => {
+    (crew, jo) = (new_crew(), joined("Jo"))
+    _ = jo.send(Server.invitations.accept(crew.code, :unlisted("Jo Lee")))
+    crew.ann.send(Server.course.paste_legs(crew.id, "A\t1\tJo Lee\nB\t1\tJo\u{a0}Lee"))
+    hers = jo.send(Server.boards.for_team(crew.id))
+    expect hers.board.legs_of(hers.my_name).map(leg => leg.number) == [1, 2]
   })
 }
 
