@@ -2,6 +2,7 @@ import calls { ExportCall }
 import tasks
 import server/scenarios { TestClient }
 import ./account { joined }
+import ./course
 import ./invitations
 import ./main { play }
 import ./relays { details_at }
@@ -57,6 +58,44 @@ test "nobody is on a team twice, and no two people share a name" {
     expect refusal(ann, Server.team.add(id, " bo")) == taken
     expect refusal(ann, Server.team.rename(id, cy_id, Edit.of("Cy", "BO"))) == taken
     expect refusal(joined("Di"), Server.invitations.accept(code, :unlisted("Bo"))) == taken
+  })
+}
+
+// What a page draws as one space between words, and as nothing at either end.
+table Gap         | text: Str {
+  space           | " "
+  spaces          | "  "
+  no_break        | "\u{a0}"
+  split_by_a_mark | " \u{200b} "
+}
+
+table Unseen       | text: Str {
+  nothing          | ""
+  zero_width_space | "\u{200b}"
+  direction_mark   | "\u{200e}"
+  soft_hyphen      | "\u{ad}"
+  byte_order_mark  | "\u{feff}"
+}
+
+test "a name is the same person however it's spaced, and whatever is hidden in it" (
+  gap: Gap,
+  edge: Gap?,
+  unseen: Unseen,
+) {
+  play(() => {
+    Crew { id, code, ann, cy_id, .. } = new_crew()
+    ann.send(Server.team.add(id, "Jo Lee"))
+    alike: Text =
+      "{edge?.text else ""}J{unseen.text}o{gap.text}Lee{edge?.text else ""}{unseen.text}"
+    taken = "The team already has someone called Jo Lee."
+    expect refusal(ann, Server.team.add(id, alike)) == taken
+    expect refusal(ann, Server.team.rename(id, cy_id, Edit<Name>.of("Cy", alike))) == taken
+    expect refusal(joined("Di"), Server.invitations.accept(code, :unlisted(alike))) == taken
+
+    ann.send(Server.course.paste_legs(id, "Mill\t1\t{alike}\nPier\t1\tJolee"))
+    entries = ann.send(Server.team.roster(id)).entries
+    expect entries[3..].map(it => it.name) == ["Jo Lee", "Jolee"]
+    expect ann.send(Server.course.legs(id))[0].details.runner_id == entries[3].id
   })
 }
 
