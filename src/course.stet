@@ -1,11 +1,10 @@
 // The captain lists the legs, their lengths and who runs each.
 import calls { Edit, Seen }
-import unicode
 import server/backend { Tx, User }
 import ../share/units { Distance }
 import ./access
 import ./pasted_legs
-import ./relay { Leg, max_legs, Name, Place, Relay, Teammate }
+import ./relay { Leg, max_legs, Name, name_key, Place, Relay, Teammate }
 import ./state { State }
 import ./team
 
@@ -34,11 +33,11 @@ export mutation paste_legs(user: User, edit db: State, edit tx: Tx, id: Text, li
   var relay = access.relay_for(db, user, id, :captain)
 
   // A name's key is slow to work out, and every other relay waits for this change.
-  var ids = Map.of(relay.team, it => (unicode.name_key(it.name), it.id))
+  var ids = Map.of(relay.team, it => (name_key(it.name), it.id))
   for pasted in pasted_legs.read(lines) {
     var runner_id: Text? = none
     if pasted.runner is some(name) {
-      key = unicode.name_key(name)
+      key = name_key(name)
       if not ids.has(key) {
         team.check_has_room(relay)
         ids[key] = tx.new_id()

@@ -8,6 +8,12 @@ import ./handoffs { Handoffs }
 pub type Name = Text
   where not it.is_blank() and it.char_count() <= 100, "Enter a name of up to 100 characters."
 
+// Names are the same if they differ only in case, in spacing, or in characters that aren't drawn.
+pub fn name_key(name: Str) -> Text {
+  visible = unicode.split_where(name, unicode.is_default_ignorable).join("")
+  unicode.name_key(unicode.words(visible).join(" "))
+}
+
 pub type LeadMinutes = Int where 0 <= it <= 120, "Choose from 0 to 120 minutes."
 
 pub data Plan {
@@ -63,8 +69,8 @@ pub fn Relay.has_member(self, account_id: Str) -> Bool {
 pub fn Relay.teammate(self, id: Str) -> Teammate? { @team.first_where(it => it.id == id) }
 
 pub fn Relay.teammate_named(self, name: Str) -> Teammate? {
-  key = unicode.name_key(name)
-  @team.first_where(it => unicode.name_key(it.name) == key)
+  key = name_key(name)
+  @team.first_where(it => name_key(it.name) == key)
 }
 
 // These lead up to a recorded handoff, whether or not each of their own was reported.

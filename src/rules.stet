@@ -1,7 +1,6 @@
 // How a relay may change. `State.rules` holds every mutation to these.
-import unicode
 import ./handoffs { Handoff, Handoffs, Report }
-import ./relay { Relay, Teammate }
+import ./relay { name_key, Relay, Teammate }
 
 // Someone who isn't the captain may join, leave and set their own pace. Handoffs have their own
 // rules.
@@ -49,10 +48,14 @@ pub fn runners_are_on_team(relay: Relay) -> Bool {
   relay.legs.all(leg => leg.runner_id is none or relay.team.any(it => it.id == leg.runner_id))
 }
 
-// Legs and reports go by a teammate's id, and the page finds a runner's legs by their name.
-pub fn teammates_are_distinct(team: [Teammate]) -> Bool {
-  Set.of(team.map(it => it.id)).size == team.size
-    and Set.of(team.map(it => unicode.name_key(it.name))).size == team.size
+// Legs and reports go by a teammate's id, and the page finds a runner's legs by their name. A team
+// that was saved with two names alike can still be changed, but can't gain another such pair.
+pub fn teammates_stay_distinct(was: [Teammate], now: [Teammate]) -> Bool {
+  Set.of(now.map(it => it.id)).size == now.size and repeated_names(now) <= repeated_names(was)
+}
+
+fn repeated_names(team: [Teammate]) -> Int {
+  team.size - Set.of(team.map(it => name_key(it.name))).size
 }
 
 pub fn reports_stand(was: Handoffs, now: Handoffs) -> Bool {

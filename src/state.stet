@@ -146,7 +146,8 @@ pub State is saved_state.Stored {
 
     are_distinct = relays.all_changes(before.relays, (id, old_row, new_row) => {
       now = new_row?.read(read_as(id)) else return true
-      old_row?.read(read_as(id))?.team == now.team or rules.teammates_are_distinct(now.team)
+      was = old_row?.read(read_as(id)) else return rules.teammates_stay_distinct([], now.team)
+      was.team == now.team or rules.teammates_stay_distinct(was.team, now.team)
     })
 
     tx.guard_rule("no two teammates share an id or a name", are_distinct)

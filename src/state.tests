@@ -136,6 +136,15 @@ test "no two teammates share an id or a name" {
   expect not may("di", race => race.team.push(Teammate { id: "b", name: "Di", account_id: "di" }))
 }
 
+test "a team that was saved with two names alike can still be changed" {
+  var race = sample_relay()
+  race.team[2].name = "Bo\u{200b}"
+  var edited = copy race
+  name = each("Di", "Ann")
+  edited.team.push(Teammate { id: "d", name })
+  expect is_allowed_on(race, "ann", 0, current => current.save("race", edited)) == (name == "Di")
+}
+
 test "a relay's row is owned by that relay" {
   stored = Private("another", sample_relay())
   expect not is_allowed("ann", current => current.relays.put("race", stored))
