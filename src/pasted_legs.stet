@@ -44,6 +44,9 @@ expect read("Mill Creek, 5.2, Ann\n\nPier,3\r\n") == [
 
 expect read("Sandy, OR\t4,75\t") == [PastedLeg { place: "Sandy, OR", distance: 4.75 }]
 
+expect read("Route, 66, 5.2") fails _
+expect read("Mill, 5,2 km") fails _
+
 test "a line that can't be read is named" {
   line = each("Pier", "Pier, far", "Pier, 0", "Pier, -3", "Pier, 5,2", "Pier, 5, Ann, Bo")
   expect read("Mill, 3\n{line}") fails e and e.message.starts_with("Line 2 ")
