@@ -47,6 +47,20 @@ expect read("Sandy, OR\t4,75\t") == [PastedLeg { place: "Sandy, OR", distance: 4
 expect read("Route, 66, 5.2") fails _
 expect read("Mill, 5,2 km") fails _
 
+test "a line is read as it was meant, or else refused if it's unclear" (distance: Distance) {
+  (place, separator) = (each("Mill", "Exchange 7", "Route, 66"), each("\t", ",", ", "))
+  (point, unit, last) = (each(".", ","), each("", "km", " km"), each("", "Ann 2", "11.4", "8:30"))
+  line: Text = "{place}{separator}{distance.text().replace(".", point)}{unit}"
+  ending: Text = if last.is_empty() { "" } else { "{separator}{last}" }
+
+  has_stray_comma = separator != "\t" and (point == "," or place.has(','))
+  if has_stray_comma or not unit.is_empty() or last is "11.4" | "8:30" {
+    expect read(line + ending) fails _
+  } else {
+    expect read(line + ending) == [PastedLeg { place, distance, runner: Name.of(last) }]
+  }
+}
+
 test "a line that can't be read is named" {
   line = each("Pier", "Pier, far", "Pier, 0", "Pier, -3", "Pier, 5,2", "Pier, 5, Ann, Bo")
   expect read("Mill, 3\n{line}") fails e and e.message.starts_with("Line 2 ")
