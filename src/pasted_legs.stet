@@ -27,8 +27,8 @@ fn read_line(line: Str) -> PastedLeg? {
   if cells.size is not 2..=3 { return none }
   runner = cells.get(2) else ""
 
-  // "Mill Creek, 5,2" has a decimal comma, and not a runner called 2.
-  if runner.to_int() is not none { return none }
+  // This is a stray comma or another column, as in "Mill Creek, 5,2 km", and not a runner.
+  if not runner.is_empty() and runner[0].is_digit() { return none }
 
   PastedLeg {
     place: try Place.of(cells[0]),
