@@ -4,6 +4,7 @@ import ./account { joined }
 import ./board_screens { race_with }
 import ./boards
 import ./course
+import ./invitations
 import ./main { play }
 import ./reports { today }
 import ./team { not_on_team, refusal }
@@ -41,6 +42,22 @@ test "a start has to be a real time in a real zone" {
     skipped = Details { ..details_at(2, "America/Denver"), start_date: clocks_change }
     expect ann.send(Server.relays.create(skipped)) fails e
       and e.message == "The clocks skip that time."
+  })
+}
+
+test "an account can be in 100 relays, and has to leave or delete one to be in another" {
+  set_time_limit(2m)
+  play(() => {
+    (crew, di) = (race_with([]), joined("Di"))
+    creating = Server.relays.create(details_at(6))
+    joining = Server.invitations.accept(crew.code, :unlisted("Di"))
+    for _ in 0..100 { _ = di.send(creating) }
+    too_many = "You can be in up to 100 relays. Leave or delete an old one first."
+    expect refusal(di, creating) == too_many and refusal(di, joining) == too_many
+
+    di.send(Server.relays.delete(di.send(Server.relays.mine())[0].id))
+    expect refusal(di, joining) == "" and refusal(di, creating) == too_many
+    expect refusal(di, Server.reports.report(crew.id, :start, today("06:00"))) == ""
   })
 }
 

@@ -3,8 +3,9 @@ import time
 import server/scenarios { TestClient, kill, start }
 import ./boards
 import ./course { crew_with_course }
+import ./invitations
 import ./main { play }
-import ./team { Crew, only_captain, refusal }
+import ./team { Crew, new_crew, only_captain, refusal }
 
 with scenarios
 
@@ -118,6 +119,30 @@ test "the legs before a recorded handoff stay where they are" {
     expect refusal(ann, Server.course.remove_leg(id, Seen.of(ann.send(Server.course.legs(id))[1])))
       == stays
     ann.send(Server.course.move_leg(id, legs[4], legs[2]))
+  })
+}
+
+test "a relay keeps 1,000 later reports, and after that still takes a first one" {
+  set_time_limit(5m)
+  play(() => {
+    Crew { id, code, ann, bo, .. } = new_crew()
+    ann.send(Server.course.paste_legs(id, "Gate, 1\n".repeat(20)))
+    spots = ann.send(Server.boards.for_team(id)).logs.map(log => log.spot)
+    reporting =
+      List.filled_by(21, at => Server.reports.report(id, spots[at], today("06:00") + 1m * at))
+    for call in reporting[..20] { _ = ann.send(call) }
+
+    // Bo leaves and joins again, to report under 50 names.
+    for round in 0..50 {
+      for call in reporting[..20] { _ = bo.send(call) }
+      me = bo.send(Server.team.roster(id)).entries.first_where(it => it.is_me) else panic("he's in")
+      bo.send(Server.team.unlink(id, Seen.of(me.seat)))
+      _ = bo.send(Server.invitations.accept(code, :unlisted("Bo {round}")))
+    }
+
+    expect refusal(bo, reporting[0])
+      == "This has already been reported, and the captain has too many other times to check."
+    expect refusal(bo, reporting[20]) == ""
   })
 }
 
