@@ -34,6 +34,8 @@ pub fn Handoffs.time_at(self, exchange: Size) -> Moment? {
 // The recorded exchange that's furthest along the course.
 pub fn Handoffs.furthest(self) -> Size? { @recorded.keys().max() }
 
+pub fn Handoffs.later_count(self) -> Int { @recorded.map((_, handoff) => handoff.later.size).sum() }
+
 spec fn Handoffs.is_in_order(self, exchange: Size, time: Moment) -> Bool {
   every other, handoff in @recorded {
     (other >= exchange or handoff.standing.time < time)

@@ -44,6 +44,11 @@ pub type Place = Text where it.char_count() <= 100, "Keep the place to 100 chara
 // `place` is where the leg ends, and may be blank.
 pub data Leg { id: Text, place: Place, distance: Distance, runner_id: Text? }
 
+// Each change saves the whole relay, so everything in it has a limit.
+pub const max_later_reports = 1000
+
+pub const max_relays_per_account = 100
+
 pub data Relay {
   plan: Plan,
   captain_account_id: Text,

@@ -1,6 +1,6 @@
 // How a relay may change. `State.rules` holds every mutation to these.
 import ./handoffs { Handoff, Handoffs, Report }
-import ./relay { name_key, Relay, Teammate }
+import ./relay { max_later_reports, max_legs, max_teammates, name_key, Relay, Teammate }
 
 // Someone who isn't the captain may join, leave and set their own pace. Handoffs have their own
 // rules.
@@ -42,6 +42,15 @@ fn is_own_edit(account_id: Str, was: Teammate, now: Teammate) -> Bool {
   }
 
   is_own and was.id == now.id and was.name == now.name
+}
+
+// A relay that was saved with too many later reports can't gain any.
+pub fn stays_within_limits(was: Relay, now: Relay) -> Bool {
+  // A new field won't compile until it's listed here. If it can grow, give it a limit.
+  Relay { plan: _, captain_account_id: _, invitation_code: _, family_code: _, team, legs, handoffs } = now
+  team.size <= max_teammates
+    and legs.size <= max_legs
+    and handoffs.later_count() <= max(max_later_reports, was.handoffs.later_count())
 }
 
 pub fn runners_are_on_team(relay: Relay) -> Bool {

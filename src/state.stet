@@ -6,7 +6,7 @@ import server/members
 import server/private_rows { Private, read_as }
 import server/saved_state
 import server/store
-import ./relay { Relay }
+import ./relay { max_relays_per_account, Relay }
 import ./roles { Role }
 import ./rules
 
@@ -40,6 +40,10 @@ pub type State {
 
 pub fn State.add(edit self, id: Str, take relay: Relay) { @relays.insert(id, Private(id, relay)) }
 pub fn State.save(edit self, id: Str, take relay: Relay) { @relays.put(id, Private(id, relay)) }
+
+pub fn State.relay_count(self, account_id: Str) -> Int {
+  @relays.count_by(it => it.member, account_id)
+}
 
 // These are how a claim names a saved relay, by its id or by the code of one of its links.
 pub spec fn State.saved(self, id: Str) -> Relay? { @relays.row(id)?.read(read_as(id)) }
@@ -151,6 +155,16 @@ pub State is saved_state.Stored {
     })
 
     tx.guard_rule("no two teammates share an id or a name", are_distinct)
+
+    within_limits = relays.all_changes(before.relays, (id, old_row, new_row) => {
+      now = new_row?.read(read_as(id)) else return true
+      rules.stays_within_limits(old_row?.read(read_as(id)) else now, now)
+    })
+
+    tx.guard_rule("a relay stays within its limits", within_limits)
+
+    most_relays = max(max_relays_per_account, before.relay_count(tx.user_id))
+    tx.guard_rule("nobody joins too many relays", after.relay_count(tx.user_id) <= most_relays)
 
     // The rules above would skip a row that they couldn't read.
     is_readable = relays.all_changes(before.relays, (id, _, row) => row is none or row?.owner == id)

@@ -145,6 +145,34 @@ test "a team that was saved with two names alike can still be changed" {
   expect is_allowed_on(race, "ann", 0, current => current.save("race", edited)) == (name == "Di")
 }
 
+test "a relay stays within its limits" {
+  over = each(0, 1)
+  expect (over == 0) == may("ann", race => {
+    for n in 3..100 + over { race.team.push(Teammate { id: "{n}", name: "Runner {n}" }) }
+  })
+
+  expect (over == 0) == may("ann", race => race.legs.grow_by(195 + over, copy race.legs[4]))
+  expect (over == 0) == is_allowed_with_later_reports(999 + over)
+}
+
+// Returns whether Bo may add a later report to that many of other people's.
+fn is_allowed_with_later_reports(count: Size) -> Bool {
+  own = report_by("bo", "07:00")
+  was = reported(List.filled_by(count + 1, n => Report { ..own, teammate_id: "{n}" }))
+  var now = copy was
+  now.report(1, own)
+  may_swap("bo", was, now)
+}
+
+test "nobody joins too many relays" {
+  added = each(99, 100)
+  expect (added == 99) == is_allowed("ann", current => {
+    for n in 0..added {
+      current.add("{n}", Relay { ..sample_relay(), invitation_code: "i{n}", family_code: "f{n}" })
+    }
+  })
+}
+
 test "a relay's row is owned by that relay" {
   stored = Private("another", sample_relay())
   expect not is_allowed("ann", current => current.relays.put("race", stored))
