@@ -5,7 +5,7 @@ import server/backend { User }
 import server/private_rows
 import ../share/board { Board }
 import ./boards
-import ./relay { Relay, Teammate }
+import ./relay { max_relays_per_account, Relay, Teammate }
 import ./state { State }
 
 pub type Role = teammate | captain
@@ -41,6 +41,14 @@ pub fn relay_for(db: State, user: User, id: Str, needed: Role) -> Relay {
 
 pub fn relay_ids(db: State, user: User) -> List<Text> {
   db.relays.all_with_key(it => it.member, user.id).keys()
+}
+
+pub fn check_may_join_another(db: State, user: User) {
+  if db.relay_count(user.id) >= max_relays_per_account {
+    fail calls.invalid(
+      "You can be in up to {max_relays_per_account} relays. Leave or delete an old one first."
+    )
+  }
 }
 
 // Returns the relay if the user is its captain, or is that teammate.

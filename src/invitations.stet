@@ -49,6 +49,7 @@ export mutation accept(
   (id, found) = access.relay_to_join(db, code)
   var relay = found
   if relay.has_member(user.id) { fail calls.invalid("You're already on this team.") }
+  access.check_may_join_another(db, user)
 
   spec was = relay
   match newcomer {

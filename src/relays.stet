@@ -59,6 +59,7 @@ export query mine(user: User, db: State) -> List<ListedRelay> {
 export query zones(_user: User) -> List<Text> { tzdata.names() }
 
 export mutation create(user: User, edit db: State, edit tx: Tx, details: Details) -> Text {
+  access.check_may_join_another(db, user)
   name = db.names.get(user.id) else panic("every account has a name")
   captain = Teammate { id: tx.new_id(), name, account_id: user.id }
   id = tx.new_id()

@@ -5,7 +5,7 @@ import ../share/exchanges
 import ./access
 import ./course
 import ./handoffs { Handoff, OutOfOrder, Report }
-import ./relay { Relay }
+import ./relay { max_later_reports, Relay }
 import ./rules
 import ./state { State }
 
@@ -39,6 +39,12 @@ export mutation report(
   var relay = access.relay_for(db, user, id, :teammate)
   exchange = exchange_at(relay, spot)
   first = relay.handoffs.recorded.get(exchange).map(it => Sighting(it.standing))
+  if first is not none and relay.handoffs.later_count() >= max_later_reports {
+    fail calls.invalid(
+      "This has already been reported, and the captain has too many other times to check."
+    )
+  }
+
   new = new_report(relay, user, time, tx.now)
   spec was = relay
   relay.handoffs.report(exchange, new) catch other { fail explain(relay, exchange, other) }

@@ -47,7 +47,16 @@ fn is_own_edit(account_id: Str, was: Teammate, now: Teammate) -> Bool {
 // A relay that was saved with too many later reports can't gain any.
 pub fn stays_within_limits(was: Relay, now: Relay) -> Bool {
   // A new field won't compile until it's listed here. If it can grow, give it a limit.
-  Relay { plan: _, captain_account_id: _, invitation_code: _, family_code: _, team, legs, handoffs } = now
+  Relay {
+    plan: _,
+    captain_account_id: _,
+    invitation_code: _,
+    family_code: _,
+    team,
+    legs,
+    handoffs,
+  } = now
+
   team.size <= max_teammates
     and legs.size <= max_legs
     and handoffs.later_count() <= max(max_later_reports, was.handoffs.later_count())
