@@ -1,8 +1,11 @@
 // A runner's own screen. Each expected figure was worked out by hand.
+import calls { Edit }
 import test_tabs { css }
+import time
 import server/scenarios { becomes_true, wait }
 import ./board_screens { bo_reports, race_with }
 import ./main { play }
+import ./relays { Details, details_at }
 import ./team { new_crew }
 
 with scenarios
@@ -44,6 +47,21 @@ test "a runner enters their pace, after being told how to write it" {
     tab.type("Expected pace (min:sec per mi)", "7:30")
     tab.click("Save pace")
     expect tab.texts(css(".headline .value"))[0] == "10:51 AM"
+  })
+}
+
+test "a runner is given the date of a race that's weeks away" {
+  play(() => {
+    crew = race_with([])
+    later = Details { ..details_at(6), start_date: time.Date { year: 2027, month: 3, day: 16 } }
+    _ = crew.ann.send(Server.relays.update(crew.id, Edit.of(details_at(6), later)))
+    tab = crew.bo.open_tab("/relays/{crew.id}/me")
+    expect tab.texts(css(".headline .value")) == ["Mar 16, 6:50 AM", "14 d 21 h"]
+    tab.resize(360, 740)
+    for screen in ["Board", "My legs"] {
+      tab.click(screen)
+      expect not tab.overflows_horizontally(css("html"))
+    }
   })
 }
 
