@@ -8,10 +8,11 @@ import ../../share/units { Hundredths, Unit }
 pub fn time(board: Board, at: Moment, now: Moment) -> Text {
   of_day = locale.moment_time(at, zone: board.zone)
   day = locale.local_date(at, zone: board.zone) else return of_day
-  if day == locale.local_date(now, zone: board.zone) { return of_day }
+  today = locale.local_date(now, zone: board.zone) else return of_day
+  if day == today { return of_day }
 
-  // A weekday is enough until the race is long enough to have two of them.
-  if (at - board.planned_start).abs() >= 24h * 6 {
+  // A weekday names just one day in the week that began yesterday.
+  if (day.start_of_day() - today.start_of_day()) / 24h is not -1..=5 {
     return "{locale.date(day, :month_and_day)}, {of_day}"
   }
 
