@@ -16,7 +16,8 @@ pub view TimeForm(
 ) {
   // The fields would mean another moment if they followed a change of the relay's zone.
   var zone = Text(board.zone)
-  var day = locale.local_date(initial else exchange.time, zone: board.zone)
+  var near = initial else exchange.time
+  var day = locale.local_date(@near, zone: board.zone)
 
   // The time's field is read by its name. One that's tied to a var rewrites 07:00:00 as 07:00, and
   // the page then warns that typing was lost.
@@ -27,7 +28,7 @@ pub view TimeForm(
 
   // Until they pick one of two meanings, it's the one that's nearer to where the form began.
   var picked: Int? = none
-  live nearest = @meanings.min_by(it => (it - (initial else exchange.time)).abs())
+  live nearest = @meanings.min_by(it => (it - @near).abs())
   live chosen = if @picked is some(at) and @meanings.size == 2 {
     @meanings.get(at)
   } else {
@@ -36,10 +37,15 @@ pub view TimeForm(
 
   fn read_clock(clock: Text?) { @typed_clock = clock else "" }
 
+  // allow(form-timing): a half-typed form can't be sent, and sending reads the time afresh.
+  // allow(unchecked-edit): a correction is sent with a Seen of the handoff that it changes.
   <form
     data-never-store=""
     on.input={read_clock(form)}
-    on.submit={await on.save(@chosen else return)}
+    on.submit={
+      read_clock(form)
+      await on.save(@chosen else return)
+    }
   >
     <div class="field-pair">
       <Field label="Time" type="time" step="1" name="clock" value={@first_clock} required/>
