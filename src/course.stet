@@ -18,6 +18,8 @@ fn CourseLeg.new(relay: Relay, at: Size) -> CourseLeg {
 }
 
 export query legs(user: User, db: State, id: Text) -> List<CourseLeg> {
+  claim if succeeds { db.saved(id)?.captain_account_id == user.id }
+
   relay = access.relay_for(db, user, id, :captain)
   List.filled_by(relay.legs.size, at => CourseLeg(relay, at))
 }

@@ -64,6 +64,7 @@ export mutation accept(
   }
 
   prove rules.teammate_may_change(user.id, was, relay)
+  prove rules.new_times_have_happened(was.handoffs, relay.handoffs, tx.now)
   db.save(id, relay)
   id
 }

@@ -13,7 +13,9 @@ import server/http
 import server/private_rows
 import server/saved_state
 import ./access
+import ./handoffs
 import ./people
+import ./reports
 import ./routes
 import ./state { database }
 
@@ -24,6 +26,11 @@ claim never uses private_rows.read_as except [
   access.board_to_follow,
   state.State.rules,
 ]
+
+// The stored rules let the captain change any handoff. These keep their other calls, such as a
+// report of their own, from correcting or removing one.
+claim never uses handoffs.Handoffs.correct except [reports.correct]
+claim never uses handoffs.Handoffs.remove except [reports.remove]
 
 fn main() {
   system.private_file_modes()  // so that this machine's other users can't read what it saves

@@ -76,6 +76,8 @@ export mutation create(user: User, edit db: State, edit tx: Tx, details: Details
 }
 
 export query details_of(user: User, db: State, id: Text) -> Details {
+  claim if succeeds { db.saved(id)?.captain_account_id == user.id }
+
   Details(access.relay_for(db, user, id, :captain).plan)
 }
 

@@ -124,6 +124,10 @@ export mutation make_captain(user: User, edit db: State, id: Text, seen: Seen<Se
 }
 
 pub fn enlist(edit relay: Relay, take teammate: Teammate) {
+  claim if succeeds {
+    identical(relay, Relay { ..old relay, team: (old relay).team + [teammate] })
+  }
+
   check_has_room(relay)
   check_name_is_free(relay, teammate.id, teammate.name)
   relay.team.push(teammate)
