@@ -1,7 +1,13 @@
 # Notes
 
 ## Open questions
-The brief leaves these open. Each says what the app does for now.
+The brief leaves these open. Each says what the app does for now. **The first three allow harm, so settle them before a release.**
+- **Should the captain approve each person who joins?** They don't. So a teammate who still has the invitation link can leave, join under a free name, report or set a pace as that person, and switch back unseen. They can also fill the roster with new names. Approval would stop both, but newcomers would have to wait for the captain.
+- **Should putting someone out also replace the family link?** It doesn't, so they can go on seeing who will be where, and when, until the captain replaces it. Replacing it at once would cut off every family mid-race.
+- **Who corrects a handoff when the captain can't?** Nobody. While the captain is running, asleep or disabled, a mistaken report of a later exchange stands, and the true ones before it are refused. A deputy would solve that.
+- **Should a report that's waiting for a signal outlast a reload?** It doesn't, and the time of the tap is then lost. It could be kept on the phone and sent later.
+- **Should sharing out legs skip those that have been run?** It doesn't, so whoever is given one also gets its time as their actual pace.
+- **Are 100 relays for an account, and 1,000 later reports for a relay, enough?** The limits are there so that one account can't fill the server. Someone with many accounts still could.
 - **Is the start a handoff?** It's treated as one, and so is the finish. The planned start is only a plan, so the first leg measures nobody's pace until someone reports the start.
 - **What is the actual pace of someone who has run several legs?** Their total time over their total distance, on the legs that were measured.
 - **Should an overdue handoff push later times back?** It doesn't. Silence often just means no signal, and a runner who is early does less harm than one who is late.
@@ -21,7 +27,7 @@ The brief leaves these open. Each says what the app does for now.
 - Recorded handoffs rise in time along the course. No two have the same time.
 - When two teammates report the same handoff, the first stands until the captain corrects it.
 - Only the captain marks a handoff as corrected, or dismisses someone else's later report.
-- Every report, and every correction, is in the name of whoever sent it.
+- Every report, and every correction, is in the name that its sender has on the team.
 - No handoff is recorded before it has happened, give or take two minutes for a fast watch.
 - A recorded handoff stays at its exchange: the legs that lead up to it can't be moved or removed.
 
@@ -33,7 +39,8 @@ The brief leaves these open. Each says what the app does for now.
 
 ### The team
 - The captain is on the team, and so is every leg's runner. Nobody is on a team twice.
-- No two teammates have the same name, since a runner's own times are found by it.
+- No two teammates have the same name, since a runner's own times are found by it. Case, spacing and invisible characters don't tell names apart.
+- Nobody is removed, put out or made captain if their name has changed hands since the captain saw it.
 
 ## Other rules
 - A runner has to be ready ten minutes before their handoff, rounded down to the minute. The captain can choose from 0 to 120.
@@ -42,11 +49,16 @@ The brief leaves these open. Each says what the app does for now.
 - A handoff is overdue a minute after it was due. It's missed once a later one is recorded, and then shows an estimate, which measures nobody. It can still be reported.
 - That estimate shares the time between the recorded handoffs on either side, by how long each leg should have taken. With none before it, it counts back from the one after.
 - A later report of the same handoff is kept, one for each teammate, and the captain is asked about it if it's over a minute out. A correction dismisses those. Even the first witness can't change a standing report.
+- While a relay has 1,000 later reports, it refuses more of those, but still takes a first report.
 - A time that's more than a day before the planned start is refused.
 - The big Record button is held back for the first quarter of a leg, so that a second witness doesn't record the following exchange. The table's buttons stay.
 - The captain can still change the length or the runner of a leg that has been run, and paces follow.
 - Times are shown in the race's zone, wherever the reader is. Changing between miles and kilometers converts nothing.
+- A time has its weekday if it's yesterday or in the next five days, and its date if it's further off.
+- If the clocks show a handoff's time twice, the form asks which is meant, and suggests the nearer. A planned start is always the first.
+- A pasted line is refused if its runner begins with a digit, which is usually a stray comma or another column.
 - Anyone with the invitation link can join under any name that's free.
 - When the captain puts out someone who had joined, the invitation link is replaced. The family link works until the captain replaces it.
 - A teammate can leave, and their name and legs stay. The captain has to hand over first.
 - A relay has up to 100 people and 200 legs, each of 0.1 to 500 miles or kilometers. An expected pace is from 1:00 to 59:59.
+- An account can be in up to 100 relays.

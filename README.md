@@ -20,8 +20,11 @@ The page needs a connection. With no signal, an open report keeps the time of th
 - Every new report or correction is in the name of whoever sent it.
 - Apart from reporting, someone who isn't the captain can only join, leave and set their own pace.
 
+These go by the name that someone holds at the time. They don't stop a teammate from leaving and joining again under another free name, which is the first question in NOTES.md.
+
 **Recording a handoff:**
 - A time is refused as out of order only when it is.
+- Only the call to correct a handoff uses the code that corrects one, and likewise for removal. That none of the captain's other calls discards the handoffs altogether isn't proved.
 - A report, a correction or a removal leaves every other exchange alone. That a call picks the right exchange is only tested.
 
 **The board** that the team and its visitors are sent, which src/board_claims.stet spells out:
@@ -34,19 +37,20 @@ The page needs a connection. With no signal, an open report keeps the time of th
 Sums of time stop at about 36,000 years, in the claims as in the code. So a pace or a leg's time is too small if it's worked out from over 365 years of running.
 
 **Who sees what:**
-- A query or mutation gets a saved relay only for someone on its team, or for the current code of one of its links. The query for the invitation link answers only the captain. That the captain's other queries ask for that role is only tested.
+- A query or mutation gets a saved relay only for someone on its team, or for the current code of one of its links. The queries for the invitation link, the course and the settings answer only the captain.
 - A visitor's board is the same whoever reported each handoff, whatever later reports there are, and whether or not it was corrected.
 - An invitation shows someone who hasn't joined just the relay's name, and the free names with their ids.
 - These stop at those two replies. That no other reply or refusal tells a link's holder more is only tested, and NOTES.md has one exception.
 
 ## What's checked on every save
-A change is refused if it moves a leg that has been run, leaves the captain or a runner off the team, puts an account on it twice, or gives two teammates one name or id. These aren't proved.
+A change is refused if it moves a leg that has been run, leaves the captain or a runner off the team, puts an account on it twice, gives two teammates one name or id, or goes over a limit on legs, people, later reports or an account's relays. These aren't proved.
 
 ## What's only tested
 - **Everything that the page draws.** Page tests compare its figures with ones that were worked out by hand.
 - **That valid calls are accepted, and do what was asked.** src/race_model.tests draws a course, and then reports, corrections, removals, restarts and changes of pace, runner, length, order and plan. It compares the served board with a plain model after each.
 - **That nothing else leaks.** src/privacy.tests covers the two links, and src/access.tests covers strangers, staff and people who have left.
 - People acting at once, screens that are behind, lost replies, crashes, and the night that the clocks go back.
+- That calls on the largest relay are quick, which test/largest_relay.py times.
 
 ## Finding your way
 - src/ is the server. Start at relay.stet and handoffs.stet for the data, paces.stet and projection.stet for the sums, and access.stet and state.stet for the rules.
