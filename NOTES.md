@@ -1,26 +1,17 @@
 # Notes
 
 ## Open questions
-The brief leaves these open. Each says what the app does for now. **The first three allow harm, so settle them before a release.**
-- **Should the captain approve each person who joins?** They don't. So a teammate who still has the invitation link can leave, join under a free name, report or set a pace as that person, and switch back unseen. They can also fill the roster with new names. Approval would stop both, but newcomers would have to wait for the captain.
+The brief leaves these open. Each says what the app does for now.
 - **Should putting someone out also replace the family link?** It doesn't, so they can go on seeing who will be where, and when, until the captain replaces it. Replacing it at once would cut off every family mid-race.
-- **Who corrects a handoff when the captain can't?** Nobody. While the captain is running, asleep or disabled, a mistaken report of a later exchange stands, and the true ones before it are refused. A deputy would solve that.
-- **Should a report that's waiting for a signal outlast a reload?** It doesn't, and the time of the tap is then lost. It could be kept on the phone and sent later.
 - **Should sharing out legs skip those that have been run?** It doesn't, so whoever is given one also gets its time as their actual pace.
-- **Are 100 relays for an account, and 1,000 later reports for a relay, enough?** The limits are there so that one account can't fill the server. Someone with many accounts still could.
-- **Is the start a handoff?** It's treated as one, and so is the finish. The planned start is only a plan, so the first leg measures nobody's pace until someone reports the start.
-- **What is the actual pace of someone who has run several legs?** Their total time over their total distance, on the legs that were measured.
-- **Should an overdue handoff push later times back?** It doesn't. Silence often just means no signal, and a runner who is early does less harm than one who is late.
-- **Do family visitors sign in?** No. They need only the relay's family link.
-- **May a refusal to join tell someone about the roster?** Only that the name they typed is taken, and how it's spelled, or that the team is full. They could join and see it all anyway.
 
 ## Rules that must always hold
 
 ### Who may see and do what
-- Anyone with an account can set up a relay, and is then its **captain**. Only the captain changes its details, course, roster and links, corrects or removes a handoff, names another captain, or deletes it.
+- Anyone with an account can set up a relay, and is then its **captain**. Only the captain changes its details, course, roster and links, corrects or removes a handoff, names another captain, or deletes it. There's no deputy, but the captain can hand over before they run or sleep.
 - A **teammate** has joined by the captain's invitation link. They see the whole board, report any handoff and set their own pace. They change nothing of anyone else's, and only the captain sees the invitation link.
-- A **visitor** has the family link. They see the board, but not who reported what, and change nothing.
-- Someone who has the invitation link, but hasn't joined, sees the relay's name and the names that are still free.
+- A **visitor** has the family link, and doesn't sign in. They see the board, but not who reported what, and change nothing.
+- Someone who has the invitation link, but hasn't joined, sees the relay's name and the names that are still free. A refusal to join tells them only that the name they typed is taken, and how it's spelled, or that the team is full.
 - Anyone else learns nothing about a relay. That includes the site's staff and admins, who only look after accounts.
 
 ### Handoffs
@@ -33,7 +24,7 @@ The brief leaves these open. Each says what the app does for now. **The first th
 
 ### Projections
 - If a handoff is missing, the legs on either side are never used to measure anyone's pace.
-- A runner's actual pace replaces their expected one as soon as one of their legs is measured.
+- A runner's actual pace replaces their expected one as soon as one of their legs is measured. It's their total time over their total distance, on the legs that were measured.
 - Every remaining exchange is projected from the furthest recorded handoff, or else from the planned start.
 - Nobody is told to be ready later than their handoff is expected.
 
@@ -43,12 +34,14 @@ The brief leaves these open. Each says what the app does for now. **The first th
 - Nobody is removed, put out or made captain if their name has changed hands since the captain saw it.
 
 ## Other rules
+- The start and the finish are handoffs. The planned start is only a plan, so the first leg measures nobody's pace until someone reports the start.
 - A runner has to be ready ten minutes before their handoff, rounded down to the minute. The captain can choose from 0 to 120.
 - Rest runs from the end of a runner's previous leg until they have to be ready. What's left of it doesn't count down while they're still running.
 - A runner with no pace, or a leg with no runner, is projected at 10:00 a mile or 6:00 a kilometer. The captain can set anyone's expected pace.
-- A handoff is overdue a minute after it was due. It's missed once a later one is recorded, and then shows an estimate, which measures nobody. It can still be reported.
+- A handoff is overdue a minute after it was due, which pushes no later time back. It's missed once a later one is recorded, and then shows an estimate, which measures nobody. It can still be reported.
 - That estimate shares the time between the recorded handoffs on either side, by how long each leg should have taken. With none before it, it counts back from the one after.
 - A later report of the same handoff is kept, one for each teammate, and the captain is asked about it if it's over a minute out. A correction dismisses those. Even the first witness can't change a standing report.
+- A report that's waiting for a signal keeps the time of the tap, but doesn't send itself or outlast a reload.
 - While a relay has 1,000 later reports, it refuses more of those, but still takes a first report.
 - A time that's more than a day before the planned start is refused.
 - The big Record button is held back for the first quarter of a leg, so that a second witness doesn't record the following exchange. The table's buttons stay.
@@ -57,7 +50,7 @@ The brief leaves these open. Each says what the app does for now. **The first th
 - A time has its weekday if it's yesterday or in the next five days, and its date if it's further off.
 - If the clocks show a handoff's time twice, the form asks which is meant, and suggests the nearer. A planned start is always the first.
 - A pasted line is refused if its runner begins with a digit, which is usually a stray comma or another column.
-- Anyone with the invitation link can join under any name that's free.
+- The captain doesn't approve those who join. Whoever has the invitation link is trusted, and can take any name that's free. The link's card says so, and advises replacing it once everyone has joined.
 - When the captain puts out someone who had joined, the invitation link is replaced. The family link works until the captain replaces it.
 - A teammate can leave, and their name and legs stay. The captain has to hand over first.
 - A relay has up to 100 people and 200 legs, each of 0.1 to 500 miles or kilometers. An expected pace is from 1:00 to 59:59.
