@@ -13,6 +13,8 @@ It needs Node 22.15 or later, and no settings. Create an account, with the code 
 
 The page needs a connection. With no signal, an open report keeps the time of the tap and can be sent again later, but it doesn't send itself or outlast a reload.
 
+Whoever has the invitation link is trusted, and the captain doesn't approve them. They can take any free name, so a teammate can leave, report as someone who hasn't joined and switch back, or fill the roster. Replace the link once everyone has joined.
+
 ## What's proved
 **What gets saved,** by any mutation:
 - Recorded handoffs rise in time along the course, and none is recorded over two minutes before it happens.
@@ -20,7 +22,7 @@ The page needs a connection. With no signal, an open report keeps the time of th
 - Every new report or correction is in the name of whoever sent it.
 - Apart from reporting, someone who isn't the captain can only join, leave and set their own pace.
 
-These go by the name that someone holds at the time. They don't stop a teammate from leaving and joining again under another free name, which is the first question in NOTES.md.
+These go by the name that someone holds at the time. They don't stop a teammate from leaving and joining again under another free name.
 
 **Recording a handoff:**
 - A time is refused as out of order only when it is.

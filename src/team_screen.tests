@@ -31,6 +31,16 @@ test "a runner follows the invitation, makes an account and says who they are" {
   })
 }
 
+test "the invitation's card says what the link allows, and when to replace it" {
+  play(() => {
+    crew = new_crew()
+    tab = crew.ann.open_tab("/relays/{crew.id}/team")
+    expect tab.texts(css(".card:has([aria-label='Invitation link']) p")) == [
+      "For runners and crew. Anyone who has it can join the team, take any free name and report handoffs. Replace it once everyone has joined.",
+    ]
+  })
+}
+
 test "the captain renames someone, sets their pace, and removes them" {
   play(() => {
     crew = new_crew()

@@ -15,7 +15,8 @@ pub view InvitationLink(id: Str) {
     may_replace={true}
     on.replace={await Server.invitations.replace_link(id)}
   >
-    "For runners and crew. Anyone who has it can join the team and report handoffs."
+    "For runners and crew. Anyone who has it can join the team, take any free name and report handoffs. "
+    "Replace it once everyone has joined."
   </LinkCard>
 }
 
