@@ -6,6 +6,7 @@ import ../share/units { Pace }
 import ./boards
 import ./course { crew_with_course }
 import ./main { play }
+import ./relays { details_at }
 import ./reports { today }
 import ./team { Crew, new_crew }
 
@@ -20,6 +21,19 @@ pub fn race_with(recorded: [(Size, Str)]) -> Crew {
     seconds: 540,
   })))
 
+  for (exchange, clock) in recorded { bo_reports(crew, exchange, clock) }
+  crew
+}
+
+// It's noon, the start was planned for 08:00, and nobody has entered a pace.
+pub fn race_at_noon(
+  recorded: [(Size, Str)],
+  legs: Str = "Mill, 6, Ann\nFarm, 5, Bo\nInn, 4, Cy",
+) -> Crew {
+  wait(3h)
+  crew = new_crew()
+  _ = crew.ann.send(Server.relays.update(crew.id, Edit.of(details_at(6), details_at(8))))
+  crew.ann.send(Server.course.paste_legs(crew.id, legs))
   for (exchange, clock) in recorded { bo_reports(crew, exchange, clock) }
   crew
 }
