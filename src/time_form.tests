@@ -1,5 +1,6 @@
 // What the form says about a time before it's sent. Each figure was worked out by hand.
 import test_tabs { BrowserTab, css }
+import time
 import server/scenarios
 import ./board_screens { race_at_noon }
 import ./boards
@@ -59,5 +60,36 @@ test "the warning counts from the nearest recorded handoff, and a measured leg s
     tab.click("Cancel")
     tab.click("Report exchange 2")
     expect said_at(tab, "09:38:00") == ["That's 10:00/mi for leg 2."]
+  })
+}
+
+test "whatever is recorded, every report and correction warns just outside 60% to 150%" {
+  set_time_limit(5m)
+
+  // The start is late, and Ann's actual pace on either of her legs carries over to the other.
+  clocks: [(Size, Str)] = [(0, "08:10"), (1, "08:58"), (2, "09:43"), (3, "10:11")]
+  chosen = each(0..16)
+  recorded = clocks.filter(it => (chosen >> it.0) % 2 == 1)
+  play(() => {
+    crew = race_at_noon(recorded, "Mill, 6, Ann\nFarm, 5\nInn, 4, Ann")
+    legs = crew.ann.send(Server.boards.for_team(crew.id)).board.legs
+    tab = crew.ann.open_tab("/relays/{crew.id}")
+    for at, name in ["exchange 1", "exchange 2", "the finish"] {
+      tab.click(if legs[at].to.source is :projected { "To come" } else { "So far" })
+      tab.click("{if legs[at].to.source is :recorded { "Correct" } else { "Report" }} {name}")
+
+      (from, clock) = recorded.last_where(it => it.0 <= at) else (0, "08:00")
+      seconds = legs[from..=at].sum(leg => leg.pace.per_unit.seconds() * leg.distance.units / 100)
+      (least, most) = ((seconds * 60).ceil_div(100), seconds * 150 / 100)
+      for took in [least - 1, least, most, most + 1] {
+        said = said_at(tab, "{time.time_of_day(today(clock) + 1s * took)}").join("")
+        is_unlikely = took < least or took > most
+        expect said.ends_with(question) == is_unlikely
+        expect tab.is_visible(css("dialog .alert.warning")) == is_unlikely
+        expect said.contains("/mi") == (legs[at].from.source is :recorded)
+      }
+
+      tab.click("Cancel")
+    }
   })
 }
