@@ -44,6 +44,7 @@ The brief leaves these open. Each says what the app does for now.
 - A report that's waiting for a signal keeps the time of the tap, but doesn't send itself or outlast a reload.
 - While a relay has 1,000 later reports, it refuses more of those, but still takes a first report.
 - A time that's more than a day before the planned start is refused.
+- Before a report or a correction is sent, the form warns if the time since the nearest earlier recorded handoff, or else the planned start, is under 60% or over 150% of what those legs should take at the board's paces. It can still be sent. The form shows a pace only if the previous handoff is recorded, and otherwise the warning says how long the legs should take. The start gets no warning.
 - The big Record button is held back for the first quarter of a leg, so that a second witness doesn't record the following exchange. The table's buttons stay.
 - The captain can still change the length or the runner of a leg that has been run, and paces follow.
 - Times are shown in the race's zone, wherever the reader is. Changing between miles and kilometers converts nothing.

@@ -14,6 +14,20 @@ pub type Distance = Hundredths where 0.1 <= it <= 500, "Enter a distance from 0.
 
 pub fn pace_over(distance: Distance, took: Duration) -> Duration { took * 100 / distance.units }
 
+// This is to the nearest second, and at least one, so that no two exchanges are due at once.
+pub fn time_to_run(distance: Distance, pace: Duration) -> Duration {
+  spec exact = pace * distance.units / 100
+  claim result >= 1s
+  claim result == nearest_second(exact)
+  claim if exact >= 1s { (result - exact).abs() < 1s }
+
+  max((pace * distance.units / 100 + 500ms).round_down(1s), 1s)
+}
+
+pub spec fn nearest_second(exact: Duration) -> Duration {
+  if exact < 1s { 1s } else { (exact + 500ms).round_down(1s) }
+}
+
 pub type PaceSource = actual | expected | assumed
 
 // The pace that a runner's remaining legs are projected at.

@@ -1,5 +1,5 @@
 // How fast each runner is taken to be.
-import ../share/units { Distance, PaceEstimate }
+import ../share/units { nearest_second, PaceEstimate }
 import ./handoffs { Handoffs }
 import ./relay { Leg, Relay }
 
@@ -53,16 +53,6 @@ pub fn estimate(relay: Relay, runner_id: Text?) -> PaceEstimate {
   PaceEstimate { per_unit: 1s * expected.seconds, source: :expected }
 }
 
-// This is to the nearest second, and at least one, so that no two exchanges are due at once.
-pub fn time_to_run(distance: Distance, pace: Duration) -> Duration {
-  spec exact = pace * distance.units / 100
-  claim result >= 1s
-  claim result == nearest_second(exact)
-  claim if exact >= 1s { (result - exact).abs() < 1s }
-
-  max((pace * distance.units / 100 + 500ms).round_down(1s), 1s)
-}
-
 // ## What's proved
 
 // A runner's measured time over their measured distance, or else the pace that they expect, or else
@@ -87,10 +77,6 @@ pub spec fn pace_of(relay: Relay, runner_id: Text?) -> PaceEstimate {
 // How long a leg should take its own runner.
 pub spec fn expected_time(relay: Relay, leg: Leg) -> Duration {
   nearest_second(pace_of(relay, leg.runner_id).per_unit * leg.distance.units / 100)
-}
-
-spec fn nearest_second(exact: Duration) -> Duration {
-  if exact < 1s { 1s } else { (exact + 500ms).round_down(1s) }
 }
 
 spec fn counts_for(runner_id: Str, legs: [Leg], handoffs: Handoffs, at: Int) -> Bool {

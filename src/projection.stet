@@ -1,4 +1,5 @@
 // Works out a time for every exchange, from the handoffs that have been recorded.
+import ../share/units
 import ./paces
 import ./relay { Relay }
 
@@ -29,7 +30,7 @@ fn leg_times_of(relay: Relay) -> List<LegTime> {
   claim every at, leg in relay.legs { result[at] == paces.expected_time(relay, leg) }
 
   relay.legs.map(leg => {
-    paces.time_to_run(leg.distance, paces.estimate(relay, leg.runner_id).per_unit)
+    units.time_to_run(leg.distance, paces.estimate(relay, leg.runner_id).per_unit)
   })
 }
 

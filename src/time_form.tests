@@ -63,6 +63,22 @@ test "the warning counts from the nearest recorded handoff, and a measured leg s
   })
 }
 
+test "a correction is judged by its legs, and not by the time that it replaces" {
+  play(() => {
+    crew = race_at_noon([(1, "08:10")])
+    tab = crew.ann.open_tab("/relays/{crew.id}")
+    tab.click("So far")
+    tab.click("Correct exchange 1")
+    expect said_at(tab, "08:10:00")
+      == ["The leg since the planned start should take 1 h 0 min. {question}"]
+
+    // No legs lead up to the start.
+    tab.click("Cancel")
+    tab.click("Report the start")
+    expect said_at(tab, "05:00:00") == []
+  })
+}
+
 test "whatever is recorded, every report and correction warns just outside 60% to 150%" {
   set_time_limit(5m)
 

@@ -1,7 +1,7 @@
 // The form in which a handoff's time is entered, on the race's clocks.
 import locale
 import time
-import ../../share/board { Board, Exchange }
+import ../../share/board { Board, BoardLeg, Exchange }
 import ../../share/units
 import ./layout { Field }
 import ./wording
@@ -73,25 +73,56 @@ pub view TimeForm(
       </p>
     }
     if @chosen is some(chosen) {
-      <PaceCheck board={board} exchange={exchange} chosen={chosen}/>
+      <TimeCheck board={board} exchange={exchange} chosen={chosen}/>
     }
     <footer>children()</footer>
   </form>
 }
 
-// A time for the wrong exchange would stand, and spoil a runner's pace, so this is shown first.
-view PaceCheck(board: Board, exchange: Exchange, chosen: Moment) {
+// A time for the wrong exchange would stand, and mislead everyone, so this is shown first.
+view TimeCheck(board: Board, exchange: Exchange, chosen: Moment) {
   leg = board.legs.get(exchange.number - 1) else return
 
-  if leg.from.source is not :recorded or chosen <= leg.from.time { return }
+  if leg.from.source is :recorded {
+    <PaceCheck board={board} leg={leg} chosen={chosen}/>
+  } else {
+    <GapCheck board={board} exchange={exchange} chosen={chosen}/>
+  }
+}
+
+view PaceCheck(board: Board, leg: BoardLeg, chosen: Moment) {
+  if chosen <= leg.from.time { return }
 
   pace = units.pace_over(leg.distance, chosen - leg.from.time)
-  is_likely = leg.pace.per_unit * 6 / 10 <= pace <= leg.pace.per_unit * 3 / 2
+  is_likely = is_close(pace, leg.pace.per_unit)
 
   <p class="alert" class.warning={not is_likely}>
     "That's {wording.pace(pace, board.unit)} for leg {leg.number}."
-    if not is_likely { " Is this the right time, and the right exchange?" }
+    if not is_likely { " {question}" }
   </p>
+}
+
+// The handoff before this one isn't recorded, so there's no pace to show.
+view GapCheck(board: Board, exchange: Exchange, chosen: Moment) {
+  last_seen = board.exchanges()[..exchange.number].last_where(it => it.source is :recorded)
+  legs = board.legs[(last_seen?.number else 0)..exchange.number]
+
+  // The exchanges' own times won't do, since a missed one's is fitted to the handoff after it.
+  expected = 1s * legs.sum(leg => units.time_to_run(leg.distance, leg.pace.per_unit).seconds())
+  if is_close(chosen - (last_seen?.time else board.planned_start), expected) { return }
+
+  subject: Text = if legs.size == 1 { "The leg" } else { "The {legs.size} legs" }
+  since = last_seen.map(it => wording.place(board, it)) else "the planned start"
+
+  <p class="alert warning">
+    "{subject} since {since} should take {wording.span(expected)}. {question}"
+  </p>
+}
+
+const question = "Is this the right time, and the right exchange?"
+
+fn is_close(actual: Duration, expected: Duration) -> Bool {
+  expected * 6 / 10 <= actual <= expected * 3 / 2
 }
 
 // When the zone's clocks show this time, earliest first. They show it twice if they go back over
