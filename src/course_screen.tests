@@ -1,7 +1,7 @@
 // Laying out a course, through the page.
 import test_tabs { BrowserTab, css }
 import server/scenarios
-import ./board_screens { race_with }
+import ./board_screens { race_at_noon, race_with }
 import ./main { play }
 import ./team { new_crew, only_captain }
 
@@ -9,6 +9,15 @@ with scenarios
 with test_tabs
 
 fn legs(tab: BrowserTab) -> List<Text> { tab.texts(css(".leg .two-lines")) }
+
+fn share_out(tab: BrowserTab, names: [Str]) {
+  for name in names {
+    tab.type("Running order", name)
+    tab.click(css("[role=option]", text: name))
+  }
+
+  tab.click("Share them out")
+}
 
 test "the captain adds legs, pastes more and shares them out" {
   play(() => {
@@ -25,13 +34,31 @@ test "the captain adds legs, pastes more and shares them out" {
     tab.click("Add these legs")
     expect tab.is_visible("4 legs · 18.25 mi") and tab.is_visible("3 legs need a runner")
 
-    for name in ["Cy", "Ann"] {
-      tab.type("Running order", name)
-      tab.click(css("[role=option]", text: name))
-    }
-
-    tab.click("Share them out")
+    share_out(tab, ["Cy", "Ann"])
     expect legs(tab) == ["6.25 mi to Mill Cy", "4 mi to Bridge Di", "5 mi Ann", "3 mi to Pier Cy"]
+  })
+}
+
+test "sharing out skips a leg that has been run, which can still be given a runner by hand" {
+  play(() => {
+    crew = race_at_noon([(0, "08:00"), (1, "09:30")], "Mill, 6\nFarm, 5, Bo\nInn, 4\nEnd, 5")
+    tab = crew.ann.open_tab("/relays/{crew.id}/me")
+    tab.type("Expected pace (min:sec per mi)", "8:00")
+    tab.click("Save pace")
+    tab.click("Course")
+    needing = tab.texts(css("h2"))[0]
+    share_out(tab, ["Ann", "Bo"])
+    expect legs(tab)
+      == ["6 mi to Mill No runner yet", "5 mi to Farm Bo", "4 mi to Inn Ann", "5 mi to End Bo"]
+    expect needing == "2 legs need a runner" and not tab.is_visible("Share them out")
+    tab.click("Board")
+    expect tab.is_visible("Projected finish 11:42 AM")
+
+    tab.click("Course")
+    tab.click("Edit leg 1")
+    tab.type(css("dialog select"), "Cy")
+    tab.click("Save leg")
+    expect legs(tab)[0] == "6 mi to Mill Cy"
   })
 }
 
