@@ -3,6 +3,7 @@ import calls { Edit, Seen }
 import server/backend { Tx, User }
 import ../share/units { Distance }
 import ./access
+import ./paces
 import ./pasted_legs
 import ./relay { Leg, max_legs, Name, name_key, Place, Relay, Teammate }
 import ./state { State }
@@ -96,6 +97,13 @@ export mutation move_leg(user: User, edit db: State, id: Text, leg_id: Text, bef
 
 // Has these people take turns at the legs that have no runner.
 export mutation rotate(user: User, edit db: State, id: Text, runner_ids: List<Text>) {
+  // Nobody's pace changes.
+  claim if succeeds {
+    (old db).saved(id) is some(was)
+      and db.saved(id) is some(now)
+      and every runner: Text { paces.pace_of(now, runner) == paces.pace_of(was, runner) }
+  }
+
   var relay = access.relay_for(db, user, id, :captain)
   if runner_ids.is_empty() { fail calls.invalid("Choose at least one runner.") }
   for runner_id in runner_ids { _ = team.position_of(relay, runner_id) }

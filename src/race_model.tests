@@ -36,6 +36,7 @@ type Step =
   | add_leg(PlainLeg)
   | remove_leg(Position)
   | move_leg_last(Position)
+  | share_out(first: Person, second: Person)
   | change_plan(Unit, LeadMinutes)
   | restart
 
@@ -161,6 +162,16 @@ fn Model.take_step(edit self, crew: Crew, step: Step) {
       if told.is_empty() {
         moved = @legs.remove(at)
         @legs.push(moved)
+      }
+    }
+    :share_out(first, second) => {
+      ann.send(Server.course.rotate(id, [id_of(crew, first), id_of(crew, second)]))
+      var queue = [first, second]
+      for at in 0..@legs.size {
+        if @legs[at].runner is none and recorded.all(exchange => exchange <= at) {
+          @legs[at].runner = queue[0]
+          queue.reverse()
+        }
       }
     }
     :change_plan(unit, lead_minutes) => {
