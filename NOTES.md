@@ -3,7 +3,6 @@
 ## Open questions
 The brief leaves these open. Each says what the app does for now.
 - **Should putting someone out also replace the family link?** It doesn't, so they can go on seeing who will be where, and when, until the captain replaces it. Replacing it at once would cut off every family mid-race.
-- **Should sharing out legs skip those that have been run?** It doesn't, so whoever is given one also gets its time as their actual pace.
 
 ## Rules that must always hold
 
@@ -25,6 +24,7 @@ The brief leaves these open. Each says what the app does for now.
 ### Projections
 - If a handoff is missing, the legs on either side are never used to measure anyone's pace.
 - A runner's actual pace replaces their expected one as soon as one of their legs is measured. It's their total time over their total distance, on the legs that were measured.
+- Sharing out legs never changes anyone's actual pace.
 - Every remaining exchange is projected from the furthest recorded handoff, or else from the planned start.
 - Nobody is told to be ready later than their handoff is expected.
 
@@ -46,6 +46,7 @@ The brief leaves these open. Each says what the app does for now.
 - A time that's more than a day before the planned start is refused.
 - Before a report or a correction is sent, the form warns if the time since the nearest earlier recorded handoff, or else the planned start, is under 60% or over 150% of what those legs should take at the board's paces. It can still be sent. The form shows a pace only if the previous handoff is recorded, and otherwise the warning says how long the legs should take. The start gets no warning.
 - The big Record button is held back for the first quarter of a leg, so that a second witness doesn't record the following exchange. The table's buttons stay.
+- Sharing out skips a leg that leads up to a recorded handoff. It takes no turn, and isn't counted as needing a runner.
 - The captain can still change the length or the runner of a leg that has been run, and paces follow.
 - Times are shown in the race's zone, wherever the reader is. Changing between miles and kilometers converts nothing.
 - A time has its weekday if it's yesterday or in the next five days, and its date if it's further off.

@@ -95,7 +95,7 @@ export mutation move_leg(user: User, edit db: State, id: Text, leg_id: Text, bef
   db.save(id, relay)
 }
 
-// Has these people take turns at the legs that have no runner.
+// Has these people take turns at the legs that have no runner, and haven't been run.
 export mutation rotate(user: User, edit db: State, id: Text, runner_ids: List<Text>) {
   // Nobody's pace changes.
   claim if succeeds {
@@ -108,13 +108,15 @@ export mutation rotate(user: User, edit db: State, id: Text, runner_ids: List<Te
   if runner_ids.is_empty() { fail calls.invalid("Choose at least one runner.") }
   for runner_id in runner_ids { _ = team.position_of(relay, runner_id) }
 
+  spec found = relay
   var turn = 0
-  for edit leg in relay.legs {
-    if leg.runner_id is not none { continue }
-    leg.runner_id = runner_ids[turn]
+  for at in relay.finished_leg_count()..relay.legs.size {
+    if relay.legs[at].runner_id is not none { continue }
+    relay.legs[at].runner_id = runner_ids[turn]
     turn = (turn + 1) % runner_ids.size
   }
 
+  proof paces.legs_to_come_change_no_pace(found, relay)
   db.save(id, relay)
 }
 

@@ -125,6 +125,37 @@ pub proof fn legs_beside_a_gap_measure_nobody(
   }
 }
 
+// The legs past the furthest recorded handoff could have any lengths and any runners.
+pub proof fn legs_to_come_change_no_pace(relay: Relay, altered: Relay) {
+  require identical(altered, Relay { ..relay, legs: altered.legs })
+  require altered.legs.size == relay.legs.size
+  require every at, leg in relay.legs {
+    at >= relay.finished_leg_count() or altered.legs[at] == leg
+  }
+
+  claim every runner: Text { pace_of(altered, runner) == pace_of(relay, runner) }
+
+  prove every runner: Text { pace_of(altered, runner) == pace_of(relay, runner) } by {
+    unended_legs_measure_nobody(relay.legs.size, relay.legs, altered.legs, relay.handoffs, runner)
+  }
+}
+
+proof fn unended_legs_measure_nobody(
+  count: Size,
+  legs: [Leg],
+  altered: [Leg],
+  handoffs: Handoffs,
+  runner_id: Str,
+) {
+  require altered.size == legs.size
+  require every at in 0..legs.size { not handoffs.recorded.has(at + 1) or altered[at] == legs[at] }
+
+  claim effort_in_first(count, legs, handoffs, runner_id)
+    == effort_in_first(count, altered, handoffs, runner_id)
+
+  if count > 0 { unended_legs_measure_nobody(count - 1, legs, altered, handoffs, runner_id) }
+}
+
 pub proof fn witnesses_change_no_pace(relay: Relay, altered: Relay, runner_id: Text?) {
   require relay.differs_only_in_witnesses(altered)
 

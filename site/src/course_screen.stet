@@ -14,7 +14,7 @@ view CourseScreen(id: Text) at "/relays/{id}/course" in RelayLayout {
   live legs = await Server.course.legs(id)
   live roster = await Server.team.roster(id)
   live length = Hundredths.units(@legs.sum(leg => leg.details.distance.units))
-  live unassigned = @legs.count(leg => leg.details.runner_id is none)
+  live unassigned = @legs.count(leg => leg.details.runner_id is none and not leg.is_finished)
 
   <title>"Course"</title>
   <hgroup>
