@@ -1,7 +1,8 @@
 // The roster and its links, through the page.
 import test_tabs { BrowserTab, css, open_tab }
-import server/scenarios { TestClient, becomes_true }
+import server/scenarios { TestClient, anonymous, becomes_true }
 import ./account { join_by_form, joined }
+import ./boards
 import ./invitations
 import ./main { play }
 import ./team { Crew, new_crew, not_on_team }
@@ -138,6 +139,53 @@ test "no decision about a teammate is carried out once their name has changed ha
     scenarios.wait(20s)
     expect ann.send(Server.team.roster(id)) == changed
     expect tab.has_text(css("#notices"), "changed")
+  })
+}
+
+const offer = "Replace the family link too"
+
+// The codes of a relay's two links.
+data Links { invitation: Text, family: Text }
+
+fn Links.new(crew: Crew) -> Links {
+  Links {
+    invitation: crew.ann.send(Server.invitations.link_code(crew.id)),
+    family: crew.ann.send(Server.boards.family_code(crew.id)),
+  }
+}
+
+fn Links.working(self, person: TestClient) -> List<Text> {
+  var names = List<Text>()
+  if person.post_call(Server.invitations.show(@invitation)).status() == 200 {
+    names.push("invitation")
+  }
+
+  if anonymous().post_call(Server.boards.for_family(@family)).status() == 200 {
+    names.push("family")
+  }
+
+  names
+}
+
+test "the captain is told that someone who's put out can still follow, and can stop that" {
+  play(() => {
+    (crew, di) = (new_crew(), joined("Di"))
+    _ = di.send(Server.invitations.accept(crew.code, :unlisted("Di")))
+    (tab, first) = (crew.ann.open_tab("/relays/{crew.id}/team"), Links(crew))
+    tab.click("Change Bo")
+    tab.click("Take away access")
+    expect tab.has_text(css("dialog"), "They can still see where each runner will be")
+    tab.click("Take it away")
+    expect first.working(crew.bo) == ["family"]
+
+    (second, following) = (Links(crew), di.open_tab("/follow/{first.family}"))
+    tab.click("Change Di")
+    tab.click("Remove from team")
+    tab.click(offer)
+    tab.click("Remove")
+    expect second.working(di) == [] and Links(crew).working(di) == ["invitation", "family"]
+    expect tab.value("Family link").ends_with("/follow/{Links(crew).family}")
+    expect becomes_true(5s, () => following.has_text(css("body"), "That link no longer works."))
   })
 }
 
