@@ -6,6 +6,7 @@ import ./boards
 import ./invitations
 import ./main { play }
 import ./team { Crew, new_crew, not_on_team }
+import ./course
 
 with scenarios
 with test_tabs
@@ -186,6 +187,39 @@ test "the captain is told that someone who's put out can still follow, and can s
     expect second.working(di) == [] and Links(crew).working(di) == ["invitation", "family"]
     expect tab.value("Family link").ends_with("/follow/{Links(crew).family}")
     expect becomes_true(5s, () => following.has_text(css("body"), "That link no longer works."))
+  })
+}
+
+test "however someone is put out, they and the chosen links go together or not at all" {
+  set_time_limit(2m)
+  (choice, confirmation) =
+    each(("Remove from team", "Remove"), ("Take away access", "Take it away"))
+  (takes_offer, changes_hands, has_a_leg) =
+    (each(false, true), each(false, true), each(false, true))
+  play(() => {
+    crew = new_crew()
+    Crew { id, code, ann, bo, bo_id, .. } = crew
+    if has_a_leg { ann.send(Server.course.paste_legs(id, "Mill, 6, Bo")) }
+    (tab, links) = (ann.open_tab("/relays/{id}/team"), Links(crew))
+    tab.click("Change Bo")
+    tab.click(choice)
+    expect tab.has_text(css("dialog"), "by the family link") and not tab.is_checked(offer)
+    if takes_offer { tab.click(offer) }
+
+    tab.set_network(:late_request(5s))
+    tab.click(confirmation)
+    if changes_hands {
+      leave_by_page(bo, id, "Bo")
+      _ = joined("Mal").send(Server.invitations.accept(code, :listed(bo_id)))
+    }
+
+    scenarios.wait(20s)
+    is_out = ann.send(Server.team.roster(id)).entries.count(it => it.has_joined) == 1
+    if changes_hands or (has_a_leg and choice == "Remove from team") {
+      expect not is_out and Links(crew) == links
+    } else {
+      expect is_out and links.working(bo).join(" ") == if takes_offer { "" } else { "family" }
+    }
   })
 }
 
