@@ -153,7 +153,9 @@ proof fn unended_legs_measure_nobody(
   claim effort_in_first(count, legs, handoffs, runner_id)
     == effort_in_first(count, altered, handoffs, runner_id)
 
-  if count > 0 { unended_legs_measure_nobody(count - 1, legs, altered, handoffs, runner_id) }
+  if count > 0 {
+    unended_legs_measure_nobody(count - 1, legs, altered, handoffs, runner_id)
+  }
 }
 
 pub proof fn witnesses_change_no_pace(relay: Relay, altered: Relay, runner_id: Text?) {

@@ -109,6 +109,7 @@ view GapCheck(board: Board, exchange: Exchange, chosen: Moment) {
 
   // The exchanges' own times won't do, since a missed one's is fitted to the handoff after it.
   expected = 1s * legs.sum(leg => units.time_to_run(leg.distance, leg.pace.per_unit).seconds())
+
   if is_close(chosen - (last_seen?.time else board.planned_start), expected) { return }
 
   subject: Text = if legs.size == 1 { "The leg" } else { "The {legs.size} legs" }
