@@ -1,14 +1,14 @@
 # Notes
 
 ## Open questions
-The brief leaves these open. Each says what the app does for now.
-- **Should putting someone out also replace the family link?** It doesn't, so they can go on seeing who will be where, and when, until the captain replaces it. Replacing it at once would cut off every family mid-race.
+There are none.
 
 ## Rules that must always hold
 
 ### Who may see and do what
 - Anyone with an account can set up a relay, and is then its **captain**. Only the captain changes its details, course, roster and links, corrects or removes a handoff, names another captain, or deletes it. There's no deputy, but the captain can hand over before they run or sleep.
 - A **teammate** has joined by the captain's invitation link. They see the whole board, report any handoff and set their own pace. They change nothing of anyone else's, and only the captain sees the invitation link.
+- Only the captain replaces a link, so a teammate who leaves can't.
 - A **visitor** has the family link, and doesn't sign in. They see the board, but not who reported what, and change nothing.
 - Someone who has the invitation link, but hasn't joined, sees the relay's name and the names that are still free. A refusal to join tells them only that the name they typed is taken, and how it's spelled, or that the team is full.
 - Anyone else learns nothing about a relay. That includes the site's staff and admins, who only look after accounts.
@@ -53,7 +53,7 @@ The brief leaves these open. Each says what the app does for now.
 - If the clocks show a handoff's time twice, the form asks which is meant, and suggests the nearer. A planned start is always the first.
 - A pasted line is refused if its runner begins with a digit, which is usually a stray comma or another column.
 - The captain doesn't approve those who join. Whoever has the invitation link is trusted, and can take any name that's free. The link's card says so, and advises replacing it once everyone has joined.
-- When the captain puts out someone who had joined, the invitation link is replaced. The family link works until the captain replaces it.
+- When the captain puts out someone who had joined, the invitation link is replaced. The confirmation says that they can still follow by the family link, and offers to replace that too, which is off unless it's chosen. The person and the links go together or not at all.
 - A teammate can leave, and their name and legs stay. The captain has to hand over first.
 - A relay has up to 100 people and 200 legs, each of 0.1 to 500 miles or kilometers. An expected pace is from 1:00 to 59:59.
 - An account can be in up to 100 relays.

@@ -98,6 +98,10 @@ pub fn try_as_captain(crew: Crew, person: TestClient) -> List<Text> {
     refusal(person, Server.team.add(id, "Di")),
     refusal(person, Server.team.rename(id, crew.bo_id, Edit.of("Bo", "Bob"))),
     refusal(person, Server.team.remove(id, seat(crew.ann, id, crew.cy_id))),
+    refusal(
+      person,
+      Server.team.unlink(id, seat(crew.ann, id, crew.bo_id), replace_family_link: true),
+    ),
     refusal(person, Server.team.make_captain(id, seat(crew.ann, id, crew.bo_id))),
     refusal(person, Server.invitations.link_code(id)),
     refusal(person, Server.invitations.replace_link(id)),

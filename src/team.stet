@@ -86,8 +86,20 @@ export mutation set_pace(
 }
 
 // Takes an account off the team. Their name, their legs and their reports stay.
-export mutation unlink(user: User, edit db: State, edit tx: Tx, id: Text, seen: Seen<Seat>) {
-  var relay = access.relay_for_entry(db, user, id, seen.value.teammate_id)
+export mutation unlink(
+  user: User,
+  edit db: State,
+  edit tx: Tx,
+  id: Text,
+  seen: Seen<Seat>,
+  replace_family_link: Bool = false,
+) {
+  var relay = if replace_family_link {
+    access.relay_for(db, user, id, :captain)
+  } else {
+    access.relay_for_entry(db, user, id, seen.value.teammate_id)
+  }
+
   at = position_as_seen(relay, seen)
   check_is_not_captain(relay, relay.team[at])
   if relay.team[at].account_id is none {
@@ -100,10 +112,18 @@ export mutation unlink(user: User, edit db: State, edit tx: Tx, id: Text, seen: 
 
   // Otherwise someone whom the captain has put out could come straight back in.
   if access.is_captain(user, relay) { relay.invitation_code = tx.new_id() }
+  if replace_family_link { relay.family_code = tx.new_id() }
   db.save(id, relay)
 }
 
-export mutation remove(user: User, edit db: State, edit tx: Tx, id: Text, seen: Seen<Seat>) {
+export mutation remove(
+  user: User,
+  edit db: State,
+  edit tx: Tx,
+  id: Text,
+  seen: Seen<Seat>,
+  replace_family_link: Bool = false,
+) {
   var relay = access.relay_for(db, user, id, :captain)
   at = position_as_seen(relay, seen)
   check_is_not_captain(relay, relay.team[at])
@@ -113,6 +133,7 @@ export mutation remove(user: User, edit db: State, edit tx: Tx, id: Text, seen: 
 
   removed = relay.team.remove(at)
   if removed.account_id is not none { relay.invitation_code = tx.new_id() }
+  if replace_family_link { relay.family_code = tx.new_id() }
   db.save(id, relay)
 }
 

@@ -223,6 +223,31 @@ test "however someone is put out, they and the chosen links go together or not a
   })
 }
 
+test "the offer is off each time, and isn't made to a leaver or for someone who never joined" {
+  play(() => {
+    crew = new_crew()
+    (ann, bo) =
+      (crew.ann.open_tab("/relays/{crew.id}/team"), crew.bo.open_tab("/relays/{crew.id}/team"))
+    links = Links(crew)
+    for choice in ["Take away access", "Take away access", "Remove from team"] {
+      ann.click("Change Bo")
+      ann.click(choice)
+      expect not ann.is_checked(offer)
+      ann.click(offer)
+      ann.click("Cancel")
+    }
+
+    ann.click("Change Cy")
+    ann.click("Remove from team")
+    bo.click("Change Bo")
+    bo.click("Leave the team")
+    expect not ann.is_visible(offer) and not bo.is_visible(offer)
+    ann.click("Remove")
+    bo.click("Leave")
+    expect bo.is_visible("No relays yet") and roster(ann).size == 2 and Links(crew) == links
+  })
+}
+
 fn leave_by_page(person: TestClient, id: Str, name: Str) {
   tab = person.open_tab("/relays/{id}/team")
   tab.click("Change {name}")

@@ -74,6 +74,7 @@ view EntryRow(id: Str, roster: Roster, entry: Entry) {
 
 view EntryMenu(id: Str, entry: Entry, by_captain: Bool, on.edit: Editing) {
   live decision = calls.deciding_on(entry.seat)
+  var confirming: WayOut? = none
 
   fn hand_over() {
     detail = "You'll stay on the team, but only they can change the course or correct a handoff."
@@ -91,26 +92,18 @@ view EntryMenu(id: Str, entry: Entry, by_captain: Bool, on.edit: Editing) {
     }
   }
 
-  fn unlink() {
-    detail = "Their name and their legs stay on the board. The invitation link will be replaced."
-    if await dialog.confirm(
-      "Take away {entry.name}'s access?",
-      detail,
-      accept: "Take it away",
-      is_destructive: true,
-    ) {
-      await Server.team.unlink(id, @decision.seen)
+  fn put_out(way: WayOut, replace_family_link: Bool) {
+    @confirming = none
+    match way {
+      :unlink => await Server.team.unlink(id, @decision.seen, replace_family_link)
+      :remove => await Server.team.remove(id, @decision.seen, replace_family_link)
     }
   }
 
   fn remove() {
-    detail = if entry.has_joined { "The invitation link will be replaced too." } else { "" }
-    if await dialog.confirm(
-      "Remove {entry.name}?",
-      detail,
-      accept: "Remove",
-      is_destructive: true,
-    ) {
+    if entry.has_joined {
+      @confirming = :remove
+    } else if await dialog.confirm("Remove {entry.name}?", accept: "Remove", is_destructive: true) {
       await Server.team.remove(id, @decision.seen)
     }
   }
@@ -126,9 +119,49 @@ view EntryMenu(id: Str, entry: Entry, by_captain: Bool, on.edit: Editing) {
     if by_captain and not entry.is_me {
       if entry.has_joined {
         <menus.MenuItem on.click={await hand_over()}>"Make captain"</menus.MenuItem>
-        <menus.MenuItem on.click={await unlink()}>"Take away access"</menus.MenuItem>
+        <menus.MenuItem on.click={@confirming = :unlink}>"Take away access"</menus.MenuItem>
       }
       <menus.MenuItem on.click={await remove()}>"Remove from team"</menus.MenuItem>
     }
   </menus.Menu>
+  if @confirming is some(way) {
+    <PutOutDialog
+      name={entry.name}
+      way={way}
+      on.accept={await put_out(way, value)}
+      on.close={@confirming = none}
+    />
+  }
+}
+
+// How the captain puts out someone who has joined.
+type WayOut = unlink | remove
+
+// `on.accept` is told whether to replace the family link.
+view PutOutDialog(name: Str, way: WayOut, on.accept: Bool, on.close) {
+  var replace_family_link = false
+  live question: Text = if way is :unlink { "Take away {name}'s access?" } else { "Remove {name}?" }
+
+  <dialog.AlertDialog aria-label={@question} on.close={on.close()}>
+    <h2>{@question}</h2>
+    <div class="stack">
+      <p class="muted">
+        if way is :unlink { "Their name and their legs stay on the board. " }
+        "The invitation link will be replaced."
+      </p>
+      <p class="alert warning">
+        "They can still see where each runner will be, by the family link. If you replace it, everyone who follows will need the new one."
+      </p>
+      <label>
+        <input type="checkbox" data-never-store="" checked={edit @replace_family_link}/>
+        "Replace the family link too"
+      </label>
+    </div>
+    <footer>
+      <button autofocus on.click={on.close()}>"Cancel"</button>
+      <button class="danger" on.click={await on.accept(@replace_family_link)}>
+        if way is :unlink { "Take it away" } else { "Remove" }
+      </button>
+    </footer>
+  </dialog.AlertDialog>
 }
