@@ -6,8 +6,9 @@ import ./boards
 import ./course
 import ./invitations
 import ./main { play }
+import ./old_data { copy_with_plan }
 import ./reports { today }
-import ./team { not_on_team, refusal }
+import ./team { Crew, new_crew, not_on_team, refusal }
 
 with scenarios
 
@@ -42,6 +43,32 @@ test "a start has to be a real time in a real zone" {
     skipped = Details { ..details_at(2, "America/Denver"), start_date: clocks_change }
     expect ann.send(Server.relays.create(skipped)) fails e
       and e.message == "The clocks skip that time."
+  })
+}
+
+const choose_a_zone = "Choose the time zone that the race is in."
+
+test "the zone Factory isn't offered, and is refused" {
+  play(() => {
+    Crew { id, ann, .. } = new_crew()
+    expect not ann.send(Server.relays.zones()).has("Factory")
+    factory = details_at(6, "Factory")
+    expect refusal(ann, Server.relays.create(factory)) == choose_a_zone
+    expect refusal(ann, Server.relays.update(id, Edit.of(details_at(6), factory))) == choose_a_zone
+  })
+}
+
+test "a relay that was saved with Factory opens, says UTC, and can be given a zone" with test_tabs {
+  play(() => {
+    crew = race_with([])
+    (ann, id) = (crew.ann, copy_with_plan(crew.id, today("06:00"), "Factory"))
+    tab = ann.open_tab("/relays/{id}")
+    expect tab.texts(css("hgroup p")) == ["Mar 1, 2027 · 5 legs · 25.5 mi · UTC time"]
+    tab.click("Settings")
+    tab.type("Time zone", "oslo")
+    tab.click("Europe/Oslo")
+    tab.click("Save settings")
+    expect ann.send(Server.relays.details_of(id)) == details_at(6, "Europe/Oslo")
   })
 }
 
