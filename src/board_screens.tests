@@ -6,6 +6,7 @@ import ../share/units { Pace }
 import ./boards
 import ./course { crew_with_course }
 import ./main { play }
+import ./old_data { copy_with_plan }
 import ./relays { details_at }
 import ./reports { today }
 import ./team { Crew, new_crew }
@@ -160,6 +161,37 @@ test "a visitor abroad sees the time at the roadside, with its day if that isn't
     tab.close()
     wait(16h)
     expect headline(open_tab(address))[2] == "Mon 8:50 AM"
+  })
+}
+
+test "where the browser doesn't know the zone, both boards and the report's form say UTC" {
+  play(() => {
+    var crew = race_with([])
+    crew.id = copy_with_plan(crew.id, today("09:00"), "America/Newly_Named")
+    tab = crew.bo.open_tab("/relays/{crew.id}")
+    for reader in [tab, visitor_tab(crew)] {
+      expect reader.texts(css("hgroup p")) == ["Mar 1, 2027 · 5 legs · 25.5 mi · UTC time"]
+      expect headline(reader)[2] == "8:50 AM UTC"
+    }
+
+    tab.click("Record: Ann starts")
+    expect tab.is_visible("This time is in UTC, since your browser doesn't know the race's zone.")
+    tab.click("Send time")
+    recorded = crew.bo.send(Server.boards.for_team(crew.id)).logs[0].record
+    expect recorded?.standing.time.round_down(1m) == today("09:00")
+  })
+}
+
+test "a zone that the browser knows is named, and its form says nothing of UTC" {
+  play(() => {
+    Crew { id, ann, .. } = race_with([])
+    _ = ann.send(
+      Server.relays.update(id, Edit.of(details_at(6), details_at(6, "America/New_York")))
+    )
+    tab = ann.open_tab("/relays/{id}")
+    expect tab.texts(css("hgroup p")) == ["Mar 1, 2027 · 5 legs · 25.5 mi · New York time"]
+    tab.click("Record: Ann starts")
+    expect not tab.has_text(css("body"), "UTC")
   })
 }
 

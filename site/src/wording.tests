@@ -1,4 +1,5 @@
 import messages
+import tzdata
 
 test "times on different days never read the same" {
   planned_start = Clock.now()
@@ -10,5 +11,12 @@ test "times on different days never read the same" {
 
     // A reader takes a bare weekday for one within a week of today.
     for n, text in shown { expect text.has(',') or (n - 40).abs() < 7 }
+  }
+}
+
+test "a zone that the reader's device doesn't know is called UTC, as its times are" {
+  // This knows only UTC.
+  with Intl = messages.English {} {
+    for name in tzdata.names() { expect zone(name) == "UTC time" }
   }
 }
