@@ -48,7 +48,9 @@ There are none.
 - The big Record button is held back for the first quarter of a leg, so that a second witness doesn't record the following exchange. The table's buttons stay.
 - Sharing out skips a leg that leads up to a recorded handoff. It takes no turn, and isn't counted as needing a runner.
 - The captain can still change the length or the runner of a leg that has been run, and paces follow.
-- Times are shown in the race's zone, wherever the reader is. Changing between miles and kilometers converts nothing.
+- Times are shown in the race's zone, wherever the reader is. If their browser doesn't know that zone, the board and the handoff form are in UTC, and say so.
+- The zone Factory isn't offered, and is refused. A relay that was saved with it opens in UTC.
+- Changing between miles and kilometers converts nothing.
 - A time has its weekday if it's yesterday or in the next five days, and its date if it's further off.
 - If the clocks show a handoff's time twice, the form asks which is meant, and suggests the nearer. A planned start is always the first.
 - A pasted line is refused if its runner begins with a digit, which is usually a stray comma or another column.

@@ -5,6 +5,7 @@ import tzdata
 import zone { LocalTime }
 import server/backend { Tx, User }
 import ../share/units { Unit }
+import ../share/time_zones
 import ./access
 import ./relay { LeadMinutes, Name, Plan, Relay, Teammate }
 import ./state { State }
@@ -33,8 +34,9 @@ fn Details.new(plan: Plan) -> Details {
 
 fn Details.plan(self) -> Plan {
   zone_name = @zone else ""
-  clocks = tzdata.load(zone_name)
-    else fail calls.invalid("Choose the time zone that the race is in.", field: "zone")
+  no_zone = calls.invalid("Choose the time zone that the race is in.", field: "zone")
+  if zone_name == time_zones.placeholder { fail no_zone }
+  clocks = tzdata.load(zone_name) else fail no_zone
   starts_at = match clocks.to_moment(LocalTime { date: @start_date, time: @start_time }) {
     :unique(moment) | :ambiguous(moment, _) => moment
     :skipped(_, _) => fail calls.invalid("The clocks skip that time.", field: "start_time")
@@ -56,7 +58,9 @@ export query mine(user: User, db: State) -> List<ListedRelay> {
   listed.sorted_by(relay => relay.starts_at).reversed()
 }
 
-export query zones(_user: User) -> List<Text> { tzdata.names() }
+export query zones(_user: User) -> List<Text> {
+  tzdata.names().filter(name => name != time_zones.placeholder)
+}
 
 export mutation create(user: User, edit db: State, edit tx: Tx, details: Details) -> Text {
   access.check_may_join_another(db, user)

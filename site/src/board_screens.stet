@@ -63,7 +63,7 @@ view FamilyScreen(code: Text) at "/follow/{code}" in Layout {
 
 view Heading(board: Board) {
   live facts: List<Text> = [
-    locale.moment_date(board.planned_start, zone: board.zone),
+    locale.moment_date(board.planned_start, zone: wording.shown_zone(board.zone)),
     board.legs.size.with_noun("leg", "legs"),
     wording.distance(total_distance(board.legs), board.unit),
     wording.zone(board.zone),

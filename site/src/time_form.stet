@@ -17,7 +17,7 @@ pub view TimeForm(
   // The fields would mean another moment if they followed a change of the relay's zone.
   var zone = Text(board.zone)
   var near = initial else exchange.time
-  var day = locale.local_date(@near, zone: board.zone)
+  var day = locale.local_date(@near, zone: wording.shown_zone(board.zone))
 
   // The time's field is read by its name. One that's tied to a var rewrites 07:00:00 as 07:00, and
   // the page then warns that typing was lost.
@@ -66,6 +66,9 @@ pub view TimeForm(
           </label>
         }
       </fieldset>
+    }
+    if wording.shown_zone(@zone) != @zone {
+      <p class="alert">"This time is in UTC, since your browser doesn't know the race's zone."</p>
     }
     if @zone != board.zone {
       <p class="alert">

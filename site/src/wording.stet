@@ -2,6 +2,7 @@
 import locale
 import ../../share/board { Board, BoardLeg, Exchange }
 import ../../share/exchanges
+import ../../share/time_zones
 import ../../share/units { Hundredths, Unit }
 
 // A time on the race's clocks, with its day unless that's today.
@@ -19,7 +20,16 @@ pub fn time(board: Board, at: Moment, now: Moment) -> Text {
   "{locale.weekday_name(day.weekday(), short: true)} {of_day}"
 }
 
-pub fn zone(name: Str) -> Text { "{(name.cut_last('/').1 else name).replace("_", " ")} time" }
+// The zone that a relay's times come out in, which is UTC if this browser doesn't know its own.
+pub fn shown_zone(name: Str) -> Text {
+  is_known = locale.utc_offset(Moment.epoch(), zone: name) is not none
+  if is_known and name != time_zones.placeholder { name } else { "UTC" }
+}
+
+pub fn zone(name: Str) -> Text {
+  shown = shown_zone(name)
+  "{(shown.cut_last('/').1 else shown).replace("_", " ")} time"
+}
 
 // This rounds down, so that nobody is promised more rest than they have.
 pub fn span(length: Duration) -> Text {
