@@ -72,6 +72,35 @@ test "a relay that was saved with Factory opens, says UTC, and can be given a zo
   })
 }
 
+const choose_a_year = "Choose a start in the years 2000 to 2999."
+
+fn details_on(day: Str, hour: time.Hour, zone_name: Str) -> Details {
+  start_date = time.Date.parse(day) else panic("that isn't a date")
+  Details { ..details_at(hour, zone_name), start_date }
+}
+
+test "a start is refused outside the years 2000 to 2999, by the race's own clocks" {
+  play(() => {
+    Crew { id, ann, .. } = new_crew()
+    for outside in [
+      details_on("9999-12-31", 23, "America/Denver"),
+      details_on("1999-12-31", 23, "America/Denver"),
+      details_on("3000-01-01", 0, "Asia/Tokyo"),
+    ] {
+      expect refusal(ann, Server.relays.create(outside)) == choose_a_year
+      expect refusal(ann, Server.relays.update(id, Edit.of(details_at(6), outside)))
+        == choose_a_year
+    }
+
+    inside = each(
+      details_on("2000-01-01", 0, "Asia/Tokyo"),
+      details_on("2999-12-31", 23, "America/Denver"),
+    )
+    expect ann.send(Server.relays.details_of(ann.send(Server.relays.create(inside)))) == inside
+    expect ann.send(Server.relays.update(id, Edit.of(details_at(6), inside))) == inside
+  })
+}
+
 test "an account can be in 100 relays, and has to leave or delete one to be in another" {
   set_time_limit(2m)
   play(() => {
