@@ -101,6 +101,28 @@ test "a start is refused outside the years 2000 to 2999, by the race's own clock
   })
 }
 
+test "a start in any zone reads back as it was typed, or else is refused" (
+  zone_number: u16,
+  hour: time.Hour,
+  drawn_date: time.Date,
+) {
+  offered = tzdata.names().filter(name => name != "Factory")
+  year = each(0, 1999, 2000, 2999, 3000, 9999)
+  start_date = each(
+    time.Date { year, month: 1, day: 1 },
+    time.Date { year, month: 12, day: 31 },
+    time.Date.of(2000 + drawn_date.year % 1000, drawn_date.month, drawn_date.day) else drawn_date,
+  )
+  typed = Details { ..details_at(hour, offered[Int(zone_number) % offered.size]), start_date }
+  plan = typed.plan() catch e {
+    is_in_range = 2000 <= start_date.year < 3000
+    expect e.message == if is_in_range { "The clocks skip that time." } else { choose_a_year }
+    return
+  }
+
+  expect Details(plan) == typed
+}
+
 test "an account can be in 100 relays, and has to leave or delete one to be in another" {
   set_time_limit(2m)
   play(() => {
