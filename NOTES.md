@@ -50,6 +50,7 @@ There are none.
 - The captain can still change the length or the runner of a leg that has been run, and paces follow.
 - Times are shown in the race's zone, wherever the reader is. If their browser doesn't know that zone, the board and the handoff form are in UTC, and say so.
 - The zone Factory isn't offered, and is refused. A relay that was saved with it opens in UTC.
+- A planned start has to be in the years 2000 to 2999, on the race's clocks. A relay that was saved with another still opens. Its settings can't be saved until the start is mended, and likewise for the zone Factory.
 - Changing between miles and kilometers converts nothing.
 - A time has its weekday if it's yesterday or in the next five days, and its date if it's further off.
 - If the clocks show a handoff's time twice, the form asks which is meant, and suggests the nearer. A planned start is always the first.

@@ -33,6 +33,10 @@ fn Details.new(plan: Plan) -> Details {
 }
 
 fn Details.plan(self) -> Plan {
+  if @start_date.year is not 2000..=2999 {
+    fail calls.invalid("Choose a start in the years 2000 to 2999.", field: "start_date")
+  }
+
   zone_name = @zone else ""
   no_zone = calls.invalid("Choose the time zone that the race is in.", field: "zone")
   if zone_name == time_zones.placeholder { fail no_zone }

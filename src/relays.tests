@@ -184,8 +184,9 @@ test "a board that runs off the calendar still opens, so that the captain can me
       time.Date { year: 2000, month: 1, day: 1 },
       time.Date { year: 9999, month: 12, day: 31 },
     )
-    id = ann.send(Server.relays.create(Details { ..details_at(0), start_date }))
-    ann.send(Server.course.paste_legs(id, "Gate, 0.1, Ann\n" + "Far, 500, Ann\n".repeat(199)))
+    original = ann.send(Server.relays.create(details_at(0)))
+    ann.send(Server.course.paste_legs(original, "Gate, 0.1, Ann\n" + "Far, 500, Ann\n".repeat(199)))
+    id = copy_with_plan(original, start_date.start_of_day(), "UTC")
     if start_date.year == 2000 {
       logs = ann.send(Server.boards.for_team(id)).logs
       _ = ann.send(Server.reports.report(id, :start, start_date.start_of_day()))
@@ -193,5 +194,25 @@ test "a board that runs off the calendar still opens, so that the captain can me
     }
 
     expect ann.open_tab("/relays/{id}").is_visible("Next runner up")
+  })
+}
+
+test "a relay that was saved with a start in 9999 opens, and its captain can mend that"
+    with test_tabs {
+  play(() => {
+    crew = race_with([])
+    last_day = time.Date { year: 9999, month: 12, day: 31 }
+    id = copy_with_plan(crew.id, last_day.start_of_day() + 23h + 7h, "America/Denver")
+    tab = crew.ann.open_tab("/")
+    expect tab.count(css(".relay-card")) == 2
+    tab.visit("/relays/{id}")
+    expect tab.is_visible("Next runner up")
+    tab.click("Settings")
+    tab.type("Start time", "06:00")
+    tab.click("Save settings")
+    expect tab.is_visible(choose_a_year)
+    tab.type("Start date", "2027-03-01")
+    tab.click("Save settings")
+    expect crew.ann.send(Server.relays.details_of(id)) == details_at(6, "America/Denver")
   })
 }
