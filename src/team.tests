@@ -2,10 +2,13 @@ import calls { ExportCall }
 import tasks
 import server/scenarios { TestClient }
 import ./account { joined }
+import ./board_screens { race_at_noon }
+import ./boards
 import ./course
 import ./invitations
 import ./main { play }
 import ./relays { details_at }
+import ./reports { Record, Sighting, seen_once, today }
 
 with scenarios
 
@@ -138,6 +141,22 @@ test "a captain can leave only after handing over to someone who has joined" {
       == "Make someone else the captain first."
     expect refusal(bo, Server.team.remove(id, seat(ann, id, bo_id)))
       == "Make someone else the captain first."
+  })
+}
+
+test "handing over leaves every handoff, and every later report, as it was" {
+  play(() => {
+    Crew { id, code, ann, bo, bo_id, cy_id } = race_at_noon([(0, "08:00"), (1, "08:48")])
+    cy = joined("Cy")
+    _ = cy.send(Server.invitations.accept(code, :listed(cy_id)))
+    mill = copy cy.send(Server.boards.for_team(id)).logs[1].spot
+    _ = cy.send(Server.reports.report(id, mill, today("08:51")))
+
+    ann.send(Server.team.make_captain(id, seat(ann, id, bo_id)))
+    shown = bo.send(Server.boards.for_team(id))
+    cys = Sighting { time: today("08:51"), name: "Cy" }
+    expect shown.is_captain and shown.logs[0].record == seen_once("08:00", "Bo").value
+    expect shown.logs[1].record == Record { ..seen_once("08:48", "Bo").value, later: [cys] }
   })
 }
 
