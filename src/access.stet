@@ -12,6 +12,10 @@ pub type Role = teammate | captain
 
 pub fn is_captain(user: User, relay: Relay) -> Bool { relay.captain_account_id == user.id }
 
+pub fn check_is_captain(user: User, relay: Relay) {
+  if not is_captain(user, relay) { fail calls.forbidden("Only the captain can do that.") }
+}
+
 pub fn own_entry(user: User, relay: Relay) -> Teammate {
   relay.team.first_where(it => it.account_id == user.id) else fail calls.not_found()
 }
@@ -32,10 +36,7 @@ pub fn relay_for(db: State, user: User, id: Str, needed: Role) -> Relay {
   stored = db.relays.get(id) else fail missing
   relay = stored.read(private_rows.read_as(id)) else fail missing
   if not relay.has_member(user.id) { fail missing }
-  if needed is :captain and not is_captain(user, relay) {
-    fail calls.forbidden("Only the captain can do that.")
-  }
-
+  if needed is :captain { check_is_captain(user, relay) }
   relay
 }
 

@@ -94,12 +94,8 @@ export mutation unlink(
   seen: Seen<Seat>,
   replace_family_link: Bool = false,
 ) {
-  var relay = if replace_family_link {
-    access.relay_for(db, user, id, :captain)
-  } else {
-    access.relay_for_entry(db, user, id, seen.value.teammate_id)
-  }
-
+  var relay = access.relay_for_entry(db, user, id, seen.value.teammate_id)
+  if replace_family_link { access.check_is_captain(user, relay) }
   at = position_as_seen(relay, seen)
   check_is_not_captain(relay, relay.team[at])
   if relay.team[at].account_id is none {
@@ -110,9 +106,13 @@ export mutation unlink(
   relay.team[at].account_id = none
   prove was.captain_account_id == user.id or rules.teammate_may_change(user.id, was, relay)
 
-  // Otherwise someone whom the captain has put out could come straight back in.
-  if access.is_captain(user, relay) { relay.invitation_code = tx.new_id() }
-  if replace_family_link { relay.family_code = tx.new_id() }
+  if access.is_captain(user, relay) {
+    // Otherwise someone whom the captain has put out could come straight back in.
+    relay.invitation_code = tx.new_id()
+    if replace_family_link { relay.family_code = tx.new_id() }
+  }
+
+  prove rules.new_reports_are_own(user.id, was, relay.handoffs)
   db.save(id, relay)
 }
 
