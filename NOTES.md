@@ -16,6 +16,7 @@ There are none.
 ### Handoffs
 - Recorded handoffs rise in time along the course. No two have the same time.
 - When two teammates report the same handoff, the first stands until the captain corrects it.
+- Only a report, a correction, a removal or deleting the relay changes its recorded handoffs.
 - Only the captain marks a handoff as corrected, or dismisses someone else's later report.
 - Every report, and every correction, is in the name that its sender has on the team.
 - No handoff is recorded before it has happened, give or take two minutes for a fast watch.

@@ -19,6 +19,7 @@ Whoever has the invitation link is trusted, and the captain doesn't approve them
 **What gets saved,** by any mutation:
 - Recorded handoffs rise in time along the course, and none is recorded over two minutes before it happens.
 - Nobody but the captain can change or remove a standing report, mark a handoff as corrected, or drop or alter someone else's later report.
+- Only a report, a correction, a removal or deleting the relay changes its handoffs, later reports included. That holds for the captain too, and the first three change just one exchange.
 - Every new report or correction is in the name of whoever sent it.
 - Apart from reporting, someone who isn't the captain can only join, leave and set their own pace.
 
@@ -26,8 +27,7 @@ These go by the name that someone holds at the time. They don't stop a teammate 
 
 **Recording a handoff:**
 - A time is refused as out of order only when it is.
-- Only the call to correct a handoff uses the code that corrects one, and likewise for removal. That none of the captain's other calls discards the handoffs altogether isn't proved.
-- A report, a correction or a removal leaves every other exchange alone. That a call picks the right exchange is only tested.
+- Only the call to correct a handoff uses the code that corrects one, and likewise for removal. That a call picks the right exchange is only tested.
 
 **The board** that the team and its visitors are sent, which src/board_claims.stet spells out:
 - A runner's pace is their measured time over their measured distance, or else their expected pace, or else the usual one.

@@ -48,7 +48,7 @@ pub spec fn Handoffs.has_times_of(self, other: Handoffs) -> Bool {
   every exchange: Size { @time_at(exchange) == other.time_at(exchange) }
 }
 
-spec fn Handoffs.differs_only_at(self, was: Handoffs, exchange: Size) -> Bool {
+pub spec fn Handoffs.differs_only_at(self, was: Handoffs, exchange: Size) -> Bool {
   every other: Size {
     other == exchange or @recorded.get(other) == was.recorded.get(other)
   }

@@ -15,6 +15,7 @@ import server/saved_state
 import ./access
 import ./handoffs
 import ./people
+import ./relays
 import ./reports
 import ./routes
 import ./state { database }
@@ -27,8 +28,11 @@ claim never uses private_rows.read_as except [
   state.State.rules,
 ]
 
-// The stored rules let the captain change any handoff. These keep their other calls, such as a
-// report of their own, from correcting or removing one.
+// The stored rules let the captain change any handoff. These leave that to a report, a correction,
+// a removal and deleting the relay, and keep a report from correcting or removing one.
+claim never uses state.State.save_handoff except [reports.report, reports.correct, reports.remove]
+
+claim never uses state.State.delete except [relays.delete]
 claim never uses handoffs.Handoffs.correct except [reports.correct]
 claim never uses handoffs.Handoffs.remove except [reports.remove]
 

@@ -98,5 +98,5 @@ export mutation update(user: User, edit db: State, id: Text, change: Edit<Detail
 
 export mutation delete(user: User, edit db: State, id: Text) {
   _ = access.relay_for(db, user, id, :captain)
-  db.relays.remove(id)
+  db.delete(id)
 }

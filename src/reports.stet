@@ -52,7 +52,7 @@ export mutation report(
   prove rules.new_times_have_happened(was.handoffs, relay.handoffs, tx.now)
   prove rules.settles_nothing(user.id, was, relay.handoffs)
   prove rules.new_reports_are_own(user.id, was, relay.handoffs)
-  db.save(id, relay)
+  db.save_handoff(id, relay, exchange)
   first
 }
 
@@ -72,19 +72,20 @@ export mutation correct(
   relay.handoffs.correct(exchange, correction) catch other { fail explain(relay, exchange, other) }
   prove rules.new_times_have_happened(was.handoffs, relay.handoffs, tx.now)
   prove rules.new_reports_are_own(user.id, was, relay.handoffs)
-  db.save(id, relay)
+  db.save_handoff(id, relay, exchange)
 }
 
 export mutation remove(user: User, edit db: State, id: Text, spot: Spot, seen: Seen<Record>) {
   var relay = access.relay_for(db, user, id, :captain)
+  exchange = exchange_as_seen(relay, spot, seen)
   spec was = relay
-  relay.handoffs.remove(exchange_as_seen(relay, spot, seen))
+  relay.handoffs.remove(exchange)
   prove rules.new_reports_are_own(user.id, was, relay.handoffs)
   prove every clock: Moment {
     rules.new_times_have_happened(was.handoffs, relay.handoffs, clock)
   }
 
-  db.save(id, relay)
+  db.save_handoff(id, relay, exchange)
 }
 
 fn exchange_at(relay: Relay, spot: Spot) -> Size {

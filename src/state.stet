@@ -35,11 +35,28 @@ pub type State {
   pub names: store.Table<Text, UserName> = store.Table(),
 
   // By id, which is also each row's owner. Only access.stet and the rules can look inside one.
-  pub relays: store.Table<Text, Private<Relay>, store.InMemory, RelayIndexes> = store.Table(),
+  // Only the four methods below can change the table.
+  pub readonly relays: store.Table<Text, Private<Relay>, store.InMemory, RelayIndexes> =
+    store.Table(),
 }
 
 pub fn State.add(edit self, id: Str, take relay: Relay) { @relays.insert(id, Private(id, relay)) }
-pub fn State.save(edit self, id: Str, take relay: Relay) { @relays.put(id, Private(id, relay)) }
+
+// Every caller has to prove that the relay's handoffs are as they were, even for the captain.
+pub fn State.save(edit self, id: Str, take relay: Relay) {
+  proved require @saved(id) is some(was) and identical(relay.handoffs, was.handoffs)
+
+  @relays.put(id, Private(id, relay))
+}
+
+// main.stet says which calls may use these two.
+pub fn State.save_handoff(edit self, id: Str, take relay: Relay, exchange: Size) {
+  proved require @saved(id) is some(was) and relay.handoffs.differs_only_at(was.handoffs, exchange)
+
+  @relays.put(id, Private(id, relay))
+}
+
+pub fn State.delete(edit self, id: Str) { @relays.remove(id) }
 
 pub fn State.relay_count(self, account_id: Str) -> Int {
   @relays.count_by(it => it.member, account_id)
