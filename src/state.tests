@@ -1,8 +1,9 @@
 // These tests break each rule in `State.rules` on purpose. The mutations never do, so nothing else
 // would notice if a rule were weakened or removed.
+import ../share/units { Pace }
 import ./handoffs { Handoffs, Report }
 import ./projection { report_at, sample_relay }
-import ./relay { Teammate }
+import ./relay { Name, Teammate }
 import ./reports { today }
 
 // Ann is the captain of the one relay, Bo is her teammate, and he has reported its first exchange.
@@ -143,6 +144,25 @@ test "a team that was saved with two names alike can still be changed" {
   name = each("Di", "Ann")
   edited.team.push(Teammate { id: "d", name })
   expect is_allowed_on(race, "ann", 0, current => current.save("race", edited)) == (name == "Di")
+}
+
+// Bo and Cy have these names instead.
+pub fn relay_with_names(second: Name, third: Name) -> Relay {
+  var race = sample_relay()
+  race.team[1].name = second
+  race.team[2].name = third
+  race
+}
+
+test "an old pair of names that look alike can stay, but can't become the same" {
+  race = relay_with_names("Jo Lee", "Jo  Lee")
+  (user, at) = each(("ann", 0), ("bo", 1), ("ann", 2))
+  var paced = copy race
+  paced.team[at].pace = Pace { seconds: 400 }
+  expect is_allowed_on(race, user, 0, current => current.save("race", paced))
+
+  renamed = relay_with_names("Jo Lee", each("jo lee", "Jo Lee"))
+  expect not is_allowed_on(race, "ann", 0, current => current.save("race", renamed))
 }
 
 test "a relay stays within its limits" {

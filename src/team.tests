@@ -9,6 +9,7 @@ import ./invitations
 import ./main { play }
 import ./relays { details_at }
 import ./reports { Record, Sighting, seen_once, today }
+import ./state { relay_with_names }
 
 with scenarios
 
@@ -62,6 +63,14 @@ test "nobody is on a team twice, and no two people share a name" {
     expect refusal(ann, Server.team.rename(id, cy_id, Edit.of("Cy", "BO"))) == taken
     expect refusal(joined("Di"), Server.invitations.accept(code, :unlisted("Bo"))) == taken
   })
+}
+
+test "neither of an old pair of names that look alike can be given the other's" {
+  race = relay_with_names("Jo Lee", "Jo  Lee")
+  (teammate_id, others) = each(("b", "Jo  Lee"), ("c", "Jo Lee"))
+  expect check_name_is_free(race, teammate_id, others) fails e
+    and e.message == "The team already has someone called {others}."
+  check_name_is_free(race, teammate_id, "Jo Leigh")
 }
 
 // What a page draws as one space between words, and as nothing at either end.
