@@ -165,6 +165,56 @@ test "an old pair of names that look alike can stay, but can't become the same" 
   expect not is_allowed_on(race, "ann", 0, current => current.save("race", renamed))
 }
 
+// Two spellings look alike if they have the same `person`. If their `form` is the same too, they
+// differ only in case or at their ends, and no release has let a team have both.
+table Spelling    | text: Str     | person: Str | form: Int {
+  jo              | "Jo Lee"      | "jo"        | 0
+  jo_lower        | "jo lee "     | "jo"        | 0
+  jo_spaced       | "Jo  Lee"     | "jo"        | 1
+  jo_spaced_upper | "JO  LEE"     | "jo"        | 1
+  jo_no_break     | "Jo\u{a0}Lee" | "jo"        | 2
+  di              | "Di"          | "di"        | 0
+  di_marked       | "Di\u{200b}"  | "di"        | 1
+  ed              | "Ed"          | "ed"        | 0
+}
+
+// Ann's team has three more places, and any of them may be empty.
+fn relay_spelled(places: [Spelling?]) -> Relay {
+  var race = Relay { ..sample_relay(), legs: [] }
+  race.team.truncate(1)
+  for at, place in places {
+    if place is some(spelling) { race.team.push(Teammate { id: "{at}", name: spelling.text }) }
+  }
+
+  race
+}
+
+test "whatever a change does to a team, only an old pair may look alike, and none be the same" {
+  was: [Spelling?] = [
+    Spelling.jo,
+    each(Spelling.jo_spaced, Spelling.di),
+    each(none, some(Spelling.ed)),
+  ]
+  choices = Spelling.all.map(it => some(it)) + [none]
+  for first in choices {
+    for second in choices {
+      for third in choices {
+        now = [first, second, third]
+        is_fair = [(0, 1), (0, 2), (1, 2)].all(((i, j)) => {
+          (some(one), some(other)) = (now[i], now[j]) else return true
+          is_old_pair = was[i]?.person == one.person and was[j]?.person == one.person
+          one.person != other.person or (is_old_pair and one.form != other.form)
+        })
+
+        edited = relay_spelled(now)
+        is_saved =
+          is_allowed_on(relay_spelled(was), "ann", 0, current => current.save("race", edited))
+        expect is_saved == is_fair
+      }
+    }
+  }
+}
+
 test "a relay stays within its limits" {
   over = each(0, 1)
   expect (over == 0) == may("ann", race => {
