@@ -31,7 +31,7 @@ There are none.
 
 ### The team
 - The captain is on the team, and so is every leg's runner. Nobody is on a team twice.
-- No two teammates have the same name, since a runner's own times are found by it. Case, spacing and invisible characters don't tell names apart.
+- No two teammates have the same name, since a runner's own times are found by it. Case, spacing and invisible characters don't tell names apart. Two who were already saved with names that differ in spacing or invisible characters may keep them, but those can't come to differ only in case, or not at all. A new name for either has to be free.
 - Nobody is removed, put out or made captain if their name has changed hands since the captain saw it.
 
 ## Other rules

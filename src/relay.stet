@@ -73,11 +73,6 @@ pub fn Relay.has_member(self, account_id: Str) -> Bool {
 
 pub fn Relay.teammate(self, id: Str) -> Teammate? { @team.first_where(it => it.id == id) }
 
-pub fn Relay.teammate_named(self, name: Str) -> Teammate? {
-  key = name_key(name)
-  @team.first_where(it => name_key(it.name) == key)
-}
-
 // These lead up to a recorded handoff, whether or not each of their own was reported.
 pub fn Relay.finished_leg_count(self) -> Size { @handoffs.furthest() else 0 }
 

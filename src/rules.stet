@@ -1,4 +1,5 @@
 // How a relay may change. `State.rules` holds every mutation to these.
+import unicode
 import ./handoffs { Handoff, Handoffs, Report }
 import ./relay { max_later_reports, max_legs, max_teammates, name_key, Relay, Teammate }
 
@@ -66,14 +67,19 @@ pub fn runners_are_on_team(relay: Relay) -> Bool {
   relay.legs.all(leg => leg.runner_id is none or relay.team.any(it => it.id == leg.runner_id))
 }
 
-// Legs and reports go by a teammate's id, and the page finds a runner's legs by their name. A team
-// that was saved with two names alike can still be changed, but can't gain another such pair.
+// Legs and reports go by a teammate's id, and the page finds a runner's legs by their name. Two who
+// were saved with names that differ in spacing or in invisible characters may stay so.
 pub fn teammates_stay_distinct(was: [Teammate], now: [Teammate]) -> Bool {
-  Set.of(now.map(it => it.id)).size == now.size and repeated_names(now) <= repeated_names(was)
+  Set.of(now.map(it => it.id)).size == now.size
+    and Set.of(now.map(it => unicode.name_key(it.name))).size == now.size
+    and only_old_names_look_alike(was, now)
 }
 
-fn repeated_names(team: [Teammate]) -> Int {
-  team.size - Set.of(team.map(it => name_key(it.name))).size
+fn only_old_names_look_alike(was: [Teammate], now: [Teammate]) -> Bool {
+  keyed = now.map(it => (it.id, name_key(it.name)))
+  keyed.all(((id, key)) => {
+    keyed.count(it => it.1 == key) == 1 or was.any(it => it.id == id and name_key(it.name) == key)
+  })
 }
 
 pub fn reports_stand(was: Handoffs, now: Handoffs) -> Bool {

@@ -34,7 +34,8 @@ fn may_swap(user_id: Str, was: Handoffs, now: Handoffs) -> Bool {
 }
 
 fn report_by(who: Str, clock: Str) -> Report {
-  entry = sample_relay().teammate_named(who) else panic("they aren't in the sample")
+  entry = sample_relay().team.first_where(it => it.name.lower_ascii() == who)
+    else panic("they aren't in the sample")
   Report { time: today(clock), teammate_id: entry.id, name: entry.name }
 }
 

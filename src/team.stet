@@ -5,7 +5,7 @@ import sha256
 import server/backend { Tx, User }
 import ../share/units { Pace, Unit }
 import ./access
-import ./relay { max_teammates, Name, Relay, Teammate }
+import ./relay { max_teammates, Name, name_key, Relay, Teammate }
 import ./rules
 import ./state { State }
 
@@ -173,7 +173,11 @@ fn position_as_seen(relay: Relay, seen: Seen<Seat>) -> Size {
 
 // The board tells people apart only by their names.
 fn check_name_is_free(relay: Relay, teammate_id: Str, name: Str) {
-  if relay.teammate_named(name) is some(other) and other.id != teammate_id {
+  if relay.teammate(teammate_id)?.name == name { return }  // One of an old pair can keep theirs.
+
+  key = name_key(name)
+  if relay.team.first_where(it => it.id != teammate_id and name_key(it.name) == key)
+      is some(other) {
     fail calls.invalid("The team already has someone called {other.name}.")
   }
 }

@@ -67,10 +67,10 @@ test "nobody is on a team twice, and no two people share a name" {
 
 test "neither of an old pair of names that look alike can be given the other's" {
   race = relay_with_names("Jo Lee", "Jo  Lee")
-  (teammate_id, others) = each(("b", "Jo  Lee"), ("c", "Jo Lee"))
+  (teammate_id, own, others) = each(("b", "Jo Lee", "Jo  Lee"), ("c", "Jo  Lee", "Jo Lee"))
   expect check_name_is_free(race, teammate_id, others) fails e
     and e.message == "The team already has someone called {others}."
-  check_name_is_free(race, teammate_id, "Jo Leigh")
+  check_name_is_free(race, teammate_id, each(own, "Jo Leigh"))
 }
 
 // What a page draws as one space between words, and as nothing at either end.
