@@ -42,10 +42,13 @@ def change_team_and_course(relay):
     call("course/add_leg", id=relay, details=unassigned)
 
     _, spare, *_, last = call("team/roster", id=relay)["entries"]
-    call("team/remove", id=relay, seen=spare["seat"])
+    call("team/remove", id=relay, seen=spare["seat"], replace_family_link=True)
     call("team/add", id=relay, name=spare["name"])
     call("team/rename", id=relay, teammate_id=last["id"], change={"was": last["name"], "now": runner(100)})
     call("course/rotate", id=relay, runner_ids=[last["id"]] * 50_000)
+
+    details = call("relays/details_of", id=relay)
+    call("relays/update", id=relay, change={"was": details, "now": {**details, "lead_minutes": 20}})
 
 
 # Returns the exports that were slow.
