@@ -21,13 +21,15 @@ Whoever has the invitation link is trusted, and the captain doesn't approve them
 - Nobody but the captain can change or remove a standing report, mark a handoff as corrected, or drop or alter someone else's later report.
 - Only a report, a correction, a removal or deleting the relay changes its handoffs, later reports included. That holds for the captain too, and the first three change just one exchange.
 - Every new report or correction is in the name of whoever sent it.
-- Apart from reporting, someone who isn't the captain can only join, leave and set their own pace.
+- Apart from reporting, someone who isn't the captain can only join, leave and set their own pace. So only the captain replaces a link.
 
 These go by the name that someone holds at the time. They don't stop a teammate from leaving and joining again under another free name.
 
 **Recording a handoff:**
 - A time is refused as out of order only when it is.
 - Only the call to correct a handoff uses the code that corrects one, and likewise for removal. That a call picks the right exchange is only tested.
+
+**Sharing out legs** changes nobody's pace. Who gets which leg is only tested.
 
 **The board** that the team and its visitors are sent, which src/board_claims.stet spells out:
 - A runner's pace is their measured time over their measured distance, or else their expected pace, or else the usual one.
@@ -45,12 +47,14 @@ Sums of time stop at about 36,000 years, in the claims as in the code. So a pace
 - These stop at those two replies. That no other reply or refusal tells a link's holder more is only tested, and NOTES.md has one exception.
 
 ## What's checked on every save
-A change is refused if it moves a leg that has been run, leaves the captain or a runner off the team, puts an account on it twice, gives two teammates one name or id, or goes over a limit on legs, people, later reports or an account's relays. These aren't proved.
+A change is refused if it moves a leg that has been run, leaves the captain or a runner off the team, puts an account on it twice, gives two teammates one name or id, or goes over a limit on legs, people, later reports or an account's relays. These aren't proved. An old team may keep two names that differ only in spacing or invisible characters, but can't gain another such pair.
 
 ## What's only tested
-- **Everything that the page draws.** Page tests compare its figures with ones that were worked out by hand.
-- **That valid calls are accepted, and do what was asked.** src/race_model.tests draws a course, and then reports, corrections, removals, restarts and changes of pace, runner, length, order and plan. It compares the served board with a plain model after each.
+- **Everything that the page draws.** Page tests compare its figures with ones that were worked out by hand. That includes the warning about an unlikely time, which src/time_form.tests tries with every set of recorded handoffs on three legs.
+- **That valid calls are accepted, and do what was asked.** src/race_model.tests draws a course, and then reports, corrections, removals, sharing out, restarts and changes of pace, runner, length, order and plan. It compares the served board with a plain model after each.
 - **That nothing else leaks.** src/privacy.tests covers the two links, and src/access.tests covers strangers, staff and people who have left.
+- That putting someone out ends the links that the captain chose, and that a refusal ends neither.
+- That a start reads back as it was typed, and that a relay still opens if it was saved with a start or a zone that's now refused.
 - People acting at once, screens that are behind, lost replies, crashes, and the night that the clocks go back.
 - That calls on the largest relay are quick, which test/largest_relay.py times.
 
