@@ -22,6 +22,12 @@ There are none.
 - No handoff is recorded before it has happened, give or take two minutes for a fast watch.
 - A recorded handoff stays at its exchange: the legs that lead up to it can't be moved or removed.
 
+### Reports that wait on a phone
+- A report that the phone has kept is never lost without its witness being told, and counts at most once, with its own time and witness.
+- If nothing else has changed, the times that a phone shows with no signal are those that everyone gets once its reports arrive.
+- A report that hasn't arrived changes nobody else's board.
+- Kept boards and reports belong to one account. Another account on that phone neither sees nor sends them.
+
 ### Projections
 - If a handoff is missing, the legs on either side are never used to measure anyone's pace.
 - A runner's actual pace replaces their expected one as soon as one of their legs is measured. It's their total time over their total distance, on the legs that were measured.
@@ -42,11 +48,12 @@ There are none.
 - A handoff is overdue a minute after it was due, which pushes no later time back. It's missed once a later one is recorded, and then shows an estimate, which measures nobody. It can still be reported.
 - That estimate shares the time between the recorded handoffs on either side, by how long each leg should have taken. With none before it, it counts back from the one after.
 - A later report of the same handoff is kept, one for each teammate, and the captain is asked about it if it's over a minute out. A correction dismisses those. Even the first witness can't change a standing report.
-- A report that's waiting for a signal keeps the time of the tap, but doesn't send itself or outlast a reload.
 - While a relay has 1,000 later reports, it refuses more of those, but still takes a first report.
 - A time that's more than a day before the planned start is refused.
 - Before a report or a correction is sent, the form warns if the time since the nearest earlier recorded handoff, or else the planned start, is under 60% or over 150% of what those legs should take at the board's paces. It can still be sent. The form shows a pace only if the previous handoff is recorded, and otherwise the warning says how long the legs should take. The start gets no warning.
 - The big Record button is held back for the first quarter of a leg, so that a second witness doesn't record the following exchange. The table's buttons stay.
+- If a later exchange is due nearer to now than the big button's, there's a second Record button for the nearest, with or without a signal. A tie goes to the earlier exchange. "Now" is the minute that the clock shows.
+- A length of time or a distance never breaks between its figure and its unit.
 - Sharing out skips a leg that leads up to a recorded handoff. It takes no turn, and isn't counted as needing a runner.
 - The captain can still change the length or the runner of a leg that has been run, and paces follow.
 - Times are shown in the race's zone, wherever the reader is. If their browser doesn't know that zone, the board and the handoff form are in UTC, and say so.
@@ -61,3 +68,16 @@ There are none.
 - A teammate can leave, and their name and legs stay. The captain has to hand over first.
 - A relay has up to 100 people and 200 legs, each of 0.1 to 500 miles or kilometers. An expected pace is from 1:00 to 59:59.
 - An account can be in up to 100 relays.
+
+### With no signal
+- If the server can't be reached, or hasn't answered in five seconds, the form closes and the phone keeps the report. The form stays open, and says why, if the time is over two minutes ahead of the phone's clock or the phone can't store it.
+- Any number of reports can wait, through a reload or closing the browser. While any screen is open they're sent in the order that they were made, within a minute of the signal's return. A new report goes behind them.
+- The board lists each with its exchange and time. Its witness can discard it, which doesn't undo one that has already arrived.
+- The server judges each as it arrives. The witness of a later one is told whose stands, on every screen, until they dismiss that.
+- A refused report stays listed, with the reason, until its witness sends it again or discards it. It holds up no others, and keeps its place in the order.
+- Corrections, removals and all other changes never wait, and say that they need a signal.
+- Once a teammate has opened a relay, its Board and My legs open on that phone with no signal, and the front page leads to them.
+- A phone is out of touch if it knows that it has no network, if its last try at the server failed, or if it hasn't heard for a minute. Board, My legs and an open family board then say when it last heard, and an overdue handoff says that the phone is out of touch, in place of "No word from".
+- Waiting reports count on their own phone, as if the server had taken them, and are marked as not yet sent. One that was refused, or wouldn't stand on the phone's copy, changes no time. The captain can't correct one until it has arrived.
+- Signing out erases the kept boards, and first warns of any waiting or refused reports. Those wait for that account's next sign-in, as they do when a session expires.
+- Once the phone hears that its user is off the team, or that the relay is deleted, it erases that board. Every screen then says which reports weren't taken, with their times, until that's dismissed.
