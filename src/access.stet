@@ -4,7 +4,7 @@ import calls
 import server/backend { User }
 import server/private_rows
 import ../share/board { Board }
-import ./boards
+import ../share/race_board
 import ./relay { max_relays_per_account, Relay, Teammate }
 import ./state { State }
 
@@ -84,12 +84,12 @@ pub fn relay_to_join(db: State, code: Str) -> (Text, Relay) {
 
 // A visitor is given only the board, and never the relay that it's made from.
 pub fn board_to_follow(db: State, code: Str) -> Board {
-  claim before boards.board_of(shown) { shown.family_code == code }
+  claim before Relay.race(shown) { shown.family_code == code }
 
   if db.relays.find(it => it.link, state.link_key(code)) is some((id, stored))
       and stored.read(private_rows.read_as(id)) is some(relay)
       and relay.family_code == code {
-    return boards.board_of(relay)
+    return race_board.board_of(relay.race())
   }
 
   fail calls.not_found("That link no longer works. Ask someone on the team for a new one.")

@@ -12,6 +12,7 @@ import ./people { invited }
 import ./relays { Details, details_at }
 import ./reports { Spot, seen_once, today }
 import ./team { Crew, not_on_team, only_captain, refusal, seat }
+import ./boards
 
 with scenarios
 

@@ -7,7 +7,7 @@ import ./reports { today }
 import ./team { refusal }
 
 test "rest runs from the end of a runner's last leg until they have to be ready" {
-  legs = board_of(sample_relay([(0, "06:00"), (1, "06:42")])).legs
+  legs = board_of(sample_relay([(0, "06:00"), (1, "06:42")]).race()).legs
   expect legs[2..].map(leg => leg.ready_at) == [today("07:08"), today("07:58"), today("08:19")]
   expect legs.map(leg => leg.rest) == [none, none, none, some(76m), some(61m)]
 }
@@ -16,11 +16,11 @@ test "two legs in a row leave no rest, and legs with no runner have none to show
   var relay = sample_relay()
   runners: List<Text?> = ["a", none, none, "a", "a"]
   relay.legs = runners.map(runner_id => leg_to("", 1.0, runner_id))
-  expect board_of(relay).legs.map(leg => leg.rest) == [none, none, none, some(10m), some(0s)]
+  expect board_of(relay.race()).legs.map(leg => leg.rest) == [none, none, none, some(10m), some(0s)]
 }
 
 test "a missed handoff isn't overdue, and a projected one is after a minute" {
-  shown = board_of(sample_relay([(0, "06:00"), (2, "07:10")]))
+  shown = board_of(sample_relay([(0, "06:00"), (2, "07:10")]).race())
   expect shown.exchanges()[..4].map(it => it.source) == [:recorded, :missed, :recorded, :projected]
   expect shown.legs.all(leg => leg.measured_pace is none)
   expect overdue(shown, "08:00:59") == [] and overdue(shown, "08:01") == [3]

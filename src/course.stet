@@ -3,9 +3,10 @@ import calls { Edit, Seen }
 import server/backend { Tx, User }
 import ../share/units { Distance }
 import ./access
-import ./paces
+import ../share/paces
 import ./pasted_legs
-import ./relay { Leg, max_legs, Name, name_key, Place, Relay, Teammate }
+import ../share/race { Leg, Name, Place }
+import ./relay { max_legs, name_key, Relay, Teammate }
 import ./state { State }
 import ./team
 
@@ -99,9 +100,9 @@ export mutation move_leg(user: User, edit db: State, id: Text, leg_id: Text, bef
 export mutation rotate(user: User, edit db: State, id: Text, runner_ids: List<Text>) {
   // Nobody's pace changes.
   claim if succeeds {
-    (old db).saved(id) is some(was)
-      and db.saved(id) is some(now)
-      and every runner: Text { paces.pace_of(now, runner) == paces.pace_of(was, runner) }
+    (old db).saved(id) is some(was) and db.saved(id) is some(now) and every runner: Text {
+      paces.pace_of(now.race(), runner) == paces.pace_of(was.race(), runner)
+    }
   }
 
   var relay = access.relay_for(db, user, id, :captain)
@@ -116,7 +117,7 @@ export mutation rotate(user: User, edit db: State, id: Text, runner_ids: List<Te
     turn = (turn + 1) % runner_ids.size
   }
 
-  proof paces.legs_to_come_change_no_pace(found, relay)
+  proof paces.legs_to_come_change_no_pace(found.race(), relay.race())
   db.save(id, relay)
 }
 

@@ -2,7 +2,8 @@
 import calls
 import server/backend { Tx, User }
 import ./access
-import ./relay { Name, Teammate }
+import ../share/race { Name }
+import ./relay { Teammate }
 import ./rules
 import ./state { State }
 import ./team

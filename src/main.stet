@@ -13,7 +13,7 @@ import server/http
 import server/private_rows
 import server/saved_state
 import ./access
-import ./handoffs
+import ../share/handoffs
 import ./people
 import ./relays
 import ./reports

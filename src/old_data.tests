@@ -3,7 +3,8 @@ import server/private_rows { read_as }
 import server/rules
 import server/saved_state
 import server/scenarios { kill, main_host, start }
-import ./relay { Plan, Relay }
+import ../share/race { Plan }
+import ./relay { Relay }
 import ./state { database }
 
 // Stops the server to save a copy of a relay with this start and zone. Returns the copy's id.

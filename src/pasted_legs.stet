@@ -2,7 +2,7 @@
 import calls
 import unicode
 import ../share/units { Distance, Hundredths }
-import ./relay { Name, Place }
+import ../share/race { Name, Place }
 
 pub data PastedLeg { place: Place, distance: Distance, runner: Name? = none }
 

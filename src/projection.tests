@@ -1,7 +1,10 @@
 import time
+import ../share/paces
+import ../share/projection { exchange_times }
 import ../share/units { Distance, Pace, PaceEstimate }
-import ./handoffs { Report }
-import ./relay { Leg, Plan, Teammate }
+import ../share/handoffs { Report }
+import ../share/race { Leg, Plan }
+import ./relay { Relay, Teammate }
 import ./reports { today }
 
 // Ann expects 8:00 a mile and Bo 9:00. Cy hasn't said, and so is taken to run 10:00.
@@ -41,7 +44,7 @@ pub fn leg_to(place: Str, distance: Distance, runner_id: Text?) -> Leg {
 }
 
 fn clocks(relay: Relay) -> Text {
-  exchange_times(relay).map(moment => "{time.time_of_day(moment)}").join(" ")
+  exchange_times(relay.race()).map(moment => "{time.time_of_day(moment)}").join(" ")
 }
 
 test "before the start, every exchange is projected from the plan and the expected paces" {
@@ -62,7 +65,7 @@ test "a measured leg changes that runner's later legs, and nobody else's" {
 test "several measured legs count by their distance" {
   // 42 and 30 minutes make 72 for 9 miles. Averaging 7:00 and 10:00 would give 8:30.
   relay = sample_relay([(0, "06:00"), (1, "06:42"), (3, "08:00"), (4, "08:30")])
-  expect paces.estimate(relay, "a") == PaceEstimate { per_unit: 8m, source: :actual }
+  expect paces.estimate(relay.race(), "a") == PaceEstimate { per_unit: 8m, source: :actual }
 }
 
 test "the legs on either side of a missed handoff measure nobody, until it's reported" {
@@ -79,7 +82,7 @@ test "a missed handoff between two of the longest legs is put halfway" {
   relay.team[0].pace = Pace { seconds: 1800 }
   relay.legs = [leg_to("Pass", 500.0, "a"), leg_to("Sea", 500.0, "a")]
   relay.handoffs.report(2, Report { ..report_at("06:00"), time: today("06:00") + 500h })
-  expect exchange_times(relay)[1] == today("06:00") + 250h
+  expect exchange_times(relay.race())[1] == today("06:00") + 250h
 }
 
 test "the planned start doesn't stand in for a missed one" {
@@ -111,6 +114,6 @@ test "whatever is reported, the board keeps each first time that was in order" (
     expect is_refused == not kept.has(exchange)
   }
 
-  times = exchange_times(relay)
+  times = exchange_times(relay.race())
   expect kept.all((exchange, at) => times[exchange] == at) and times == times.sorted()
 }

@@ -8,7 +8,7 @@ import ../share/units { Distance, Pace, PaceSource, Unit }
 import ./boards
 import ./course { LegDetails }
 import ./main { play }
-import ./relay { LeadMinutes }
+import ../share/race { LeadMinutes }
 import ./relays { Details, details_at }
 import ./reports { Record, Sighting }
 import ./team { Crew, new_crew, refusal }

@@ -1,12 +1,10 @@
-// A relay, as it's saved. A form shows the message that follows each `where`.
+// A relay, as it's saved.
 import tzdata
 import unicode
 import zone { Zone }
-import ../share/units { Distance, Pace, Unit }
-import ./handoffs { Handoffs }
-
-pub type Name = Text
-  where not it.is_blank() and it.char_count() <= 100, "Enter a name of up to 100 characters."
+import ../share/handoffs { Handoffs }
+import ../share/race { Leg, Name, Plan, Race, Runner }
+import ../share/units { Pace }
 
 // Names are the same if they differ only in case, in spacing, or in characters that aren't drawn.
 pub fn name_key(name: Str) -> Text {
@@ -14,18 +12,8 @@ pub fn name_key(name: Str) -> Text {
   unicode.name_key(unicode.words(visible).join(" "))
 }
 
-pub type LeadMinutes = Int where 0 <= it <= 120, "Choose from 0 to 120 minutes."
-
-pub data Plan {
-  name: Name,
-  starts_at: Moment,
-  zone: Text,  // Everyone is shown the time at the roadside, wherever they are.
-  unit: Unit,
-  lead_minutes: LeadMinutes,  // How long before a handoff the next runner has to be ready.
-}
-
-pub fn Plan.clocks(self) -> Zone {
-  tzdata.load(@zone) else panic("a zone is checked before it's saved")
+pub fn clocks_of(plan: Plan) -> Zone {
+  tzdata.load(plan.zone) else panic("a zone is checked before it's saved")
 }
 
 pub const max_teammates = 100
@@ -38,11 +26,6 @@ pub data Teammate {
 }
 
 pub const max_legs = 200
-
-pub type Place = Text where it.char_count() <= 100, "Keep the place to 100 characters."
-
-// `place` is where the leg ends, and may be blank.
-pub data Leg { id: Text, place: Place, distance: Distance, runner_id: Text? }
 
 // Each change saves the whole relay, so everything in it has a limit.
 pub const max_later_reports = 1000
@@ -76,7 +59,17 @@ pub fn Relay.teammate(self, id: Str) -> Teammate? { @team.first_where(it => it.i
 // These lead up to a recorded handoff, whether or not each of their own was reported.
 pub fn Relay.finished_leg_count(self) -> Size { @handoffs.furthest() else 0 }
 
-pub spec fn Relay.differs_only_in_witnesses(self, other: Relay) -> Bool {
-  identical(other, Relay { ..self, handoffs: other.handoffs })
-    and @handoffs.has_times_of(other.handoffs)
+// All that its board is worked out from. It has no link's code, and nobody's account.
+pub fn Relay.race(self) -> Race {
+  claim result.plan == @plan and result.legs == @legs and identical(result.handoffs, @handoffs)
+  claim result.team.size == @team.size and every at, runner in result.team {
+    runner.id == @team[at].id and runner.name == @team[at].name and runner.pace == @team[at].pace
+  }
+
+  Race {
+    plan: @plan,
+    team: @team.map(it => Runner { id: it.id, name: it.name, pace: it.pace }),
+    legs: @legs,
+    handoffs: @handoffs,
+  }
 }

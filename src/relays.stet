@@ -7,7 +7,8 @@ import server/backend { Tx, User }
 import ../share/units { Unit }
 import ../share/time_zones
 import ./access
-import ./relay { LeadMinutes, Name, Plan, Relay, Teammate }
+import ../share/race { LeadMinutes, Name, Plan }
+import ./relay { clocks_of, Relay, Teammate }
 import ./state { State }
 
 // A relay's plan, as its captain types it. The start is on the clocks of `zone`.
@@ -21,7 +22,7 @@ pub data Details {
 }
 
 fn Details.new(plan: Plan) -> Details {
-  start = plan.clocks().to_local(plan.starts_at)
+  start = clocks_of(plan).to_local(plan.starts_at)
   Details {
     name: plan.name,
     start_date: start.date,

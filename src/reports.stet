@@ -4,8 +4,8 @@ import server/backend { Tx, User }
 import ../share/exchanges
 import ./access
 import ./course
-import ./handoffs { Handoff, OutOfOrder, Report }
-import ./relay { max_later_reports, Relay }
+import ../share/handoffs { Handoff, OutOfOrder, Report }
+import ./relay { clocks_of, max_later_reports, Relay }
 import ./rules
 import ./state { State }
 
@@ -130,6 +130,6 @@ fn new_report(relay: Relay, user: User, time: Moment, now: Moment) -> Report {
 fn explain(relay: Relay, exchange: Size, other: OutOfOrder) -> CallError {
   side = if other.exchange < exchange { "after" } else { "before" }
   name = exchanges.name_of(other.exchange, relay.legs.size)
-  shown_time = relay.plan.clocks().format("%-I:%M:%S %p on %b %-d", other.time)
+  shown_time = clocks_of(relay.plan).format("%-I:%M:%S %p on %b %-d", other.time)
   calls.invalid("This has to be {side} {name}, which was recorded at {shown_time}.")
 }

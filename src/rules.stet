@@ -1,6 +1,6 @@
 // How a relay may change. `State.rules` holds every mutation to these.
 import unicode
-import ./handoffs { Handoff, Handoffs, Report }
+import ../share/handoffs { Handoff, Handoffs, Report }
 import ./relay { max_later_reports, max_legs, max_teammates, name_key, Relay, Teammate }
 
 // Someone who isn't the captain may join, leave and set their own pace. Handoffs have their own

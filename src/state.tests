@@ -1,9 +1,10 @@
 // These tests break each rule in `State.rules` on purpose. The mutations never do, so nothing else
 // would notice if a rule were weakened or removed.
 import ../share/units { Pace }
-import ./handoffs { Handoffs, Report }
+import ../share/handoffs { Handoffs, Report }
 import ./projection { report_at, sample_relay }
-import ./relay { Name, Teammate }
+import ../share/race { Name }
+import ./relay { Teammate }
 import ./reports { today }
 
 // Ann is the captain of the one relay, Bo is her teammate, and he has reported its first exchange.

@@ -5,7 +5,8 @@ import sha256
 import server/backend { Tx, User }
 import ../share/units { Pace, Unit }
 import ./access
-import ./relay { max_teammates, Name, name_key, Relay, Teammate }
+import ../share/race { Name }
+import ./relay { max_teammates, name_key, Relay, Teammate }
 import ./rules
 import ./state { State }
 

@@ -1,7 +1,7 @@
 // How fast each runner is taken to be.
-import ../share/units { nearest_second, PaceEstimate }
+import ./units { nearest_second, PaceEstimate }
 import ./handoffs { Handoffs }
-import ./relay { Leg, Relay }
+import ./race { Leg, Race }
 
 // How long the leg at this position took, if the handoffs at both of its ends were recorded.
 pub fn measured_time(handoffs: Handoffs, at: Size) -> Duration? {
@@ -34,22 +34,22 @@ fn measured_effort(legs: [Leg], handoffs: Handoffs, runner_id: Str) -> Effort {
   effort
 }
 
-pub fn estimate(relay: Relay, runner_id: Text?) -> PaceEstimate {
-  claim result == pace_of(relay, runner_id)
+pub fn estimate(race: Race, runner_id: Text?) -> PaceEstimate {
+  claim result == pace_of(race, runner_id)
 
   // The actual pace is used as soon as one of the runner's legs has both handoffs, and no sooner.
   claim (result.source is :actual)
     == (runner_id is some(runner)
-      and any at in 0..relay.legs.size { counts_for(runner, relay.legs, relay.handoffs, at) })
+      and any at in 0..race.legs.size { counts_for(runner, race.legs, race.handoffs, at) })
 
-  assumed = PaceEstimate { per_unit: relay.plan.unit.usual_pace, source: :assumed }
+  assumed = PaceEstimate { per_unit: race.plan.unit.usual_pace, source: :assumed }
   id = runner_id else return assumed
-  effort = measured_effort(relay.legs, relay.handoffs, id)
+  effort = measured_effort(race.legs, race.handoffs, id)
   if effort.hundredths > 0 {
     return PaceEstimate { per_unit: effort.time * 100 / effort.hundredths, source: :actual }
   }
 
-  expected = relay.teammate(id)?.pace else return assumed
+  expected = race.teammate(id)?.pace else return assumed
   PaceEstimate { per_unit: 1s * expected.seconds, source: :expected }
 }
 
@@ -57,26 +57,26 @@ pub fn estimate(relay: Relay, runner_id: Text?) -> PaceEstimate {
 
 // A runner's measured time over their measured distance, or else the pace that they expect, or else
 // the usual one.
-pub spec fn pace_of(relay: Relay, runner_id: Text?) -> PaceEstimate {
+pub spec fn pace_of(race: Race, runner_id: Text?) -> PaceEstimate {
   if runner_id is some(id) {
-    (time, hundredths) = effort_in_first(relay.legs.size, relay.legs, relay.handoffs, id)
+    (time, hundredths) = effort_in_first(race.legs.size, race.legs, race.handoffs, id)
 
     // A proof's sums have no limit, but a Duration can only be divided by an Int.
     if 0 < hundredths <= Int.max_value() {
       return PaceEstimate { per_unit: time * 100 / hundredths, source: :actual }
     }
 
-    if relay.team.first_where(it => it.id == id)?.pace is some(expected) {
+    if race.team.first_where(it => it.id == id)?.pace is some(expected) {
       return PaceEstimate { per_unit: 1s * expected.seconds, source: :expected }
     }
   }
 
-  PaceEstimate { per_unit: if relay.plan.unit is :miles { 10m } else { 6m }, source: :assumed }
+  PaceEstimate { per_unit: if race.plan.unit is :miles { 10m } else { 6m }, source: :assumed }
 }
 
 // How long a leg should take its own runner.
-pub spec fn expected_time(relay: Relay, leg: Leg) -> Duration {
-  nearest_second(pace_of(relay, leg.runner_id).per_unit * leg.distance.units / 100)
+pub spec fn expected_time(race: Race, leg: Leg) -> Duration {
+  nearest_second(pace_of(race, leg.runner_id).per_unit * leg.distance.units / 100)
 }
 
 spec fn counts_for(runner_id: Str, legs: [Leg], handoffs: Handoffs, at: Int) -> Bool {
@@ -126,17 +126,15 @@ pub proof fn legs_beside_a_gap_measure_nobody(
 }
 
 // The legs past the furthest recorded handoff could have any lengths and any runners.
-pub proof fn legs_to_come_change_no_pace(relay: Relay, altered: Relay) {
-  require identical(altered, Relay { ..relay, legs: altered.legs })
-  require altered.legs.size == relay.legs.size
-  require every at, leg in relay.legs {
-    at >= relay.finished_leg_count() or altered.legs[at] == leg
-  }
+pub proof fn legs_to_come_change_no_pace(race: Race, altered: Race) {
+  require identical(altered, Race { ..race, legs: altered.legs })
+  require altered.legs.size == race.legs.size
+  require every at, leg in race.legs { at >= race.finished_leg_count() or altered.legs[at] == leg }
 
-  claim every runner: Text { pace_of(altered, runner) == pace_of(relay, runner) }
+  claim every runner: Text { pace_of(altered, runner) == pace_of(race, runner) }
 
-  prove every runner: Text { pace_of(altered, runner) == pace_of(relay, runner) } by {
-    unended_legs_measure_nobody(relay.legs.size, relay.legs, altered.legs, relay.handoffs, runner)
+  prove every runner: Text { pace_of(altered, runner) == pace_of(race, runner) } by {
+    unended_legs_measure_nobody(race.legs.size, race.legs, altered.legs, race.handoffs, runner)
   }
 }
 
@@ -158,13 +156,13 @@ proof fn unended_legs_measure_nobody(
   }
 }
 
-pub proof fn witnesses_change_no_pace(relay: Relay, altered: Relay, runner_id: Text?) {
-  require relay.differs_only_in_witnesses(altered)
+pub proof fn witnesses_change_no_pace(race: Race, altered: Race, runner_id: Text?) {
+  require race.differs_only_in_witnesses(altered)
 
-  claim pace_of(relay, runner_id) == pace_of(altered, runner_id)
+  claim pace_of(race, runner_id) == pace_of(altered, runner_id)
 
   if runner_id is some(id) {
-    witnesses_change_no_effort(relay.legs.size, relay.legs, relay.handoffs, altered.handoffs, id)
+    witnesses_change_no_effort(race.legs.size, race.legs, race.handoffs, altered.handoffs, id)
   }
 }
 

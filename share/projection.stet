@@ -1,45 +1,45 @@
 // Works out a time for every exchange, from the handoffs that have been recorded.
-import ../share/units
+import ./units
 import ./paces
-import ./relay { Relay }
+import ./race { Race }
 
 type LegTime = Duration where it >= 1s
 
 // Returns one time for the start, and one for the end of each leg.
-pub fn exchange_times(relay: Relay) -> List<Moment> {
-  spec recorded = relay.handoffs.recorded
-  claim result.size == relay.legs.size + 1
-  claim if recorded.size == 0 { result[0] == relay.plan.starts_at }
+pub fn exchange_times(race: Race) -> List<Moment> {
+  spec recorded = race.handoffs.recorded
+  claim result.size == race.legs.size + 1
+  claim if recorded.size == 0 { result[0] == race.plan.starts_at }
   claim every at in 0..result.size {
     if recorded.get(at) is some(handoff) { result[at] == handoff.standing.time }
   }
 
   // Past the furthest recorded handoff, each leg takes its own length at its own runner's pace.
-  claim every at, leg in relay.legs {
+  claim every at, leg in race.legs {
     (any exchange, _ in recorded { exchange > at })
-      or result[at + 1] == result[at] + paces.expected_time(relay, leg)
+      or result[at + 1] == result[at] + paces.expected_time(race, leg)
   }
 
-  claim every at in 0..relay.legs.size { result[at] <= result[at + 1] }
+  claim every at in 0..race.legs.size { result[at] <= result[at + 1] }
 
-  project(relay.plan.starts_at, leg_times_of(relay), recorded_times_of(relay))
+  project(race.plan.starts_at, leg_times_of(race), recorded_times_of(race))
 }
 
-fn leg_times_of(relay: Relay) -> List<LegTime> {
-  claim result.size == relay.legs.size
-  claim every at, leg in relay.legs { result[at] == paces.expected_time(relay, leg) }
+fn leg_times_of(race: Race) -> List<LegTime> {
+  claim result.size == race.legs.size
+  claim every at, leg in race.legs { result[at] == paces.expected_time(race, leg) }
 
-  relay.legs.map(leg => {
-    units.time_to_run(leg.distance, paces.estimate(relay, leg.runner_id).per_unit)
+  race.legs.map(leg => {
+    units.time_to_run(leg.distance, paces.estimate(race, leg.runner_id).per_unit)
   })
 }
 
 // There's one for each exchange. The projection gets only these, so it can't depend on a witness.
-fn recorded_times_of(relay: Relay) -> List<Moment?> {
-  claim result.size == relay.legs.size + 1
-  claim every at, time in result { time == relay.handoffs.time_at(at) }
+fn recorded_times_of(race: Race) -> List<Moment?> {
+  claim result.size == race.legs.size + 1
+  claim every at, time in result { time == race.handoffs.time_at(at) }
 
-  List.filled_by(relay.legs.size + 1, at => relay.handoffs.time_at(at))
+  List.filled_by(race.legs.size + 1, at => race.handoffs.time_at(at))
 }
 
 fn project(planned_start: Moment, leg_times: [LegTime], recorded: [Moment?]) -> List<Moment> {
@@ -117,18 +117,18 @@ fn total_seconds(leg_times: [LegTime]) -> Size { leg_times.sum(it => it.seconds(
 
 // ## What's proved
 
-pub proof fn witnesses_change_no_time(relay: Relay, altered: Relay) {
-  require relay.differs_only_in_witnesses(altered)
-  require exchange_times(relay) returns _ and exchange_times(altered) returns _
+pub proof fn witnesses_change_no_time(race: Race, altered: Race) {
+  require race.differs_only_in_witnesses(altered)
+  require exchange_times(race) returns _ and exchange_times(altered) returns _
 
-  claim exchange_times(relay) == exchange_times(altered)
+  claim exchange_times(race) == exchange_times(altered)
 
-  prove every leg in relay.legs {
-    paces.expected_time(relay, leg) == paces.expected_time(altered, leg)
+  prove every leg in race.legs {
+    paces.expected_time(race, leg) == paces.expected_time(altered, leg)
   } by {
-    paces.witnesses_change_no_pace(relay, altered, leg.runner_id)
+    paces.witnesses_change_no_pace(race, altered, leg.runner_id)
   }
 
-  prove leg_times_of(relay) == leg_times_of(altered)
-  prove recorded_times_of(relay) == recorded_times_of(altered)
+  prove leg_times_of(race) == leg_times_of(altered)
+  prove recorded_times_of(race) == recorded_times_of(altered)
 }
