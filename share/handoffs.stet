@@ -1,4 +1,5 @@
 // The handoffs that a relay has recorded. Exchange 0 is the start, and exchange n ends leg n.
+import json { Json }
 import server/store
 
 pub data Report { time: Moment, teammate_id: Text, name: Text }
@@ -20,6 +21,7 @@ pub type Handoffs { pub readonly recorded: Map<Size, Handoff> = Map() }
   }
 
 pub Handoffs is store.Row
+pub Handoffs is Json
 
 pub fn Handoffs.new() -> Handoffs { Handoffs {} }
 

@@ -21,6 +21,9 @@ pub type Place = Text where it.char_count() <= 100, "Keep the place to 100 chara
 // `place` is where the leg ends, and may be blank.
 pub data Leg { id: Text, place: Place, distance: Distance, runner_id: Text? }
 
+// An exchange goes by its leg and not its number, since the captain may just have moved the legs.
+pub type Spot = start | end_of(Text)
+
 pub data Runner { id: Text, name: Name, pace: Pace? }
 
 pub data Race { plan: Plan, team: List<Runner>, legs: List<Leg>, handoffs: Handoffs }

@@ -1,6 +1,8 @@
 // Who may see and do what. Queries and mutations get their relays from these functions, and don't
 // test the user themselves.
 import calls
+import codec
+import sha256
 import server/backend { User }
 import server/private_rows
 import ../share/board { Board }
@@ -14,6 +16,14 @@ pub fn is_captain(user: User, relay: Relay) -> Bool { relay.captain_account_id =
 
 pub fn check_is_captain(user: User, relay: Relay) {
   if not is_captain(user, relay) { fail calls.forbidden("Only the captain can do that.") }
+}
+
+// This tells accounts apart, and says nothing else about them, so it can be left on a phone.
+pub fn account_key(user: User) -> Text { codec.hex(sha256.sha256(user.id)) }
+
+// A tab that was left open may still have one account's reports after another has signed in.
+pub fn check_is_witness(user: User, witness_key: Str) {
+  if witness_key != account_key(user) { fail calls.refusal(:signed_out) }
 }
 
 pub fn own_entry(user: User, relay: Relay) -> Teammate {

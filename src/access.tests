@@ -10,7 +10,8 @@ import ./invitations
 import ./main { play }
 import ./people { invited }
 import ./relays { Details, details_at }
-import ./reports { Spot, seen_once, today }
+import ../share/race { Spot }
+import ./reports { seen_once, today }
 import ./team { Crew, not_on_team, only_captain, refusal, seat }
 import ./boards
 
@@ -123,6 +124,7 @@ pub fn try_as_teammate(crew: Crew, person: TestClient) -> List<Text> {
   id = crew.id
   [
     refusal(person, Server.boards.for_team(id)),
+    refusal(person, Server.boards.copy_of(id)),
     refusal(person, Server.boards.family_code(id)),
     refusal(person, Server.team.roster(id)),
     refusal(

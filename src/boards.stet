@@ -3,29 +3,27 @@ import server/backend { Tx, User }
 import ../share/board { Board }
 import ../share/board_claims
 import ../share/race_board { board_of }
+import ../share/team_board { TeamBoard, TeamCopy }
 import ./access
 import ./relay { Relay }
-import ./reports { Record, Spot }
 import ./state { State }
 
-// What a teammate needs in order to report at an exchange, and what has been reported there.
-pub data ExchangeLog { spot: Spot, record: Record? }
+// A teammate's phone keeps this, and works out their board from it.
+export query copy_of(user: User, db: State, id: Text) -> TeamCopy {
+  claim if succeeds {
+    db.saved(id) is some(saved) and identical(result.race, saved.race())
+  }
 
-// `logs` has an item for each exchange, in order.
-pub data TeamBoard { board: Board, logs: List<ExchangeLog>, my_name: Text, is_captain: Bool }
+  team_copy(user, access.relay_for(db, user, id, :teammate))
+}
 
+// A page that was loaded before phones kept their boards still asks for this.
 export query for_team(user: User, db: State, id: Text) -> TeamBoard {
   claim if succeeds {
     db.saved(id) is some(saved) and board_claims.is_board_of(saved.race(), result.board)
   }
 
-  relay = access.relay_for(db, user, id, :teammate)
-  TeamBoard {
-    board: board_of(relay.race()),
-    logs: List.filled_by(relay.legs.size + 1, exchange => log_at(relay, exchange)),
-    my_name: access.own_entry(user, relay).name,
-    is_captain: access.is_captain(user, relay),
-  }
+  TeamBoard(team_copy(user, access.relay_for(db, user, id, :teammate)))
 }
 
 export query for_family(db: State, code: Text) -> Board by anyone {
@@ -49,10 +47,14 @@ export mutation replace_family_link(user: User, edit db: State, edit tx: Tx, id:
   db.save(id, relay)
 }
 
-fn log_at(relay: Relay, exchange: Size) -> ExchangeLog {
-  ExchangeLog {
-    spot: if exchange == 0 { :start } else { :end_of(relay.legs[exchange - 1].id) },
-    record: relay.handoffs.recorded.get(exchange).map(handoff => Record(handoff)),
+fn team_copy(user: User, relay: Relay) -> TeamCopy {
+  me = access.own_entry(user, relay)
+  TeamCopy {
+    race: relay.race(),
+    account_key: access.account_key(user),
+    my_id: me.id,
+    my_name: me.name,
+    is_captain: access.is_captain(user, relay),
   }
 }
 

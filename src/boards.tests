@@ -1,10 +1,12 @@
 import server/scenarios { anonymous }
+import ./account { signed_in }
 import ./course { crew_with_course }
 import ./invitations
 import ./main { play }
 import ./projection { leg_to, sample_relay }
 import ./reports { today }
 import ./team { refusal }
+import ./people
 
 test "rest runs from the end of a runner's last leg until they have to be ready" {
   legs = board_of(sample_relay([(0, "06:00"), (1, "06:42")]).race()).legs
@@ -44,6 +46,18 @@ test "the family link shows the team's board until it's replaced, and does nothi
     for wrong_code in [code, crew.code, crew.id, ""] {
       expect refusal(anonymous(), Server.boards.for_family(wrong_code))
         == "That link no longer works. Ask someone on the team for a new one."
+    }
+  })
+}
+
+test "a teammate's copy has no link's code, and nobody's account" with scenarios {
+  play(() => {
+    crew = crew_with_course().0
+    sent = crew.bo.post_call(Server.boards.copy_of(crew.id)).body
+    accounts = signed_in("admin").send(Server.people.list()).map(it => it.id)
+    expect sent.contains("Quarry") and accounts.size == 3
+    for secret in accounts + [crew.code, crew.ann.send(Server.boards.family_code(crew.id))] {
+      expect not sent.contains(secret)
     }
   })
 }

@@ -10,7 +10,8 @@ import ./boards
 import ./course
 import ./main { play }
 import ./relays { Details, details_at }
-import ./reports { Spot, seen_once, today }
+import ../share/race { Spot }
+import ./reports { seen_once, today }
 import ./team { Crew }
 
 with scenarios

@@ -10,8 +10,9 @@ import ./course { LegDetails }
 import ./main { play }
 import ../share/race { LeadMinutes }
 import ./relays { Details, details_at }
-import ./reports { Record, Sighting }
+import ../share/team_board { Record, Sighting }
 import ./team { Crew, new_crew, refusal }
+import ./reports
 
 table Person | label: Str {
   ann        | "Ann"

@@ -4,28 +4,17 @@ import server/backend { Tx, User }
 import ../share/exchanges
 import ./access
 import ./course
-import ../share/handoffs { Handoff, OutOfOrder, Report }
+import ../share/handoffs { OutOfOrder, Report }
+import ../share/race { Spot }
+import ../share/team_board { Record, Sighting }
 import ./relay { clocks_of, max_later_reports, Relay }
 import ./rules
-import ./state { State }
+import ./state { Receipt, State }
 
-// An exchange goes by its leg and not its number, since the captain may just have moved the legs.
-pub type Spot = start | end_of(Text)
+pub type ReportId = Text where 1 <= it.size <= 64
 
-pub data Sighting { time: Moment, name: Text }
-
-// All that has been reported at one exchange.
-pub data Record { standing: Sighting, is_corrected: Bool, later: List<Sighting> }
-
-fn Sighting.new(report: Report) -> Sighting { Sighting { time: report.time, name: report.name } }
-
-pub fn Record.new(handoff: Handoff) -> Record {
-  Record {
-    standing: Sighting(handoff.standing),
-    is_corrected: handoff.is_corrected,
-    later: handoff.later.map(it => Sighting(it)),
-  }
-}
+// A phone sends this with every try at one report, which then counts only once, and only as theirs.
+pub data Stamp { report_id: ReportId, account_key: Text }
 
 // Returns the report that stands instead, if someone got there first.
 export mutation report(
@@ -35,10 +24,16 @@ export mutation report(
   id: Text,
   spot: Spot,
   time: Moment,
+  stamp: Stamp? = none,
 ) -> Sighting? {
+  if stamp is some(sent) { access.check_is_witness(user, sent.account_key) }
   var relay = access.relay_for(db, user, id, :teammate)
+  first = standing_at(relay, spot)
+  if stamp is some(sent) and db.receipts.get((id, user.id, sent.report_id)) is some(receipt) {
+    return if receipt.was_first { none } else { first }
+  }
+
   exchange = exchange_at(relay, spot)
-  first = relay.handoffs.recorded.get(exchange).map(it => Sighting(it.standing))
   if first is not none and relay.handoffs.later_count() >= max_later_reports {
     fail calls.invalid(
       "This has already been reported, and the captain has too many other times to check."
@@ -53,6 +48,10 @@ export mutation report(
   prove rules.settles_nothing(user.id, was, relay.handoffs)
   prove rules.new_reports_are_own(user.id, was, relay.handoffs)
   db.save_handoff(id, relay, exchange)
+  if stamp is some(sent) {
+    db.add_receipt(id, user.id, sent.report_id, Receipt { was_first: first is none })
+  }
+
   first
 }
 
@@ -94,6 +93,11 @@ fn exchange_at(relay: Relay, spot: Spot) -> Size {
     :start => 0
     :end_of(leg_id) => course.position_of(relay, leg_id) + 1
   }
+}
+
+fn standing_at(relay: Relay, spot: Spot) -> Sighting? {
+  exchange = exchange_at(relay, spot) catch _ { return none }
+  relay.handoffs.recorded.get(exchange).map(it => Sighting(it.standing))
 }
 
 fn exchange_as_seen(relay: Relay, spot: Spot, seen: Seen<Record>) -> Size {

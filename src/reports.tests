@@ -1,6 +1,7 @@
 import tasks
 import time
-import server/scenarios { TestClient, kill, start }
+import server/scenarios { TestClient, kill, start, wait }
+import ./account { signed_in }
 import ./boards
 import ./course { crew_with_course }
 import ./invitations
@@ -156,5 +157,76 @@ test "a report is saved once, even if the server crashes or its disk fails" {
     expect same_call.send(reporting) is none
     expect crew.ann.send(Server.boards.for_team(crew.id)).logs[0].record
       == seen_once("06:00", "Bo").value
+  })
+}
+
+fn stamp_of(person: TestClient, id: Str, report_id: ReportId) -> Stamp {
+  Stamp { report_id, account_key: person.send(Server.boards.copy_of(id)).account_key }
+}
+
+fn start_record(crew: Crew) -> Record? {
+  crew.ann.send(Server.boards.for_team(crew.id)).logs[0].record
+}
+
+test "a stamped report counts once, however late it's sent again, and whatever became of it" {
+  play(() => {
+    crew = crew_with_course().0
+    Crew { id, ann, bo, .. } = crew
+    reporting = Server.reports.report(id, :start, today("06:00"), stamp_of(bo, id, "one"))
+    expect bo.send(reporting) is none and bo.send(reporting) is none
+    expect start_record(crew) == seen_once("06:00", "Bo").value
+
+    ann.send(Server.reports.remove(id, :start, seen_once("06:00", "Bo")))
+    kill()
+    start([])
+    wait(72h)
+    expect signed_in("Bo").send(reporting) is none
+    expect signed_in("Ann").send(Server.boards.for_team(id)).logs[0].record is none
+  })
+}
+
+test "a later report that's sent again is told whose stands, and isn't asked about twice" {
+  play(() => {
+    crew = crew_with_course().0
+    Crew { id, ann, bo, .. } = crew
+
+    // Ann's id is the same as Bo's, which doesn't make them the same report.
+    _ = ann.send(Server.reports.report(id, :start, today("06:00"), stamp_of(ann, id, "one")))
+    reporting = Server.reports.report(id, :start, today("06:10"), stamp_of(bo, id, "one"))
+    for _ in 0..2 {
+      expect bo.send(reporting) == Sighting { time: today("06:00"), name: "Ann" }
+    }
+
+    record = start_record(crew) else panic("it was just reported")
+    expect record.later == [Sighting { time: today("06:10"), name: "Bo" }]
+    ann.send(Server.reports.correct(id, :start, Seen.of(record), today("06:01")))
+    expect bo.send(reporting) == Sighting { time: today("06:01"), name: "Ann" }
+    expect start_record(crew)?.later.size == 0
+  })
+}
+
+test "a stamped report that two tabs send at once counts once" {
+  play(() => {
+    crew = crew_with_course().0
+    stamp = stamp_of(crew.bo, crew.id, "one")
+    reporting = Server.reports.report(crew.id, :start, today("06:00"), stamp)
+    simulate(only: [], () => {
+      expect tasks.map_index(2, _ => crew.bo.send(reporting)) == [none, none]
+      expect start_record(crew) == seen_once("06:00", "Bo").value
+    })
+  })
+}
+
+test "a stamped report isn't taken from another account, and a refusal doesn't use it up" {
+  play(() => {
+    (crew, legs) = crew_with_course()
+    Crew { id, ann, bo, .. } = crew
+    reporting = Server.reports.report(id, :start, today("07:00"), stamp_of(bo, id, "one"))
+    expect ann.send(reporting) fails e and e.kind is :signed_out
+
+    _ = ann.send(Server.reports.report(id, :end_of(legs[0]), today("06:30")))
+    expect refusal(bo, reporting).starts_with("This has to be before exchange 1")
+    ann.send(Server.reports.remove(id, :end_of(legs[0]), seen_once("06:30", "Ann")))
+    expect bo.send(reporting) is none and start_record(crew) == seen_once("07:00", "Bo").value
   })
 }

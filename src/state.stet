@@ -30,6 +30,9 @@ pub RelayIndexes is store.Indexes<Text, Private<Relay>> {
   }
 }
 
+// This says that a report has arrived, even if its handoff has since been removed.
+pub data Receipt { was_first: Bool }
+
 pub type State {
   // By user id. Show these to others, and not email addresses.
   pub names: store.Table<Text, UserName> = store.Table(),
@@ -38,6 +41,10 @@ pub type State {
   // Only the four methods below can change the table.
   pub readonly relays: store.Table<Text, Private<Relay>, store.InMemory, RelayIndexes> =
     store.Table(),
+
+  // By the ids of the relay, the witness's account and the report. A phone may send a report again
+  // at any time, so these last as long as their relay.
+  pub readonly receipts: store.Table<(Text, Text, Text), Receipt> = store.Table(),
 }
 
 pub fn State.add(edit self, id: Str, take relay: Relay) { @relays.insert(id, Private(id, relay)) }
@@ -56,7 +63,15 @@ pub fn State.save_handoff(edit self, id: Str, take relay: Relay, exchange: Size)
   @relays.put(id, Private(id, relay))
 }
 
-pub fn State.delete(edit self, id: Str) { @relays.remove(id) }
+pub fn State.delete(edit self, id: Str) {
+  @relays.remove(id)
+  _ = @receipts.remove_range(:under(id))
+}
+
+// This panics if the report has one already, and so nothing is saved.
+pub fn State.add_receipt(edit self, id: Str, account_id: Str, report_id: Str, receipt: Receipt) {
+  @receipts.insert((id, account_id, report_id), receipt)
+}
 
 pub fn State.relay_count(self, account_id: Str) -> Int {
   @relays.count_by(it => it.member, account_id)
@@ -94,7 +109,7 @@ pub State is saved_state.Stored {
   // nothing is saved. That handoffs rise in time is a rule of their type, in handoffs.stet.
   fn rules(before: State, after: State, edit tx: saved_state.Tx) {
     // A new table won't compile until it's listed here. Give it a rule, or write `name: _`.
-    State { names, relays } = after
+    State { names, relays, receipts } = after
 
     only_own_name = names.all_changes(before.names, (member_id, _, _) => member_id == tx.user_id)
     tx.guard_rule(
@@ -182,6 +197,12 @@ pub State is saved_state.Stored {
 
     most_relays = max(max_relays_per_account, before.relay_count(tx.user_id))
     tx.guard_rule("nobody joins too many relays", after.relay_count(tx.user_id) <= most_relays)
+
+    receipts_stay = receipts.all_changes(before.receipts, (key, old_row, new_row) => {
+      if old_row is none { key.1 == tx.user_id } else { new_row is none and not relays.has(key.0) }
+    })
+
+    tx.guard_rule("a receipt is its witness's, and lasts as long as its relay", receipts_stay)
 
     // The rules above would skip a row that they couldn't read.
     is_readable = relays.all_changes(before.relays, (id, _, row) => row is none or row?.owner == id)

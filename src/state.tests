@@ -249,3 +249,20 @@ test "a relay's row is owned by that relay" {
   stored = Private("another", sample_relay())
   expect not is_allowed("ann", current => current.relays.put("race", stored))
 }
+
+test "a receipt is its witness's, and lasts as long as its relay" {
+  receipt = Receipt { was_first: true }
+  user = each("ann", "bo")
+  expect is_allowed(user, current => current.add_receipt("race", "bo", "one", receipt))
+    == (user == "bo")
+
+  var before = State {}
+  before.add("race", sample_relay())
+  for id in ["race", "race2"] { before.add_receipt(id, "bo", "one", receipt) }
+  is_deleted = each(true, false)
+  var after = copy before, tx = saved_state.fake_tx("ann", today("09:00"), 0)
+  if is_deleted { after.delete("race") } else { after.receipts.remove(("race", "bo", "one")) }
+  saved_state.run_rules(before, after, edit tx)
+  expect (tx.broken_rule is none) == is_deleted
+  expect after.receipts.all().keys() == [("race2", "bo", "one")]
+}

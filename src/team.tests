@@ -8,7 +8,8 @@ import ./course
 import ./invitations
 import ./main { play }
 import ./relays { details_at }
-import ./reports { Record, Sighting, seen_once, today }
+import ../share/team_board { Record, Sighting }
+import ./reports { seen_once, today }
 import ./state { relay_with_names }
 
 with scenarios

@@ -2,7 +2,7 @@
 import locale
 import extra/data_table
 import ../../share/board { Board, BoardLeg, Exchange }
-import ../../src/boards { TeamBoard }
+import ../../share/team_board { TeamBoard }
 import ./cells { column, Runner, TwoLines, whole_table }
 import ./clock
 import ./handoff_dialog { Opened }

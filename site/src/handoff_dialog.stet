@@ -4,10 +4,12 @@ import locale
 import widgets/dialog
 import widgets/toasts
 import ../../share/board { Board, Exchange }
-import ../../src/boards { TeamBoard }
-import ../../src/reports { Record, Sighting, Spot }
+import ../../share/team_board { TeamBoard }
+import ../../share/race { Spot }
+import ../../share/team_board { Record, Sighting }
 import ./time_form { TimeForm }
 import ./wording
+import ../../src/reports
 
 // This is settled as the dialog opens, so a report never turns into a correction because someone
 // else's has just arrived, or a correction into a report.

@@ -2,7 +2,7 @@
 import icons { Icon }
 import ../../share/board { Exchange }
 import ../../share/exchanges
-import ../../src/boards { TeamBoard }
+import ../../share/team_board { TeamBoard }
 import ./clock
 import ./handoff_dialog { Opened, sighting }
 import ./wording

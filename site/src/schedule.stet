@@ -1,7 +1,7 @@
 // The board's tables, one to a tab.
 import widgets/tabs
 import ../../share/board { Board, Exchange }
-import ../../src/boards { TeamBoard }
+import ../../share/team_board { TeamBoard }
 import ./exchange_tables { PassedTable, UpcomingTable }
 import ./handoff_dialog { Opened }
 import ./runner_table { RunnerTable }

@@ -1,0 +1,51 @@
+// The board as a teammate sees it, and the copy of a relay that it's made from.
+import ./board { Board }
+import ./board_claims
+import ./handoffs { Handoff, Report }
+import ./race { Race, Spot }
+import ./race_board { board_of }
+
+// What a teammate is sent. The other fields are about them.
+pub data TeamCopy { race: Race, account_key: Text, my_id: Text, my_name: Text, is_captain: Bool }
+
+pub data Sighting { time: Moment, name: Text }
+
+// All that has been reported at one exchange.
+pub data Record { standing: Sighting, is_corrected: Bool, later: List<Sighting> }
+
+pub fn Sighting.new(report: Report) -> Sighting {
+  Sighting { time: report.time, name: report.name }
+}
+
+pub fn Record.new(handoff: Handoff) -> Record {
+  Record {
+    standing: Sighting(handoff.standing),
+    is_corrected: handoff.is_corrected,
+    later: handoff.later.map(it => Sighting(it)),
+  }
+}
+
+// What a teammate needs in order to report at an exchange, and what has been reported there.
+pub data ExchangeLog { spot: Spot, record: Record? }
+
+// `logs` has an item for each exchange, in order.
+pub data TeamBoard { board: Board, logs: List<ExchangeLog>, my_name: Text, is_captain: Bool }
+
+pub fn TeamBoard.new(kept: TeamCopy) -> TeamBoard {
+  claim board_claims.is_board_of(kept.race, result.board)
+
+  TeamBoard {
+    board: board_of(kept.race),
+    logs: List.filled_by(kept.race.legs.size + 1, exchange => log_at(kept.race, exchange)),
+    my_name: kept.my_name,
+    is_captain: kept.is_captain,
+  }
+}
+
+fn log_at(race: Race, exchange: Size) -> ExchangeLog {
+  handoff: read Handoff? = race.handoffs.recorded.get(exchange)
+  ExchangeLog {
+    spot: if exchange == 0 { :start } else { :end_of(race.legs[exchange - 1].id) },
+    record: handoff.map(it => Record(it)),
+  }
+}
