@@ -53,7 +53,7 @@ There are none.
 - Before a report or a correction is sent, the form warns if the time since the nearest earlier recorded handoff, or else the planned start, is under 60% or over 150% of what those legs should take at the board's paces. It can still be sent. The form shows a pace only if the previous handoff is recorded, and otherwise the warning says how long the legs should take. The start gets no warning.
 - The big Record button is held back for the first quarter of a leg, so that a second witness doesn't record the following exchange. The table's buttons stay.
 - If a later exchange is due nearer to now than the big button's, there's a second Record button for the nearest, with or without a signal. A tie goes to the earlier exchange. "Now" is the minute that the clock shows.
-- A length of time or a distance never breaks between its figure and its unit.
+- The form's warning never breaks a line between a figure and its unit.
 - Sharing out skips a leg that leads up to a recorded handoff. It takes no turn, and isn't counted as needing a runner.
 - The captain can still change the length or the runner of a leg that has been run, and paces follow.
 - Times are shown in the race's zone, wherever the reader is. If their browser doesn't know that zone, the board and the handoff form are in UTC, and say so.

@@ -109,3 +109,18 @@ test "whatever is recorded, every report and correction warns just outside 60% t
     }
   })
 }
+
+test "on a phone of any width, the warning keeps a figure with its unit" {
+  set_time_limit(2m)
+  play(() => {
+    crew = race_at_noon([(0, "08:00")])
+    tab = crew.bo.open_tab("/relays/{crew.id}")
+    tab.click("Report the finish")
+    figure = css("dialog .figure", text: "2 h 30 min.")
+    one_line = tab.bounding_box(figure).height
+    for width in 320..=440 by 10 {
+      tab.resize(width, 740)
+      expect tab.bounding_box(figure).height == one_line
+    }
+  })
+}

@@ -100,8 +100,10 @@ view PaceCheck(board: Board, leg: BoardLeg, chosen: Moment) {
   is_likely = is_close(pace, leg.pace.per_unit)
 
   <p class="alert" class.warning={not is_likely}>
-    "That's {wording.pace(pace, board.unit)} for leg {leg.number}."
-    if not is_likely { " {question}" }
+    <span>
+      "That's " <span class="figure">{wording.pace(pace, board.unit)}</span> " for leg {leg.number}."
+      if not is_likely { " {question}" }
+    </span>
   </p>
 }
 
@@ -119,7 +121,11 @@ view GapCheck(board: Board, exchange: Exchange, chosen: Moment) {
   since = last_seen.map(it => wording.place(board, it)) else "the planned start"
 
   <p class="alert warning">
-    "{subject} since {since} should take {wording.span(expected)}. {question}"
+    <span>
+      "{subject} since {since} should take "
+      <span class="figure">"{wording.span(expected)}."</span>
+      " {question}"
+    </span>
   </p>
 }
 
