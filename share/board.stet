@@ -72,6 +72,12 @@ pub fn Board.next_exchange(self) -> Exchange? {
   @exchanges().first_where(it => it.source is :projected)
 }
 
+// Of the exchanges still to come, the one that's due nearest to the minute that a clock shows.
+pub fn Board.nearest_exchange(self, now: Moment) -> Exchange? {
+  minute = now.round_down(1m)
+  @exchanges().filter(it => it.source is :projected).min_by(it => (it.time - minute).abs())
+}
+
 pub fn Board.legs_of(self, runner: Str) -> List<BoardLeg> {
   @legs.filter(leg => leg.runner == runner)
 }

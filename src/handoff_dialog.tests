@@ -13,6 +13,7 @@ import ./relays { Details, details_at }
 import ../share/race { Spot }
 import ./reports { seen_once, today }
 import ./team { Crew }
+import ./van { at, new_van, record_buttons, wait_until }
 
 with scenarios
 with test_tabs
@@ -41,6 +42,31 @@ test "a handoff keeps the time of the tap through an outage, and isn't followed 
     expect tab.is_visible("Recorded: Ann to Bo") and not tab.is_visible("Record: Bo to Cy")
     wait(8m)
     expect tab.is_visible("Record: Bo to Cy")
+  })
+}
+
+test "a second Record button is for the nearest exchange, and a tie goes to the earlier" {
+  play(() => {
+    van = new_van()
+    tab = van.board(van.cy)
+    for (clock, second) in [
+      ("09:25:55", ""),
+      ("09:26:05", "Bo to Cy"),
+      ("10:10:55", "Bo to Cy"),
+      ("10:11:05", "Cy to Ann"),
+      ("14:00:00", "Ann finishes"),
+    ] {
+      wait_until(clock)
+      expect record_buttons(tab)
+        == ["Ann to Bo", second].filter(it => it != "").map(it => "Record: {it}")
+    }
+
+    expect tab.is_visible("Or, if you're at the finish (End):")
+    tab.click("Record: Ann finishes")
+    tab.click("Send time")
+    logs = van.ann.send(Server.boards.for_team(van.id)).logs
+    expect logs[4].record?.standing.time.round_down(1m) == at("14:00") and logs[1].record is none
+    expect record_buttons(tab) == []
   })
 }
 

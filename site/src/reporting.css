@@ -2,3 +2,5 @@
 .record, .just-recorded { min-height: 3.25rem; font-size: 1.1rem; font-weight: 650 }
 .record { width: 100%; height: auto; white-space: normal }
 .just-recorded { display: flex; gap: 0.5rem; align-items: center; justify-content: center; margin: 0; border-radius: var(--radius); background: var(--success-soft); color: var(--success) }
+.nearest { display: grid; gap: 0.4rem }
+.nearest > p { margin: 0 }

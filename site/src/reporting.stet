@@ -19,11 +19,29 @@ pub view NextHandoffButton(team_board: TeamBoard, on.open: Opened) {
       <Icon name={icons.check}/>"Recorded: {wording.handoff(board, leg.from.number)}"
     </p>
   } else {
-    opened = Opened { spot: team_board.logs[next.number].spot, purpose: :report }
-    <button class="primary record" on.click={on.open(opened)}>
-      <Icon name={icons.timer}/>"Record: {wording.handoff(board, next.number)}"
-    </button>
+    <RecordButton
+      team_board={team_board}
+      number={next.number}
+      class="primary"
+      on.open={on.open(value)}
+    />
   }
+
+  // An old board leaves the first button on an exchange that the team has long passed.
+  if board.nearest_exchange(clock.now) is some(nearest) and nearest.number > next.number {
+    <div class="nearest">
+      <p class="muted">"Or, if you're at {wording.place(board, nearest)}:"</p>
+      <RecordButton team_board={team_board} number={nearest.number} on.open={on.open(value)}/>
+    </div>
+  }
+}
+
+view RecordButton(team_board: TeamBoard, number: Int, on.open: Opened, ...button) {
+  log = team_board.logs.get(number) else return
+
+  <button class="record" on.click={on.open(Opened { spot: log.spot, purpose: :report })} ...>
+    <Icon name={icons.timer}/>"Record: {wording.handoff(team_board.board, number)}"
+  </button>
 }
 
 pub view ExchangeButton(team_board: TeamBoard, exchange: Exchange, on.open: Opened) {

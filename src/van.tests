@@ -1,0 +1,33 @@
+// The race that the tests with no signal share. Its legs are Ann's 6 miles, Bo's 5, Cy's 4 and
+// Ann's 3. It began at 8:00, so the exchanges are due at 9:00, 9:50 and 10:30, and the finish at 11.
+import test_tabs { BrowserTab, css }
+import server/scenarios { TestClient, wait }
+import ./account { joined }
+import ./course
+import ./invitations
+import ./relays { details_at }
+import ./reports { today }
+
+pub data Van { id: Text, ann: TestClient, bo: TestClient, cy: TestClient }
+
+// A scene starts at 9:00 UTC, which is 8:00 on this race's clocks.
+pub fn at(clock: Str) -> Moment { today(clock) + 1h }
+
+pub fn wait_until(clock: Str) { wait(at(clock) - Clock.now()) }
+
+// Returns at 8:20.
+pub fn new_van() -> Van {
+  (ann, bo, cy) = (joined("Ann"), joined("Bo"), joined("Cy"))
+  id = ann.send(Server.relays.create(details_at(8, "Atlantic/Cape_Verde")))
+  code = ann.send(Server.invitations.link_code(id))
+  _ = bo.send(Server.invitations.accept(code, :unlisted("Bo")))
+  _ = cy.send(Server.invitations.accept(code, :unlisted("Cy")))
+  ann.send(Server.course.paste_legs(id, "Mill, 6, Ann\nFarm, 5, Bo\nInn, 4, Cy\nEnd, 3, Ann"))
+  _ = ann.send(Server.reports.report(id, :start, at("08:00")))
+  wait_until("08:20")
+  Van { id, ann, bo, cy }
+}
+
+pub fn Van.board(self, person: TestClient) -> BrowserTab { person.open_tab("/relays/{@id}") }
+
+pub fn record_buttons(tab: BrowserTab) -> List<Text> { tab.texts(css("button.record")) }
