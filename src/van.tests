@@ -1,5 +1,7 @@
 // The race that the tests with no signal share. Its legs are Ann's 6 miles, Bo's 5, Cy's 4 and
-// Ann's 3. It began at 8:00, so the exchanges are due at 9:00, 9:50 and 10:30, and the finish at 11.
+// Ann's 3. It began at 8:00, so the exchanges are due at 9:00, 9:50 and 10:30, and the finish
+// at 11.
+import test_server
 import test_tabs { BrowserTab, css }
 import server/scenarios { TestClient, wait }
 import ./account { joined }
@@ -31,3 +33,20 @@ pub fn new_van() -> Van {
 pub fn Van.board(self, person: TestClient) -> BrowserTab { person.open_tab("/relays/{@id}") }
 
 pub fn record_buttons(tab: BrowserTab) -> List<Text> { tab.texts(css("button.record")) }
+
+// Bo opens the board, and then loses his signal.
+pub fn Van.bo_with_no_signal(self) -> BrowserTab {
+  tab = @board(@bo)
+  wait(1s)
+  tab.set_network(:offline)
+  tab
+}
+
+pub fn finish(tab: BrowserTab) -> Text { tab.texts(css(".captions p:last-child b")).join("") }
+
+pub fn says(tab: BrowserTab, text: Str) -> Bool { tab.has_text(css("body"), text) }
+
+// The phone thinks that it has a network, but no call gets through.
+pub fn weaken_signal(tab: BrowserTab) {
+  tab.set_network(:lost_request(test_server.every_time), only: "/_calls/")
+}

@@ -10,24 +10,14 @@ import ./join_screen
 import ./layout { Layout }
 import ./my_legs_screen
 import ./people_screen
+import ./refusal { Refusal }
 import ./reset_screens
 import ./settings_screen
 import ./team_screen
-import ./welcome { Welcome }
 
-// The page's settings, which an ordinary app leaves as they are.
-const config = site.Config {}
+// A service worker keeps the page itself, so that it opens with no signal.
+const config = site.Config { offline: site.Offline {} }
 
 // This takes a screen's place if there's no such address, or if a query that the screen awaits is
 // refused.
-view ErrorPage(error: CallError) at else in Layout {
-  // If a session has just ended, the layout is already offering a sign-in.
-  if error.kind is :signed_out and not Server.session_ended {
-    <Welcome/>
-  } else {
-    <div class="stack refusal">
-      <h1>{error.message}</h1>
-      <a class="button" href="/">"Go to the front page"</a>
-    </div>
-  }
-}
+view ErrorPage(error: CallError) at else in Layout { <Refusal error={error}/> }

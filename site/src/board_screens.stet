@@ -2,8 +2,10 @@
 import icons { Icon }
 import locale
 import ../../share/board { Board, total_distance }
+import ../../share/team_board { TeamBoard }
 import ../../src/boards
 import ./handoff_dialog { HandoffDialog, Opened }
+import ./kept_boards { kept_board }
 import ./layout { Brand, Layout }
 import ./my_legs_screen { MyNextLeg }
 import ./relay_layout { RelayLayout }
@@ -14,30 +16,38 @@ import ./warnings { Warnings }
 import ./wording
 
 view TeamBoardScreen(id: Text) at "/relays/{id}" in RelayLayout {
-  live team_board = await Server.boards.for_team(id)
-  live board = @team_board.board
+  live own = kept_board(id)
+  live shown = @own.kept.map(kept => TeamBoard(kept.team_copy))
   var opened: Opened? = none
 
-  <Heading board={@board}/>
-  if @board.legs.is_empty() {
+  team_board = @shown else return
+  board = team_board.board
+
+  <Heading board={board}/>
+  if board.legs.is_empty() {
     <NoLegs>
-      if @team_board.is_captain {
+      if team_board.is_captain {
         <a class="button primary" href="/relays/{id}/course">"List the legs"</a>
       }
     </NoLegs>
   } else {
-    <Scoreboard board={@board}>
-      <NextHandoffButton team_board={@team_board} on.open={@opened = value}/>
+    <Scoreboard board={board}>
+      <NextHandoffButton team_board={team_board} on.open={@opened = value}/>
     </Scoreboard>
-    <MyNextLeg id={id} board={@board} my_name={@team_board.my_name}/>
-    <Warnings board={@board}/>
-    if @team_board.is_captain {
-      <Disputes team_board={@team_board} on.open={@opened = value}/>
+    <MyNextLeg id={id} board={board} my_name={team_board.my_name}/>
+    <Warnings board={board}/>
+    if kept_boards.cant_store {
+      <p class="alert warning">
+        "This phone can't store the board, so it won't open with no signal."
+      </p>
     }
-    <Schedule board={@board} team={@team_board} on.open={@opened = value}/>
+    if team_board.is_captain {
+      <Disputes team_board={team_board} on.open={@opened = value}/>
+    }
+    <Schedule board={board} team={team_board} on.open={@opened = value}/>
   }
   if @opened is some(opened) {
-    <HandoffDialog id={id} team_board={@team_board} opened={opened} on.close={@opened = none}/>
+    <HandoffDialog id={id} team_board={team_board} opened={opened} on.close={@opened = none}/>
   }
 }
 

@@ -3,30 +3,60 @@ import editing { Draft }
 import icons { Icon }
 import locale
 import router
+import ../../share/race { Plan }
+import ../../share/team_board { TeamCopy }
+import ../../src/account
 import ../../src/relays { Details, ListedRelay }
 import ./details_fields { DetailsFields }
-import ./layout { AccountLayout }
+import ./kept_boards
+import ./layout { AccountFrame, AccountLayout, Layout, Loading }
+import ./refusal { is_turned_away, Refusal }
 
-view Home() at "/" in AccountLayout {
-  live mine = await Server.relays.mine()
+// Nothing is awaited, so that with no signal this still leads to the boards that the phone has.
+view Home() at "/" in Layout {
+  live mine = Server.relays.mine()
+  live name = Server.account.my_name()
+  live kept = kept_boards.all.map((id, board) => listed(id, board.team_copy))
+  live relays = @mine else @kept.sorted_by(relay => relay.starts_at).reversed()
+  live has_nothing = @mine is none and @kept.is_empty()
 
-  <title>"Your relays"</title>
-  <header>
-    <h1>"Your relays"</h1>
-    <a class="button primary" href="/new"><Icon name={icons.plus}/>"Set up a relay"</a>
-  </header>
-  if @mine.is_empty() {
-    <div class="empty">
-      <Icon name={icons.route}/>
-      <h2>"No relays yet"</h2>
-      <p>
-        "If you're the captain, set one up. If you're running, ask your captain for the invitation link."
-      </p>
-    </div>
+  if @mine.failure is some(error) and is_turned_away(error) {
+    <Refusal error={error}/>
+    return
   }
-  <div class="stack">
-    for relay in @mine { <RelayCard relay={relay}/> }
-  </div>
+  if @has_nothing and @mine.failure is none {
+    <Loading/>
+    return
+  }
+
+  <AccountFrame name={@name else ""}>
+    <title>"Your relays"</title>
+    <header>
+      <h1>"Your relays"</h1>
+      <a class="button primary" href="/new"><Icon name={icons.plus}/>"Set up a relay"</a>
+    </header>
+    if @mine is none and @mine.failure is not none {
+      <p class="alert warning">
+        "The server can't be reached. Only the boards that this phone has kept open with no signal."
+      </p>
+    } else if @relays.is_empty() {
+      <div class="empty">
+        <Icon name={icons.route}/>
+        <h2>"No relays yet"</h2>
+        <p>
+          "If you're the captain, set one up. If you're running, ask your captain for the invitation link."
+        </p>
+      </div>
+    }
+    <div class="stack">
+      for relay in @relays { <RelayCard relay={relay}/> }
+    </div>
+  </AccountFrame>
+}
+
+fn listed(id: Str, team_copy: TeamCopy) -> ListedRelay {
+  Plan { name, starts_at, zone, .. } = team_copy.race.plan
+  ListedRelay { id, name, starts_at, zone, is_captain: team_copy.is_captain }
 }
 
 view RelayCard(relay: ListedRelay) {

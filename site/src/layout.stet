@@ -35,9 +35,21 @@ pub view PlainLayout(children: view()) in Layout {
 pub view AccountLayout(children: view()) in Layout {
   live name = await Server.account.my_name()
 
+  <AccountFrame name={@name}>children()</AccountFrame>
+}
+
+pub view AccountFrame(name: Str, children: view()) {
   <div class="shell">
-    <header><Brand/><AccountMenu name={@name}/></header>
+    <header><Brand/><AccountMenu name={name}/></header>
     <main class="flow narrow">children()</main>
+  </div>
+}
+
+// Stands in for a screen that doesn't await its data, until the phone has something to show.
+pub view Loading() {
+  <div class="shell">
+    <header><Brand/></header>
+    <main class="flow"><div class="skeleton" role="status" aria-label="Loading"></div></main>
   </div>
 }
 

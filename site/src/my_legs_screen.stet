@@ -2,29 +2,33 @@
 import icons { Icon }
 import widgets/toasts
 import ../../share/board { Board, BoardLeg }
-import ../../src/boards
+import ../../share/team_board { TeamBoard }
 import ../../src/team
 import ./clock
+import ./kept_boards { kept_board }
 import ./relay_layout { RelayLayout }
 import ./scoreboard { Figure, Panel }
 import ./team_forms { PaceForm }
 import ./wording
 
 view MyLegsScreen(id: Text) at "/relays/{id}/me" in RelayLayout {
-  live team_board = await Server.boards.for_team(id)
-  live roster = await Server.team.roster(id)
-  live board = @team_board.board
-  live legs = @board.legs_of(@team_board.my_name)
+  live own = kept_board(id)
+  live shown = @own.kept.map(kept => TeamBoard(kept.team_copy))
+  live roster = Server.team.roster(id)
+
+  team_board = @shown else return
+  board = team_board.board
+  legs = board.legs_of(team_board.my_name)
 
   <title>"My legs"</title>
   <h1>"My legs"</h1>
-  if @board.next_leg_of(@team_board.my_name) is some(leg) {
+  if board.next_leg_of(team_board.my_name) is some(leg) {
     <Panel>
       view headline() {
         <Figure
           label="Be ready by"
-          value={wording.time(@board, leg.ready_at, clock.now)}
-          note="At {wording.place(@board, leg.from)}"
+          value={wording.time(board, leg.ready_at, clock.now)}
+          note="At {wording.place(board, leg.from)}"
         />
         <Figure
           label="Rest left"
@@ -36,33 +40,35 @@ view MyLegsScreen(id: Text) at "/relays/{id}/me" in RelayLayout {
   }
   <div class="with-side">
     <div class="stack">
-      if @legs.is_empty() {
+      if legs.is_empty() {
         <p class="empty">
           "You have no legs to run. You can still report handoffs from the board."
         </p>
       }
-      for leg in @legs {
+      for leg in legs {
         if leg.rest is some(rest) {
           <p class="rest"><Icon name={icons.moon}/>"{wording.span(rest)} of rest"</p>
         }
-        <LegCard board={@board} leg={leg}/>
+        <LegCard board={board} leg={leg}/>
       }
     </div>
-    if @roster.entries.first_where(entry => entry.is_me) is some(entry) {
-      <div class.urgent={@legs.first()?.pace.source == :assumed}>
-        <div class="card stack">
-          <h2>"Your pace"</h2>
-          if @legs.first() is some(leg) { <p class="muted">{pace_note(@board, leg)}</p> }
+    <div class.urgent={legs.first()?.pace.source == :assumed}>
+      <div class="card stack">
+        <h2>"Your pace"</h2>
+        if legs.first() is some(leg) { <p class="muted">{pace_note(board, leg)}</p> }
+        if @roster?.entries.first_where(entry => entry.is_me) is some(entry) {
           <PaceForm
             key={entry.id}
             id={id}
             entry={entry}
-            unit={@board.unit}
+            unit={board.unit}
             on.save={toasts.show("Pace saved", kind: :success)}
           />
-        </div>
+        } else if @roster.failure is not none {
+          <p>"Changing it needs a signal."</p>
+        }
       </div>
-    }
+    </div>
   </div>
 }
 

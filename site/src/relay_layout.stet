@@ -1,13 +1,29 @@
 // The frame around one relay's screens.
 import icons { Icon }
 import router
-import ../../src/boards
-import ./layout { AccountMenu, Brand, Layout }
+import ./kept_boards { kept_board }
+import ./layout { AccountMenu, Brand, Layout, Loading }
+import ./refusal { is_turned_away, Refusal }
 
 pub view RelayLayout(id: Text, children: view()) at "/relays/{id}" in Layout {
-  live team_board = await Server.boards.for_team(id)
+  // This isn't awaited, or a weak signal would hold up a board that the phone already has.
+  live own = kept_board(id)
 
   task live { await Server.follow_changes() }
+
+  task keep_latest {
+    restart on @own.latest
+
+    if @own.latest is some(team_copy) { kept_boards.keep(id, team_copy) }
+  }
+
+  if @own.failure is some(error) and (is_turned_away(error) or @own.kept is none) {
+    <Refusal error={error}/>
+    return
+  }
+  if @own.kept is none { <Loading/> }
+
+  team_copy = @own.kept?.team_copy else return
 
   <div class="shell">
     <header>
@@ -22,7 +38,7 @@ pub view RelayLayout(id: Text, children: view()) at "/relays/{id}" in Layout {
         <a href="/relays/{id}/team" aria-current={if is_open("team") { "page" }}>
           <Icon name={icons.users}/>"Team"
         </a>
-        if @team_board.is_captain {
+        if team_copy.is_captain {
           <a href="/relays/{id}/course" aria-current={if is_open("course") { "page" }}>
             <Icon name={icons.route}/>"Course"
           </a>
@@ -31,7 +47,7 @@ pub view RelayLayout(id: Text, children: view()) at "/relays/{id}" in Layout {
           </a>
         }
       </nav>
-      <AccountMenu name={@team_board.my_name}/>
+      <AccountMenu name={team_copy.my_name}/>
     </header>
     <main class="flow">children()</main>
   </div>

@@ -101,7 +101,9 @@ view PaceCheck(board: Board, leg: BoardLeg, chosen: Moment) {
 
   <p class="alert" class.warning={not is_likely}>
     <span>
-      "That's " <span class="figure">{wording.pace(pace, board.unit)}</span> " for leg {leg.number}."
+      "That's "
+      <span class="figure">{wording.pace(pace, board.unit)}</span>
+      " for leg {leg.number}."
       if not is_likely { " {question}" }
     </span>
   </p>

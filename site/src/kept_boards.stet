@@ -1,0 +1,36 @@
+// The copies of relays that this phone keeps. They're the account's own, and signing out erases
+// them. A teammate's screens are always drawn from these, so they're the same with no signal.
+import calls { CallError }
+import json { Json }
+import storage
+import ../../share/team_board { TeamCopy }
+import ../../src/boards
+import ./clock
+
+// `heard_at` is by the phone's clock.
+pub data KeptBoard { team_copy: TeamCopy, heard_at: Moment }
+
+pub KeptBoard is Json
+
+live stored = storage.records<KeptBoard>("boards", shows_notice: false)
+
+pub live all = @stored.all
+pub live is_loading = @stored.is_loading
+pub live cant_store = @stored.has_failed or @stored.is_unavailable
+
+pub fn keep(id: Str, team_copy: TeamCopy) {
+  @stored.set(id, KeptBoard { team_copy, heard_at: Clock.now() })
+}
+
+// One relay's copy, and the query that brings it up to date.
+pub helper kept_board(id: Text) {
+  pub live latest = Server.boards.copy_of(id)
+  pub live failure: CallError? = @latest.failure
+
+  // The server has no storage to draw a first screen from, and a phone takes a moment to read it.
+  pub live kept: KeptBoard? = if @is_loading {
+    @latest.map(team_copy => KeptBoard { team_copy, heard_at: clock.now })
+  } else {
+    @all.get(id)
+  }
+}
