@@ -1,10 +1,11 @@
 // The board stays on a phone that has no signal.
-import test_tabs { css }
+import test_server
+import test_tabs { css, open_tab }
 import server/scenarios { wait }
 import ./main { play }
 import ./relays { details_at }
 import ./reports
-import ./van { at, finish, new_van, says, weaken_signal }
+import ./van { at, finish, new_van, record_buttons, says, wait_until, weaken_signal }
 import ./boards
 
 with scenarios
@@ -75,5 +76,65 @@ test "a phone that can't store the board still shows it, and says so" {
     tab.click(css(".relay-card"))
     wait(2s)
     expect finish(tab) == "11:00 AM" and says(tab, "This phone can't store the board")
+  })
+}
+
+test "a board with no signal says when it last heard, and not that there's no word" {
+  set_time_limit(3m)
+  play(() => {
+    van = new_van()
+    bo = van.board(van.bo)
+    family = open_tab("/follow/{van.ann.send(Server.boards.family_code(van.id))}")
+    is_offline = each(true, false)
+    wait(1s)
+    for tab in [bo, family] {
+      expect tab.count(css(".alert")) == 0
+      if is_offline { tab.set_network(:offline) } else { weaken_signal(tab) }
+    }
+
+    wait_until("09:25:05")
+    last_heard = "This phone last heard from the server at 8:20 AM."
+    for tab in [bo, family] {
+      expect tab.texts(css("main .alert")) == [
+        last_heard,
+        "This phone is out of touch. The team was due at exchange 1 (Mill) at 9:00 AM, 25 min ago.",
+      ]
+    }
+
+    cy = van.board(van.cy)
+    no_word = "No word from exchange 1 (Mill). It was due at 9:00 AM"
+    expect cy.texts(css("main .alert")) == ["{no_word}, 25 min ago."]
+    for tab in [bo, cy] { expect record_buttons(tab) == ["Record: Ann to Bo"] }
+    wait_until("09:26:05")
+    for tab in [bo, cy] {
+      expect record_buttons(tab) == ["Record: Ann to Bo", "Record: Bo to Cy"]
+    }
+
+    bo.click("My legs")
+    bo.reload()
+    expect bo.is_visible(last_heard)
+    bo.click("Board")
+    for tab in [bo, family] { tab.set_network(:ok) }
+    wait(15s)
+    for tab in [bo, family] {
+      expect tab.texts(css("main .alert")) == ["{no_word}, 26 min ago."]
+    }
+  })
+}
+
+test "a quiet board has still heard from the server, even if it can't follow changes" {
+  set_time_limit(2m)
+  play(() => {
+    van = new_van()
+    tab = van.board(van.bo)
+    tab.set_network(:lost_request(test_server.every_time), only: "/_calls/live")
+    wait_until("08:27:30")
+    spots = van.cy.send(Server.boards.for_team(van.id)).logs.map(log => log.spot)
+    _ = van.cy.send(Server.reports.report(van.id, spots[1], at("08:18")))
+    wait(25s)
+    expect finish(tab) == "9:57 AM" and tab.count(css(".last-heard")) == 0
+    tab.set_network(:offline)
+    wait(5m)
+    expect tab.is_visible("This phone last heard from the server at 8:27 AM.")
   })
 }

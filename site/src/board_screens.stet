@@ -1,6 +1,7 @@
 // The board, as the team sees it and as their visitors do.
 import icons { Icon }
 import locale
+import tab
 import ../../share/board { Board, total_distance }
 import ../../share/team_board { TeamBoard }
 import ../../src/boards
@@ -12,7 +13,8 @@ import ./relay_layout { RelayLayout }
 import ./reporting { Disputes, ExchangeButton, NextHandoffButton }
 import ./schedule { Schedule }
 import ./scoreboard { Scoreboard }
-import ./warnings { Warnings }
+import ./signal
+import ./warnings { LastHeard, Warnings }
 import ./wording
 
 view TeamBoardScreen(id: Text) at "/relays/{id}" in RelayLayout {
@@ -22,9 +24,11 @@ view TeamBoardScreen(id: Text) at "/relays/{id}" in RelayLayout {
 
   team_board = @shown else return
   board = team_board.board
+  heard_at = @own.kept?.heard_at else return
 
   <Heading board={board}/>
   if board.legs.is_empty() {
+    <LastHeard board={board} heard_at={heard_at}/>
     <NoLegs>
       if team_board.is_captain {
         <a class="button primary" href="/relays/{id}/course">"List the legs"</a>
@@ -34,8 +38,9 @@ view TeamBoardScreen(id: Text) at "/relays/{id}" in RelayLayout {
     <Scoreboard board={board}>
       <NextHandoffButton team_board={team_board} on.open={@opened = value}/>
     </Scoreboard>
+    <LastHeard board={board} heard_at={heard_at}/>
     <MyNextLeg id={id} board={board} my_name={team_board.my_name}/>
-    <Warnings board={board}/>
+    <Warnings board={board} heard_at={heard_at}/>
     if kept_boards.cant_store {
       <p class="alert warning">
         "This phone can't store the board, so it won't open with no signal."
@@ -51,10 +56,25 @@ view TeamBoardScreen(id: Text) at "/relays/{id}" in RelayLayout {
   }
 }
 
+// This outlasts the screen, since Back shows its last board without asking the server first.
+var family_heard_at = Clock.now()
+
 view FamilyScreen(code: Text) at "/follow/{code}" in Layout {
   live board = await Server.boards.for_family(code)
 
   task live { await Server.follow_changes() }
+
+  fn ask() {
+    if await Server.boards.for_family(code) != @board { Server.refresh() }
+    @family_heard_at = Clock.now()
+  }
+
+  task stay_in_touch {
+    run while tab.visible
+    restart on tab.online
+
+    await signal.keep_asking(() => await ask())
+  }
 
   <div class="shell">
     <header><Brand/></header>
@@ -64,7 +84,8 @@ view FamilyScreen(code: Text) at "/follow/{code}" in Layout {
         <NoLegs/>
       } else {
         <Scoreboard board={@board}/>
-        <Warnings board={@board}/>
+        <LastHeard board={@board} heard_at={@family_heard_at}/>
+        <Warnings board={@board} heard_at={@family_heard_at}/>
         <Schedule board={@board}/>
       }
     </main>

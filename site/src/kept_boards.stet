@@ -22,6 +22,18 @@ pub fn keep(id: Str, team_copy: TeamCopy) {
   @stored.set(id, KeptBoard { team_copy, heard_at: Clock.now() })
 }
 
+// Asks the server for a relay's copy, and keeps it.
+pub fn refresh(id: Str) {
+  loop {
+    before = copy @all.get(id)?.team_copy
+    fresh = await Server.boards.copy_of(id)
+
+    // A copy that has come meanwhile, by following changes or from another tab, may be the newer.
+    meanwhile = copy @all.get(id)?.team_copy
+    if meanwhile == before or meanwhile == fresh { return keep(id, fresh) }
+  }
+}
+
 // One relay's copy, and the query that brings it up to date.
 pub helper kept_board(id: Text) {
   pub live latest = Server.boards.copy_of(id)

@@ -9,6 +9,7 @@ import ./kept_boards { kept_board }
 import ./relay_layout { RelayLayout }
 import ./scoreboard { Figure, Panel }
 import ./team_forms { PaceForm }
+import ./warnings { LastHeard }
 import ./wording
 
 view MyLegsScreen(id: Text) at "/relays/{id}/me" in RelayLayout {
@@ -38,6 +39,7 @@ view MyLegsScreen(id: Text) at "/relays/{id}/me" in RelayLayout {
       }
     </Panel>
   }
+  if @own.kept is some(kept) { <LastHeard board={board} heard_at={kept.heard_at}/> }
   <div class="with-side">
     <div class="stack">
       if legs.is_empty() {

@@ -1,9 +1,11 @@
 // The frame around one relay's screens.
 import icons { Icon }
 import router
+import tab
 import ./kept_boards { kept_board }
 import ./layout { AccountMenu, Brand, Layout, Loading }
 import ./refusal { is_turned_away, Refusal }
+import ./signal
 
 pub view RelayLayout(id: Text, children: view()) at "/relays/{id}" in Layout {
   // This isn't awaited, or a weak signal would hold up a board that the phone already has.
@@ -15,6 +17,13 @@ pub view RelayLayout(id: Text, children: view()) at "/relays/{id}" in Layout {
     restart on @own.latest
 
     if @own.latest is some(team_copy) { kept_boards.keep(id, team_copy) }
+  }
+
+  task stay_in_touch {
+    run while tab.visible
+    restart on tab.online
+
+    await signal.keep_asking(() => await kept_boards.refresh(id))
   }
 
   if @own.failure is some(error) and (is_turned_away(error) or @own.kept is none) {

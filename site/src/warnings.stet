@@ -1,12 +1,22 @@
-// The handoffs that should have been reported by now.
+// The handoffs that should have been reported by now, and whether this phone would have heard.
 import icons { Icon }
 import locale
 import ../../share/board { Board }
 import ../../share/exchanges
 import ./clock
+import ./signal
 import ./wording
 
-pub view Warnings(board: Board) {
+pub view LastHeard(board: Board, heard_at: Moment) {
+  if not signal.is_out_of_touch(heard_at) { return }
+
+  <div class="alert warning last-heard" role="status">
+    <Icon name={icons.wifi_off}/>
+    <p>"This phone last heard from the server at {wording.time(board, heard_at, clock.now)}."</p>
+  </div>
+}
+
+pub view Warnings(board: Board, heard_at: Moment) {
   live overdue = board.exchanges().filter(it => it.is_overdue(clock.now))
   live missed = board.exchanges().filter(it => it.source is :missed)
 
@@ -14,8 +24,14 @@ pub view Warnings(board: Board) {
     <div class="alert warning">
       <Icon name={icons.clock_alert}/>
       <p>
-        <strong>"No word from {wording.place(board, first)}. "</strong>
-        "It was due at {wording.time(board, first.time, clock.now)}, {wording.span(clock.now - first.time)} ago."
+        if signal.is_out_of_touch(heard_at) {
+          <strong>"This phone is out of touch. "</strong>
+          "The team was due at {wording.place(board, first)} at "
+        } else {
+          <strong>"No word from {wording.place(board, first)}. "</strong>
+          "It was due at "
+        }
+        "{wording.time(board, first.time, clock.now)}, {wording.span(clock.now - first.time)} ago."
         if @overdue[1..].last() is some(furthest) {
           " By now the team should have reached {wording.place(board, furthest)}."
         }
