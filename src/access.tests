@@ -23,6 +23,7 @@ test "each route keeps teams apart" {
   set_time_limit(10m)
   access_test.run(play, set_up_users, [
     :shared("/_calls/account/join"),
+    :shared("/_calls/account/ping"),
     :shared("/_calls/reset/*"),
     :shared("/_calls/relays/zones"),
     :shared_input("/_calls/invitations/*", "code"),

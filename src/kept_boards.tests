@@ -1,11 +1,12 @@
 // The board stays on a phone that has no signal.
 import test_server
 import test_tabs { css, open_tab }
-import server/scenarios { wait }
+import server/scenarios { becomes_true, wait }
+import ../share/team_board { TeamCopy }
 import ./main { play }
 import ./relays { details_at }
 import ./reports
-import ./van { at, finish, new_van, record_buttons, says, wait_until, weaken_signal }
+import ./van { Van, at, finish, new_van, record_buttons, says, wait_until, weaken_signal }
 import ./boards
 
 with scenarios
@@ -136,5 +137,50 @@ test "a quiet board has still heard from the server, even if it can't follow cha
     tab.set_network(:offline)
     wait(5m)
     expect tab.is_visible("This phone last heard from the server at 8:27 AM.")
+  })
+}
+
+fn saved(van: Van) -> (TeamCopy, Text) {
+  (van.ann.send(Server.boards.copy_of(van.id)), van.ann.send(Server.boards.family_code(van.id)))
+}
+
+test "a change that isn't a report says that it needs a signal, and isn't sent later" {
+  set_time_limit(2m)
+  play(() => {
+    van = new_van()
+    (screen, before, after): (Text, List<Text>, List<Text>) = each(
+      ("", ["So far", "Correct the start"], ["Save time"]),
+      ("", ["So far", "Correct the start"], ["Remove", "Remove it"]),
+      ("/team", ["Change Bo"], ["Make captain", "Hand over"]),
+      ("/team", ["Replace the family link"], ["Replace it"]),
+      ("/settings", [], ["Delete this relay", "Delete it"]),
+      ("/course", ["Remove leg 4"], ["Remove"]),
+    )
+    was = saved(van)
+    tab = van.ann.open_tab("/relays/{van.id}{screen}")
+    for button in before { tab.click(button) }
+    if each(true, false) { tab.set_network(:offline) } else { weaken_signal(tab) }
+    for button in after { tab.click(button) }
+    expect becomes_true(5s, () => says(tab, "This needs a signal, so nothing was changed."))
+    tab.set_network(:ok)
+    wait(1m)
+    expect saved(van) == was
+  })
+}
+
+test "a pace that needed a signal stays in its form, and can be saved once there is one" {
+  play(() => {
+    van = new_van()
+    tab = van.bo.open_tab("/relays/{van.id}/me")
+    tab.type("Expected pace (min:sec per mi)", "8:00")
+    tab.set_network(:offline)
+    wait(1m)
+    tab.click("Save pace")
+    expect says(tab, "This needs a signal")
+    tab.set_network(:ok)
+    wait(10s)
+    expect van.bo.send(Server.boards.for_team(van.id)).board.legs[1].pace.source is :assumed
+    tab.click("Save pace")
+    expect van.bo.send(Server.boards.for_team(van.id)).board.legs[1].pace.per_unit == 8m
   })
 }

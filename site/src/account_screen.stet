@@ -1,6 +1,7 @@
 // A user's own account.
 import ../../src/account
 import ./layout { Field, AccountLayout }
+import ./signal
 
 view AccountScreen() at "/account" in AccountLayout {
   live is_staff = await Server.account.is_staff()
@@ -16,6 +17,7 @@ view AccountScreen() at "/account" in AccountLayout {
     class="card"
     on.submit={
       @is_changed = false
+      await signal.check()
       await Server.account.change_password(form)
       form.reset()
       @is_changed = true

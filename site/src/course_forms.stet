@@ -5,6 +5,7 @@ import widgets/combobox { Option }
 import ../../src/course { CourseLeg, LegDetails }
 import ../../src/team { Roster }
 import ./layout { Field }
+import ./signal
 
 pub view NewLegForm(id: Str, roster: Roster, number: Int) {
   var draft = Draft<LegDetails>.blank()
@@ -14,6 +15,7 @@ pub view NewLegForm(id: Str, roster: Roster, number: Int) {
     edits={edit @draft}
     key={id}
     on.submit={
+      await signal.check()
       await Server.course.add_leg(id, form)
       form.reset()
     }
@@ -31,6 +33,7 @@ pub view EditLegForm(id: Str, leg: CourseLeg, roster: Roster, on.close) {
     edits={edit @draft}
     key={leg.id}
     on.submit={
+      await signal.check()
       await Server.course.update_leg(id, leg.id, form)
       on.close()
     }
@@ -62,6 +65,7 @@ pub view PasteForm(id: Str) {
   <form
     class="card"
     on.submit={
+      await signal.check()
       await Server.course.paste_legs(id, form)
       form.reset()
     }
@@ -85,7 +89,10 @@ pub view RotationForm(id: Str, roster: Roster, unassigned: Int) {
 
   <form
     class="card"
-    on.submit={await Server.course.rotate(id, @chosen.map(option => option.value))}
+    on.submit={
+      await signal.check()
+      await Server.course.rotate(id, @chosen.map(option => option.value))
+    }
   >
     <h2>"{unassigned.with_noun("leg needs", "legs need")} a runner"</h2>
     <p class="muted">"Pick people in running order, and they'll take turns."</p>

@@ -8,6 +8,7 @@ import ../../src/course { CourseLeg }
 import ../../src/team { Roster }
 import ./course_forms { EditLegForm, NewLegForm, PasteForm, RotationForm }
 import ./relay_layout { RelayLayout }
+import ./signal
 import ./wording
 
 view CourseScreen(id: Text) at "/relays/{id}/course" in RelayLayout {
@@ -63,7 +64,11 @@ view LegList(id: Str, legs: [CourseLeg], roster: Roster) {
     name={leg => "leg {leg.number}"}
     label="Legs still to run"
     by_handle_only={true}
-    on.move={Server.course.move_leg(id, value.id, value.before)}
+    on.move={
+      // There's no time to ask the server, since the leg has to stay where it's dropped.
+      if signal.is_out { fail signal.needed() }
+      Server.course.move_leg(id, value.id, value.before)
+    }
   >
     view row(leg) {
       <LegRow key={leg.id} id={id} leg={leg} roster={roster}/>
@@ -84,6 +89,7 @@ view LegRow(id: Str, leg: CourseLeg, roster: Roster) {
 
   fn remove() {
     if await dialog.confirm("Remove leg {leg.number}?", accept: "Remove", is_destructive: true) {
+      await signal.check()
       await Server.course.remove_leg(id, @decision.seen)
     }
   }

@@ -7,6 +7,7 @@ import ../../share/board { Board, Exchange }
 import ../../share/team_board { TeamBoard }
 import ../../share/race { Spot }
 import ../../share/team_board { Record, Sighting }
+import ./signal
 import ./time_form { TimeForm }
 import ./wording
 import ../../src/reports
@@ -86,6 +87,7 @@ view Correction(id: Str, board: Board, exchange: Exchange, spot: Spot, record: R
   live decision = calls.deciding_on(record)
 
   fn settle(time: Moment) {
+    await signal.check()
     await Server.reports.correct(id, spot, @decision.seen, time)
     await on.close()
   }
@@ -98,6 +100,7 @@ view Correction(id: Str, board: Board, exchange: Exchange, spot: Spot, record: R
       accept: "Remove it",
       is_destructive: true,
     ) {
+      await signal.check()
       await Server.reports.remove(id, spot, @decision.seen)
       await on.close()
     }

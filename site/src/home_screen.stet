@@ -11,6 +11,7 @@ import ./details_fields { DetailsFields }
 import ./kept_boards
 import ./layout { AccountFrame, AccountLayout, Layout, Loading }
 import ./refusal { is_turned_away, Refusal }
+import ./signal
 
 // Nothing is awaited, so that with no signal this still leads to the boards that the phone has.
 view Home() at "/" in Layout {
@@ -82,6 +83,7 @@ view NewRelay() at "/new" in AccountLayout {
     edits={edit @draft}
     key={1}
     on.submit={
+      await signal.check()
       id = await Server.relays.create(form)
       router.push("/relays/{id}/course")
     }

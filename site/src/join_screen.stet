@@ -4,12 +4,14 @@ import router
 import ../../src/account
 import ../../src/invitations { Newcomer }
 import ./layout { AccountLayout, Field }
+import ./signal
 
 view JoinScreen(code: Text) at "/join/{code}" in AccountLayout {
   live invitation = await Server.invitations.show(code)
   live my_name = await Server.account.my_name()
 
   fn join(newcomer: Newcomer) {
+    await signal.check()
     id = await Server.invitations.accept(code, newcomer)
     router.replace("/relays/{id}/me")
   }

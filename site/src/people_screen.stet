@@ -3,6 +3,7 @@ import ../../src/account
 import ../../src/people { Person }
 import ../../src/roles { Role }
 import ./layout { Field, AccountLayout }
+import ./signal
 
 view PeopleScreen() at "/people" in AccountLayout {
   live everyone = await Server.people.list()
@@ -18,6 +19,7 @@ view PeopleScreen() at "/people" in AccountLayout {
   <form
     class="card"
     on.submit={
+      await signal.check()
       await Server.people.invite(form)
       form.reset()
     }
@@ -52,7 +54,10 @@ view PersonRow(person: Person, is_admin: Bool) {
       for role in Role.all.filter(it => is_admin and it != person.role) key role {
         <button
           aria-label="Make {person.email} {role.name}"
-          on.click={await Server.people.set_role(person.id, role)}
+          on.click={
+            await signal.check()
+            await Server.people.set_role(person.id, role)
+          }
         >
           "Make {role.name}"
         </button>
@@ -60,14 +65,20 @@ view PersonRow(person: Person, is_admin: Bool) {
       verb = if person.is_disabled { "Enable" } else { "Disable" }
       <button
         aria-label="{verb} {person.email}"
-        on.click={await Server.people.set_disabled(person.id, not person.is_disabled)}
+        on.click={
+          await signal.check()
+          await Server.people.set_disabled(person.id, not person.is_disabled)
+        }
       >
         {verb}
       </button>
       if person.is_invited {
         <button
           aria-label="Delete {person.email}"
-          on.click={await Server.people.withdraw(person.id)}
+          on.click={
+            await signal.check()
+            await Server.people.withdraw(person.id)
+          }
         >
           "Delete"
         </button>

@@ -2,6 +2,7 @@
 import router
 import ../../src/reset
 import ./layout { Field, PlainLayout }
+import ./signal
 
 view ForgotPassword() at "/forgot-password" in PlainLayout {
   var is_sent = false
@@ -12,6 +13,7 @@ view ForgotPassword() at "/forgot-password" in PlainLayout {
     class="card"
     on.submit={
       @is_sent = false
+      await signal.check()
       await Server.reset.send_link(form)
       @is_sent = true
     }
@@ -41,6 +43,7 @@ view ChoosePassword() at "/reset" in PlainLayout {
     <form
       class="card"
       on.submit={
+        await signal.check()
         await Server.reset.set_password(router.fragment(), form)
         @is_set = true
         router.replace("/reset")

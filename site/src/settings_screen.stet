@@ -6,6 +6,7 @@ import widgets/toasts
 import ../../src/relays
 import ./details_fields { DetailsFields }
 import ./relay_layout { RelayLayout }
+import ./signal
 
 view SettingsScreen(id: Text) at "/relays/{id}/settings" in RelayLayout {
   live details = await Server.relays.details_of(id)
@@ -19,6 +20,7 @@ view SettingsScreen(id: Text) at "/relays/{id}/settings" in RelayLayout {
       accept: "Delete it",
       is_destructive: true,
     ) {
+      await signal.check()
       await Server.relays.delete(id)
       router.push("/")
     }
@@ -32,6 +34,7 @@ view SettingsScreen(id: Text) at "/relays/{id}/settings" in RelayLayout {
       edits={edit @draft}
       key={id}
       on.submit={
+        await signal.check()
         await Server.relays.update(id, form)
         toasts.show("Settings saved", kind: :success)
       }

@@ -5,6 +5,7 @@ import widgets/dialog
 import widgets/toasts
 import ../../src/boards
 import ../../src/invitations
+import ./signal
 
 pub view InvitationLink(id: Str) {
   live code = Server.invitations.link_code(id)
@@ -13,7 +14,10 @@ pub view InvitationLink(id: Str) {
     name="Invitation link"
     path={@code.map(code => "/join/{code}")}
     may_replace={true}
-    on.replace={await Server.invitations.replace_link(id)}
+    on.replace={
+      await signal.check()
+      await Server.invitations.replace_link(id)
+    }
   >
     "For runners and crew. Anyone who has it can join the team, take any free name and report handoffs. "
     "Replace it once everyone has joined."
@@ -27,7 +31,10 @@ pub view FamilyLink(id: Str, may_replace: Bool) {
     name="Family link"
     path={@code.map(code => "/follow/{code}")}
     may_replace={may_replace}
-    on.replace={await Server.boards.replace_family_link(id)}
+    on.replace={
+      await signal.check()
+      await Server.boards.replace_family_link(id)
+    }
   >
     "Anyone who has it can follow the board, with no account. It shows who will be where, and when."
   </LinkCard>

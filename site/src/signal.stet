@@ -1,6 +1,7 @@
 // Whether this phone is in touch with the server.
 import calls { CallError }
 import tab
+import ../../src/account
 import ./clock
 
 // A phone with a weak signal still says that it's online.
@@ -22,4 +23,25 @@ pub fn keep_asking(ask: fn() fails CallError) {
 fn goes_unanswered(ask: fn() fails CallError) -> Bool {
   await ask() catch error { return error.kind is :unreachable }
   false
+}
+
+// How long anyone has to look at a form before the phone decides that there's no signal.
+pub const patience = 5s
+
+// Every change but a report begins with this. Otherwise the page would hold the change, and send it
+// if the signal came back.
+pub fn check() {
+  is_reached = tab.online
+    and await race(
+      () => not await goes_unanswered(() => await Server.account.ping()),
+      () => {
+        await sleep(patience)
+        false
+      },
+    )
+  if not is_reached { fail needed() }
+}
+
+pub fn needed() -> CallError {
+  calls.unreachable("This needs a signal, so nothing was changed. Try again when you have one.")
 }

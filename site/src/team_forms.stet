@@ -3,6 +3,7 @@ import editing { Draft }
 import ../../share/units { Unit }
 import ../../src/team { Entry }
 import ./layout { Field }
+import ./signal
 
 pub view PaceForm(id: Str, entry: Entry, unit: Unit, on.save) {
   var draft = Draft.of(entry.pace)
@@ -11,6 +12,7 @@ pub view PaceForm(id: Str, entry: Entry, unit: Unit, on.save) {
     edits={edit @draft}
     key={entry.id}
     on.submit={
+      await signal.check()
       await Server.team.set_pace(id, entry.id, form)
       on.save()
     }
@@ -31,6 +33,7 @@ pub view NameForm(id: Str, entry: Entry, on.save) {
     edits={edit @draft}
     key={entry.id}
     on.submit={
+      await signal.check()
       await Server.team.rename(id, entry.id, form)
       on.save()
     }

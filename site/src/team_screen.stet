@@ -8,6 +8,7 @@ import widgets/menus
 import ../../src/team { Entry, Roster }
 import ./relay_layout { RelayLayout }
 import ./share_links { FamilyLink, InvitationLink }
+import ./signal
 import ./team_forms { NameForm, PaceForm }
 
 view TeamScreen(id: Text) at "/relays/{id}/team" in RelayLayout {
@@ -24,6 +25,7 @@ view TeamScreen(id: Text) at "/relays/{id}/team" in RelayLayout {
         <form
           class="row"
           on.submit={
+            await signal.check()
             await Server.team.add(id, form)
             form.reset()
           }
@@ -79,6 +81,7 @@ view EntryMenu(id: Str, entry: Entry, by_captain: Bool, on.edit: Editing) {
   fn hand_over() {
     detail = "You'll stay on the team, but only they can change the course or correct a handoff."
     if await dialog.confirm("Make {entry.name} the captain?", detail, accept: "Hand over") {
+      await signal.check()
       await Server.team.make_captain(id, @decision.seen)
     }
   }
@@ -87,6 +90,7 @@ view EntryMenu(id: Str, entry: Entry, by_captain: Bool, on.edit: Editing) {
     detail =
       "Your name and your legs stay on the board. You'll need the invitation link to come back."
     if await dialog.confirm("Leave this team?", detail, accept: "Leave", is_destructive: true) {
+      await signal.check()
       await Server.team.unlink(id, @decision.seen)
       router.push("/")
     }
@@ -94,6 +98,7 @@ view EntryMenu(id: Str, entry: Entry, by_captain: Bool, on.edit: Editing) {
 
   fn put_out(way: WayOut, replace_family_link: Bool) {
     @confirming = none
+    await signal.check()
     match way {
       :unlink => await Server.team.unlink(id, @decision.seen, replace_family_link)
       :remove => await Server.team.remove(id, @decision.seen, replace_family_link)
@@ -104,6 +109,7 @@ view EntryMenu(id: Str, entry: Entry, by_captain: Bool, on.edit: Editing) {
     if entry.has_joined {
       @confirming = :remove
     } else if await dialog.confirm("Remove {entry.name}?", accept: "Remove", is_destructive: true) {
+      await signal.check()
       await Server.team.remove(id, @decision.seen)
     }
   }
