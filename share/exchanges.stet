@@ -8,3 +8,6 @@ pub fn name_of(exchange: Int, leg_count: Int) -> Text {
 
 // A time that's earlier than this is a slip of the date, or someone trying the button.
 pub fn earliest_time(planned_start: Moment) -> Moment { planned_start - 24h }
+
+// This allows for a watch that's a little fast.
+pub fn has_happened(time: Moment, clock: Moment) -> Bool { time <= clock + 2m }

@@ -29,7 +29,13 @@ pub fn Record.new(handoff: Handoff) -> Record {
 pub data ExchangeLog { spot: Spot, record: Record? }
 
 // `logs` has an item for each exchange, in order.
-pub data TeamBoard { board: Board, logs: List<ExchangeLog>, my_name: Text, is_captain: Bool }
+pub data TeamBoard {
+  board: Board,
+  logs: List<ExchangeLog>,
+  account_key: Text,
+  my_name: Text,
+  is_captain: Bool,
+}
 
 pub fn TeamBoard.new(kept: TeamCopy) -> TeamBoard {
   claim board_claims.is_board_of(kept.race, result.board)
@@ -37,6 +43,7 @@ pub fn TeamBoard.new(kept: TeamCopy) -> TeamBoard {
   TeamBoard {
     board: board_of(kept.race),
     logs: List.filled_by(kept.race.legs.size + 1, exchange => log_at(kept.race, exchange)),
+    account_key: kept.account_key,
     my_name: kept.my_name,
     is_captain: kept.is_captain,
   }

@@ -33,11 +33,10 @@ test "a handoff keeps the time of the tap through an outage, and isn't followed 
     expect tab.is_visible("That's 9:00/mi for leg 1.")
     tab.click("Send time")
     wait(2m)
-    expect says(tab, "can't be reached") and standing_time(crew, 1) is none
+    expect says(tab, "Waiting for a signal") and standing_time(crew, 1) is none
 
     tab.set_network(:ok)
     wait(10s)
-    tab.click("Send time")
     expect standing_time(crew, 1)?.round_down(1m) == today("09:00")
     expect tab.is_visible("Recorded: Ann to Bo") and not tab.is_visible("Record: Bo to Cy")
     wait(8m)

@@ -119,7 +119,7 @@ fn new_report(relay: Relay, user: User, time: Moment, now: Moment) -> Report {
       and result.name == sender.name
   }
 
-  if not rules.has_happened(time, now) {
+  if not exchanges.has_happened(time, now) {
     fail calls.invalid("That time is still to come. Check the date and the time.")
   }
 

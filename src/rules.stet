@@ -1,5 +1,6 @@
 // How a relay may change. `State.rules` holds every mutation to these.
 import unicode
+import ../share/exchanges { has_happened }
 import ../share/handoffs { Handoff, Handoffs, Report }
 import ./relay { max_later_reports, max_legs, max_teammates, name_key, Relay, Teammate }
 
@@ -122,9 +123,6 @@ fn entry_of(account_id: Str, relay: Relay) -> Teammate? {
 fn is_by(sender: Teammate?, report: Report) -> Bool {
   sender is some(entry) and report.teammate_id == entry.id and report.name == entry.name
 }
-
-// This allows for a watch that's a little fast.
-pub fn has_happened(time: Moment, clock: Moment) -> Bool { time <= clock + 2m }
 
 pub fn new_times_have_happened(was: Handoffs, now: Handoffs, clock: Moment) -> Bool {
   claim if identical(was, now) { result }

@@ -1,14 +1,17 @@
 // The race that the tests with no signal share. Its legs are Ann's 6 miles, Bo's 5, Cy's 4 and
 // Ann's 3. It began at 8:00, so the exchanges are due at 9:00, 9:50 and 10:30, and the finish
 // at 11.
+import calls { Seen }
 import test_server
 import test_tabs { BrowserTab, css }
+import time
 import server/scenarios { TestClient, wait }
 import ./account { joined }
 import ./course
 import ./invitations
 import ./relays { details_at }
 import ./reports { today }
+import ./boards
 
 pub data Van { id: Text, ann: TestClient, bo: TestClient, cy: TestClient }
 
@@ -50,3 +53,36 @@ pub fn says(tab: BrowserTab, text: Str) -> Bool { tab.has_text(css("body"), text
 pub fn weaken_signal(tab: BrowserTab) {
   tab.set_network(:lost_request(test_server.every_time), only: "/_calls/")
 }
+
+// Reports an exchange from the table, by typing its time.
+pub fn report(tab: BrowserTab, exchange: Str, clock: Str) {
+  tab.click("Report {exchange}")
+  tab.type("Time", "{clock}:00")
+  tab.click("Send time")
+}
+
+pub fn Van.send_report(self, person: TestClient, exchange: Size, clock: Str) {
+  spot = copy person.send(Server.boards.for_team(@id)).logs[exchange].spot
+  _ = person.send(Server.reports.report(@id, spot, at(clock)))
+}
+
+pub fn Van.remove_handoff(self, exchange: Size) {
+  log = copy @ann.send(Server.boards.for_team(@id)).logs[exchange]
+  @ann.send(Server.reports.remove(@id, log.spot, Seen.of(log.record else panic("it's recorded"))))
+}
+
+// What the server has after the start, as in "1: Cy 08:54:00, Bo 08:48:00".
+pub fn Van.recorded(self) -> List<Text> {
+  var lines = List<Text>()
+  for number, log in @ann.send(Server.boards.for_team(@id)).logs {
+    if number > 0 and log.record is some(record) {
+      seen =
+        ([record.standing] + record.later).map(it => "{it.name} {time.time_of_day(it.time - 1h)}")
+      lines.push("{number}: {seen.join(", ")}")
+    }
+  }
+
+  lines
+}
+
+pub fn unsent(tab: BrowserTab) -> List<Text> { tab.texts(css(".unsent li > div")) }

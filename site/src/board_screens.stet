@@ -9,7 +9,9 @@ import ./handoff_dialog { HandoffDialog, Opened }
 import ./kept_boards { kept_board }
 import ./layout { Brand, Layout }
 import ./my_legs_screen { MyNextLeg }
+import ./outbox
 import ./relay_layout { RelayLayout }
+import ./report_lists { UnsentReports }
 import ./reporting { Disputes, ExchangeButton, NextHandoffButton }
 import ./schedule { Schedule }
 import ./scoreboard { Scoreboard }
@@ -20,6 +22,7 @@ import ./wording
 view TeamBoardScreen(id: Text) at "/relays/{id}" in RelayLayout {
   live own = kept_board(id)
   live shown = @own.kept.map(kept => TeamBoard(kept.team_copy))
+  live reports = outbox.listed.filter(it => it.relay_id == id)
   var opened: Opened? = none
 
   team_board = @shown else return
@@ -29,6 +32,7 @@ view TeamBoardScreen(id: Text) at "/relays/{id}" in RelayLayout {
   <Heading board={board}/>
   if board.legs.is_empty() {
     <LastHeard board={board} heard_at={heard_at}/>
+    <UnsentReports reports={@reports}/>
     <NoLegs>
       if team_board.is_captain {
         <a class="button primary" href="/relays/{id}/course">"List the legs"</a>
@@ -39,6 +43,7 @@ view TeamBoardScreen(id: Text) at "/relays/{id}" in RelayLayout {
       <NextHandoffButton team_board={team_board} on.open={@opened = value}/>
     </Scoreboard>
     <LastHeard board={board} heard_at={heard_at}/>
+    <UnsentReports reports={@reports}/>
     <MyNextLeg id={id} board={board} my_name={team_board.my_name}/>
     <Warnings board={board} heard_at={heard_at}/>
     if kept_boards.cant_store {

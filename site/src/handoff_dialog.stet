@@ -1,12 +1,14 @@
 // Where a teammate reports a handoff, or the captain corrects one.
 import calls
-import locale
+import page
 import widgets/dialog
 import widgets/toasts
 import ../../share/board { Board, Exchange }
 import ../../share/team_board { TeamBoard }
 import ../../share/race { Spot }
 import ../../share/team_board { Record, Sighting }
+import ./kept_reports { KeptReport, Label }
+import ./outbox
 import ./signal
 import ./time_form { TimeForm }
 import ./wording
@@ -46,6 +48,7 @@ pub view HandoffDialog(id: Str, team_board: TeamBoard, opened: Opened, on.close)
         <Report
           key={opened.spot}
           id={id}
+          account_key={team_board.account_key}
           board={board}
           exchange={exchange}
           spot={opened.spot}
@@ -57,16 +60,43 @@ pub view HandoffDialog(id: Str, team_board: TeamBoard, opened: Opened, on.close)
   </dialog.AlertDialog>
 }
 
-view Report(id: Str, board: Board, exchange: Exchange, spot: Spot, record: Record?, on.close) {
+view Report(
+  id: Str,
+  account_key: Str,
+  board: Board,
+  exchange: Exchange,
+  spot: Spot,
+  record: Record?,
+  on.close,
+) {
   // The time is that of the tap, however long it then takes to find a signal. A missed handoff
   // gets none, since an estimate that was saved would count as a measurement.
   var tapped_at = if exchange.source is :missed { none } else { some(Clock.now().round_down(1s)) }
 
+  // Sending one time again is another try at the same report.
+  var report_ids = Map<Moment, Text>()
+
   fn send(time: Moment) {
-    if await Server.reports.report(id, spot, time) is some(first) {
-      toasts.show("{sighting(board, first)} stands. The captain can see your time too.")
-    } else {
-      toasts.show("{wording.exchange(board, exchange.number)} recorded", kind: :success)
+    if not @report_ids.has(time) { @report_ids[time] = page.uuid() }
+    report = KeptReport {
+      id: @report_ids[time],
+      number: kept_reports.next_number(),
+      relay_id: id,
+      account_key,
+      spot,
+      time,
+      label: Label {
+        relay_name: board.name,
+        zone: board.zone,
+        place: wording.place(board, exchange),
+      },
+    }
+
+    match await outbox.submit(report) {
+      :recorded =>
+        toasts.show("{wording.exchange(board, exchange.number)} recorded", kind: :success)
+      :second(first) => toasts.show(wording.came_second(board.zone, first))
+      :kept => toasts.show("Kept on this phone, to be sent when there's a signal.")
     }
 
     await on.close()
@@ -74,7 +104,7 @@ view Report(id: Str, board: Board, exchange: Exchange, spot: Spot, record: Recor
 
   if record is some(saved) {
     <p class="alert">
-      "{sighting(board, saved.standing)} stands. If you saw another time, send it for the captain to check."
+      "{wording.sighting(board.zone, saved.standing)} stands. If you saw another time, send it for the captain to check."
     </p>
   }
   <TimeForm board={board} exchange={exchange} initial={@tapped_at} on.save={await send(value)}>
@@ -108,14 +138,14 @@ view Correction(id: Str, board: Board, exchange: Exchange, spot: Spot, record: R
 
   <ul class="list">
     <li>
-      <div>{sighting(board, record.standing)}</div>
+      <div>{wording.sighting(board.zone, record.standing)}</div>
       <span class="badge success">
         if record.is_corrected { "Corrected" } else { "Reported first" }
       </span>
     </li>
     for i, other in record.later key i {
       <li>
-        <div>{sighting(board, other)}</div>
+        <div>{wording.sighting(board.zone, other)}</div>
         <button class="small" on.click={await settle(other.time)}>"Use {other.name}'s"</button>
       </li>
     }
@@ -133,8 +163,4 @@ view Correction(id: Str, board: Board, exchange: Exchange, spot: Spot, record: R
     <button type="button" on.click={on.close()}>"Cancel"</button>
     <button class="primary" autofocus>"Save time"</button>
   </TimeForm>
-}
-
-pub fn sighting(board: Board, seen: Sighting) -> Text {
-  "{seen.name}'s {locale.moment_time(seen.time, :medium, zone: board.zone)}"
 }

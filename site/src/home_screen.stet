@@ -10,7 +10,9 @@ import ../../src/relays { Details, ListedRelay }
 import ./details_fields { DetailsFields }
 import ./kept_boards
 import ./layout { AccountFrame, AccountLayout, Layout, Loading }
+import ./outbox
 import ./refusal { is_turned_away, Refusal }
+import ./report_lists { UnsentReports }
 import ./signal
 
 // Nothing is awaited, so that with no signal this still leads to the boards that the phone has.
@@ -52,6 +54,7 @@ view Home() at "/" in Layout {
     <div class="stack">
       for relay in @relays { <RelayCard relay={relay}/> }
     </div>
+    <UnsentReports reports={outbox.listed} names_relay={true}/>
   </AccountFrame>
 }
 

@@ -5,6 +5,7 @@ import widgets/dialog
 import widgets/menus
 import widgets/toasts
 import ../../src/account
+import ./report_lists { ReportNews }
 import ./sign_in { SignInAgain }
 
 // Goes around every screen.
@@ -41,7 +42,7 @@ pub view AccountLayout(children: view()) in Layout {
 pub view AccountFrame(name: Str, children: view()) {
   <div class="shell">
     <header><Brand/><AccountMenu name={name}/></header>
-    <main class="flow narrow">children()</main>
+    <main class="flow narrow"><ReportNews/>children()</main>
   </div>
 }
 

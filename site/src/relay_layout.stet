@@ -5,6 +5,7 @@ import tab
 import ./kept_boards { kept_board }
 import ./layout { AccountMenu, Brand, Layout, Loading }
 import ./refusal { is_turned_away, Refusal }
+import ./report_lists { ReportNews }
 import ./signal
 
 pub view RelayLayout(id: Text, children: view()) at "/relays/{id}" in Layout {
@@ -58,7 +59,7 @@ pub view RelayLayout(id: Text, children: view()) at "/relays/{id}" in Layout {
       </nav>
       <AccountMenu name={team_copy.my_name}/>
     </header>
-    <main class="flow">children()</main>
+    <main class="flow"><ReportNews/>children()</main>
   </div>
 }
 

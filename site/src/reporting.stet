@@ -4,7 +4,7 @@ import ../../share/board { Exchange }
 import ../../share/exchanges
 import ../../share/team_board { TeamBoard }
 import ./clock
-import ./handoff_dialog { Opened, sighting }
+import ./handoff_dialog { Opened }
 import ./wording
 
 pub view NextHandoffButton(team_board: TeamBoard, on.open: Opened) {
@@ -80,7 +80,7 @@ pub view Disputes(team_board: TeamBoard, on.open: Opened) {
       <Icon name={icons.scale}/>
       <p>
         <strong>"Reports of {name} differ. "</strong>
-        "{sighting(board, record.standing)} stands over {sighting(board, other)}. "
+        "{wording.sighting(board.zone, record.standing)} stands over {wording.sighting(board.zone, other)}. "
         <button
           class="link"
           aria-label="Settle {name}"

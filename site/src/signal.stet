@@ -25,21 +25,24 @@ fn goes_unanswered(ask: fn() fails CallError) -> Bool {
   false
 }
 
-// How long anyone has to look at a form before the phone decides that there's no signal.
-pub const patience = 5s
+// Nobody has to look at a form for longer than this. Gives none if the work hasn't finished.
+pub fn within_five_seconds<T: Owned>(work: concurrent fn() -> T) -> T? {
+  await race(
+    () => some(await work()),
+    () => {
+      await sleep(5s)
+      none
+    },
+  )
+}
 
 // Every change but a report begins with this. Otherwise the page would hold the change, and send it
 // if the signal came back.
 pub fn check() {
-  is_reached = tab.online
-    and await race(
-      () => not await goes_unanswered(() => await Server.account.ping()),
-      () => {
-        await sleep(patience)
-        false
-      },
-    )
-  if not is_reached { fail needed() }
+  if not tab.online { fail needed() }
+  is_unanswered =
+    await within_five_seconds(() => await goes_unanswered(() => await Server.account.ping()))
+  if is_unanswered else true { fail needed() }
 }
 
 pub fn needed() -> CallError {

@@ -2,8 +2,10 @@
 import locale
 import ../../share/board { Board, BoardLeg, Exchange }
 import ../../share/exchanges
+import ../../share/team_board { Sighting }
 import ../../share/time_zones
 import ../../share/units { Hundredths, Unit }
+import ./kept_reports { KeptReport }
 
 // A time on the race's clocks, with its day unless that's today.
 pub fn time(board: Board, at: Moment, now: Moment) -> Text {
@@ -76,4 +78,24 @@ pub fn handoff(board: Board, number: Int) -> Text {
     (some(incoming), none) => "{runner(incoming)} finishes"
     (none, none) => ""
   }
+}
+
+pub fn sighting(zone_name: Str, seen: Sighting) -> Text {
+  "{seen.name}'s {locale.moment_time(seen.time, :medium, zone: zone_name)}"
+}
+
+// This may be all that's left of the time, so it has the seconds, and the date unless it's today.
+pub fn kept_report(report: KeptReport, now: Moment) -> Text {
+  label = report.label
+  of_day = locale.moment_time(report.time, :medium, zone: label.zone)
+  day = locale.local_date(report.time, zone: shown_zone(label.zone))
+  if day is some(date) and day != locale.local_date(now, zone: shown_zone(label.zone)) {
+    return "Your {of_day} on {locale.date(date, :month_and_day)} for {label.place}"
+  }
+
+  "Your {of_day} for {label.place}"
+}
+
+pub fn came_second(zone_name: Str, first: Sighting) -> Text {
+  "{sighting(zone_name, first)} stands. The captain can see your time too."
 }

@@ -1,0 +1,245 @@
+// Reports wait on a phone that has no signal, and then send themselves.
+import test_server
+import test_tabs { BrowserTab, css, open_blank_tab }
+import server/scenarios { becomes_true, kill, start, wait }
+import ./main { play }
+import ./van { Van, finish, new_van, report, says, unsent, wait_until, weaken_signal }
+
+with scenarios
+with test_tabs
+
+const waiting_at_mill = "Your 8:48:00 AM for exchange 1 (Mill) Waiting for a signal"
+
+// Bo has lost his signal, and recorded exchange 1 at 8:48.
+pub fn with_one_waiting(van: Van) -> BrowserTab {
+  tab = van.bo_with_no_signal()
+  wait_until("08:48:05")
+  report(tab, "exchange 1", "08:48")
+  tab
+}
+
+test "the form closes, the report outlasts a reload, and a time that's still to come isn't kept" {
+  set_time_limit(3m)
+  play(() => {
+    van = new_van()
+    tab = with_one_waiting(van)
+    expect tab.count(css("dialog")) == 0 and unsent(tab) == [waiting_at_mill]
+    tab.reload()
+    expect unsent(tab) == [waiting_at_mill] and van.recorded() == []
+
+    wait_until("08:50:05")
+    tab.click("Report exchange 2")
+    for clock in ["09:48:00", "08:52:10"] {
+      tab.type("Time", clock)
+      tab.click("Send time")
+      expect says(tab, "That time is still to come by this phone's clock, so it wasn't kept.")
+      expect unsent(tab) == [waiting_at_mill]
+    }
+
+    tab.type("Time", "08:52:00")
+    tab.click("Send time")
+    expect unsent(tab).size == 2 and tab.browser_messages() == []
+  })
+}
+
+test "the form waits five seconds for a server that's slow, and the report then counts once" {
+  set_time_limit(3m)
+  play(() => {
+    van = new_van()
+    tab = van.board(van.bo)
+    tab.set_network(each(:late_request(8s), :late_reply(8s)))
+    report(tab, "exchange 1", "08:20")
+    wait(4s)
+    expect tab.is_visible("Send time") and unsent(tab) == []
+    wait(1100ms)
+    expect not tab.is_visible("Send time")
+    wait(30s)
+    expect van.recorded() == ["1: Bo 08:20:00"] and unsent(tab) == []
+    expect not says(tab, "may not have been saved")
+  })
+}
+
+test "a report that's still in its form isn't lost with the tab" {
+  set_time_limit(3m)
+  play(() => {
+    van = new_van()
+    tab = van.board(van.bo)
+    weaken_signal(tab)
+    report(tab, "exchange 1", "08:20")
+    expect tab.is_visible("Send time")
+    tab.reload()
+    expect unsent(tab).size == 1
+  })
+}
+
+type Return = one_tab | two_tabs | lost_reply_and_restart
+
+test "waiting reports are sent from any screen, once each" {
+  set_time_limit(3m)
+  play(() => {
+    van = new_van()
+    closed = with_one_waiting(van)
+    wait_until("09:33:05")
+    report(closed, "exchange 2", "09:33")
+    closed.close()
+    wait_until("10:00")
+    (tab, way) = (open_blank_tab(browser: "Bo"), each(Return.all))
+    tab.set_network(if way is :lost_reply_and_restart { :lost_reply(1) } else { :ok })
+    tab.visit("/")
+    match way {
+      :one_tab => {}
+      :two_tabs => _ = van.bo.open_tab("/account")
+      :lost_reply_and_restart => {
+        kill()
+        start([])
+      }
+    }
+
+    wait(1m)
+    expect van.recorded() == ["1: Bo 08:48:00", "2: Bo 09:33:00"]
+    expect tab.stored_keys(:unsent) == [] and finish(van.board(van.cy)) == "10:37 AM"
+
+    // His own board has them too, though it wasn't open.
+    tab.set_network(:offline)
+    tab.click(css(".relay-card"))
+    expect finish(tab) == "10:37 AM" and unsent(tab) == []
+  })
+}
+
+test "two tabs that find a signal at once send each report once, in the order they were made" {
+  set_time_limit(3m)
+  play(() => {
+    van = new_van()
+    other = van.board(van.bo)
+    tab = van.bo_with_no_signal()
+    for (exchange, clock) in [("2", "08:15"), ("1", "08:18"), ("3", "08:20"), ("3", "08:19")] {
+      if tab.count(css("button[aria-label='Report exchange {exchange}']")) == 0 {
+        tab.click("So far")
+      }
+
+      report(tab, "exchange {exchange}", clock)
+      tab.click("To come")
+    }
+
+    expect unsent(other).size == 4
+    tab.set_network(:ok)
+    wait(1m)
+    expect van.recorded() == ["2: Bo 08:15:00", "3: Bo 08:20:00, Bo 08:19:00"]
+    for reader in [tab, other] { expect unsent(reader).size == 1 }
+  })
+}
+
+test "a new report goes behind those that are waiting" {
+  set_time_limit(3m)
+  play(() => {
+    van = new_van()
+    tab = van.board(van.bo)
+    weaken_signal(tab)
+    report(tab, "exchange 2", "08:15")
+    wait(6s)
+    tab.click("Report exchange 3")
+    tab.type("Time", "08:10:00")
+    tab.set_network(:ok)
+    tab.click("Send time")
+    expect says(tab, "This has to be after exchange 2") and van.recorded() == ["2: Bo 08:15:00"]
+    expect unsent(tab) == []
+  })
+}
+
+test "the first to arrive stands, and the witness of the other is told whose does" {
+  set_time_limit(3m)
+  play(() => {
+    van = new_van()
+    tab = with_one_waiting(van)
+    wait_until("08:55")
+    van.send_report(van.cy, 1, "08:54")
+    tab.set_network(:ok)
+    wait(1m)
+    tab.reload()
+    expect van.recorded() == ["1: Cy 08:54:00, Bo 08:48:00"] and unsent(tab) == []
+    expect tab.texts(css(".news")) == [
+      "Your 8:48:00 AM for exchange 1 (Mill) came second. Cy's 8:54:00 AM stands. The captain can see your time too. Dismiss",
+    ]
+
+    ann = van.board(van.ann)
+    expect ann.is_visible("Settle exchange 1")
+    for reader in [tab, ann] { expect finish(reader) == "10:51 AM" }
+    tab.click("Dismiss")
+    expect tab.count(css(".news")) == 0 and tab.stored_keys(:unsent) == []
+  })
+}
+
+test "a refused report holds up no others, and stays until it's sent again" {
+  set_time_limit(3m)
+  play(() => {
+    van = new_van()
+    tab = with_one_waiting(van)
+    van.send_report(van.cy, 2, "08:40")
+    wait_until("10:15:05")
+    report(tab, "exchange 3", "10:15")
+    tab.set_network(:ok)
+    wait(1m)
+    expect van.recorded() == ["2: Cy 08:40:00", "3: Bo 10:15:00"] and finish(tab) == "10:45 AM"
+
+    van.remove_handoff(2)
+    tab.reload()
+    wait(1m)
+    expect finish(tab) == "10:45 AM"
+      and unsent(tab) == [
+        "Your 8:48:00 AM for exchange 1 (Mill) Refused: This has to be before exchange 2, which was recorded at 8:40:00 AM on Mar 1.",
+      ]
+
+    tab.click("Send again")
+    expect van.recorded() == ["1: Bo 08:48:00", "3: Bo 10:15:00"]
+    expect finish(tab) == "10:39 AM" and unsent(tab) == []
+  })
+}
+
+test "a report whose reply was lost doesn't bring back a handoff that was removed" {
+  set_time_limit(3m)
+  play(() => {
+    van = new_van()
+    wait_until("08:48:05")
+    tab = van.board(van.bo)
+    tab.set_network(:lost_reply(1))
+    report(tab, "exchange 1", "08:48")
+    tab.set_network(:offline)
+    wait(5s)
+    expect unsent(tab) == [waiting_at_mill]
+    van.remove_handoff(1)
+    wait(1h)
+    tab.set_network(:ok)
+    wait(1m)
+    expect van.recorded() == [] and unsent(tab) == [] and finish(tab) == "11:00 AM"
+  })
+}
+
+test "a phone that can't store a report says so, and its form can still send it" {
+  set_time_limit(3m)
+  play(() => {
+    van = new_van()
+    tab = van.bo_with_no_signal()
+    tab.set_storage_full(true)
+    report(tab, "exchange 1", "08:20")
+    expect says(tab, "this phone can't store the report") and unsent(tab) == []
+
+    tab.set_network(:lost_reply(test_server.every_time))
+    tab.click("Send time")
+    wait(6s)
+    tab.set_network(:ok)
+    tab.click("Send time")
+    expect tab.is_visible("Exchange 1 recorded") and van.recorded() == ["1: Bo 08:20:00"]
+  })
+}
+
+test "a refusal is still shown if the phone has no room left to store it" {
+  set_time_limit(3m)
+  play(() => {
+    van = new_van()
+    tab = with_one_waiting(van)
+    van.send_report(van.cy, 2, "08:40")
+    tab.set_storage_full(true)
+    tab.set_network(:ok)
+    expect becomes_true(1m, () => says(tab, "Refused: This has to be before exchange 2"))
+  })
+}
