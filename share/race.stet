@@ -30,6 +30,14 @@ pub data Race { plan: Plan, team: List<Runner>, legs: List<Leg>, handoffs: Hando
 
 pub fn Race.teammate(self, id: Str) -> Runner? { @team.first_where(it => it.id == id) }
 
+pub fn Race.exchange_at(self, spot: Spot) -> Size? {
+  if @legs.is_empty() { return none }
+  match spot {
+    :start => 0
+    :end_of(leg_id) => (try @legs.find_where(leg => leg.id == leg_id)) + 1
+  }
+}
+
 // These lead up to a recorded handoff, whether or not each of their own was reported.
 pub fn Race.finished_leg_count(self) -> Size { @handoffs.furthest() else 0 }
 

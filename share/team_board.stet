@@ -2,6 +2,7 @@
 import ./board { Board }
 import ./board_claims
 import ./handoffs { Handoff, Report }
+import ./own_reports { OwnReport }
 import ./race { Race, Spot }
 import ./race_board { board_of }
 
@@ -25,8 +26,9 @@ pub fn Record.new(handoff: Handoff) -> Record {
   }
 }
 
-// What a teammate needs in order to report at an exchange, and what has been reported there.
-pub data ExchangeLog { spot: Spot, record: Record? }
+// What a teammate needs in order to report at an exchange, and what the server has there.
+// `unsent_id` is the phone's own report, if the board's time there is from one that's waiting.
+pub data ExchangeLog { spot: Spot, record: Record?, unsent_id: Text? = none }
 
 // `logs` has an item for each exchange, in order.
 pub data TeamBoard {
@@ -47,6 +49,23 @@ pub fn TeamBoard.new(kept: TeamCopy) -> TeamBoard {
     my_name: kept.my_name,
     is_captain: kept.is_captain,
   }
+}
+
+// The board as it would be had the server taken these reports, in this order.
+pub fn TeamBoard.counting(kept: TeamCopy, reports: [OwnReport]) -> TeamBoard {
+  var race = copy kept.race
+  var logs = List.filled_by(race.legs.size + 1, exchange => log_at(kept.race, exchange))
+  for own in reports {
+    report = Report { time: own.time, teammate_id: kept.my_id, name: kept.my_name }
+    exchange = own_reports.count(edit race, own.spot, report) else continue
+    if not own.has_arrived { logs[exchange].unsent_id = own.id }
+  }
+
+  TeamBoard { ..TeamBoard(TeamCopy { ..kept, race }), logs }
+}
+
+pub fn TeamBoard.is_unsent(self, exchange: Int) -> Bool {
+  @logs.get(exchange)?.unsent_id is not none
 }
 
 fn log_at(race: Race, exchange: Size) -> ExchangeLog {

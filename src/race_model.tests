@@ -8,11 +8,12 @@ import ../share/units { Distance, Pace, PaceSource, Unit }
 import ./boards
 import ./course { LegDetails }
 import ./main { play }
-import ../share/race { LeadMinutes }
+import ../share/race { LeadMinutes, Spot }
 import ./relays { Details, details_at }
-import ../share/team_board { Record, Sighting }
+import ../share/team_board { Record, Sighting, TeamBoard }
+import ../share/own_reports { OwnReport }
 import ./team { Crew, new_crew, refusal }
-import ./reports
+import ./reports { Stamp }
 
 table Person | label: Str {
   ann        | "Ann"
@@ -76,6 +77,57 @@ test "the board agrees with a plain model, whatever is reported or changed" (
     code = crew.bo.send(Server.boards.family_code(crew.id))
     expect anonymous().send(Server.boards.for_family(code))
       == crew.ann.send(Server.boards.for_team(crew.id)).board
+  })
+}
+
+// A report that's made with no signal. A time that's two days early is refused.
+data Unsent { at: Position, late: Lateness, is_too_early: Bool }
+
+type FewSteps = List<Step> where it.size <= 8
+type Waiting = List<Unsent> where 1 <= it.size <= 8
+
+test "a phone with no signal shows the board that everyone gets once its reports arrive" (
+  legs: Course,
+  tempo: Tempo,
+  steps: FewSteps,
+  waiting: Waiting,
+) with scenarios {
+  set_time_limit(5m)
+  play(() => {
+    crew = new_crew()
+    Crew { id, ann, bo, .. } = crew
+    var model = Model { tick: tempo.tick }
+    _ = ann.send(Server.relays.update(id, Edit.of(details_at(6), model.details)))
+    for step in legs.map(leg => Step.add_leg(leg)) + steps { model.take_step(crew, step) }
+
+    kept = bo.send(Server.boards.copy_of(id))
+    spots = TeamBoard(kept).logs.map(log => log.spot) + [Spot.end_of("a leg that has gone")]
+    var own = List<OwnReport>()
+    for unsent in waiting {
+      at = Int(unsent.at) % spots.size
+      seen = if unsent.is_too_early {
+        race_day.start_of_day() - 48h
+      } else {
+        model.time_seen(at, unsent.late) + 300ms
+      }
+
+      own.push(OwnReport { id: "{own.size}", spot: spots[at], time: seen, has_arrived: false })
+    }
+
+    on_phone = TeamBoard.counting(kept, own)
+    for report in own {
+      stamp = Stamp { report_id: report.id, account_key: kept.account_key }
+      first = bo.send(Server.reports.report(id, report.spot, report.time, stamp)) catch _ {
+        expect on_phone.logs.all(log => log.unsent_id != report.id)
+        continue
+      }
+
+      expect (first is none) == on_phone.logs.any(log => log.unsent_id == report.id)
+    }
+
+    // The server sends paces and rests in whole milliseconds.
+    expect calls.result_as_json(on_phone.board)
+      == calls.result_as_json(ann.send(Server.boards.for_team(id)).board)
   })
 }
 

@@ -3,7 +3,6 @@ import icons { Icon }
 import locale
 import tab
 import ../../share/board { Board, total_distance }
-import ../../share/team_board { TeamBoard }
 import ../../src/boards
 import ./handoff_dialog { HandoffDialog, Opened }
 import ./kept_boards { kept_board }
@@ -11,7 +10,7 @@ import ./layout { Brand, Layout }
 import ./my_legs_screen { MyNextLeg }
 import ./outbox
 import ./relay_layout { RelayLayout }
-import ./report_lists { UnsentReports }
+import ./report_lists { RestsOnUnsent, UnsentReports }
 import ./reporting { Disputes, ExchangeButton, NextHandoffButton }
 import ./schedule { Schedule }
 import ./scoreboard { Scoreboard }
@@ -21,18 +20,17 @@ import ./wording
 
 view TeamBoardScreen(id: Text) at "/relays/{id}" in RelayLayout {
   live own = kept_board(id)
-  live shown = @own.kept.map(kept => TeamBoard(kept.team_copy))
   live reports = outbox.listed.filter(it => it.relay_id == id)
   var opened: Opened? = none
 
-  team_board = @shown else return
+  team_board = @own.shown else return
   board = team_board.board
   heard_at = @own.kept?.heard_at else return
 
   <Heading board={board}/>
   if board.legs.is_empty() {
     <LastHeard board={board} heard_at={heard_at}/>
-    <UnsentReports reports={@reports}/>
+    <UnsentReports reports={@reports} team_board={team_board}/>
     <NoLegs>
       if team_board.is_captain {
         <a class="button primary" href="/relays/{id}/course">"List the legs"</a>
@@ -42,9 +40,10 @@ view TeamBoardScreen(id: Text) at "/relays/{id}" in RelayLayout {
     <Scoreboard board={board}>
       <NextHandoffButton team_board={team_board} on.open={@opened = value}/>
     </Scoreboard>
-    <LastHeard board={board} heard_at={heard_at}/>
-    <UnsentReports reports={@reports}/>
     <MyNextLeg id={id} board={board} my_name={team_board.my_name}/>
+    <LastHeard board={board} heard_at={heard_at}/>
+    <RestsOnUnsent team_board={team_board}/>
+    <UnsentReports reports={@reports} team_board={team_board}/>
     <Warnings board={board} heard_at={heard_at}/>
     if kept_boards.cant_store {
       <p class="alert warning">

@@ -83,13 +83,13 @@ pub view PassedTable(board: Board, team: TeamBoard?, on.open: Opened) {
       if field == "actions" and team is some(team_board) {
         <ExchangeButton team_board={team_board} exchange={exchange} on.open={on.open(value)}/>
       } else {
-        <PassedCell board={board} me={team?.my_name} exchange={exchange} field={field}/>
+        <PassedCell board={board} team={team} exchange={exchange} field={field}/>
       }
     }
   </data_table.Table>
 }
 
-view PassedCell(board: Board, me: Text?, exchange: Exchange, field: Str) {
+view PassedCell(board: Board, team: TeamBoard?, exchange: Exchange, field: Str) {
   time = wording.time(board, exchange.time, clock.now)
 
   match (field, board.legs.get(exchange.number - 1)) {
@@ -97,11 +97,16 @@ view PassedCell(board: Board, me: Text?, exchange: Exchange, field: Str) {
     ("runner", some(leg)) => <Runner
       name={wording.runner(leg)}
       note={incoming_note(board, leg)}
-      me={me}
+      me={team?.my_name}
     />
     ("time", _) if exchange.source is :missed => <TwoLines
       main="Not reported"
       note="about {time}"
+      class="clock-time"
+    />
+    ("time", _) if team?.is_unsent(exchange.number) == true => <TwoLines
+      main={time}
+      note="Not yet sent"
       class="clock-time"
     />
     ("time", _) => <TwoLines main={time}/>

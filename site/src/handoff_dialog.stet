@@ -45,6 +45,11 @@ pub view HandoffDialog(id: Str, team_board: TeamBoard, opened: Opened, on.close)
         <p class="alert">"That handoff has been removed."</p>
         <div><button on.click={on.close()}>"Close"</button></div>
       } else {
+        if team_board.is_unsent(number) {
+          <p class="alert">
+            "You've recorded this already, and it's not yet sent. To change its time, discard that report first."
+          </p>
+        }
         <Report
           key={opened.spot}
           id={id}
@@ -85,11 +90,7 @@ view Report(
       account_key,
       spot,
       time,
-      label: Label {
-        relay_name: board.name,
-        zone: board.zone,
-        place: wording.place(board, exchange),
-      },
+      label: Label(board, exchange),
     }
 
     match await outbox.submit(report) {

@@ -54,7 +54,7 @@ view Home() at "/" in Layout {
     <div class="stack">
       for relay in @relays { <RelayCard relay={relay}/> }
     </div>
-    <UnsentReports reports={outbox.listed} names_relay={true}/>
+    <UnsentReports reports={outbox.listed}/>
   </AccountFrame>
 }
 

@@ -3,9 +3,10 @@
 import calls { CallError }
 import json { Json }
 import storage
-import ../../share/team_board { TeamCopy }
+import ../../share/team_board { TeamBoard, TeamCopy }
 import ../../src/boards
 import ./clock
+import ./outbox
 
 // `heard_at` is by the phone's clock.
 pub data KeptBoard { team_copy: TeamCopy, heard_at: Moment }
@@ -45,4 +46,7 @@ pub helper kept_board(id: Text) {
   } else {
     @all.get(id)
   }
+
+  live reports = outbox.counted(id)
+  pub live shown: TeamBoard? = @kept.map(it => TeamBoard.counting(it.team_copy, @reports))
 }

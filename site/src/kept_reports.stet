@@ -2,8 +2,10 @@
 // each other's. They're the account's own, and outlast a sign-out.
 import json { Json }
 import storage
+import ../../share/board { Board, Exchange }
 import ../../share/race { Spot }
 import ../../share/team_board { Sighting }
+import ./wording
 
 pub type Status =
   | waiting
@@ -13,6 +15,10 @@ pub type Status =
 
 // Where a report was made, in words that don't need the board.
 pub data Label { relay_name: Text, zone: Text, place: Text }
+
+pub fn Label.new(board: Board, exchange: Exchange) -> Label {
+  Label { relay_name: board.name, zone: board.zone, place: wording.place(board, exchange) }
+}
 
 // `number` gives the order that they were made in, which a clock that's set back wouldn't.
 pub data KeptReport {

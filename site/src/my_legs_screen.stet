@@ -7,6 +7,7 @@ import ../../src/team
 import ./clock
 import ./kept_boards { kept_board }
 import ./relay_layout { RelayLayout }
+import ./report_lists { RestsOnUnsent }
 import ./scoreboard { Figure, Panel }
 import ./team_forms { PaceForm }
 import ./warnings { LastHeard }
@@ -14,10 +15,9 @@ import ./wording
 
 view MyLegsScreen(id: Text) at "/relays/{id}/me" in RelayLayout {
   live own = kept_board(id)
-  live shown = @own.kept.map(kept => TeamBoard(kept.team_copy))
   live roster = Server.team.roster(id)
 
-  team_board = @shown else return
+  team_board = @own.shown else return
   board = team_board.board
   legs = board.legs_of(team_board.my_name)
 
@@ -40,6 +40,7 @@ view MyLegsScreen(id: Text) at "/relays/{id}/me" in RelayLayout {
     </Panel>
   }
   if @own.kept is some(kept) { <LastHeard board={board} heard_at={kept.heard_at}/> }
+  <RestsOnUnsent team_board={team_board}/>
   <div class="with-side">
     <div class="stack">
       if legs.is_empty() {
@@ -51,7 +52,7 @@ view MyLegsScreen(id: Text) at "/relays/{id}/me" in RelayLayout {
         if leg.rest is some(rest) {
           <p class="rest"><Icon name={icons.moon}/>"{wording.span(rest)} of rest"</p>
         }
-        <LegCard board={board} leg={leg}/>
+        <LegCard team_board={team_board} leg={leg}/>
       }
     </div>
     <div class.urgent={legs.first()?.pace.source == :assumed}>
@@ -83,7 +84,9 @@ fn pace_note(board: Board, leg: BoardLeg) -> Text {
   }
 }
 
-view LegCard(board: Board, leg: BoardLeg) {
+view LegCard(team_board: TeamBoard, leg: BoardLeg) {
+  board = team_board.board
+
   <div class="card stack my-leg">
     <div class="row">
       <hgroup>
@@ -102,7 +105,11 @@ view LegCard(board: Board, leg: BoardLeg) {
       }
       for (label, end) in [("Off", leg.from), ("In", leg.to)] key label {
         word = if end.source is :recorded { "at" } else { "about" }
-        <Fact label="{label} {word}" value={wording.time(board, end.time, clock.now)}/>
+        <Fact
+          label="{label} {word}"
+          value={wording.time(board, end.time, clock.now)}
+          is_unsent={team_board.is_unsent(end.number)}
+        />
       }
       if leg.stage() is :finished {
         <Fact
@@ -114,7 +121,15 @@ view LegCard(board: Board, leg: BoardLeg) {
   </div>
 }
 
-view Fact(label: Str, value: Str) { <div><dt>{label}</dt><dd>{value}</dd></div> }
+view Fact(label: Str, value: Str, is_unsent: Bool = false) {
+  <div>
+    <dt>{label}</dt>
+    <dd>
+      {value}
+      if is_unsent { " " <span class="badge">"Not yet sent"</span> }
+    </dd>
+  </div>
+}
 
 // The line on the team's board that's about its reader.
 pub view MyNextLeg(id: Str, board: Board, my_name: Str) {

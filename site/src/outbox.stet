@@ -6,6 +6,7 @@ import page
 import tab
 import widgets/toasts
 import ../../share/exchanges
+import ../../share/own_reports { OwnReport }
 import ../../share/race { Spot }
 import ../../share/team_board { Sighting }
 import ../../src/reports { Stamp }
@@ -60,6 +61,19 @@ fn answer_in(error: CallError) -> Answer {
 var in_forms = Set<Text>()
 
 pub live listed = kept_reports.all.filter(report => not @in_forms.has(report.id))
+
+// The reports that a relay's board goes by, in the order that the server gets them.
+pub fn counted(relay_id: Str) -> List<OwnReport> {
+  @listed
+    .filter(it => it.relay_id == relay_id and it.status is :waiting | :arrived)
+    .map(it => OwnReport {
+      id: it.id,
+      spot: it.spot,
+      time: it.time,
+      has_arrived: it.status is :arrived,
+    })
+    .sorted_by(it => not it.has_arrived)
+}
 
 pub type Outcome = recorded | second(Sighting) | kept
 

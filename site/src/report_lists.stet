@@ -1,12 +1,32 @@
 // What a witness is shown of the reports that their phone has kept.
 import icons { Icon }
+import locale
 import widgets/dialog
+import ../../share/team_board { TeamBoard }
 import ./clock
-import ./kept_reports { KeptReport }
+import ./kept_reports { KeptReport, Label }
 import ./outbox
 import ./wording
 
-pub view UnsentReports(reports: [KeptReport], names_relay: Bool = false) {
+pub view RestsOnUnsent(team_board: TeamBoard) {
+  board = team_board.board
+  places = board.exchanges()
+    .filter(it => team_board.is_unsent(it.number))
+    .map(it => wording.place(board, it))
+
+  if places.is_empty() { return }
+
+  <div class="alert primary rests-on-unsent">
+    <Icon name={icons.cloud_off}/>
+    <p>
+      <strong>"Not yet sent: {locale.list(places)}. "</strong>
+      "These times rest on what you recorded, which only this phone has."
+    </p>
+  </div>
+}
+
+// `team_board` is none on the front page, which lists every relay's.
+pub view UnsentReports(reports: [KeptReport], team_board: TeamBoard? = none) {
   live unsent = reports.filter(it => it.is_unsent())
 
   if @unsent.is_empty() { return }
@@ -14,13 +34,13 @@ pub view UnsentReports(reports: [KeptReport], names_relay: Bool = false) {
   <section class="card stack unsent" aria-label="Reports on this phone">
     <h2>"Reports on this phone"</h2>
     <ul class="list">
-      for report in @unsent { <UnsentRow report={report} names_relay={names_relay}/> }
+      for report in @unsent { <UnsentRow report={report} team_board={team_board}/> }
     </ul>
   </section>
 }
 
-view UnsentRow(report: KeptReport, names_relay: Bool) {
-  live title = wording.kept_report(report, clock.now)
+view UnsentRow(report: KeptReport, team_board: TeamBoard?) {
+  live title = wording.kept_report(relabeled(report, team_board), clock.now)
 
   fn discard() {
     detail = "It won't be sent. If it has already reached the server, this doesn't undo it."
@@ -37,9 +57,13 @@ view UnsentRow(report: KeptReport, names_relay: Bool) {
   <li>
     <div>
       "{@title} "
-      if names_relay { <small>"{report.label.relay_name} "</small> }
+      if team_board is none { <small>"{report.label.relay_name} "</small> }
       if report.status is :refused(reason) {
         <small class="danger">"Refused: {reason}"</small>
+      } else if team_board is some(shown) and not shown.logs.any(it => it.unsent_id == report.id) {
+        <small>
+          "Waiting for a signal. It wouldn't stand on this board, so it changes no time."
+        </small>
       } else {
         <small>"Waiting for a signal"</small>
       }
@@ -51,6 +75,14 @@ view UnsentRow(report: KeptReport, names_relay: Bool) {
     }
     <button class="small ghost" on.click={await discard()}>"Discard"</button>
   </li>
+}
+
+// The captain may have moved the legs since the report was made.
+fn relabeled(report: KeptReport, team_board: TeamBoard?) -> KeptReport {
+  shown = team_board else return report
+  number = shown.logs.find_where(log => log.spot == report.spot) else return report
+  exchange = shown.board.exchanges().get(number) else return report
+  KeptReport { ..report, label: Label(shown.board, exchange) }
 }
 
 // A report is often sent while the phone is in a pocket, so this stays until it's dismissed.

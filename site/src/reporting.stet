@@ -17,6 +17,7 @@ pub view NextHandoffButton(team_board: TeamBoard, on.open: Opened) {
   if board.legs.get(next.number - 1) is some(leg) and leg.percent_run(clock.now) < 25 {
     <p class="just-recorded">
       <Icon name={icons.check}/>"Recorded: {wording.handoff(board, leg.from.number)}"
+      if team_board.is_unsent(leg.from.number) { " (not yet sent)" }
     </p>
   } else {
     <RecordButton
