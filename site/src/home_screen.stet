@@ -23,6 +23,19 @@ view Home() at "/" in Layout {
   live relays = @mine else @kept.sorted_by(relay => relay.starts_at).reversed()
   live has_nothing = @mine is none and @kept.is_empty()
 
+  // The list may be older than a board that another tab has just kept, so this asks about each.
+  task erase_those_that_have_gone {
+    run while @mine is some(mine) and not kept_boards.is_loading
+
+    on_phone =
+      kept_boards.all.keys() + outbox.listed.filter(it => it.is_unsent()).map(it => it.relay_id)
+    for id in Set.of(on_phone) {
+      if not mine.any(relay => relay.id == id) {
+        await kept_boards.refresh(id) catch _ {}
+      }
+    }
+  }
+
   if @mine.failure is some(error) and is_turned_away(error) {
     <Refusal error={error}/>
     return

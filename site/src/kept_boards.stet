@@ -3,9 +3,11 @@
 import calls { CallError }
 import json { Json }
 import storage
+import ../../share/joining
 import ../../share/team_board { TeamBoard, TeamCopy }
 import ../../src/boards
 import ./clock
+import ./kept_reports
 import ./outbox
 
 // `heard_at` is by the phone's clock.
@@ -23,11 +25,21 @@ pub fn keep(id: Str, team_copy: TeamCopy) {
   @stored.set(id, KeptBoard { team_copy, heard_at: Clock.now() })
 }
 
+// For when the server says that the user is off the team, or that the relay has been deleted.
+pub fn erase(id: Str) {
+  if @is_loading or @all.has(id) { @stored.remove(id) }
+  kept_reports.give_up_on(id)
+  Server.refresh()
+}
+
 // Asks the server for a relay's copy, and keeps it.
 pub fn refresh(id: Str) {
   loop {
     before = copy @all.get(id)?.team_copy
-    fresh = await Server.boards.copy_of(id)
+    fresh = await Server.boards.copy_of(id) catch error {
+      if error.code == joining.not_on_team { erase(id) }
+      fail error
+    }
 
     // A copy that has come meanwhile, by following changes or from another tab, may be the newer.
     meanwhile = copy @all.get(id)?.team_copy

@@ -12,6 +12,7 @@ pub type Status =
   | arrived  // It stands, but the phone's copy of the relay may not have it yet.
   | second(first: Sighting)
   | refused(reason: Text)
+  | not_taken  // Its witness is off the team, or the relay has been deleted.
 
 // Where a report was made, in words that don't need the board.
 pub data Label { relay_name: Text, zone: Text, place: Text }
@@ -30,6 +31,7 @@ pub data KeptReport {
   time: Moment,
   label: Label,
   status: Status = :waiting,
+  may_have_arrived: Bool = false,  // A try at it went out, and got no answer.
 }
 
 pub KeptReport is Json { is_saved = true }
@@ -68,12 +70,31 @@ pub fn add(report: KeptReport) -> Bool {
 // tries at a report can be answered in either order, so nothing takes the place of hearing that the
 // server has taken it.
 pub fn settle(id: Str, status: Status) -> Bool {
-  @stored = read_all()
-  var report = @all.first_where(it => it.id == id) else return false
-  if report.status == status or not report.is_unsent() { return false }
-  report.status = status
-  if add(report) { _ = @unstored.swap_remove(id) } else { @unstored[id] = report }
+  report = latest(id) else return false
+  if report.status == status or report.status is :arrived | :second(_) { return false }
+  save(KeptReport { ..report, status })
   true
+}
+
+pub fn note_unanswered(id: Str) {
+  if latest(id) is some(report) and not report.may_have_arrived {
+    save(KeptReport { ..report, may_have_arrived: true })
+  }
+}
+
+pub fn give_up_on(relay_id: Str) {
+  for report in @all.filter(it => it.relay_id == relay_id) {
+    if report.status is :arrived { remove(report.id) } else { _ = settle(report.id, :not_taken) }
+  }
+}
+
+fn latest(id: Str) -> KeptReport? {
+  @stored = read_all()
+  @all.first_where(it => it.id == id)
+}
+
+fn save(report: KeptReport) {
+  if add(report) { _ = @unstored.swap_remove(report.id) } else { @unstored[report.id] = report }
 }
 
 pub fn remove(id: Str) {

@@ -5,6 +5,7 @@ import widgets/dialog
 import widgets/menus
 import widgets/toasts
 import ../../src/account
+import ./outbox
 import ./report_lists { ReportNews }
 import ./sign_in { SignInAgain }
 
@@ -64,7 +65,7 @@ pub view AccountMenu(name: Str) {
       view label() { <Avatar name={name}/> }
       <menus.MenuLink href="/">"Your relays"</menus.MenuLink>
       <menus.MenuLink href="/account">"Your account"</menus.MenuLink>
-      <menus.MenuItem on.click={Server.sign_out("/")}>"Sign out"</menus.MenuItem>
+      <menus.MenuItem on.click={await outbox.sign_out()}>"Sign out"</menus.MenuItem>
     </menus.Menu>
   </div>
 }

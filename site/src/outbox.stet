@@ -4,8 +4,10 @@ import calls { CallError, RefusalBody }
 import json
 import page
 import tab
+import widgets/dialog
 import widgets/toasts
 import ../../share/exchanges
+import ../../share/joining
 import ../../share/own_reports { OwnReport }
 import ../../share/race { Spot }
 import ../../share/team_board { Sighting }
@@ -34,6 +36,7 @@ fn try_once(report: KeptReport) -> Answer {
     report.time,
     stamp,
   ) catch error {
+    if error.kind is :uncertain { kept_reports.note_unanswered(report.id) }
     return answer_in(error)
   }
 
@@ -88,7 +91,7 @@ pub fn submit(report: KeptReport) -> Outcome {
   match answer {
     :taken(none) => _ = kept_reports.settle(report.id, :arrived)
     :taken(some(_)) | :refused(_) | :signed_out => kept_reports.remove(report.id)
-    :silence => {}
+    :silence => if tab.online { kept_reports.note_unanswered(report.id) }
   }
 
   if answer is :taken(_) { Server.refresh() }
@@ -143,6 +146,7 @@ fn send_waiting() -> Answer? {
         toasts.show("{title} has been sent.", kind: :success)
       }
       :taken(some(first)) => _ = kept_reports.settle(report.id, :second(first))
+      :refused(error) if error.code == joining.not_on_team => kept_boards.erase(report.relay_id)
       :refused(error) => if kept_reports.settle(report.id, :refused(error.message)) {
         toasts.show("{title} was refused.", kind: :error)
       }
@@ -156,9 +160,26 @@ fn send_waiting() -> Answer? {
 fn catch_up(relay_ids: Set<Text>) -> Bool {
   for relay_id in relay_ids {
     arrived = kept_reports.all.filter(it => it.relay_id == relay_id and it.status is :arrived)
-    await kept_boards.refresh(relay_id) catch _ { return false }
+    await kept_boards.refresh(relay_id) catch error {
+      if error.code != joining.not_on_team { return false }
+    }
+
     for report in arrived { kept_reports.remove(report.id) }
   }
 
   true
+}
+
+// ## Signing out
+
+// The page erases the account's kept boards by itself, and leaves its reports.
+pub fn sign_out() {
+  count = kept_reports.all.count(it => it.is_unsent())
+  if count > 0 {
+    title = "Sign out with {count.with_noun("report", "reports")} not yet sent?"
+    detail = "What isn't sent stays on this phone, and waits until you next sign in on it."
+    if not await dialog.confirm(title, detail, accept: "Sign out anyway") { return }
+  }
+
+  Server.sign_out("/")
 }

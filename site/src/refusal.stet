@@ -2,7 +2,7 @@
 import calls { CallError }
 import ./welcome { Welcome }
 
-pub view Refusal(error: CallError) {
+pub view Refusal(error: CallError, children: view()) {
   // If a session has just ended, the layout is already offering a sign-in.
   if error.kind is :signed_out and not Server.session_ended {
     <Welcome/>
@@ -11,6 +11,7 @@ pub view Refusal(error: CallError) {
       <h1>
         if error.kind is :unreachable { "This screen needs a signal." } else { {error.message} }
       </h1>
+      children()
       <a class="button" href="/">"Go to the front page"</a>
     </div>
   }

@@ -2,6 +2,7 @@
 import icons { Icon }
 import router
 import tab
+import ../../share/joining
 import ./kept_boards { kept_board }
 import ./layout { AccountMenu, Brand, Layout, Loading }
 import ./refusal { is_turned_away, Refusal }
@@ -20,6 +21,12 @@ pub view RelayLayout(id: Text, children: view()) at "/relays/{id}" in Layout {
     if @own.latest is some(team_copy) { kept_boards.keep(id, team_copy) }
   }
 
+  task erase_if_put_out {
+    run while @own.failure?.code == joining.not_on_team
+
+    kept_boards.erase(id)
+  }
+
   task stay_in_touch {
     run while tab.visible
     restart on tab.online
@@ -28,7 +35,7 @@ pub view RelayLayout(id: Text, children: view()) at "/relays/{id}" in Layout {
   }
 
   if @own.failure is some(error) and (is_turned_away(error) or @own.kept is none) {
-    <Refusal error={error}/>
+    <Refusal error={error}><ReportNews/></Refusal>
     return
   }
   if @own.kept is none { <Loading/> }

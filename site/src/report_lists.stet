@@ -88,14 +88,29 @@ fn relabeled(report: KeptReport, team_board: TeamBoard?) -> KeptReport {
 // A report is often sent while the phone is in a pocket, so this stays until it's dismissed.
 pub view ReportNews() {
   for report in outbox.listed {
-    :second(first) = report.status else continue
-    <div class="alert primary news" role="status">
-      <Icon name={icons.info}/>
-      <p>
-        <strong>"{wording.kept_report(report, clock.now)} came second. "</strong>
-        "{wording.came_second(report.label.zone, first)} "
-        <button class="link" on.click={kept_reports.remove(report.id)}>"Dismiss"</button>
-      </p>
-    </div>
+    title = wording.kept_report(report, clock.now)
+    match report.status {
+      :second(first) => <News report={report} headline="{title} came second.">
+        {wording.came_second(report.label.zone, first)}
+      </News>
+      :not_taken => <News report={report} headline="{title} wasn't taken.">
+        "{report.label.relay_name} has been deleted, or you aren't on its team."
+        if report.may_have_arrived {
+          " An earlier try got no answer, and may have arrived before then."
+        }
+      </News>
+      :waiting | :arrived | :refused(_) => {}
+    }
   }
+}
+
+view News(report: KeptReport, headline: Str, children: view()) {
+  <div class="alert primary news" role="status">
+    <Icon name={icons.info}/>
+    <p>
+      <strong>"{headline} "</strong>
+      children()
+      " " <button class="link" on.click={kept_reports.remove(report.id)}>"Dismiss"</button>
+    </p>
+  </div>
 }
