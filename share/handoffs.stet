@@ -38,7 +38,7 @@ pub fn Handoffs.furthest(self) -> Size? { @recorded.keys().max() }
 
 pub fn Handoffs.later_count(self) -> Int { @recorded.map((_, handoff) => handoff.later.size).sum() }
 
-spec fn Handoffs.is_in_order(self, exchange: Size, time: Moment) -> Bool {
+pub spec fn Handoffs.is_in_order(self, exchange: Size, time: Moment) -> Bool {
   every other, handoff in @recorded {
     (other >= exchange or handoff.standing.time < time)
       and (other <= exchange or time < handoff.standing.time)

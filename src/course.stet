@@ -118,7 +118,10 @@ export mutation rotate(user: User, edit db: State, id: Text, runner_ids: List<Te
   }
 
   proof paces.legs_to_come_change_no_pace(found.race(), relay.race())
+  prove (old db).saved(id) is some(was) and identical(was.race(), found.race())
+  spec shared_out = relay
   db.save(id, relay)
+  prove db.saved(id) is some(now) and identical(now.race(), shared_out.race())
 }
 
 fn append(edit relay: Relay, leg_id: Str, details: LegDetails) {

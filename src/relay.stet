@@ -61,10 +61,9 @@ pub fn Relay.finished_leg_count(self) -> Size { @handoffs.furthest() else 0 }
 
 // All that its board is worked out from. It has no link's code, and nobody's account.
 pub fn Relay.race(self) -> Race {
-  claim result.plan == @plan and result.legs == @legs and identical(result.handoffs, @handoffs)
-  claim result.team.size == @team.size and every at, runner in result.team {
-    runner.id == @team[at].id and runner.name == @team[at].name and runner.pace == @team[at].pace
-  }
+  claim identical(result.plan, @plan) and identical(result.legs, @legs)
+  claim identical(result.handoffs, @handoffs)
+  claim identical(result.team, @team.map(it => Runner { id: it.id, name: it.name, pace: it.pace }))
 
   Race {
     plan: @plan,

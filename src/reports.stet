@@ -5,6 +5,7 @@ import ../share/exchanges
 import ./access
 import ./course
 import ../share/handoffs { OutOfOrder, Report }
+import ../share/own_reports
 import ../share/race { Spot }
 import ../share/team_board { Record, Sighting }
 import ./relay { clocks_of, max_later_reports, Relay }
@@ -26,6 +27,23 @@ export mutation report(
   time: Moment,
   stamp: Stamp? = none,
 ) -> Sighting? {
+  // A report that's taken gets a receipt, and one that has a receipt changes no relay.
+  claim if stamp is some(sent) and succeeds {
+    db.receipts.row((id, user.id, sent.report_id)) is not none
+  }
+
+  claim if stamp is some(sent)
+      and (old db).receipts.row((id, user.id, sent.report_id)) is not none {
+    identical(db, old db)
+  }
+
+  // The proofs of the stored rules know only what's claimed here.
+  claim identical(tx, old tx) and db.relays.differs_only_at((old db).relays, id)
+  claim identical(db.relays, (old db).relays)
+    or ((old db).saved(id) is some(was)
+      and db.saved(id) is some(now)
+      and rules.allow_report(user.id, was, now, tx.now))
+
   if stamp is some(sent) { access.check_is_witness(user, sent.account_key) }
   var relay = access.relay_for(db, user, id, :teammate)
   first = standing_at(relay, spot)
@@ -33,26 +51,41 @@ export mutation report(
     return if receipt.was_first { none } else { first }
   }
 
-  exchange = exchange_at(relay, spot)
-  if first is not none and relay.handoffs.later_count() >= max_later_reports {
-    fail calls.invalid(
-      "This has already been reported, and the captain has too many other times to check."
-    )
-  }
-
-  new = new_report(relay, user, time, tx.now)
-  spec was = relay
-  relay.handoffs.report(exchange, new) catch other { fail explain(relay, exchange, other) }
-  prove rules.reports_stand(was.handoffs, relay.handoffs)
-  prove rules.new_times_have_happened(was.handoffs, relay.handoffs, tx.now)
-  prove rules.settles_nothing(user.id, was, relay.handoffs)
-  prove rules.new_reports_are_own(user.id, was, relay.handoffs)
+  exchange = take_report(edit relay, user, spot, time, tx.now)
   db.save_handoff(id, relay, exchange)
   if stamp is some(sent) {
     db.add_receipt(id, user.id, sent.report_id, Receipt { was_first: first is none })
   }
 
   first
+}
+
+// Returns the exchange. This is all that a report does to a relay.
+fn take_report(edit relay: Relay, user: User, spot: Spot, time: Moment, now: Moment) -> Size {
+  spec was = old relay
+
+  // Whether it's taken or refused, the times are those that its witness's phone has been showing.
+  claim if was.has_member(user.id) and time <= now + 2m {
+    own_reports.is_counted(was.race(), spot, time, relay.race())
+  }
+
+  // These are for the stored rules.
+  claim identical(relay, Relay { ..was, handoffs: relay.handoffs })
+  claim if succeeds {
+    relay.handoffs.differs_only_at(was.handoffs, result)
+      and rules.allow_report(user.id, was, relay, now)
+  }
+
+  exchange = exchange_at(relay, spot)
+  if relay.handoffs.recorded.has(exchange) and relay.handoffs.later_count() >= max_later_reports {
+    fail calls.invalid(
+      "This has already been reported, and the captain has too many other times to check."
+    )
+  }
+
+  new = new_report(relay, user, time, now)
+  relay.handoffs.report(exchange, new) catch other { fail explain(relay, exchange, other) }
+  exchange
 }
 
 export mutation correct(

@@ -84,6 +84,8 @@ fn only_old_names_look_alike(was: [Teammate], now: [Teammate]) -> Bool {
 }
 
 pub fn reports_stand(was: Handoffs, now: Handoffs) -> Bool {
+  claim if identical(was, now) { result }
+
   was.recorded.all((exchange, handoff) => now.recorded.get(exchange)?.standing == handoff.standing)
 }
 
@@ -136,4 +138,13 @@ pub fn finished_legs_stay(was: Relay, now: Relay) -> Bool {
   count = now.finished_leg_count()
   count <= min(was.legs.size, now.legs.size)
     and was.legs[..count].map(leg => leg.id) == now.legs[..count].map(leg => leg.id)
+}
+
+// All that the stored rules ask of a report, whoever sends it.
+pub spec fn allow_report(account_id: Str, was: Relay, now: Relay, clock: Moment) -> Bool {
+  reports_stand(was.handoffs, now.handoffs)
+    and new_times_have_happened(was.handoffs, now.handoffs, clock)
+    and settles_nothing(account_id, was, now.handoffs)
+    and new_reports_are_own(account_id, was, now.handoffs)
+    and teammate_may_change(account_id, was, now)
 }

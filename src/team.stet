@@ -115,6 +115,9 @@ export mutation unlink(
 
   prove rules.new_reports_are_own(user.id, was, relay.handoffs)
   db.save(id, relay)
+  prove (old db).saved(id) is some(before)
+    and db.saved(id) is some(after)
+    and rules.settles_nothing(user.id, before, after.handoffs)
 }
 
 export mutation remove(
