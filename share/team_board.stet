@@ -53,6 +53,8 @@ pub fn TeamBoard.new(kept: TeamCopy) -> TeamBoard {
 
 // The board as it would be had the server taken these reports, in this order.
 pub fn TeamBoard.counting(kept: TeamCopy, reports: [OwnReport]) -> TeamBoard {
+  claim if reports.is_empty() { board_claims.is_board_of(kept.race, result.board) }
+
   var race = copy kept.race
   var logs = List.filled_by(race.legs.size + 1, exchange => log_at(kept.race, exchange))
   for own in reports {

@@ -65,7 +65,7 @@ test "a board that the phone never had says that it needs a signal" {
     expect tab.is_visible("This screen needs a signal.")
     tab.click("Go to the front page")
     wait(5s)
-    expect says(tab, "The server can't be reached.") and not says(tab, "No relays yet")
+    expect says(tab, "The server can't be reached, so") and not says(tab, "No relays yet")
   })
 }
 
@@ -133,7 +133,7 @@ test "a quiet board has still heard from the server, even if it can't follow cha
     spots = van.cy.send(Server.boards.for_team(van.id)).logs.map(log => log.spot)
     _ = van.cy.send(Server.reports.report(van.id, spots[1], at("08:18")))
     wait(25s)
-    expect finish(tab) == "9:57 AM" and tab.count(css(".last-heard")) == 0
+    expect finish(tab) == "9:57 AM" and tab.count(css(".no-signal")) == 0
     tab.set_network(:offline)
     wait(5m)
     expect tab.is_visible("This phone last heard from the server at 8:27 AM.")

@@ -24,6 +24,10 @@ test "the form closes, the report outlasts a reload, and a time that's still to 
     van = new_van()
     tab = with_one_waiting(van)
     expect tab.count(css("dialog")) == 0 and unsent(tab) == [waiting_at_mill]
+
+    // The page's own notices would cover the form and the links on a phone.
+    wait(10s)
+    expect not says(tab, "You had typed") and not says(tab, "couldn't be brought up to date")
     tab.reload()
     expect unsent(tab) == [waiting_at_mill] and van.recorded() == []
 

@@ -56,6 +56,20 @@ test "signing out erases the board, and a report waits for its own witness" {
   })
 }
 
+test "a board that was erased at a sign-out isn't back at the next sign-in" {
+  play(() => {
+    van = new_van()
+    tab = van.board(van.bo)
+    sign_out(tab)
+    sign_in_by_form(tab, "Bo", "a-password")
+    expect tab.count(css(".relay-card")) == 1
+    tab.set_network(:offline)
+    tab.visit("/relays/{van.id}")
+    wait(5s)
+    expect tab.is_visible("This screen needs a signal.")
+  })
+}
+
 test "a report waits through the end of a session, and only its witness's sign-in sends it" {
   set_time_limit(3m)
   play(() => {
@@ -70,8 +84,11 @@ test "a report waits through the end of a session, and only its witness's sign-i
     name = each("Bo", "Cy")
     sign_in_by_form(tab, name, "a-password")
     wait(1m)
-    expect (van.recorded() == ["1: Bo 08:18:00"]) == (name == "Bo") and van.recorded().size <= 1
-    if name == "Cy" { expect van.recorded() == [] and not says(other_tab, "8:18") }
+    if name == "Bo" {
+      expect van.recorded() == ["1: Bo 08:18:00"]
+    } else {
+      expect van.recorded() == [] and not says(other_tab, "8:18")
+    }
   })
 }
 

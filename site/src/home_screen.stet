@@ -14,6 +14,7 @@ import ./outbox
 import ./refusal { is_turned_away, Refusal }
 import ./report_lists { UnsentReports }
 import ./signal
+import ./warnings { NoSignal }
 
 // Nothing is awaited, so that with no signal this still leads to the boards that the phone has.
 view Home() at "/" in Layout {
@@ -45,16 +46,16 @@ view Home() at "/" in Layout {
     return
   }
 
-  <AccountFrame name={@name else ""}>
+  <AccountFrame name={@name else kept_boards.all.values().first()?.team_copy.my_name else ""}>
     <title>"Your relays"</title>
     <header>
       <h1>"Your relays"</h1>
       <a class="button primary" href="/new"><Icon name={icons.plus}/>"Set up a relay"</a>
     </header>
     if @mine is none and @mine.failure is not none {
-      <p class="alert warning">
-        "The server can't be reached. Only the boards that this phone has kept open with no signal."
-      </p>
+      <NoSignal>
+        "The server can't be reached, so this lists only the boards kept on this phone."
+      </NoSignal>
     } else if @relays.is_empty() {
       <div class="empty">
         <Icon name={icons.route}/>

@@ -53,7 +53,7 @@ pub helper kept_board(id: Text) {
   pub live failure: CallError? = @latest.failure
 
   // The server has no storage to draw a first screen from, and a phone takes a moment to read it.
-  pub live kept: KeptBoard? = if @is_loading {
+  pub live kept: KeptBoard? = if @is_loading or (@cant_store and not @all.has(id)) {
     @latest.map(team_copy => KeptBoard { team_copy, heard_at: clock.now })
   } else {
     @all.get(id)

@@ -61,7 +61,9 @@ fn answer_in(error: CallError) -> Answer {
 // ## From the form
 
 // A report is stored before it's sent, in case the tab goes. These are still their forms' business.
-var in_forms = Set<Text>()
+var in_forms = Map<Text, InForm>()
+
+data InForm { report: KeptReport, answer: Answer? = none }
 
 pub live listed = kept_reports.all.filter(report => not @in_forms.has(report.id))
 
@@ -82,12 +84,13 @@ pub type Outcome = recorded | second(Sighting) | kept
 
 // If this fails, the phone hasn't kept the report.
 pub fn submit(report: KeptReport) -> Outcome {
-  @in_forms.add(report.id)
+  @in_forms[report.id] = InForm { report }
   on_exit(() => { _ = @in_forms.swap_remove(report.id) })
   has_happened = exchanges.has_happened(report.time, Clock.now())
   is_stored = has_happened and kept_reports.add(report)
 
-  answer = await signal.within_five_seconds(() => await try_in_turn(report)) else :silence
+  await until @in_forms.get(report.id)?.answer is not none
+  answer = @in_forms[report.id].answer else panic("it has just come")
   match answer {
     :taken(none) => _ = kept_reports.settle(report.id, :arrived)
     :taken(some(_)) | :refused(_) | :signed_out => kept_reports.remove(report.id)
@@ -107,6 +110,17 @@ pub fn submit(report: KeptReport) -> Outcome {
     :silence => fail calls.invalid(
       "That time is still to come by this phone's clock, so it wasn't kept. Check the date and the time."
     )
+  }
+}
+
+// If a form's own handler made a try that failed, the page would warn that its time had been lost.
+task answer_forms {
+  loop {
+    await until @in_forms.any((_, it) => it.answer is none)
+    for asked in @in_forms.values().filter(it => it.answer is none) {
+      answer = await signal.within_five_seconds(() => await try_in_turn(asked.report))
+      if edit @in_forms.get(asked.report.id) is some(form) { form.answer = answer else :silence }
+    }
   }
 }
 

@@ -1,6 +1,7 @@
 // The handoffs that should have been reported by now, and whether this phone would have heard.
 import icons { Icon }
 import locale
+import notices
 import ../../share/board { Board }
 import ../../share/exchanges
 import ./clock
@@ -10,9 +11,23 @@ import ./wording
 pub view LastHeard(board: Board, heard_at: Moment) {
   if not signal.is_out_of_touch(heard_at) { return }
 
-  <div class="alert warning last-heard" role="status">
-    <Icon name={icons.wifi_off}/>
-    <p>"This phone last heard from the server at {wording.time(board, heard_at, clock.now)}."</p>
+  <NoSignal>
+    "This phone last heard from the server at {wording.time(board, heard_at, clock.now)}."
+  </NoSignal>
+}
+
+pub view NoSignal(children: view()) {
+  live repeats = notices.all.filter(notice => notice.kind is :out_of_date)
+
+  // The page's own notice says the same, and on a phone it covers the links to the other screens.
+  task dismiss_repeats {
+    restart on @repeats
+
+    for notice in @repeats { notice.choose(:dismiss) }
+  }
+
+  <div class="alert warning no-signal" role="status">
+    <Icon name={icons.wifi_off}/><p>children()</p>
   </div>
 }
 
