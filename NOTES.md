@@ -72,12 +72,12 @@ There are none.
 ### With no signal
 - If the server can't be reached, or hasn't answered in five seconds, the form closes and the phone keeps the report. The form stays open, and says why, if the time is over two minutes ahead of the phone's clock or the phone can't store it.
 - Any number of reports can wait, through a reload or closing the browser. While any screen is open they're sent in the order that they were made, within a minute of the signal's return. A new report goes behind them.
-- The board lists each with its exchange and time. Its witness can discard it, which doesn't undo one that has already arrived.
-- The server judges each as it arrives. The witness of a later one is told whose stands, on every screen, until they dismiss that.
+- The board lists each with its exchange and time, and the front page lists every relay's. Its witness can discard it, which doesn't undo one that has already arrived.
+- The server judges each as it arrives. The witness of a later one is told whose stands, on the front page and the team's screens, until they dismiss that.
 - A refused report stays listed, with the reason, until its witness sends it again or discards it. It holds up no others, and keeps its place in the order.
-- Corrections, removals and all other changes never wait, and say that they need a signal.
+- Corrections, removals and all other changes never wait. They say that they need a signal if the server can't be reached, or hasn't answered in five seconds.
 - Once a teammate has opened a relay, its Board and My legs open on that phone with no signal, and the front page leads to them.
 - A phone is out of touch if it knows that it has no network, if its last try at the server failed, or if it hasn't heard for a minute. Board, My legs and an open family board then say when it last heard, and an overdue handoff says that the phone is out of touch, in place of "No word from".
 - Waiting reports count on their own phone, as if the server had taken them, and are marked as not yet sent. One that was refused, or wouldn't stand on the phone's copy, changes no time. The captain can't correct one until it has arrived.
 - Signing out erases the kept boards, and first warns of any waiting or refused reports. Those wait for that account's next sign-in, as they do when a session expires.
-- Once the phone hears that its user is off the team, or that the relay is deleted, it erases that board. Every screen then says which reports weren't taken, with their times, until that's dismissed.
+- Once the phone hears that its user is off the team, or that the relay is deleted, it erases that board. The front page and the team's screens then say which reports weren't taken, with their times, until that's dismissed. If a try at one got no answer, they add that it may have arrived.

@@ -11,9 +11,19 @@ A captain lists the legs, or pastes them from a spreadsheet, and sends the team 
 
 It needs Node 22.15 or later, and no settings. Create an account, with the code that's printed, and set up a relay.
 
-The page needs a connection. With no signal, an open report keeps the time of the tap and can be sent again later, but it doesn't send itself or outlast a reload.
-
 Whoever has the invitation link is trusted, and the captain doesn't approve them. They can take any free name, so a teammate can leave, report as someone who hasn't joined and switch back, or fill the roster. Replace the link once everyone has joined.
+
+## With no signal
+A report waits on the phone, counts there at once, and sends itself when the signal returns. Board and My legs open from a copy that the phone keeps. The limits are:
+- **Nothing is sent while the app is closed,** or while the phone has put it to sleep. Open any screen once there's a signal. A tab in the background may be slow to send.
+- A relay has to be opened once with a signal, on that phone and in that browser. Its copy is only brought up to date while the relay is open, or after one of its reports is sent.
+- Opening the page with no signal takes https, or localhost. Over plain http, reports still wait, but a reload shows nothing until the signal returns.
+- Reports are in the browser's storage, which has room for thousands. Clearing the site's data or closing a private window erases them with no warning, and Safari may do so after a week with no visit.
+- The phone can't know what others have reported meanwhile, so its times may change when it hears. It also goes by its own clock, and the server refuses a time that's still to come.
+- Every other change needs a signal, as do signing in and the other screens. Each change first asks the server whether it's there, except for dragging a leg. If the signal goes just after that, the page keeps trying for 30 seconds.
+- The family's board doesn't outlast a reload.
+- Unsent reports stay on the phone after a sign-out, with the relay's name. The app shows them to no other account, but they aren't encrypted. A phone that never hears from the server again keeps its board, even if its user is off the team.
+- The server keeps a small receipt for each report until its relay is deleted, and doesn't limit them.
 
 ## What's proved
 **What gets saved,** by any mutation:
@@ -29,9 +39,13 @@ These go by the name that someone holds at the time. They don't stop a teammate 
 - A time is refused as out of order only when it is.
 - Only the call to correct a handoff uses the code that corrects one, and likewise for removal. That a call picks the right exchange is only tested.
 
+**A report that has waited:**
+- One that's taken gets a receipt, and one that has a receipt changes nothing. That the phone gives every try the same id is only tested.
+- If a phone's copy has the server's times, then counting a report on each leaves them with the same times and the same board. That's for a witness who is still on the team, and a time that the server's clock has reached, give or take two minutes. That the phone counts the right reports, in the order that it sends them, is only tested.
+
 **Sharing out legs** changes nobody's pace. Who gets which leg is only tested.
 
-**The board** that the team and its visitors are sent, which src/board_claims.stet spells out:
+**The board** that visitors are sent, and that a teammate's phone works out from its copy of the relay, which share/board_claims.stet spells out:
 - A runner's pace is their measured time over their measured distance, or else their expected pace, or else the usual one.
 - The legs on either side of a missing handoff show no pace of their own, and make no difference to anyone's.
 - A recorded handoff shows its standing time. Past the furthest of them, or else from the planned start, each leg takes its own length at its own runner's pace. Times never go backward. Just where a missed handoff's estimate falls is only tested.
@@ -47,11 +61,12 @@ Sums of time stop at about 36,000 years, in the claims as in the code. So a pace
 - These stop at those two replies. That no other reply or refusal tells a link's holder more is only tested, and NOTES.md has one exception.
 
 ## What's checked on every save
-A change is refused if it moves a leg that has been run, leaves the captain or a runner off the team, puts an account on it twice, gives two teammates one name or id, or goes over a limit on legs, people, later reports or an account's relays. These aren't proved. An old team may keep two names that differ only in spacing or invisible characters, but can't gain another such pair.
+A change is refused if it moves a leg that has been run, leaves the captain or a runner off the team, puts an account on it twice, gives two teammates one name or id, drops a report's receipt before its relay is deleted, or goes over a limit on legs, people, later reports or an account's relays. These aren't proved. An old team may keep two names that differ only in spacing or invisible characters, but can't gain another such pair.
 
 ## What's only tested
 - **Everything that the page draws.** Page tests compare its figures with ones that were worked out by hand. That includes the warning about an unlikely time, which src/time_form.tests tries with every set of recorded handoffs on three legs.
 - **That valid calls are accepted, and do what was asked.** src/race_model.tests draws a course, and then reports, corrections, removals, sharing out, restarts and changes of pace, runner, length, order and plan. It compares the served board with a plain model after each.
+- **All that a phone does with no signal:** keeping, sending, refusing and erasing, and that another account neither sees nor sends its reports. src/outbox.tests, unsent_times.tests, kept_boards.tests and shared_phone.tests have the cases, and race_model.tests compares a phone's board with the server's on drawn races. The tests don't have a browser that's killed, or a reload while the server is down.
 - **That nothing else leaks.** src/privacy.tests covers the two links, and src/access.tests covers strangers, staff and people who have left.
 - That putting someone out ends the links that the captain chose, and that a refusal ends neither.
 - That a start reads back as it was typed, and that a relay still opens if it was saved with a start or a zone that's now refused.
@@ -59,9 +74,9 @@ A change is refused if it moves a leg that has been run, leaves the captain or a
 - That calls on the largest relay are quick, which test/largest_relay.py times.
 
 ## Finding your way
-- src/ is the server. Start at relay.stet and handoffs.stet for the data, paces.stet and projection.stet for the sums, and access.stet and state.stet for the rules.
-- share/ has the board's types, which both sides use.
-- site/ is the page, which starts in site/src/app.stet.
+- src/ is the server. Start at relay.stet for the data, reports.stet for reporting, and access.stet and state.stet for the rules.
+- share/ is what both sides use: race.stet and handoffs.stet for the data, and paces.stet, projection.stet and race_board.stet for the sums.
+- site/ is the page, which starts in site/src/app.stet. kept_boards.stet, kept_reports.stet, outbox.stet and signal.stet make it work with no signal.
 
 The page uses Stet's look, data_table, sortable, dialog, toasts, tabs, menus, combobox, avatars and icons. It leaves out relative_time, since a countdown has to give hours and minutes and round down, and tooltips and shortcuts, since it's mostly used on phones.
 
