@@ -1,7 +1,7 @@
 # Notes
 
 ## Open questions
-There are none.
+- **Should the captain be able to split a leg that has already been run?** It's refused for now, since it would renumber recorded handoffs, and the rules under Handoffs forbid that. So if a leg's end is reported before the split is saved, the captain has to remove that handoff and any later ones, split the leg, and report them again.
 
 ## Rules that must always hold
 
@@ -20,7 +20,12 @@ There are none.
 - Only the captain marks a handoff as corrected, or dismisses someone else's later report.
 - Every report, and every correction, is in the name that its sender has on the team.
 - No handoff is recorded before it has happened, give or take two minutes for a fast watch.
-- A recorded handoff stays at its exchange: the legs that lead up to it can't be moved or removed.
+- A recorded handoff stays at its exchange: the legs that lead up to it can't be moved, split or removed.
+
+### Splitting a leg
+- A split changes neither the course's total length, nor any other leg's length, place or runner.
+- A split happens whole and once, or not at all.
+- A report of a leg's end still counts at that place if it arrives after the leg is split, and never at the new exchange.
 
 ### Reports that wait on a phone
 - A report that the phone has kept is never lost without its witness being told, and counts at most once, with its own time and witness.
@@ -56,6 +61,9 @@ There are none.
 - The form's warning never breaks a line between a figure and its unit.
 - Sharing out skips a leg that leads up to a recorded handoff. It takes no turn, and isn't counted as needing a runner.
 - The captain can still change the length or the runner of a leg that has been run, and paces follow.
+- The captain can split a leg that's under way or still to come, from the Course screen. The first part keeps its runner, and ends at a place that may be blank. The second has the remaining length, which the form shows, and ends where the leg did. Its runner can be left for later.
+- Each part of a split has to be at least 0.1 long. The two are then ordinary legs, and later legs and exchanges are numbered one higher.
+- A split is refused if the leg's length, place, runner or number isn't what it was when the form was opened. It stays refused until the form is opened again.
 - Times are shown in the race's zone, wherever the reader is. If their browser doesn't know that zone, the board and the handoff form are in UTC, and say so.
 - The zone Factory isn't offered, and is refused. A relay that was saved with it opens in UTC.
 - A planned start has to be in the years 2000 to 2999, on the race's clocks. A relay that was saved with another still opens. Its settings can't be saved until the start is mended, and likewise for the zone Factory.
@@ -74,7 +82,7 @@ There are none.
 - Any number of reports can wait, through a reload or closing the browser. While any screen is open they're sent in the order that they were made, within a minute of the signal's return. A new report goes behind them.
 - The board lists each with its exchange and time, and the front page lists every relay's. Its witness can discard it, which doesn't undo one that has already arrived.
 - The server judges each as it arrives. The witness of a later one is told whose stands, on the front page and the team's screens, until they dismiss that.
-- A refused report stays listed, with the reason, until its witness sends it again or discards it. It holds up no others, and keeps its place in the order.
+- A refused report stays listed, with the reason, until its witness sends it again or discards it. It holds up no others, and keeps its place in the order. Its reason stands out from those that are only waiting, and its two buttons stay together.
 - Corrections, removals and all other changes never wait. They say that they need a signal if the server can't be reached, or hasn't answered in five seconds.
 - Once a teammate has opened a relay, its Board and My legs open on that phone with no signal, and the front page leads to them.
 - A phone is out of touch if it knows that it has no network, if its last try at the server failed, or if it hasn't heard for a minute. Board, My legs and an open family board then say when it last heard, and an overdue handoff says that the phone is out of touch, in place of "No word from".
