@@ -12,6 +12,12 @@ pub type Hundredths = Decimal(2)
 // A leg's length, in its relay's unit.
 pub type Distance = Hundredths where 0.1 <= it <= 500, "Enter a distance from 0.1 to 500."
 
+// The lengths of a split leg's two parts, or none if either would be too short.
+pub fn parts_of(whole: Distance, first: Hundredths) -> (Distance, Distance)? {
+  first_part = try Distance.of(first)
+  (first_part, try Distance.of(whole - first_part))
+}
+
 pub fn pace_over(distance: Distance, took: Duration) -> Duration { took * 100 / distance.units }
 
 // This is to the nearest second, and at least one, so that no two exchanges are due at once.

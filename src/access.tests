@@ -5,7 +5,7 @@ import server/two_worlds
 import ../share/units { Pace }
 import ./account { joined, signed_in }
 import ./board_screens { race_with }
-import ./course
+import ./course { Split }
 import ./invitations
 import ./main { play }
 import ./people { invited }
@@ -94,6 +94,7 @@ test "only the captain removes a handoff, at the start, an exchange or the finis
 pub fn try_as_captain(crew: Crew, person: TestClient) -> List<Text> {
   id = crew.id
   leg = copy crew.ann.send(Server.course.legs(id))[0]
+  split = Split { distance: 2.0, place: "Gate", next_runner_id: crew.bo_id }
   [
     refusal(person, Server.relays.details_of(id)),
     refusal(person, Server.relays.update(id, Edit.of(details_at(6), details_at(7)))),
@@ -115,6 +116,7 @@ pub fn try_as_captain(crew: Crew, person: TestClient) -> List<Text> {
     refusal(person, Server.course.update_leg(id, leg.id, Edit.of(leg.details, leg.details))),
     refusal(person, Server.course.remove_leg(id, Seen.of(leg))),
     refusal(person, Server.course.move_leg(id, leg.id, none)),
+    refusal(person, Server.course.split_leg(id, Seen.of(leg), split)),
     refusal(person, Server.course.rotate(id, [crew.bo_id])),
     refusal(person, Server.reports.correct(id, :start, seen_once("06:00", "Bo"), today("06:05"))),
     refusal(person, Server.reports.remove(id, :start, seen_once("06:00", "Bo"))),
@@ -186,6 +188,8 @@ fn run_relay(captain: TestClient, id: Text, name: Str) {
   legs = captain.send(Server.course.legs(id))
   _ = captain.send(Server.course.update_leg(id, legs[1].id, Edit.of(legs[1].details, first)))
   captain.send(Server.course.move_leg(id, legs[2].id, legs[1].id))
+  split = Split { distance: 2.0, place: "bridge-{name}", next_runner_id: first.runner_id }
+  captain.send(Server.course.split_leg(id, Seen.of(captain.send(Server.course.legs(id))[2]), split))
 
   runner_id = first.runner_id else panic("it was pasted with a runner")
   _ = captain.send(Server.team.rename(id, runner_id, Edit.of("runner", "runner-{name}")))

@@ -1,7 +1,7 @@
 // The captain lists the legs, their lengths and who runs each.
 import calls { Edit, Seen }
 import server/backend { Tx, User }
-import ../share/units { Distance }
+import ../share/units { Distance, Hundredths }
 import ./access
 import ../share/paces
 import ./pasted_legs
@@ -96,6 +96,50 @@ export mutation move_leg(user: User, edit db: State, id: Text, leg_id: Text, bef
   db.save(id, relay)
 }
 
+// The first part's length and place, and who runs the rest. The length isn't a Distance, so that
+// one that's too short gets the same reason as one that's too long.
+pub data Split { distance: Hundredths, place: Place, next_runner_id: Text? }
+
+export mutation split_leg(
+  user: User,
+  edit db: State,
+  edit tx: Tx,
+  id: Text,
+  seen: Seen<CourseLeg>,
+  split: Split,
+) {
+  var relay = access.relay_for(db, user, id, :captain)
+  at = position_of(relay, seen.value.id)
+  if at < relay.finished_leg_count() {
+    fail calls.invalid("Leg {at + 1} has been run, so it can't be split.")
+  }
+
+  seen.check_unchanged(
+    CourseLeg(relay, at),
+    message: "This leg has changed since you opened the form. Close it, and check the course.",
+  )
+  divide(edit relay, at, tx.new_id(), split)
+  db.save(id, relay)
+}
+
+// A report names an exchange by the id of the leg that ends there, and may be waiting on a phone.
+// So it's the second part that keeps the id.
+fn divide(edit relay: Relay, at: Size, first_id: Str, split: Split) {
+  check_has_room(relay)
+  whole = copy relay.legs[at]
+  unit = relay.plan.unit.symbol
+  (first, rest) = units.parts_of(whole.distance, split.distance)
+    else fail calls.invalid("Each part has to be at least 0.1 {unit} long.", field: "distance")
+
+  relay.legs[at] = new_leg(relay, whole.id, LegDetails {
+    place: whole.place,
+    distance: rest,
+    runner_id: split.next_runner_id,
+  })
+
+  relay.legs.insert(at, Leg { ..whole, id: first_id, place: split.place, distance: first })
+}
+
 // Has these people take turns at the legs that have no runner, and haven't been run.
 export mutation rotate(user: User, edit db: State, id: Text, runner_ids: List<Text>) {
   // Nobody's pace changes.
@@ -125,11 +169,14 @@ export mutation rotate(user: User, edit db: State, id: Text, runner_ids: List<Te
 }
 
 fn append(edit relay: Relay, leg_id: Str, details: LegDetails) {
+  check_has_room(relay)
+  relay.legs.push(new_leg(relay, leg_id, details))
+}
+
+fn check_has_room(relay: Relay) {
   if relay.legs.size >= max_legs {
     fail calls.invalid("A relay can have up to {max_legs} legs.")
   }
-
-  relay.legs.push(new_leg(relay, leg_id, details))
 }
 
 fn new_leg(relay: Relay, id: Str, details: LegDetails) -> Leg {

@@ -4,9 +4,9 @@ import calls { Edit, Seen }
 import time
 import server/scenarios { anonymous, kill, start }
 import ../share/board { Board, TimeSource }
-import ../share/units { Distance, Pace, PaceSource, Unit }
+import ../share/units { Distance, Hundredths, Pace, PaceSource, Unit }
 import ./boards
-import ./course { LegDetails }
+import ./course { LegDetails, Split }
 import ./main { play }
 import ../share/race { LeadMinutes, Spot }
 import ./relays { Details, details_at }
@@ -29,6 +29,10 @@ type Position = u8
 // Exchanges are seen 5 ticks apart, and up to 7 late, so that most times are in order and some tie.
 type Lateness = Int where 0 <= it <= 7
 
+// Where a leg is split. It's often within 0.2 of an end, since a part has to be 0.1 long.
+type Margin = Int where -1 <= it <= 20
+type Cut = halfway | after_start(hundredths: Margin) | before_end(hundredths: Margin)
+
 type Step =
   | report(by_captain: Bool, at: Position, late: Lateness)
   | correct(at: Position, late: Lateness)
@@ -38,6 +42,7 @@ type Step =
   | add_leg(PlainLeg)
   | remove_leg(Position)
   | move_leg_last(Position)
+  | split_leg(Position, Cut, next_runner: Person?)
   | share_out(first: Person, second: Person)
   | change_plan(Unit, LeadMinutes)
   | restart
@@ -215,6 +220,31 @@ fn Model.take_step(edit self, crew: Crew, step: Step) {
       if told.is_empty() {
         moved = @legs.remove(at)
         @legs.push(moved)
+      }
+    }
+    :split_leg(position, cut, next_runner) => {
+      at = Int(position) % @legs.size
+      whole = @legs[at].distance.units
+      first = match cut {
+        :halfway => whole / 2
+        :after_start(hundredths) => Int(hundredths)
+        :before_end(hundredths) => whole - hundredths
+      }
+
+      next_runner_id = next_runner.map(it => id_of(crew, it))
+      split = Split { distance: Hundredths.units(first), place: "", next_runner_id }
+      told = refusal(ann, Server.course.split_leg(id, Seen.of(listed[at]), split))
+      if recorded.any(exchange => exchange > at) {
+        expect told == "Leg {at + 1} has been run, so it can't be split."
+      } else if first < 10 or whole - first < 10 {
+        expect told == "Each part has to be at least 0.1 {@details.unit.symbol} long."
+      } else {
+        expect told == ""
+        @legs[at].distance = Hundredths.units(first)
+        @legs.insert(at + 1, PlainLeg {
+          distance: Hundredths.units(whole - first),
+          runner: next_runner,
+        })
       }
     }
     :share_out(first, second) => {
