@@ -8,7 +8,7 @@ import ./team { new_crew, only_captain }
 with scenarios
 with test_tabs
 
-fn legs(tab: BrowserTab) -> List<Text> { tab.texts(css(".leg .two-lines")) }
+pub fn legs(tab: BrowserTab) -> List<Text> { tab.texts(css(".leg .two-lines")) }
 
 fn share_out(tab: BrowserTab, names: [Str]) {
   for name in names {

@@ -1,11 +1,14 @@
-// The forms that add legs, change one and share them out.
+// The forms that add legs, change or split one, and share them out.
+import calls { Seen }
 import editing { Draft }
 import text_search
 import widgets/combobox { Option }
-import ../../src/course { CourseLeg, LegDetails }
+import ../../share/units
+import ../../src/course { CourseLeg, LegDetails, Split }
 import ../../src/team { Roster }
 import ./layout { Field }
 import ./signal
+import ./wording
 
 pub view NewLegForm(id: Str, roster: Roster, number: Int) {
   var draft = Draft<LegDetails>.blank()
@@ -51,14 +54,67 @@ view LegFields(edit details: Draft<LegDetails>, roster: Roster) {
   <Field label="Ends at" value={edit @details.place}/>
   <div class="field-pair">
     <Field label={roster.unit.label} inputmode="decimal" value={edit @details.distance} required/>
-    <label>
-      "Runner"
-      <select value={edit @details.runner_id}>
-        <option value="">"Decide later"</option>
-        for entry in roster.entries { <option value={entry.id}>{entry.name}</option> }
-      </select>
-    </label>
+    <RunnerField label="Runner" runner_id={edit @details.runner_id} roster={roster}/>
   </div>
+}
+
+view RunnerField(label: Str, edit runner_id: Draft<Text?>, roster: Roster) {
+  <label>
+    {label}
+    <select value={edit @runner_id}>
+      <option value="">"Decide later"</option>
+      for entry in roster.entries { <option value={entry.id}>{entry.name}</option> }
+    </select>
+  </label>
+}
+
+// `leg` is as it was when the form opened, and the server refuses the split if it has changed.
+pub view SplitLegForm(id: Str, leg: CourseLeg, roster: Roster, on.close) {
+  var draft = Draft<Split>.blank()
+  live parts = units.parts_of(leg.details.distance, try @draft.distance.value())
+
+  <form
+    edits={edit @draft}
+    key={leg.id}
+    on.submit={
+      await signal.check()
+      await Server.course.split_leg(id, Seen.of(leg), form)
+      on.close()
+    }
+  >
+    <hgroup>
+      <h2>"Split leg {leg.number}"</h2>
+      <p>"{length_and_place(leg, roster)} · {runner_name(leg, roster)}"</p>
+    </hgroup>
+    <Field
+      label="{roster.unit.label} in the first part"
+      inputmode="decimal"
+      value={edit @draft.distance}
+      required
+    />
+    <p class="alert" role="status">
+      if @parts is some((_, rest)) {
+        "{wording.distance(rest, roster.unit)} {if rest == 1.0 { "remains" } else { "remain" }}."
+      } else {
+        "Leave at least 0.1 {roster.unit.symbol} for each part."
+      }
+    </p>
+    <Field label="First part ends at" value={edit @draft.place}/>
+    <RunnerField label="Who runs the rest" runner_id={edit @draft.next_runner_id} roster={roster}/>
+    <footer>
+      <button type="button" on.click={on.close()}>"Cancel"</button>
+      <button class="primary">"Split leg"</button>
+    </footer>
+  </form>
+}
+
+pub fn length_and_place(leg: CourseLeg, roster: Roster) -> Text {
+  length = wording.distance(leg.details.distance, roster.unit)
+  if leg.details.place.is_blank() { length } else { "{length} to {leg.details.place}" }
+}
+
+pub fn runner_name(leg: CourseLeg, roster: Roster) -> Text {
+  roster.entries.first_where(it => it.id == leg.details.runner_id)?.name else "No runner yet"
 }
 
 pub view PasteForm(id: Str) {

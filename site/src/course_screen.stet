@@ -6,7 +6,7 @@ import widgets/dialog
 import ../../share/units { Hundredths }
 import ../../src/course { CourseLeg }
 import ../../src/team { Roster }
-import ./course_forms { EditLegForm, NewLegForm, PasteForm, RotationForm }
+import ./course_forms { EditLegForm, NewLegForm, PasteForm, RotationForm, SplitLegForm }
 import ./relay_layout { RelayLayout }
 import ./signal
 import ./wording
@@ -16,6 +16,9 @@ view CourseScreen(id: Text) at "/relays/{id}/course" in RelayLayout {
   live roster = await Server.team.roster(id)
   live length = Hundredths.units(@legs.sum(leg => leg.details.distance.units))
   live unassigned = @legs.count(leg => leg.details.runner_id is none and not leg.is_finished)
+
+  // This isn't kept by the leg's row, which goes if the leg is removed or its end is reported.
+  var splitting: CourseLeg? = none
 
   <title>"Course"</title>
   <hgroup>
@@ -29,7 +32,7 @@ view CourseScreen(id: Text) at "/relays/{id}/course" in RelayLayout {
           "List the legs in order, one at a time or straight from your spreadsheet."
         </p>
       } else {
-        <LegList id={id} legs={@legs} roster={@roster}/>
+        <LegList id={id} legs={@legs} roster={@roster} on.split={@splitting = value}/>
       }
     </div>
     <div class="stack">
@@ -40,9 +43,14 @@ view CourseScreen(id: Text) at "/relays/{id}/course" in RelayLayout {
       <PasteForm id={id}/>
     </div>
   </div>
+  if @splitting is some(leg) {
+    <dialog.Dialog aria-label="Splitting leg {leg.number}" on.close={@splitting = none}>
+      <SplitLegForm id={id} leg={leg} roster={@roster} on.close={@splitting = none}/>
+    </dialog.Dialog>
+  }
 }
 
-view LegList(id: Str, legs: [CourseLeg], roster: Roster) {
+view LegList(id: Str, legs: [CourseLeg], roster: Roster, on.split: CourseLeg) {
   // A leg that has just been dropped is drawn in its new place before the server answers.
   live movable = {
     var rest = legs.filter(leg => not leg.is_finished)
@@ -71,7 +79,7 @@ view LegList(id: Str, legs: [CourseLeg], roster: Roster) {
     }
   >
     view row(leg) {
-      <LegRow key={leg.id} id={id} leg={leg} roster={roster}/>
+      <LegRow key={leg.id} id={id} leg={leg} roster={roster} on.split={on.split(leg)}/>
     }
   </Sortable>
 }
@@ -81,10 +89,8 @@ fn move(edit legs: List<CourseLeg>, leg_id: Str, before_id: Text?) {
   legs.insert(legs.find_where(it => it.id == before_id) else legs.size, leg)
 }
 
-view LegRow(id: Str, leg: CourseLeg, roster: Roster) {
+view LegRow(id: Str, leg: CourseLeg, roster: Roster, on.split) {
   live decision = calls.deciding_on(leg)
-  live runner =
-    roster.entries.first_where(it => it.id == leg.details.runner_id)?.name else "No runner yet"
   var is_editing = false
 
   fn remove() {
@@ -97,17 +103,17 @@ view LegRow(id: Str, leg: CourseLeg, roster: Roster) {
   <div class="leg">
     <span class="bib">{leg.number}</span>
     <div class="two-lines">
-      <span>
-        {wording.distance(leg.details.distance, roster.unit)}
-        if not leg.details.place.is_blank() { " to {leg.details.place}" }
-      </span>
+      <span>{course_forms.length_and_place(leg, roster)}</span>
       " "
-      <small>{@runner}</small>
+      <small>{course_forms.runner_name(leg, roster)}</small>
     </div>
     <button class="ghost icon" aria-label="Edit leg {leg.number}" on.click={@is_editing = true}>
       <Icon name={icons.pencil}/>
     </button>
     if not leg.is_finished {
+      <button class="ghost icon" aria-label="Split leg {leg.number}" on.click={on.split()}>
+        <Icon name={icons.scissors}/>
+      </button>
       <button class="ghost icon" aria-label="Remove leg {leg.number}" on.click={await remove()}>
         <Icon name={icons.x}/>
       </button>
