@@ -247,3 +247,35 @@ test "a refusal is still shown if the phone has no room left to store it" {
     expect becomes_true(1m, () => says(tab, "Refused: This has to be before exchange 2"))
   })
 }
+
+test "on a phone, the note that a handoff is recorded keeps clear of its box's edges" {
+  set_time_limit(3m)
+  play(() => {
+    tab = with_one_waiting(new_van())
+    for width in [320, 390, 430] {
+      tab.resize(width, 800)
+      frame = tab.bounding_box(css(".just-recorded"))
+      for part in tab.bounding_boxes(css(".just-recorded > *")) {
+        expect part.x >= frame.x + 12.0 and part.x + part.width <= frame.x + frame.width - 12.0
+        expect part.y >= frame.y + 6.0 and part.y + part.height <= frame.y + frame.height - 6.0
+      }
+    }
+  })
+}
+
+test "on a phone, a refusal is an alert, and its two buttons share a line" {
+  set_time_limit(3m)
+  play(() => {
+    van = new_van()
+    tab = with_one_waiting(van)
+    van.send_report(van.cy, 2, "08:40")
+    tab.set_network(:ok)
+    wait(1m)
+    expect tab.has_text(css(".unsent .alert.danger"), "Refused: This has to be before exchange 2")
+    for width in [320, 390, 430] {
+      tab.resize(width, 1600)
+      (again, discard) = (tab.bounding_box("Send again"), tab.bounding_box("Discard"))
+      expect again.y == discard.y and not tab.overflows_horizontally(css(".unsent"))
+    }
+  })
+}

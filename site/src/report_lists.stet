@@ -59,7 +59,7 @@ view UnsentRow(report: KeptReport, team_board: TeamBoard?) {
       "{@title} "
       if team_board is none { <small>"{report.label.relay_name} "</small> }
       if report.status is :refused(reason) {
-        <small class="danger">"Refused: {reason}"</small>
+        <p class="alert danger"><span><strong>"Refused: "</strong>{reason}</span></p>
       } else if team_board is some(shown) and not shown.logs.any(it => it.unsent_id == report.id) {
         <small>
           "Waiting for a signal. It wouldn't stand on this board, so it changes no time."
@@ -68,12 +68,14 @@ view UnsentRow(report: KeptReport, team_board: TeamBoard?) {
         <small>"Waiting for a signal"</small>
       }
     </div>
-    if report.status is :refused(_) {
-      <button class="small" on.click={_ = kept_reports.settle(report.id, :waiting)}>
-        "Send again"
-      </button>
-    }
-    <button class="small ghost" on.click={await discard()}>"Discard"</button>
+    <span class="buttons">
+      if report.status is :refused(_) {
+        <button class="small" on.click={_ = kept_reports.settle(report.id, :waiting)}>
+          "Send again"
+        </button>
+      }
+      <button class="small ghost" on.click={await discard()}>"Discard"</button>
+    </span>
   </li>
 }
 

@@ -16,8 +16,11 @@ pub view NextHandoffButton(team_board: TeamBoard, on.open: Opened) {
   // Otherwise a second witness, reaching for this button, would record the following exchange.
   if board.legs.get(next.number - 1) is some(leg) and leg.percent_run(clock.now) < 25 {
     <p class="just-recorded">
-      <Icon name={icons.check}/>"Recorded: {wording.handoff(board, leg.from.number)}"
-      if team_board.is_unsent(leg.from.number) { " (not yet sent)" }
+      <Icon name={icons.check}/>
+      <span>
+        "Recorded: {wording.handoff(board, leg.from.number)}"
+        if team_board.is_unsent(leg.from.number) { " " <span class="aside">"(not yet sent)"</span> }
+      </span>
     </p>
   } else {
     <RecordButton
