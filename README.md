@@ -11,6 +11,8 @@ A captain lists the legs, or pastes them from a spreadsheet, and sends the team 
 
 It needs Node 22.15 or later, and no settings. Create an account, with the code that's printed, and set up a relay.
 
+If a runner stops partway, the captain splits that leg with its scissors button on the Course screen. That has to be done before the leg's end, or any later handoff, is recorded.
+
 Whoever has the invitation link is trusted, and the captain doesn't approve them. They can take any free name, so a teammate can leave, report as someone who hasn't joined and switch back, or fill the roster. Replace the link once everyone has joined.
 
 ## With no signal
@@ -43,6 +45,12 @@ These go by the name that someone holds at the time. They don't stop a teammate 
 - One that's taken gets a receipt, and one that has a receipt changes nothing. That the phone gives every try the same id is only tested.
 - If a phone's copy has the server's times, then counting a report on each leaves them with the same times and the same board. That's for a witness who is still on the team, and a time that the server's clock has reached, give or take two minutes. That the phone counts the right reports, in the order that it sends them, is only tested.
 
+**Splitting a leg,** which src/split_claims.stet spells out:
+- The server makes a split exactly when the captain asks, the leg is as they saw it and hasn't been run, each part is at least 0.1 long, any new runner is on the team, and there are under 200 legs. A refusal changes nothing.
+- The first part has the length and place that were given, and the leg's runner. The second has the rest of the length, the leg's place and the new runner. Nothing else in the relay changes, and the course is as long as it was.
+- The same split is refused on the course that it has made. That the form sends the leg as it was when it opened, and that a crash or a lost reply leaves one whole split or none, are only tested.
+- A report that was made before a split, and arrives after it, is for the same place and the same distance along the course. That relies on the store giving the first part an id that no leg has.
+
 **Sharing out legs** changes nobody's pace. Who gets which leg is only tested.
 
 **The board** that visitors are sent, and that a teammate's phone works out from its copy of the relay, which share/board_claims.stet spells out:
@@ -65,7 +73,7 @@ A change is refused if it moves a leg that has been run, leaves the captain or a
 
 ## What's only tested
 - **Everything that the page draws.** Page tests compare its figures with ones that were worked out by hand. That includes the warning about an unlikely time, which src/time_form.tests tries with every set of recorded handoffs on three legs.
-- **That valid calls are accepted, and do what was asked.** src/race_model.tests draws a course, and then reports, corrections, removals, sharing out, restarts and changes of pace, runner, length, order and plan. It compares the served board with a plain model after each.
+- **That valid calls are accepted, and do what was asked.** src/race_model.tests draws a course, and then reports, corrections, removals, sharing out, splits, restarts and changes of pace, runner, length, order and plan. It compares the served board with a plain model after each.
 - **All that a phone does with no signal:** keeping, sending, refusing and erasing, and that another account neither sees nor sends its reports. src/outbox.tests, unsent_times.tests, kept_boards.tests and shared_phone.tests have the cases, and race_model.tests compares a phone's board with the server's on drawn races. The tests don't have a browser that's killed, or a reload while the server is down.
 - **That nothing else leaks.** src/privacy.tests covers the two links, and src/access.tests covers strangers, staff and people who have left.
 - That putting someone out ends the links that the captain chose, and that a refusal ends neither.

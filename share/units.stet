@@ -14,6 +14,9 @@ pub type Distance = Hundredths where 0.1 <= it <= 500, "Enter a distance from 0.
 
 // The lengths of a split leg's two parts, or none if either would be too short.
 pub fn parts_of(whole: Distance, first: Hundredths) -> (Distance, Distance)? {
+  claim (result is none) == (first.units < 10 or whole.units - first.units < 10)
+  claim if result is some((one, other)) { one == first and one.units + other.units == whole.units }
+
   first_part = try Distance.of(first)
   (first_part, try Distance.of(whole - first_part))
 }

@@ -7,6 +7,7 @@ import ../share/paces
 import ./pasted_legs
 import ../share/race { Leg, Name, Place }
 import ./relay { max_legs, name_key, Relay, Teammate }
+import ./split_claims { fits, is_split, position_as_seen }
 import ./state { State }
 import ./team
 
@@ -108,6 +109,21 @@ export mutation split_leg(
   seen: Seen<CourseLeg>,
   split: Split,
 ) {
+  claim succeeds
+    == ((old db).saved(id) is some(was)
+      and was.captain_account_id == user.id
+      and position_as_seen(was, seen.value) is some(position)
+      and position >= was.finished_leg_count()
+      and fits(was, position, split))
+
+  claim if fails { identical(db, old db) }
+  claim if succeeds {
+    (old db).saved(id) is some(was)
+      and db.saved(id) is some(now)
+      and position_as_seen(was, seen.value) is some(position)
+      and is_split(was, position, split, now)
+  }
+
   var relay = access.relay_for(db, user, id, :captain)
   at = position_of(relay, seen.value.id)
   if at < relay.finished_leg_count() {
@@ -125,6 +141,11 @@ export mutation split_leg(
 // A report names an exchange by the id of the leg that ends there, and may be waiting on a phone.
 // So it's the second part that keeps the id.
 fn divide(edit relay: Relay, at: Size, first_id: Str, split: Split) {
+  require at < relay.legs.size
+
+  claim succeeds == fits(old relay, at, split)
+  claim if succeeds { is_split(old relay, at, split, relay) }
+
   check_has_room(relay)
   whole = copy relay.legs[at]
   unit = relay.plan.unit.symbol

@@ -78,6 +78,7 @@ pub view SplitLegForm(id: Str, leg: CourseLeg, roster: Roster, on.close) {
     key={leg.id}
     on.submit={
       await signal.check()
+      // allow(unchecked-edit): no refresh changes `leg`, and a second press has to be refused too.
       await Server.course.split_leg(id, Seen.of(leg), form)
       on.close()
     }
