@@ -33,13 +33,27 @@ def runner(number):
     return f"{'ᾊ' * 97}{number:03}"
 
 
+# Makes the 200th leg, and then puts both parts back to the length that every other leg has.
+def split_first_leg(relay):
+    whole = call("course/legs", id=relay)[0]
+    details = whole["details"]
+    split = {"distance": "2", "place": details["place"], "next_runner_id": details["runner_id"]}
+    call("course/split_leg", id=relay, seen=whole, split=split)
+    parts = call("course/legs", id=relay)[:2]
+    assert [float(part["details"]["distance"]) for part in parts] == [2, 3]
+    for part in parts:
+        call("course/update_leg", id=relay, leg_id=part["id"], change={"was": part["details"], "now": details})
+
+
 def change_team_and_course(relay):
     leg = call("course/legs", id=relay)[0]
     unassigned = {**leg["details"], "runner_id": None}
     call("course/update_leg", id=relay, leg_id=leg["id"], change={"was": leg["details"], "now": unassigned})
     call("course/move_leg", id=relay, leg_id=leg["id"], before_id=None)
     call("course/remove_leg", id=relay, seen=call("course/legs", id=relay)[-1])
+    call("course/remove_leg", id=relay, seen=call("course/legs", id=relay)[-1])
     call("course/add_leg", id=relay, details=unassigned)
+    split_first_leg(relay)
 
     _, spare, *_, last = call("team/roster", id=relay)["entries"]
     call("team/remove", id=relay, seen=spare["seat"], replace_family_link=True)
