@@ -28,8 +28,10 @@ A report waits on the phone, counts there at once, and sends itself when the sig
 - The server keeps a small receipt for each report until its relay is deleted, and doesn't limit them.
 
 ## What's proved
-**What gets saved,** by any mutation:
-- Recorded handoffs rise in time along the course, and none is recorded over two minutes before it happens.
+The proofs cover what the server saves and sends, and the sums behind the board. What the page sends and draws is only tested, and so is turning a time into what the race's clocks show.
+
+**What gets saved,** by any change:
+- Recorded handoffs rise in time along the course. None has a time that's over two minutes ahead of the server's clock.
 - Nobody but the captain can change or remove a standing report, mark a handoff as corrected, or drop or alter someone else's later report.
 - Only a report, a correction, a removal or deleting the relay changes its handoffs, later reports included. That holds for the captain too, and the first three change just one exchange.
 - Every new report or correction is in the name of whoever sent it.
@@ -39,34 +41,40 @@ These go by the name that someone holds at the time. They don't stop a teammate 
 
 **Recording a handoff:**
 - A time is refused as out of order only when it is.
-- Only the call to correct a handoff uses the code that corrects one, and likewise for removal. That a call picks the right exchange is only tested.
+- A report never corrects or removes a handoff, even if it's the captain's.
 
-**A report that has waited:**
-- One that's taken gets a receipt, and one that has a receipt changes nothing. That the phone gives every try the same id is only tested.
-- If a phone's copy has the server's times, then counting a report on each leaves them with the same times and the same board. That's for a witness who is still on the team, and a time that the server's clock has reached, give or take two minutes. That the phone counts the right reports, in the order that it sends them, is only tested.
+That a report, a correction or a removal is then saved, at the right exchange and with any time that was sent, is only tested.
+
+**A report that has waited on a phone:**
+- It counts at most once. The server remembers the id of each report that it takes, and the same id again changes nothing.
+- The phone and the server count a report by the same rule, so if they had the same times before, they work out the same board after. That's for a witness who is still on the team, and a time that's at most two minutes ahead of the server's clock.
+
+That it arrives at all isn't proved. Keeping it, sending it in order and with the same id each time, and knowing that the server has it are only tested. So is putting the waiting reports on the phone's board.
 
 **Splitting a leg,** which src/split_claims.stet spells out:
-- The server makes a split exactly when the captain asks, the leg is as they saw it and hasn't been run, each part is at least 0.1 long, any new runner is on the team, and there are under 200 legs. A refusal changes nothing.
+- The server accepts a split exactly when the captain asks, the leg is as they saw it and hasn't been run, each part is at least 0.1 long, any new runner is on the team, and there are under 200 legs. A refusal changes nothing. Working out which legs have been run is only tested.
 - The first part has the length and place that were given, and the leg's runner. The second has the rest of the length, the leg's place and the new runner. Nothing else in the relay changes, and the course is as long as it was.
-- The same split is refused on the course that it has made. That the form sends the leg as it was when it opened, and that a crash or a lost reply leaves one whole split or none, are only tested.
-- A report that was made before a split, and arrives after it, is for the same place and the same distance along the course. That relies on the store giving the first part an id that no leg has.
+- Sending the same split again doesn't split the leg twice. That a crash or a lost reply leaves one whole split or none is only tested.
+- A report that was made before a split, and arrives after it, is for the same place and the same distance along the course. That relies on the first part getting a new id, which is only tested.
 
 **Sharing out legs** changes nobody's pace. Who gets which leg is only tested.
 
-**The board** that visitors are sent, and that a teammate's phone works out from its copy of the relay, which share/board_claims.stet spells out:
-- A runner's pace is their measured time over their measured distance, or else their expected pace, or else the usual one.
+**The board,** as visitors are sent it, and as a teammate's phone works it out when no report is waiting. share/board_claims.stet spells it out:
+- A runner's pace is their measured time over their measured distance, or else their expected pace, or else 10:00 a mile or 6:00 a kilometer.
 - The legs on either side of a missing handoff show no pace of their own, and make no difference to anyone's.
 - A recorded handoff shows its standing time. Past the furthest of them, or else from the planned start, each leg takes its own length at its own runner's pace. Times never go backward. Just where a missed handoff's estimate falls is only tested.
-- Each leg has its own runner, ready time and rest, and nobody is told to be ready after their handoff is expected. The next leg that's found for a name is the first of theirs that hasn't begun.
+- Each leg has its own runner, ready time and rest, and nobody is told to be ready after their handoff is expected. A runner's next leg is the first of theirs that hasn't begun.
 - An exchange is missed exactly when it isn't recorded and a later one is. It's overdue exactly when it was due a minute ago or more, and neither it nor a later one is recorded.
 
-Sums of time stop at about 36,000 years, in the claims as in the code. So a pace or a leg's time is too small if it's worked out from over 365 years of running.
+A pace or a leg's time comes out too small if it's worked out from over 365 years of running.
 
 **Who sees what:**
-- A query or mutation gets a saved relay only for someone on its team, or for the current code of one of its links. The queries for the invitation link, the course and the settings answer only the captain.
+- The server opens a relay only for someone on its team, or for someone who has one of its current links.
 - A visitor's board is the same whoever reported each handoff, whatever later reports there are, and whether or not it was corrected.
 - An invitation shows someone who hasn't joined just the relay's name, and the free names with their ids.
-- These stop at those two replies. That no other reply or refusal tells a link's holder more is only tested, and NOTES.md has one exception.
+- Anyone but the captain is refused if they ask for the invitation link, or for what the Course and Settings screens show. Teammates still get the legs and the plan with their board.
+
+That no other reply gives away more, such as the invitation link to a teammate, is only tested. A refusal to join does say that a name is taken and how it's spelled, or that the team is full.
 
 ## What's checked on every save
 A change is refused if it moves a leg that has been run, leaves the captain or a runner off the team, puts an account on it twice, gives two teammates one name or id, drops a report's receipt before its relay is deleted, or goes over a limit on legs, people, later reports or an account's relays. These aren't proved. An old team may keep two names that differ only in spacing or invisible characters, but can't gain another such pair.
