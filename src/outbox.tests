@@ -8,7 +8,7 @@ import ./van { Van, finish, new_van, report, says, unsent, wait_until, weaken_si
 with scenarios
 with test_tabs
 
-const waiting_at_mill = "Your 8:48:00 AM for exchange 1 (Mill) Waiting for a signal"
+pub const waiting_at_mill = "Your 8:48:00 AM for exchange 1 (Mill) Waiting for a signal"
 
 // Bo has lost his signal, and recorded exchange 1 at 8:48.
 pub fn with_one_waiting(van: Van) -> BrowserTab {
