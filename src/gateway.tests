@@ -1,9 +1,10 @@
 // A gateway, or a wifi network, answers in the server's place and passes nothing on.
 import net
 import tasks
-import test_tabs { BrowserTab, css }
+import test_tabs { css, open_tab }
 import server/scenarios { becomes_true, consistently, start, wait }
 import ./account { sign_in_by_form }
+import ./boards
 import ./main { scene_settings }
 import ./outbox { waiting_at_mill, with_one_waiting }
 import ./van { finish, new_van, report, says, unsent, wait_until }
@@ -11,40 +12,53 @@ import ./van { finish, new_van, report, says, unsent, wait_until }
 with scenarios
 with test_tabs
 
-// `head` is the status, and any headers.
-table Gateway  | head: Str                                  | body: Str {
-  empty_200    | "200 OK\r\nContent-Type: application/json" | ""
-  empty_204    | "204 No Content"                           | ""
-  unauthorized | "401 Unauthorized"                         | ""
-  redirect     | "302 Found\r\nLocation: http://wifi.example/sign-in" | ""
+// A scene refuses a reply that has no content type, so test/gateway.py sends those.
+table Body       | content_type: Str  | text: Str {
+  empty          | "application/json" | ""
+  like_a_receipt | "application/json" | "null"
+  like_a_refusal | "application/json" | `{"kind":"not_found","message":"Gone.","code":"not_on_team"}`
+  sign_in_page   | "text/html"        | "<h1>Sign in to this wifi</h1>"
 }
 
-fn Gateway.take_over(self) { start(["GATEWAY={@name}"]) }
+fn answer_everything(status: Int, body: Body = :empty) {
+  start(["GATEWAY_STATUS={status}", "GATEWAY_BODY={body.name}"])
+}
 
-fn let_requests_through() { start(["GATEWAY=none"]) }
+fn let_requests_through() { start(["GATEWAY_BODY=none"]) }
 
 fn play(scene: fn()) {
   scenarios.run(server_or_gateway, settings: scene_settings().map(it => it[..]), scene)
 }
 
 fn server_or_gateway() -> u8 {
-  gateway = Gateway.from_name(Env.get("GATEWAY") else "") else return main.main()
-  listener = net.listen("127.0.0.1", scenarios.port) catch e { panic("{e}") }
+  body = Body.from_name(Env.get("GATEWAY_BODY") else "") else return main.main()
+  status = Env.get("GATEWAY_STATUS") else panic("it's set with the body")
+  text = if status == "204" { "" } else { body.text }
+  lines: List<Text> = [
+    "HTTP/1.1 {status} Gateway",
+    "Location: http://wifi.example/sign-in",
+    "Content-Type: {body.content_type}",
+    "Content-Length: {text.size}",
+    "Connection: close",
+    "",
+    text,
+  ]
+
+  listener = net.listen("127.0.0.1", scenarios.port) catch error { panic("{error}") }
   tasks.workers(
     max_tasks: 50,
     () => listener.next_client(),
     client => {
-      answer(client, gateway) catch _ {}
+      answer(client, lines.join("\r\n")) catch _ {}
     },
   )
+
   0
 }
 
-fn answer(client: net.Conn, gateway: Gateway) {
+fn answer(client: net.Conn, reply: Str) {
   _ = client.next()
-  client.add(
-    "HTTP/1.1 {gateway.head}\r\nContent-Length: {gateway.body.size}\r\nConnection: close\r\n\r\n{gateway.body}"
-  )
+  client.add(reply)
   while client.next() is not none {}
 }
 
@@ -53,8 +67,8 @@ test "an empty 200 or a 204 doesn't take a waiting report off the list" {
   play(() => {
     van = new_van()
     tab = with_one_waiting(van)
-    for gateway in [Gateway.empty_200, :empty_204] {
-      gateway.take_over()
+    for status in [200, 204] {
+      answer_everything(status)
       tab.set_network(:ok)
       expect consistently(
         12s,
@@ -80,7 +94,7 @@ test "a report is kept if an empty 200 or a 401 comes as it's sent" {
     van = new_van()
     wait_until("08:48:05")
     tab = van.board(van.bo)
-    each(Gateway.empty_200, Gateway.unauthorized).take_over()
+    answer_everything(each(200, 401))
     report(tab, "exchange 1", "08:48")
     expect not says(tab, "Exchange 1 recorded")
     expect becomes_true(6s, () => says(tab, "Kept on this phone"))
@@ -102,7 +116,7 @@ test "a redirect hides no board, and doesn't stop the front page from sending a 
     van = new_van()
     wait_until("08:48:05")
     tab = van.board(van.bo)
-    Gateway.redirect.take_over()
+    answer_everything(302)
     wait(12s)
     tab.set_network(:offline)
     wait(1s)
@@ -128,7 +142,7 @@ test "a sign-in that has really ended is asked for once the server is heard, and
     tab = with_one_waiting(van)
     if each(false, true) { tab.click("Next Runner Up") }
     expect van.bo.post("/_calls/sign_out", "").status() == 204
-    Gateway.unauthorized.take_over()
+    answer_everything(401)
     tab.set_network(:ok)
     wait(12s)
     expect not says(tab, "Your session has ended.") and unsent(tab).size == 1
@@ -139,5 +153,56 @@ test "a sign-in that has really ended is asked for once the server is heard, and
     sign_in_by_form(tab, "Bo", "a-password")
     wait(1m)
     expect van.recorded() == ["1: Bo 08:48:00"]
+  })
+}
+
+test "whatever a gateway answers, a phone does as it would with no signal" {
+  set_time_limit(5m)
+  status = each(200, 204, 302, 307, 400, 401, 403, 404, 503, 511)
+  play(() => {
+    van = new_van()
+    wait_until("11:00:05")
+    family = open_tab("/follow/{van.ann.send(Server.boards.family_code(van.id))}")
+    tab = van.board(van.bo)
+    last_heard = "This phone last heard from the server at 11:00 AM."
+    handoffs: [(Str, Str)] = [
+      ("exchange 1", "08:48"), ("exchange 2", "09:33"), ("exchange 3", "10:15"),
+      ("the finish", "10:40"),
+    ]
+
+    for at, body in Body.all {
+      answer_everything(status, body)
+      report(tab, handoffs[at].0, handoffs[at].1)
+      wait(6s)
+      expect tab.count(css("dialog")) == 0 and says(tab, "Kept on this phone")
+      expect tab.texts(css(".unsent small")) == List.filled(at + 1, Text("Waiting for a signal"))
+
+      tab.click("My legs")
+      wait(4s)
+      expect tab.count(css(".my-leg")) == 1 and tab.is_visible(last_heard)
+      tab.click("Next Runner Up")
+      wait(4s)
+      expect unsent(tab).size == at + 1 and says(tab, "The server can't be reached")
+      tab.click(css(".relay-card"))
+    }
+
+    expect finish(family) == "11:00 AM" and family.is_visible(last_heard)
+    let_requests_through()
+    expect becomes_true(1m, () => unsent(tab) == [])
+    expect van.recorded()
+      == ["1: Bo 08:48:00", "2: Bo 09:33:00", "3: Bo 10:15:00", "4: Bo 10:40:00"]
+  })
+}
+
+test "a change that isn't a report needs the server's own answer too" {
+  set_time_limit(2m)
+  play(() => {
+    van = new_van()
+    tab = van.board(van.ann)
+    tab.click("So far")
+    tab.click("Correct the start")
+    answer_everything(each(200, 302, 401), :like_a_receipt)
+    tab.click("Save time")
+    expect becomes_true(6s, () => says(tab, "This needs a signal, so nothing was changed."))
   })
 }
