@@ -28,6 +28,8 @@
 - A report of a leg's end still counts at that place if it arrives after the leg is split, and never at the new exchange.
 
 ### Reports that wait on a phone
+- A phone takes a report as recorded or refused only on the server's own answer.
+- No gateway's answer hides a kept board, or stops reports from being sent once the server can be reached.
 - A report that the phone has kept is never lost without its witness being told, and counts at most once, with its own time and witness.
 - If nothing else has changed, the times that a phone shows with no signal are those that everyone gets once its reports arrive.
 - A report that hasn't arrived changes nobody else's board.
@@ -78,6 +80,7 @@
 - An account can be in up to 100 relays.
 
 ### With no signal
+- An answer that isn't the server's, such as a gateway's empty 200, redirect or 401, counts as no signal. A new sign-in is asked for only once the server itself says that the old one has ended.
 - If the server can't be reached, or hasn't answered in five seconds, the form closes and the phone keeps the report. The form stays open, and says why, if the time is over two minutes ahead of the phone's clock or the phone can't store it.
 - Any number of reports can wait, through a reload or closing the browser. While any screen is open they're sent in the order that they were made, within a minute of the signal's return. A new report goes behind them.
 - The board lists each with its exchange and time, and the front page lists every relay's. Its witness can discard it, which doesn't undo one that has already arrived.

@@ -177,9 +177,9 @@ test "whatever a gateway answers, a phone does as it would with no signal" {
       expect tab.count(css("dialog")) == 0 and says(tab, "Kept on this phone")
       expect tab.texts(css(".unsent small")) == List.filled(at + 1, Text("Waiting for a signal"))
 
+      // A board asks every 20 seconds, and tries for three.
       tab.click("My legs")
-      wait(4s)
-      expect tab.count(css(".my-leg")) == 1 and tab.is_visible(last_heard)
+      expect becomes_true(23s, () => tab.is_visible(last_heard)) and tab.count(css(".my-leg")) == 1
       tab.click("Next Runner Up")
       wait(4s)
       expect unsent(tab).size == at + 1 and says(tab, "The server can't be reached")

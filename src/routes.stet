@@ -1,6 +1,7 @@
 // The server's routes.
 import server/backend
 import server/http
+import ../share/server_mark
 import ./account
 import ./account_mail
 import ./boards
@@ -17,6 +18,7 @@ import ./team
 pub fn config() -> http.Config {
   http.Config {
     logged_params: ["id"],  // The log shows each mutation's id, so it mustn't be a secret.
+    response_headers: [(server_mark.header, "1")],
   }
 }
 

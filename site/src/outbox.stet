@@ -49,7 +49,7 @@ fn answer_in(error: CallError) -> Answer {
     return :signed_out
   }
 
-  // Only the server's own words count, and not a gateway's or a wifi network's.
+  // A server that's busy or failing hasn't judged the report.
   body = json.try_decode<RefusalBody>(error.reply else "") else return :silence
   if body.kind == "invalid" or body.kind == "not_found" {
     :refused(CallError { kind: error.kind, message: body.message, code: body.code })
