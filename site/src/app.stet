@@ -9,6 +9,7 @@ import ./home_screen
 import ./join_screen
 import ./layout { Layout }
 import ./my_legs_screen
+import ./page_loads
 import ./people_screen
 import ./refusal { Refusal }
 import ./reset_screens
