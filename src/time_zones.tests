@@ -1,0 +1,78 @@
+// Times go by the server's rules for a zone. It has Havana four hours behind UTC in January 2027,
+// and the Chromium that these were written for has it five.
+import calls { Edit }
+import test_tabs { css, open_tab }
+import time
+import server/scenarios { wait }
+import ./boards
+import ./main { play }
+import ./relays { Details, details_at }
+import ./van { Van, new_van, says, unsent }
+
+with scenarios
+with test_tabs
+
+const race_day = time.Date { year: 2027, month: 1, day: 20 }
+
+// Nothing is recorded, and the start is planned for 8:00 on race day.
+fn van_in(zone: Str) -> Van {
+  van = new_van()
+  van.remove_handoff(0)
+  planned = Details { ..details_at(8, zone), start_date: race_day }
+  was = van.ann.send(Server.relays.details_of(van.id))
+  _ = van.ann.send(Server.relays.update(van.id, Edit.of(was, planned)))
+  van
+}
+
+test "every screen gives the start as it was planned, with or without a signal" {
+  set_time_limit(2m)
+  play(() => {
+    city = each("Havana", "Denver")
+    van = van_in("America/{city}")
+    tab = van.board(van.ann)
+    family = open_tab("/follow/{van.ann.send(Server.boards.family_code(van.id))}")
+    for has_signal in [true, false] {
+      if not has_signal {
+        tab.set_network(:offline)
+        tab.visit("/relays/{van.id}")
+      }
+
+      for reader in [tab, family] {
+        expect reader.is_visible("Jan 20, 2027 · 4 legs · 18 mi · {city} time")
+        expect reader.texts(css(".headline dd"))[2..]
+          == ["Jan 20, 7:50 AM", "Be ready now · off at Jan 20, 8:00 AM"]
+        expect reader.texts(css(".clock-time"))[0] == "Jan 20, 7:50 AM off at 8:00 AM"
+      }
+
+      tab.click("My legs")
+      expect tab.texts(css(".my-leg dd"))[..3]
+        == ["Jan 20, 7:50 AM", "Jan 20, 8:00 AM", "Jan 20, 9:00 AM"]
+      tab.visit("/")
+      expect tab.texts(css(".relay-card time")) == ["Wednesday, January 20, 2027 at 8:00 AM"]
+    }
+  })
+}
+
+test "a time that's typed with no signal is read, listed and corrected on the same clocks" {
+  set_time_limit(2m)
+  play(() => {
+    (zone, eight_in_utc) = each(("America/Havana", 12h), ("America/Denver", 15h))
+    van = van_in(zone)
+    tab = van.board(van.ann)
+    wait(1s)
+    tab.set_network(:offline)
+    tab.click("Report the start")
+    tab.type("Time", "08:00:00")
+    tab.type("Date", "2027-01-20")
+    tab.click("Send time")
+    expect unsent(tab) == ["Your 8:00:00 AM on Jan 20 for the start Waiting for a signal"]
+
+    tab.set_network(:ok)
+    wait(10s)
+    record = van.ann.send(Server.boards.for_team(van.id)).logs[0].record
+    expect record?.standing.time == race_day.start_of_day() + eight_in_utc
+    tab.click("So far")
+    tab.click("Correct the start")
+    expect tab.value("Time") == "08:00:00" and says(tab, "Ann's 8:00:00 AM")
+  })
+}
