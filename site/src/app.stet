@@ -1,6 +1,7 @@
 // The page. Each screen is a view with an address. To add one, write it in a file of its own and
 // import that file here.
 import calls { CallError }
+import locale
 import site
 import ./account_screen
 import ./board_screens
@@ -18,6 +19,14 @@ import ./team_screen
 
 // A service worker keeps the page itself, so that it opens with no signal.
 const config = site.Config { offline: site.Offline {} }
+
+// A browser's rules for a zone may not be the server's, so no screen goes by them. Don't use
+// locale.moment_date either, which can't be listed here because data_table has a call of it.
+claim never uses locale.date_time
+claim never uses locale.local_date
+claim never uses locale.moment_at
+claim never uses locale.moment_time
+claim never uses locale.utc_offset
 
 // This takes a screen's place if there's no such address, or if a query that the screen awaits is
 // refused.

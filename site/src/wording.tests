@@ -14,6 +14,24 @@ test "times on different days never read the same" {
   }
 }
 
+test "in any zone, a time is what the server's rules say, whatever the device knows" (
+  zone_number: u16,
+  minutes: u32,
+) {
+  names = tzdata.names().filter(it => it != time_zones.placeholder)
+  name = names[Int(zone_number) % names.size]
+  clocks = tzdata.load(name) else panic("it's listed")
+  at = Moment.epoch() + 1m * (Int(minutes) % (100 * 365 * 24 * 60))
+  board = Board { name: "Coast Relay", zone: name, unit: :miles, planned_start: at, legs: [] }
+
+  // This knows only UTC.
+  with Intl = messages.English {} {
+    expect time(board, at, at) == clocks.format("%-I:%M %p", at)
+    expect time(board, at, at + 240h) == clocks.format("%b %-d, %-I:%M %p", at)
+    expect sighting(name, Sighting { time: at, name: "Bo" }) == clocks.format("Bo's %-I:%M:%S %p", at)
+  }
+}
+
 test "a zone that the reader's device doesn't know is called UTC, as its times are" {
   // This knows only UTC.
   with Intl = messages.English {} {
