@@ -66,7 +66,7 @@
 - The captain can split a leg that's under way or still to come, from the Course screen. The first part keeps its runner, and ends at a place that may be blank. The second has the remaining length, which the form shows, and ends where the leg did. Its runner can be left for later.
 - Each part of a split has to be at least 0.1 long. The two are then ordinary legs, and later legs and exchanges are numbered one higher.
 - A split is refused if the leg's length, place, runner or number isn't what it was when the form was opened. It stays refused until the form is opened again.
-- Times are shown in the race's zone, wherever the reader is. If their browser doesn't know that zone, the board and the handoff form are in UTC, and say so.
+- Times are shown and read in the race's zone, wherever the reader is, by the server's rules for that zone and never the browser's. If the page has no rules for the zone, every screen and the handoff form are in UTC, and say so.
 - The zone Factory isn't offered, and is refused. A relay that was saved with it opens in UTC.
 - A planned start has to be in the years 2000 to 2999, on the race's clocks. A relay that was saved with another still opens. Its settings can't be saved until the start is mended, and likewise for the zone Factory.
 - Changing between miles and kilometers converts nothing.

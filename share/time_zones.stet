@@ -1,3 +1,2 @@
-// The tz database's zone for a machine that hasn't been set up. No race is in it, and a browser
-// either doesn't know it or takes it for UTC.
+// The tz database's zone for a machine that hasn't been set up. No race is in it.
 pub const placeholder = "Factory"

@@ -73,6 +73,6 @@ test "a time that's typed with no signal is read, listed and corrected on the sa
     expect record?.standing.time == race_day.start_of_day() + eight_in_utc
     tab.click("So far")
     tab.click("Correct the start")
-    expect tab.value("Time") == "08:00:00" and says(tab, "Ann's 8:00:00 AM")
+    expect tab.value("Time") == "08:00" and says(tab, "Ann's 8:00:00 AM")
   })
 }

@@ -9,6 +9,7 @@ import ./kept_boards { kept_board }
 import ./layout { Brand, Layout }
 import ./my_legs_screen { MyNextLeg }
 import ./outbox
+import ./race_clocks { RaceClocks }
 import ./relay_layout { RelayLayout }
 import ./report_lists { RestsOnUnsent, UnsentReports }
 import ./reporting { Disputes, ExchangeButton, NextHandoffButton }
@@ -98,7 +99,7 @@ view FamilyScreen(code: Text) at "/follow/{code}" in Layout {
 
 view Heading(board: Board) {
   live facts: List<Text> = [
-    locale.moment_date(board.planned_start, zone: wording.shown_zone(board.zone)),
+    locale.date(RaceClocks(board.zone).day(board.planned_start)),
     board.legs.size.with_noun("leg", "legs"),
     wording.distance(total_distance(board.legs), board.unit),
     wording.zone(board.zone),

@@ -1,11 +1,11 @@
 // The exchanges that are still to come, and the ones that have been passed.
-import locale
 import extra/data_table
 import ../../share/board { Board, BoardLeg, Exchange }
 import ../../share/team_board { TeamBoard }
 import ./cells { column, Runner, TwoLines, whole_table }
 import ./clock
 import ./handoff_dialog { Opened }
+import ./race_clocks { RaceClocks }
 import ./reporting { ExchangeButton }
 import ./wording
 
@@ -37,8 +37,6 @@ pub view UpcomingTable(board: Board, team: TeamBoard?, on.open: Opened) {
 }
 
 view UpcomingCell(board: Board, me: Text?, exchange: Exchange, field: Str) {
-  due = locale.moment_time(exchange.time, zone: board.zone)
-
   match (field, board.legs.get(exchange.number)) {
     ("exchange", _) => <Where board={board} exchange={exchange}/>
     ("runner", some(leg)) => <Runner
@@ -48,7 +46,7 @@ view UpcomingCell(board: Board, me: Text?, exchange: Exchange, field: Str) {
     />
     ("time", some(leg)) => <TwoLines
       main={wording.time(board, leg.ready_at, clock.now)}
-      note="off at {due}"
+      note="off at {RaceClocks(board.zone).show(exchange.time)}"
       class="clock-time"
     />
     ("time", none) => <TwoLines

@@ -15,6 +15,7 @@ import ./refusal { is_turned_away, Refusal }
 import ./report_lists { UnsentReports }
 import ./signal
 import ./warnings { NoSignal }
+import ./wording
 
 // Nothing is awaited, so that with no signal this still leads to the boards that the phone has.
 view Home() at "/" in Layout {
@@ -81,7 +82,7 @@ view RelayCard(relay: ListedRelay) {
   <a class="card row relay-card" href="/relays/{relay.id}">
     <div>
       <h2>{relay.name}</h2>
-      <time class="muted">{locale.date_time(relay.starts_at, :full, zone: relay.zone)}</time>
+      <time class="muted">{wording.full_time(relay.zone, relay.starts_at)}</time>
     </div>
     if relay.is_captain { <span class="badge primary end">"Captain"</span> }
   </a>

@@ -1,9 +1,9 @@
 // The form in which a handoff's time is entered, on the race's clocks.
-import locale
 import time
 import ../../share/board { Board, BoardLeg, Exchange }
 import ../../share/units
 import ./layout { Field }
+import ./race_clocks { RaceClocks }
 import ./wording
 
 // With no `initial` time, the person has to type one. `children` are the buttons.
@@ -17,12 +17,12 @@ pub view TimeForm(
   // The fields would mean another moment if they followed a change of the relay's zone.
   var zone = Text(board.zone)
   var near = initial else exchange.time
-  var day = locale.local_date(@near, zone: wording.shown_zone(board.zone))
+  var day: time.Date? = RaceClocks(board.zone).day(@near)
 
   // The time's field is read by its name. One that's tied to a var rewrites 07:00:00 as 07:00, and
   // the page then warns that typing was lost.
   var first_clock: Text =
-    initial.map(it => "{time.time_of_day(it + offset_at(it, board.zone))}") else ""
+    initial.map(it => "{RaceClocks(board.zone).time_of_day(it)}") else ""
   var typed_clock = copy @first_clock
   live meanings = moments_showing(@day, time.TimeOfDay.parse(@typed_clock), @zone)
 
@@ -67,7 +67,7 @@ pub view TimeForm(
         }
       </fieldset>
     }
-    if wording.shown_zone(@zone) != @zone {
+    if RaceClocks(@zone).is_stand_in() {
       <p class="alert">"This time is in UTC, since your browser doesn't know the race's zone."</p>
     }
     if @zone != board.zone {
@@ -141,13 +141,9 @@ fn is_close(actual: Duration, expected: Duration) -> Bool {
 // it, and a time that they skip is moved forward.
 fn moments_showing(day: time.Date?, of_day: time.TimeOfDay?, zone: Str) -> List<Moment> {
   (some(date), some(clock)) = (day, of_day) else return []
-  shown = date.at(clock)
-  by_old_clocks = shown - offset_at(shown - 24h, zone)
-  by_new_clocks = shown - offset_at(shown + 24h, zone)
-  fitting = [by_old_clocks, by_new_clocks].filter(it => it + offset_at(it, zone) == shown)
+  (shown, clocks) = (date.at(clock), RaceClocks(zone))
+  by_old_clocks = shown - clocks.offset_at(shown - 24h)
+  by_new_clocks = shown - clocks.offset_at(shown + 24h)
+  fitting = [by_old_clocks, by_new_clocks].filter(it => it + clocks.offset_at(it) == shown)
   if by_old_clocks == by_new_clocks or fitting.is_empty() { [by_old_clocks] } else { fitting }
-}
-
-fn offset_at(moment: Moment, zone: Str) -> Duration {
-  locale.utc_offset(moment, zone: zone) else 0s
 }

@@ -3,15 +3,14 @@ import locale
 import ../../share/board { Board, BoardLeg, Exchange }
 import ../../share/exchanges
 import ../../share/team_board { Sighting }
-import ../../share/time_zones
 import ../../share/units { Hundredths, Unit }
 import ./kept_reports { KeptReport }
+import ./race_clocks { RaceClocks }
 
 // A time on the race's clocks, with its day unless that's today.
 pub fn time(board: Board, at: Moment, now: Moment) -> Text {
-  of_day = locale.moment_time(at, zone: board.zone)
-  day = locale.local_date(at, zone: board.zone) else return of_day
-  today = locale.local_date(now, zone: board.zone) else return of_day
+  clocks = RaceClocks(board.zone)
+  (of_day, day, today) = (clocks.show(at), clocks.day(at), clocks.day(now))
   if day == today { return of_day }
 
   // A weekday names just one day in the week that began yesterday.
@@ -22,14 +21,13 @@ pub fn time(board: Board, at: Moment, now: Moment) -> Text {
   "{locale.weekday_name(day.weekday(), short: true)} {of_day}"
 }
 
-// The zone that a relay's times come out in, which is UTC if this browser doesn't know its own.
-pub fn shown_zone(name: Str) -> Text {
-  is_known = locale.utc_offset(Moment.epoch(), zone: name) is not none
-  if is_known and name != time_zones.placeholder { name } else { "UTC" }
+pub fn full_time(zone_name: Str, at: Moment) -> Text {
+  clocks = RaceClocks(zone_name)
+  "{locale.date(clocks.day(at), :full)} at {clocks.show(at)}"
 }
 
 pub fn zone(name: Str) -> Text {
-  shown = shown_zone(name)
+  shown = if RaceClocks(name).is_stand_in() { "UTC" } else { name }
   "{(shown.cut_last('/').1 else shown).replace("_", " ")} time"
 }
 
@@ -81,16 +79,17 @@ pub fn handoff(board: Board, number: Int) -> Text {
 }
 
 pub fn sighting(zone_name: Str, seen: Sighting) -> Text {
-  "{seen.name}'s {locale.moment_time(seen.time, :medium, zone: zone_name)}"
+  "{seen.name}'s {RaceClocks(zone_name).show(seen.time, with_seconds: true)}"
 }
 
 // This may be all that's left of the time, so it has the seconds, and the date unless it's today.
 pub fn kept_report(report: KeptReport, now: Moment) -> Text {
   label = report.label
-  of_day = locale.moment_time(report.time, :medium, zone: label.zone)
-  day = locale.local_date(report.time, zone: shown_zone(label.zone))
-  if day is some(date) and day != locale.local_date(now, zone: shown_zone(label.zone)) {
-    return "Your {of_day} on {locale.date(date, :month_and_day)} for {label.place}"
+  clocks = RaceClocks(label.zone)
+  of_day = clocks.show(report.time, with_seconds: true)
+  day = clocks.day(report.time)
+  if day != clocks.day(now) {
+    return "Your {of_day} on {locale.date(day, :month_and_day)} for {label.place}"
   }
 
   "Your {of_day} for {label.place}"

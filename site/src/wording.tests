@@ -1,5 +1,6 @@
 import messages
 import tzdata
+import ../../share/time_zones
 
 test "times on different days never read the same" {
   planned_start = Clock.now()
@@ -28,13 +29,14 @@ test "in any zone, a time is what the server's rules say, whatever the device kn
   with Intl = messages.English {} {
     expect time(board, at, at) == clocks.format("%-I:%M %p", at)
     expect time(board, at, at + 240h) == clocks.format("%b %-d, %-I:%M %p", at)
-    expect sighting(name, Sighting { time: at, name: "Bo" }) == clocks.format("Bo's %-I:%M:%S %p", at)
+    expect sighting(name, Sighting { time: at, name: "Bo" })
+      == clocks.format("Bo's %-I:%M:%S %p", at)
   }
 }
 
-test "a zone that the reader's device doesn't know is called UTC, as its times are" {
-  // This knows only UTC.
+test "a zone that the page has no rules for is called UTC, as its times are" {
+  name = each("America/Newly_Named", time_zones.placeholder)
   with Intl = messages.English {} {
-    for name in tzdata.names() { expect zone(name) == "UTC time" }
+    expect zone(name) == "UTC time" and RaceClocks(name).show(Moment.epoch()) == "12:00 AM UTC"
   }
 }
