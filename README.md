@@ -13,6 +13,8 @@ It needs Node 22.15 or later, and no settings. Create an account, with the code 
 
 If a runner stops partway, the captain splits that leg with its scissors button on the Course screen. That has to be done before the leg's end, or any later handoff, is recorded.
 
+A sign-in runs out only after 30 days with no use, or a year (365 days) after it began. Only use that reaches the server counts. It still ends sooner at a sign-out, a new password or a disabled account, and an account's 21st ends its least recently used. One that was made before this rule may keep its old end, 30 days after it began, so sign out and in again before a race.
+
 Whoever has the invitation link is trusted, and the captain doesn't approve them. They can take any free name, so a teammate can leave, report as someone who hasn't joined and switch back, or fill the roster. Replace the link once everyone has joined.
 
 ## With no signal

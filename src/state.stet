@@ -93,6 +93,9 @@ pub const database = saved_state.Database<State>.new()
 pub const store_options: saved_state.Options = saved_state.Options {
   members: members.Options {
     token_transport: :cookie,
+    // Teams join about a month ahead, and a sign-in that's in use mustn't run out mid-race.
+    lifetime: 24h * 365,
+    idle_timeout: 24h * 30,
     names: :confirmed_emails,
     // So that an admin who leaves can be removed by another. Any admin can then demote or disable
     // the rest, so say that in your README.
