@@ -6,6 +6,7 @@ import ./board_screens { race_at_noon }
 import ./boards
 import ./main { play }
 import ./reports { today }
+import ./van { Van, finish, new_van, wait_until }
 
 with scenarios
 with test_tabs
@@ -76,6 +77,42 @@ test "a correction is judged by its legs, and not by the time that it replaces" 
     tab.click("Cancel")
     tab.click("Report the start")
     expect said_at(tab, "05:00:00") == []
+  })
+}
+
+// Bo's 8:48 stands for exchange 1, and Ann chooses Cy's time instead.
+fn use_cys_time(van: Van, clock: Str) -> BrowserTab {
+  wait_until("10:00")
+  van.send_report(van.bo, 1, "08:48")
+  van.send_report(van.cy, 1, clock)
+  tab = van.board(van.ann)
+  tab.click("Settle exchange 1")
+  tab.click("Use Cy's")
+  tab
+}
+
+test "choosing another's unlikely time warns first, and the captain can cancel or go ahead" {
+  play(() => {
+    van = new_van()
+    tab = use_cys_time(van, "09:50")
+    expect van.recorded() == ["1: Bo 08:48:00, Cy 09:50:00"]
+    expect tab.is_visible("That's 18:20/mi for leg 1. {question}")
+    tab.click("Cancel")
+    expect van.recorded() == ["1: Bo 08:48:00, Cy 09:50:00"] and finish(tab) == "10:42 AM"
+
+    tab.click("Use Cy's")
+    tab.click("Use it anyway")
+    expect van.recorded() == ["1: Ann 09:50:00"] and finish(tab) == "12:15 PM"
+    expect tab.count(css("dialog")) == 0
+  })
+}
+
+test "choosing another's likely time saves it at once" {
+  play(() => {
+    van = new_van()
+    tab = use_cys_time(van, "08:50")
+    expect van.recorded() == ["1: Ann 08:50:00"] and finish(tab) == "10:45 AM"
+    expect tab.count(css("dialog")) == 0
   })
 }
 
