@@ -134,16 +134,47 @@ test "whatever is recorded, every report and correction warns just outside 60% t
       (from, clock) = recorded.last_where(it => it.0 <= at) else (0, "08:00")
       seconds = legs[from..=at].sum(leg => leg.pace.per_unit.seconds() * leg.distance.units / 100)
       (least, most) = ((seconds * 60).ceil_div(100), seconds * 150 / 100)
-      for took in [least - 1, least, most, most + 1] {
+      for took in [-600, 0, least - 1, least, most, most + 1] {
         said = said_at(tab, "{time.time_of_day(today(clock) + 1s * took)}").join("")
         is_unlikely = took < least or took > most
         expect said.ends_with(question) == is_unlikely
         expect tab.is_visible(css("dialog .alert.warning")) == is_unlikely
-        expect said.contains("/mi") == (legs[at].from.source is :recorded)
+        expect said.contains("/mi") == (legs[at].from.source is :recorded and took > 0)
       }
 
       tab.click("Cancel")
     }
+  })
+}
+
+test "another's time is saved at one press just if it's likely, and else warns as typing it does" {
+  set_time_limit(5m)
+
+  // Exchange 2 stands at 9:50. It's 50 minutes on from exchange 1, or 110 from 8:00.
+  (recorded, clock, is_unlikely): (List<(Size, Str)>, Str, Bool) = each(
+    ([(1, "09:00")], "08:50:00", true),
+    ([(1, "09:00")], "09:00:00", true),
+    ([(1, "09:00")], "09:29:59", true),
+    ([(1, "09:00")], "09:30:00", false),
+    ([(1, "09:00")], "10:15:00", false),
+    ([(1, "09:00")], "10:15:01", true),
+    ([(0, "08:00")], "09:05:59", true),
+    ([(0, "08:00")], "09:06:00", false),
+    ([], "10:45:00", false),
+    ([], "10:45:01", true),
+  )
+  play(() => {
+    crew = race_at_noon(recorded + [(2, "09:50"), (2, clock)])
+    tab = crew.ann.open_tab("/relays/{crew.id}")
+    tab.click("Settle exchange 2")
+    warning = said_at(tab, clock).filter(it => it.ends_with(question))
+    expect warning.size == if is_unlikely { 1 } else { 0 }
+
+    expect said_at(tab, "09:50:00").all(it => not it.ends_with(question))
+    tab.click("Use Bo's")
+    expect tab.texts(css("dialog .alert.warning")) == warning
+    standing = crew.ann.send(Server.boards.for_team(crew.id)).logs[2].record?.standing.time
+    expect standing == today(if is_unlikely { "09:50" } else { clock })
   })
 }
 
