@@ -20,6 +20,7 @@
 - Only the captain marks a handoff as corrected, or dismisses someone else's later report.
 - Every report, and every correction, is in the name that its sender has on the team.
 - No handoff is recorded before it has happened, give or take two minutes for a fast watch.
+- No unlikely time is sent before its warning has been shown.
 - A recorded handoff stays at its exchange: the legs that lead up to it can't be moved, split or removed.
 
 ### Splitting a leg
@@ -57,7 +58,8 @@
 - A later report of the same handoff is kept, one for each teammate, and the captain is asked about it if it's over a minute out. A correction dismisses those. Even the first witness can't change a standing report.
 - While a relay has 1,000 later reports, it refuses more of those, but still takes a first report.
 - A time that's more than a day before the planned start is refused.
-- Before a report or a correction is sent, the form warns if the time since the nearest earlier recorded handoff, or else the planned start, is under 60% or over 150% of what those legs should take at the board's paces. It can still be sent. The form shows a pace only if the previous handoff is recorded, and otherwise the warning says how long the legs should take. The start gets no warning.
+- Before a report or a correction is sent, the form warns if the time since the nearest earlier recorded handoff, or else the planned start, is under 60% or over 150% of what those legs should take at the board's paces. It can still be sent. The form shows a pace only if the previous handoff is recorded and the time is after it, and otherwise the warning says how long the legs should take. The start gets no warning.
+- If the captain chooses another's report and its time is unlikely, they get that same warning first, and can cancel or go ahead. A likely one is saved at one press.
 - The big Record button is held back for the first quarter of a leg, so that a second witness doesn't record the following exchange. The table's buttons stay.
 - If a later exchange is due nearer to now than the big button's, there's a second Record button for the nearest, with or without a signal. A tie goes to the earlier exchange. "Now" is the minute that the clock shows.
 - The form's warning never breaks a line between a figure and its unit.

@@ -10,7 +10,7 @@ import ../../share/team_board { Record, Sighting }
 import ./kept_reports { KeptReport, Label }
 import ./outbox
 import ./signal
-import ./time_form { TimeForm }
+import ./time_form { is_unlikely, TimeCheck, TimeForm }
 import ./wording
 import ../../src/reports
 
@@ -117,10 +117,17 @@ view Report(
 view Correction(id: Str, board: Board, exchange: Exchange, spot: Spot, record: Record, on.close) {
   live decision = calls.deciding_on(record)
 
+  // Another's time that the captain has chosen, and is being warned about.
+  var doubted: Sighting? = none
+
   fn settle(time: Moment) {
     await signal.check()
     await Server.reports.correct(id, spot, @decision.seen, time)
     await on.close()
+  }
+
+  fn choose(other: Sighting) {
+    if is_unlikely(board, exchange, other.time) { @doubted = other } else { await settle(other.time) }
   }
 
   fn remove() {
@@ -147,7 +154,7 @@ view Correction(id: Str, board: Board, exchange: Exchange, spot: Spot, record: R
     for i, other in record.later key i {
       <li>
         <div>{wording.sighting(board.zone, other)}</div>
-        <button class="small" on.click={await settle(other.time)}>"Use {other.name}'s"</button>
+        <button class="small" on.click={await choose(other)}>"Use {other.name}'s"</button>
       </li>
     }
   </ul>
@@ -164,4 +171,17 @@ view Correction(id: Str, board: Board, exchange: Exchange, spot: Spot, record: R
     <button type="button" on.click={on.close()}>"Cancel"</button>
     <button class="primary" autofocus>"Save time"</button>
   </TimeForm>
+  if @doubted is some(other) {
+    question = "Use {wording.sighting(board.zone, other)}?"
+    <dialog.AlertDialog aria-label={question} on.close={@doubted = none}>
+      <div class="stack">
+        <h2>{question}</h2>
+        <TimeCheck board={board} exchange={exchange} chosen={other.time}/>
+        <div class="row end">
+          <button autofocus on.click={@doubted = none}>"Cancel"</button>
+          <button class="primary" on.click={@doubted = none; await settle(other.time)}>"Use it anyway"</button>
+        </div>
+      </div>
+    </dialog.AlertDialog>
+  }
 }
