@@ -1,7 +1,7 @@
 # Notes
 
 ## Open questions
-- **Should the captain be able to split a leg that has already been run?** It's refused for now, since it would renumber recorded handoffs, and the rules under Handoffs forbid that. So if a leg's end is reported before the split is saved, the captain has to remove that handoff and any later ones, split the leg, and report them again.
+There are none.
 
 ## Rules that must always hold
 
@@ -51,7 +51,7 @@
 ## Other rules
 - The start and the finish are handoffs. The planned start is only a plan, so the first leg measures nobody's pace until someone reports the start.
 - A runner has to be ready ten minutes before their handoff, rounded down to the minute. The captain can choose from 0 to 120.
-- Rest runs from the end of a runner's previous leg until they have to be ready. What's left of it doesn't count down while they're still running.
+- Rest runs from the end of a runner's previous leg until they have to be ready. What's left of it starts to count down when that leg ends or is due to, so it does count down once its runner is overdue.
 - A runner with no pace, or a leg with no runner, is projected at 10:00 a mile or 6:00 a kilometer. The captain can set anyone's expected pace.
 - A handoff is overdue a minute after it was due, which pushes no later time back. It's missed once a later one is recorded, and then shows an estimate, which measures nobody. It can still be reported.
 - That estimate shares the time between the recorded handoffs on either side, by how long each leg should have taken. With none before it, it counts back from the one after.
@@ -66,6 +66,7 @@
 - Sharing out skips a leg that leads up to a recorded handoff. It takes no turn, and isn't counted as needing a runner.
 - The captain can still change the length or the runner of a leg that has been run, and paces follow.
 - The captain can split a leg that's under way or still to come, from the Course screen. The first part keeps its runner, and ends at a place that may be blank. The second has the remaining length, which the form shows, and ends where the leg did. Its runner can be left for later.
+- A leg that has been run can't be split. A captain who's late removes its handoff and any later ones, splits the leg, and reports them again.
 - Each part of a split has to be at least 0.1 long. The two are then ordinary legs, and later legs and exchanges are numbered one higher.
 - A split is refused if the leg's length, place, runner or number isn't what it was when the form was opened. It stays refused until the form is opened again.
 - Times are shown and read in the race's zone, wherever the reader is, by the server's rules for that zone and never the browser's. If the page has no rules for the zone, every screen and the handoff form are in UTC, and say so.

@@ -33,7 +33,7 @@ pub fn BoardLeg.stage(self) -> Stage {
   if @from.source is :recorded { :under_way } else { :to_come }
 }
 
-// A runner who is still out on their previous leg doesn't begin to rest until it ends.
+// A runner who is still out on their previous leg doesn't begin to rest until it's due to end.
 pub fn BoardLeg.rest_left(self, now: Moment) -> Duration {
   // Nobody who rests for this long is late.
   claim result <= 0s or now + result <= @ready_at
