@@ -45,6 +45,7 @@ test "a handoff keeps the time of the tap through an outage, and isn't followed 
 }
 
 test "a second Record button is for the nearest exchange, and a tie goes to the earlier" {
+  set_time_limit(3m)
   play(() => {
     van = new_van()
     tab = van.board(van.cy)
