@@ -127,7 +127,11 @@ view Correction(id: Str, board: Board, exchange: Exchange, spot: Spot, record: R
   }
 
   fn choose(other: Sighting) {
-    if is_unlikely(board, exchange, other.time) { @doubted = other } else { await settle(other.time) }
+    if is_unlikely(board, exchange, other.time) {
+      @doubted = other
+    } else {
+      await settle(other.time)
+    }
   }
 
   fn remove() {
@@ -179,7 +183,15 @@ view Correction(id: Str, board: Board, exchange: Exchange, spot: Spot, record: R
         <TimeCheck board={board} exchange={exchange} chosen={other.time}/>
         <div class="row end">
           <button autofocus on.click={@doubted = none}>"Cancel"</button>
-          <button class="primary" on.click={@doubted = none; await settle(other.time)}>"Use it anyway"</button>
+          <button
+            class="primary"
+            on.click={
+              @doubted = none
+              await settle(other.time)
+            }
+          >
+            "Use it anyway"
+          </button>
         </div>
       </div>
     </dialog.AlertDialog>

@@ -11,7 +11,9 @@ pub type RaceClocks { rules: Zone? }
 
 // This parses the zone's rules, so make one for several questions.
 pub fn RaceClocks.new(zone_name: Str) -> RaceClocks {
-  RaceClocks { rules: if zone_name == time_zones.placeholder { none } else { tzdata.load(zone_name) } }
+  RaceClocks {
+    rules: if zone_name == time_zones.placeholder { none } else { tzdata.load(zone_name) },
+  }
 }
 
 pub fn RaceClocks.is_stand_in(self) -> Bool { @rules is none }

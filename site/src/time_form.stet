@@ -21,8 +21,7 @@ pub view TimeForm(
 
   // The time's field is read by its name. One that's tied to a var rewrites 07:00:00 as 07:00, and
   // the page then warns that typing was lost.
-  var first_clock: Text =
-    initial.map(it => "{RaceClocks(board.zone).time_of_day(it)}") else ""
+  var first_clock: Text = initial.map(it => "{RaceClocks(board.zone).time_of_day(it)}") else ""
   var typed_clock = copy @first_clock
   live meanings = moments_showing(@day, time.TimeOfDay.parse(@typed_clock), @zone)
 
