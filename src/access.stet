@@ -6,8 +6,8 @@ import sha256
 import server/backend { User }
 import server/private_rows
 import ../share/board { Board }
-import ../share/joining
 import ../share/race_board
+import ../share/refusal_codes
 import ./relay { max_relays_per_account, Relay, Teammate }
 import ./state { State }
 
@@ -44,7 +44,7 @@ pub fn relay_for(db: State, user: User, id: Str, needed: Role) -> Relay {
       and (needed is :teammate or saved.captain_account_id == user.id))
 
   missing = calls.not_found("That relay has been deleted, or you aren't on its team.")
-    .with_code(joining.not_on_team)
+    .with_code(refusal_codes.not_on_team)
   stored = db.relays.get(id) else fail missing
   relay = stored.read(private_rows.read_as(id)) else fail missing
   if not relay.has_member(user.id) { fail missing }

@@ -7,9 +7,9 @@ import tab
 import widgets/dialog
 import widgets/toasts
 import ../../share/exchanges
-import ../../share/joining
 import ../../share/own_reports { OwnReport }
 import ../../share/race { Spot }
+import ../../share/refusal_codes
 import ../../share/team_board { Sighting }
 import ../../src/reports { Stamp }
 import ./kept_boards
@@ -160,7 +160,7 @@ fn send_waiting() -> Answer? {
         toasts.show("{title} has been sent.", kind: :success)
       }
       :taken(some(first)) => _ = kept_reports.settle(report.id, :second(first))
-      :refused(error) if error.code == joining.not_on_team => kept_boards.erase(report.relay_id)
+      :refused(error) if error.code == refusal_codes.not_on_team => kept_boards.erase(report.relay_id)
       :refused(error) => if kept_reports.settle(report.id, :refused(error.message)) {
         toasts.show("{title} was refused.", kind: :error)
       }
@@ -175,7 +175,7 @@ fn catch_up(relay_ids: Set<Text>) -> Bool {
   for relay_id in relay_ids {
     arrived = kept_reports.all.filter(it => it.relay_id == relay_id and it.status is :arrived)
     await kept_boards.refresh(relay_id) catch error {
-      if error.code != joining.not_on_team { return false }
+      if error.code != refusal_codes.not_on_team { return false }
     }
 
     for report in arrived { kept_reports.remove(report.id) }
