@@ -2,47 +2,16 @@
 import calls { Edit }
 import test_tabs { BrowserTab, css, open_blank_tab, open_tab }
 import server/scenarios { becomes_true, wait }
-import ../share/units { Pace }
 import ./boards
-import ./course { crew_with_course }
+import ./kit/crew { Crew, bo_reports, new_crew, race_with }
+import ./kit/old_data { copy_with_plan }
+import ./kit/screens { cells }
+import ./kit/times { details_at, today }
 import ./main { play }
-import ./old_data { copy_with_plan }
-import ./relays { details_at }
-import ./reports { today }
-import ./team { Crew, new_crew }
+import ./relays
 
 with scenarios
 with test_tabs
-
-// The legs are Ann's 6 miles, Bo's 4, Cy's 5, Ann's 3 and Bo's 7.5. Bo expects 9:00 a mile, and
-// the others are taken to run 10:00.
-pub fn race_with(recorded: [(Size, Str)]) -> Crew {
-  crew = crew_with_course().0
-  _ = crew.bo.send(Server.team.set_pace(crew.id, crew.bo_id, Edit<Pace?>.of(none, Pace {
-    seconds: 540,
-  })))
-
-  for (exchange, clock) in recorded { bo_reports(crew, exchange, clock) }
-  crew
-}
-
-// It's noon, the start was planned for 08:00, and nobody has entered a pace.
-pub fn race_at_noon(
-  recorded: [(Size, Str)],
-  legs: Str = "Mill, 6, Ann\nFarm, 5, Bo\nInn, 4, Cy",
-) -> Crew {
-  wait(3h)
-  crew = new_crew()
-  _ = crew.ann.send(Server.relays.update(crew.id, Edit.of(details_at(6), details_at(8))))
-  crew.ann.send(Server.course.paste_legs(crew.id, legs))
-  for (exchange, clock) in recorded { bo_reports(crew, exchange, clock) }
-  crew
-}
-
-pub fn bo_reports(crew: Crew, exchange: Size, clock: Str) {
-  logs = crew.bo.send(Server.boards.for_team(crew.id)).logs
-  _ = crew.bo.send(Server.reports.report(crew.id, logs[exchange].spot, today(clock)))
-}
 
 fn family_link(crew: Crew) -> Text {
   "/follow/{crew.ann.send(Server.boards.family_code(crew.id))}"
@@ -108,8 +77,6 @@ test "the last leg and the finish have headlines of their own" {
 test "a relay with no legs says so" {
   play(() => { expect visitor_tab(new_crew()).is_visible("No legs yet") })
 }
-
-pub fn cells(tab: BrowserTab) -> List<Text> { tab.texts(css("tbody .two-lines")) }
 
 test "the tables give each ready time, rest and pace" {
   play(() => {

@@ -1,11 +1,10 @@
 import server/scenarios { anonymous }
-import ./account { signed_in }
-import ./course { crew_with_course }
 import ./invitations
+import ./kit/accounts { signed_in }
+import ./kit/crew { crew_with_course, refusal }
+import ./kit/sample { leg_to, sample_relay }
+import ./kit/times { today }
 import ./main { play }
-import ./projection { leg_to, sample_relay }
-import ./reports { today }
-import ./team { refusal }
 import ./people
 
 test "rest runs from the end of a runner's last leg until they have to be ready" {

@@ -1,22 +1,15 @@
 import tasks
 import server/scenarios { kill, start }
-import ./account { joined }
 import ./boards
 import ./invitations
+import ./kit/accounts { joined }
+import ./kit/crew { Crew, crew_with_course, new_crew, refusal, seat }
+import ./kit/times { today }
 import ./main { play }
-import ./reports { today }
-import ./team { Crew, new_crew, refusal, seat }
+import ./reports
+import ./team
 
 with scenarios
-
-// Returns the crew, with the ids of its five legs.
-pub fn crew_with_course() -> (Crew, List<Text>) {
-  crew = new_crew()
-  lines = "Mill, 6, Ann\nBridge, 4, Bo\nSchool, 5, Cy\nQuarry, 3, Ann\nPier, 7.5, Bo"
-  crew.ann.send(Server.course.paste_legs(crew.id, lines))
-  leg_ids = crew.ann.send(Server.course.legs(crew.id)).map(leg => leg.id)
-  (crew, leg_ids)
-}
 
 fn places(crew: Crew) -> Text {
   crew.ann.send(Server.course.legs(crew.id)).map(leg => leg.details.place).join(" ")

@@ -1,14 +1,12 @@
 // Laying out a course, through the page.
 import test_tabs { BrowserTab, css }
 import server/scenarios
-import ./board_screens { race_at_noon, race_with }
+import ./kit/crew { new_crew, only_captain, race_at_noon, race_with }
+import ./kit/screens { course_rows }
 import ./main { play }
-import ./team { new_crew, only_captain }
 
 with scenarios
 with test_tabs
-
-pub fn legs(tab: BrowserTab) -> List<Text> { tab.texts(css(".leg .two-lines")) }
 
 fn share_out(tab: BrowserTab, names: [Str]) {
   for name in names {
@@ -35,7 +33,8 @@ test "the captain adds legs, pastes more and shares them out" {
     expect tab.is_visible("4 legs · 18.25 mi") and tab.is_visible("3 legs need a runner")
 
     share_out(tab, ["Cy", "Ann"])
-    expect legs(tab) == ["6.25 mi to Mill Cy", "4 mi to Bridge Di", "5 mi Ann", "3 mi to Pier Cy"]
+    expect course_rows(tab)
+      == ["6.25 mi to Mill Cy", "4 mi to Bridge Di", "5 mi Ann", "3 mi to Pier Cy"]
   })
 }
 
@@ -48,7 +47,7 @@ test "sharing out skips a leg that has been run, which can still be given a runn
     tab.click("Course")
     needing = tab.texts(css("h2"))[0]
     share_out(tab, ["Ann", "Bo"])
-    expect legs(tab)
+    expect course_rows(tab)
       == ["6 mi to Mill No runner yet", "5 mi to Farm Bo", "4 mi to Inn Ann", "5 mi to End Bo"]
     expect needing == "2 legs need a runner" and not tab.is_visible("Share them out")
     tab.click("Board")
@@ -58,7 +57,7 @@ test "sharing out skips a leg that has been run, which can still be given a runn
     tab.click("Edit leg 1")
     tab.type(css("dialog select"), "Cy")
     tab.click("Save leg")
-    expect legs(tab)[0] == "6 mi to Mill Cy"
+    expect course_rows(tab)[0] == "6 mi to Mill Cy"
   })
 }
 
@@ -75,7 +74,7 @@ test "during the race, the captain swaps a runner, moves a leg and drops another
     tab.press_in("Move leg 4", "space")
     for key in ["up", "space"] { tab.press(key) }
     tab.reload()
-    expect legs(tab)[2..] == ["7.5 mi to Pier Bo", "5 mi to School Bo"]
+    expect course_rows(tab)[2..] == ["7.5 mi to Pier Bo", "5 mi to School Bo"]
   })
 }
 

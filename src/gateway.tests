@@ -3,11 +3,11 @@ import net
 import tasks
 import test_tabs { css, open_tab }
 import server/scenarios { becomes_true, consistently, start, wait }
-import ./account { sign_in_by_form }
 import ./boards
+import ./kit/accounts { sign_in_by_form }
+import ./kit/screens { finish, report, says, unsent }
+import ./kit/van { new_van, wait_until, waiting_at_mill, with_one_waiting }
 import ./main { scene_settings }
-import ./outbox { waiting_at_mill, with_one_waiting }
-import ./van { finish, new_van, report, says, unsent, wait_until }
 
 with scenarios
 with test_tabs

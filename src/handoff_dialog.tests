@@ -4,16 +4,18 @@ import test_tabs { BrowserTab, css }
 import time
 import tzdata
 import server/scenarios { TestClient, becomes_true, wait }
-import ./account { joined, signed_in }
-import ./board_screens { bo_reports, race_with }
+import ../share/race { Spot }
 import ./boards
 import ./course
+import ./kit/accounts { joined }
+import ./kit/crew { Crew, bo_reports, race_with, seen_once }
+import ./kit/screens { record_buttons, says }
+import ./kit/times { details_at, today }
+import ./kit/van { at, new_van, wait_until }
 import ./main { play }
-import ./relays { Details, details_at }
-import ../share/race { Spot }
-import ./reports { seen_once, today }
-import ./team { Crew }
-import ./van { at, new_van, record_buttons, wait_until }
+import ./relays { Details }
+import ./reports
+import ./team
 
 with scenarios
 with test_tabs
@@ -21,8 +23,6 @@ with test_tabs
 fn standing_time(crew: Crew, exchange: Size) -> Moment? {
   crew.ann.send(Server.boards.for_team(crew.id)).logs[exchange].record?.standing.time
 }
-
-fn says(tab: BrowserTab, text: Str) -> Bool { tab.has_text(css("body"), text) }
 
 test "a handoff keeps the time of the tap through an outage, and isn't followed by the next" {
   play(() => {

@@ -3,11 +3,13 @@ import test_server
 import test_tabs { css, open_tab }
 import server/scenarios { becomes_true, wait }
 import ../share/team_board { TeamCopy }
-import ./main { play }
-import ./relays { details_at }
-import ./reports
-import ./van { Van, at, finish, new_van, record_buttons, says, wait_until, weaken_signal }
 import ./boards
+import ./kit/screens { finish, record_buttons, says, weaken_signal }
+import ./kit/times { details_at }
+import ./kit/van { Van, at, new_van, wait_until }
+import ./main { play }
+import ./relays
+import ./reports
 
 with scenarios
 with test_tabs

@@ -3,10 +3,10 @@ import calls { Edit }
 import test_tabs { css }
 import time
 import server/scenarios { becomes_true, wait }
-import ./board_screens { bo_reports, race_with }
+import ./kit/crew { bo_reports, new_crew, race_with }
+import ./kit/times { details_at }
 import ./main { play }
-import ./relays { Details, details_at }
-import ./team { new_crew }
+import ./relays { Details }
 
 with scenarios
 with test_tabs

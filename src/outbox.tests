@@ -2,21 +2,12 @@
 import test_server
 import test_tabs { BrowserTab, css, open_blank_tab }
 import server/scenarios { becomes_true, kill, start, wait }
+import ./kit/screens { finish, report, says, unsent, weaken_signal }
+import ./kit/van { new_van, wait_until, waiting_at_mill, with_one_waiting }
 import ./main { play }
-import ./van { Van, finish, new_van, report, says, unsent, wait_until, weaken_signal }
 
 with scenarios
 with test_tabs
-
-pub const waiting_at_mill = "Your 8:48:00 AM for exchange 1 (Mill) Waiting for a signal"
-
-// Bo has lost his signal, and recorded exchange 1 at 8:48.
-pub fn with_one_waiting(van: Van) -> BrowserTab {
-  tab = van.bo_with_no_signal()
-  wait_until("08:48:05")
-  report(tab, "exchange 1", "08:48")
-  tab
-}
 
 test "the form closes, the report outlasts a reload, and a time that's still to come isn't kept" {
   set_time_limit(3m)

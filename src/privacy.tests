@@ -3,16 +3,17 @@ import calls { Edit }
 import server/scenarios { TestClient, anonymous }
 import server/two_worlds
 import ../share/units { Pace }
-import ./access { try_as_captain, try_as_teammate }
-import ./board_screens { race_with }
 import ./boards
 import ./course
 import ./invitations
+import ./kit/accounts { invited }
+import ./kit/crew { Crew, new_crew, race_with, refusal, seat, seen_once }
+import ./kit/exports { try_as_captain, try_as_teammate }
+import ./kit/times { details_at, today }
 import ./main { play }
-import ./people { invited }
-import ./relays { details_at }
-import ./reports { seen_once, today }
-import ./team { Crew, new_crew, refusal, seat }
+import ./relays
+import ./reports
+import ./team
 
 with scenarios
 

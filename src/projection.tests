@@ -3,45 +3,9 @@ import ../share/paces
 import ../share/projection { exchange_times }
 import ../share/units { Distance, Pace, PaceEstimate }
 import ../share/handoffs { Report }
-import ../share/race { Leg, Plan }
+import ./kit/sample { leg_to, report_at, sample_relay }
+import ./kit/times { today }
 import ./relay { Relay, Teammate }
-import ./reports { today }
-
-// Ann expects 8:00 a mile and Bo 9:00. Cy hasn't said, and so is taken to run 10:00.
-pub fn sample_relay(recorded: [(Size, Str)] = []) -> Relay {
-  var relay = Relay {
-    plan: Plan {
-      name: "Coast Relay",
-      starts_at: today("06:00"),
-      zone: "UTC",
-      unit: :miles,
-      lead_minutes: 10,
-    },
-    captain_account_id: "ann",
-    invitation_code: "invitation",
-    family_code: "family",
-    team: [
-      Teammate { id: "a", name: "Ann", pace: Pace { seconds: 480 }, account_id: "ann" },
-      Teammate { id: "b", name: "Bo", pace: Pace { seconds: 540 }, account_id: "bo" },
-      Teammate { id: "c", name: "Cy" },
-    ],
-    legs: [
-      leg_to("Mill", 6.0, "a"), leg_to("Bridge", 4.0, "b"), leg_to("School", 5.0, "c"),
-      leg_to("Quarry", 3.0, "a"), leg_to("Pier", 7.5, "b"),
-    ],
-  }
-
-  for (exchange, clock) in recorded { relay.handoffs.report(exchange, report_at(clock)) }
-  relay
-}
-
-pub fn report_at(clock: Str) -> Report {
-  Report { time: today(clock), teammate_id: "b", name: "Bo" }
-}
-
-pub fn leg_to(place: Str, distance: Distance, runner_id: Text?) -> Leg {
-  Leg { id: place, place, distance, runner_id }
-}
 
 fn clocks(relay: Relay) -> Text {
   exchange_times(relay.race()).map(moment => "{time.time_of_day(moment)}").join(" ")

@@ -5,15 +5,17 @@ import time
 import server/scenarios { anonymous, kill, start }
 import ../share/board { Board, TimeSource }
 import ../share/units { Distance, Hundredths, Pace, PaceSource, Unit }
-import ./boards
-import ./course { LegDetails, Split }
-import ./main { play }
 import ../share/race { LeadMinutes, Spot }
-import ./relays { Details, details_at }
 import ../share/team_board { Record, Sighting, TeamBoard }
 import ../share/own_reports { OwnReport }
-import ./team { Crew, new_crew, refusal }
+import ./boards
+import ./course { LegDetails, Split }
+import ./kit/crew { Crew, new_crew, refusal }
+import ./kit/times { details_at }
+import ./main { play }
+import ./relays { Details }
 import ./reports { Stamp }
+import ./team
 
 table Person | label: Str {
   ann        | "Ann"

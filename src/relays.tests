@@ -1,26 +1,16 @@
 import test_tabs { css }
 import server/scenarios { becomes_true, kill, start }
-import ./account { joined }
-import ./board_screens { race_with }
 import ./boards
 import ./course
 import ./invitations
+import ./kit/accounts { joined }
+import ./kit/crew { Crew, new_crew, not_on_team, race_with, refusal }
+import ./kit/old_data { copy_with_plan }
+import ./kit/times { details_at, today }
 import ./main { play }
-import ./old_data { copy_with_plan }
-import ./reports { today }
-import ./team { Crew, new_crew, not_on_team, refusal }
+import ./reports
 
 with scenarios
-
-// Scenes begin just after 09:00 UTC on this day.
-pub fn details_at(hour: time.Hour, zone_name: Str = "UTC") -> Details {
-  Details {
-    name: "Coast Relay",
-    start_date: time.Date { year: 2027, month: 3, day: 1 },
-    start_time: time.TimeOfDay { hour, minute: 0, second: 0, ms: 0 },
-    zone: zone_name,
-  }
-}
 
 test "a relay starts by its own clocks, is listed only for its team, and outlasts a restart" {
   play(() => {

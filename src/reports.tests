@@ -1,24 +1,15 @@
 import tasks
-import time
 import server/scenarios { TestClient, kill, start, wait }
-import ./account { signed_in }
 import ./boards
-import ./course { crew_with_course }
+import ./course
 import ./invitations
+import ./kit/accounts { signed_in }
+import ./kit/crew { Crew, crew_with_course, new_crew, only_captain, refusal, seen_once }
+import ./kit/times { today }
 import ./main { play }
-import ./team { Crew, new_crew, only_captain, refusal }
+import ./team
 
 with scenarios
-
-// A time on the day of the race.
-pub fn today(clock: Str) -> Moment {
-  day = time.Date { year: 2027, month: 3, day: 1 }
-  day.at(time.TimeOfDay.parse(clock) else panic("that isn't a time"))
-}
-
-pub fn seen_once(clock: Str, name: Str, is_corrected: Bool = false) -> Seen<Record> {
-  Seen.of(Record { standing: Sighting { time: today(clock), name }, is_corrected, later: [] })
-}
 
 test "a handoff has to fall between its recorded neighbors, even across a gap" {
   play(() => {

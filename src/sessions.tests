@@ -1,9 +1,11 @@
 // How long a sign-in lasts.
 import test_tabs
 import server/scenarios { day, kill, start, wait }
-import ./account { joined }
+import ./account
+import ./kit/accounts { joined }
+import ./kit/screens { finish }
+import ./kit/van { new_van }
 import ./main { play }
-import ./van { finish, new_van }
 
 with scenarios
 

@@ -1,11 +1,13 @@
 // Kept boards and reports belong to one account, for as long as it's on the team.
 import test_tabs { BrowserTab, css, open_tab }
 import server/scenarios { wait }
-import ./account { sign_in_by_form, signed_in }
+import ./kit/accounts { sign_in_by_form }
+import ./kit/crew { seat }
+import ./kit/screens { finish, report, says, unsent }
+import ./kit/van { Van, new_van }
 import ./main { play }
 import ./relays
-import ./team { seat }
-import ./van { Van, finish, new_van, report, says, unsent, weaken_signal }
+import ./team
 
 with scenarios
 with test_tabs

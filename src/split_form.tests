@@ -3,15 +3,15 @@ import calls { Edit, Seen }
 import test_tabs { BrowserTab, css, open_tab }
 import server/scenarios { becomes_true, wait }
 import ../share/units { Pace }
-import ./account { joined }
-import ./board_screens { cells }
 import ./boards
 import ./course { Split }
-import ./course_screen { legs }
 import ./invitations
+import ./kit/accounts { joined }
+import ./kit/crew { only_captain, refusal }
+import ./kit/screens { cells, course_rows, finish, report, says, unsent, weaken_signal }
+import ./kit/van { Van, new_van, wait_until }
 import ./main { play }
-import ./team { only_captain, refusal }
-import ./van { Van, finish, new_van, report, says, unsent, wait_until, weaken_signal }
+import ./team
 
 with scenarios
 with test_tabs
@@ -58,7 +58,7 @@ test "a split shows on every open board, and its exchange is reported like any o
     tab = course_tab(van)
     split_at_bridge(tab)
     expect tab.count(css("dialog")) == 0 and tab.is_visible("5 legs · 18 mi")
-    expect legs(tab) == [
+    expect course_rows(tab) == [
       "6 mi to Mill Ann", "2 mi to Bridge Bo", "3 mi to Farm Di", "4 mi to Inn Cy",
       "3 mi to End Ann",
     ]
@@ -98,7 +98,7 @@ test "the captain takes the rest of the leg that's under way, from a place with 
     expect not tab.is_visible("Split leg 1")
     fill_in(tab, 2, "1.5", runner: "Ann")
     tab.click("Split leg")
-    expect legs(tab)[1..3] == ["1.5 mi Bo", "3.5 mi to Farm Ann"]
+    expect course_rows(tab)[1..3] == ["1.5 mi Bo", "3.5 mi to Farm Ann"]
     tab.click("Board")
     expect cells(tab) == [
       "Exchange 2", "Ann Leg 3, 3.5 mi", "8:45 AM off at 8:55 AM", "3 min",
@@ -129,7 +129,7 @@ test "each part has to be 0.1 long, and the runner can be left for later" {
     }
 
     tab.click("Split leg")
-    expect legs(tab)[3..] == ["2.9 mi Ann", "0.1 mi to End No runner yet"]
+    expect course_rows(tab)[3..] == ["2.9 mi Ann", "0.1 mi to End No runner yet"]
     expect tab.is_visible("1 leg needs a runner")
   })
 }
@@ -156,7 +156,7 @@ test "a leg that has changed is split only from a new form, and once though the 
     tab.click("Split leg")
     wait(1m)
     expect saved_leg_count(van) == 5
-      and legs(tab)[1..3] == ["2 mi Bo", "2.5 mi to Farm No runner yet"]
+      and course_rows(tab)[1..3] == ["2 mi Bo", "2.5 mi to Farm No runner yet"]
     expect tab.count(css("dialog")) == 0 and not says(tab, "has changed")
   })
 }

@@ -2,10 +2,9 @@
 // would notice if a rule were weakened or removed.
 import ../share/units { Pace }
 import ../share/handoffs { Handoffs, Report }
-import ./projection { report_at, sample_relay }
-import ../share/race { Name }
+import ./kit/sample { relay_with_names, report_at, sample_relay }
+import ./kit/times { today }
 import ./relay { Teammate }
-import ./reports { today }
 
 // Ann is the captain of the one relay, Bo is her teammate, and he has reported its first exchange.
 fn is_allowed(user_id: Str, role: Int = 0, make_edit: fn(edit State)) -> Bool {
@@ -146,14 +145,6 @@ test "a team that was saved with two names alike can still be changed" {
   name = each("Di", "Ann")
   edited.team.push(Teammate { id: "d", name })
   expect is_allowed_on(race, "ann", 0, current => current.save("race", edited)) == (name == "Di")
-}
-
-// Bo and Cy have these names instead.
-pub fn relay_with_names(second: Name, third: Name) -> Relay {
-  var race = sample_relay()
-  race.team[1].name = second
-  race.team[2].name = third
-  race
 }
 
 test "an old pair of names that look alike can stay, but can't become the same" {

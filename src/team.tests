@@ -1,46 +1,20 @@
 import calls { ExportCall }
 import tasks
 import server/scenarios { TestClient }
-import ./account { joined }
-import ./board_screens { race_at_noon }
+import ../share/team_board { Record, Sighting }
 import ./boards
 import ./course
 import ./invitations
+import ./kit/accounts { joined }
+import ./kit/crew { Crew, new_crew, only_captain, race_at_noon, refusal, seat, seen_once }
+import ./kit/sample { relay_with_names }
+import ./kit/times { today }
 import ./main { play }
-import ./relays { details_at }
-import ../share/team_board { Record, Sighting }
-import ./reports { seen_once, today }
-import ./state { relay_with_names }
+import ./relays
+import ./reports
 
 with scenarios
 
-// Ann is the captain, Bo has joined, and Cy is listed but hasn't. The start is at 06:00 today.
-pub data Crew { id: Text, code: Text, ann: TestClient, bo: TestClient, bo_id: Text, cy_id: Text }
-
-pub fn new_crew() -> Crew {
-  (ann, bo) = (joined("Ann"), joined("Bo"))
-  id = ann.send(Server.relays.create(details_at(6)))
-  for name in ["Bo", "Cy"] { ann.send(Server.team.add(id, name)) }
-  code = ann.send(Server.invitations.link_code(id))
-  places = bo.send(Server.invitations.show(code)).open_places
-  _ = bo.send(Server.invitations.accept(code, :listed(places[0].id)))
-  Crew { id, code, ann, bo, bo_id: places[0].id, cy_id: places[1].id }
-}
-
-// That teammate, as this person sees them now.
-pub fn seat(person: TestClient, id: Str, teammate_id: Str) -> Seen<Seat> {
-  entry = person.send(Server.team.roster(id)).entries.first_where(it => it.id == teammate_id)
-  Seen.of(entry?.seat else panic("they aren't on the roster"))
-}
-
-// Returns what the person is told, or "" if the call works.
-pub fn refusal<T: Owned>(person: TestClient, call: ExportCall<T>) -> Text {
-  _ = person.send(call) catch e { return e.message }
-  ""
-}
-
-pub const only_captain = "Only the captain can do that."
-pub const not_on_team = "That relay has been deleted, or you aren't on its team."
 const dead_link = "That invitation no longer works. Ask your captain for a new link."
 
 test "of three people who join as Cy at once, one gets in" {

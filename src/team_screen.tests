@@ -1,12 +1,13 @@
 // The roster and its links, through the page.
 import test_tabs { BrowserTab, css, open_tab }
 import server/scenarios { TestClient, anonymous, becomes_true }
-import ./account { join_by_form, joined }
 import ./boards
-import ./invitations
-import ./main { play }
-import ./team { Crew, new_crew, not_on_team }
 import ./course
+import ./invitations
+import ./kit/accounts { join_by_form, joined }
+import ./kit/crew { Crew, new_crew, not_on_team }
+import ./main { play }
+import ./team
 
 with scenarios
 with test_tabs

@@ -2,11 +2,12 @@
 import test_tabs { BrowserTab, css }
 import time
 import server/scenarios
-import ./board_screens { race_at_noon }
 import ./boards
+import ./kit/crew { race_at_noon }
+import ./kit/screens { finish }
+import ./kit/times { today }
+import ./kit/van { Van, new_van, wait_until }
 import ./main { play }
-import ./reports { today }
-import ./van { Van, finish, new_van, wait_until }
 
 with scenarios
 with test_tabs

@@ -5,9 +5,11 @@ import test_tabs { css, open_tab }
 import time
 import server/scenarios { wait }
 import ./boards
+import ./kit/screens { says, unsent }
+import ./kit/times { details_at }
+import ./kit/van { Van, new_van }
 import ./main { play }
-import ./relays { Details, details_at }
-import ./van { Van, new_van, says, unsent }
+import ./relays { Details }
 
 with scenarios
 with test_tabs

@@ -1,11 +1,10 @@
 // Waiting reports count on their own phone. Each expected figure was worked out by hand.
 import test_tabs { css, open_tab }
 import server/scenarios { wait }
-import ./board_screens { cells }
 import ./boards
+import ./kit/screens { cells, finish, record_buttons, report, says, unsent }
+import ./kit/van { new_van, wait_until, with_one_waiting }
 import ./main { play }
-import ./outbox { with_one_waiting }
-import ./van { finish, new_van, record_buttons, report, says, unsent, wait_until }
 
 with scenarios
 with test_tabs

@@ -160,7 +160,8 @@ fn send_waiting() -> Answer? {
         toasts.show("{title} has been sent.", kind: :success)
       }
       :taken(some(first)) => _ = kept_reports.settle(report.id, :second(first))
-      :refused(error) if error.code == refusal_codes.not_on_team => kept_boards.erase(report.relay_id)
+      :refused(error) if error.code == refusal_codes.not_on_team =>
+        kept_boards.erase(report.relay_id)
       :refused(error) => if kept_reports.settle(report.id, :refused(error.message)) {
         toasts.show("{title} was refused.", kind: :error)
       }

@@ -21,5 +21,6 @@ pub view Refusal(error: CallError, children: view()) {
 // Whether the server has turned the user away. If their session has only just ended, a screen stays
 // as it is, behind the form to sign in again.
 pub fn is_turned_away(error: CallError) -> Bool {
-  error.code == refusal_codes.not_on_team or (error.kind is :signed_out and not Server.session_ended)
+  error.code == refusal_codes.not_on_team
+    or (error.kind is :signed_out and not Server.session_ended)
 }

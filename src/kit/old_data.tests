@@ -3,9 +3,9 @@ import server/private_rows { read_as }
 import server/rules
 import server/saved_state
 import server/scenarios { kill, main_host, start }
-import ../share/race { Plan }
-import ./relay { Relay }
-import ./state { database }
+import ../../share/race { Plan }
+import ../relay { Relay }
+import ../state { database }
 
 // Stops the server to save a copy of a relay with this start and zone. Returns the copy's id.
 pub fn copy_with_plan(id: Text, starts_at: Moment, zone: Text) -> Text {

@@ -2,16 +2,17 @@
 // Ann's 3. It began at 8:00, so the exchanges are due at 9:00, 9:50 and 10:30, and the finish
 // at 11.
 import calls { Seen }
-import test_server
 import test_tabs { BrowserTab, css }
 import time
 import server/scenarios { TestClient, wait }
-import ./account { joined }
-import ./course
-import ./invitations
-import ./relays { details_at }
-import ./reports { today }
-import ./boards
+import ../course
+import ../invitations
+import ../relays
+import ../reports
+import ../boards
+import ./accounts { joined }
+import ./screens { report }
+import ./times { details_at, today }
 
 pub data Van { id: Text, ann: TestClient, bo: TestClient, cy: TestClient }
 
@@ -35,30 +36,12 @@ pub fn new_van() -> Van {
 
 pub fn Van.board(self, person: TestClient) -> BrowserTab { person.open_tab("/relays/{@id}") }
 
-pub fn record_buttons(tab: BrowserTab) -> List<Text> { tab.texts(css("button.record")) }
-
 // Bo opens the board, and then loses his signal.
 pub fn Van.bo_with_no_signal(self) -> BrowserTab {
   tab = @board(@bo)
   wait(1s)
   tab.set_network(:offline)
   tab
-}
-
-pub fn finish(tab: BrowserTab) -> Text { tab.texts(css(".captions p:last-child b")).join("") }
-
-pub fn says(tab: BrowserTab, text: Str) -> Bool { tab.has_text(css("body"), text) }
-
-// The phone thinks that it has a network, but no call gets through.
-pub fn weaken_signal(tab: BrowserTab) {
-  tab.set_network(:lost_request(test_server.every_time), only: "/_calls/")
-}
-
-// Reports an exchange from the table, by typing its time.
-pub fn report(tab: BrowserTab, exchange: Str, clock: Str) {
-  tab.click("Report {exchange}")
-  tab.type("Time", "{clock}:00")
-  tab.click("Send time")
 }
 
 pub fn Van.send_report(self, person: TestClient, exchange: Size, clock: Str) {
@@ -85,4 +68,12 @@ pub fn Van.recorded(self) -> List<Text> {
   lines
 }
 
-pub fn unsent(tab: BrowserTab) -> List<Text> { tab.texts(css(".unsent li > div")) }
+// Bo has lost his signal, and recorded exchange 1 at 8:48.
+pub fn with_one_waiting(van: Van) -> BrowserTab {
+  tab = van.bo_with_no_signal()
+  wait_until("08:48:05")
+  report(tab, "exchange 1", "08:48")
+  tab
+}
+
+pub const waiting_at_mill = "Your 8:48:00 AM for exchange 1 (Mill) Waiting for a signal"
