@@ -5,7 +5,7 @@ import server/scenarios { becomes_true, wait }
 import ./boards
 import ./kit/crew { Crew, bo_reports, new_crew, race_with }
 import ./kit/old_data { copy_with_plan }
-import ./kit/screens { cells }
+import ./kit/screens { cells, says }
 import ./kit/times { details_at, today }
 import ./main { play }
 import ./relays
@@ -25,7 +25,7 @@ test "the board says who is up next, when, and how far the team has got" {
   play(() => {
     crew = race_with([(0, "08:00"), (1, "08:42")])
     tab = if each(true, false) { visitor_tab(crew) } else { crew.bo.open_tab("/relays/{crew.id}") }
-    expect tab.is_visible("Mar 1, 2027 · 5 legs · 25.5 mi · UTC time")
+    expect tab.is_visible("Mar 1, 2027 · 5 legs · 25.5 mi · Cape Verde time")
     expect headline(tab)
       == ["Cy", "Leg 3, 5 mi from exchange 2 (Bridge)", "9:08 AM", "in 7 min · off at 9:18 AM"]
     expect tab.texts(css(".captions p"))
@@ -131,14 +131,14 @@ test "a visitor abroad sees the time at the roadside, with its day if that isn't
   })
 }
 
-test "where the browser doesn't know the zone, both boards and the report's form say UTC" {
+test "where the page has no rules for the zone, both boards and the report's form say UTC" {
   play(() => {
     var crew = race_with([])
     crew.id = copy_with_plan(crew.id, today("09:00"), "America/Newly_Named")
     tab = crew.bo.open_tab("/relays/{crew.id}")
     for reader in [tab, visitor_tab(crew)] {
       expect reader.texts(css("hgroup p")) == ["Mar 1, 2027 · 5 legs · 25.5 mi · UTC time"]
-      expect headline(reader)[2] == "8:50 AM UTC"
+      expect headline(reader)[2] == "9:50 AM UTC"
     }
 
     tab.click("Record: Ann starts")
@@ -149,16 +149,16 @@ test "where the browser doesn't know the zone, both boards and the report's form
   })
 }
 
-test "a zone that the browser knows is named, and its form says nothing of UTC" {
+test "a zone that the page has rules for is named, and its times and form say nothing of UTC" {
   play(() => {
+    (zone, name) = each(("America/New_York", "New York"), ("UTC", "UTC"))
     Crew { id, ann, .. } = race_with([])
-    _ = ann.send(
-      Server.relays.update(id, Edit.of(details_at(6), details_at(6, "America/New_York")))
-    )
+    _ = ann.send(Server.relays.update(id, Edit.of(details_at(6), details_at(6, zone))))
     tab = ann.open_tab("/relays/{id}")
-    expect tab.texts(css("hgroup p")) == ["Mar 1, 2027 · 5 legs · 25.5 mi · New York time"]
+    expect tab.texts(css("hgroup p")) == ["Mar 1, 2027 · 5 legs · 25.5 mi · {name} time"]
+    expect headline(tab)[2] == "5:50 AM"
     tab.click("Record: Ann starts")
-    expect not tab.has_text(css("body"), "UTC")
+    expect not says(tab, if zone == "UTC" { "is in UTC" } else { "UTC" })
   })
 }
 

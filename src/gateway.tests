@@ -6,7 +6,8 @@ import server/scenarios { becomes_true, consistently, start, wait }
 import ./boards
 import ./kit/accounts { sign_in_by_form }
 import ./kit/screens { finish, report, says, unsent }
-import ./kit/van { new_van, wait_until, waiting_at_mill, with_one_waiting }
+import ./kit/times { wait_until }
+import ./kit/van { new_van, waiting_at_mill, with_one_waiting }
 import ./main { scene_settings }
 
 with scenarios

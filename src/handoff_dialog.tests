@@ -10,8 +10,8 @@ import ./course
 import ./kit/accounts { joined }
 import ./kit/crew { Crew, bo_reports, race_with, seen_once }
 import ./kit/screens { record_buttons, says }
-import ./kit/times { details_at, today }
-import ./kit/van { at, new_van, wait_until }
+import ./kit/times { details_at, today, wait_until }
+import ./kit/van { new_van }
 import ./main { play }
 import ./relays { Details }
 import ./reports
@@ -65,7 +65,7 @@ test "a second Record button is for the nearest exchange, and a tie goes to the 
     tab.click("Record: Ann finishes")
     tab.click("Send time")
     logs = van.ann.send(Server.boards.for_team(van.id)).logs
-    expect logs[4].record?.standing.time.round_down(1m) == at("14:00") and logs[1].record is none
+    expect logs[4].record?.standing.time.round_down(1m) == today("14:00") and logs[1].record is none
     expect record_buttons(tab) == []
   })
 }

@@ -5,8 +5,8 @@ import server/scenarios { becomes_true, wait }
 import ../share/team_board { TeamCopy }
 import ./boards
 import ./kit/screens { finish, record_buttons, says, weaken_signal }
-import ./kit/times { details_at }
-import ./kit/van { Van, at, new_van, wait_until }
+import ./kit/times { details_at, today, wait_until }
+import ./kit/van { Van, new_van }
 import ./main { play }
 import ./relays
 import ./reports
@@ -45,10 +45,10 @@ test "the phone keeps the last board that it heard of, and catches up with the s
     van = new_van()
     tab = van.board(van.bo)
     spots = van.cy.send(Server.boards.for_team(van.id)).logs.map(log => log.spot)
-    _ = van.cy.send(Server.reports.report(van.id, spots[1], at("08:18")))
+    _ = van.cy.send(Server.reports.report(van.id, spots[1], today("08:18")))
     wait(2s)
     tab.set_network(:offline)
-    _ = van.cy.send(Server.reports.report(van.id, spots[2], at("08:20")))
+    _ = van.cy.send(Server.reports.report(van.id, spots[2], today("08:20")))
     tab.reload()
     expect finish(tab) == "9:57 AM"
     tab.set_network(:ok)
@@ -133,7 +133,7 @@ test "a quiet board has still heard from the server, even if it can't follow cha
     tab.set_network(:lost_request(test_server.every_time), only: "/_calls/live")
     wait_until("08:27:30")
     spots = van.cy.send(Server.boards.for_team(van.id)).logs.map(log => log.spot)
-    _ = van.cy.send(Server.reports.report(van.id, spots[1], at("08:18")))
+    _ = van.cy.send(Server.reports.report(van.id, spots[1], today("08:18")))
     wait(25s)
     expect finish(tab) == "9:57 AM" and tab.count(css(".no-signal")) == 0
     tab.set_network(:offline)

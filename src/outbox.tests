@@ -3,7 +3,8 @@ import test_server
 import test_tabs { BrowserTab, css, open_blank_tab }
 import server/scenarios { becomes_true, kill, start, wait }
 import ./kit/screens { finish, report, says, unsent, weaken_signal }
-import ./kit/van { new_van, wait_until, waiting_at_mill, with_one_waiting }
+import ./kit/times { wait_until }
+import ./kit/van { new_van, waiting_at_mill, with_one_waiting }
 import ./main { play }
 
 with scenarios

@@ -1,14 +1,13 @@
-import time
 import ../share/paces
 import ../share/projection { exchange_times }
 import ../share/units { Distance, Pace, PaceEstimate }
 import ../share/handoffs { Report }
 import ./kit/sample { leg_to, report_at, sample_relay }
-import ./kit/times { today }
+import ./kit/times { clock_at, today }
 import ./relay { Relay, Teammate }
 
 fn clocks(relay: Relay) -> Text {
-  exchange_times(relay.race()).map(moment => "{time.time_of_day(moment)}").join(" ")
+  exchange_times(relay.race()).map(moment => clock_at(moment)).join(" ")
 }
 
 test "before the start, every exchange is projected from the plan and the expected paces" {

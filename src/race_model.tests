@@ -142,7 +142,7 @@ const race_day = time.Date { year: 2020, month: 1, day: 1 }
 
 data Model {
   tick: Duration,
-  details: Details = Details { ..details_at(0), start_date: race_day },
+  details: Details = Details { ..details_at(0, "UTC"), start_date: race_day },
   legs: List<PlainLeg> = [],
   paces: List<Pace?> = [none, none, none],  // by Person
   records: Map<Int, Record> = Map(),        // by exchange

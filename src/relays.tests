@@ -6,7 +6,7 @@ import ./invitations
 import ./kit/accounts { joined }
 import ./kit/crew { Crew, new_crew, not_on_team, race_with, refusal }
 import ./kit/old_data { copy_with_plan }
-import ./kit/times { details_at, today }
+import ./kit/times { details_at, today, wait_until }
 import ./main { play }
 import ./reports
 
@@ -51,14 +51,15 @@ test "the zone Factory isn't offered, and is refused" {
 test "a relay that was saved with Factory opens, says UTC, and can be given a zone" with test_tabs {
   play(() => {
     crew = race_with([])
-    (ann, id) = (crew.ann, copy_with_plan(crew.id, today("06:00"), "Factory"))
+    seven_in_utc = today("06:00")
+    (ann, id) = (crew.ann, copy_with_plan(crew.id, seven_in_utc, "Factory"))
     tab = ann.open_tab("/relays/{id}")
     expect tab.texts(css("hgroup p")) == ["Mar 1, 2027 · 5 legs · 25.5 mi · UTC time"]
     tab.click("Settings")
     tab.type("Time zone", "oslo")
     tab.click("Europe/Oslo")
     tab.click("Save settings")
-    expect ann.send(Server.relays.details_of(id)) == details_at(6, "Europe/Oslo")
+    expect ann.send(Server.relays.details_of(id)) == details_at(7, "Europe/Oslo")
   })
 }
 
@@ -178,6 +179,7 @@ test "a board that runs off the calendar still opens, so that the captain can me
     ann.send(Server.course.paste_legs(original, "Gate, 0.1, Ann\n" + "Far, 500, Ann\n".repeat(199)))
     id = copy_with_plan(original, start_date.start_of_day(), "UTC")
     if start_date.year == 2000 {
+      wait_until("09:00")
       logs = ann.send(Server.boards.for_team(id)).logs
       _ = ann.send(Server.reports.report(id, :start, start_date.start_of_day()))
       _ = ann.send(Server.reports.report(id, logs[1].spot, today("09:00")))

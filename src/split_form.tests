@@ -9,7 +9,8 @@ import ./invitations
 import ./kit/accounts { joined }
 import ./kit/crew { only_captain, refusal }
 import ./kit/screens { cells, course_rows, finish, report, says, unsent, weaken_signal }
-import ./kit/van { Van, new_van, wait_until }
+import ./kit/times { wait_until }
+import ./kit/van { Van, new_van }
 import ./main { play }
 import ./team
 

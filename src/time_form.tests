@@ -1,12 +1,11 @@
 // What the form says about a time before it's sent. Each figure was worked out by hand.
 import test_tabs { BrowserTab, css }
-import time
 import server/scenarios
 import ./boards
 import ./kit/crew { race_at_noon }
 import ./kit/screens { finish }
-import ./kit/times { today }
-import ./kit/van { Van, new_van, wait_until }
+import ./kit/times { clock_at, today, wait_until }
+import ./kit/van { Van, new_van }
 import ./main { play }
 
 with scenarios
@@ -136,7 +135,7 @@ test "whatever is recorded, every report and correction warns just outside 60% t
       seconds = legs[from..=at].sum(leg => leg.pace.per_unit.seconds() * leg.distance.units / 100)
       (least, most) = ((seconds * 60).ceil_div(100), seconds * 150 / 100)
       for took in [-600, 0, least - 1, least, most, most + 1] {
-        said = said_at(tab, "{time.time_of_day(today(clock) + 1s * took)}").join("")
+        said = said_at(tab, clock_at(today(clock) + 1s * took)).join("")
         is_unlikely = took < least or took > most
         expect said.ends_with(question) == is_unlikely
         expect tab.is_visible(css("dialog .alert.warning")) == is_unlikely

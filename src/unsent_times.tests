@@ -3,7 +3,8 @@ import test_tabs { css, open_tab }
 import server/scenarios { wait }
 import ./boards
 import ./kit/screens { cells, finish, record_buttons, report, says, unsent }
-import ./kit/van { new_van, wait_until, with_one_waiting }
+import ./kit/times { wait_until }
+import ./kit/van { new_van, with_one_waiting }
 import ./main { play }
 
 with scenarios

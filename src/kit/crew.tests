@@ -1,6 +1,7 @@
 // A team with a relay on the server.
 import calls { Edit, ExportCall, Seen }
-import server/scenarios { TestClient, wait }
+import time
+import server/scenarios { TestClient }
 import ../../share/team_board { Record, Sighting }
 import ../../share/units { Pace }
 import ../boards
@@ -10,14 +11,16 @@ import ../relays
 import ../reports
 import ../team { Seat }
 import ./accounts { joined }
-import ./times { details_at, today }
+import ./times { details_at, today, wait_until }
 
-// Ann is the captain, Bo has joined, and Cy is listed but hasn't. The start is at 06:00 today.
+// Ann is the captain, Bo has joined, and Cy is listed but hasn't.
 pub data Crew { id: Text, code: Text, ann: TestClient, bo: TestClient, bo_id: Text, cy_id: Text }
 
-pub fn new_crew() -> Crew {
+// Returns just after `now`. There are no legs yet.
+pub fn new_crew(start_hour: time.Hour = 6, now: Str = "09:00") -> Crew {
+  wait_until(now)
   (ann, bo) = (joined("Ann"), joined("Bo"))
-  id = ann.send(Server.relays.create(details_at(6)))
+  id = ann.send(Server.relays.create(details_at(start_hour)))
   for name in ["Bo", "Cy"] { ann.send(Server.team.add(id, name)) }
   code = ann.send(Server.invitations.link_code(id))
   places = bo.send(Server.invitations.show(code)).open_places
@@ -51,9 +54,7 @@ pub fn race_at_noon(
   recorded: [(Size, Str)],
   legs: Str = "Mill, 6, Ann\nFarm, 5, Bo\nInn, 4, Cy",
 ) -> Crew {
-  wait(3h)
-  crew = new_crew()
-  _ = crew.ann.send(Server.relays.update(crew.id, Edit.of(details_at(6), details_at(8))))
+  crew = new_crew(start_hour: 8, now: "12:00")
   crew.ann.send(Server.course.paste_legs(crew.id, legs))
   for (exchange, clock) in recorded { bo_reports(crew, exchange, clock) }
   crew

@@ -3,7 +3,7 @@ import ../../share/handoffs { Report }
 import ../../share/race { Leg, Name, Plan }
 import ../../share/units { Distance, Pace }
 import ../relay { Relay, Teammate }
-import ./times { today }
+import ./times { race_zone, today }
 
 // Ann expects 8:00 a mile and Bo 9:00. Cy hasn't said, and so is taken to run 10:00.
 pub fn sample_relay(recorded: [(Size, Str)] = []) -> Relay {
@@ -11,7 +11,7 @@ pub fn sample_relay(recorded: [(Size, Str)] = []) -> Relay {
     plan: Plan {
       name: "Coast Relay",
       starts_at: today("06:00"),
-      zone: "UTC",
+      zone: race_zone,
       unit: :miles,
       lead_minutes: 10,
     },

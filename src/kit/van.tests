@@ -3,7 +3,6 @@
 // at 11.
 import calls { Seen }
 import test_tabs { BrowserTab, css }
-import time
 import server/scenarios { TestClient, wait }
 import ../course
 import ../invitations
@@ -12,24 +11,19 @@ import ../reports
 import ../boards
 import ./accounts { joined }
 import ./screens { report }
-import ./times { details_at, today }
+import ./times { clock_at, details_at, today, wait_until }
 
 pub data Van { id: Text, ann: TestClient, bo: TestClient, cy: TestClient }
-
-// A scene starts at 9:00 UTC, which is 8:00 on this race's clocks.
-pub fn at(clock: Str) -> Moment { today(clock) + 1h }
-
-pub fn wait_until(clock: Str) { wait(at(clock) - Clock.now()) }
 
 // Returns at 8:20.
 pub fn new_van() -> Van {
   (ann, bo, cy) = (joined("Ann"), joined("Bo"), joined("Cy"))
-  id = ann.send(Server.relays.create(details_at(8, "Atlantic/Cape_Verde")))
+  id = ann.send(Server.relays.create(details_at(8)))
   code = ann.send(Server.invitations.link_code(id))
   _ = bo.send(Server.invitations.accept(code, :unlisted("Bo")))
   _ = cy.send(Server.invitations.accept(code, :unlisted("Cy")))
   ann.send(Server.course.paste_legs(id, "Mill, 6, Ann\nFarm, 5, Bo\nInn, 4, Cy\nEnd, 3, Ann"))
-  _ = ann.send(Server.reports.report(id, :start, at("08:00")))
+  _ = ann.send(Server.reports.report(id, :start, today("08:00")))
   wait_until("08:20")
   Van { id, ann, bo, cy }
 }
@@ -46,7 +40,7 @@ pub fn Van.bo_with_no_signal(self) -> BrowserTab {
 
 pub fn Van.send_report(self, person: TestClient, exchange: Size, clock: Str) {
   spot = copy person.send(Server.boards.for_team(@id)).logs[exchange].spot
-  _ = person.send(Server.reports.report(@id, spot, at(clock)))
+  _ = person.send(Server.reports.report(@id, spot, today(clock)))
 }
 
 pub fn Van.remove_handoff(self, exchange: Size) {
@@ -59,8 +53,7 @@ pub fn Van.recorded(self) -> List<Text> {
   var lines = List<Text>()
   for number, log in @ann.send(Server.boards.for_team(@id)).logs {
     if number > 0 and log.record is some(record) {
-      seen =
-        ([record.standing] + record.later).map(it => "{it.name} {time.time_of_day(it.time - 1h)}")
+      seen = ([record.standing] + record.later).map(it => "{it.name} {clock_at(it.time)}")
       lines.push("{number}: {seen.join(", ")}")
     }
   }
