@@ -3,7 +3,7 @@ import calls { Edit }
 import test_tabs { BrowserTab, css, open_blank_tab, open_tab }
 import server/scenarios { becomes_true, wait }
 import ./boards
-import ./kit/crew { Crew, bo_reports, new_crew, race_with }
+import ./kit/crew { Crew, new_crew, race_with }
 import ./kit/old_data { copy_with_plan }
 import ./kit/screens { cells, says }
 import ./kit/times { details_at, today }
@@ -24,7 +24,7 @@ fn headline(tab: BrowserTab) -> List<Text> { tab.texts(css(".headline dd")) }
 test "the board says who is up next, when, and how far the team has got" {
   play(() => {
     crew = race_with([(0, "08:00"), (1, "08:42")])
-    tab = if each(true, false) { visitor_tab(crew) } else { crew.bo.open_tab("/relays/{crew.id}") }
+    tab = if each(true, false) { visitor_tab(crew) } else { crew.open(crew.bo) }
     expect tab.is_visible("Mar 1, 2027 · 5 legs · 25.5 mi · Cape Verde time")
     expect headline(tab)
       == ["Cy", "Leg 3, 5 mi from exchange 2 (Bridge)", "9:08 AM", "in 7 min · off at 9:18 AM"]
@@ -47,7 +47,7 @@ test "a visitor sees which handoff should have been reported, until one is" {
     wait(3m + 5s)
     expect tab.texts(css(".alert"))
       == ["No word from exchange 1 (Mill). It was due at 9:01 AM, 2 min ago."]
-    bo_reports(crew, 1, "09:02")
+    crew.send_report(crew.bo, 1, "09:02")
     expect becomes_true(5s, () => tab.count(css(".alert")) == 0 and headline(tab)[0] == "Cy")
   })
 }
@@ -66,7 +66,7 @@ test "the last leg and the finish have headlines of their own" {
     crew = race_with([(0, "05:10"), (4, "08:00")])
     tab = visitor_tab(crew)
     expect headline(tab) == ["Bo", "Running to the finish (Pier)", "9:07 AM", "Be there to cheer"]
-    bo_reports(crew, 5, "08:59")
+    crew.send_report(crew.bo, 5, "08:59")
     expect becomes_true(
       5s,
       () => headline(tab) == ["8:59 AM", "Pier", "3 h 49 min", "Well run, everyone"],
@@ -81,7 +81,7 @@ test "a relay with no legs says so" {
 test "the tables give each ready time, rest and pace" {
   play(() => {
     crew = race_with([(0, "08:00"), (1, "08:42")])
-    tab = crew.bo.open_tab("/relays/{crew.id}")
+    tab = crew.open(crew.bo)
     expect cells(tab) == [
       "Exchange 2 Bridge",
       "Cy Leg 3, 5 mi",
@@ -135,7 +135,7 @@ test "where the page has no rules for the zone, both boards and the report's for
   play(() => {
     var crew = race_with([])
     crew.id = copy_with_plan(crew.id, today("09:00"), "America/Newly_Named")
-    tab = crew.bo.open_tab("/relays/{crew.id}")
+    tab = crew.open(crew.bo)
     for reader in [tab, visitor_tab(crew)] {
       expect reader.texts(css("hgroup p")) == ["Mar 1, 2027 · 5 legs · 25.5 mi · UTC time"]
       expect headline(reader)[2] == "9:50 AM UTC"
@@ -166,7 +166,7 @@ test "every screen fits a phone" {
   set_time_limit(2m)
   play(() => {
     crew = race_with([(0, "06:00"), (2, "07:20")])
-    tab = crew.ann.open_tab("/relays/{crew.id}")
+    tab = crew.open(crew.ann)
     tab.resize(360, 740)
     for screen in ["My legs", "Team", "Course", "Settings", "Board"] {
       tab.click(screen)

@@ -54,7 +54,7 @@ test "a teammate's copy has no link's code, and nobody's account" with scenarios
     crew = crew_with_course().0
     sent = crew.bo.post_call(Server.boards.copy_of(crew.id)).body
     accounts = signed_in("admin").send(Server.people.list()).map(it => it.id)
-    expect sent.contains("Quarry") and accounts.size == 3
+    expect sent.contains("Quarry") and accounts.size == 4
     for secret in accounts + [crew.code, crew.ann.send(Server.boards.family_code(crew.id))] {
       expect not sent.contains(secret)
     }

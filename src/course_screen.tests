@@ -20,7 +20,7 @@ fn share_out(tab: BrowserTab, names: [Str]) {
 test "the captain adds legs, pastes more and shares them out" {
   play(() => {
     crew = new_crew()
-    tab = crew.ann.open_tab("/relays/{crew.id}")
+    tab = crew.open(crew.ann)
     tab.click("List the legs")
     tab.type("Ends at", "Mill")
     tab.type("Miles", "0")
@@ -41,7 +41,7 @@ test "the captain adds legs, pastes more and shares them out" {
 test "sharing out skips a leg that has been run, which can still be given a runner by hand" {
   play(() => {
     crew = race_at_noon([(0, "08:00"), (1, "09:30")], "Mill, 6\nFarm, 5, Bo\nInn, 4\nEnd, 5")
-    tab = crew.ann.open_tab("/relays/{crew.id}/me")
+    tab = crew.open(crew.ann, "/me")
     tab.type("Expected pace (min:sec per mi)", "8:00")
     tab.click("Save pace")
     tab.click("Course")
@@ -64,7 +64,7 @@ test "sharing out skips a leg that has been run, which can still be given a runn
 test "during the race, the captain swaps a runner, moves a leg and drops another" {
   play(() => {
     crew = race_with([(2, "08:30")])
-    tab = crew.ann.open_tab("/relays/{crew.id}/course")
+    tab = crew.open(crew.ann, "/course")
     expect not tab.is_visible("Remove leg 2")
     tab.click("Edit leg 3")
     tab.type(css("dialog select"), "Bo")
@@ -81,7 +81,7 @@ test "during the race, the captain swaps a runner, moves a leg and drops another
 test "a teammate has no way to the course" {
   play(() => {
     crew = new_crew()
-    tab = crew.bo.open_tab("/relays/{crew.id}/course")
+    tab = crew.open(crew.bo, "/course")
     expect tab.is_visible(only_captain) and tab.texts(css("nav a")) == ["Board", "My legs", "Team"]
   })
 }

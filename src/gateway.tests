@@ -5,9 +5,9 @@ import test_tabs { css, open_tab }
 import server/scenarios { becomes_true, consistently, start, wait }
 import ./boards
 import ./kit/accounts { sign_in_by_form }
+import ./kit/crew { not_on_team, race_under_way, waiting_at_mill }
 import ./kit/screens { finish, report, says, unsent }
 import ./kit/times { wait_until }
-import ./kit/van { new_van, waiting_at_mill, with_one_waiting }
 import ./main { scene_settings }
 
 with scenarios
@@ -66,8 +66,8 @@ fn answer(client: net.Conn, reply: Str) {
 test "an empty 200 or a 204 doesn't take a waiting report off the list" {
   set_time_limit(3m)
   play(() => {
-    van = new_van()
-    tab = with_one_waiting(van)
+    crew = race_under_way()
+    tab = crew.bo_with_one_waiting()
     for status in [200, 204] {
       answer_everything(status)
       tab.set_network(:ok)
@@ -79,12 +79,12 @@ test "an empty 200 or a 204 doesn't take a waiting report off the list" {
 
     tab.set_network(:offline)
     let_requests_through()
-    ann = van.board(van.ann)
+    ann = crew.open(crew.ann)
     expect (finish(tab), finish(ann)) == ("10:42 AM", "11:00 AM")
     tab.set_network(:ok)
     expect becomes_true(1m, () => says(tab, "has been sent"))
     wait(5s)
-    expect van.recorded() == ["1: Bo 08:48:00"] and unsent(tab) == []
+    expect crew.recorded() == ["1: Bo 08:48:00"] and unsent(tab) == []
     expect (finish(tab), finish(ann)) == ("10:42 AM", "10:42 AM")
   })
 }
@@ -92,9 +92,9 @@ test "an empty 200 or a 204 doesn't take a waiting report off the list" {
 test "a report is kept if an empty 200 or a 401 comes as it's sent" {
   set_time_limit(3m)
   play(() => {
-    van = new_van()
+    crew = race_under_way()
     wait_until("08:48:05")
-    tab = van.board(van.bo)
+    tab = crew.open(crew.bo)
     answer_everything(each(200, 401))
     report(tab, "exchange 1", "08:48")
     expect not says(tab, "Exchange 1 recorded")
@@ -107,16 +107,16 @@ test "a report is kept if an empty 200 or a 401 comes as it's sent" {
     let_requests_through()
     tab.set_network(:ok)
     wait(1m)
-    expect van.recorded() == ["1: Bo 08:48:00"] and unsent(tab) == []
+    expect crew.recorded() == ["1: Bo 08:48:00"] and unsent(tab) == []
   })
 }
 
 test "a redirect hides no board, and doesn't stop the front page from sending a report" {
   set_time_limit(3m)
   play(() => {
-    van = new_van()
+    crew = race_under_way()
     wait_until("08:48:05")
-    tab = van.board(van.bo)
+    tab = crew.open(crew.bo)
     answer_everything(302)
     wait(12s)
     tab.set_network(:offline)
@@ -131,7 +131,7 @@ test "a redirect hides no board, and doesn't stop the front page from sending a 
     expect unsent(tab).size == 1
     let_requests_through()
     wait(1m)
-    expect van.recorded() == ["1: Bo 08:48:00"] and unsent(tab) == []
+    expect crew.recorded() == ["1: Bo 08:48:00"] and unsent(tab) == []
     expect tab.is_visible("Your relays")
   })
 }
@@ -139,10 +139,10 @@ test "a redirect hides no board, and doesn't stop the front page from sending a 
 test "a sign-in that has really ended is asked for once the server is heard, and not before" {
   set_time_limit(3m)
   play(() => {
-    van = new_van()
-    tab = with_one_waiting(van)
+    crew = race_under_way()
+    tab = crew.bo_with_one_waiting()
     if each(false, true) { tab.click("Next Runner Up") }
-    expect van.bo.post("/_calls/sign_out", "").status() == 204
+    expect crew.bo.post("/_calls/sign_out", "").status() == 204
     answer_everything(401)
     tab.set_network(:ok)
     wait(12s)
@@ -150,10 +150,10 @@ test "a sign-in that has really ended is asked for once the server is heard, and
 
     let_requests_through()
     expect becomes_true(1m, () => tab.is_visible("Your session has ended."))
-    expect van.recorded() == []
+    expect crew.recorded() == []
     sign_in_by_form(tab, "Bo", "a-password")
     wait(1m)
-    expect van.recorded() == ["1: Bo 08:48:00"]
+    expect crew.recorded() == ["1: Bo 08:48:00"]
   })
 }
 
@@ -161,10 +161,10 @@ test "whatever a gateway answers, a phone does as it would with no signal" {
   set_time_limit(5m)
   status = each(200, 204, 302, 307, 400, 401, 403, 404, 503, 511)
   play(() => {
-    van = new_van()
+    crew = race_under_way()
     wait_until("11:00:05")
-    family = open_tab("/follow/{van.ann.send(Server.boards.family_code(van.id))}")
-    tab = van.board(van.bo)
+    family = open_tab("/follow/{crew.ann.send(Server.boards.family_code(crew.id))}")
+    tab = crew.open(crew.bo)
     last_heard = "This phone last heard from the server at 11:00 AM."
     handoffs: [(Str, Str)] = [
       ("exchange 1", "08:48"), ("exchange 2", "09:33"), ("exchange 3", "10:15"),
@@ -190,7 +190,7 @@ test "whatever a gateway answers, a phone does as it would with no signal" {
     expect finish(family) == "11:00 AM" and family.is_visible(last_heard)
     let_requests_through()
     expect becomes_true(1m, () => unsent(tab) == [])
-    expect van.recorded()
+    expect crew.recorded()
       == ["1: Bo 08:48:00", "2: Bo 09:33:00", "3: Bo 10:15:00", "4: Bo 10:40:00"]
   })
 }
@@ -198,8 +198,8 @@ test "whatever a gateway answers, a phone does as it would with no signal" {
 test "a change that isn't a report needs the server's own answer too" {
   set_time_limit(2m)
   play(() => {
-    van = new_van()
-    tab = van.board(van.ann)
+    crew = race_under_way()
+    tab = crew.open(crew.ann)
     tab.click("So far")
     tab.click("Correct the start")
     answer_everything(each(200, 302, 401), :like_a_receipt)

@@ -8,10 +8,9 @@ import ../share/race { Spot }
 import ./boards
 import ./course
 import ./kit/accounts { joined }
-import ./kit/crew { Crew, bo_reports, race_with, seen_once }
+import ./kit/crew { Crew, race_under_way, race_with, seen_once }
 import ./kit/screens { record_buttons, says }
 import ./kit/times { details_at, today, wait_until }
-import ./kit/van { new_van }
 import ./main { play }
 import ./relays { Details }
 import ./reports
@@ -27,7 +26,7 @@ fn standing_time(crew: Crew, exchange: Size) -> Moment? {
 test "a handoff keeps the time of the tap through an outage, and isn't followed by the next" {
   play(() => {
     crew = race_with([(0, "08:06")])
-    tab = crew.bo.open_tab("/relays/{crew.id}")
+    tab = crew.open(crew.bo)
     tab.set_network(:offline)
     tab.click("Record: Ann to Bo")
     expect tab.is_visible("That's 9:00/mi for leg 1.")
@@ -47,8 +46,8 @@ test "a handoff keeps the time of the tap through an outage, and isn't followed 
 test "a second Record button is for the nearest exchange, and a tie goes to the earlier" {
   set_time_limit(3m)
   play(() => {
-    van = new_van()
-    tab = van.board(van.cy)
+    crew = race_under_way()
+    tab = crew.open(crew.cy)
     for (clock, second) in [
       ("09:25:55", ""),
       ("09:26:05", "Bo to Cy"),
@@ -64,7 +63,7 @@ test "a second Record button is for the nearest exchange, and a tie goes to the 
     expect tab.is_visible("Or, if you're at the finish (End):")
     tab.click("Record: Ann finishes")
     tab.click("Send time")
-    logs = van.ann.send(Server.boards.for_team(van.id)).logs
+    logs = crew.ann.send(Server.boards.for_team(crew.id)).logs
     expect logs[4].record?.standing.time.round_down(1m) == today("14:00") and logs[1].record is none
     expect record_buttons(tab) == []
   })
@@ -102,7 +101,7 @@ test "an open report sends the time of the tap, whatever changes meanwhile" (cha
   play(() => {
     crew = race_with([])
     school = copy crew.ann.send(Server.boards.for_team(crew.id)).logs[3].spot
-    tab = crew.bo.open_tab("/relays/{crew.id}")
+    tab = crew.open(crew.bo)
     tab.click("Report exchange 3")
     for change in changes {
       wait(1m)
@@ -150,7 +149,7 @@ fn make_change(crew: Crew, school: Spot, change: Meanwhile) {
 test "a correction doesn't turn into a report when its handoff is removed elsewhere" {
   play(() => {
     crew = race_with([(0, "06:00")])
-    tab = crew.ann.open_tab("/relays/{crew.id}")
+    tab = crew.open(crew.ann)
     tab.click("So far")
     tab.click("Correct the start")
     crew.ann.send(Server.reports.remove(crew.id, :start, seen_once("06:00", "Bo")))
@@ -164,7 +163,7 @@ test "a correction doesn't turn into a report when its handoff is removed elsewh
 test "a report whose reply is lost isn't taken for a second one" {
   play(() => {
     crew = race_with([])
-    tab = crew.bo.open_tab("/relays/{crew.id}")
+    tab = crew.open(crew.bo)
     tab.click("Record: Ann starts")
     tab.set_network(each(:lost_reply(1), :lost_request(1), :repeat(2s)))
     tab.click("Send time")
@@ -177,10 +176,10 @@ test "a report whose reply is lost isn't taken for a second one" {
 test "even the captain's report comes second, until they choose it" {
   play(() => {
     crew = race_with([(0, "08:00")])
-    (ann, bo) = (crew.ann.open_tab("/relays/{crew.id}"), crew.bo.open_tab("/relays/{crew.id}"))
+    (ann, bo) = (crew.open(crew.ann), crew.open(crew.bo))
     ann.click("Record: Ann to Bo")
     ann.type("Time", "08:55:00")
-    bo_reports(crew, 1, "08:50")
+    crew.send_report(crew.bo, 1, "08:50")
     wait(2s)
     ann.click("Send time")
     expect ann.is_visible("Bo's 8:50:00 AM stands. The captain can see your time too.")
@@ -197,7 +196,7 @@ test "even the captain's report comes second, until they choose it" {
 test "a missed handoff is typed in afterward, and a time that's out of order is explained" {
   play(() => {
     crew = race_with([(0, "06:00"), (2, "08:00")])
-    tab = crew.bo.open_tab("/relays/{crew.id}")
+    tab = crew.open(crew.bo)
     tab.click("So far")
     expect not tab.is_visible("Correct the start")
     tab.click("Report exchange 1")
@@ -217,7 +216,7 @@ test "a missed handoff is typed in afterward, and a time that's out of order is 
 test "the captain corrects a handoff to the night before, and then removes it" {
   play(() => {
     crew = race_with([(0, "06:00")])
-    tab = crew.ann.open_tab("/relays/{crew.id}")
+    tab = crew.open(crew.ann)
     tab.click("So far")
     tab.click("Correct the start")
     tab.type("Time", "23:50:00")
@@ -238,7 +237,7 @@ test "what's typed in either form stays as it is, and is saved with no warning" 
     (opener, sender, exchange) =
       each(("Report the start", "Send time", 0), ("Correct exchange 1", "Save time", 1))
     typed = each("07:00:00", "07:10:00", "07:10:30")
-    tab = crew.ann.open_tab("/relays/{crew.id}")
+    tab = crew.open(crew.ann)
     tab.click("So far")
     tab.click(opener)
     tab.type("Time", typed)
@@ -334,7 +333,7 @@ test "around a change of the clocks, any time can be corrected to any other" {
 test "the captain is asked only about a report that's over a minute out, and can keep the first" {
   play(() => {
     crew = race_with([(0, "08:00"), (0, "08:01"), (1, "08:50"), (1, "08:48")])
-    tab = crew.ann.open_tab("/relays/{crew.id}")
+    tab = crew.open(crew.ann)
     expect tab.count(css(".dispute")) == 1
     tab.click("Settle exchange 1")
     tab.click("Save time")

@@ -4,9 +4,9 @@ import test_tabs { css, open_tab }
 import server/scenarios { becomes_true, wait }
 import ../share/team_board { TeamCopy }
 import ./boards
+import ./kit/crew { Crew, race_under_way }
 import ./kit/screens { finish, record_buttons, says, weaken_signal }
 import ./kit/times { details_at, today, wait_until }
-import ./kit/van { Van, new_van }
 import ./main { play }
 import ./relays
 import ./reports
@@ -16,9 +16,9 @@ with test_tabs
 
 test "the board and My legs open with no signal, and the front page leads to them" {
   play(() => {
-    van = new_van()
-    _ = van.bo.send(Server.relays.create(details_at(7)))
-    tab = van.board(van.bo)
+    crew = race_under_way()
+    _ = crew.bo.send(Server.relays.create(details_at(7)))
+    tab = crew.open(crew.bo)
     wait(1s)
     if each(true, false) { tab.set_network(:offline) } else { weaken_signal(tab) }
     tab.reload()
@@ -42,13 +42,13 @@ test "the board and My legs open with no signal, and the front page leads to the
 
 test "the phone keeps the last board that it heard of, and catches up with the signal" {
   play(() => {
-    van = new_van()
-    tab = van.board(van.bo)
-    spots = van.cy.send(Server.boards.for_team(van.id)).logs.map(log => log.spot)
-    _ = van.cy.send(Server.reports.report(van.id, spots[1], today("08:18")))
+    crew = race_under_way()
+    tab = crew.open(crew.bo)
+    spots = crew.cy.send(Server.boards.for_team(crew.id)).logs.map(log => log.spot)
+    _ = crew.cy.send(Server.reports.report(crew.id, spots[1], today("08:18")))
     wait(2s)
     tab.set_network(:offline)
-    _ = van.cy.send(Server.reports.report(van.id, spots[2], today("08:20")))
+    _ = crew.cy.send(Server.reports.report(crew.id, spots[2], today("08:20")))
     tab.reload()
     expect finish(tab) == "9:57 AM"
     tab.set_network(:ok)
@@ -59,10 +59,10 @@ test "the phone keeps the last board that it heard of, and catches up with the s
 
 test "a board that the phone never had says that it needs a signal" {
   play(() => {
-    van = new_van()
-    tab = van.bo.open_tab("/")
+    crew = race_under_way()
+    tab = crew.bo.open_tab("/")
     tab.set_network(:offline)
-    tab.visit("/relays/{van.id}")
+    tab.visit("/relays/{crew.id}")
     wait(5s)
     expect tab.is_visible("This screen needs a signal.")
     tab.click("Go to the front page")
@@ -73,8 +73,8 @@ test "a board that the phone never had says that it needs a signal" {
 
 test "a phone that can't store the board still shows it, and says so" {
   play(() => {
-    van = new_van()
-    tab = van.bo.open_tab("/")
+    crew = race_under_way()
+    tab = crew.bo.open_tab("/")
     tab.set_storage_full(true)
     tab.click(css(".relay-card"))
     wait(2s)
@@ -85,9 +85,9 @@ test "a phone that can't store the board still shows it, and says so" {
 test "a board with no signal says when it last heard, and not that there's no word" {
   set_time_limit(3m)
   play(() => {
-    van = new_van()
-    bo = van.board(van.bo)
-    family = open_tab("/follow/{van.ann.send(Server.boards.family_code(van.id))}")
+    crew = race_under_way()
+    bo = crew.open(crew.bo)
+    family = open_tab("/follow/{crew.ann.send(Server.boards.family_code(crew.id))}")
     is_offline = each(true, false)
     wait(1s)
     for tab in [bo, family] {
@@ -104,7 +104,7 @@ test "a board with no signal says when it last heard, and not that there's no wo
       ]
     }
 
-    cy = van.board(van.cy)
+    cy = crew.open(crew.cy)
     no_word = "No word from exchange 1 (Mill). It was due at 9:00 AM"
     expect cy.texts(css("main .alert")) == ["{no_word}, 25 min ago."]
     for tab in [bo, cy] { expect record_buttons(tab) == ["Record: Ann to Bo"] }
@@ -128,12 +128,12 @@ test "a board with no signal says when it last heard, and not that there's no wo
 test "a quiet board has still heard from the server, even if it can't follow changes" {
   set_time_limit(2m)
   play(() => {
-    van = new_van()
-    tab = van.board(van.bo)
+    crew = race_under_way()
+    tab = crew.open(crew.bo)
     tab.set_network(:lost_request(test_server.every_time), only: "/_calls/live")
     wait_until("08:27:30")
-    spots = van.cy.send(Server.boards.for_team(van.id)).logs.map(log => log.spot)
-    _ = van.cy.send(Server.reports.report(van.id, spots[1], today("08:18")))
+    spots = crew.cy.send(Server.boards.for_team(crew.id)).logs.map(log => log.spot)
+    _ = crew.cy.send(Server.reports.report(crew.id, spots[1], today("08:18")))
     wait(25s)
     expect finish(tab) == "9:57 AM" and tab.count(css(".no-signal")) == 0
     tab.set_network(:offline)
@@ -142,14 +142,14 @@ test "a quiet board has still heard from the server, even if it can't follow cha
   })
 }
 
-fn saved(van: Van) -> (TeamCopy, Text) {
-  (van.ann.send(Server.boards.copy_of(van.id)), van.ann.send(Server.boards.family_code(van.id)))
+fn saved(crew: Crew) -> (TeamCopy, Text) {
+  (crew.ann.send(Server.boards.copy_of(crew.id)), crew.ann.send(Server.boards.family_code(crew.id)))
 }
 
 test "a change that isn't a report says that it needs a signal, and isn't sent later" {
   set_time_limit(2m)
   play(() => {
-    van = new_van()
+    crew = race_under_way()
     (screen, before, after): (Text, List<Text>, List<Text>) = each(
       ("", ["So far", "Correct the start"], ["Save time"]),
       ("", ["So far", "Correct the start"], ["Remove", "Remove it"]),
@@ -158,22 +158,22 @@ test "a change that isn't a report says that it needs a signal, and isn't sent l
       ("/settings", [], ["Delete this relay", "Delete it"]),
       ("/course", ["Remove leg 4"], ["Remove"]),
     )
-    was = saved(van)
-    tab = van.ann.open_tab("/relays/{van.id}{screen}")
+    was = saved(crew)
+    tab = crew.open(crew.ann, screen)
     for button in before { tab.click(button) }
     if each(true, false) { tab.set_network(:offline) } else { weaken_signal(tab) }
     for button in after { tab.click(button) }
     expect becomes_true(5s, () => says(tab, "This needs a signal, so nothing was changed."))
     tab.set_network(:ok)
     wait(1m)
-    expect saved(van) == was
+    expect saved(crew) == was
   })
 }
 
 test "a pace that needed a signal stays in its form, and can be saved once there is one" {
   play(() => {
-    van = new_van()
-    tab = van.bo.open_tab("/relays/{van.id}/me")
+    crew = race_under_way()
+    tab = crew.open(crew.bo, "/me")
     tab.type("Expected pace (min:sec per mi)", "8:00")
     tab.set_network(:offline)
     wait(1m)
@@ -181,8 +181,8 @@ test "a pace that needed a signal stays in its form, and can be saved once there
     expect says(tab, "This needs a signal")
     tab.set_network(:ok)
     wait(10s)
-    expect van.bo.send(Server.boards.for_team(van.id)).board.legs[1].pace.source is :assumed
+    expect crew.bo.send(Server.boards.for_team(crew.id)).board.legs[1].pace.source is :assumed
     tab.click("Save pace")
-    expect van.bo.send(Server.boards.for_team(van.id)).board.legs[1].pace.per_unit == 8m
+    expect crew.bo.send(Server.boards.for_team(crew.id)).board.legs[1].pace.per_unit == 8m
   })
 }

@@ -3,7 +3,7 @@ import calls { Edit }
 import test_tabs { css }
 import time
 import server/scenarios { becomes_true, wait }
-import ./kit/crew { bo_reports, new_crew, race_with }
+import ./kit/crew { new_crew, race_with }
 import ./kit/times { details_at }
 import ./main { play }
 import ./relays { Details }
@@ -14,7 +14,7 @@ with test_tabs
 test "a runner's rest counts down, and follows each handoff" {
   play(() => {
     crew = race_with([(0, "08:00"), (1, "08:42")])
-    tab = crew.ann.open_tab("/relays/{crew.id}")
+    tab = crew.open(crew.ann)
     tab.click("Be ready by 9:58 AM for your leg 4. That leaves 57 min of rest.")
     expect tab.texts(css(".my-leg dd"))
       == ["8:00 AM", "8:42 AM", "7:00/mi", "9:58 AM", "10:08 AM", "10:29 AM"]
@@ -23,7 +23,7 @@ test "a runner's rest counts down, and follows each handoff" {
 
     wait(12m + 5s)
     expect tab.texts(css(".headline .value")) == ["9:58 AM", "45 min"]
-    bo_reports(crew, 2, "09:12")
+    crew.send_report(crew.bo, 2, "09:12")
     expect becomes_true(5s, () => tab.texts(css(".headline .value")) == ["9:52 AM", "39 min"])
   })
 }
@@ -31,7 +31,7 @@ test "a runner's rest counts down, and follows each handoff" {
 test "someone who is out running isn't told that they're resting" {
   play(() => {
     crew = race_with([(0, "08:00"), (1, "08:42")])
-    tab = crew.bo.open_tab("/relays/{crew.id}/me")
+    tab = crew.open(crew.bo, "/me")
     expect tab.texts(css(".headline .value")) == ["10:19 AM", "1 h 1 min"]
   })
 }
@@ -39,7 +39,7 @@ test "someone who is out running isn't told that they're resting" {
 test "a runner enters their pace, after being told how to write it" {
   play(() => {
     crew = race_with([(0, "08:50")])
-    tab = crew.ann.open_tab("/relays/{crew.id}/me")
+    tab = crew.open(crew.ann, "/me")
     expect tab.texts(css(".headline .value"))[0] == "11:06 AM"
     tab.type("Expected pace (min:sec per mi)", "7.5")
     tab.click("Save pace")
@@ -55,7 +55,7 @@ test "a runner is given the date of a race that's weeks away" {
     crew = race_with([])
     later = Details { ..details_at(6), start_date: time.Date { year: 2027, month: 3, day: 16 } }
     _ = crew.ann.send(Server.relays.update(crew.id, Edit.of(details_at(6), later)))
-    tab = crew.bo.open_tab("/relays/{crew.id}/me")
+    tab = crew.open(crew.bo, "/me")
     expect tab.texts(css(".headline .value")) == ["Mar 16, 6:50 AM", "14 d 21 h"]
     tab.resize(360, 740)
     for screen in ["Board", "My legs"] {
@@ -68,7 +68,6 @@ test "a runner is given the date of a race that's weeks away" {
 test "a teammate with no legs is told so" {
   play(() => {
     crew = new_crew()
-    expect crew.bo.open_tab("/relays/{crew.id}/me")
-      .has_text(css(".empty"), "You have no legs to run.")
+    expect crew.open(crew.bo, "/me").has_text(css(".empty"), "You have no legs to run.")
   })
 }

@@ -2,9 +2,9 @@
 import test_server
 import test_tabs { BrowserTab, css, open_blank_tab }
 import server/scenarios { becomes_true, kill, start, wait }
+import ./kit/crew { race_under_way, waiting_at_mill }
 import ./kit/screens { finish, report, says, unsent, weaken_signal }
 import ./kit/times { wait_until }
-import ./kit/van { new_van, waiting_at_mill, with_one_waiting }
 import ./main { play }
 
 with scenarios
@@ -13,15 +13,15 @@ with test_tabs
 test "the form closes, the report outlasts a reload, and a time that's still to come isn't kept" {
   set_time_limit(3m)
   play(() => {
-    van = new_van()
-    tab = with_one_waiting(van)
+    crew = race_under_way()
+    tab = crew.bo_with_one_waiting()
     expect tab.count(css("dialog")) == 0 and unsent(tab) == [waiting_at_mill]
 
     // The page's own notices would cover the form and the links on a phone.
     wait(10s)
     expect not says(tab, "You had typed") and not says(tab, "couldn't be brought up to date")
     tab.reload()
-    expect unsent(tab) == [waiting_at_mill] and van.recorded() == []
+    expect unsent(tab) == [waiting_at_mill] and crew.recorded() == []
 
     wait_until("08:50:05")
     tab.click("Report exchange 2")
@@ -41,8 +41,8 @@ test "the form closes, the report outlasts a reload, and a time that's still to 
 test "the form waits five seconds for a server that's slow, and the report then counts once" {
   set_time_limit(3m)
   play(() => {
-    van = new_van()
-    tab = van.board(van.bo)
+    crew = race_under_way()
+    tab = crew.open(crew.bo)
     tab.set_network(each(:late_request(8s), :late_reply(8s)))
     report(tab, "exchange 1", "08:20")
     wait(4s)
@@ -50,7 +50,7 @@ test "the form waits five seconds for a server that's slow, and the report then 
     wait(1100ms)
     expect not tab.is_visible("Send time")
     wait(30s)
-    expect van.recorded() == ["1: Bo 08:20:00"] and unsent(tab) == []
+    expect crew.recorded() == ["1: Bo 08:20:00"] and unsent(tab) == []
     expect not says(tab, "may not have been saved")
   })
 }
@@ -58,8 +58,8 @@ test "the form waits five seconds for a server that's slow, and the report then 
 test "a report that's still in its form isn't lost with the tab" {
   set_time_limit(3m)
   play(() => {
-    van = new_van()
-    tab = van.board(van.bo)
+    crew = race_under_way()
+    tab = crew.open(crew.bo)
     weaken_signal(tab)
     report(tab, "exchange 1", "08:20")
     expect tab.is_visible("Send time")
@@ -73,8 +73,8 @@ type Return = one_tab | two_tabs | lost_reply_and_restart
 test "waiting reports are sent from any screen, once each" {
   set_time_limit(3m)
   play(() => {
-    van = new_van()
-    closed = with_one_waiting(van)
+    crew = race_under_way()
+    closed = crew.bo_with_one_waiting()
     wait_until("09:33:05")
     report(closed, "exchange 2", "09:33")
     closed.close()
@@ -84,7 +84,7 @@ test "waiting reports are sent from any screen, once each" {
     tab.visit("/")
     match way {
       :one_tab => {}
-      :two_tabs => _ = van.bo.open_tab("/account")
+      :two_tabs => _ = crew.bo.open_tab("/account")
       :lost_reply_and_restart => {
         kill()
         start([])
@@ -92,8 +92,8 @@ test "waiting reports are sent from any screen, once each" {
     }
 
     wait(1m)
-    expect van.recorded() == ["1: Bo 08:48:00", "2: Bo 09:33:00"]
-    expect tab.stored_keys(:unsent) == [] and finish(van.board(van.cy)) == "10:37 AM"
+    expect crew.recorded() == ["1: Bo 08:48:00", "2: Bo 09:33:00"]
+    expect tab.stored_keys(:unsent) == [] and finish(crew.open(crew.cy)) == "10:37 AM"
 
     // His own board has them too, though it wasn't open.
     tab.set_network(:offline)
@@ -105,9 +105,9 @@ test "waiting reports are sent from any screen, once each" {
 test "two tabs that find a signal at once send each report once, in the order they were made" {
   set_time_limit(3m)
   play(() => {
-    van = new_van()
-    other = van.board(van.bo)
-    tab = van.bo_with_no_signal()
+    crew = race_under_way()
+    other = crew.open(crew.bo)
+    tab = crew.bo_with_no_signal()
     for (exchange, clock) in [("2", "08:15"), ("1", "08:18"), ("3", "08:20"), ("3", "08:19")] {
       if tab.count(css("button[aria-label='Report exchange {exchange}']")) == 0 {
         tab.click("So far")
@@ -120,7 +120,7 @@ test "two tabs that find a signal at once send each report once, in the order th
     expect unsent(other).size == 4
     tab.set_network(:ok)
     wait(1m)
-    expect van.recorded() == ["2: Bo 08:15:00", "3: Bo 08:20:00, Bo 08:19:00"]
+    expect crew.recorded() == ["2: Bo 08:15:00", "3: Bo 08:20:00, Bo 08:19:00"]
     for reader in [tab, other] { expect unsent(reader).size == 1 }
   })
 }
@@ -128,8 +128,8 @@ test "two tabs that find a signal at once send each report once, in the order th
 test "a new report goes behind those that are waiting" {
   set_time_limit(3m)
   play(() => {
-    van = new_van()
-    tab = van.board(van.bo)
+    crew = race_under_way()
+    tab = crew.open(crew.bo)
     weaken_signal(tab)
     report(tab, "exchange 2", "08:15")
     wait(6s)
@@ -137,7 +137,7 @@ test "a new report goes behind those that are waiting" {
     tab.type("Time", "08:10:00")
     tab.set_network(:ok)
     tab.click("Send time")
-    expect says(tab, "This has to be after exchange 2") and van.recorded() == ["2: Bo 08:15:00"]
+    expect says(tab, "This has to be after exchange 2") and crew.recorded() == ["2: Bo 08:15:00"]
     expect unsent(tab) == []
   })
 }
@@ -145,19 +145,19 @@ test "a new report goes behind those that are waiting" {
 test "the first to arrive stands, and the witness of the other is told whose does" {
   set_time_limit(3m)
   play(() => {
-    van = new_van()
-    tab = with_one_waiting(van)
+    crew = race_under_way()
+    tab = crew.bo_with_one_waiting()
     wait_until("08:55")
-    van.send_report(van.cy, 1, "08:54")
+    crew.send_report(crew.cy, 1, "08:54")
     tab.set_network(:ok)
     wait(1m)
     tab.reload()
-    expect van.recorded() == ["1: Cy 08:54:00, Bo 08:48:00"] and unsent(tab) == []
+    expect crew.recorded() == ["1: Cy 08:54:00, Bo 08:48:00"] and unsent(tab) == []
     expect tab.texts(css(".news")) == [
       "Your 8:48:00 AM for exchange 1 (Mill) came second. Cy's 8:54:00 AM stands. The captain can see your time too. Dismiss",
     ]
 
-    ann = van.board(van.ann)
+    ann = crew.open(crew.ann)
     expect ann.is_visible("Settle exchange 1")
     for reader in [tab, ann] { expect finish(reader) == "10:51 AM" }
     tab.click("Dismiss")
@@ -168,16 +168,16 @@ test "the first to arrive stands, and the witness of the other is told whose doe
 test "a refused report holds up no others, and stays until it's sent again" {
   set_time_limit(3m)
   play(() => {
-    van = new_van()
-    tab = with_one_waiting(van)
-    van.send_report(van.cy, 2, "08:40")
+    crew = race_under_way()
+    tab = crew.bo_with_one_waiting()
+    crew.send_report(crew.cy, 2, "08:40")
     wait_until("10:15:05")
     report(tab, "exchange 3", "10:15")
     tab.set_network(:ok)
     wait(1m)
-    expect van.recorded() == ["2: Cy 08:40:00", "3: Bo 10:15:00"] and finish(tab) == "10:45 AM"
+    expect crew.recorded() == ["2: Cy 08:40:00", "3: Bo 10:15:00"] and finish(tab) == "10:45 AM"
 
-    van.remove_handoff(2)
+    crew.remove_handoff(2)
     tab.reload()
     wait(1m)
     expect finish(tab) == "10:45 AM"
@@ -186,7 +186,7 @@ test "a refused report holds up no others, and stays until it's sent again" {
       ]
 
     tab.click("Send again")
-    expect van.recorded() == ["1: Bo 08:48:00", "3: Bo 10:15:00"]
+    expect crew.recorded() == ["1: Bo 08:48:00", "3: Bo 10:15:00"]
     expect finish(tab) == "10:39 AM" and unsent(tab) == []
   })
 }
@@ -194,27 +194,27 @@ test "a refused report holds up no others, and stays until it's sent again" {
 test "a report whose reply was lost doesn't bring back a handoff that was removed" {
   set_time_limit(3m)
   play(() => {
-    van = new_van()
+    crew = race_under_way()
     wait_until("08:48:05")
-    tab = van.board(van.bo)
+    tab = crew.open(crew.bo)
     tab.set_network(:lost_reply(1))
     report(tab, "exchange 1", "08:48")
     tab.set_network(:offline)
     wait(5s)
     expect unsent(tab) == [waiting_at_mill]
-    van.remove_handoff(1)
+    crew.remove_handoff(1)
     wait(1h)
     tab.set_network(:ok)
     wait(1m)
-    expect van.recorded() == [] and unsent(tab) == [] and finish(tab) == "11:00 AM"
+    expect crew.recorded() == [] and unsent(tab) == [] and finish(tab) == "11:00 AM"
   })
 }
 
 test "a phone that can't store a report says so, and its form can still send it" {
   set_time_limit(3m)
   play(() => {
-    van = new_van()
-    tab = van.bo_with_no_signal()
+    crew = race_under_way()
+    tab = crew.bo_with_no_signal()
     tab.set_storage_full(true)
     report(tab, "exchange 1", "08:20")
     expect says(tab, "this phone can't store the report") and unsent(tab) == []
@@ -224,16 +224,16 @@ test "a phone that can't store a report says so, and its form can still send it"
     wait(6s)
     tab.set_network(:ok)
     tab.click("Send time")
-    expect tab.is_visible("Exchange 1 recorded") and van.recorded() == ["1: Bo 08:20:00"]
+    expect tab.is_visible("Exchange 1 recorded") and crew.recorded() == ["1: Bo 08:20:00"]
   })
 }
 
 test "a refusal is still shown if the phone has no room left to store it" {
   set_time_limit(3m)
   play(() => {
-    van = new_van()
-    tab = with_one_waiting(van)
-    van.send_report(van.cy, 2, "08:40")
+    crew = race_under_way()
+    tab = crew.bo_with_one_waiting()
+    crew.send_report(crew.cy, 2, "08:40")
     tab.set_storage_full(true)
     tab.set_network(:ok)
     expect becomes_true(1m, () => says(tab, "Refused: This has to be before exchange 2"))
@@ -243,7 +243,7 @@ test "a refusal is still shown if the phone has no room left to store it" {
 test "on a phone, the note that a handoff is recorded keeps clear of its box's edges" {
   set_time_limit(3m)
   play(() => {
-    tab = with_one_waiting(new_van())
+    tab = race_under_way().bo_with_one_waiting()
     for width in [320, 390, 430] {
       tab.resize(width, 800)
       frame = tab.bounding_box(css(".just-recorded"))
@@ -258,9 +258,9 @@ test "on a phone, the note that a handoff is recorded keeps clear of its box's e
 test "on a phone, a refusal is an alert, and its two buttons share a line" {
   set_time_limit(3m)
   play(() => {
-    van = new_van()
-    tab = with_one_waiting(van)
-    van.send_report(van.cy, 2, "08:40")
+    crew = race_under_way()
+    tab = crew.bo_with_one_waiting()
+    crew.send_report(crew.cy, 2, "08:40")
     tab.set_network(:ok)
     wait(1m)
     expect tab.has_text(css(".unsent .alert.danger"), "Refused: This has to be before exchange 2")

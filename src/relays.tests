@@ -150,8 +150,7 @@ test "a captain sets up a relay" with test_tabs {
 test "a new start and lead time move the board, and deleting the relay ends it" with test_tabs {
   play(() => {
     crew = race_with([])
-    (ann, bo) =
-      (crew.ann.open_tab("/relays/{crew.id}/settings"), crew.bo.open_tab("/relays/{crew.id}"))
+    (ann, bo) = (crew.open(crew.ann, "/settings"), crew.open(crew.bo))
     expect bo.is_visible("Record: Ann starts")
     ann.type("Start date", "2027-03-06")
     ann.type("Be ready early (min)", "25")

@@ -3,8 +3,8 @@ import test_tabs
 import server/scenarios { day, kill, start, wait }
 import ./account
 import ./kit/accounts { joined }
+import ./kit/crew { race_under_way }
 import ./kit/screens { finish }
-import ./kit/van { new_van }
 import ./main { play }
 
 with scenarios
@@ -12,14 +12,14 @@ with scenarios
 test "a sign-in that's used daily goes on, and one that's left for 31 days ends" with test_tabs {
   set_time_limit(5m)
   play(() => {
-    van = new_van()
-    van.board(van.cy).close()
+    crew = race_under_way()
+    crew.open(crew.cy).close()
 
     // After the first month Bo comes less often, since each visit takes half a second to test.
     for days in 1..=300 {
       wait(day, jumps: 1)
       if days > 31 and days % 25 != 0 { continue }
-      tab = van.board(van.bo)
+      tab = crew.open(crew.bo)
       expect finish(tab).ends_with("11:00 AM")
       if days == 31 or days == 300 {
         tab.set_network(:offline)
@@ -30,7 +30,7 @@ test "a sign-in that's used daily goes on, and one that's left for 31 days ends"
 
       tab.close()
       if days == 31 {
-        unused = van.board(van.cy)
+        unused = crew.open(crew.cy)
         expect unused.is_visible("Sign in") and finish(unused) == ""
         unused.close()
       }

@@ -7,10 +7,9 @@ import ./boards
 import ./course { Split }
 import ./invitations
 import ./kit/accounts { joined }
-import ./kit/crew { only_captain, refusal }
+import ./kit/crew { Crew, only_captain, race_under_way, refusal }
 import ./kit/screens { cells, course_rows, finish, report, says, unsent, weaken_signal }
 import ./kit/times { wait_until }
-import ./kit/van { Van, new_van }
 import ./main { play }
 import ./team
 
@@ -18,22 +17,21 @@ with scenarios
 with test_tabs
 
 // Di has joined too. Ann, Bo, Cy and Di expect 8:00, 9:00, 10:00 and 7:00 a mile.
-fn van_with_paces() -> Van {
-  van = new_van()
-  code = van.ann.send(Server.invitations.link_code(van.id))
-  _ = joined("Di").send(Server.invitations.accept(code, :unlisted("Di")))
+fn race_with_paces() -> Crew {
+  crew = race_under_way()
+  _ = joined("Di").send(Server.invitations.accept(crew.code, :unlisted("Di")))
   minutes = [8, 9, 10, 7]
-  for at, entry in van.ann.send(Server.team.roster(van.id)).entries {
+  for at, entry in crew.ann.send(Server.team.roster(crew.id)).entries {
     change = Edit<Pace?>.of(none, Pace { seconds: minutes[at] * 60 })
-    _ = van.ann.send(Server.team.set_pace(van.id, entry.id, change))
+    _ = crew.ann.send(Server.team.set_pace(crew.id, entry.id, change))
   }
 
-  van
+  crew
 }
 
-fn course_tab(van: Van) -> BrowserTab { van.ann.open_tab("/relays/{van.id}/course") }
+fn course_tab(crew: Crew) -> BrowserTab { crew.open(crew.ann, "/course") }
 
-fn saved_leg_count(van: Van) -> Size { van.ann.send(Server.course.legs(van.id)).size }
+fn saved_leg_count(crew: Crew) -> Size { crew.ann.send(Server.course.legs(crew.id)).size }
 
 fn fill_in(tab: BrowserTab, leg: Int, miles: Str, place: Str = "", runner: Str = "Decide later") {
   tab.click("Split leg {leg}")
@@ -51,12 +49,12 @@ fn split_at_bridge(tab: BrowserTab) {
 test "a split shows on every open board, and its exchange is reported like any other" {
   set_time_limit(3m)
   play(() => {
-    van = van_with_paces()
-    cy = van.board(van.cy)
-    family = open_tab("/follow/{van.ann.send(Server.boards.family_code(van.id))}")
+    crew = race_with_paces()
+    cy = crew.open(crew.cy)
+    family = open_tab("/follow/{crew.ann.send(Server.boards.family_code(crew.id))}")
     expect finish(family) == "10:37 AM"
 
-    tab = course_tab(van)
+    tab = course_tab(crew)
     split_at_bridge(tab)
     expect tab.count(css("dialog")) == 0 and tab.is_visible("5 legs · 18 mi")
     expect course_rows(tab) == [
@@ -92,10 +90,10 @@ test "a split shows on every open board, and its exchange is reported like any o
 test "the captain takes the rest of the leg that's under way, from a place with no name" {
   set_time_limit(3m)
   play(() => {
-    van = van_with_paces()
+    crew = race_with_paces()
     wait_until("08:43")
-    van.send_report(van.cy, 1, "08:42")
-    tab = course_tab(van)
+    crew.send_report(crew.cy, 1, "08:42")
+    tab = course_tab(crew)
     expect not tab.is_visible("Split leg 1")
     fill_in(tab, 2, "1.5", runner: "Ann")
     tab.click("Split leg")
@@ -113,15 +111,15 @@ test "the captain takes the rest of the leg that's under way, from a place with 
 test "each part has to be 0.1 long, and the runner can be left for later" {
   set_time_limit(2m)
   play(() => {
-    van = van_with_paces()
-    tab = course_tab(van)
+    crew = race_with_paces()
+    tab = course_tab(crew)
     tab.click("Split leg 4")
     for miles in ["0", "0.05", "2.95", "3", "4"] {
       tab.type("Miles in the first part", miles)
       expect not says(tab, "remain")
       tab.click("Split leg")
       expect tab.texts(css(".field-error")) == ["Each part has to be at least 0.1 mi long."]
-      expect saved_leg_count(van) == 4
+      expect saved_leg_count(crew) == 4
     }
 
     for (miles, left) in [("2", "1 mi remains."), ("2.9", "0.1 mi remain.")] {
@@ -138,8 +136,8 @@ test "each part has to be 0.1 long, and the runner can be left for later" {
 test "a leg that has changed is split only from a new form, and once though the reply is lost" {
   set_time_limit(2m)
   play(() => {
-    van = van_with_paces()
-    (tab, other) = (course_tab(van), course_tab(van))
+    crew = race_with_paces()
+    (tab, other) = (course_tab(crew), course_tab(crew))
     fill_in(tab, 2, "2")
     other.click("Edit leg 2")
     other.type(css("dialog [inputmode=decimal]"), "4.5")
@@ -148,7 +146,7 @@ test "a leg that has changed is split only from a new form, and once though the 
     for _ in ["a first press", "a second"] {
       tab.click("Split leg")
       expect says(tab, "This leg has changed since you opened the form.")
-      expect saved_leg_count(van) == 4
+      expect saved_leg_count(crew) == 4
     }
 
     tab.click("Cancel")
@@ -156,7 +154,7 @@ test "a leg that has changed is split only from a new form, and once though the 
     tab.set_network(:lost_reply(1), only: "/_calls/course/split_leg")
     tab.click("Split leg")
     wait(1m)
-    expect saved_leg_count(van) == 5
+    expect saved_leg_count(crew) == 5
       and course_rows(tab)[1..3] == ["2 mi Bo", "2.5 mi to Farm No runner yet"]
     expect tab.count(css("dialog")) == 0 and not says(tab, "has changed")
   })
@@ -165,77 +163,77 @@ test "a leg that has changed is split only from a new form, and once though the 
 test "the form stays, and says why, if its leg has been run or removed meanwhile" {
   set_time_limit(2m)
   play(() => {
-    van = new_van()
-    tab = course_tab(van)
+    crew = race_under_way()
+    tab = course_tab(crew)
     fill_in(tab, 2, "2")
     reason = if each(true, false) {
-      van.send_report(van.cy, 2, "08:20")
+      crew.send_report(crew.cy, 2, "08:20")
       "Leg 2 has been run, so it can't be split."
     } else {
-      farm = copy van.ann.send(Server.course.legs(van.id))[1]
-      van.ann.send(Server.course.remove_leg(van.id, Seen.of(farm)))
+      farm = copy crew.ann.send(Server.course.legs(crew.id))[1]
+      crew.ann.send(Server.course.remove_leg(crew.id, Seen.of(farm)))
       "That leg is no longer on the course."
     }
 
-    was = van.ann.send(Server.course.legs(van.id))
+    was = crew.ann.send(Server.course.legs(crew.id))
     wait(2s)
     tab.click("Split leg")
-    expect tab.has_text(css("dialog"), reason) and van.ann.send(Server.course.legs(van.id)) == was
+    expect tab.has_text(css("dialog"), reason) and crew.ann.send(Server.course.legs(crew.id)) == was
   })
 }
 
 test "a teammate isn't offered a split, and is refused one" {
   play(() => {
-    van = van_with_paces()
-    tab = van.bo.open_tab("/relays/{van.id}/course")
+    crew = race_with_paces()
+    tab = crew.open(crew.bo, "/course")
     expect tab.is_visible(only_captain) and not tab.is_visible("Split leg 2")
-    farm = copy van.ann.send(Server.course.legs(van.id))[1]
+    farm = copy crew.ann.send(Server.course.legs(crew.id))[1]
     split = Split { distance: 2.0, place: "Bridge", next_runner_id: none }
-    expect refusal(van.bo, Server.course.split_leg(van.id, Seen.of(farm), split)) == only_captain
-    expect saved_leg_count(van) == 4
+    expect refusal(crew.bo, Server.course.split_leg(crew.id, Seen.of(farm), split)) == only_captain
+    expect saved_leg_count(crew) == 4
   })
 }
 
 test "a split needs a signal, and isn't sent when that returns" {
   set_time_limit(2m)
   play(() => {
-    van = van_with_paces()
-    tab = course_tab(van)
+    crew = race_with_paces()
+    tab = course_tab(crew)
     if each(true, false) { tab.set_network(:offline) } else { weaken_signal(tab) }
     split_at_bridge(tab)
     expect becomes_true(5s, () => says(tab, "This needs a signal, so nothing was changed."))
     tab.set_network(:ok)
     wait(1m)
-    expect saved_leg_count(van) == 4
+    expect saved_leg_count(crew) == 4
   })
 }
 
 test "a split can make the 200th leg, and no more" {
   set_time_limit(3m)
   play(() => {
-    van = van_with_paces()
-    van.ann.send(Server.course.paste_legs(van.id, "Lap, 1\n".repeat(195)))
-    tab = course_tab(van)
+    crew = race_with_paces()
+    crew.ann.send(Server.course.paste_legs(crew.id, "Lap, 1\n".repeat(195)))
+    tab = course_tab(crew)
     split_at_bridge(tab)
-    expect saved_leg_count(van) == 200
+    expect saved_leg_count(crew) == 200
     fill_in(tab, 4, "2")
     tab.click("Split leg")
-    expect tab.is_visible("A relay can have up to 200 legs.") and saved_leg_count(van) == 200
+    expect tab.is_visible("A relay can have up to 200 legs.") and saved_leg_count(crew) == 200
   })
 }
 
 test "a report of Farm that waited through a split counts at Farm, and not at Bridge" {
   set_time_limit(3m)
   play(() => {
-    van = van_with_paces()
+    crew = race_with_paces()
     wait_until("09:36:05")
-    van.send_report(van.cy, 1, "08:48")
-    bo = van.bo_with_no_signal()
+    crew.send_report(crew.cy, 1, "08:48")
+    bo = crew.bo_with_no_signal()
     report(bo, "exchange 2", "09:36")
-    split_at_bridge(course_tab(van))
+    split_at_bridge(course_tab(crew))
     bo.set_network(:ok)
     wait(1m)
-    expect van.recorded() == ["1: Cy 08:48:00", "3: Bo 09:36:00"] and unsent(bo) == []
+    expect crew.recorded() == ["1: Cy 08:48:00", "3: Bo 09:36:00"] and unsent(bo) == []
     expect finish(bo) == "10:40 AM"
   })
 }

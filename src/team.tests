@@ -130,8 +130,7 @@ test "a captain can leave only after handing over to someone who has joined" {
 
 test "handing over leaves every handoff, and every later report, as it was" {
   play(() => {
-    Crew { id, code, ann, bo, bo_id, cy_id } = race_at_noon([(0, "08:00"), (1, "08:48")])
-    cy = joined("Cy")
+    Crew { id, code, ann, bo, cy, bo_id, cy_id } = race_at_noon([(0, "08:00"), (1, "08:48")])
     _ = cy.send(Server.invitations.accept(code, :listed(cy_id)))
     mill = copy cy.send(Server.boards.for_team(id)).logs[1].spot
     _ = cy.send(Server.reports.report(id, mill, today("08:51")))
@@ -146,7 +145,7 @@ test "handing over leaves every handoff, and every later report, as it was" {
 
 test "the captain is told if the person they're putting out has moved to another name" {
   play(() => {
-    Crew { id, code, ann, bo, bo_id, cy_id } = new_crew()
+    Crew { id, code, ann, bo, bo_id, cy_id, .. } = new_crew()
     as_joined = seat(ann, id, bo_id)
     bo.send(Server.team.unlink(id, as_joined))
     _ = bo.send(Server.invitations.accept(code, :listed(cy_id)))

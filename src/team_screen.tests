@@ -17,7 +17,7 @@ fn roster(tab: BrowserTab) -> List<Text> { tab.texts(css(".roster li > div:has(s
 test "a runner follows the invitation, makes an account and says who they are" {
   play(() => {
     crew = new_crew()
-    ann = crew.ann.open_tab("/relays/{crew.id}/team")
+    ann = crew.open(crew.ann, "/team")
     ann.type("Runner's name", "Di")
     ann.click("Add runner")
     ann.click("Copy the invitation link")
@@ -37,7 +37,7 @@ test "a runner follows the invitation, makes an account and says who they are" {
 test "the invitation's card says what the link allows, and when to replace it" {
   play(() => {
     crew = new_crew()
-    tab = crew.ann.open_tab("/relays/{crew.id}/team")
+    tab = crew.open(crew.ann, "/team")
     expect tab.texts(css(".card:has([aria-label='Invitation link']) p")) == [
       "For runners and crew. Anyone who has it can join the team, take any free name and report handoffs. Replace it once everyone has joined.",
     ]
@@ -47,7 +47,7 @@ test "the invitation's card says what the link allows, and when to replace it" {
 test "the captain renames someone, sets their pace, and removes them" {
   play(() => {
     crew = new_crew()
-    tab = crew.ann.open_tab("/relays/{crew.id}/team")
+    tab = crew.open(crew.ann, "/team")
     tab.click("Change Cy")
     tab.click("Rename")
     tab.type("Name", "Cyrus")
@@ -67,7 +67,7 @@ test "the captain renames someone, sets their pace, and removes them" {
 test "a teammate can share only the family link, and can leave" {
   play(() => {
     crew = new_crew()
-    tab = crew.bo.open_tab("/relays/{crew.id}/team")
+    tab = crew.open(crew.bo, "/team")
     expect tab.value("Family link").contains("/follow/")
     expect not tab.is_visible("Copy the invitation link") and not tab.is_visible("Change Cy")
     tab.click("Change Bo")
@@ -80,8 +80,7 @@ test "a teammate can share only the family link, and can leave" {
 test "an open screen follows what the captain does to its reader" {
   play(() => {
     crew = new_crew()
-    (ann, bo) =
-      (crew.ann.open_tab("/relays/{crew.id}/team"), crew.bo.open_tab("/relays/{crew.id}/team"))
+    (ann, bo) = (crew.open(crew.ann, "/team"), crew.open(crew.bo, "/team"))
     ann.click("Change Bo")
     ann.click("Make captain")
     ann.click("Hand over")
@@ -117,7 +116,7 @@ test "no decision about a teammate is carried out once their name has changed ha
   )
   (bo_moves_to_cy, mal_takes_bo) = (each(true, false), each(false, true))
   play(() => {
-    Crew { id, code, ann, bo, bo_id, cy_id } = new_crew()
+    Crew { id, code, ann, bo, bo_id, cy_id, .. } = new_crew()
     (tab, mal) = (ann.open_tab("/relays/{id}/team"), joined("Mal"))
     tab.click("Change Bo")
     tab.click(choice)
@@ -173,7 +172,7 @@ test "the captain is told that someone who's put out can still follow, and can s
   play(() => {
     (crew, di) = (new_crew(), joined("Di"))
     _ = di.send(Server.invitations.accept(crew.code, :unlisted("Di")))
-    (tab, first) = (crew.ann.open_tab("/relays/{crew.id}/team"), Links(crew))
+    (tab, first) = (crew.open(crew.ann, "/team"), Links(crew))
     tab.click("Change Bo")
     tab.click("Take away access")
     expect tab.has_text(css("dialog"), "They can still see where each runner will be")
@@ -227,8 +226,7 @@ test "however someone is put out, they and the chosen links go together or not a
 test "the offer is off each time, and isn't made to a leaver or for someone who never joined" {
   play(() => {
     crew = new_crew()
-    (ann, bo) =
-      (crew.ann.open_tab("/relays/{crew.id}/team"), crew.bo.open_tab("/relays/{crew.id}/team"))
+    (ann, bo) = (crew.open(crew.ann, "/team"), crew.open(crew.bo, "/team"))
     links = Links(crew)
     for choice in ["Take away access", "Take away access", "Remove from team"] {
       ann.click("Change Bo")

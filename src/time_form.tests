@@ -2,10 +2,9 @@
 import test_tabs { BrowserTab, css }
 import server/scenarios
 import ./boards
-import ./kit/crew { race_at_noon }
+import ./kit/crew { Crew, race_at_noon, race_under_way }
 import ./kit/screens { finish }
 import ./kit/times { clock_at, today, wait_until }
-import ./kit/van { Van, new_van }
 import ./main { play }
 
 with scenarios
@@ -21,7 +20,7 @@ fn said_at(tab: BrowserTab, clock: Str) -> List<Text> {
 test "a finish that's far too early or late for the start gets a warning, and can still be sent" {
   play(() => {
     crew = race_at_noon([(0, "08:00")])
-    tab = crew.bo.open_tab("/relays/{crew.id}")
+    tab = crew.open(crew.bo)
     tab.click("Report the finish")
     for clock in ["09:30:00", "10:30:00", "11:45:00"] { expect said_at(tab, clock) == [] }
     for clock in ["11:46:00", "09:29:00", "09:00:00"] {
@@ -39,7 +38,7 @@ test "a finish that's far too early or late for the start gets a warning, and ca
 test "with nothing recorded, the warning counts from the planned start" {
   play(() => {
     crew = race_at_noon([])
-    tab = crew.bo.open_tab("/relays/{crew.id}")
+    tab = crew.open(crew.bo)
     tab.click("Report exchange 2")
     for clock in ["07:30:00", "09:05:00"] {
       expect said_at(tab, clock)
@@ -53,7 +52,7 @@ test "with nothing recorded, the warning counts from the planned start" {
 test "the warning counts from the nearest recorded handoff, and a measured leg shows its pace" {
   play(() => {
     crew = race_at_noon([(0, "08:00"), (1, "08:48")])
-    tab = crew.bo.open_tab("/relays/{crew.id}")
+    tab = crew.open(crew.bo)
     tab.click("Report the finish")
     expect said_at(tab, "09:41:00")
       == ["The 2 legs since exchange 1 (Mill) should take 1 h 30 min. {question}"]
@@ -67,7 +66,7 @@ test "the warning counts from the nearest recorded handoff, and a measured leg s
 test "a correction is judged by its legs, and not by the time that it replaces" {
   play(() => {
     crew = race_at_noon([(1, "08:10")])
-    tab = crew.ann.open_tab("/relays/{crew.id}")
+    tab = crew.open(crew.ann)
     tab.click("So far")
     tab.click("Correct exchange 1")
     expect said_at(tab, "08:10:00")
@@ -81,11 +80,11 @@ test "a correction is judged by its legs, and not by the time that it replaces" 
 }
 
 // Bo's 8:48 stands for exchange 1, and Ann chooses Cy's time instead.
-fn use_cys_time(van: Van, clock: Str) -> BrowserTab {
+fn use_cys_time(crew: Crew, clock: Str) -> BrowserTab {
   wait_until("10:00")
-  van.send_report(van.bo, 1, "08:48")
-  van.send_report(van.cy, 1, clock)
-  tab = van.board(van.ann)
+  crew.send_report(crew.bo, 1, "08:48")
+  crew.send_report(crew.cy, 1, clock)
+  tab = crew.open(crew.ann)
   tab.click("Settle exchange 1")
   tab.click("Use Cy's")
   tab
@@ -93,25 +92,25 @@ fn use_cys_time(van: Van, clock: Str) -> BrowserTab {
 
 test "choosing another's unlikely time warns first, and the captain can cancel or go ahead" {
   play(() => {
-    van = new_van()
-    tab = use_cys_time(van, "09:50")
-    expect van.recorded() == ["1: Bo 08:48:00, Cy 09:50:00"]
+    crew = race_under_way()
+    tab = use_cys_time(crew, "09:50")
+    expect crew.recorded() == ["1: Bo 08:48:00, Cy 09:50:00"]
     expect tab.is_visible("That's 18:20/mi for leg 1. {question}")
     tab.click("Cancel")
-    expect van.recorded() == ["1: Bo 08:48:00, Cy 09:50:00"] and finish(tab) == "10:42 AM"
+    expect crew.recorded() == ["1: Bo 08:48:00, Cy 09:50:00"] and finish(tab) == "10:42 AM"
 
     tab.click("Use Cy's")
     tab.click("Use it anyway")
-    expect van.recorded() == ["1: Ann 09:50:00"] and finish(tab) == "12:15 PM"
+    expect crew.recorded() == ["1: Ann 09:50:00"] and finish(tab) == "12:15 PM"
     expect tab.count(css("dialog")) == 0
   })
 }
 
 test "choosing another's likely time saves it at once" {
   play(() => {
-    van = new_van()
-    tab = use_cys_time(van, "08:50")
-    expect van.recorded() == ["1: Ann 08:50:00"] and finish(tab) == "10:45 AM"
+    crew = race_under_way()
+    tab = use_cys_time(crew, "08:50")
+    expect crew.recorded() == ["1: Ann 08:50:00"] and finish(tab) == "10:45 AM"
     expect tab.count(css("dialog")) == 0
   })
 }
@@ -126,7 +125,7 @@ test "whatever is recorded, every report and correction warns just outside 60% t
   play(() => {
     crew = race_at_noon(recorded, "Mill, 6, Ann\nFarm, 5\nInn, 4, Ann")
     legs = crew.ann.send(Server.boards.for_team(crew.id)).board.legs
-    tab = crew.ann.open_tab("/relays/{crew.id}")
+    tab = crew.open(crew.ann)
     for at, name in ["exchange 1", "exchange 2", "the finish"] {
       tab.click(if legs[at].to.source is :projected { "To come" } else { "So far" })
       tab.click("{if legs[at].to.source is :recorded { "Correct" } else { "Report" }} {name}")
@@ -165,7 +164,7 @@ test "another's time is saved at one press just if it's likely, and else warns a
   )
   play(() => {
     crew = race_at_noon(recorded + [(2, "09:50"), (2, clock)])
-    tab = crew.ann.open_tab("/relays/{crew.id}")
+    tab = crew.open(crew.ann)
     tab.click("Settle exchange 2")
     warning = said_at(tab, clock).filter(it => it.ends_with(question))
     expect warning.size == if is_unlikely { 1 } else { 0 }
@@ -182,7 +181,7 @@ test "on a phone of any width, the warning keeps a figure with its unit" {
   set_time_limit(2m)
   play(() => {
     crew = race_at_noon([(0, "08:00")])
-    tab = crew.bo.open_tab("/relays/{crew.id}")
+    tab = crew.open(crew.bo)
     tab.click("Report the finish")
     figure = css("dialog .figure", text: "2 h 30 min.")
     one_line = tab.bounding_box(figure).height

@@ -5,9 +5,9 @@ import test_tabs { css, open_tab }
 import time
 import server/scenarios { wait }
 import ./boards
+import ./kit/crew { Crew, race_under_way }
 import ./kit/screens { says, unsent }
 import ./kit/times { details_at }
-import ./kit/van { Van, new_van }
 import ./main { play }
 import ./relays { Details }
 
@@ -17,26 +17,26 @@ with test_tabs
 const race_day = time.Date { year: 2027, month: 1, day: 20 }
 
 // Nothing is recorded, and the start is planned for 8:00 on race day.
-fn van_in(zone: Str) -> Van {
-  van = new_van()
-  van.remove_handoff(0)
+fn race_in(zone: Str) -> Crew {
+  crew = race_under_way()
+  crew.remove_handoff(0)
   planned = Details { ..details_at(8, zone), start_date: race_day }
-  was = van.ann.send(Server.relays.details_of(van.id))
-  _ = van.ann.send(Server.relays.update(van.id, Edit.of(was, planned)))
-  van
+  was = crew.ann.send(Server.relays.details_of(crew.id))
+  _ = crew.ann.send(Server.relays.update(crew.id, Edit.of(was, planned)))
+  crew
 }
 
 test "every screen gives the start as it was planned, with or without a signal" {
   set_time_limit(2m)
   play(() => {
     city = each("Havana", "Denver")
-    van = van_in("America/{city}")
-    tab = van.board(van.ann)
-    family = open_tab("/follow/{van.ann.send(Server.boards.family_code(van.id))}")
+    crew = race_in("America/{city}")
+    tab = crew.open(crew.ann)
+    family = open_tab("/follow/{crew.ann.send(Server.boards.family_code(crew.id))}")
     for has_signal in [true, false] {
       if not has_signal {
         tab.set_network(:offline)
-        tab.visit("/relays/{van.id}")
+        tab.visit("/relays/{crew.id}")
       }
 
       for reader in [tab, family] {
@@ -59,8 +59,8 @@ test "a time that's typed with no signal is read, listed and corrected on the sa
   set_time_limit(2m)
   play(() => {
     (zone, eight_in_utc) = each(("America/Havana", 12h), ("America/Denver", 15h))
-    van = van_in(zone)
-    tab = van.board(van.ann)
+    crew = race_in(zone)
+    tab = crew.open(crew.ann)
     wait(1s)
     tab.set_network(:offline)
     tab.click("Report the start")
@@ -71,7 +71,7 @@ test "a time that's typed with no signal is read, listed and corrected on the sa
 
     tab.set_network(:ok)
     wait(10s)
-    record = van.ann.send(Server.boards.for_team(van.id)).logs[0].record
+    record = crew.ann.send(Server.boards.for_team(crew.id)).logs[0].record
     expect record?.standing.time == race_day.start_of_day() + eight_in_utc
     tab.click("So far")
     tab.click("Correct the start")

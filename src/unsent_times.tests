@@ -2,9 +2,9 @@
 import test_tabs { css, open_tab }
 import server/scenarios { wait }
 import ./boards
+import ./kit/crew { race_under_way }
 import ./kit/screens { cells, finish, record_buttons, report, says, unsent }
 import ./kit/times { wait_until }
-import ./kit/van { new_van, with_one_waiting }
 import ./main { play }
 
 with scenarios
@@ -15,8 +15,8 @@ const rests_on_mill = "Not yet sent: exchange 1 (Mill). These times rest on what
 test "a waiting report changes the times on its own phone, and on no other" {
   set_time_limit(5m)
   play(() => {
-    van = new_van()
-    tab = with_one_waiting(van)
+    crew = race_under_way()
+    tab = crew.bo_with_one_waiting()
     for _ in ["before a reload", "after"] {
       expect tab.texts(css(".rests-on-unsent")) == [rests_on_mill] and finish(tab) == "10:42 AM"
       expect tab.is_visible("Recorded: Ann to Bo (not yet sent)") and record_buttons(tab) == []
@@ -33,8 +33,8 @@ test "a waiting report changes the times on its own phone, and on no other" {
     tab.click("My legs")
     expect tab.texts(css(".my-leg dd")) == ["8:48 AM Not yet sent", "9:38 AM"]
     expect tab.texts(css(".rests-on-unsent")) == [rests_on_mill]
-    family = open_tab("/follow/{van.ann.send(Server.boards.family_code(van.id))}")
-    for other in [van.board(van.ann), family] {
+    family = open_tab("/follow/{crew.ann.send(Server.boards.family_code(crew.id))}")
+    for other in [crew.open(crew.ann), family] {
       expect finish(other) == "11:00 AM"
       other.close()
     }
@@ -50,7 +50,7 @@ test "a waiting report changes the times on its own phone, and on no other" {
     times = cells(tab)
     tab.set_network(:ok)
     wait(10s)
-    expect cells(tab) == times and cells(van.board(van.cy)) == times
+    expect cells(tab) == times and cells(crew.open(crew.cy)) == times
     expect not says(tab, "ot yet sent")
   })
 }
@@ -58,8 +58,8 @@ test "a waiting report changes the times on its own phone, and on no other" {
 test "a waiting report past a gap measures nobody, and discarding it puts the times back" {
   set_time_limit(3m)
   play(() => {
-    van = new_van()
-    tab = van.bo_with_no_signal()
+    crew = race_under_way()
+    tab = crew.bo_with_no_signal()
     wait_until("09:39:05")
     report(tab, "exchange 2", "09:39")
     tab.click("So far")
@@ -73,15 +73,15 @@ test "a waiting report past a gap measures nobody, and discarding it puts the ti
     expect finish(tab) == "11:00 AM" and unsent(tab) == []
     tab.set_network(:ok)
     wait(1m)
-    expect van.recorded() == []
+    expect crew.recorded() == []
   })
 }
 
 test "a report that wouldn't stand changes no time, and the captain can't correct one that waits" {
   set_time_limit(3m)
   play(() => {
-    van = new_van()
-    tab = van.board(van.ann)
+    crew = race_under_way()
+    tab = crew.open(crew.ann)
     tab.set_network(:offline)
     report(tab, "exchange 2", "08:15")
     report(tab, "exchange 3", "08:10")

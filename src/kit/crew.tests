@@ -1,7 +1,12 @@
-// A team with a relay on the server.
+// Start here to write a test. A Crew is a team with a relay on the server. Get one from `new_crew`
+// or from one of the races below it, inside `play` from main.tests.
+//
+// `Server.FILE.NAME(…)` makes the call that the page would. A client's `send` sends it and returns
+// the result, or fails as it would on the page. `post_call` returns the whole reply.
 import calls { Edit, ExportCall, Seen }
+import test_tabs { BrowserTab }
 import time
-import server/scenarios { TestClient }
+import server/scenarios { TestClient, wait }
 import ../../share/team_board { Record, Sighting }
 import ../../share/units { Pace }
 import ../boards
@@ -11,24 +16,36 @@ import ../relays
 import ../reports
 import ../team { Seat }
 import ./accounts { joined }
-import ./times { details_at, today, wait_until }
+import ./screens { report }
+import ./times { clock_at, details_at, today, wait_until }
 
-// Ann is the captain, Bo has joined, and Cy is listed but hasn't.
-pub data Crew { id: Text, code: Text, ann: TestClient, bo: TestClient, bo_id: Text, cy_id: Text }
+// `code` is the invitation link's.
+pub data Crew {
+  id: Text,
+  code: Text,
+  ann: TestClient,
+  bo: TestClient,
+  cy: TestClient,
+  bo_id: Text,
+  cy_id: Text,
+}
 
-// Returns just after `now`. There are no legs yet.
+// Ann is the captain, Bo has joined, and Cy is listed but hasn't. There are no legs, and nobody has
+// entered a pace. Returns just after `now`.
 pub fn new_crew(start_hour: time.Hour = 6, now: Str = "09:00") -> Crew {
   wait_until(now)
-  (ann, bo) = (joined("Ann"), joined("Bo"))
+  (ann, bo, cy) = (joined("Ann"), joined("Bo"), joined("Cy"))
   id = ann.send(Server.relays.create(details_at(start_hour)))
   for name in ["Bo", "Cy"] { ann.send(Server.team.add(id, name)) }
   code = ann.send(Server.invitations.link_code(id))
   places = bo.send(Server.invitations.show(code)).open_places
   _ = bo.send(Server.invitations.accept(code, :listed(places[0].id)))
-  Crew { id, code, ann, bo, bo_id: places[0].id, cy_id: places[1].id }
+  Crew { id, code, ann, bo, cy, bo_id: places[0].id, cy_id: places[1].id }
 }
 
-// Returns the crew, with the ids of its five legs.
+// ## Races
+
+// It's 9:00, and the start was planned for 6:00. Returns the crew, with the ids of its five legs.
 pub fn crew_with_course() -> (Crew, List<Text>) {
   crew = new_crew()
   lines = "Mill, 6, Ann\nBridge, 4, Bo\nSchool, 5, Cy\nQuarry, 3, Ann\nPier, 7.5, Bo"
@@ -37,32 +54,62 @@ pub fn crew_with_course() -> (Crew, List<Text>) {
   (crew, leg_ids)
 }
 
-// The legs are Ann's 6 miles, Bo's 4, Cy's 5, Ann's 3 and Bo's 7.5. Bo expects 9:00 a mile, and
-// the others are taken to run 10:00.
+// That course, on which Bo has reported these exchanges. He expects 9:00 a mile, and the others are
+// taken to run 10:00.
 pub fn race_with(recorded: [(Size, Str)]) -> Crew {
   crew = crew_with_course().0
-  _ = crew.bo.send(Server.team.set_pace(crew.id, crew.bo_id, Edit<Pace?>.of(none, Pace {
-    seconds: 540,
-  })))
-
-  for (exchange, clock) in recorded { bo_reports(crew, exchange, clock) }
+  pace = Edit<Pace?>.of(none, Pace { seconds: 540 })
+  _ = crew.bo.send(Server.team.set_pace(crew.id, crew.bo_id, pace))
+  for (exchange, clock) in recorded { crew.send_report(crew.bo, exchange, clock) }
   crew
 }
 
-// It's noon, the start was planned for 08:00, and nobody has entered a pace.
+// The start was planned for 8:00, and Bo has reported these exchanges.
 pub fn race_at_noon(
   recorded: [(Size, Str)],
   legs: Str = "Mill, 6, Ann\nFarm, 5, Bo\nInn, 4, Cy",
 ) -> Crew {
   crew = new_crew(start_hour: 8, now: "12:00")
   crew.ann.send(Server.course.paste_legs(crew.id, legs))
-  for (exchange, clock) in recorded { bo_reports(crew, exchange, clock) }
+  for (exchange, clock) in recorded { crew.send_report(crew.bo, exchange, clock) }
   crew
 }
 
-pub fn bo_reports(crew: Crew, exchange: Size, clock: Str) {
-  logs = crew.bo.send(Server.boards.for_team(crew.id)).logs
-  _ = crew.bo.send(Server.reports.report(crew.id, logs[exchange].spot, today(clock)))
+// It's 8:20, and Cy has joined too. Ann has reported the start at 8:00, as planned, so the
+// exchanges are due at 9:00, 9:50 and 10:30, and the finish at 11:00.
+pub fn race_under_way() -> Crew {
+  crew = new_crew(start_hour: 8, now: "08:19")
+  _ = crew.cy.send(Server.invitations.accept(crew.code, :listed(crew.cy_id)))
+  lines = "Mill, 6, Ann\nFarm, 5, Bo\nInn, 4, Cy\nEnd, 3, Ann"
+  crew.ann.send(Server.course.paste_legs(crew.id, lines))
+  crew.send_report(crew.ann, 0, "08:00")
+  wait_until("08:20")
+  crew
+}
+
+// ## Calls
+
+pub fn Crew.send_report(self, person: TestClient, exchange: Size, clock: Str) {
+  spot = copy person.send(Server.boards.for_team(@id)).logs[exchange].spot
+  _ = person.send(Server.reports.report(@id, spot, today(clock)))
+}
+
+pub fn Crew.remove_handoff(self, exchange: Size) {
+  log = copy @ann.send(Server.boards.for_team(@id)).logs[exchange]
+  @ann.send(Server.reports.remove(@id, log.spot, Seen.of(log.record else panic("it's recorded"))))
+}
+
+// What the server has after the start, as in "1: Cy 08:54:00, Bo 08:48:00".
+pub fn Crew.recorded(self) -> List<Text> {
+  var lines = List<Text>()
+  for number, log in @ann.send(Server.boards.for_team(@id)).logs {
+    if number > 0 and log.record is some(record) {
+      seen = ([record.standing] + record.later).map(it => "{it.name} {clock_at(it.time)}")
+      lines.push("{number}: {seen.join(", ")}")
+    }
+  }
+
+  lines
 }
 
 // That teammate, as this person sees them now.
@@ -84,3 +131,28 @@ pub fn refusal<T: Owned>(person: TestClient, call: ExportCall<T>) -> Text {
 pub const only_captain = "Only the captain can do that."
 
 pub const not_on_team = "That relay has been deleted, or you aren't on its team."
+
+// ## Phones
+
+// Opens the relay's board, or another of its screens, such as "/team".
+pub fn Crew.open(self, person: TestClient, screen: Str = "") -> BrowserTab {
+  person.open_tab("/relays/{@id}{screen}")
+}
+
+// Bo opens the board, and then loses his signal.
+pub fn Crew.bo_with_no_signal(self) -> BrowserTab {
+  tab = @open(@bo)
+  wait(1s)
+  tab.set_network(:offline)
+  tab
+}
+
+// He then records exchange 1, as it happens or a little after.
+pub fn Crew.bo_with_one_waiting(self, clock: Str = "08:48") -> BrowserTab {
+  tab = @bo_with_no_signal()
+  if Clock.now() < today(clock) { wait_until("{clock}:05") }
+  report(tab, "exchange 1", clock)
+  tab
+}
+
+pub const waiting_at_mill = "Your 8:48:00 AM for exchange 1 (Mill) Waiting for a signal"
