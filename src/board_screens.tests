@@ -13,18 +13,12 @@ import ./relays
 with scenarios
 with test_tabs
 
-fn family_link(crew: Crew) -> Text {
-  "/follow/{crew.ann.send(Server.boards.family_code(crew.id))}"
-}
-
-fn visitor_tab(crew: Crew) -> BrowserTab { open_tab(family_link(crew)) }
-
 fn headline(tab: BrowserTab) -> List<Text> { tab.texts(css(".headline dd")) }
 
 test "the board says who is up next, when, and how far the team has got" {
   play(() => {
     crew = race_with([(0, "08:00"), (1, "08:42")])
-    tab = if each(true, false) { visitor_tab(crew) } else { crew.open(crew.bo) }
+    tab = if each(true, false) { crew.open_as_visitor() } else { crew.open(crew.bo) }
     expect tab.is_visible("Mar 1, 2027 · 5 legs · 25.5 mi · Cape Verde time")
     expect headline(tab)
       == ["Cy", "Leg 3, 5 mi from exchange 2 (Bridge)", "9:08 AM", "in 7 min · off at 9:18 AM"]
@@ -42,7 +36,7 @@ test "the board says who is up next, when, and how far the team has got" {
 test "a visitor sees which handoff should have been reported, until one is" {
   play(() => {
     crew = race_with([(0, "08:01")])
-    tab = visitor_tab(crew)
+    tab = crew.open_as_visitor()
     expect tab.count(css(".alert")) == 0
     wait(3m + 5s)
     expect tab.texts(css(".alert"))
@@ -54,7 +48,7 @@ test "a visitor sees which handoff should have been reported, until one is" {
 
 test "missed handoffs are told apart from overdue ones" {
   play(() => {
-    expect visitor_tab(race_with([(2, "07:30")])).texts(css(".alert")) == [
+    expect race_with([(2, "07:30")]).open_as_visitor().texts(css(".alert")) == [
       "No word from exchange 3 (School). It was due at 8:20 AM, 40 min ago. By now the team should have reached exchange 4 (Quarry).",
       "Nobody reported the start or exchange 1. The legs on either side don't count toward anyone's pace.",
     ]
@@ -64,7 +58,7 @@ test "missed handoffs are told apart from overdue ones" {
 test "the last leg and the finish have headlines of their own" {
   play(() => {
     crew = race_with([(0, "05:10"), (4, "08:00")])
-    tab = visitor_tab(crew)
+    tab = crew.open_as_visitor()
     expect headline(tab) == ["Bo", "Running to the finish (Pier)", "9:07 AM", "Be there to cheer"]
     crew.send_report(crew.bo, 5, "08:59")
     expect becomes_true(
@@ -75,7 +69,9 @@ test "the last leg and the finish have headlines of their own" {
 }
 
 test "a relay with no legs says so" {
-  play(() => { expect visitor_tab(new_crew()).is_visible("No legs yet") })
+  play(() => {
+    expect new_crew().open_as_visitor().is_visible("No legs yet")
+  })
 }
 
 test "the tables give each ready time, rest and pace" {
@@ -106,7 +102,7 @@ test "the tables give each ready time, rest and pace" {
 
 test "the legs beside a missed handoff are shown as not measured" {
   play(() => {
-    tab = visitor_tab(race_with([(0, "06:00"), (2, "07:20"), (3, "08:02:30")]))
+    tab = race_with([(0, "06:00"), (2, "07:20"), (3, "08:02:30")]).open_as_visitor()
     expect tab.texts(css("tbody .row:has(.badge) .two-lines")) == ["Exchange 4 Quarry"]
     tab.click("So far")
     expect cells(tab) == [
@@ -120,7 +116,7 @@ test "the legs beside a missed handoff are shown as not measured" {
 
 test "a visitor abroad sees the time at the roadside, with its day if that isn't today" {
   play(() => {
-    address = family_link(race_with([(0, "08:00")]))
+    address = race_with([(0, "08:00")]).family_link()
     tab = open_blank_tab()
     tab.set_time_zone("Asia/Tokyo")
     tab.visit(address)
@@ -136,7 +132,7 @@ test "where the page has no rules for the zone, both boards and the report's for
     var crew = race_with([])
     crew.id = copy_with_plan(crew.id, today("09:00"), "America/Newly_Named")
     tab = crew.open(crew.bo)
-    for reader in [tab, visitor_tab(crew)] {
+    for reader in [tab, crew.open_as_visitor()] {
       expect reader.texts(css("hgroup p")) == ["Mar 1, 2027 · 5 legs · 25.5 mi · UTC time"]
       expect headline(reader)[2] == "9:50 AM UTC"
     }

@@ -55,8 +55,6 @@ test "a teammate's copy has no link's code, and nobody's account" with scenarios
     sent = crew.bo.post_call(Server.boards.copy_of(crew.id)).body
     accounts = signed_in("admin").send(Server.people.list()).map(it => it.id)
     expect sent.contains("Quarry") and accounts.size == 4
-    for secret in accounts + [crew.code, crew.ann.send(Server.boards.family_code(crew.id))] {
-      expect not sent.contains(secret)
-    }
+    for secret in accounts + [crew.code, crew.family_code()] { expect not sent.contains(secret) }
   })
 }

@@ -1,9 +1,8 @@
 // A gateway, or a wifi network, answers in the server's place and passes nothing on.
 import net
 import tasks
-import test_tabs { css, open_tab }
+import test_tabs { css }
 import server/scenarios { becomes_true, consistently, start, wait }
-import ./boards
 import ./kit/accounts { sign_in_by_form }
 import ./kit/crew { not_on_team, race_under_way, waiting_at_mill }
 import ./kit/screens { finish, report, says, unsent }
@@ -163,7 +162,7 @@ test "whatever a gateway answers, a phone does as it would with no signal" {
   play(() => {
     crew = race_under_way()
     wait_until("11:00:05")
-    family = open_tab("/follow/{crew.ann.send(Server.boards.family_code(crew.id))}")
+    family = crew.open_as_visitor()
     tab = crew.open(crew.bo)
     last_heard = "This phone last heard from the server at 11:00 AM."
     handoffs: [(Str, Str)] = [

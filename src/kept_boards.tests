@@ -1,6 +1,6 @@
 // The board stays on a phone that has no signal.
 import test_server
-import test_tabs { css, open_tab }
+import test_tabs { css }
 import server/scenarios { becomes_true, wait }
 import ../share/team_board { TeamCopy }
 import ./boards
@@ -87,7 +87,7 @@ test "a board with no signal says when it last heard, and not that there's no wo
   play(() => {
     crew = race_under_way()
     bo = crew.open(crew.bo)
-    family = open_tab("/follow/{crew.ann.send(Server.boards.family_code(crew.id))}")
+    family = crew.open_as_visitor()
     is_offline = each(true, false)
     wait(1s)
     for tab in [bo, family] {
@@ -143,7 +143,7 @@ test "a quiet board has still heard from the server, even if it can't follow cha
 }
 
 fn saved(crew: Crew) -> (TeamCopy, Text) {
-  (crew.ann.send(Server.boards.copy_of(crew.id)), crew.ann.send(Server.boards.family_code(crew.id)))
+  (crew.ann.send(Server.boards.copy_of(crew.id)), crew.family_code())
 }
 
 test "a change that isn't a report says that it needs a signal, and isn't sent later" {

@@ -1,5 +1,5 @@
 // Kept boards and reports belong to one account, for as long as it's on the team.
-import test_tabs { BrowserTab, css, open_tab }
+import test_tabs { BrowserTab, css }
 import server/scenarios { wait }
 import ./kit/accounts { sign_in_by_form }
 import ./kit/crew { Crew, race_under_way, seat }

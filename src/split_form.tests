@@ -1,9 +1,8 @@
 // Splitting a leg, through the page. Each expected figure was worked out by hand.
 import calls { Edit, Seen }
-import test_tabs { BrowserTab, css, open_tab }
+import test_tabs { BrowserTab, css }
 import server/scenarios { becomes_true, wait }
 import ../share/units { Pace }
-import ./boards
 import ./course { Split }
 import ./invitations
 import ./kit/accounts { joined }
@@ -51,7 +50,7 @@ test "a split shows on every open board, and its exchange is reported like any o
   play(() => {
     crew = race_with_paces()
     cy = crew.open(crew.cy)
-    family = open_tab("/follow/{crew.ann.send(Server.boards.family_code(crew.id))}")
+    family = crew.open_as_visitor()
     expect finish(family) == "10:37 AM"
 
     tab = course_tab(crew)

@@ -151,7 +151,7 @@ data Links { invitation: Text, family: Text }
 fn Links.new(crew: Crew) -> Links {
   Links {
     invitation: crew.ann.send(Server.invitations.link_code(crew.id)),
-    family: crew.ann.send(Server.boards.family_code(crew.id)),
+    family: crew.family_code(),
   }
 }
 
@@ -179,13 +179,13 @@ test "the captain is told that someone who's put out can still follow, and can s
     tab.click("Take it away")
     expect first.working(crew.bo) == ["family"]
 
-    (second, following) = (Links(crew), di.open_tab("/follow/{first.family}"))
+    (second, following) = (Links(crew), di.open_tab(crew.family_link()))
     tab.click("Change Di")
     tab.click("Remove from team")
     tab.click(offer)
     tab.click("Remove")
     expect second.working(di) == [] and Links(crew).working(di) == ["invitation", "family"]
-    expect tab.value("Family link").ends_with("/follow/{Links(crew).family}")
+    expect tab.value("Family link").ends_with(crew.family_link())
     expect becomes_true(5s, () => following.has_text(css("body"), "That link no longer works."))
   })
 }

@@ -1,7 +1,7 @@
 // Times go by the server's rules for a zone. It has Havana four hours behind UTC in January 2027,
 // and the Chromium that these were written for has it five.
 import calls { Edit }
-import test_tabs { css, open_tab }
+import test_tabs { css }
 import time
 import server/scenarios { wait }
 import ./boards
@@ -32,7 +32,7 @@ test "every screen gives the start as it was planned, with or without a signal" 
     city = each("Havana", "Denver")
     crew = race_in("America/{city}")
     tab = crew.open(crew.ann)
-    family = open_tab("/follow/{crew.ann.send(Server.boards.family_code(crew.id))}")
+    family = crew.open_as_visitor()
     for has_signal in [true, false] {
       if not has_signal {
         tab.set_network(:offline)

@@ -1,7 +1,6 @@
 // Waiting reports count on their own phone. Each expected figure was worked out by hand.
-import test_tabs { css, open_tab }
+import test_tabs { css }
 import server/scenarios { wait }
-import ./boards
 import ./kit/crew { race_under_way }
 import ./kit/screens { cells, finish, record_buttons, report, says, unsent }
 import ./kit/times { wait_until }
@@ -33,7 +32,7 @@ test "a waiting report changes the times on its own phone, and on no other" {
     tab.click("My legs")
     expect tab.texts(css(".my-leg dd")) == ["8:48 AM Not yet sent", "9:38 AM"]
     expect tab.texts(css(".rests-on-unsent")) == [rests_on_mill]
-    family = open_tab("/follow/{crew.ann.send(Server.boards.family_code(crew.id))}")
+    family = crew.open_as_visitor()
     for other in [crew.open(crew.ann), family] {
       expect finish(other) == "11:00 AM"
       other.close()

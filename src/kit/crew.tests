@@ -4,7 +4,7 @@
 // `Server.FILE.NAME(…)` makes the call that the page would. A client's `send` sends it and returns
 // the result, or fails as it would on the page. `post_call` returns the whole reply.
 import calls { Edit, ExportCall, Seen }
-import test_tabs { BrowserTab }
+import test_tabs { BrowserTab, open_tab }
 import time
 import server/scenarios { TestClient, wait }
 import ../../share/team_board { Record, Sighting }
@@ -99,6 +99,8 @@ pub fn Crew.remove_handoff(self, exchange: Size) {
   @ann.send(Server.reports.remove(@id, log.spot, Seen.of(log.record else panic("it's recorded"))))
 }
 
+pub fn Crew.family_code(self) -> Text { @ann.send(Server.boards.family_code(@id)) }
+
 // What the server has after the start, as in "1: Cy 08:54:00, Bo 08:48:00".
 pub fn Crew.recorded(self) -> List<Text> {
   var lines = List<Text>()
@@ -138,6 +140,11 @@ pub const not_on_team = "That relay has been deleted, or you aren't on its team.
 pub fn Crew.open(self, person: TestClient, screen: Str = "") -> BrowserTab {
   person.open_tab("/relays/{@id}{screen}")
 }
+
+pub fn Crew.family_link(self) -> Text { "/follow/{@family_code()}" }
+
+// Opens the family's board, with no account.
+pub fn Crew.open_as_visitor(self) -> BrowserTab { open_tab(@family_link()) }
 
 // Bo opens the board, and then loses his signal.
 pub fn Crew.bo_with_no_signal(self) -> BrowserTab {
