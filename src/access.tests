@@ -4,11 +4,12 @@ import server/scenarios { TestClient, anonymous }
 import server/two_worlds
 import ../share/units { Pace }
 import ../share/race { Spot }
-import ./boards
 import ./course { Split }
 import ./invitations
 import ./kit/accounts { invited, joined, signed_in }
-import ./kit/crew { Crew, not_on_team, only_captain, race_with, refusal, seat, seen_once }
+import ./kit/crew {
+  Crew, not_on_team, only_captain, race_with, refusal, seat, seen_once, team_board_for,
+}
 import ./kit/exports { try_as_captain, try_as_teammate }
 import ./kit/times { details_at, today }
 import ./main { play }
@@ -76,7 +77,7 @@ test "only the captain removes a handoff, at the start, an exchange or the finis
   play(() => {
     crew = race_with([(0, "06:00"), (2, "07:30"), (5, "08:50")])
     Crew { id, ann, .. } = crew
-    var logs = ann.send(Server.boards.for_team(id)).logs
+    var logs = team_board_for(ann, id).logs
     at = each(0, 2, 5)
     record = logs[at].record else panic("it was just reported")
     removing = Server.reports.remove(id, logs[at].spot, Seen.of(record))
@@ -86,10 +87,10 @@ test "only the captain removes a handoff, at the start, an exchange or the finis
       expect refusal(outsider, removing) == not_on_team
     }
 
-    expect ann.send(Server.boards.for_team(id)).logs == logs
+    expect team_board_for(ann, id).logs == logs
     ann.send(removing)
     logs[at].record = none
-    expect ann.send(Server.boards.for_team(id)).logs == logs
+    expect team_board_for(ann, id).logs == logs
   })
 }
 

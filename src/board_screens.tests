@@ -2,7 +2,6 @@
 import calls { Edit }
 import test_tabs { BrowserTab, css, open_blank_tab, open_tab }
 import server/scenarios { becomes_true, wait }
-import ./boards
 import ./kit/crew { Crew, new_crew, race_with }
 import ./kit/old_data { copy_with_plan }
 import ./kit/screens { cells, says }
@@ -140,8 +139,7 @@ test "where the page has no rules for the zone, both boards and the report's for
     tab.click("Record: Ann starts")
     expect tab.is_visible("This time is in UTC, since your browser doesn't know the race's zone.")
     tab.click("Send time")
-    recorded = crew.bo.send(Server.boards.for_team(crew.id)).logs[0].record
-    expect recorded?.standing.time.round_down(1m) == today("09:00")
+    expect crew.standing_time(0)?.round_down(1m) == today("09:00")
   })
 }
 

@@ -17,15 +17,6 @@ export query copy_of(user: User, db: State, id: Text) -> TeamCopy {
   team_copy(user, access.relay_for(db, user, id, :teammate))
 }
 
-// A page that was loaded before phones kept their boards still asks for this.
-export query for_team(user: User, db: State, id: Text) -> TeamBoard {
-  claim if succeeds {
-    db.saved(id) is some(saved) and board_claims.is_board_of(saved.race(), result.board)
-  }
-
-  TeamBoard(team_copy(user, access.relay_for(db, user, id, :teammate)))
-}
-
 export query for_family(db: State, code: Text) -> Board by anyone {
   claim if succeeds {
     db.linked(code) is some(saved)
@@ -45,6 +36,15 @@ export mutation replace_family_link(user: User, edit db: State, edit tx: Tx, id:
   var relay = access.relay_for(db, user, id, :captain)
   relay.family_code = tx.new_id()
   db.save(id, relay)
+}
+
+// Today's page doesn't call this. It stays for one that was loaded before phones kept their boards.
+export query for_team(user: User, db: State, id: Text) -> TeamBoard {
+  claim if succeeds {
+    db.saved(id) is some(saved) and board_claims.is_board_of(saved.race(), result.board)
+  }
+
+  TeamBoard(team_copy(user, access.relay_for(db, user, id, :teammate)))
 }
 
 fn team_copy(user: User, relay: Relay) -> TeamCopy {

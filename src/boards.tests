@@ -1,7 +1,8 @@
+import calls
 import server/scenarios { anonymous }
 import ./invitations
 import ./kit/accounts { signed_in }
-import ./kit/crew { crew_with_course, refusal }
+import ./kit/crew { crew_with_course, race_with, refusal, team_board_for }
 import ./kit/sample { leg_to, sample_relay }
 import ./kit/times { today }
 import ./main { play }
@@ -38,7 +39,7 @@ test "the family link shows the team's board until it's replaced, and does nothi
     crew = crew_with_course().0
     code = crew.bo.send(Server.boards.family_code(crew.id))
     expect anonymous().send(Server.boards.for_family(code))
-      == crew.bo.send(Server.boards.for_team(crew.id)).board
+      == team_board_for(crew.bo, crew.id).board
     expect crew.bo.send(Server.invitations.show(code)) fails e and e.kind is :not_found
 
     crew.ann.send(Server.boards.replace_family_link(crew.id))
@@ -46,6 +47,17 @@ test "the family link shows the team's board until it's replaced, and does nothi
       expect refusal(anonymous(), Server.boards.for_family(wrong_code))
         == "That link no longer works. Ask someone on the team for a new one."
     }
+  })
+}
+
+test "an old page is still sent the board that today's page works out" with scenarios {
+  play(() => {
+    crew = race_with([(0, "06:00"), (1, "06:43"), (1, "06:50"), (3, "08:11")])
+    (person, name) = each((crew.ann, "Ann"), (crew.bo, "Bo"))
+    sent = person.send(Server.boards.for_team(crew.id))
+    expect calls.result_as_json(sent) == calls.result_as_json(team_board_for(person, crew.id))
+    expect (sent.my_name, sent.is_captain) == (name, name == "Ann")
+    expect sent.board.legs[3].ready_at == today("08:01") and sent.logs[1].record?.later.size == 1
   })
 }
 

@@ -1,9 +1,8 @@
 import tasks
 import server/scenarios { kill, start }
-import ./boards
 import ./invitations
 import ./kit/accounts { joined }
-import ./kit/crew { Crew, crew_with_course, new_crew, refusal, seat }
+import ./kit/crew { Crew, crew_with_course, new_crew, refusal, seat, team_board_for }
 import ./kit/times { today }
 import ./main { play }
 import ./reports
@@ -50,7 +49,7 @@ test "a leg is Jo Lee's even if the spreadsheet has a no-break space in her name
     (crew, jo) = (new_crew(), joined("Jo"))
     _ = jo.send(Server.invitations.accept(crew.code, :unlisted("Jo Lee")))
     crew.ann.send(Server.course.paste_legs(crew.id, "A\t1\tJo Lee\nB\t1\tJo\u{a0}Lee"))
-    hers = jo.send(Server.boards.for_team(crew.id))
+    hers = team_board_for(jo, crew.id)
     expect hers.board.legs_of(hers.my_name).map(leg => leg.number) == [1, 2]
   })
 }
@@ -191,7 +190,7 @@ test "of two splits of a leg at once, one is made, and a report of its end stays
         expect told == [too_late, "", too_late] and places(crew) == "Mill Bridge School Quarry Pier"
       }
 
-      exchanges = ann.send(Server.boards.for_team(id)).board.exchanges()
+      exchanges = team_board_for(ann, id).board.exchanges()
       expect exchanges.filter(it => it.source is :recorded).map(it => it.place) == ["Bridge"]
     })
   })

@@ -5,10 +5,9 @@ import time
 import tzdata
 import server/scenarios { TestClient, becomes_true, wait }
 import ../share/race { Spot }
-import ./boards
 import ./course
 import ./kit/accounts { joined }
-import ./kit/crew { Crew, race_under_way, race_with, seen_once }
+import ./kit/crew { Crew, race_under_way, race_with, seen_once, team_board_for }
 import ./kit/screens { record_buttons, says }
 import ./kit/times { details_at, today, wait_until }
 import ./main { play }
@@ -19,10 +18,6 @@ import ./team
 with scenarios
 with test_tabs
 
-fn standing_time(crew: Crew, exchange: Size) -> Moment? {
-  crew.ann.send(Server.boards.for_team(crew.id)).logs[exchange].record?.standing.time
-}
-
 test "a handoff keeps the time of the tap through an outage, and isn't followed by the next" {
   play(() => {
     crew = race_with([(0, "08:06")])
@@ -32,11 +27,11 @@ test "a handoff keeps the time of the tap through an outage, and isn't followed 
     expect tab.is_visible("That's 9:00/mi for leg 1.")
     tab.click("Send time")
     wait(2m)
-    expect says(tab, "Waiting for a signal") and standing_time(crew, 1) is none
+    expect says(tab, "Waiting for a signal") and crew.standing_time(1) is none
 
     tab.set_network(:ok)
     wait(10s)
-    expect standing_time(crew, 1)?.round_down(1m) == today("09:00")
+    expect crew.standing_time(1)?.round_down(1m) == today("09:00")
     expect tab.is_visible("Recorded: Ann to Bo") and not tab.is_visible("Record: Bo to Cy")
     wait(8m)
     expect tab.is_visible("Record: Bo to Cy")
@@ -63,7 +58,7 @@ test "a second Record button is for the nearest exchange, and a tie goes to the 
     expect tab.is_visible("Or, if you're at the finish (End):")
     tab.click("Record: Ann finishes")
     tab.click("Send time")
-    logs = crew.ann.send(Server.boards.for_team(crew.id)).logs
+    logs = crew.logs()
     expect logs[4].record?.standing.time.round_down(1m) == today("14:00") and logs[1].record is none
     expect record_buttons(tab) == []
   })
@@ -79,7 +74,7 @@ test "an open report keeps the time of the tap when the captain drops an earlier
     ann.send(Server.course.remove_leg(id, Seen.of(ann.send(Server.course.legs(id))[1])))
     wait(5s)
     tab.click("Send time")
-    expect standing_time(crew, 2)?.round_down(1m) == today("09:00")
+    expect crew.standing_time(2)?.round_down(1m) == today("09:00")
   })
 }
 
@@ -100,7 +95,7 @@ test "an open report sends the time of the tap, whatever changes meanwhile" (cha
   set_time_limit(5m)
   play(() => {
     crew = race_with([])
-    school = copy crew.ann.send(Server.boards.for_team(crew.id)).logs[3].spot
+    school = copy crew.logs()[3].spot
     tab = crew.open(crew.bo)
     tab.click("Report exchange 3")
     for change in changes {
@@ -110,7 +105,7 @@ test "an open report sends the time of the tap, whatever changes meanwhile" (cha
 
     wait(5s)
     tab.click("Send time")
-    logs = crew.ann.send(Server.boards.for_team(crew.id)).logs
+    logs = crew.logs()
     record = logs.first_where(log => log.spot == school)?.record else panic("it was just reported")
     sent = record.later.last() else record.standing
     expect (sent.name, sent.time.round_down(1m)) == ("Bo", today("09:00"))
@@ -138,7 +133,7 @@ fn make_change(crew: Crew, school: Spot, change: Meanwhile) {
     }
     :report_start => _ = ann.send(Server.reports.report(id, :start, today("06:00")))
     :report_school => _ = ann.send(Server.reports.report(id, school, today("08:30")))
-    :remove_reports => for log in ann.send(Server.boards.for_team(id)).logs {
+    :remove_reports => for log in team_board_for(ann, id).logs {
       if log.record is some(record) {
         ann.send(Server.reports.remove(id, log.spot, Seen.of(record)))
       }
@@ -169,7 +164,7 @@ test "a report whose reply is lost isn't taken for a second one" {
     tab.click("Send time")
     expect becomes_true(10s, () => tab.is_visible("Start recorded"))
     wait(5s)
-    expect crew.ann.send(Server.boards.for_team(crew.id)).logs[0].record?.later.size == 0
+    expect crew.record_at(0)?.later.size == 0
   })
 }
 
@@ -184,12 +179,12 @@ test "even the captain's report comes second, until they choose it" {
     ann.click("Send time")
     expect ann.is_visible("Bo's 8:50:00 AM stands. The captain can see your time too.")
     expect says(ann, "Bo's 8:50:00 AM stands over Ann's 8:55:00 AM.")
-    expect standing_time(crew, 1) == today("08:50") and not bo.is_visible("Settle exchange 1")
+    expect crew.standing_time(1) == today("08:50") and not bo.is_visible("Settle exchange 1")
 
     wait(1s)
     ann.click("Settle exchange 1")
     ann.click("Use Ann's")
-    expect standing_time(crew, 1) == today("08:55") and not ann.is_visible("Settle exchange 1")
+    expect crew.standing_time(1) == today("08:55") and not ann.is_visible("Settle exchange 1")
   })
 }
 
@@ -209,7 +204,7 @@ test "a missed handoff is typed in afterward, and a time that's out of order is 
     expect says(tab, "This has to be before exchange 2, which was recorded at 8:00:00 AM on Mar 1.")
     tab.type("Time", "07:00:00")
     tab.click("Send time")
-    expect standing_time(crew, 1) == today("07:00") and not says(tab, "may not have been saved")
+    expect crew.standing_time(1) == today("07:00") and not says(tab, "may not have been saved")
   })
 }
 
@@ -222,7 +217,7 @@ test "the captain corrects a handoff to the night before, and then removes it" {
     tab.type("Time", "23:50:00")
     tab.type("Date", "2027-02-28")
     tab.click("Save time")
-    expect standing_time(crew, 0) == today("00:00") - 10m
+    expect crew.standing_time(0) == today("00:00") - 10m
     tab.click("Correct the start")
     tab.click("Remove")
     tab.click("Remove it")
@@ -245,7 +240,7 @@ test "what's typed in either form stays as it is, and is saved with no warning" 
     tab.focus(sender)
     expect tab.value("Time") == typed and tab.value("Date") == "2027-02-28"
     tab.click(sender)
-    expect standing_time(crew, exchange) == today(typed) - 24h and not says(tab, "You had typed")
+    expect crew.standing_time(exchange) == today(typed) - 24h and not says(tab, "You had typed")
   })
 }
 
@@ -268,7 +263,7 @@ test "a time in the hour that the clocks repeat stays in the same one" {
     tab.click("Correct the start")
     tab.type("Time", "02:31:00")
     tab.click("Save time")
-    expect ann.send(Server.boards.for_team(id)).logs[0].record?.standing.time == half_past_two + 1m
+    expect team_board_for(ann, id).logs[0].record?.standing.time == half_past_two + 1m
   })
 }
 
@@ -291,7 +286,7 @@ test "a correction of a few minutes can cross the moment that the clocks go back
     tab.click("Correct the start")
     tab.type("Time", "02:02:00")
     tab.click("Save time")
-    expect ann.send(Server.boards.for_team(id)).logs[0].record?.standing.time == clocks_change + 2m
+    expect team_board_for(ann, id).logs[0].record?.standing.time == clocks_change + 2m
   })
 }
 
@@ -323,7 +318,7 @@ test "around a change of the clocks, any time can be corrected to any other" {
 
           if tab.is_visible(side) { tab.click(side) }
           tab.click("Save time")
-          expect ann.send(Server.boards.for_team(id)).logs[0].record?.standing.time == wanted
+          expect team_board_for(ann, id).logs[0].record?.standing.time == wanted
         }
       }
     }
@@ -337,6 +332,6 @@ test "the captain is asked only about a report that's over a minute out, and can
     expect tab.count(css(".dispute")) == 1
     tab.click("Settle exchange 1")
     tab.click("Save time")
-    expect tab.count(css(".dispute")) == 0 and standing_time(crew, 1) == today("08:50")
+    expect tab.count(css(".dispute")) == 0 and crew.standing_time(1) == today("08:50")
   })
 }

@@ -4,12 +4,11 @@ import test_tabs { css }
 import server/scenarios { becomes_true, wait }
 import ../share/team_board { TeamCopy }
 import ./boards
-import ./kit/crew { Crew, race_under_way }
+import ./kit/crew { Crew, race_under_way, team_board_for }
 import ./kit/screens { finish, record_buttons, says, weaken_signal }
-import ./kit/times { details_at, today, wait_until }
+import ./kit/times { details_at, wait_until }
 import ./main { play }
 import ./relays
-import ./reports
 
 with scenarios
 with test_tabs
@@ -44,11 +43,10 @@ test "the phone keeps the last board that it heard of, and catches up with the s
   play(() => {
     crew = race_under_way()
     tab = crew.open(crew.bo)
-    spots = crew.cy.send(Server.boards.for_team(crew.id)).logs.map(log => log.spot)
-    _ = crew.cy.send(Server.reports.report(crew.id, spots[1], today("08:18")))
+    crew.send_report(crew.cy, 1, "08:18")
     wait(2s)
     tab.set_network(:offline)
-    _ = crew.cy.send(Server.reports.report(crew.id, spots[2], today("08:20")))
+    crew.send_report(crew.cy, 2, "08:20")
     tab.reload()
     expect finish(tab) == "9:57 AM"
     tab.set_network(:ok)
@@ -132,8 +130,7 @@ test "a quiet board has still heard from the server, even if it can't follow cha
     tab = crew.open(crew.bo)
     tab.set_network(:lost_request(test_server.every_time), only: "/_calls/live")
     wait_until("08:27:30")
-    spots = crew.cy.send(Server.boards.for_team(crew.id)).logs.map(log => log.spot)
-    _ = crew.cy.send(Server.reports.report(crew.id, spots[1], today("08:18")))
+    crew.send_report(crew.cy, 1, "08:18")
     wait(25s)
     expect finish(tab) == "9:57 AM" and tab.count(css(".no-signal")) == 0
     tab.set_network(:offline)
@@ -181,8 +178,8 @@ test "a pace that needed a signal stays in its form, and can be saved once there
     expect says(tab, "This needs a signal")
     tab.set_network(:ok)
     wait(10s)
-    expect crew.bo.send(Server.boards.for_team(crew.id)).board.legs[1].pace.source is :assumed
+    expect team_board_for(crew.bo, crew.id).board.legs[1].pace.source is :assumed
     tab.click("Save pace")
-    expect crew.bo.send(Server.boards.for_team(crew.id)).board.legs[1].pace.per_unit == 8m
+    expect team_board_for(crew.bo, crew.id).board.legs[1].pace.per_unit == 8m
   })
 }

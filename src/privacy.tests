@@ -7,7 +7,7 @@ import ./boards
 import ./course
 import ./invitations
 import ./kit/accounts { invited }
-import ./kit/crew { Crew, new_crew, race_with, refusal, seat, seen_once }
+import ./kit/crew { Crew, new_crew, race_with, refusal, seat, seen_once, team_board_for }
 import ./kit/exports { try_as_captain, try_as_teammate }
 import ./kit/times { details_at, today }
 import ./main { play }
@@ -22,7 +22,7 @@ test "a visitor can't tell who reported a handoff, who disagreed, or whether it 
   two_worlds.run(play, worlds => {
     Crew { id, ann, bo, .. } = race_with([(1, "07:00"), (2, "07:40")])
     (gran, code) = (invited("gran").0, ann.send(Server.boards.family_code(id)))
-    spots = ann.send(Server.boards.for_team(id)).logs.map(log => log.spot)
+    spots = team_board_for(ann, id).logs.map(log => log.spot)
     reporting_start = Server.reports.report(id, :start, today("06:05"))
     _ = worlds.secretly_either(
       owner: ann,

@@ -10,7 +10,7 @@ import ../share/team_board { Record, Sighting, TeamBoard }
 import ../share/own_reports { OwnReport }
 import ./boards
 import ./course { LegDetails, Split }
-import ./kit/crew { Crew, new_crew, refusal }
+import ./kit/crew { Crew, new_crew, refusal, team_board_for }
 import ./kit/times { details_at }
 import ./main { play }
 import ./relays { Details }
@@ -75,15 +75,14 @@ test "the board agrees with a plain model, whatever is reported or changed" (
       + first_reports.map(((at, late)) => Step.report(false, at, late))
     for step in opening + steps {
       model.take_step(crew, step)
-      served = crew.bo.send(Server.boards.for_team(crew.id))
+      served = team_board_for(crew.bo, crew.id)
       for at, log in served.logs { expect log.record == model.records.get(at) }
       model.check_exchanges(served.board)
       model.check_legs(served.board)
     }
 
-    code = crew.bo.send(Server.boards.family_code(crew.id))
-    expect anonymous().send(Server.boards.for_family(code))
-      == crew.ann.send(Server.boards.for_team(crew.id)).board
+    expect calls.result_as_json(family_board(crew))
+      == calls.result_as_json(team_board_for(crew.ann, crew.id).board)
   })
 }
 
@@ -132,10 +131,14 @@ test "a phone with no signal shows the board that everyone gets once its reports
       expect (first is none) == on_phone.logs.any(log => log.unsent_id == report.id)
     }
 
-    // The server sends paces and rests in whole milliseconds.
-    expect calls.result_as_json(on_phone.board)
-      == calls.result_as_json(ann.send(Server.boards.for_team(id)).board)
+    expect on_phone.board == team_board_for(ann, id).board
+    expect calls.result_as_json(on_phone.board) == calls.result_as_json(family_board(crew))
   })
+}
+
+// The server works this one out, and sends its paces and rests in whole milliseconds.
+fn family_board(crew: Crew) -> Board {
+  anonymous().send(Server.boards.for_family(crew.family_code()))
 }
 
 const race_day = time.Date { year: 2020, month: 1, day: 1 }
@@ -152,7 +155,7 @@ data Model {
 
 fn Model.take_step(edit self, crew: Crew, step: Step) {
   Crew { id, ann, bo, .. } = crew
-  logs = ann.send(Server.boards.for_team(id)).logs
+  logs = team_board_for(ann, id).logs
   listed = ann.send(Server.course.legs(id))
   recorded = @records.keys()
   match step {
@@ -366,7 +369,7 @@ fn Model.check_legs(self, shown: Board) {
     expect leg.number == at + 1 and leg.distance == distance and leg.runner == runner?.label
     expect (leg.from.time.micros(), leg.to.time.micros()) == (times[at], times[at + 1])
 
-    // A pace or a rest is sent in whole milliseconds.
+    // A pace or a rest counts to the millisecond, since visitors are sent no more.
     (pace, source) = @pace(runner)
     expect (leg.pace.per_unit.ms(), leg.pace.source) == (pace / 1000, source)
     expect leg.measured_pace?.ms() == @measured_time(at).map(it => it * 100 / distance.units / 1000)

@@ -1,10 +1,9 @@
 import test_tabs { css }
 import server/scenarios { becomes_true, kill, start }
-import ./boards
 import ./course
 import ./invitations
 import ./kit/accounts { joined }
-import ./kit/crew { Crew, new_crew, not_on_team, race_with, refusal }
+import ./kit/crew { Crew, new_crew, not_on_team, race_with, refusal, team_board_for }
 import ./kit/old_data { copy_with_plan }
 import ./kit/times { details_at, today, wait_until }
 import ./main { play }
@@ -179,7 +178,7 @@ test "a board that runs off the calendar still opens, so that the captain can me
     id = copy_with_plan(original, start_date.start_of_day(), "UTC")
     if start_date.year == 2000 {
       wait_until("09:00")
-      logs = ann.send(Server.boards.for_team(id)).logs
+      logs = team_board_for(ann, id).logs
       _ = ann.send(Server.reports.report(id, :start, start_date.start_of_day()))
       _ = ann.send(Server.reports.report(id, logs[1].spot, today("09:00")))
     }

@@ -4,7 +4,9 @@ import ./boards
 import ./course
 import ./invitations
 import ./kit/accounts { signed_in }
-import ./kit/crew { Crew, crew_with_course, new_crew, only_captain, refusal, seen_once }
+import ./kit/crew {
+  Crew, crew_with_course, new_crew, only_captain, refusal, seen_once, team_board_for,
+}
 import ./kit/times { today }
 import ./main { play }
 import ./team
@@ -77,7 +79,7 @@ test "a correction doesn't dismiss a report that arrives at the same time" {
       is_corrected = told[0] == ""
       first = if is_corrected { seen_once("06:01", "Ann", true) } else { seen_once("06:10", "Bo") }
       expect told[1] == ""
-      expect ann.send(Server.boards.for_team(id)).logs[0].record
+      expect team_board_for(ann, id).logs[0].record
         == Record { ..first.value, later: [Sighting { time: today("06:20"), name: "Bo" }] }
     })
   })
@@ -119,7 +121,7 @@ test "a relay keeps 1,000 later reports, and after that still takes a first one"
   play(() => {
     Crew { id, code, ann, bo, .. } = new_crew()
     ann.send(Server.course.paste_legs(id, "Gate, 1\n".repeat(20)))
-    spots = ann.send(Server.boards.for_team(id)).logs.map(log => log.spot)
+    spots = team_board_for(ann, id).logs.map(log => log.spot)
     reporting =
       List.filled_by(21, at => Server.reports.report(id, spots[at], today("06:00") + 1m * at))
     for call in reporting[..20] { _ = ann.send(call) }
@@ -146,17 +148,12 @@ test "a report is saved once, even if the server crashes or its disk fails" {
     reporting = Server.reports.report(crew.id, :start, today("06:00"))
     _ = simulate(() => same_call.post_call(reporting))
     expect same_call.send(reporting) is none
-    expect crew.ann.send(Server.boards.for_team(crew.id)).logs[0].record
-      == seen_once("06:00", "Bo").value
+    expect crew.record_at(0) == seen_once("06:00", "Bo").value
   })
 }
 
 fn stamp_of(person: TestClient, id: Str, report_id: ReportId) -> Stamp {
   Stamp { report_id, account_key: person.send(Server.boards.copy_of(id)).account_key }
-}
-
-fn start_record(crew: Crew) -> Record? {
-  crew.ann.send(Server.boards.for_team(crew.id)).logs[0].record
 }
 
 test "a stamped report counts once, however late it's sent again, and whatever became of it" {
@@ -165,14 +162,14 @@ test "a stamped report counts once, however late it's sent again, and whatever b
     Crew { id, ann, bo, .. } = crew
     reporting = Server.reports.report(id, :start, today("06:00"), stamp_of(bo, id, "one"))
     expect bo.send(reporting) is none and bo.send(reporting) is none
-    expect start_record(crew) == seen_once("06:00", "Bo").value
+    expect crew.record_at(0) == seen_once("06:00", "Bo").value
 
     ann.send(Server.reports.remove(id, :start, seen_once("06:00", "Bo")))
     kill()
     start([])
     wait(72h)
     expect signed_in("Bo").send(reporting) is none
-    expect signed_in("Ann").send(Server.boards.for_team(id)).logs[0].record is none
+    expect team_board_for(signed_in("Ann"), id).logs[0].record is none
   })
 }
 
@@ -188,11 +185,11 @@ test "a later report that's sent again is told whose stands, and isn't asked abo
       expect bo.send(reporting) == Sighting { time: today("06:00"), name: "Ann" }
     }
 
-    record = start_record(crew) else panic("it was just reported")
+    record = crew.record_at(0) else panic("it was just reported")
     expect record.later == [Sighting { time: today("06:10"), name: "Bo" }]
     ann.send(Server.reports.correct(id, :start, Seen.of(record), today("06:01")))
     expect bo.send(reporting) == Sighting { time: today("06:01"), name: "Ann" }
-    expect start_record(crew)?.later.size == 0
+    expect crew.record_at(0)?.later.size == 0
   })
 }
 
@@ -203,7 +200,7 @@ test "a stamped report that two tabs send at once counts once" {
     reporting = Server.reports.report(crew.id, :start, today("06:00"), stamp)
     simulate(only: [], () => {
       expect tasks.map_index(2, _ => crew.bo.send(reporting)) == [none, none]
-      expect start_record(crew) == seen_once("06:00", "Bo").value
+      expect crew.record_at(0) == seen_once("06:00", "Bo").value
     })
   })
 }
@@ -218,6 +215,6 @@ test "a stamped report isn't taken from another account, and a refusal doesn't u
     _ = ann.send(Server.reports.report(id, :end_of(legs[0]), today("06:30")))
     expect refusal(bo, reporting).starts_with("This has to be before exchange 1")
     ann.send(Server.reports.remove(id, :end_of(legs[0]), seen_once("06:30", "Ann")))
-    expect bo.send(reporting) is none and start_record(crew) == seen_once("07:00", "Bo").value
+    expect bo.send(reporting) is none and crew.record_at(0) == seen_once("07:00", "Bo").value
   })
 }

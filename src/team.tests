@@ -2,11 +2,12 @@ import calls { ExportCall }
 import tasks
 import server/scenarios { TestClient }
 import ../share/team_board { Record, Sighting }
-import ./boards
 import ./course
 import ./invitations
 import ./kit/accounts { joined }
-import ./kit/crew { Crew, new_crew, only_captain, race_at_noon, refusal, seat, seen_once }
+import ./kit/crew {
+  Crew, new_crew, only_captain, race_at_noon, refusal, seat, seen_once, team_board_for,
+}
 import ./kit/sample { relay_with_names }
 import ./kit/times { today }
 import ./main { play }
@@ -132,11 +133,11 @@ test "handing over leaves every handoff, and every later report, as it was" {
   play(() => {
     Crew { id, code, ann, bo, cy, bo_id, cy_id } = race_at_noon([(0, "08:00"), (1, "08:48")])
     _ = cy.send(Server.invitations.accept(code, :listed(cy_id)))
-    mill = copy cy.send(Server.boards.for_team(id)).logs[1].spot
+    mill = copy team_board_for(cy, id).logs[1].spot
     _ = cy.send(Server.reports.report(id, mill, today("08:51")))
 
     ann.send(Server.team.make_captain(id, seat(ann, id, bo_id)))
-    shown = bo.send(Server.boards.for_team(id))
+    shown = team_board_for(bo, id)
     cys = Sighting { time: today("08:51"), name: "Cy" }
     expect shown.is_captain and shown.logs[0].record == seen_once("08:00", "Bo").value
     expect shown.logs[1].record == Record { ..seen_once("08:48", "Bo").value, later: [cys] }

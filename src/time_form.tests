@@ -1,8 +1,7 @@
 // What the form says about a time before it's sent. Each figure was worked out by hand.
 import test_tabs { BrowserTab, css }
 import server/scenarios
-import ./boards
-import ./kit/crew { Crew, race_at_noon, race_under_way }
+import ./kit/crew { Crew, race_at_noon, race_under_way, team_board_for }
 import ./kit/screens { finish }
 import ./kit/times { clock_at, today, wait_until }
 import ./main { play }
@@ -29,7 +28,7 @@ test "a finish that's far too early or late for the start gets a warning, and ca
     }
 
     tab.click("Send time")
-    shown = crew.bo.send(Server.boards.for_team(crew.id))
+    shown = team_board_for(crew.bo, crew.id)
     expect shown.logs[3].record?.standing.time == today("09:00")
     expect shown.board.legs.all(leg => leg.pace.source is :assumed)
   })
@@ -124,7 +123,7 @@ test "whatever is recorded, every report and correction warns just outside 60% t
   recorded = clocks.filter(it => (chosen >> it.0) % 2 == 1)
   play(() => {
     crew = race_at_noon(recorded, "Mill, 6, Ann\nFarm, 5\nInn, 4, Ann")
-    legs = crew.ann.send(Server.boards.for_team(crew.id)).board.legs
+    legs = team_board_for(crew.ann, crew.id).board.legs
     tab = crew.open(crew.ann)
     for at, name in ["exchange 1", "exchange 2", "the finish"] {
       tab.click(if legs[at].to.source is :projected { "To come" } else { "So far" })
@@ -172,8 +171,7 @@ test "another's time is saved at one press just if it's likely, and else warns a
     expect said_at(tab, "09:50:00").all(it => not it.ends_with(question))
     tab.click("Use Bo's")
     expect tab.texts(css("dialog .alert.warning")) == warning
-    standing = crew.ann.send(Server.boards.for_team(crew.id)).logs[2].record?.standing.time
-    expect standing == today(if is_unlikely { "09:50" } else { clock })
+    expect crew.standing_time(2) == today(if is_unlikely { "09:50" } else { clock })
   })
 }
 

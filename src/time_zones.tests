@@ -4,7 +4,6 @@ import calls { Edit }
 import test_tabs { css }
 import time
 import server/scenarios { wait }
-import ./boards
 import ./kit/crew { Crew, race_under_way }
 import ./kit/screens { says, unsent }
 import ./kit/times { details_at }
@@ -71,8 +70,7 @@ test "a time that's typed with no signal is read, listed and corrected on the sa
 
     tab.set_network(:ok)
     wait(10s)
-    record = crew.ann.send(Server.boards.for_team(crew.id)).logs[0].record
-    expect record?.standing.time == race_day.start_of_day() + eight_in_utc
+    expect crew.standing_time(0) == race_day.start_of_day() + eight_in_utc
     tab.click("So far")
     tab.click("Correct the start")
     expect tab.value("Time") == "08:00" and says(tab, "Ann's 8:00:00 AM")

@@ -137,7 +137,7 @@ def check_reloads(tab, relay):
             tab.wait_for(text)
 
     gateway.answer = None
-    wait_until(lambda: call("boards/for_team", id=relay)["logs"][1].get("record"), "the report")
+    wait_until(lambda: len(call("boards/copy_of", id=relay)["race"]["handoffs"]["recorded"]) == 2, "the report")
 
 
 chromium_path = os.environ.get("CHROME_PATH") or shutil.which("chromium")

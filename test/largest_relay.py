@@ -75,15 +75,18 @@ def run_relay():
     change_team_and_course(relay)
 
     start = datetime(2020, 1, 1, tzinfo=timezone.utc)
-    for number, log in enumerate(call("boards/for_team", id=relay)["logs"]):
+    code = call("boards/family_code", id=relay)
+    spots = ["start"] + [{"end_of": leg["id"]} for leg in call("course/legs", id=relay)]
+    for number, spot in enumerate(spots):
         seen = start + number * timedelta(minutes=40)
         stamp = {"report_id": str(number), "account_key": call("boards/copy_of", id=relay)["account_key"]}
         for _ in range(2):
-            assert call("reports/report", id=relay, spot=log["spot"], time=seen.isoformat(), stamp=stamp) is None
-        legs = call("boards/for_team", id=relay)["board"]["legs"]
+            assert call("reports/report", id=relay, spot=spot, time=seen.isoformat(), stamp=stamp) is None
+        legs = call("boards/for_family", code=code)["legs"]
         assert sum(leg.get("measured_pace") == 8 * 60_000 for leg in legs) == number
 
     assert len(legs) == 200 and legs[-1]["to"]["source"] == "recorded"
+    assert call("boards/for_team", id=relay)["board"]["legs"] == legs  # for old pages
     call("relays/delete", id=relay)
     return set(slow_exports)
 

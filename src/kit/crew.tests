@@ -7,7 +7,7 @@ import calls { Edit, ExportCall, Seen }
 import test_tabs { BrowserTab, open_tab }
 import time
 import server/scenarios { TestClient, wait }
-import ../../share/team_board { Record, Sighting }
+import ../../share/team_board { ExchangeLog, Record, Sighting, TeamBoard }
 import ../../share/units { Pace }
 import ../boards
 import ../course
@@ -89,13 +89,24 @@ pub fn race_under_way() -> Crew {
 
 // ## Calls
 
+// The board that this person's page would work out from what the server sends it.
+pub fn team_board_for(person: TestClient, id: Str) -> TeamBoard {
+  TeamBoard(person.send(Server.boards.copy_of(id)))
+}
+
+// What the server has at each exchange.
+pub fn Crew.logs(self) -> List<ExchangeLog> { team_board_for(@ann, @id).logs }
+
+pub fn Crew.record_at(self, exchange: Size) -> Record? { @logs()[exchange].record }
+
+pub fn Crew.standing_time(self, exchange: Size) -> Moment? { @record_at(exchange)?.standing.time }
+
 pub fn Crew.send_report(self, person: TestClient, exchange: Size, clock: Str) {
-  spot = copy person.send(Server.boards.for_team(@id)).logs[exchange].spot
-  _ = person.send(Server.reports.report(@id, spot, today(clock)))
+  _ = person.send(Server.reports.report(@id, @logs()[exchange].spot, today(clock)))
 }
 
 pub fn Crew.remove_handoff(self, exchange: Size) {
-  log = copy @ann.send(Server.boards.for_team(@id)).logs[exchange]
+  log = copy @logs()[exchange]
   @ann.send(Server.reports.remove(@id, log.spot, Seen.of(log.record else panic("it's recorded"))))
 }
 
@@ -104,7 +115,7 @@ pub fn Crew.family_code(self) -> Text { @ann.send(Server.boards.family_code(@id)
 // What the server has after the start, as in "1: Cy 08:54:00, Bo 08:48:00".
 pub fn Crew.recorded(self) -> List<Text> {
   var lines = List<Text>()
-  for number, log in @ann.send(Server.boards.for_team(@id)).logs {
+  for number, log in @logs() {
     if number > 0 and log.record is some(record) {
       seen = ([record.standing] + record.later).map(it => "{it.name} {clock_at(it.time)}")
       lines.push("{number}: {seen.join(", ")}")
