@@ -2,17 +2,15 @@
 import calls { Edit }
 import test_tabs { BrowserTab, css, open_blank_tab, open_tab }
 import server/scenarios { becomes_true, wait }
-import ./kit/crew { Crew, new_crew, race_with }
+import ./kit/crew { Crew, new_crew, race_under_way, race_with }
 import ./kit/old_data { copy_with_plan }
-import ./kit/screens { cells, says }
-import ./kit/times { details_at, today }
+import ./kit/screens { cells, headline, says }
+import ./kit/times { details_at, today, wait_until }
 import ./main { play }
 import ./relays
 
 with scenarios
 with test_tabs
-
-fn headline(tab: BrowserTab) -> List<Text> { tab.texts(css(".headline dd")) }
 
 test "the board says who is up next, when, and how far the team has got" {
   play(() => {
@@ -64,6 +62,19 @@ test "the last leg and the finish have headlines of their own" {
       5s,
       () => headline(tab) == ["8:59 AM", "Pier", "3 h 49 min", "Well run, everyone"],
     )
+  })
+}
+
+test "with only the finish recorded, the total time is from an estimated start" {
+  play(() => {
+    crew = race_under_way()
+    crew.remove_handoff(0)
+    wait_until("10:51")
+    crew.send_report(crew.bo, 4, "10:50")
+    tab = crew.open(crew.bo)
+    expect headline(tab) == ["10:50 AM", "End", "3 h 0 min", "From an estimated start"]
+    expect cells(tab)[12..] == ["Start", "Not reported about 7:50 AM"]
+    expect cells(tab).count(it => it.ends_with(", not measured")) == 4
   })
 }
 

@@ -1,11 +1,14 @@
 // Reports wait on a phone that has no signal, and then send themselves.
+import calls { Seen }
 import test_server
 import test_tabs { BrowserTab, css, open_blank_tab }
 import server/scenarios { becomes_true, kill, start, wait }
-import ./kit/crew { race_under_way, waiting_at_mill }
+import ./course
+import ./kit/crew { Crew, not_on_team, race_under_way, seat, team_board_for, waiting_at_mill }
 import ./kit/screens { finish, report, says, unsent, weaken_signal }
 import ./kit/times { wait_until }
 import ./main { play }
+import ./team
 
 with scenarios
 with test_tabs
@@ -191,6 +194,23 @@ test "a refused report holds up no others, and stays until it's sent again" {
   })
 }
 
+test "a waiting report is refused if its leg has been removed" {
+  set_time_limit(3m)
+  play(() => {
+    crew = race_under_way()
+    wait_until("10:30:05")
+    tab = crew.bo_with_no_signal()
+    report(tab, "exchange 3", "10:30")
+    inn = copy crew.ann.send(Server.course.legs(crew.id))[2]
+    crew.ann.send(Server.course.remove_leg(crew.id, Seen.of(inn)))
+    tab.set_network(:ok)
+    wait(1m)
+    expect unsent(tab)
+      == ["Your 10:30:00 AM for exchange 3 (Inn) Refused: That leg is no longer on the course."]
+    expect crew.recorded() == [] and finish(tab) == "10:20 AM"
+  })
+}
+
 test "a report whose reply was lost doesn't bring back a handoff that was removed" {
   set_time_limit(3m)
   play(() => {
@@ -207,6 +227,72 @@ test "a report whose reply was lost doesn't bring back a handoff that was remove
     tab.set_network(:ok)
     wait(1m)
     expect crew.recorded() == [] and unsent(tab) == [] and finish(tab) == "11:00 AM"
+  })
+}
+
+// Phones have reports that are stored just like this, so don't change it to suit the code.
+fn as_stored(crew: Crew) -> Text {
+  mill = copy crew.ann.send(Server.course.legs(crew.id))[0].id
+  """
+    \{"id":"one","number":1,"relay_id":"RELAY","account_key":"ACCOUNT","spot":\{"end_of":"MILL"},
+    "time":"2027-03-01T09:48:00.000Z","label":\{"relay_name":"Coast Relay",
+    "zone":"Atlantic/Cape_Verde","place":"exchange 1 (Mill)"},"status":"waiting",
+    "may_have_arrived":false}
+    """
+    .replace("RELAY", crew.id)
+    .replace("ACCOUNT", team_board_for(crew.bo, crew.id).account_key)
+    .replace("MILL", mill)
+}
+
+test "a report that an earlier release stored is listed, counted and sent once" {
+  set_time_limit(3m)
+  play(() => {
+    crew = race_under_way()
+    wait_until("08:50")
+    tab = crew.bo_with_no_signal()
+    tab.store(:unsent, "report/one", as_stored(crew))
+    tab.reload()
+    expect unsent(tab) == [waiting_at_mill] and finish(tab) == "10:42 AM"
+    tab.set_network(:ok)
+    wait(1m)
+    expect crew.recorded() == ["1: Bo 08:48:00"] and tab.stored_keys(:unsent) == []
+  })
+}
+
+type Mishap = out_of_order | put_out | session_ended
+
+test "a report that's turned down while its form is open stays there, and isn't kept" {
+  set_time_limit(3m)
+  play(() => {
+    crew = race_under_way()
+    tab = crew.open(crew.bo)
+    tab.click("Report exchange 2")
+    tab.type("Time", "08:15:00")
+
+    // The report is the first call to bring the news.
+    for path in ["/_calls/live", "/_calls/boards"] {
+      tab.set_network(:lost_request(test_server.every_time), only: path, optional: true)
+    }
+
+    told = match each(Mishap.all) {
+      :out_of_order => {
+        crew.send_report(crew.cy, 1, "08:18")
+        "This has to be after exchange 1"
+      }
+      :put_out => {
+        crew.ann.send(Server.team.unlink(crew.id, seat(crew.ann, crew.id, crew.bo_id)))
+        not_on_team
+      }
+      :session_ended => {
+        expect crew.bo.post("/_calls/sign_out", "").status() == 204
+        "Your session has ended."
+      }
+    }
+
+    tab.click("Send time")
+    wait(6s)
+    expect says(tab, told) and not says(tab, "Kept on this phone")
+    expect tab.stored_keys(:unsent) == [] and crew.record_at(2) is none
   })
 }
 

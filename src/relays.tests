@@ -3,8 +3,11 @@ import server/scenarios { becomes_true, kill, start }
 import ./course
 import ./invitations
 import ./kit/accounts { joined }
-import ./kit/crew { Crew, new_crew, not_on_team, race_with, refusal, team_board_for }
+import ./kit/crew {
+  Crew, new_crew, not_on_team, race_under_way, race_with, refusal, team_board_for,
+}
 import ./kit/old_data { copy_with_plan }
+import ./kit/screens { cells, finish, says }
 import ./kit/times { details_at, today, wait_until }
 import ./main { play }
 import ./reports
@@ -160,6 +163,30 @@ test "a new start and lead time move the board, and deleting the relay ends it" 
     ann.click("Delete this relay")
     ann.click("Delete it")
     expect ann.is_visible("No relays yet") and becomes_true(5s, () => bo.is_visible(not_on_team))
+  })
+}
+
+test "choosing kilometers converts nothing, and the captain is told so" with test_tabs {
+  set_time_limit(2m)
+  play(() => {
+    crew = race_under_way()
+    crew.remove_handoff(0)
+    tab = crew.open(crew.ann, "/settings")
+    tab.type("Distances are in", "Kilometers")
+    expect tab.is_visible("The distances and paces that have been entered won't be converted.")
+    tab.click("Save settings")
+    tab.click("Board")
+    expect says(tab, "4 legs · 18 km") and finish(tab) == "9:48 AM"
+
+    wait_until("08:30")
+    for (exchange, clock) in [(0, "08:00"), (1, "08:30")] {
+      crew.send_report(crew.bo, exchange, clock)
+    }
+
+    expect becomes_true(5s, () => finish(tab) == "9:39 AM")
+    tab.click("Runners")
+    expect cells(tab)[..3] == ["Bo Running leg 2", "6:00/km assumed", "No more legs"]
+    expect cells(tab)[6..] == ["Ann 1 of 2 done", "5:00/km actual", "9:14 AM Leg 4 · in 43 min"]
   })
 }
 

@@ -236,3 +236,25 @@ test "a report of Farm that waited through a split counts at Farm, and not at Br
     expect finish(bo) == "10:40 AM"
   })
 }
+
+test "a refused report is listed under the number that its exchange has after a split" {
+  set_time_limit(3m)
+  play(() => {
+    crew = race_under_way()
+    wait_until("08:48:05")
+    bo = crew.bo_with_no_signal()
+    report(bo, "exchange 3", "08:40")
+    crew.send_report(crew.cy, 1, "08:48")
+    bo.set_network(:ok)
+    expect becomes_true(1m, () => says(bo, "Refused: This has to be after exchange 1"))
+
+    tab = course_tab(crew)
+    fill_in(tab, 2, "2", place: "Bridge")
+    tab.click("Split leg")
+    wait(5s)
+    expect unsent(bo)[0].starts_with("Your 8:40:00 AM for exchange 4 (Inn) Refused")
+    expect cells(bo)[..3]
+      == ["Exchange 2 Bridge", "Unassigned Leg 3, 3 mi", "8:58 AM off at 9:08 AM"]
+    expect finish(bo) == "10:42 AM"
+  })
+}

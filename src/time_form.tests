@@ -1,8 +1,8 @@
 // What the form says about a time before it's sent. Each figure was worked out by hand.
 import test_tabs { BrowserTab, css }
-import server/scenarios
+import server/scenarios { wait }
 import ./kit/crew { Crew, race_at_noon, race_under_way, team_board_for }
-import ./kit/screens { finish }
+import ./kit/screens { finish, says }
 import ./kit/times { clock_at, today, wait_until }
 import ./main { play }
 
@@ -102,6 +102,26 @@ test "choosing another's unlikely time warns first, and the captain can cancel o
     tab.click("Use it anyway")
     expect crew.recorded() == ["1: Ann 09:50:00"] and finish(tab) == "12:15 PM"
     expect tab.count(css("dialog")) == 0
+  })
+}
+
+test "going ahead with another's time says why, if that isn't saved" {
+  set_time_limit(2m)
+  play(() => {
+    crew = race_under_way()
+    tab = use_cys_time(crew, "09:50")
+    reason = if each(true, false) {
+      tab.set_network(:offline)
+      "This needs a signal, so nothing was changed."
+    } else {
+      crew.send_report(crew.cy, 2, "09:40")
+      "This has to be before exchange 2"
+    }
+
+    tab.click("Use it anyway")
+    wait(1s)
+    expect says(tab, reason) and crew.standing_time(1) == today("08:48")
+    expect tab.is_visible("Save time") and not tab.is_visible("Use it anyway")
   })
 }
 

@@ -4,6 +4,8 @@ import test_tabs { BrowserTab, css }
 
 pub fn says(tab: BrowserTab, text: Str) -> Bool { tab.has_text(css("body"), text) }
 
+pub fn headline(tab: BrowserTab) -> List<Text> { tab.texts(css(".headline dd")) }
+
 pub fn finish(tab: BrowserTab) -> Text { tab.texts(css(".captions p:last-child b")).join("") }
 
 pub fn record_buttons(tab: BrowserTab) -> List<Text> { tab.texts(css("button.record")) }
