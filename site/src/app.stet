@@ -1,5 +1,5 @@
-// The page. Each screen is a view with an address. To add one, write it in a file of its own and
-// import that file here.
+// The page. It imports each screen, and the two files whose tasks run behind all of them, which are
+// outbox.stet and page_loads.stet.
 import calls { CallError }
 import locale
 import site
@@ -10,6 +10,7 @@ import ./home_screen
 import ./join_screen
 import ./layout { Layout }
 import ./my_legs_screen
+import ./outbox
 import ./page_loads
 import ./people_screen
 import ./refusal { Refusal }

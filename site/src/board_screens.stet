@@ -6,9 +6,9 @@ import ../../share/board { Board, total_distance }
 import ../../src/boards
 import ./handoff_dialog { HandoffDialog, Opened }
 import ./kept_boards { kept_board }
+import ./kept_reports
 import ./layout { Brand, Layout }
 import ./my_legs_screen { MyNextLeg }
-import ./outbox
 import ./race_clocks { RaceClocks }
 import ./relay_layout { RelayLayout }
 import ./report_lists { RestsOnUnsent, UnsentReports }
@@ -21,7 +21,7 @@ import ./wording
 
 view TeamBoardScreen(id: Text) at "/relays/{id}" in RelayLayout {
   live own = kept_board(id)
-  live reports = outbox.listed.filter(it => it.relay_id == id)
+  live reports = kept_reports.listed.filter(it => it.relay_id == id)
   var opened: Opened? = none
 
   team_board = @own.shown else return

@@ -9,8 +9,8 @@ import ../../src/account
 import ../../src/relays { Details, ListedRelay }
 import ./details_fields { DetailsFields }
 import ./kept_boards
+import ./kept_reports
 import ./layout { AccountFrame, AccountLayout, Layout, Loading }
-import ./outbox
 import ./refusal { is_turned_away, Refusal }
 import ./report_lists { UnsentReports }
 import ./signal
@@ -29,8 +29,8 @@ view Home() at "/" in Layout {
   task erase_those_that_have_gone {
     run while @mine is some(mine) and not kept_boards.is_loading
 
-    on_phone =
-      kept_boards.all.keys() + outbox.listed.filter(it => it.is_unsent()).map(it => it.relay_id)
+    on_phone = kept_boards.all.keys()
+      + kept_reports.listed.filter(it => it.is_unsent()).map(it => it.relay_id)
     for id in Set.of(on_phone) {
       if not mine.any(relay => relay.id == id) {
         await kept_boards.refresh(id) catch _ {}
@@ -69,7 +69,7 @@ view Home() at "/" in Layout {
     <div class="stack">
       for relay in @relays { <RelayCard relay={relay}/> }
     </div>
-    <UnsentReports reports={outbox.listed}/>
+    <UnsentReports reports={kept_reports.listed}/>
   </AccountFrame>
 }
 

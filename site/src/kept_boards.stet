@@ -3,12 +3,12 @@
 import calls { CallError }
 import json { Json }
 import storage
+import ../../share/own_reports { OwnReport }
 import ../../share/refusal_codes
 import ../../share/team_board { TeamBoard, TeamCopy }
 import ../../src/boards
 import ./clock
 import ./kept_reports
-import ./outbox
 
 // `heard_at` is by the phone's clock.
 pub data KeptBoard { team_copy: TeamCopy, heard_at: Moment }
@@ -59,6 +59,19 @@ pub helper kept_board(id: Text) {
     @all.get(id)
   }
 
-  live reports = outbox.counted(id)
+  live reports = counted(id)
   pub live shown: TeamBoard? = @kept.map(it => TeamBoard.counting(it.team_copy, @reports))
+}
+
+// The reports that a relay's board goes by, in the order that the server gets them.
+fn counted(relay_id: Str) -> List<OwnReport> {
+  kept_reports.listed
+    .filter(it => it.relay_id == relay_id and it.status is :waiting | :arrived)
+    .map(it => OwnReport {
+      id: it.id,
+      spot: it.spot,
+      time: it.time,
+      has_arrived: it.status is :arrived,
+    })
+    .sorted_by(it => not it.has_arrived)
 }

@@ -50,6 +50,16 @@ live other_tabs = storage.watch(prefix, on.outside_change: @stored = read_all())
 // The oldest comes first.
 pub live all = @stored.map(report => @unstored.get(report.id) else report)
 
+// A report is stored before it's sent, in case the tab goes. While its form holds it, nothing else
+// lists, counts or sends it.
+var held = Set<Text>()
+
+pub live listed = @all.filter(report => not @held.has(report.id))
+
+pub fn hold(id: Str) { _ = @held.add(id) }
+
+pub fn release(id: Str) { _ = @held.swap_remove(id) }
+
 fn read_all() -> List<KeptReport> {
   Storage.keys(:unsent)
     .filter(key => key.starts_with(prefix))

@@ -5,9 +5,8 @@ import widgets/dialog
 import widgets/menus
 import widgets/toasts
 import ../../src/account
-import ./outbox
 import ./report_lists { ReportNews }
-import ./sign_in { SignInAgain }
+import ./sign_in { sign_out, SignInAgain }
 
 // Goes around every screen.
 pub view Layout(children: view()) {
@@ -65,7 +64,7 @@ pub view AccountMenu(name: Str) {
       view label() { <Avatar name={name}/> }
       <menus.MenuLink href="/">"Your relays"</menus.MenuLink>
       <menus.MenuLink href="/account">"Your account"</menus.MenuLink>
-      <menus.MenuItem on.click={await outbox.sign_out()}>"Sign out"</menus.MenuItem>
+      <menus.MenuItem on.click={await sign_out()}>"Sign out"</menus.MenuItem>
     </menus.Menu>
   </div>
 }

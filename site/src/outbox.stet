@@ -4,10 +4,8 @@ import calls { CallError, RefusalBody }
 import json
 import page
 import tab
-import widgets/dialog
 import widgets/toasts
 import ../../share/exchanges
-import ../../share/own_reports { OwnReport }
 import ../../share/race { Spot }
 import ../../share/refusal_codes
 import ../../share/team_board { Sighting }
@@ -60,32 +58,21 @@ fn answer_in(error: CallError) -> Answer {
 
 // ## From the form
 
-// A report is stored before it's sent, in case the tab goes. These are still their forms' business.
 var in_forms = Map<Text, InForm>()
 
 data InForm { report: KeptReport, answer: Answer? = none }
-
-pub live listed = kept_reports.all.filter(report => not @in_forms.has(report.id))
-
-// The reports that a relay's board goes by, in the order that the server gets them.
-pub fn counted(relay_id: Str) -> List<OwnReport> {
-  @listed
-    .filter(it => it.relay_id == relay_id and it.status is :waiting | :arrived)
-    .map(it => OwnReport {
-      id: it.id,
-      spot: it.spot,
-      time: it.time,
-      has_arrived: it.status is :arrived,
-    })
-    .sorted_by(it => not it.has_arrived)
-}
 
 pub type Outcome = recorded | second(Sighting) | kept
 
 // If this fails, the phone hasn't kept the report.
 pub fn submit(report: KeptReport) -> Outcome {
   @in_forms[report.id] = InForm { report }
-  on_exit(() => { _ = @in_forms.swap_remove(report.id) })
+  kept_reports.hold(report.id)
+  on_exit(() => {
+    _ = @in_forms.swap_remove(report.id)
+    kept_reports.release(report.id)
+  })
+
   has_happened = exchanges.has_happened(report.time, Clock.now())
   is_stored = has_happened and kept_reports.add(report)
 
@@ -141,8 +128,8 @@ task keep_sending {
   restart on tab.online
 
   loop {
-    await until @listed.any(it => it.status is :waiting | :arrived)
-    relay_ids = Set.of(@listed.map(it => it.relay_id))
+    await until kept_reports.listed.any(it => it.status is :waiting | :arrived)
+    relay_ids = Set.of(kept_reports.listed.map(it => it.relay_id))
     is_sent = await send_waiting() is none
     is_caught_up = is_sent and await catch_up(relay_ids)
     if not is_caught_up { await sleep(5s) }
@@ -152,7 +139,7 @@ task keep_sending {
 // Sends the oldest first. Returns the answer that stopped it, if any are left.
 fn send_waiting() -> Answer? {
   loop {
-    report = @listed.first_where(it => it.status is :waiting) else return none
+    report = kept_reports.listed.first_where(it => it.status is :waiting) else return none
     answer = await try_once(report)
     title = wording.kept_report(report, Clock.now())
     match answer {
@@ -183,18 +170,4 @@ fn catch_up(relay_ids: Set<Text>) -> Bool {
   }
 
   true
-}
-
-// ## Signing out
-
-// The page erases the account's kept boards by itself, and leaves its reports.
-pub fn sign_out() {
-  count = kept_reports.all.count(it => it.is_unsent())
-  if count > 0 {
-    title = "Sign out with {count.with_noun("report", "reports")} not yet sent?"
-    detail = "What isn't sent stays on this phone, and waits until you next sign in on it."
-    if not await dialog.confirm(title, detail, accept: "Sign out anyway") { return }
-  }
-
-  Server.sign_out("/")
 }

@@ -5,7 +5,6 @@ import widgets/dialog
 import ../../share/team_board { TeamBoard }
 import ./clock
 import ./kept_reports { KeptReport, Label }
-import ./outbox
 import ./wording
 
 pub view RestsOnUnsent(team_board: TeamBoard) {
@@ -89,7 +88,7 @@ fn relabeled(report: KeptReport, team_board: TeamBoard?) -> KeptReport {
 
 // A report is often sent while the phone is in a pocket, so this stays until it's dismissed.
 pub view ReportNews() {
-  for report in outbox.listed {
+  for report in kept_reports.listed {
     title = wording.kept_report(report, clock.now)
     match report.status {
       :second(first) => <News report={report} headline="{title} came second.">

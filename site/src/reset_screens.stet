@@ -2,7 +2,7 @@
 import router
 import ../../src/reset
 import ./layout { Field, PlainLayout }
-import ./outbox
+import ./sign_in { sign_out }
 import ./signal
 
 view ForgotPassword() at "/forgot-password" in PlainLayout {
@@ -39,7 +39,7 @@ view ChoosePassword() at "/reset" in PlainLayout {
   if @is_set and router.fragment().is_empty() {
     <p role="status">"Your password has been set."</p>
     // Someone else may be signed in on this browser.
-    <button class="primary" autofocus on.click={await outbox.sign_out()}>"Sign in with it"</button>
+    <button class="primary" autofocus on.click={await sign_out()}>"Sign in with it"</button>
   } else {
     <form
       class="card"

@@ -1,6 +1,8 @@
-// Signing in and joining. Either one loads the page afresh, at the same address.
+// Signing in, joining and signing out. The first two load the page afresh, at the same address.
 import calls
+import widgets/dialog
 import ../../src/account
+import ./kept_reports
 import ./layout { Field }
 import ./signal
 
@@ -90,4 +92,16 @@ pub view SignInAgain() {
       <button class="end" on.click={Nav.reload()}>"Continue as a visitor"</button>
     </div>
   </dialog>
+}
+
+// The page erases the account's kept boards by itself, and leaves its reports.
+pub fn sign_out() {
+  count = kept_reports.all.count(it => it.is_unsent())
+  if count > 0 {
+    title = "Sign out with {count.with_noun("report", "reports")} not yet sent?"
+    detail = "What isn't sent stays on this phone, and waits until you next sign in on it."
+    if not await dialog.confirm(title, detail, accept: "Sign out anyway") { return }
+  }
+
+  Server.sign_out("/")
 }
