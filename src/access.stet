@@ -7,7 +7,7 @@ import server/backend { User }
 import server/private_rows
 import ../share/board { Board }
 import ../share/race_board
-import ../share/refusal_codes
+import ../share/refusals
 import ./relay { max_relays_per_account, Relay, Teammate }
 import ./state { State }
 
@@ -43,8 +43,7 @@ pub fn relay_for(db: State, user: User, id: Str, needed: Role) -> Relay {
       and saved.has_member(user.id)
       and (needed is :teammate or saved.captain_account_id == user.id))
 
-  missing = calls.not_found("That relay has been deleted, or you aren't on its team.")
-    .with_code(refusal_codes.not_on_team)
+  missing = refusals.off_the_team()
   stored = db.relays.get(id) else fail missing
   relay = stored.read(private_rows.read_as(id)) else fail missing
   if not relay.has_member(user.id) { fail missing }

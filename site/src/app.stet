@@ -8,12 +8,15 @@ import ./board_screens
 import ./course_screen
 import ./home_screen
 import ./join_screen
+import ./kept_reports
 import ./layout { Layout }
 import ./my_legs_screen
+import ./new_reports
 import ./outbox
 import ./page_loads
 import ./people_screen
 import ./refusal { Refusal }
+import ./report_lists
 import ./reset_screens
 import ./settings_screen
 import ./team_screen
@@ -28,6 +31,15 @@ claim never uses locale.local_date
 claim never uses locale.moment_at
 claim never uses locale.moment_time
 claim never uses locale.utc_offset
+
+// A kept report mustn't be lost, so these are the only places where the page removes one.
+claim never uses kept_reports.remove except [
+  new_reports.submit,       // Its form is still open, and says what became of it.
+  outbox.catch_up,          // It has arrived, and the phone's copy of the relay has it.
+  kept_reports.give_up_on,  // It had arrived before its witness was off the team.
+  report_lists.UnsentRow,   // Its witness discards it.
+  report_lists.News,        // Its witness dismisses the news of it.
+]
 
 // This takes a screen's place if there's no such address, or if a query that the screen awaits is
 // refused.

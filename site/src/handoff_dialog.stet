@@ -6,9 +6,10 @@ import widgets/toasts
 import ../../share/board { Board, Exchange }
 import ../../share/team_board { TeamBoard }
 import ../../share/race { Spot }
+import ../../share/refusals
 import ../../share/team_board { Record, Sighting }
 import ./kept_reports { KeptReport, Label }
-import ./outbox
+import ./new_reports
 import ./signal
 import ./time_form { is_unlikely, TimeCheck, TimeForm }
 import ./wording
@@ -93,11 +94,12 @@ view Report(
       label: Label(board, exchange),
     }
 
-    match await outbox.submit(report) {
-      :recorded =>
-        toasts.show("{wording.exchange(board, exchange.number)} recorded", kind: :success)
+    match await new_reports.submit(report) {
+      :arrived => toasts.show("{wording.exchange(board, exchange.number)} recorded", kind: :success)
       :second(first) => toasts.show(wording.came_second(board.zone, first))
-      :kept => toasts.show("Kept on this phone, to be sent when there's a signal.")
+      :waiting => toasts.show("Kept on this phone, to be sent when there's a signal.")
+      :refused(reason) => fail calls.invalid(reason)
+      :not_taken => fail refusals.off_the_team()
     }
 
     await on.close()

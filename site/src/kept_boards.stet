@@ -4,7 +4,7 @@ import calls { CallError }
 import json { Json }
 import storage
 import ../../share/own_reports { OwnReport }
-import ../../share/refusal_codes
+import ../../share/refusals
 import ../../share/team_board { TeamBoard, TeamCopy }
 import ../../src/boards
 import ./clock
@@ -37,7 +37,7 @@ pub fn refresh(id: Str) {
   loop {
     before = copy @all.get(id)?.team_copy
     fresh = await Server.boards.copy_of(id) catch error {
-      if error.code == refusal_codes.not_on_team { erase(id) }
+      if error.code == refusals.not_on_team { erase(id) }
       fail error
     }
 

@@ -7,6 +7,7 @@ import ../../share/race { Spot }
 import ../../share/team_board { Sighting }
 import ./wording
 
+// What has become of a report.
 pub type Status =
   | waiting
   | arrived  // It stands, but the phone's copy of the relay may not have it yet.

@@ -1,6 +1,6 @@
 // What takes the place of a screen that can't be shown.
 import calls { CallError }
-import ../../share/refusal_codes
+import ../../share/refusals
 import ./welcome { Welcome }
 
 pub view Refusal(error: CallError, children: view()) {
@@ -21,6 +21,5 @@ pub view Refusal(error: CallError, children: view()) {
 // Whether the server has turned the user away. If their session has only just ended, a screen stays
 // as it is, behind the form to sign in again.
 pub fn is_turned_away(error: CallError) -> Bool {
-  error.code == refusal_codes.not_on_team
-    or (error.kind is :signed_out and not Server.session_ended)
+  error.code == refusals.not_on_team or (error.kind is :signed_out and not Server.session_ended)
 }

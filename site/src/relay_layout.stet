@@ -2,7 +2,7 @@
 import icons { Icon }
 import router
 import tab
-import ../../share/refusal_codes
+import ../../share/refusals
 import ./kept_boards { kept_board }
 import ./layout { AccountMenu, Brand, Layout, Loading }
 import ./refusal { is_turned_away, Refusal }
@@ -22,7 +22,7 @@ pub view RelayLayout(id: Text, children: view()) at "/relays/{id}" in Layout {
   }
 
   task erase_if_put_out {
-    run while @own.failure?.code == refusal_codes.not_on_team
+    run while @own.failure?.code == refusals.not_on_team
 
     kept_boards.erase(id)
   }
