@@ -111,105 +111,165 @@ pub State is saved_state.Stored {
   // This runs after every change, whichever mutation, job or sign-up made it. If a rule is broken,
   // nothing is saved. That handoffs rise in time is a rule of their type, in handoffs.stet.
   fn rules(before: State, after: State, edit tx: saved_state.Tx) {
-    // A new table won't compile until it's listed here. Give it a rule, or write `name: _`.
-    State { names, relays, receipts } = after
+    // A new table won't compile until it's listed here, and needs a rule too.
+    State { names: _, relays: _, receipts: _ } = after
+    change = Change { before, after, user_id: tx.user_id, role: tx.role, clock: tx.now }
 
-    only_own_name = names.all_changes(before.names, (member_id, _, _) => member_id == tx.user_id)
-    tx.guard_rule(
-      "only staff can set someone else's name",
-      only_own_name or tx.role >= Role.staff.rank(),
-    )
-
-    first_stands = relays.all_changes(before.relays, (id, old_row, new_row) => {
-      was = old_row?.read(read_as(id)) else return true
-      was.captain_account_id == tx.user_id
-        or (new_row?.read(read_as(id)) is some(now)
-          and rules.reports_stand(was.handoffs, now.handoffs))
-    })
-
-    kept_first_stands = tx.keeps_rule("a report stands until the captain corrects it", first_stands)
+    // These are proved of every change, as well as checked on saving.
+    kept_first_stands =
+      tx.keeps_rule("a report stands until the captain corrects it", change.first_stands())
     proved require kept_first_stands
 
-    only_captain_settles = relays.all_changes(before.relays, (id, old_row, new_row) => {
-      was = old_row?.read(read_as(id)) else return true
-      now = new_row?.read(read_as(id)) else return true
-      was.captain_account_id == tx.user_id or rules.settles_nothing(tx.user_id, was, now.handoffs)
-    })
-
     kept_only_captain_settles =
-      tx.keeps_rule("only the captain settles a handoff", only_captain_settles)
+      tx.keeps_rule("only the captain settles a handoff", change.only_captain_settles())
     proved require kept_only_captain_settles
 
-    in_own_name = relays.all_changes(before.relays, (id, old_row, new_row) => {
-      now = new_row?.read(read_as(id)) else return true
-      was = old_row?.read(read_as(id)) else return now.handoffs.recorded.is_empty()
-      rules.new_reports_are_own(tx.user_id, was, now.handoffs)
-    })
-
-    kept_in_own_name = tx.keeps_rule("nobody reports under another name", in_own_name)
+    kept_in_own_name = tx.keeps_rule("nobody reports under another name", change.in_own_name())
     proved require kept_in_own_name
 
-    only_own_entry = relays.all_changes(before.relays, (id, old_row, new_row) => {
-      was = old_row?.read(read_as(id)) else return true
-      was.captain_account_id == tx.user_id
-        or (new_row?.read(read_as(id)) is some(now)
-          and rules.teammate_may_change(tx.user_id, was, now))
-    })
-
-    kept_only_own_entry =
-      tx.keeps_rule("only the captain changes the relay, or anyone else's entry", only_own_entry)
+    kept_only_own_entry = tx.keeps_rule(
+      "only the captain changes the relay, or anyone else's entry",
+      change.only_own_entry(),
+    )
     proved require kept_only_own_entry
 
-    have_happened = relays.all_changes(before.relays, (id, old_row, new_row) => {
-      now = new_row?.read(read_as(id)) else return true
-      was = old_row?.read(read_as(id)) else return now.handoffs.recorded.is_empty()
-      rules.new_times_have_happened(was.handoffs, now.handoffs, tx.now)
-    })
-
     kept_have_happened =
-      tx.keeps_rule("no handoff is recorded before it has happened", have_happened)
+      tx.keeps_rule("no handoff is recorded before it has happened", change.have_happened())
     proved require kept_have_happened
 
-    legs_stay = relays.all_changes(before.relays, (id, old_row, new_row) => {
-      now = new_row?.read(read_as(id)) else return true
-      rules.finished_legs_stay(old_row?.read(read_as(id)) else now, now)
-    })
-
-    tx.guard_rule("a recorded handoff stays at its exchange", legs_stay)
-
-    runners_are_known = relays.all_changes(before.relays, (id, _, new_row) => {
-      rules.runners_are_on_team(new_row?.read(read_as(id)) else return true)
-    })
-
-    tx.guard_rule("every leg's runner is on the team", runners_are_known)
-
-    are_distinct = relays.all_changes(before.relays, (id, old_row, new_row) => {
-      now = new_row?.read(read_as(id)) else return true
-      was = old_row?.read(read_as(id)) else return rules.teammates_stay_distinct([], now.team)
-      was.team == now.team or rules.teammates_stay_distinct(was.team, now.team)
-    })
-
-    tx.guard_rule("no two teammates share an id or a name", are_distinct)
-
-    within_limits = relays.all_changes(before.relays, (id, old_row, new_row) => {
-      now = new_row?.read(read_as(id)) else return true
-      rules.stays_within_limits(old_row?.read(read_as(id)) else now, now)
-    })
-
-    tx.guard_rule("a relay stays within its limits", within_limits)
-
-    most_relays = max(max_relays_per_account, before.relay_count(tx.user_id))
-    tx.guard_rule("nobody joins too many relays", after.relay_count(tx.user_id) <= most_relays)
-
-    receipts_stay = receipts.all_changes(before.receipts, (key, old_row, new_row) => {
-      if old_row is none { key.1 == tx.user_id } else { new_row is none and not relays.has(key.0) }
-    })
-
-    tx.guard_rule("a receipt is its witness's, and lasts as long as its relay", receipts_stay)
-
-    // The rules above would skip a row that they couldn't read.
-    is_readable = relays.all_changes(before.relays, (id, _, row) => row is none or row?.owner == id)
-    kept_is_readable = tx.keeps_rule("a relay's row is owned by that relay", is_readable)
+    kept_is_readable = tx.keeps_rule("a relay's row is owned by that relay", change.is_readable())
     proved require kept_is_readable
+
+    // These are only checked on saving.
+    tx.guard_rule("only staff can set someone else's name", change.only_own_name())
+    tx.guard_rule("a recorded handoff stays at its exchange", change.legs_stay())
+    tx.guard_rule("every leg's runner is on the team", change.runners_are_known())
+    tx.guard_rule("no two teammates share an id or a name", change.are_distinct())
+    tx.guard_rule("a relay stays within its limits", change.within_limits())
+    tx.guard_rule("nobody joins too many relays", change.few_enough_relays())
+    tx.guard_rule(
+      "a receipt is its witness's, and lasts as long as its relay",
+      change.receipts_stay(),
+    )
   }
+}
+
+// ## The rules' conditions, in the same order
+
+// One change to what's saved, with who made it and when.
+data Change { before: read State, after: read State, user_id: Text, role: Int, clock: Moment }
+
+// Whether each relay that the change touched passes the test for what was done to it.
+inline fn Change.all_relays(
+  self,
+  created: fn(Relay) -> Bool,
+  edited: fn(Relay, Relay) -> Bool,
+  deleted: fn(Relay) -> Bool,
+) -> Bool {
+  @after.relays.all_changes(@before.relays, (id, old_row, new_row) => {
+    match (old_row?.read(read_as(id)), new_row?.read(read_as(id))) {
+      (none, some(now)) => created(now)
+      (some(was), some(now)) => edited(was, now)
+      (some(was), none) => deleted(was)
+      (none, none) => true
+    }
+  })
+}
+
+fn Change.is_by_captain(self, was: Relay) -> Bool { was.captain_account_id == @user_id }
+
+inline fn Change.first_stands(self) -> Bool {
+  @all_relays(
+    created: _ => true,
+    edited: (was, now) => @is_by_captain(was) or rules.reports_stand(was.handoffs, now.handoffs),
+    deleted: was => @is_by_captain(was),
+  )
+}
+
+inline fn Change.only_captain_settles(self) -> Bool {
+  @all_relays(
+    created: _ => true,
+    edited: (was, now) => @is_by_captain(was) or rules.settles_nothing(@user_id, was, now.handoffs),
+    deleted: _ => true,
+  )
+}
+
+inline fn Change.in_own_name(self) -> Bool {
+  @all_relays(
+    created: now => now.handoffs.recorded.is_empty(),
+    edited: (was, now) => rules.new_reports_are_own(@user_id, was, now.handoffs),
+    deleted: _ => true,
+  )
+}
+
+inline fn Change.only_own_entry(self) -> Bool {
+  @all_relays(
+    created: _ => true,
+    edited: (was, now) => @is_by_captain(was) or rules.teammate_may_change(@user_id, was, now),
+    deleted: was => @is_by_captain(was),
+  )
+}
+
+inline fn Change.have_happened(self) -> Bool {
+  @all_relays(
+    created: now => now.handoffs.recorded.is_empty(),
+    edited: (was, now) => rules.new_times_have_happened(was.handoffs, now.handoffs, @clock),
+    deleted: _ => true,
+  )
+}
+
+// `all_relays` would take a row that it couldn't read for one that wasn't there.
+inline fn Change.is_readable(self) -> Bool {
+  @after.relays.all_changes(@before.relays, (id, _, row) => row is none or row?.owner == id)
+}
+
+fn Change.only_own_name(self) -> Bool {
+  @role >= Role.staff.rank()
+    or @after.names.all_changes(@before.names, (member_id, _, _) => member_id == @user_id)
+}
+
+fn Change.legs_stay(self) -> Bool {
+  @all_relays(
+    created: now => rules.finished_legs_stay(now, now),
+    edited: (was, now) => rules.finished_legs_stay(was, now),
+    deleted: _ => true,
+  )
+}
+
+fn Change.runners_are_known(self) -> Bool {
+  @all_relays(
+    created: now => rules.runners_are_on_team(now),
+    edited: (_, now) => rules.runners_are_on_team(now),
+    deleted: _ => true,
+  )
+}
+
+fn Change.are_distinct(self) -> Bool {
+  @all_relays(
+    created: now => rules.teammates_stay_distinct([], now.team),
+    edited: (was, now) => was.team == now.team or rules.teammates_stay_distinct(was.team, now.team),
+    deleted: _ => true,
+  )
+}
+
+fn Change.within_limits(self) -> Bool {
+  @all_relays(
+    created: now => rules.stays_within_limits(now, now),
+    edited: (was, now) => rules.stays_within_limits(was, now),
+    deleted: _ => true,
+  )
+}
+
+fn Change.few_enough_relays(self) -> Bool {
+  @after.relay_count(@user_id) <= max(max_relays_per_account, @before.relay_count(@user_id))
+}
+
+fn Change.receipts_stay(self) -> Bool {
+  @after.receipts.all_changes(@before.receipts, ((relay_id, account_id, _), old_row, new_row) => {
+    if old_row is none {
+      account_id == @user_id
+    } else {
+      new_row is none and not @after.relays.has(relay_id)
+    }
+  })
 }

@@ -236,6 +236,20 @@ test "nobody joins too many relays" {
   })
 }
 
+test "a new relay has no handoffs, and follows the rules about its team and its limits" {
+  var race = Relay { ..sample_relay(), invitation_code: "new", family_code: "newer" }
+  flaw = each("", "handoff", "runner", "name", "legs")
+  match flaw {
+    "handoff" => race.handoffs.report(1, report_by("ann", "07:00"))
+    "runner" => _ = race.team.pop()
+    "name" => race.team[2].name = "Bo"
+    "legs" => race.legs.grow_by(196, copy race.legs[4])
+    else => {}
+  }
+
+  expect is_allowed("ann", current => current.add("new", race)) == (flaw == "")
+}
+
 test "a relay's row is owned by that relay" {
   stored = Private("another", sample_relay())
   expect not is_allowed("ann", current => current.relays.put("race", stored))
