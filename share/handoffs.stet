@@ -33,8 +33,8 @@ pub fn Handoffs.time_at(self, exchange: Size) -> Moment? {
   @recorded.get(exchange)?.standing.time
 }
 
-// The recorded exchange that's furthest along the course.
-pub fn Handoffs.furthest(self) -> Size? { @recorded.keys().max() }
+// The legs that lead up to a recorded handoff, whether or not each of their own was reported.
+pub fn Handoffs.finished_leg_count(self) -> Size { @recorded.keys().max() else 0 }
 
 pub fn Handoffs.later_count(self) -> Int { @recorded.map((_, handoff) => handoff.later.size).sum() }
 

@@ -38,9 +38,6 @@ pub fn Race.exchange_at(self, spot: Spot) -> Size? {
   }
 }
 
-// These lead up to a recorded handoff, whether or not each of their own was reported.
-pub fn Race.finished_leg_count(self) -> Size { @handoffs.furthest() else 0 }
-
 pub spec fn Race.differs_only_in_witnesses(self, other: Race) -> Bool {
   identical(other, Race { ..self, handoffs: other.handoffs })
     and @handoffs.has_times_of(other.handoffs)

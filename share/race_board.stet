@@ -39,7 +39,7 @@ fn exchanges_of(race: Race) -> List<Exchange> {
 
 fn time_source(race: Race, exchange: Size) -> TimeSource {
   if race.handoffs.recorded.has(exchange) { return :recorded }
-  if exchange < race.finished_leg_count() { :missed } else { :projected }
+  if exchange < race.handoffs.finished_leg_count() { :missed } else { :projected }
 }
 
 fn board_leg(race: Race, exchanges: [Exchange], at: Size) -> BoardLeg {
@@ -90,7 +90,7 @@ pub proof fn witnesses_change_no_board(race: Race, altered: Race) {
     prove race.handoffs.time_at(at) == altered.handoffs.time_at(at)
   }
 
-  prove race.finished_leg_count() == altered.finished_leg_count()
+  prove race.handoffs.finished_leg_count() == altered.handoffs.finished_leg_count()
   prove exchanges_of(race) == exchanges_of(altered)
   prove every at, leg in race.legs { board_of(race).legs[at] == board_of(altered).legs[at] } by {
     paces.witnesses_change_no_pace(race, altered, leg.runner_id)

@@ -17,7 +17,7 @@ pub data CourseLeg { key id: Text, number: Int, details: LegDetails, is_finished
 fn CourseLeg.new(relay: Relay, at: Size) -> CourseLeg {
   Leg { id, place, distance, runner_id } = relay.legs[at]
   details = LegDetails { place, distance, runner_id }
-  CourseLeg { id, number: at + 1, details, is_finished: at < relay.finished_leg_count() }
+  CourseLeg { id, number: at + 1, details, is_finished: at < relay.handoffs.finished_leg_count() }
 }
 
 export query legs(user: User, db: State, id: Text) -> List<CourseLeg> {
@@ -113,7 +113,7 @@ export mutation split_leg(
     == ((old db).saved(id) is some(was)
       and was.captain_account_id == user.id
       and position_as_seen(was, seen.value) is some(position)
-      and position >= was.finished_leg_count()
+      and position >= was.handoffs.finished_leg_count()
       and fits(was, position, split))
 
   claim if fails { identical(db, old db) }
@@ -126,7 +126,7 @@ export mutation split_leg(
 
   var relay = access.relay_for(db, user, id, :captain)
   at = position_of(relay, seen.value.id)
-  if at < relay.finished_leg_count() {
+  if at < relay.handoffs.finished_leg_count() {
     fail calls.invalid("Leg {at + 1} has been run, so it can't be split.")
   }
 
@@ -176,7 +176,7 @@ export mutation rotate(user: User, edit db: State, id: Text, runner_ids: List<Te
 
   spec found = relay
   var turn = 0
-  for at in relay.finished_leg_count()..relay.legs.size {
+  for at in relay.handoffs.finished_leg_count()..relay.legs.size {
     if relay.legs[at].runner_id is not none { continue }
     relay.legs[at].runner_id = runner_ids[turn]
     turn = (turn + 1) % runner_ids.size
@@ -208,7 +208,7 @@ fn new_leg(relay: Relay, id: Str, details: LegDetails) -> Leg {
 
 // Handoffs are saved by number, so moving an earlier leg would put one at the wrong exchange.
 fn check_is_unfinished(relay: Relay, at: Size) {
-  if at < relay.finished_leg_count() {
+  if at < relay.handoffs.finished_leg_count() {
     fail calls.invalid("Leg {at + 1} has been run, so it has to stay where it is.")
   }
 }

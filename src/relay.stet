@@ -56,9 +56,6 @@ pub fn Relay.has_member(self, account_id: Str) -> Bool {
 
 pub fn Relay.teammate(self, id: Str) -> Teammate? { @team.first_where(it => it.id == id) }
 
-// These lead up to a recorded handoff, whether or not each of their own was reported.
-pub fn Relay.finished_leg_count(self) -> Size { @handoffs.furthest() else 0 }
-
 // All that its board is worked out from. It has no link's code, and nobody's account.
 pub fn Relay.race(self) -> Race {
   claim identical(result.plan, @plan) and identical(result.legs, @legs)

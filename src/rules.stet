@@ -135,7 +135,7 @@ pub fn new_times_have_happened(was: Handoffs, now: Handoffs, clock: Moment) -> B
 }
 
 pub fn finished_legs_stay(was: Relay, now: Relay) -> Bool {
-  count = now.finished_leg_count()
+  count = now.handoffs.finished_leg_count()
   count <= min(was.legs.size, now.legs.size)
     and was.legs[..count].map(leg => leg.id) == now.legs[..count].map(leg => leg.id)
 }

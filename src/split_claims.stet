@@ -9,7 +9,7 @@ pub spec fn position_as_seen(relay: Relay, seen: CourseLeg) -> Size? {
   Leg { place, distance, runner_id, .. } = relay.legs[at]
   is_same = seen.number == at + 1
     and seen.details == LegDetails { place, distance, runner_id }
-    and seen.is_finished == (at < relay.finished_leg_count())
+    and seen.is_finished == (at < relay.handoffs.finished_leg_count())
   if is_same { at } else { none }
 }
 
