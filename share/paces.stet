@@ -129,7 +129,9 @@ pub proof fn legs_beside_a_gap_measure_nobody(
 pub proof fn legs_to_come_change_no_pace(race: Race, altered: Race) {
   require identical(altered, Race { ..race, legs: altered.legs })
   require altered.legs.size == race.legs.size
-  require every at, leg in race.legs { at >= race.handoffs.finished_leg_count() or altered.legs[at] == leg }
+  require every at, leg in race.legs {
+    at >= race.handoffs.finished_leg_count() or altered.legs[at] == leg
+  }
 
   claim every runner: Text { pace_of(altered, runner) == pace_of(race, runner) }
 

@@ -1,4 +1,5 @@
-// Scenes run the real main on a simulated network, disk and clock. items.tests has examples.
+// Scenes run the real main on a simulated network, disk and clock. Their helpers are in kit/, and
+// kit/crew.tests is the one to start from.
 import server/scenarios
 import ./kit/accounts { joined }  // so that stet eval has it
 
@@ -7,7 +8,7 @@ pub fn play(scene: fn()) {
   scenarios.run(main, settings: scene_settings().map(it => it[..]), scene)
 }
 
-// Put any settings that the server needs here, as in "LIMIT=5".
+// These add an admin, and send mail to the scene's own relay.
 pub fn scene_settings() -> List<Text> {
   [
     "ADMIN_EMAIL=admin@example.com",

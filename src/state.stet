@@ -34,11 +34,11 @@ pub RelayIndexes is store.Indexes<Text, Private<Relay>> {
 pub data Receipt { was_first: Bool }
 
 pub type State {
-  // By user id. Show these to others, and not email addresses.
+  // By user id. Other people are shown these, and not email addresses.
   pub names: store.Table<Text, UserName> = store.Table(),
 
   // By id, which is also each row's owner. Only access.stet and the rules can look inside one.
-  // Only the four methods below can change the table.
+  // Only `add`, `save`, `save_handoff` and `delete` can change the table.
   pub readonly relays: store.Table<Text, Private<Relay>, store.InMemory, RelayIndexes> =
     store.Table(),
 
@@ -97,8 +97,7 @@ pub const store_options: saved_state.Options = saved_state.Options {
     lifetime: 24h * 365,
     idle_timeout: 24h * 30,
     names: :confirmed_emails,
-    // So that an admin who leaves can be removed by another. Any admin can then demote or disable
-    // the rest, so say that in your README.
+    // Any admin can demote or disable the rest, so that one who leaves can be removed.
     top_role: Role.admin.rank(),
   },
 }
