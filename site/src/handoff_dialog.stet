@@ -11,7 +11,8 @@ import ../../share/team_board { Record, Sighting }
 import ./kept_reports { KeptReport, Label }
 import ./new_reports
 import ./signal
-import ./time_form { is_unlikely, TimeCheck, TimeForm }
+import ./time_check { is_unlikely, TimeCheck }
+import ./time_form { TimeForm }
 import ./wording
 import ../../src/reports
 

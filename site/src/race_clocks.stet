@@ -18,7 +18,7 @@ pub fn RaceClocks.new(zone_name: Str) -> RaceClocks {
 
 pub fn RaceClocks.is_stand_in(self) -> Bool { @rules is none }
 
-pub fn RaceClocks.offset_at(self, moment: Moment) -> Duration {
+fn RaceClocks.offset_at(self, moment: Moment) -> Duration {
   if @rules is some(rules) { 1s * rules.offset_at(moment).seconds } else { 0s }
 }
 
@@ -31,4 +31,14 @@ pub fn RaceClocks.time_of_day(self, moment: Moment) -> time.TimeOfDay {
 pub fn RaceClocks.show(self, moment: Moment, with_seconds: Bool = false) -> Text {
   shown = locale.time(@time_of_day(moment), with_seconds: with_seconds)
   if @is_stand_in() { "{shown} UTC" } else { shown }
+}
+
+// When the clocks show this time, earliest first. They show it twice if they go back over it, and a
+// time that they skip is moved forward.
+pub fn RaceClocks.moments_showing(self, day: time.Date, of_day: time.TimeOfDay) -> List<Moment> {
+  shown = day.at(of_day)
+  by_old_clocks = shown - @offset_at(shown - 24h)
+  by_new_clocks = shown - @offset_at(shown + 24h)
+  fitting = [by_old_clocks, by_new_clocks].filter(it => it + @offset_at(it) == shown)
+  if by_old_clocks == by_new_clocks or fitting.is_empty() { [by_old_clocks] } else { fitting }
 }
