@@ -1,5 +1,5 @@
 // The board as a teammate sees it, and the copy of a relay that it's made from.
-import ./board { Board }
+import ./board { Board, Exchange }
 import ./board_claims
 import ./handoffs { Handoff, Report }
 import ./own_reports { OwnReport }
@@ -64,6 +64,11 @@ pub fn TeamBoard.counting(kept: TeamCopy, reports: [OwnReport]) -> TeamBoard {
   }
 
   TeamBoard { ..TeamBoard(TeamCopy { ..kept, race }), logs }
+}
+
+// This is none if the spot is no longer on the course.
+pub fn TeamBoard.exchange_at(self, spot: Spot) -> Exchange? {
+  @board.exchanges().get(try @logs.find_where(log => log.spot == spot))
 }
 
 pub fn TeamBoard.is_unsent(self, exchange: Int) -> Bool {

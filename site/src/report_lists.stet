@@ -81,8 +81,7 @@ view UnsentRow(report: KeptReport, team_board: TeamBoard?) {
 // The captain may have moved the legs since the report was made.
 fn relabeled(report: KeptReport, team_board: TeamBoard?) -> KeptReport {
   shown = team_board else return report
-  number = shown.logs.find_where(log => log.spot == report.spot) else return report
-  exchange = shown.board.exchanges().get(number) else return report
+  exchange = shown.exchange_at(report.spot) else return report
   KeptReport { ..report, label: Label(shown.board, exchange) }
 }
 
