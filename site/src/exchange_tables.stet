@@ -10,6 +10,7 @@ import ./reporting { ExchangeButton }
 import ./wording
 
 pub view UpcomingTable(board: Board, team: TeamBoard?, on.open: Opened) {
+  live clocks = RaceClocks(board.zone)
   live rows = board.exchanges().filter(it => it.source is :projected)
   live columns = [
     column("exchange", "Where"),
@@ -30,13 +31,19 @@ pub view UpcomingTable(board: Board, team: TeamBoard?, on.open: Opened) {
       if field == "actions" and team is some(team_board) {
         <ExchangeButton team_board={team_board} exchange={exchange} on.open={on.open(value)}/>
       } else {
-        <UpcomingCell board={board} me={team?.my_name} exchange={exchange} field={field}/>
+        <UpcomingCell
+          board={board}
+          clocks={@clocks}
+          me={team?.my_name}
+          exchange={exchange}
+          field={field}
+        />
       }
     }
   </data_table.Table>
 }
 
-view UpcomingCell(board: Board, me: Text?, exchange: Exchange, field: Str) {
+view UpcomingCell(board: Board, clocks: RaceClocks, me: Text?, exchange: Exchange, field: Str) {
   match (field, board.legs.get(exchange.number)) {
     ("exchange", _) => <Where board={board} exchange={exchange}/>
     ("runner", some(leg)) => <Runner
@@ -45,12 +52,12 @@ view UpcomingCell(board: Board, me: Text?, exchange: Exchange, field: Str) {
       me={me}
     />
     ("time", some(leg)) => <TwoLines
-      main={wording.time(board, leg.ready_at, clock.now)}
-      note="off at {RaceClocks(board.zone).show(exchange.time)}"
+      main={wording.time(clocks, leg.ready_at, clock.now)}
+      note="off at {clocks.show(exchange.time)}"
       class="clock-time"
     />
     ("time", none) => <TwoLines
-      main={wording.time(board, exchange.time, clock.now)}
+      main={wording.time(clocks, exchange.time, clock.now)}
       class="clock-time"
       note="expected in"
     />
@@ -65,6 +72,7 @@ fn outgoing_note(board: Board, leg: BoardLeg) -> Text {
 
 // The latest comes first.
 pub view PassedTable(board: Board, team: TeamBoard?, on.open: Opened) {
+  live clocks = RaceClocks(board.zone)
   live rows = board.exchanges().filter(it => it.source is not :projected).reversed()
   live columns = [
     column("exchange", "Where"), column("runner", "Who came in"), column("time", "When"),
@@ -81,14 +89,20 @@ pub view PassedTable(board: Board, team: TeamBoard?, on.open: Opened) {
       if field == "actions" and team is some(team_board) {
         <ExchangeButton team_board={team_board} exchange={exchange} on.open={on.open(value)}/>
       } else {
-        <PassedCell board={board} team={team} exchange={exchange} field={field}/>
+        <PassedCell board={board} clocks={@clocks} team={team} exchange={exchange} field={field}/>
       }
     }
   </data_table.Table>
 }
 
-view PassedCell(board: Board, team: TeamBoard?, exchange: Exchange, field: Str) {
-  time = wording.time(board, exchange.time, clock.now)
+view PassedCell(
+  board: Board,
+  clocks: RaceClocks,
+  team: TeamBoard?,
+  exchange: Exchange,
+  field: Str,
+) {
+  time = wording.time(clocks, exchange.time, clock.now)
 
   match (field, board.legs.get(exchange.number - 1)) {
     ("exchange", _) => <Where board={board} exchange={exchange}/>

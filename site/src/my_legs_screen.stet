@@ -6,6 +6,7 @@ import ../../share/team_board { TeamBoard }
 import ../../src/team
 import ./clock
 import ./kept_boards { kept_board }
+import ./race_clocks { RaceClocks }
 import ./relay_layout { RelayLayout }
 import ./report_lists { RestsOnUnsent }
 import ./scoreboard { Figure, Panel }
@@ -19,6 +20,7 @@ view MyLegsScreen(id: Text) at "/relays/{id}/me" in RelayLayout {
 
   team_board = @own.shown else return
   board = team_board.board
+  clocks = RaceClocks(board.zone)
   legs = board.legs_of(team_board.my_name)
 
   <title>"My legs"</title>
@@ -28,7 +30,7 @@ view MyLegsScreen(id: Text) at "/relays/{id}/me" in RelayLayout {
       view headline() {
         <Figure
           label="Be ready by"
-          value={wording.time(board, leg.ready_at, clock.now)}
+          value={wording.time(clocks, leg.ready_at, clock.now)}
           note="At {wording.place(board, leg.from)}"
         />
         <Figure
@@ -52,7 +54,7 @@ view MyLegsScreen(id: Text) at "/relays/{id}/me" in RelayLayout {
         if leg.rest is some(rest) {
           <p class="rest"><Icon name={icons.moon}/>"{wording.span(rest)} of rest"</p>
         }
-        <LegCard team_board={team_board} leg={leg}/>
+        <LegCard team_board={team_board} clocks={clocks} leg={leg}/>
       }
     </div>
     <div class.urgent={legs.first()?.pace.source == :assumed}>
@@ -84,7 +86,7 @@ fn pace_note(board: Board, leg: BoardLeg) -> Text {
   }
 }
 
-view LegCard(team_board: TeamBoard, leg: BoardLeg) {
+view LegCard(team_board: TeamBoard, clocks: RaceClocks, leg: BoardLeg) {
   board = team_board.board
 
   <div class="card stack my-leg">
@@ -101,13 +103,13 @@ view LegCard(team_board: TeamBoard, leg: BoardLeg) {
     </div>
     <dl>
       if leg.stage() is :to_come {
-        <Fact label="Ready by" value={wording.time(board, leg.ready_at, clock.now)}/>
+        <Fact label="Ready by" value={wording.time(clocks, leg.ready_at, clock.now)}/>
       }
       for (label, end) in [("Off", leg.from), ("In", leg.to)] key label {
         word = if end.source is :recorded { "at" } else { "about" }
         <Fact
           label="{label} {word}"
-          value={wording.time(board, end.time, clock.now)}
+          value={wording.time(clocks, end.time, clock.now)}
           is_unsent={team_board.is_unsent(end.number)}
         />
       }
@@ -133,13 +135,15 @@ view Fact(label: Str, value: Str, is_unsent: Bool = false) {
 
 // The line on the team's board that's about its reader.
 pub view MyNextLeg(id: Str, board: Board, my_name: Str) {
+  live clocks = RaceClocks(board.zone)
+
   leg = board.next_leg_of(my_name) else return
 
   <a class="card my-next-leg" href="/relays/{id}/me">
     <Icon name={icons.alarm_clock}/>
     <span>
       <strong>
-        "Be ready by {wording.time(board, leg.ready_at, clock.now)} for your leg {leg.number}. "
+        "Be ready by {wording.time(@clocks, leg.ready_at, clock.now)} for your leg {leg.number}. "
       </strong>
       "That leaves {wording.span(leg.rest_left(clock.now))} of rest."
       if leg.pace.source is :assumed { " " <u>"Enter your pace"</u> }

@@ -9,7 +9,7 @@ import ../../share/time_zones
 // If the page has no rules for the zone, as when a later release has added it, UTC stands in.
 pub type RaceClocks { rules: Zone? }
 
-// This parses the zone's rules, so make one for several questions.
+// This parses the zone's rules, so a table or a list makes one for all of its rows.
 pub fn RaceClocks.new(zone_name: Str) -> RaceClocks {
   RaceClocks {
     rules: if zone_name == time_zones.placeholder { none } else { tzdata.load(zone_name) },

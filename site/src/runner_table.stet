@@ -4,6 +4,7 @@ import extra/data_table
 import ../../share/board { Board, BoardLeg }
 import ./cells { column, Runner, TwoLines, whole_table }
 import ./clock
+import ./race_clocks { RaceClocks }
 import ./wording
 
 data RunnerRow { name: Text }
@@ -18,6 +19,7 @@ fn runner_rows(board: Board) -> List<RunnerRow> {
 }
 
 pub view RunnerTable(board: Board, me: Text?) {
+  live clocks = RaceClocks(board.zone)
   live rows = runner_rows(board)
   live columns = [column("runner", "Runner"), column("pace", "Pace"), column("next", "Ready by")]
   live table = data_table.table(@rows, row => row.name, @columns, whole_table)
@@ -32,7 +34,7 @@ pub view RunnerTable(board: Board, me: Text?) {
         }
         else => if board.next_leg_of(row.name) is some(leg) {
           <TwoLines
-            main={wording.time(board, leg.ready_at, clock.now)}
+            main={wording.time(@clocks, leg.ready_at, clock.now)}
             note="Leg {leg.number} · {wording.countdown(leg.ready_at, clock.now)}"
           />
         } else {

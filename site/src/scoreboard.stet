@@ -1,24 +1,27 @@
 // The top of the board, which says who is up next and how far the team has got.
 import ../../share/board { Board, BoardLeg, Exchange, total_distance }
 import ./clock
+import ./race_clocks { RaceClocks }
 import ./wording
 
 pub view Scoreboard(board: Board, children: view()) {
+  live clocks = RaceClocks(board.zone)
+
   first = board.legs.first() else return
   last = board.legs.last() else return
 
   <Panel>
     view headline() {
       if board.legs.first_where(leg => leg.stage() is :to_come) is some(leg) {
-        <NextUp board={board} leg={leg}/>
+        <NextUp board={board} clocks={@clocks} leg={leg}/>
       } else if last.stage() is :under_way {
-        <LastLeg board={board} leg={last}/>
+        <LastLeg board={board} clocks={@clocks} leg={last}/>
       } else {
-        <Finished board={board} start={first.from} finish={last.to}/>
+        <Finished clocks={@clocks} start={first.from} finish={last.to}/>
       }
     }
     children()
-    <Progress board={board} finish={last.to}/>
+    <Progress board={board} clocks={@clocks} finish={last.to}/>
   </Panel>
 }
 
@@ -29,9 +32,9 @@ pub view Panel(headline: view(), children: view()) {
   </div>
 }
 
-view NextUp(board: Board, leg: BoardLeg) {
+view NextUp(board: Board, clocks: RaceClocks, leg: BoardLeg) {
   distance = wording.distance(leg.distance, board.unit)
-  leaves = wording.time(board, leg.from.time, clock.now)
+  leaves = wording.time(clocks, leg.from.time, clock.now)
 
   <Figure
     label="Next runner up"
@@ -40,12 +43,12 @@ view NextUp(board: Board, leg: BoardLeg) {
   />
   <Figure
     label="Ready by"
-    value={wording.time(board, leg.ready_at, clock.now)}
+    value={wording.time(clocks, leg.ready_at, clock.now)}
     note="{wording.countdown(leg.ready_at, clock.now)} · off at {leaves}"
   />
 }
 
-view LastLeg(board: Board, leg: BoardLeg) {
+view LastLeg(board: Board, clocks: RaceClocks, leg: BoardLeg) {
   <Figure
     label="Last leg"
     value={wording.runner(leg)}
@@ -53,13 +56,17 @@ view LastLeg(board: Board, leg: BoardLeg) {
   />
   <Figure
     label="Expected at"
-    value={wording.time(board, leg.to.time, clock.now)}
+    value={wording.time(clocks, leg.to.time, clock.now)}
     note="Be there to cheer"
   />
 }
 
-view Finished(board: Board, start: Exchange, finish: Exchange) {
-  <Figure label="Finished" value={wording.time(board, finish.time, clock.now)} note={finish.place}/>
+view Finished(clocks: RaceClocks, start: Exchange, finish: Exchange) {
+  <Figure
+    label="Finished"
+    value={wording.time(clocks, finish.time, clock.now)}
+    note={finish.place}
+  />
   <Figure
     label="Total time"
     value={wording.span(finish.time - start.time)}
@@ -71,7 +78,7 @@ pub view Figure(label: Str, value: Str, note: Str) {
   <dl><dt>{label}</dt><dd class="value">{value}</dd><dd class="muted">{note}</dd></dl>
 }
 
-view Progress(board: Board, finish: Exchange) {
+view Progress(board: Board, clocks: RaceClocks, finish: Exchange) {
   live finished = board.legs.filter(leg => leg.stage() is :finished)
 
   <div class="progress">
@@ -90,12 +97,12 @@ view Progress(board: Board, finish: Exchange) {
       if board.legs.first_where(leg => leg.stage() is :under_way) is some(leg) {
         <p>
           <b>{wording.runner(leg)}</b>
-          " set off on leg {leg.number} at {wording.time(board, leg.from.time, clock.now)}"
+          " set off on leg {leg.number} at {wording.time(clocks, leg.from.time, clock.now)}"
         </p>
       }
       <p><b>{wording.distance(total_distance(@finished), board.unit)}</b>" done"</p>
       if finish.source is :projected {
-        <p>"Projected finish "<b>{wording.time(board, finish.time, clock.now)}</b></p>
+        <p>"Projected finish "<b>{wording.time(clocks, finish.time, clock.now)}</b></p>
       }
     </div>
   </div>

@@ -5,14 +5,17 @@ import notices
 import ../../share/board { Board }
 import ../../share/exchanges
 import ./clock
+import ./race_clocks { RaceClocks }
 import ./signal
 import ./wording
 
 pub view LastHeard(board: Board, heard_at: Moment) {
+  live clocks = RaceClocks(board.zone)
+
   if not signal.is_out_of_touch(heard_at) { return }
 
   <NoSignal>
-    "This phone last heard from the server at {wording.time(board, heard_at, clock.now)}."
+    "This phone last heard from the server at {wording.time(@clocks, heard_at, clock.now)}."
   </NoSignal>
 }
 
@@ -32,6 +35,7 @@ pub view NoSignal(children: view()) {
 }
 
 pub view Warnings(board: Board, heard_at: Moment) {
+  live clocks = RaceClocks(board.zone)
   live overdue = board.exchanges().filter(it => it.is_overdue(clock.now))
   live missed = board.exchanges().filter(it => it.source is :missed)
 
@@ -46,7 +50,7 @@ pub view Warnings(board: Board, heard_at: Moment) {
           <strong>"No word from {wording.place(board, first)}. "</strong>
           "It was due at "
         }
-        "{wording.time(board, first.time, clock.now)}, {wording.span(clock.now - first.time)} ago."
+        "{wording.time(@clocks, first.time, clock.now)}, {wording.span(clock.now - first.time)} ago."
         if @overdue[1..].last() is some(furthest) {
           " By now the team should have reached {wording.place(board, furthest)}."
         }

@@ -8,8 +8,7 @@ import ./kept_reports { KeptReport }
 import ./race_clocks { RaceClocks }
 
 // A time on the race's clocks, with its day unless that's today.
-pub fn time(board: Board, at: Moment, now: Moment) -> Text {
-  clocks = RaceClocks(board.zone)
+pub fn time(clocks: RaceClocks, at: Moment, now: Moment) -> Text {
   (of_day, day, today) = (clocks.show(at), clocks.day(at), clocks.day(now))
   if day == today { return of_day }
 

@@ -3,11 +3,10 @@ import tzdata
 import ../../share/time_zones
 
 test "times on different days never read the same" {
-  planned_start = Clock.now()
-  board = Board { name: "Coast Relay", zone: "UTC", unit: :miles, planned_start, legs: [] }
-  now = planned_start + 24h * each(-20..=20)
+  clocks = RaceClocks("UTC")
+  now = Clock.now() + 24h * each(-20..=20)
   with Intl = messages.English {} {
-    shown = List.filled_by(81, n => time(board, now + 24h * (n - 40), now))
+    shown = List.filled_by(81, n => time(clocks, now + 24h * (n - 40), now))
     expect Set.of(shown).size == shown.size
 
     // A reader takes a bare weekday for one within a week of today.
@@ -23,12 +22,11 @@ test "in any zone, a time is what the server's rules say, whatever the device kn
   name = names[Int(zone_number) % names.size]
   clocks = tzdata.load(name) else panic("it's listed")
   at = Moment.epoch() + 1m * (Int(minutes) % (100 * 365 * 24 * 60))
-  board = Board { name: "Coast Relay", zone: name, unit: :miles, planned_start: at, legs: [] }
 
   // This knows only UTC.
   with Intl = messages.English {} {
-    expect time(board, at, at) == clocks.format("%-I:%M %p", at)
-    expect time(board, at, at + 240h) == clocks.format("%b %-d, %-I:%M %p", at)
+    expect time(RaceClocks(name), at, at) == clocks.format("%-I:%M %p", at)
+    expect time(RaceClocks(name), at, at + 240h) == clocks.format("%b %-d, %-I:%M %p", at)
     expect sighting(name, Sighting { time: at, name: "Bo" })
       == clocks.format("Bo's %-I:%M:%S %p", at)
   }
