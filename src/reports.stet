@@ -105,6 +105,10 @@ export mutation correct(
   prove rules.new_times_have_happened(was.handoffs, relay.handoffs, tx.now)
   prove rules.new_reports_are_own(user.id, was, relay.handoffs)
   db.save_handoff(id, relay, exchange)
+  prove (old db).saved(id) is some(before)
+    and db.saved(id) is some(after)
+    and rules.new_times_have_happened(before.handoffs, after.handoffs, tx.now)
+    and rules.new_reports_are_own(user.id, before, after.handoffs)
 }
 
 export mutation remove(user: User, edit db: State, id: Text, spot: Spot, seen: Seen<Record>) {

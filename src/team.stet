@@ -118,6 +118,7 @@ export mutation unlink(
   prove (old db).saved(id) is some(before)
     and db.saved(id) is some(after)
     and rules.settles_nothing(user.id, before, after.handoffs)
+    and (before.captain_account_id == user.id or rules.teammate_may_change(user.id, before, after))
 }
 
 export mutation remove(
