@@ -59,6 +59,7 @@ There are none.
 ### Reporting
 - A later report of the same handoff is kept, and the captain is asked about it if it's over a minute out. A correction dismisses those. While a relay has 1,000 of them, it refuses more, but still takes a first report.
 - A time that's more than a day before the planned start is refused.
+- Another's time that the captain chooses is saved at one press, unless it's unlikely.
 - The form shows a pace if the previous handoff is recorded and the time is after it. Otherwise its warning says how long the legs should take. It never breaks a line between a figure and its unit.
 - The big Record button is held back for the first quarter of a leg, so that a second witness doesn't record the following exchange.
 - If a later exchange is due nearer to now than the big button's, there's a second Record button for the nearest. A tie goes to the earlier exchange. "Now" is the minute that the clock shows.
@@ -70,7 +71,7 @@ There are none.
 - Changing between miles and kilometers converts nothing.
 - A pasted line is refused if its runner begins with a digit, which is usually a stray comma or another column.
 - Sharing out skips a leg that leads up to a recorded handoff. It takes no turn, and isn't counted as needing a runner.
-- A split's form shows the length that remains. The first part's place may be blank, and the second's runner can be left for later. Later legs and exchanges are then numbered one higher.
+- A split's first part keeps the leg's runner, and its place may be blank. The second has the length that remains, which the form shows, and ends where the leg did. Its runner can be left for later. Later legs and exchanges are then numbered one higher.
 - A split is refused if the leg's length, place, runner or number isn't what it was when the form was opened. It stays refused until the form is opened again.
 - A relay has up to 100 people and 200 legs, each of 0.1 to 500 miles or kilometers. An expected pace is from 1:00 to 59:59. An account can be in up to 100 relays.
 
