@@ -165,7 +165,7 @@ pub fn Crew.bo_with_no_signal(self) -> BrowserTab {
   tab
 }
 
-// He then records exchange 1, as it happens or a little after.
+// He then records exchange 1 at this time. If that's still to come, the scene waits for it.
 pub fn Crew.bo_with_one_waiting(self, clock: Str = "08:48") -> BrowserTab {
   tab = @bo_with_no_signal()
   if Clock.now() < today(clock) { wait_until("{clock}:05") }
