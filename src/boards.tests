@@ -66,7 +66,7 @@ test "a teammate's copy has no link's code, and nobody's account" with scenarios
     crew = crew_with_course().0
     sent = crew.bo.post_call(Server.boards.copy_of(crew.id)).body
     accounts = signed_in("admin").send(Server.people.list()).map(it => it.id)
-    expect sent.contains("Quarry") and accounts.size == 4
+    expect sent.contains("Quarry") and accounts.size == 3
     for secret in accounts + [crew.code, crew.family_code()] { expect not sent.contains(secret) }
   })
 }

@@ -7,7 +7,7 @@ import ./kit/accounts { signed_in }
 import ./kit/crew {
   Crew, crew_with_course, new_crew, only_captain, refusal, seen_once, team_board_for,
 }
-import ./kit/times { today }
+import ./kit/times { today, wait_until }
 import ./main { play }
 import ./team
 
@@ -15,6 +15,7 @@ with scenarios
 
 test "a handoff has to fall between its recorded neighbors, even across a gap" {
   play(() => {
+    wait_until("09:00")
     (crew, legs) = crew_with_course()
     _ = crew.bo.send(Server.reports.report(crew.id, :start, today("06:00")))
     _ = crew.bo.send(Server.reports.report(crew.id, :end_of(legs[4]), today("08:50")))
@@ -34,6 +35,7 @@ test "a handoff has to fall between its recorded neighbors, even across a gap" {
 
 test "a time can't be in the future, or long before the race" {
   play(() => {
+    wait_until("09:00")
     crew = crew_with_course().0
     expect refusal(crew.bo, Server.reports.report(crew.id, :start, today("09:03")))
       == "That time is still to come. Check the date and the time."

@@ -131,8 +131,7 @@ test "a captain can leave only after handing over to someone who has joined" {
 
 test "handing over leaves every handoff, and every later report, as it was" {
   play(() => {
-    Crew { id, code, ann, bo, cy, bo_id, cy_id } = race_at_noon([(0, "08:00"), (1, "08:48")])
-    _ = cy.send(Server.invitations.accept(code, :listed(cy_id)))
+    Crew { id, ann, bo, cy, bo_id, .. } = race_at_noon([(0, "08:00"), (1, "08:48")]).with_cy()
     mill = copy team_board_for(cy, id).logs[1].spot
     _ = cy.send(Server.reports.report(id, mill, today("08:51")))
 

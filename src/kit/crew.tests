@@ -6,7 +6,7 @@
 import calls { Edit, ExportCall, Seen }
 import test_tabs { BrowserTab, open_tab }
 import time
-import server/scenarios { TestClient, wait }
+import server/scenarios { TestClient, anonymous, wait }
 import ../../share/team_board { ExchangeLog, Record, Sighting, TeamBoard }
 import ../../share/units { Pace }
 import ../boards
@@ -19,7 +19,7 @@ import ./accounts { joined }
 import ./screens { report }
 import ./times { clock_at, details_at, today, wait_until }
 
-// `code` is the invitation link's.
+// `code` is the invitation link's. `cy` has no account until `with_cy`.
 pub data Crew {
   id: Text,
   code: Text,
@@ -31,21 +31,27 @@ pub data Crew {
 }
 
 // Ann is the captain, Bo has joined, and Cy is listed but hasn't. There are no legs, and nobody has
-// entered a pace. Returns just after `now`.
-pub fn new_crew(start_hour: time.Hour = 6, now: Str = "09:00") -> Crew {
-  wait_until(now)
-  (ann, bo, cy) = (joined("Ann"), joined("Bo"), joined("Cy"))
+// entered a pace. This doesn't wait, since `simulate` tries fewer orders in a scene that's longer.
+pub fn new_crew(start_hour: time.Hour = 6) -> Crew {
+  (ann, bo) = (joined("Ann"), joined("Bo"))
   id = ann.send(Server.relays.create(details_at(start_hour)))
   for name in ["Bo", "Cy"] { ann.send(Server.team.add(id, name)) }
   code = ann.send(Server.invitations.link_code(id))
   places = bo.send(Server.invitations.show(code)).open_places
   _ = bo.send(Server.invitations.accept(code, :listed(places[0].id)))
-  Crew { id, code, ann, bo, cy, bo_id: places[0].id, cy_id: places[1].id }
+  Crew { id, code, ann, bo, cy: anonymous(), bo_id: places[0].id, cy_id: places[1].id }
+}
+
+// Cy makes an account, and joins under his name.
+pub fn Crew.with_cy(self) -> Crew {
+  cy = joined("Cy")
+  _ = cy.send(Server.invitations.accept(@code, :listed(@cy_id)))
+  Crew { ..self, cy }
 }
 
 // ## Races
 
-// It's 9:00, and the start was planned for 6:00. Returns the crew, with the ids of its five legs.
+// The start was planned for 6:00. Returns the crew, with the ids of its five legs.
 pub fn crew_with_course() -> (Crew, List<Text>) {
   crew = new_crew()
   lines = "Mill, 6, Ann\nBridge, 4, Bo\nSchool, 5, Cy\nQuarry, 3, Ann\nPier, 7.5, Bo"
@@ -54,9 +60,10 @@ pub fn crew_with_course() -> (Crew, List<Text>) {
   (crew, leg_ids)
 }
 
-// That course, on which Bo has reported these exchanges. He expects 9:00 a mile, and the others are
-// taken to run 10:00.
+// It's 9:00 on that course, and Bo has reported these exchanges. He expects 9:00 a mile, and the
+// others are taken to run 10:00.
 pub fn race_with(recorded: [(Size, Str)]) -> Crew {
+  wait_until("09:00")
   crew = crew_with_course().0
   pace = Edit<Pace?>.of(none, Pace { seconds: 540 })
   _ = crew.bo.send(Server.team.set_pace(crew.id, crew.bo_id, pace))
@@ -69,7 +76,8 @@ pub fn race_at_noon(
   recorded: [(Size, Str)],
   legs: Str = "Mill, 6, Ann\nFarm, 5, Bo\nInn, 4, Cy",
 ) -> Crew {
-  crew = new_crew(start_hour: 8, now: "12:00")
+  wait_until("12:00")
+  crew = new_crew(start_hour: 8)
   crew.ann.send(Server.course.paste_legs(crew.id, legs))
   for (exchange, clock) in recorded { crew.send_report(crew.bo, exchange, clock) }
   crew
@@ -78,8 +86,7 @@ pub fn race_at_noon(
 // It's 8:20, and Cy has joined too. Ann has reported the start at 8:00, as planned, so the
 // exchanges are due at 9:00, 9:50 and 10:30, and the finish at 11:00.
 pub fn race_under_way() -> Crew {
-  crew = new_crew(start_hour: 8, now: "08:19")
-  _ = crew.cy.send(Server.invitations.accept(crew.code, :listed(crew.cy_id)))
+  crew = new_crew(start_hour: 8).with_cy()
   lines = "Mill, 6, Ann\nFarm, 5, Bo\nInn, 4, Cy\nEnd, 3, Ann"
   crew.ann.send(Server.course.paste_legs(crew.id, lines))
   crew.send_report(crew.ann, 0, "08:00")
